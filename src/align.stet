@@ -1,0 +1,154 @@
+// Lines two readings up around their dropped and repeated rows.
+//
+// This is Gotoh's algorithm. A cell (i, j) stands for having used i rows of the first reading and j
+// of the second, and an alignment is the cheapest path from one corner to the other. Only the cells
+// near a guide are visited, so that time and memory grow in proportion to the tape's length.
+import ./guide
+import ./rows { Reader, Row, reading }
+
+pub data Alignment { rows: List<Row>, cost: Int }
+
+// How far an alignment may stray from its guide, in rows.
+const reach = 256
+
+// Starting a run of lone rows costs extra, so that a long run isn't scattered over chance matches.
+const run_cost = 6
+const unreachable = 1 << 60
+
+// Every wrong hole counts, but even a garbled row is likelier than two lone ones.
+fn pair_cost(first: u8, second: u8) -> Int { 3 * min((first ^ second).count_ones(), 3) }
+
+// Readings start and stop in different places, so rows beyond either end of the other reading are
+// cheap, and a longer leader is free.
+fn lone_cost(bytes: [u8], at: Int, is_beyond_other: Bool) -> Int {
+  is_repeat = at > 0 and bytes[at] == bytes[at - 1]
+  if is_beyond_other {
+    if is_repeat { 0 } else { 3 }
+  } else {
+    if is_repeat { 4 } else { 5 }
+  }
+}
+
+// Which readings supply the next row.
+type Move = both | first | second
+
+// The bits of a cell's trace: the move that reaches it most cheaply, if that isn't :both, and
+// whether a lone row that reaches it would continue a run.
+const by_first: u8 = 1
+const by_second: u8 = 2
+const first_continues: u8 = 4
+const second_continues: u8 = 8
+
+// The traces of the cells that have one value of i, starting where j is `low`.
+data Strip { low: Int, traces: List<u8> }
+
+pub fn align(first: [u8], second: [u8]) -> Alignment {
+  // No row of either reading is lost, changed or moved.
+  claim reading(result.rows, :first) == first and reading(result.rows, :second) == second
+
+  (moves, cost) = cheapest_path(first, second)
+  Alignment { rows: rows_along(moves, first, second), cost }
+}
+
+// Returns the moves from last to first, and their cost.
+fn cheapest_path(first: [u8], second: [u8]) -> (List<Move>, Int) {
+  centers = guide.centers(first, second)
+  var strips = List<Strip>()
+
+  // For each j, the cost of the latest cell, and its cost if it ends in a lone row of the first.
+  var costs = List.filled(second.size + 1, unreachable)
+  var first_runs = List.filled(second.size + 1, unreachable)
+  for i in 0..=first.size {
+    low = max(centers[i] - reach, 0)
+    high = if i == first.size { second.size } else { min(centers[i + 1] + reach, second.size) }
+    var traces = List.filled(high - low + 1, u8(0))
+    var diagonal = if i > 0 and low > strips[i - 1].low { costs[low - 1] } else { unreachable }
+    var second_run = unreachable
+    for j in low..=high {
+      var cost = if i == 0 and j == 0 { 0 } else { unreachable }, trace: u8 = 0
+      if i > 0 and j > 0 { cost = diagonal + pair_cost(first[i - 1], second[j - 1]) }
+
+      if i > 0 {
+        is_beyond = j == 0 or j == second.size
+        started = costs[j] + if is_beyond { 0 } else { run_cost }
+        if first_runs[j] <= started { trace |= first_continues }
+        first_runs[j] = min(first_runs[j], started) + lone_cost(first, i - 1, is_beyond)
+        if first_runs[j] < cost {
+          cost = first_runs[j]
+          trace |= by_first
+        }
+      }
+
+      if j > low {
+        is_beyond = i == 0 or i == first.size
+        started = costs[j - 1] + if is_beyond { 0 } else { run_cost }
+        if second_run <= started { trace |= second_continues }
+        second_run = min(second_run, started) + lone_cost(second, j - 1, is_beyond)
+        if second_run < cost {
+          cost = second_run
+          trace |= by_second
+        }
+      }
+
+      diagonal = costs[j]
+      costs[j] = cost
+      traces[j - low] = trace
+    }
+
+    strips.push(Strip { low, traces })
+  }
+
+  (trace_back(strips, second.size), costs[second.size])
+}
+
+fn trace_back(strips: [Strip], second_size: Int) -> List<Move> {
+  var moves = List<Move>(), i = strips.size - 1, j = second_size, run: Move? = none
+  while i > 0 or j > 0 {
+    trace = strips[i].traces[j - strips[i].low]
+    move = run else cheapest_move(trace)
+    moves.push(move)
+    if move != :second { i -= 1 }
+    if move != :first { j -= 1 }
+    run = if continues_run(trace, move) { move } else { none }
+  }
+
+  moves
+}
+
+fn cheapest_move(trace: u8) -> Move {
+  if (trace & by_second) != 0 { :second } else if (trace & by_first) != 0 { :first } else { :both }
+}
+
+fn continues_run(trace: u8, move: Move) -> Bool {
+  match move {
+    :both => false
+    :first => (trace & first_continues) != 0
+    :second => (trace & second_continues) != 0
+  }
+}
+
+fn rows_along(take moves: List<Move>, first: [u8], second: [u8]) -> List<Row> {
+  var aligned = List<Row>(), i = 0, j = 0
+  while i < first.size or j < second.size {
+    move = moves.pop() else panic("a path covers both readings")
+    var row = Row {
+      first: if move == :second { none } else { first[i] },
+      second: if move == :first { none } else { second[j] },
+    }
+
+    row.is_repeat = aligned.last() is some(previous) and repeats(previous, row)
+    aligned.push(row)
+    if move != :second { i += 1 }
+    if move != :first { j += 1 }
+  }
+
+  aligned
+}
+
+// Equal rows inside a stretch that the other reader missed altogether aren't a sign of stalling.
+fn repeats(previous: Row, row: Row) -> Bool {
+  reader: Reader = if row.first is none { :second } else { :first }
+  row.is_lone()
+    and (previous.is_repeat or not previous.is_lone())
+    and row.seen_by(reader) == previous.seen_by(reader)
+}
