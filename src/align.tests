@@ -86,3 +86,10 @@ test "no path is cheaper than the one that's taken" (seed: u32) {
 
   expect paid == cost
 }
+
+test "readings that cover different parts of a long tape are aligned where they overlap" {
+  var rng = random.new(2)
+  tape = rng.bytes(4000)
+  aligned = align(tape[..3000], tape[1000..1500] + tape[2100..]).rows
+  expect aligned.size == 4000 and aligned.count(row => row.is_agreed()) == 500 + 900
+}

@@ -1,7 +1,91 @@
 // Sketches roughly how two readings line up, to tell the alignment where to look.
+//
+// A landmark is a stretch of tape that occurs exactly once in each reading. The guide runs through
+// the longest chain of landmarks that are in the same order in both.
+
+// A position in each reading.
+data Point { first: Int, second: Int }
+
+const window_rows = 8
 
 // For each count of the first reading's rows, from none to all, returns about how many rows of the
 // second cover the same length of tape. The counts start at 0 and never fall.
 pub fn centers(first: [u8], second: [u8]) -> List<Int> {
-  List.filled_by(first.size + 1, i => i * second.size / max(first.size, 1))
+  // A stuck hole could spoil every landmark, so each hole in turn is ignored.
+  chains = List.filled_by(8, hole => longest_chain(landmarks(first, second, hole)))
+  chain = chains.max_by(points => points.size) else panic("there are eight chains")
+
+  var counts: List<Int> = [0], from = Point { first: 0, second: 0 }
+  for to in with_ends(chain, Point { first: first.size, second: second.size }) {
+    rows = to.first - from.first
+    for step in 1..=rows {
+      counts.push(from.second + step * (to.second - from.second) / rows)
+    }
+
+    from = to
+  }
+
+  counts
+}
+
+// Extends the chain in step at both ends until a reading runs out, and then goes on to `end`.
+fn with_ends(chain: [Point], end: Point) -> List<Point> {
+  (some(head), some(tail)) = (chain.first(), chain.last()) else return [end]
+  before = min(head.first, head.second)
+  after = min(end.first - tail.first, end.second - tail.second)
+
+  var points: List<Point> = [Point { first: head.first - before, second: head.second - before }]
+  points.extend(chain)
+  points.extend([Point { first: tail.first + after, second: tail.second + after }, end])
+  points
+}
+
+// Returns the landmarks in the first reading's order. Each is two windows long, since a single
+// window of a repetitive tape is often made unique just by a fault.
+fn landmarks(first: [u8], second: [u8], ignored_hole: Int) -> List<Point> {
+  (in_first, in_second) = (windows(first, ignored_hole), windows(second, ignored_hole))
+  var partners = List<Int?>.filled(first.size, none)
+  for window, position in in_first {
+    if position is some(at) and in_second.get(window) is some(partner) { partners[at] = partner }
+  }
+
+  var found = List<Point>()
+  for at in 0..first.size - window_rows {
+    if partners[at] is some(partner) and partners[at + window_rows] == partner + window_rows {
+      found.push(Point { first: at, second: partner })
+    }
+  }
+
+  found
+}
+
+// Maps each window to its position, or to none if it occurs more than once.
+fn windows(bytes: [u8], ignored_hole: Int) -> Map<u64, Int?> {
+  ignored = u64(0x0101_0101_0101_0101) << ignored_hole
+  var positions = Map<u64, Int?>()
+  for at in 0..bytes.size {
+    window = (bytes.le64(at) else break) | ignored
+    positions[window] = if positions.has(window) { none } else { at }
+  }
+
+  positions
+}
+
+// Keeps as many of the points as can be in order in the second reading too.
+fn longest_chain(points: [Point]) -> List<Point> {
+  // For each length, the index of the earliest point that ends a chain so long.
+  var ends = List<Int>(), previous = List<Int?>()
+  for index, point in points {
+    length = ends.partition_point(end => points[end].second < point.second)
+    previous.push(ends.get(length - 1))
+    if length == ends.size { ends.push(index) } else { ends[length] = index }
+  }
+
+  var chain = List<Point>(), next: Int? = ends.last()
+  while next is some(index) {
+    chain.push(points[index])
+    next = previous[index]
+  }
+
+  chain.reversed()
 }
