@@ -6,7 +6,7 @@
 import ./guide
 import ./rows { Reader, Row, reading }
 
-pub data Alignment { rows: List<Row>, cost: Int }
+data Alignment { rows: List<Row>, cost: Int }
 
 // How far an alignment may stray from its guide, in rows.
 const reach = 256
@@ -42,7 +42,20 @@ const second_continues: u8 = 8
 // The traces of the cells that have one value of i, starting where j is `low`.
 data Strip { low: Int, traces: List<u8> }
 
-pub fn align(first: [u8], second: [u8]) -> Alignment {
+// The rows are in the first reading's order.
+pub data Pairing { rows: List<Row>, are_opposed: Bool }
+
+// Aligns the readings with the second one turned whichever way fits better, or as it is in a tie.
+pub fn pair_up(first: [u8], second: [u8]) -> Pairing {
+  claim reading(result.rows, :first) == first
+  claim reading(result.rows, :second) == if result.are_opposed { second.reversed() } else { second }
+
+  (along, against) = (align(first, second), align(first, second.reversed()))
+  are_opposed = against.cost < along.cost
+  Pairing { rows: if are_opposed { against.rows } else { along.rows }, are_opposed }
+}
+
+fn align(first: [u8], second: [u8]) -> Alignment {
   // No row of either reading is lost, changed or moved.
   claim reading(result.rows, :first) == first and reading(result.rows, :second) == second
 

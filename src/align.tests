@@ -93,3 +93,18 @@ test "readings that cover different parts of a long tape are aligned where they 
   aligned = align(tape[..3000], tape[1000..1500] + tape[2100..]).rows
   expect aligned.size == 4000 and aligned.count(row => row.is_agreed()) == 500 + 900
 }
+
+test "a reading that runs the other way is turned around, despite its faults" {
+  pairing = pair_up("a fragile punched tape", "epat dehhcnup elgarg a")
+  expect pairing.are_opposed
+  expect reading(pairing.rows, :second) == "a gragle punchhed tape".bytes
+  expect not pair_up("a fragile punched tape", "a gragle punchhed tape").are_opposed
+}
+
+test "a palindrome isn't turned around" { expect not pair_up("level", "level").are_opposed }
+
+test "leaders that match when reversed don't outvote the data" {
+  (long, short) = (".".repeat(3000), ".".repeat(1000))
+  data = "a short program with a long leader"
+  expect not pair_up("{long}{data}{short}", "{short}{data}{long}").are_opposed
+}
