@@ -1,0 +1,95 @@
+import random
+import ./rows { Row }
+
+type Seen = (u8?, u8?)
+
+const three_rows = Layout { sizes: [3], checksum: :sum }
+
+fn block_of(seen: [Seen], unreliable: u8 = 0) -> List<Slot> {
+  seen.map(((first, second)) => Slot(Row { first, second }, unreliable))
+}
+
+fn verdict(seen: [Seen], limit: Int = 100) -> Verdict {
+  judge(block_of(seen), three_rows, limit).verdict
+}
+
+test "each verdict" {
+  expect verdict([(1, 1), (2, 2), (3, 3)]) == :intact
+  expect verdict([(1, 9), (8, 2), (3, 3)]) == :recovered
+  expect verdict([(1, 2), (2, 1), (3, 3)]) == :ambiguous
+  expect verdict([(1, 1), (2, 2), (4, 4)]) == :none_pass
+  expect verdict([(1, 1), (2, 5), (4, 4)]) == :none_pass
+  expect verdict([(1, 1), (1, 1)]) == :wrong_size
+  expect verdict([(1, none), (2, none), (3, none)]) == :one_reading
+}
+
+test "a block over the limit is unresolved, though only one alternative would pass" {
+  expect verdict([(1, 9), (8, 2), (3, 3)], limit: 4) == :recovered
+  expect verdict([(1, 9), (8, 2), (3, 3)], limit: 3) == :too_many
+}
+
+test "a count too large for an Int is too many" {
+  layout = Layout { sizes: [100], checksum: :sum }
+  differing = block_of(List<Seen>.filled(100, (1, 2)))
+  expect judge(differing, layout, Int.max_value()).verdict == :too_many
+  expect count_within(block_of(List<Seen>.filled(200, (1, none))), layout, Int.max_value()) is none
+}
+
+test "keeping either of two equal rows is one answer, not two" {
+  finding = judge(block_of([(1, 1), (2, none), (2, none), (3, 3)]), three_rows, 100)
+  expect finding.verdict == :recovered and finding.tried == 2
+  expect kept(finding.passing[0]) == [1, 2, 3]
+}
+
+test "a reader that stalls for a long time leaves one alternative" {
+  stall = List<Seen>.filled(70, (2, none))
+  finding = judge(block_of([(1, 1), (2, 2)] + stall + [(3, 3)]), three_rows, 1)
+  expect finding.verdict == :recovered
+}
+
+test "a row that both readers got wrong is recovered through the unreliable hole" {
+  seen: [Seen] = [(0b01, 0b10), (4, 4), (7, 7)]
+  expect judge(block_of(seen), three_rows, 100).verdict == :none_pass
+  expect judge(block_of(seen, unreliable: 0b10), three_rows, 100).passing == [[0b11, 4, 7]]
+}
+
+// Lists the bytes of every combination of choices, whatever their size.
+fn combinations(block: [Slot]) -> List<List<u8>> {
+  last = block.last() else return [[]]
+  combinations(block[..block.size - 1]).flat_map(start => {
+    last.choices.map(pick => if pick is some(byte) { start + [byte] } else { start })
+  })
+}
+
+test "the finding matches a listing of every combination" (seed: u32) {
+  var rng = random.new(seed)
+  for _ in 0..30 {
+    // Small bytes make it common for several alternatives to pass.
+    seen = List.filled_by(rng.between(2, 7), _ => {
+      (first, second) = (some(u8(rng.below(4))), some(u8(rng.below(4))))
+      kinds: [Seen] = [(first, first), (first, second), (first, none), (none, second)]
+      kinds[rng.below(4)]
+    })
+
+    block = block_of(seen, unreliable: u8(rng.below(4)))
+    layout = Layout { sizes: if rng.chance(0.5) { [4] } else { [3, 5] }, checksum: :xor }
+    limit = rng.between(1, 30)
+    sized = combinations(block).filter(bytes => layout.sizes.has(bytes.size))
+    good = Set.of(
+      sized.filter(bytes => [1, 2].all(bit => bytes.count(byte => (byte & u8(bit)) != 0) % 2 == 0))
+    )
+
+    finding = judge(block, layout, limit)
+    if seen.all(((first, second)) => first is none or second is none) {
+      expect finding == Finding { verdict: :one_reading }
+    } else if sized.size > limit {
+      expect finding == Finding { verdict: :too_many }
+    } else {
+      expect finding.tried == sized.size and finding.passing.size == good.size
+      expect Set.of(finding.passing.map(picks => kept(picks))) == good
+      is_disputed = seen.any(((first, second)) => first != second)
+      expect (finding.verdict == :recovered) == (is_disputed and good.size == 1)
+      expect finding.verdict.is_resolved == (good.size == 1)
+    }
+  }
+}
