@@ -27,7 +27,14 @@ const max_repeats = 256
 pub data Frame { start: Int, end: Int }
 
 // How many rows of each kind come before some position, so that a frame's can be counted at once.
-data Counts { first: Int, second: Int, real: Int, disputed: Int, punched: Int }
+data Counts {
+  first: Int = 0,
+  second: Int = 0,
+  real: Int = 0,
+  disputed: Int = 0,
+  punched: Int = 0,         // Neither reader saw filler.
+  surely_punched: Int = 0,  // They agree on what they saw instead.
+}
 
 pub type Scorer {
   slots: [Slot],
@@ -39,14 +46,16 @@ pub type Scorer {
 }
 
 pub fn Scorer.new(slots: [Slot], layout: Layout, max_alternatives: Int) -> Scorer {
-  var counts = Counts { first: 0, second: 0, real: 0, disputed: 0, punched: 0 }
+  var counts = Counts {}
   var before: List<Counts> = [counts]
   for slot in slots {
     counts.first += Int(slot.row.first is not none)
     counts.second += Int(slot.row.second is not none)
     counts.real += Int(not slot.row.is_repeat)
     counts.disputed += Int(not slot.row.is_agreed())
-    counts.punched += Int(not shows(slot, layout.leader) and not shows(slot, layout.gap))
+    is_punched = not shows(slot, layout.leader) and not shows(slot, layout.gap)
+    counts.punched += Int(is_punched)
+    counts.surely_punched += Int(is_punched and slot.row.is_agreed())
     before.push(counts)
   }
 
@@ -77,21 +86,32 @@ pub fn Scorer.frames_from(self, start: Int, is_quick: Bool) -> List<(Frame, Int)
       if surplus < -max_missing_rows or (is_quick and surplus != 0) { continue }
 
       frame = Frame { start, end }
-      if @can_have_size(frame, size) {
-        doubt = if surplus > 0 {
-          surplus * invented_row_score
-        } else {
-          -surplus * real_repeat_score
-        }
-
-        scored.push((frame, doubt + @score(frame, size, is_quick)))
+      score = if @can_have_size(frame, size) {
+        score_surplus(surplus) + @score_checksum(frame, size, is_quick)
       } else if surplus.abs() <= max_surplus_rows {
-        scored.push((frame, wrong_size_score + @score_mark(frame)))
+        wrong_size_score
+      } else {
+        continue
       }
+
+      scored.push((frame, @capped_if_blank(frame, score + @score_mark(frame))))
     }
   }
 
   scored
+}
+
+fn score_surplus(rows: Int) -> Int {
+  if rows > 0 { rows * invented_row_score } else { -rows * real_repeat_score }
+}
+
+// Blank tape passes most checksums wherever it's cut, so rows that could be filler with a few
+// faults never score more as a block than they would as filler.
+fn Scorer.capped_if_blank(self, frame: Frame, score: Int) -> Int {
+  (from, to) = (@before[frame.start], @before[frame.end])
+  punched = to.punched - from.punched
+  is_blank = to.surely_punched == from.surely_punched and 4 * punched <= frame.end - frame.start
+  if is_blank { min(score, punched * invented_row_score) } else { score }
 }
 
 fn Scorer.can_have_size(self, frame: Frame, size: Int) -> Bool {
@@ -103,12 +123,6 @@ fn Scorer.can_have_size(self, frame: Frame, size: Int) -> Bool {
 fn Scorer.readings(self, frame: Frame) -> [[u8]; 2] {
   (from, to) = (@before[frame.start], @before[frame.end])
   [@first[from.first..to.first], @second[from.second..to.second]]
-}
-
-fn Scorer.score(self, frame: Frame, size: Int, is_quick: Bool) -> Int {
-  // Blank tape passes most checksums, wherever it's cut.
-  if @before[frame.end].punched == @before[frame.start].punched { return 0 }
-  @score_mark(frame) + @score_checksum(frame, size, is_quick)
 }
 
 fn Scorer.score_mark(self, frame: Frame) -> Int {

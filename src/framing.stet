@@ -1,0 +1,148 @@
+// Finds where the blocks lie among the aligned rows.
+//
+// Counting rows isn't enough, since a lone row may or may not be real, and both readers may have
+// lost the same stretch. So this takes the best-scoring path along the whole tape, in steps that
+// each cover a block, a row of filler or a stray row.
+import ./evidence { Frame, Scorer, shows }
+import ./layout { Layout }
+import ./slots { Slot }
+
+// If two steps score the same, the kind that's listed later is taken.
+pub type Kind =
+  | block
+  | stray   // Rows that are neither a block nor filler, such as a title or the remains of a tear.
+  | filler  // Leader, trailer or a gap.
+
+pub data Span {
+  kind: Kind,
+  frame: Frame,
+  rivals: List<Frame> = [],  // Other places for this block that explain the tape nearly as well.
+}
+
+// The spans cover all the rows, in order.
+pub data Framing { spans: List<Span>, score: Int }
+
+// A run of stray rows costs the same whatever its length. That's more than a checksum can score, so
+// a chance pass in the middle of junk isn't taken for a block.
+const stray_score = -20
+
+// A path that's further than this behind the best so far has probably lost the blocks.
+const lost_margin = 14
+const rival_margin = 6
+const convincing_score = 4
+const unreached = -(1 << 60)
+
+// Each position between rows has two nodes: one inside a run of stray rows, and one outside.
+fn inside(position: Int) -> Int { 2 * position }
+fn outside(position: Int) -> Int { 2 * position + 1 }
+
+data Step { kind: Kind, from: Int, to: Int, score: Int }
+
+fn Step.frame(self) -> Frame { Frame { start: @from / 2, end: @to / 2 } }
+
+// The steps are in the order of their starts. For each node, there's the best score of a path to it
+// and that path's last step.
+type Paths { steps: List<Step>, best: List<Int>, last_step: List<Step?> }
+
+fn Paths.add(edit self, step: Step) {
+  score = @best[step.from] + step.score
+  loses_tie = @last_step[step.to] is some(other) and Int(step.kind) < Int(other.kind)
+  if score > @best[step.to] or (score == @best[step.to] and not loses_tie) {
+    @best[step.to] = score
+    @last_step[step.to] = step
+  }
+
+  @steps.push(step)
+}
+
+pub fn find_blocks(tape: [Slot], layout: Layout, max_alternatives: Int) -> Framing {
+  paths = explore(tape, layout, max_alternatives)
+  var spans = paths.best_spans()
+  for rival in paths.close_contenders() {
+    middle = (rival.start + rival.end) / 2
+    edit span = spans[spans.partition_point(each => each.frame.end <= middle)]
+    if span.kind == :block and span.frame != rival { span.rivals.push_unique(rival) }
+  }
+
+  Framing { spans, score: paths.best[outside(tape.size)] }
+}
+
+fn explore(tape: [Slot], layout: Layout, max_alternatives: Int) -> Paths {
+  scorer = Scorer(tape, layout, max_alternatives)
+  nodes = outside(tape.size) + 1
+  var paths = Paths {
+    steps: [],
+    best: List.filled(nodes, unreached),
+    last_step: List.filled(nodes, none),
+  }
+
+  paths.best[outside(0)] = 0
+
+  leader_end = tape.find_where(slot => filler_score(slot, layout.leader) is none) else tape.size
+  trailer_start =
+    (tape.find_last_where(slot => filler_score(slot, layout.leader) is none) else -1) + 1
+  var peak = 0, convinced_until = 0
+  for at, slot in tape {
+    // Looking for blocks at every row is slow, so it's done only while the path is lost.
+    peak = max(peak, paths.best[outside(at)..].first_items(5).max() else peak)
+    is_lost = paths.best[outside(at)] < peak - lost_margin
+    if not (is_lost and at < convinced_until) {
+      for (frame, score) in scorer.frames_from(at, is_quick: is_lost) {
+        paths.add(Step { kind: :block, from: outside(at), to: outside(frame.end), score })
+        if not is_lost and score >= convincing_score {
+          convinced_until = max(convinced_until, frame.end)
+        }
+      }
+    }
+
+    is_at_an_end = at < leader_end or at >= trailer_start
+    for filler in [layout.gap, if is_at_an_end { layout.leader } else { none }] {
+      score = filler_score(slot, filler) else continue
+      paths.add(Step { kind: :filler, from: outside(at), to: outside(at + 1), score })
+    }
+
+    paths.add(Step { kind: :stray, from: inside(at), to: inside(at + 1), score: 0 })
+    paths.add(Step { kind: :stray, from: outside(at), to: inside(at + 1), score: stray_score })
+    paths.add(Step { kind: :stray, from: inside(at + 1), to: outside(at + 1), score: 0 })
+  }
+
+  paths
+}
+
+// Returns none if the row can't be this filler. It can if no reader saw it so, provided that they
+// didn't agree.
+fn filler_score(slot: Slot, filler: u8?) -> Int? {
+  if shows(slot, filler) { return 0 }
+  if filler is none or slot.row.is_agreed() { none } else { evidence.invented_row_score }
+}
+
+fn Paths.best_spans(self) -> List<Span> {
+  var spans = List<Span>(), node = @best.size - 1
+  while node != outside(0) {
+    step = @last_step[node] else panic("every node on the best path was reached")
+    if step.kind != :block and edit spans.last() is some(later) and later.kind == step.kind {
+      later.frame.start = step.frame().start
+    } else {
+      spans.push(Span { kind: step.kind, frame: step.frame() })
+    }
+
+    node = step.from
+  }
+
+  spans.reversed()
+}
+
+// Returns the blocks of every path that scores nearly as well as the best.
+fn Paths.close_contenders(self) -> List<Frame> {
+  end = @best.size - 1
+  var onward = List.filled(@best.size, unreached)
+  onward[end] = 0
+  for step in reverse @steps {
+    onward[step.from] = max(onward[step.from], step.score + onward[step.to])
+  }
+
+  @steps.filter_map(step => {
+    total = @best[step.from] + step.score + onward[step.to]
+    if step.kind == :block and total >= @best[end] - rival_margin { step.frame() } else { none }
+  })
+}

@@ -1,0 +1,66 @@
+// Punches tapes for the other tests. The checksums are worked out here, apart from the program's.
+import random
+import ./layout { Layout }
+
+// Adds the checksum to the rest of a block.
+pub fn sealed(start: [u8], layout: Layout) -> List<u8> {
+  covered = start[layout.skip..]
+  (total, modulus) = (covered.sum(byte => Int(byte)), 1 << layout.holes)
+  var check: u16 = 0
+  for byte in covered {
+    match layout.checksum {
+      :sum | :zero_sum => {}
+      :xor => check ^= byte
+      :crc16_arc => {
+        check ^= byte
+        for _ in 0..8 {
+          check = (check >> 1) ^ (if (check & 1) == 1 { 0xa001 } else { 0 })
+        }
+      }
+      :crc16_xmodem => {
+        check ^= u16(byte) << 8
+        for _ in 0..8 {
+          check = (check <<% 1) ^ (if check >= 0x8000 { 0x1021 } else { 0 })
+        }
+      }
+    }
+  }
+
+  var block = copy start
+  match layout.checksum {
+    :sum => block.push(u8(total % modulus))
+    :zero_sum => block.push(u8((-total).floor_mod(modulus)))
+    :xor => block.push(u8(check))
+    :crc16_arc => block.put_le16(check)
+    :crc16_xmodem => block.put_be16(check)
+  }
+
+  block
+}
+
+// Returns a tape of random blocks of the layout's first size, with 20 rows of any leader at each
+// end, and 3 of any gap between the blocks.
+pub fn punch(layout: Layout, blocks: Size, seed: Int = 1) -> List<u8> {
+  var rng = random.new(seed)
+  data_size = layout.sizes[0] - layout.mark.size - layout.checksum.rows
+  punched = List.filled_by(blocks, _ => {
+    sealed(layout.mark + List.filled_by(data_size, _ => u8(rng.below(1 << layout.holes))), layout)
+  })
+
+  leader = run_of(layout.leader, 20)
+  leader + punched.join(run_of(layout.gap, 3)) + leader
+}
+
+fn run_of(filler: u8?, rows: Size) -> List<u8> {
+  if filler is some(byte) { List.filled(rows, byte) } else { [] }
+}
+
+pub fn without(tape: [u8], at: Int, rows: Int = 1) -> List<u8> { tape[..at] + tape[at + rows..] }
+
+pub fn with_repeat(tape: [u8], at: Int) -> List<u8> { tape[..at + 1] + tape[at..] }
+
+pub fn with_flip(tape: [u8], at: Int, holes: u8 = 1) -> List<u8> {
+  var flipped = copy tape
+  flipped[at] ^= holes
+  flipped
+}
