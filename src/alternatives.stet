@@ -12,6 +12,7 @@ pub table Verdict | is_resolved: Bool {
   too_many        | false  // There are more alternatives than the limit, so none was tried.
   wrong_size      | false  // No choices give a block's size, as when both readers dropped a row.
   one_reading     | false  // The other reading has none of its rows.
+  unsure_ends     | false  // One passes, but the block could lie a little elsewhere.
 }
 
 pub data Finding {

@@ -1,0 +1,98 @@
+// Decides what to write for each span of the tape, and how sure that is.
+import ./alternatives { Finding, Verdict, judge }
+import ./framing { Span }
+import ./habits { Habits }
+import ./layout { Layout }
+import ./rows { Reader }
+import ./slots { Pick, Slot, kept }
+
+pub type Status = filler | stray | block(Finding)
+
+// A span of the tape, with the pick that's written for each of its rows.
+pub data Piece { slots: List<Slot>, picks: List<Pick>, status: Status }
+
+pub fn Piece.verdict(self) -> Verdict? {
+  if @status is :block(finding) { finding.verdict } else { none }
+}
+
+pub fn Piece.is_unresolved(self) -> Bool {
+  match @status {
+    :filler => false
+    :stray => true
+    :block(finding) => not finding.verdict.is_resolved
+  }
+}
+
+pub fn examine(tape: [Slot], span: Span, layout: Layout, limit: Int) -> Status {
+  if span.kind != :block {
+    return if span.kind == :filler { :filler } else { :stray }
+  }
+
+  var finding = judge(tape[span.frame.start..span.frame.end], layout, limit)
+  if finding.verdict == :recovered and is_contested(tape, span, finding.passing[0], layout, limit) {
+    finding.verdict = :unsure_ends
+  }
+
+  :block(finding)
+}
+
+// Returns whether the block's disputes could come out otherwise, if it lay at one of its rivals.
+fn is_contested(tape: [Slot], span: Span, picks: [Pick], layout: Layout, limit: Int) -> Bool {
+  for rival in span.rivals {
+    finding = judge(tape[rival.start..rival.end], layout, limit)
+    if finding.verdict == :too_many { return true }
+    for other in finding.passing {
+      if kept(other) == kept(picks) { continue }
+      for offset, pick in picks {
+        at = span.frame.start + offset
+        is_the_same = rival.start <= at < rival.end and other[at - rival.start] == pick
+        if not is_the_same and not tape[at].row.is_agreed() { return true }
+      }
+    }
+  }
+
+  false
+}
+
+// Returns a block's contents if they're sure enough to learn from. That includes an unresolved
+// block in which one reading passes as it stands, or a stuck hole would leave nothing to learn
+// from.
+pub fn lesson(block: [Slot], status: Status, layout: Layout) -> List<Pick>? {
+  :block(finding) = status else return none
+  match finding.verdict {
+    :intact | :recovered => finding.passing[0]
+    :ambiguous | :too_many => if passing_readings(block, layout) is [only] { only } else { none }
+    :none_pass | :wrong_size | :one_reading | :unsure_ends => none
+  }
+}
+
+fn passing_readings(block: [Slot], layout: Layout) -> List<List<Pick>> {
+  Reader.all
+    .map(reader => block.map(slot => slot.row.seen_by(reader)))
+    .filter(picks => layout.accepts(kept(picks)))
+}
+
+// Writes a version that passes if one is known, and otherwise the likeliest pick for each row.
+pub fn settle(span: [Slot], status: Status, habits: Habits, layout: Layout) -> Piece {
+  picks = match status {
+    :filler => span.map(slot => filler_pick(slot, habits, layout))
+    :stray => likeliest_picks(span, habits)
+    :block(finding) => habits.likeliest_version(span, finding.passing)
+      else habits.likeliest_version(span, passing_readings(span, layout))
+      else likeliest_picks(span, habits)
+  }
+
+  Piece { slots: span, picks, status }
+}
+
+fn likeliest_picks(span: [Slot], habits: Habits) -> List<Pick> {
+  span.map(slot => habits.likeliest_pick(slot))
+}
+
+fn filler_pick(slot: Slot, habits: Habits, layout: Layout) -> Pick {
+  for filler in [layout.leader, layout.gap] {
+    if filler is not none and slot.choices.has(filler) { return filler }
+  }
+
+  habits.likeliest_pick(slot)
+}

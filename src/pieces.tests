@@ -1,0 +1,55 @@
+import ./evidence { Frame }
+import ./rows { Row }
+
+type Seen = (u8?, u8?)
+
+const three_rows = Layout { sizes: [3], checksum: :sum, leader: 0 }
+
+fn slots_of(seen: [Seen]) -> List<Slot> {
+  seen.map(((first, second)) => Slot(Row { first, second }, 0))
+}
+
+// Settles the first rows as a block, which might instead lie at `rivals`.
+fn first_block(seen: [Seen], rivals: List<Frame> = [], limit: Int = 100) -> Piece {
+  tape = slots_of(seen)
+  span = Span { kind: :block, frame: Frame { start: 0, end: 3 }, rivals }
+  settle(tape[..3], examine(tape, span, three_rows, limit), Habits(), three_rows)
+}
+
+test "a recovered block is written as the alternative that passed" {
+  piece = first_block([(1, 9), (8, 2), (3, 3)])
+  expect piece.verdict() == :recovered and piece.picks == [1, 2, 3] and not piece.is_unresolved()
+}
+
+test "an unresolved block is written as a reading that passes, or else row by row" {
+  over_limit = first_block([(9, 1), (8, 2), (3, 3)], limit: 3)
+  expect over_limit.verdict() == :too_many and over_limit.is_unresolved()
+  expect over_limit.picks == [1, 2, 3]
+  expect first_block([(9, 1), (none, 2), (7, 7)]).picks == [9, 2, 7]
+}
+
+test "a block isn't recovered if it has another answer with its end moved" {
+  longer = Frame { start: 0, end: 4 }
+  expect first_block([(1, 1), (2, none), (3, 3), (4, 4)], [longer]).verdict() == :unsure_ends
+  expect first_block([(1, 1), (2, none), (3, 3), (5, 5)], [longer]).verdict() == :recovered
+  expect first_block([(1, 1), (2, none), (3, 3), (5, 6)], [longer], limit: 1).verdict()
+    == :unsure_ends
+}
+
+test "a rival that settles the disputes the same way is no objection" {
+  shifted = Frame { start: 1, end: 4 }
+  expect first_block([(0, 0), (2, 7), (2, 2), (4, 4)], [shifted]).verdict() == :recovered
+  expect first_block([(0, 0), (2, 7), (2, 2), (9, 9)], [shifted]).verdict() == :unsure_ends
+}
+
+test "a disputed row of filler is written as filler" {
+  span = slots_of([(4, 0), (none, 0), (5, 6)])
+  expect settle(span, :filler, Habits(), three_rows).picks == [0, 0, 5]
+}
+
+test "habits are learned from an unresolved block only if just one reading passes" {
+  over_limit = Status.block(Finding { verdict: :too_many })
+  expect lesson(slots_of([(9, 1), (8, 2), (3, 3)]), over_limit, three_rows) == [1, 2, 3]
+  expect lesson(slots_of([(2, 1), (1, 2), (3, 3)]), over_limit, three_rows) is none
+  expect lesson(slots_of([(1, 1), (2, 2), (3, 3)]), :stray, three_rows) is none
+}
