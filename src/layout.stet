@@ -42,6 +42,11 @@ pub fn Layout.accepts(self, block: [u8]) -> Bool {
   }
 }
 
+// Returns whether a good block is just as good backward.
+pub fn Layout.reads_both_ways(self) -> Bool {
+  @checksum is :zero_sum | :xor and @mark.is_empty() and @skip == 0
+}
+
 // Wrong bytes pass the checksum about once in two to this power.
 pub fn Layout.checksum_bits(self) -> Int { @checksum.rows * @holes }
 

@@ -64,3 +64,17 @@ pub fn with_flip(tape: [u8], at: Int, holes: u8 = 1) -> List<u8> {
   flipped[at] ^= holes
   flipped
 }
+
+// The chance of each fault, for each row.
+pub data Flaws { flip: F64 = 0.0, drop: F64 = 0.0, repeat: F64 = 0.0 }
+
+pub fn misread(tape: [u8], layout: Layout, flaws: Flaws, seed: Int) -> List<u8> {
+  var rng = random.new(seed), read = List<u8>()
+  for byte in tape {
+    if rng.chance(flaws.drop) { continue }
+    read.push(if rng.chance(flaws.flip) { byte ^ (u8(1) << rng.below(layout.holes)) } else { byte })
+    if rng.chance(flaws.repeat) { read.push(byte) }
+  }
+
+  read
+}

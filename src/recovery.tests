@@ -1,0 +1,117 @@
+import ./alternatives { Verdict }
+import ./layout { Checksum }
+import ./tapes { Flaws, misread, punch, with_flip, with_repeat, without }
+
+const plain = Layout { sizes: [20], checksum: :sum }
+
+fn Recovery.verdicts(self) -> List<Verdict> { @pieces.filter_map(piece => piece.verdict()) }
+
+test "faults in both readings are mended, with every checksum" {
+  layout = Layout { ..plain, checksum: each(Checksum.all), leader: 0 }
+  tape = punch(layout, 4)
+  first = with_flip(without(tape, 65), 22)
+  second = with_flip(with_repeat(tape, 70), 30, holes: 0x48)
+  recovery = recover(first, second[7..], layout, 4096)
+  expect recovery.bytes() == tape and recovery.is_complete()
+  expect recovery.verdicts() == [:recovered, :intact, :recovered, :intact]
+}
+
+test "either reading may be reversed, or both" {
+  tape = punch(plain, 3)
+  (is_first_reversed, is_second_reversed) = (each(false, true), each(false, true))
+  var first = with_flip(tape, 5), second = without(tape, 30)
+  if is_first_reversed { first.reverse() }
+  if is_second_reversed { second.reverse() }
+
+  recovery = recover(first, second, plain, 4096)
+  expect recovery.bytes() == tape and recovery.direction.is_confirmed
+  expect recovery.direction.is_reversed(:first) == is_first_reversed
+  expect recovery.direction.is_reversed(:second) == is_second_reversed
+}
+
+test "if the checksums pass both ways, the first reading is assumed to run forward" {
+  layout = Layout { ..plain, checksum: each(:xor, :zero_sum) }
+  tape = punch(layout, 3)
+  recovery = recover(tape.reversed(), tape, layout, 4096)
+  expect recovery.bytes() == tape.reversed()
+  expect recovery.direction
+    == Direction { is_first_reversed: false, are_opposed: true, is_confirmed: false }
+}
+
+test "a fault that both readers share is left alone, even though mending it would pass" {
+  damaged = with_flip(punch(plain, 3), 25)
+  recovery = recover(damaged, damaged, plain, 4096)
+  expect recovery.bytes() == damaged and not recovery.is_complete()
+  expect recovery.verdicts() == [:intact, :none_pass, :intact]
+}
+
+test "a dead hole leaves too many alternatives, but is diagnosed and guessed around" {
+  layout = Layout { sizes: [64], checksum: :crc16_arc }
+  tape = punch(layout, 5)
+  recovery = recover(tape.map(byte => byte & ~0x10), tape, layout, 4096)
+  expect recovery.verdicts() == List.filled(5, Verdict.too_many) and not recovery.is_complete()
+  expect recovery.unreliable_holes == 0x10 and recovery.bytes() == tape
+  expect recovery.habits.count(:first, :missed_hole(4)) == tape.count(byte => (byte & 0x10) != 0)
+  expect recovery.habits.count(:second, :false_hole(4)) == 0
+}
+
+test "blocks that only one reading covers are kept, but unresolved" {
+  tape = punch(plain, 4)
+  recovery = recover(tape[..60], tape[20..], plain, 4096)
+  expect recovery.bytes() == tape
+  expect recovery.verdicts() == [:one_reading, :intact, :intact, :one_reading]
+}
+
+test "readings of two different tapes recover nothing" {
+  recovery = recover(punch(plain, 10, seed: 1), punch(plain, 10, seed: 2), plain, 4096)
+  expect not recovery.verdicts().any(verdict => verdict.is_resolved)
+}
+
+test "a blank tape isn't a complete recovery" {
+  blank = List.filled(50, u8(0))
+  expect not recover(blank, blank, Layout { ..plain, leader: 0 }, 4096).is_complete()
+}
+
+test "on a long, noisy tape nearly every block is resolved, and each of those is right" {
+  layout = Layout { sizes: [64], checksum: :crc16_xmodem, leader: 0 }
+  flaws = Flaws { flip: 0.01, drop: 0.002, repeat: 0.002 }
+  tape = punch(layout, 100)
+  recovery = recover(misread(tape, layout, flaws, 1), misread(tape, layout, flaws, 2), layout, 4096)
+
+  blocks = recovery.pieces.filter(piece => piece.status is :block(_))
+  expect blocks.size == 100 and blocks.count(block => block.is_unresolved()) <= 5
+  for index, block in blocks {
+    expect block.is_unresolved() or slots.kept(block.picks) == tape[20 + 64 * index..][..64]
+  }
+}
+
+test "whatever the faults, agreed bytes are kept and every row is accounted for" (
+  seed: u16,
+  checksum: Checksum,
+  gap: u8?,
+  is_marked: Bool,
+  is_reversed: Bool,
+) {
+  layout = Layout { sizes: [8], checksum, leader: 0, gap, mark: if is_marked { [2] } else { [] } }
+  flaws = Flaws { flip: 0.05, drop: 0.03, repeat: 0.03 }
+  tape = punch(layout, 5, seed)
+  first = misread(if is_reversed { tape.reversed() } else { tape }, layout, flaws, Int(seed) + 1)
+  second = misread(tape, layout, flaws, Int(seed) + 2)
+  recovery = recover(first, second, layout, 64)
+
+  for (reader, given) in [(Reader.first, first), (Reader.second, second)] {
+    seen =
+      recovery.pieces.flat_map(piece => piece.slots.filter_map(slot => slot.row.seen_by(reader)))
+    expect given == if recovery.direction.is_reversed(reader) { seen.reversed() } else { seen }
+  }
+
+  for piece in recovery.pieces {
+    for at, slot in piece.slots {
+      expect not slot.row.is_agreed() or piece.picks[at] == slot.row.first
+    }
+
+    if piece.verdict() is some(:intact | :recovered) {
+      expect layout.accepts(slots.kept(piece.picks))
+    }
+  }
+}
