@@ -1,0 +1,41 @@
+import ./layout { Layout }
+import ./recovery as recovering
+import ./tapes { punch, with_flip, with_repeat, without }
+
+const described = Layout { sizes: [16], checksum: :crc16_arc }
+
+test "a summary of a tape with several faults" {
+  tape = with_flip(punch(described, 4), 55)
+  var first = with_repeat(tape, 20), second = with_flip(without(tape, 25), 3, holes: 0x80)
+  for at in 0..16 { first[at] &= ~0x04 }
+
+  expect text(recovering.recover(first, second.reversed(), described, 4096)) == """
+    Direction: the second reading is reversed
+    Rows: 55 the same, 8 different, 2 in only one reading
+    Unreliable holes: hole 3 (differs in 8 rows)
+    Faults in the 49 rows that could be checked:
+      first reader: missed hole 3 in 8 rows, repeated 1 row
+      second reader: dropped 1 row, added hole 8 in 1 row
+    Blocks: 1 intact, 2 recovered, 1 unresolved
+      block 1, 16 bytes at 0: recovered, 1 of 512 alternatives passed
+      block 2, 16 bytes at 16: recovered, 1 of 2 alternatives passed
+      block 4, 16 bytes at 48: unresolved, it fails its checksum
+    Wrote 64 bytes. Disputed bytes in the unresolved parts are guesses.
+
+    """
+}
+
+test "an assumed direction is said to be so" {
+  direction = Direction { is_first_reversed: false, are_opposed: true, is_confirmed: false }
+  expect describe_direction(direction)
+    == "the second reading is reversed (assumed: the checksums don't show which end is the start)"
+}
+
+test "a tape that doesn't fit its description is said not to" {
+  tape = punch(Layout { sizes: [50], checksum: :sum }, 10)
+  expect text(recovering.recover(tape, tape, described, 4096)).lines().last_items(3) == [
+    "Blocks: 0 intact, 0 recovered, 0 unresolved",
+    "  stray rows, 500 bytes at 0: unresolved, no block could be placed here",
+    "Wrote 500 bytes. No block was found, so check the description.",
+  ]
+}
