@@ -45,7 +45,7 @@ pub fn parse(text: Str) -> Layout {
 }
 
 // Returns none if the values don't suit the setting.
-fn with_setting(before: Layout, setting: Setting, values: [Str]) -> Layout? {
+fn with_setting(take before: Layout, setting: Setting, values: [Str]) -> Layout? {
   match (setting, values) {
     (:size, [_, ..]) => Layout { ..before, sizes: try parse_sizes(values) }
     (:checksum, [word]) => Layout {
