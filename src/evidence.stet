@@ -23,6 +23,9 @@ const max_surplus_rows = 2
 // A block with more repeats than this isn't looked for.
 const max_repeats = 256
 
+// A quick look at a frame reads about this many rows at most, over all its alternatives.
+const quick_rows = 8192
+
 // A stretch of rows that might be a block.
 pub data Frame { start: Int, end: Int }
 
@@ -143,7 +146,7 @@ fn Scorer.score_checksum(self, frame: Frame, size: Int, is_quick: Bool) -> Int {
 
   disputed = @before[frame.end].disputed - @before[frame.start].disputed
   if disputed == 0 { return failed_score }
-  if is_quick and disputed > 4 { return untried_score }
+  if is_quick and disputed >= (quick_rows / size).bit_width() { return untried_score }
 
   finding = alternatives.judge(@slots[frame.start..frame.end], @layout, @limit)
   match finding.verdict {

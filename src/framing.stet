@@ -27,7 +27,7 @@ pub data Framing { spans: List<Span>, score: Int }
 const stray_score = -20
 
 // A path that's further than this behind the best so far has probably lost the blocks.
-const lost_margin = 14
+const lost_margin = 19
 const rival_margin = 6
 const convincing_score = 4
 const unreached = -(1 << 60)
