@@ -13,8 +13,12 @@ const wrong_size_score = -10
 const mark_score = 3
 
 // A lone row is probably real, unless it's a repeat. These are for assuming the opposite.
-pub const invented_row_score = -6
+const invented_row_score = -6
 const real_repeat_score = -2
+
+// This is for a row of filler that neither reader saw as filler. It's small, since a long leader
+// that only one of them read may have many.
+pub const misread_filler_score = -2
 
 // How far a block's size may be from the number of its rows that are probably real.
 const max_missing_rows = 8
@@ -108,13 +112,18 @@ fn score_surplus(rows: Int) -> Int {
   if rows > 0 { rows * invented_row_score } else { -rows * real_repeat_score }
 }
 
-// Blank tape passes most checksums wherever it's cut, so rows that could be filler with a few
-// faults never score more as a block than they would as filler.
+// Blank tape passes most checksums wherever it's cut. So rows that could be filler score no more as
+// a block than as filler, unless they pass with more than a couple of them punched.
 fn Scorer.capped_if_blank(self, frame: Frame, score: Int) -> Int {
   (from, to) = (@before[frame.start], @before[frame.end])
   punched = to.punched - from.punched
-  is_blank = to.surely_punched == from.surely_punched and 4 * punched <= frame.end - frame.start
-  if is_blank { min(score, punched * invented_row_score) } else { score }
+  could_be_filler =
+    to.surely_punched == from.surely_punched and 4 * punched <= frame.end - frame.start
+  if could_be_filler and (score <= 0 or punched <= 2) {
+    min(score, punched * misread_filler_score)
+  } else {
+    score
+  }
 }
 
 fn Scorer.can_have_size(self, frame: Frame, size: Int) -> Bool {

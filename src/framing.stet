@@ -113,7 +113,7 @@ fn explore(tape: [Slot], layout: Layout, max_alternatives: Int) -> Paths {
 // didn't agree.
 fn filler_score(slot: Slot, filler: u8?) -> Int? {
   if shows(slot, filler) { return 0 }
-  if filler is none or slot.row.is_agreed() { none } else { evidence.invented_row_score }
+  if filler is none or slot.row.is_agreed() { none } else { evidence.misread_filler_score }
 }
 
 fn Paths.best_spans(self) -> List<Span> {

@@ -115,3 +115,19 @@ test "whatever the faults, agreed bytes are kept and every row is accounted for"
     }
   }
 }
+
+test "faults in a trailer that only one reader read don't make a block of it" {
+  layout = Layout { sizes: [64], checksum: :sum, leader: 0 }
+  tape = punch(layout, 2)
+  var longer = tape + List.filled(200, u8(0))
+
+  // Faults that happened to add up to a checksum would count as a block, and these don't.
+  for at in [5, 15, 25, 35] { longer[tape.size + at] = 0x04 }
+  expect recover(tape, longer, layout, 4096).verdicts() == [:intact, :intact]
+}
+
+test "a nearly blank block that only one reader read isn't taken for trailer" {
+  layout = Layout { ..plain, leader: 0 }
+  tape = punch(plain, 2) + tapes.sealed([1, 2] + List.filled(17, u8(0)), plain)
+  expect recover(tape, tape[..40], layout, 4096).verdicts() == [:intact, :intact, :one_reading]
+}
