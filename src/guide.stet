@@ -13,7 +13,8 @@ const window_rows = 8
 pub fn centers(first: [u8], second: [u8]) -> List<Int> {
   // A stuck hole could spoil every landmark, so each hole in turn is ignored.
   chains = List.filled_by(8, hole => longest_chain(landmarks(first, second, hole)))
-  chain = chains.max_by(points => points.size) else panic("there are eight chains")
+  var chain = chains.max_by(points => points.size) else panic("there are eight chains")
+  if chain.is_empty() { chain = ends_of_data(first, second) else [] }
 
   var counts: List<Int> = [0], from = Point { first: 0, second: 0 }
   for to in with_ends(chain, Point { first: first.size, second: second.size }) {
@@ -26,6 +27,27 @@ pub fn centers(first: [u8], second: [u8]) -> List<Int> {
   }
 
   counts
+}
+
+// A tape that repeats itself has no landmarks, but its leader still ends and its trailer begins.
+fn ends_of_data(first: [u8], second: [u8]) -> List<Point>? {
+  (in_first, in_second) = (busy_places(first), busy_places(second))
+  [
+    Point { first: try in_first.first(), second: try in_second.first() },
+    Point { first: try in_first.last(), second: try in_second.last() },
+  ]
+}
+
+// Returns where a window has more changes than a couple of faults in a leader would give it.
+fn busy_places(bytes: [u8]) -> List<Int> {
+  var places = List<Int>()
+  for at in 0..bytes.size - window_rows {
+    var changes = 0
+    for row in at..at + window_rows { changes += Int(bytes[row] != bytes[row + 1]) }
+    if changes > 4 { places.push(at) }
+  }
+
+  places
 }
 
 // Extends the chain in step at both ends until a reading runs out, and then goes on to `end`.

@@ -32,3 +32,10 @@ test "the counts start at 0, never fall and stay inside the second reading" (cut
   expect counts.size == 301 and counts[0] == 0
   expect counts.is_sorted() and counts[300] <= shuffled.size
 }
+
+test "a tape that repeats itself is lined up by where its leader ends" {
+  (blank, data) = (List.filled(1000, u8(0)), List.filled_by(3000, at => u8(at % 30)))
+  margin = blank[..10]
+  counts = centers(blank + data + margin, margin + data + blank)
+  expect counts[1000] == 10 and counts[3900] == 2910
+}
