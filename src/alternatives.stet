@@ -70,35 +70,45 @@ pub fn try_all(block: [Slot], layout: Layout) -> List<List<Pick>> {
   // Every alternative that hasn't been tried yet begins with one of these.
   var pending: List<List<Pick>> = [[]]
   while pending.pop() is some(start) {
-    picks = with_forced_picks(start, block)
-    if picks.size < block.size {
-      for choice in block[picks.size].choices {
-        longer = picks + [choice]
-        if can_reach_a_size(longer, block, layout) { pending.push(longer) }
-      }
-    } else {
-      bytes = kept(picks)
-      if layout.accepts(bytes) and not seen.has(bytes) {
-        seen.add(bytes)
-        passing.push(picks)
-      }
+    picks = complete(start, block, layout, edit pending) else continue
+    bytes = kept(picks)
+    if layout.accepts(bytes) and not seen.has(bytes) {
+      seen.add(bytes)
+      passing.push(picks)
     }
   }
 
   passing
 }
 
-// Goes on as far as the next row that has more than one choice.
-fn with_forced_picks(take picks: List<Pick>, block: [Slot]) -> List<Pick> {
-  while picks.size < block.size and block[picks.size].choices.size == 1 {
-    picks.push(block[picks.size].choices[0])
+// Takes `picks` on to the end of the block, and adds each turning that it passes to `pending`.
+// Returns none if it can't reach a block's size.
+fn complete(
+  take picks: List<Pick>,
+  block: [Slot],
+  layout: Layout,
+  edit pending: List<List<Pick>>,
+) -> List<Pick>? {
+  var left_out = picks.count(pick => pick is none)
+  var lone_ahead = block[picks.size..].count(slot => slot.row.is_lone())
+  for at in picks.size..block.size {
+    slot = block[at]
+    if slot.choices is [only] {
+      picks.push(only)
+      continue
+    }
+
+    lone_ahead -= Int(slot.row.is_lone())
+    var viable = slot.choices.filter(choice => {
+      most = block.size - left_out - Int(choice is none)
+      layout.sizes.any(size => most - lone_ahead <= size <= most)
+    })
+
+    pick = try viable.pop()
+    for other in viable { pending.push(picks + [other]) }
+    picks.push(pick)
+    left_out += Int(pick is none)
   }
 
   picks
-}
-
-fn can_reach_a_size(start: [Pick], block: [Slot], layout: Layout) -> Bool {
-  most = block.size - start.count(pick => pick is none)
-  least = most - block[start.size..].count(slot => slot.row.is_lone())
-  layout.sizes.any(size => least <= size <= most)
 }
