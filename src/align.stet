@@ -141,8 +141,13 @@ fn continues_run(trace: u8, move: Move) -> Bool {
 }
 
 fn rows_along(take moves: List<Move>, first: [u8], second: [u8]) -> List<Row> {
+  claim reading(result, :first) == first and reading(result, :second) == second
+
   var aligned = List<Row>(), i = 0, j = 0
   while i < first.size or j < second.size {
+    invariant 0 <= i <= first.size and reading(aligned, :first) == first[..i]
+    invariant 0 <= j <= second.size and reading(aligned, :second) == second[..j]
+
     move = moves.pop() else panic("a path covers both readings")
     var row = Row {
       first: if move == :second { none } else { first[i] },

@@ -2,7 +2,7 @@
 //
 // An alternative takes one choice for each row, and keeps as many bytes as a block may have.
 import ./layout { Layout }
-import ./slots { Pick, Slot, kept }
+import ./slots { Pick, Slot, is_version, kept }
 
 pub table Verdict | is_resolved: Bool {
   intact          | true   // The readings agree, and pass the checksum.
@@ -21,13 +21,45 @@ pub data Finding {
   passing: List<List<Pick>> = [],  // Alternatives that give the same bytes are listed once.
 }
 
+pub spec fn passes(block: [Slot], layout: Layout, picks: [Pick]) -> Bool {
+  is_version(block, picks) and layout.accepts(kept(picks))
+}
+
+// These picks pass, and no version of the block that passes has other bytes.
+pub spec fn is_sole_pass(block: [Slot], layout: Layout, picks: [Pick]) -> Bool {
+  passes(block, layout, picks) and every other: List<Pick> {
+    if passes(block, layout, other) { kept(other) == kept(picks) }
+  }
+}
+
+spec fn is_start(block: [Slot], start: [Pick]) -> Bool {
+  start.size <= block.size and is_version(block[..start.size], start)
+}
+
+spec fn begins(start: [Pick], picks: [Pick]) -> Bool {
+  start.size <= picks.size and every at in 0..start.size { start[at] == picks[at] }
+}
+
 pub fn judge(block: [Slot], layout: Layout, limit: Int) -> Finding {
+  claim every picks in result.passing { passes(block, layout, picks) }
+  claim if result.verdict.is_resolved {
+    result.passing.size == 1 and is_sole_pass(block, layout, result.passing[0])
+  }
+
+  claim if result.verdict.is_resolved { count_within(block, layout, limit) is not none }
+
+  // A block that could be resolved isn't given up on.
+  claim every picks: List<Pick> {
+    if is_sole_pass(block, layout, picks) and count_within(block, layout, limit) is not none {
+      result.verdict.is_resolved or block.all(slot => slot.row.is_lone())
+    }
+  }
+
   if block.all(slot => slot.row.is_lone()) { return Finding { verdict: :one_reading } }
   tried = count_within(block, layout, limit) else return Finding { verdict: :too_many }
-  if tried == 0 { return Finding { verdict: :wrong_size } }
-
   passing = try_all(block, layout)
   verdict: Verdict = match passing.size {
+    0 if tried == 0 => :wrong_size
     0 => :none_pass
     1 if block.all(slot => slot.row.is_agreed()) => :intact
     1 => :recovered
@@ -65,11 +97,34 @@ fn binomial(items: Int, chosen: Int) -> Int? {
 
 // Returns the alternatives that pass, leaving out any that give the same bytes as an earlier one.
 pub fn try_all(block: [Slot], layout: Layout) -> List<List<Pick>> {
+  claim every picks in result { passes(block, layout, picks) }
+  claim if result.size > 1 { kept(result[0]) != kept(result[1]) }
+  claim every other: List<Pick> {
+    if passes(block, layout, other) {
+      any picks in result { kept(picks) == kept(other) }
+    }
+  }
+
   var passing = List<List<Pick>>(), seen = Set<List<u8>>()
 
   // Every alternative that hasn't been tried yet begins with one of these.
   var pending: List<List<Pick>> = [[]]
   while pending.pop() is some(start) {
+    invariant every begun in pending { is_start(block, begun) }
+
+    invariant every picks in passing { passes(block, layout, picks) }
+    invariant every picks in passing { seen.has(kept(picks)) }
+    invariant if passing.size > 1 { kept(passing[0]) != kept(passing[1]) }
+    invariant every bytes in seen {
+      any picks in passing { kept(picks) == bytes }
+    }
+
+    invariant every other: List<Pick> {
+      if passes(block, layout, other) {
+        seen.has(kept(other)) or any begun in pending { begins(begun, other) }
+      }
+    }
+
     picks = complete(start, block, layout, edit pending) else continue
     bytes = kept(picks)
     if layout.accepts(bytes) and not seen.has(bytes) {
@@ -89,9 +144,34 @@ fn complete(
   layout: Layout,
   edit pending: List<List<Pick>>,
 ) -> List<Pick>? {
+  proved require is_start(block, picks)
+  proved require every begun in pending { is_start(block, begun) }
+
+  claim every begun in pending { is_start(block, begun) }
+
+  claim if result is some(whole) { is_version(block, whole) }
+  claim every begun in old pending { pending.has(begun) }
+  claim every other: List<Pick> {
+    if passes(block, layout, other) and begins(old picks, other) {
+      result == other or any begun in pending { begins(begun, other) }
+    }
+  }
+
   var left_out = picks.count(pick => pick is none)
   var lone_ahead = block[picks.size..].count(slot => slot.row.is_lone())
   for at in picks.size..block.size {
+    invariant picks.size == at and is_start(block, picks)
+    invariant left_out == picks.count(pick => pick is none)
+    invariant lone_ahead == block[at..].count(slot => slot.row.is_lone())
+    invariant every begun in pending { is_start(block, begun) }
+
+    invariant every begun in old pending { pending.has(begun) }
+    invariant every other: List<Pick> {
+      if passes(block, layout, other) and begins(old picks, other) {
+        begins(picks, other) or any begun in pending { begins(begun, other) }
+      }
+    }
+
     slot = block[at]
     if slot.choices is [only] {
       picks.push(only)
@@ -104,11 +184,44 @@ fn complete(
       layout.sizes.any(size => most - lone_ahead <= size <= most)
     })
 
+    prove every other: List<Pick> {
+      if passes(block, layout, other) and begins(picks, other) { viable.has(other[at]) }
+    } by {
+      prove other[..at + 1] == picks + [other[at]]
+      size_is_bounded(block, other, at + 1)
+    }
+
     pick = try viable.pop()
-    for other in viable { pending.push(picks + [other]) }
+    spec earlier = pending
+    for index, choice in viable {
+      invariant every begun in pending { is_start(block, begun) }
+      invariant every begun in earlier { pending.has(begun) }
+      invariant every done in viable[..index] { pending.has(picks + [done]) }
+
+      pending.push(picks + [choice])
+    }
+
+    prove every other: List<Pick> {
+      if passes(block, layout, other) and begins(picks, other) {
+        begins(picks + [other[at]], other)
+          and (other[at] == pick or pending.has(picks + [other[at]]))
+      }
+    }
+
     picks.push(pick)
     left_out += Int(pick is none)
   }
 
   picks
+}
+
+// Past any point, a version can only leave out lone rows.
+proof fn size_is_bounded(block: [Slot], picks: [Pick], at: Int) {
+  require is_version(block, picks) and 0 <= at <= block.size
+  claim kept(picks).size <= block.size - picks[..at].count(pick => pick is none)
+  claim kept(picks).size + block[at..].count(slot => slot.row.is_lone())
+    >= block.size - picks[..at].count(pick => pick is none)
+  decreases block.size - at
+
+  if at < block.size { size_is_bounded(block, picks, at + 1) }
 }

@@ -40,6 +40,11 @@ pub fn Slot.new(row: Row, unreliable: u8) -> Slot {
   Slot { row, choices }
 }
 
+// A version of some rows takes one of the choices for each.
+pub spec fn is_version(span: [Slot], picks: [Pick]) -> Bool {
+  picks.size == span.size and every at in 0..span.size { span[at].choices.has(picks[at]) }
+}
+
 // Returns the bytes that these picks put on the tape.
 pub fn kept(picks: [Pick]) -> List<u8> { picks.filter_map(pick => pick) }
 
