@@ -40,13 +40,20 @@ spec fn begins(start: [Pick], picks: [Pick]) -> Bool {
   start.size <= picks.size and every at in 0..start.size { start[at] == picks[at] }
 }
 
-pub fn judge(block: [Slot], layout: Layout, limit: Int) -> Finding {
-  claim every picks in result.passing { passes(block, layout, picks) }
-  claim if result.verdict.is_resolved {
-    result.passing.size == 1 and is_sole_pass(block, layout, result.passing[0])
-  }
+pub spec fn is_sound(finding: Finding, block: [Slot], layout: Layout, limit: Int) -> Bool {
+  (every picks in finding.passing { passes(block, layout, picks) })
+    and if finding.verdict.is_resolved {
+      finding.passing.size == 1
+        and is_sole_pass(block, layout, finding.passing[0])
+        and count_within(block, layout, limit) is not none
+        and (finding.verdict == :intact) == block.all(slot => slot.row.is_agreed())
+    } else {
+      true
+    }
+}
 
-  claim if result.verdict.is_resolved { count_within(block, layout, limit) is not none }
+pub fn judge(block: [Slot], layout: Layout, limit: Int) -> Finding {
+  claim is_sound(result, block, layout, limit)
 
   // A block that could be resolved isn't given up on.
   claim every picks: List<Pick> {

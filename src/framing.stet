@@ -19,8 +19,15 @@ pub data Span {
   rivals: List<Frame> = [],  // Other places for this block that explain the tape nearly as well.
 }
 
-// The spans cover all the rows, in order.
 pub data Framing { spans: List<Span>, score: Int }
+
+// Each span starts where the one before it ends, from the first row to the last.
+pub spec fn covers(spans: [Span], rows: Int) -> Bool {
+  (every at in 0..spans.size { spans[at].frame.start == end_of(spans[..at]) })
+    and end_of(spans) == rows
+}
+
+pub spec fn end_of(spans: [Span]) -> Int { spans.last()?.frame.end else 0 }
 
 // A run of stray rows costs the same whatever its length. That's more than a checksum can score, so
 // a chance pass in the middle of junk isn't taken for a block.
@@ -43,6 +50,9 @@ fn Step.frame(self) -> Frame { Frame { start: @from / 2, end: @to / 2 } }
 // The steps are in the order of their starts. For each node, there's the best score of a path to it
 // and that path's last step.
 type Paths { steps: List<Step>, best: List<Int>, last_step: List<Step?> }
+  claim every node, last in @last_step {
+    if last is some(step) { step.to == node }
+  }
 
 fn Paths.add(edit self, step: Step) {
   score = @best[step.from] + step.score
@@ -56,9 +66,13 @@ fn Paths.add(edit self, step: Step) {
 }
 
 pub fn find_blocks(tape: [Slot], layout: Layout, max_alternatives: Int) -> Framing {
+  claim covers(result.spans, tape.size)
+
   paths = explore(tape, layout, max_alternatives)
   var spans = paths.best_spans()
   for rival in paths.close_contenders() {
+    invariant covers(spans, tape.size)
+
     middle = (rival.start + rival.end) / 2
     edit span = spans[spans.partition_point(each => each.frame.end <= middle)]
     if span.kind == :block and span.frame != rival { span.rivals.push_unique(rival) }
@@ -68,6 +82,8 @@ pub fn find_blocks(tape: [Slot], layout: Layout, max_alternatives: Int) -> Frami
 }
 
 fn explore(tape: [Slot], layout: Layout, max_alternatives: Int) -> Paths {
+  claim result.best.size == outside(tape.size) + 1
+
   scorer = Scorer(tape, layout, max_alternatives)
   nodes = outside(tape.size) + 1
   var paths = Paths {
@@ -117,8 +133,14 @@ fn filler_score(slot: Slot, filler: u8?) -> Int? {
 }
 
 fn Paths.best_spans(self) -> List<Span> {
+  claim covers(result, (@best.size - 1) / 2)
+
   var spans = List<Span>(), node = @best.size - 1
   while node != outside(0) {
+    invariant (spans.last()?.frame.start else (@best.size - 1) / 2) == node / 2
+    invariant if spans.size > 0 { spans[0].frame.end == (@best.size - 1) / 2 }
+    invariant every at in 1..spans.size { spans[at].frame.end == spans[at - 1].frame.start }
+
     step = @last_step[node] else panic("every node on the best path was reached")
     if step.kind != :block and edit spans.last() is some(later) and later.kind == step.kind {
       later.frame.start = step.frame().start

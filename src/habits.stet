@@ -65,11 +65,15 @@ fn Habits.surprise(self, row: Row, pick: Pick) -> F64 {
 
 // A tie goes to the first reader.
 pub fn Habits.likeliest_pick(self, slot: Slot) -> Pick {
+  claim slot.choices.has(result)
+
   slot.choices.min_by(pick => @surprise(slot.row, pick)) else panic("a slot has a choice")
 }
 
 // Returns none if there are no versions.
 pub fn Habits.likeliest_version(self, block: [Slot], versions: [List<Pick>]) -> List<Pick>? {
+  claim if result is some(picks) { versions.has(picks) } else { versions.is_empty() }
+
   versions.min_by(picks => {
     var total = 0.0
     for at, slot in block { total += @surprise(slot.row, picks[at]) }

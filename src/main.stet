@@ -80,6 +80,9 @@ fn write_results(options: Options, recovered: Recovery) {
 
 // Returns whether the whole tape was resolved.
 fn run(options: Options) -> Bool {
+  // Nothing is saved until the outputs have been checked against the inputs.
+  claim before io.save(_, _) { refuse_overwriting returned _ }
+
   described = read_layout(options.description)
   first = read_reading(options.first, described)
   second = read_reading(options.second, described)

@@ -1,10 +1,10 @@
 // Decides what to write for each span of the tape, and how sure that is.
-import ./alternatives { Finding, Verdict, judge }
+import ./alternatives { Finding, Verdict, is_sound, judge }
 import ./framing { Span }
 import ./habits { Habits }
 import ./layout { Layout }
 import ./rows { Reader }
-import ./slots { Pick, Slot, kept }
+import ./slots { Pick, Slot, is_version, kept }
 
 pub type Status = filler | stray | block(Finding)
 
@@ -24,6 +24,10 @@ pub fn Piece.is_unresolved(self) -> Bool {
 }
 
 pub fn examine(tape: [Slot], span: Span, layout: Layout, limit: Int) -> Status {
+  claim if result is :block(finding) {
+    is_sound(finding, tape[span.frame.start..span.frame.end], layout, limit)
+  }
+
   if span.kind != :block {
     return if span.kind == :filler { :filler } else { :stray }
   }
@@ -74,6 +78,13 @@ fn passing_readings(block: [Slot], layout: Layout) -> List<List<Pick>> {
 
 // Writes a version that passes if one is known, and otherwise the likeliest pick for each row.
 pub fn settle(span: [Slot], status: Status, habits: Habits, layout: Layout) -> Piece {
+  proved require if status is :block(finding) {
+    every picks in finding.passing { is_version(span, picks) }
+  }
+
+  claim result.slots == span and result.status == status and is_version(span, result.picks)
+  claim if status is :block(finding) and finding.passing is [only] { result.picks == only }
+
   picks = match status {
     :filler => span.map(slot => filler_pick(slot, habits, layout))
     :stray => likeliest_picks(span, habits)

@@ -1,11 +1,12 @@
 // Takes two readings through every stage, from aligning them to choosing each byte.
 import ./align
-import ./framing { Span }
+import ./alternatives { count_within, is_sole_pass, is_sound }
+import ./framing { Span, covers, end_of }
 import ./habits { Habits }
 import ./layout { Layout }
 import ./pieces { Piece, Status }
-import ./rows { Reader }
-import ./slots { Slot }
+import ./rows { Reader, Row, reading }
+import ./slots { Slot, is_supported, is_version }
 
 pub data Direction {
   is_first_reversed: Bool,
@@ -39,24 +40,73 @@ pub fn Recovery.is_complete(self) -> Bool {
 const direction_margin = 6
 
 pub fn recover(first: [u8], second: [u8], layout: Layout, limit: Int) -> Recovery {
+  // The pieces hold every row of both readings, once and in order.
+  claim reading(rows_of(result.pieces), :first)
+    == turned(first, result.direction.is_reversed(:first))
+  claim reading(rows_of(result.pieces), :second)
+    == turned(second, result.direction.is_reversed(:second))
+
+  // A byte that they agree on is written as it is, and no other is made up.
+  claim every piece in result.pieces {
+    piece.picks.size == piece.slots.size and every at, slot in piece.slots {
+      (slot.row.first != slot.row.second or piece.picks[at] == slot.row.first)
+        and is_supported(slot.row, piece.picks[at])
+    }
+  }
+
+  // A block is only resolved if it's within the limit, and what's written is all that passes.
+  claim every piece in result.pieces {
+    if piece.verdict() is some(:intact | :recovered) {
+      is_sole_pass(piece.slots, layout, piece.picks)
+        and count_within(piece.slots, layout, limit) is not none
+    }
+  }
+
   pairing = align.pair_up(first, second)
   disagreements = slots.disagreements(pairing.rows, layout.holes)
   unreliable_holes = slots.unreliable_holes(disagreements)
   var tape = pairing.rows.map(row => Slot(row, unreliable_holes))
+  prove tape.map(slot => slot.row) == pairing.rows
 
   (direction, spans) = find_direction(tape, pairing.are_opposed, layout, limit)
   if direction.is_first_reversed { tape.reverse() }
+  prove tape.map(slot => slot.row)
+    == if direction.is_first_reversed { pairing.rows.reversed() } else { pairing.rows }
+  proof reading_reversed(pairing.rows, :first)
+  proof reading_reversed(pairing.rows, :second)
 
   statuses = spans.map(span => pieces.examine(tape, span, layout, limit))
   habits = learn_habits(tape, spans, statuses, layout)
   var settled = List<Piece>()
   for index, span in spans {
-    settled.push(
-      pieces.settle(tape[span.frame.start..span.frame.end], statuses[index], habits, layout)
-    )
+    invariant 0 <= end_of(spans[..index]) <= tape.size
+    invariant settled.flat_map(piece => piece.slots) == tape[..end_of(spans[..index])]
+    invariant every piece in settled { is_version(piece.slots, piece.picks) }
+    invariant every piece in settled {
+      if piece.verdict() is some(:intact | :recovered) {
+        is_sole_pass(piece.slots, layout, piece.picks)
+          and count_within(piece.slots, layout, limit) is not none
+      }
+    }
+
+    covered = tape[span.frame.start..span.frame.end]
+    settled.push(pieces.settle(covered, statuses[index], habits, layout))
   }
 
   Recovery { pieces: settled, direction, disagreements, unreliable_holes, habits }
+}
+
+spec fn rows_of(settled: [Piece]) -> [Row] {
+  settled.flat_map(piece => piece.slots).map(slot => slot.row)
+}
+
+spec fn turned(bytes: [u8], is_reversed: Bool) -> [u8] {
+  if is_reversed { bytes.reversed() } else { bytes }
+}
+
+proof fn reading_reversed(aligned: [Row], reader: Reader) {
+  claim aligned.reversed().filter_map(row => row.seen_by(reader))
+    == aligned.filter_map(row => row.seen_by(reader)).reversed()
 }
 
 // Looks for blocks in both directions, and returns the spans in the one that's chosen.
@@ -66,6 +116,8 @@ fn find_direction(
   layout: Layout,
   limit: Int,
 ) -> (Direction, List<Span>) {
+  claim result.0.are_opposed == are_opposed and covers(result.1, tape.size)
+
   forward = framing.find_blocks(tape, layout, limit)
   if layout.reads_both_ways() {
     return (Direction { is_first_reversed: false, are_opposed, is_confirmed: false }, forward.spans)
