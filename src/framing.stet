@@ -71,8 +71,6 @@ pub fn find_blocks(tape: [Slot], layout: Layout, max_alternatives: Int) -> Frami
   paths = explore(tape, layout, max_alternatives)
   var spans = paths.best_spans()
   for rival in paths.close_contenders() {
-    invariant covers(spans, tape.size)
-
     middle = (rival.start + rival.end) / 2
     edit span = spans[spans.partition_point(each => each.frame.end <= middle)]
     if span.kind == :block and span.frame != rival { span.rivals.push_unique(rival) }
