@@ -1,4 +1,5 @@
 // Tells the user what was found. Holes are numbered from 1, for the least significant bit.
+import unicode
 import ./alternatives { Finding }
 import ./habits { Fault, Habits }
 import ./recovery { Direction, Recovery }
@@ -6,20 +7,15 @@ import ./rows { Reader }
 import ./slots { kept }
 
 pub fn text(recovery: Recovery) -> Text {
-  var lines: List<Text> = [
+  lines: List<Text> = [
     "Direction: {describe_direction(recovery.direction)}",
     "Rows: {describe_rows(recovery)}",
     "Unreliable holes: {describe_holes(recovery)}",
-    "Faults in the {recovery.habits.rows_checked.with_noun("row")} that could be checked:",
+    "Faults in the {recovery.habits.rows_checked} rows that could be checked:{describe_faults(recovery.habits)}",
+    "Blocks: {describe_blocks(recovery)}",
   ]
-  for reader in Reader.all {
-    lines.push("  {reader.name} reader: {describe_faults(recovery.habits, reader)}")
-  }
 
-  lines.push("Blocks: {describe_blocks(recovery)}")
-  lines.append(details(recovery))
-  lines.push(conclusion(recovery))
-  lines.join("\n") + "\n"
+  (lines + details(recovery) + [conclusion(recovery)]).join("\n") + "\n"
 }
 
 fn describe_direction(direction: Direction) -> Text {
@@ -51,32 +47,37 @@ fn describe_holes(recovery: Recovery) -> Text {
     }
   }
 
-  list_or_none(found)
+  if found.is_empty() { "none" } else { found.join(", ") }
 }
 
-// Lists the commonest faults first.
-fn describe_faults(habits: Habits, reader: Reader) -> Text {
+// Returns a table with the commonest faults first.
+fn describe_faults(habits: Habits) -> Text {
   var faults: List<Fault> = [:dropped_row, :repeated_row, :invented_row]
   for hole in 0..8 { faults.extend([:missed_hole(hole), :false_hole(hole)]) }
-  faults.retain(fault => habits.count(reader, fault) > 0)
-  faults.sort_by(fault => -habits.count(reader, fault))
-  list_or_none(
-    faults.map(fault => describe_fault(fault, habits.count(reader, fault).with_noun("row")))
-  )
-}
+  faults.retain(fault => Reader.all.any(reader => habits.count(reader, fault) > 0))
+  faults.sort_by(fault => -Reader.all.sum(reader => habits.count(reader, fault)))
+  if faults.is_empty() { return " none" }
 
-fn describe_fault(fault: Fault, rows: Str) -> Text {
-  match fault {
-    :dropped_row => "dropped {rows}"
-    :repeated_row => "repeated {rows}"
-    :invented_row => "invented {rows}"
-    :missed_hole(hole) => "missed hole {hole + 1} in {rows}"
-    :false_hole(hole) => "added hole {hole + 1} in {rows}"
+  var cells: List<List<Text>> = [["", "first reader", "second reader"]]
+  for fault in faults {
+    cells.push([
+      "  {fault_name(fault)}",
+      "{habits.count(:first, fault)}",
+      "{habits.count(:second, fault)}",
+    ])
   }
+
+  "\n{unicode.format_table(cells, [:left, :right, :right]).trim_end()}"
 }
 
-fn list_or_none(items: [Text]) -> Text {
-  if items.is_empty() { "none" } else { items.join(", ") }
+fn fault_name(fault: Fault) -> Text {
+  match fault {
+    :dropped_row => "dropped a row"
+    :repeated_row => "repeated a row"
+    :invented_row => "invented a row"
+    :missed_hole(hole) => "missed hole {hole + 1}"
+    :false_hole(hole) => "added hole {hole + 1}"
+  }
 }
 
 fn describe_blocks(recovery: Recovery) -> Text {

@@ -14,8 +14,11 @@ test "a summary of a tape with several faults" {
     Rows: 55 the same, 8 different, 2 in only one reading
     Unreliable holes: hole 3 (differs in 8 rows)
     Faults in the 49 rows that could be checked:
-      first reader: missed hole 3 in 8 rows, repeated 1 row
-      second reader: dropped 1 row, added hole 8 in 1 row
+                      first reader  second reader
+      missed hole 3              8              0
+      dropped a row              0              1
+      repeated a row             1              0
+      added hole 8               0              1
     Blocks: 1 intact, 2 recovered, 1 unresolved
       block 1, 16 bytes at 0: recovered, 1 of 512 alternatives passed
       block 2, 16 bytes at 16: recovered, 1 of 2 alternatives passed
