@@ -1,0 +1,65 @@
+#!/usr/bin/env python3
+"""Recovers a full 1,000-foot reel of 120,000 rows, and checks it against the tape that was punched."""
+import binascii
+import collections
+import csv
+import os
+import random
+import subprocess
+
+rng = random.Random(1)
+
+
+def punch_block():
+    data = rng.randbytes(126)
+    return data + binascii.crc_hqx(data, 0).to_bytes(2, "big")
+
+
+def misread(tape, hole_3_misses):
+    read = bytearray()
+    for byte in tape:
+        if rng.random() < 0.0005:
+            continue
+        seen = byte ^ (1 << rng.randrange(8)) if rng.random() < 0.002 else byte
+        read.append(seen & ~0x04 if rng.random() < hole_3_misses else seen)
+        if rng.random() < 0.0005:
+            read.append(byte)
+    return bytes(read)
+
+
+blocks = [punch_block() for _ in range(940)]
+tape = b"".join(blocks)
+files = {
+    "first": misread(bytes(300) + tape + bytes(50), 0.03)[::-1],
+    "second": misread(bytes(40) + tape + bytes(400), 0),
+    "description": b"size 128\nchecksum crc16-xmodem\nleader 00\n",
+}
+for name, contents in files.items():
+    with open(name, "wb") as file:
+        file.write(contents)
+
+command = [os.environ["PROGRAM"], *files, "--out", "out", "--record", "record"]
+run = subprocess.run(command, capture_output=True, text=True)
+assert "Direction: the first reading is reversed\n" in run.stdout, run.stdout[:500] + run.stderr
+assert "Unreliable holes: hole 3 (" in run.stdout, run.stdout[:500]
+
+with open("record") as file:
+    rows = list(csv.DictReader(file))
+with open("out", "rb") as file:
+    assert file.read() == bytes(int(row["byte"], 16) for row in rows if row["byte"])
+
+found, statuses = collections.defaultdict(bytearray), {}
+for row in rows:
+    for name in ("first", "second"):
+        if row[f"{name}_offset"]:
+            assert files[name][int(row[f"{name}_offset"])] == int(row[f"{name}_byte"], 16), row
+    if row["first_byte"] == row["second_byte"]:
+        assert row["byte"] == row["first_byte"], row
+    if row["block"] and row["byte"]:
+        found[int(row["block"])].append(int(row["byte"], 16))
+        statuses[int(row["block"])] = row["status"]
+
+resolved = [number for number, status in statuses.items() if not status.startswith("unresolved")]
+assert len(statuses) == 940 and len(resolved) >= 930, collections.Counter(statuses.values())
+assert all(found[number] == blocks[number - 1] for number in resolved)
+assert run.returncode == (0 if len(resolved) == 940 else 1)
