@@ -10,6 +10,11 @@
 - **Should a lone pass be trusted when the checksum is weak?** The spec says so, and so it's called
   recovered. But if both readers made the same mistake in a block, a wrong alternative can be the
   only one to pass. With a checksum of eight holes, each one that's tried has 1 chance in 256.
+  In a simulation with such a checksum, blocks of 128 and each reader wrong in about 1 row in 70,
+  2 of 703 recovered blocks were wrong. The summary says how many alternatives each block had.
+- **Should a checksum that can't see zeros be trusted?** `zero-sum`, `xor` and the CRCs still pass
+  when a zero moves from one end of a block to the other. So on a tape with many zeros and no mark,
+  a zero that both readers dropped or repeated may go unnoticed, or be blamed on another block.
 
 ## Rules that must always hold
 1. A byte on which both aligned readings agree is never changed or left out.
@@ -19,3 +24,23 @@
 4. Nothing is made up: every hole that's written, or left blank, was seen so by one of the readers.
 5. The record accounts for every row of both readings, and says truly where each byte came from.
 6. The readings and the description are never overwritten.
+
+## Other rules
+- An alternative takes one choice for each row, and has a block's size. A row that differs is either
+  reader's byte, or that byte with some unreliable holes from the other. A row that only one reader
+  saw is kept or left out. Alternatives that give the same bytes pass as one.
+- A hole is unreliable if the readings differ there in at least 3m + 5 rows, where m is the median
+  for all the holes. That adds alternatives. Habits never remove one, or resolve a block.
+- Faults are counted in intact and recovered blocks, and in blocks with several passes or too many
+  alternatives in which just one reading passes as it stands.
+- An unresolved block is still written. It's the likeliest alternative that passed, by the readers'
+  habits, or else a reading that passes as it stands, or else the likeliest choice for each row.
+- Leader, trailer and gaps are written too. A disputed row there is filler if either reader saw it
+  so, and doesn't affect the exit code. Blank blocks next to the leader or a gap count as filler.
+- The checksums decide which end of the tape is its start. If they can't, as with `xor` or
+  `zero-sum` and no `mark` or `skip`, the first reading is taken to run forward. Whenever the
+  evidence is weak, the summary says that the direction is assumed.
+- A long run of blocks that fail, or have too many alternatives to confirm their places, is reported
+  as stray rows. So is a block with more than 256 repeated rows.
+- An empty reading is refused, and so is one with a byte that needs more holes than the tape has.
+- Existing outputs are replaced, the record first and then the bytes, each of them whole.
