@@ -27,6 +27,10 @@ const max_surplus_rows = 2
 // A block with more repeats than this isn't looked for.
 const max_repeats = 256
 
+// Blocks aren't cut further than this inside a run of repeats, where one cut is as good as the
+// next.
+const max_cut_depth = 3
+
 // A quick look at a frame reads about this many rows at most, over all its alternatives.
 const quick_rows = 8192
 
@@ -84,6 +88,8 @@ pub fn shows(slot: Slot, filler: u8?) -> Bool { filler is not none and slot.choi
 // Scores the frames that begin at `start`. A quick look only takes the likeliest, and only tries
 // the alternatives of those that have few.
 pub fn Scorer.frames_from(self, start: Int, is_quick: Bool) -> List<(Frame, Int)> {
+  if @is_deep_in_repeats(start) { return [] }
+
   var scored = List<(Frame, Int)>()
   for size in @layout.sizes {
     last_end = min(start + size + max_repeats, @slots.size)
@@ -91,6 +97,7 @@ pub fn Scorer.frames_from(self, start: Int, is_quick: Bool) -> List<(Frame, Int)
       surplus = @before[end].real - @before[start].real - size
       if surplus > max_surplus_rows { break }
       if surplus < -max_missing_rows or (is_quick and surplus != 0) { continue }
+      if @is_deep_in_repeats(end) { continue }
 
       frame = Frame { start, end }
       score = if @can_have_size(frame, size) {
@@ -106,6 +113,12 @@ pub fn Scorer.frames_from(self, start: Int, is_quick: Bool) -> List<(Frame, Int)
   }
 
   scored
+}
+
+fn Scorer.is_deep_in_repeats(self, position: Int) -> Bool {
+  @before.get(position - max_cut_depth - 1) is some(from)
+    and @before.get(position + max_cut_depth + 1) is some(to)
+    and from.real == to.real
 }
 
 fn score_surplus(rows: Int) -> Int {

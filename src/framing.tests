@@ -89,3 +89,9 @@ test "the spans cover any rows once each" (first: List<u8>, second: List<u8>, ga
 
   expect covered == align.pair_up(first, second).rows.size
 }
+
+test "a reader that's stuck on one row doesn't make the search slow" {
+  layout = Layout { sizes: [2, 5], checksum: :xor, leader: 0, gap: 0 }
+  (first, second) = ("every node on the best path was reached", "a".repeat(4223))
+  expect framed(first, second, layout).last()?.frame.end == align.pair_up(first, second).rows.size
+}
