@@ -19,14 +19,14 @@ const unreachable = 1 << 60
 fn pair_cost(first: u8, second: u8) -> Int { 3 * min((first ^ second).count_ones(), 3) }
 
 // Readings start and stop in different places, so rows beyond either end of the other reading are
-// cheap, and a longer leader is free.
-fn lone_cost(bytes: [u8], at: Int, is_beyond_other: Bool) -> Int {
-  is_repeat = at > 0 and bytes[at] == bytes[at - 1]
-  if is_beyond_other {
-    if is_repeat { 0 } else { 3 }
-  } else {
-    if is_repeat { 4 } else { 5 }
+// cheap, and a longer leader is free. A stall in the data costs the same wherever it's put.
+fn lone_cost(bytes: [u8], data: guide.Extent?, at: Int, is_beyond_other: Bool) -> Int {
+  if at == 0 or bytes[at] != bytes[at - 1] {
+    return if is_beyond_other { 3 } else { 5 }
   }
+
+  is_in_data = data is some(extent) and extent.start <= at < extent.end
+  if is_beyond_other and not is_in_data { 0 } else { 4 }
 }
 
 // Which readings supply the next row.
@@ -66,6 +66,7 @@ fn align(first: [u8], second: [u8]) -> Alignment {
 // Returns the moves from last to first, and their cost.
 fn cheapest_path(first: [u8], second: [u8]) -> (List<Move>, Int) {
   centers = guide.centers(first, second)
+  (first_data, second_data) = (guide.data_extent(first), guide.data_extent(second))
   var strips = List<Strip>()
 
   // For each j, the cost of the latest cell, and its cost if it ends in a lone row of the first.
@@ -85,7 +86,7 @@ fn cheapest_path(first: [u8], second: [u8]) -> (List<Move>, Int) {
         is_beyond = j == 0 or j == second.size
         started = costs[j] + if is_beyond { 0 } else { run_cost }
         if first_runs[j] <= started { trace |= first_continues }
-        first_runs[j] = min(first_runs[j], started) + lone_cost(first, i - 1, is_beyond)
+        first_runs[j] = min(first_runs[j], started) + lone_cost(first, first_data, i - 1, is_beyond)
         if first_runs[j] < cost {
           cost = first_runs[j]
           trace |= by_first
@@ -96,7 +97,7 @@ fn cheapest_path(first: [u8], second: [u8]) -> (List<Move>, Int) {
         is_beyond = i == 0 or i == first.size
         started = costs[j - 1] + if is_beyond { 0 } else { run_cost }
         if second_run <= started { trace |= second_continues }
-        second_run = min(second_run, started) + lone_cost(second, j - 1, is_beyond)
+        second_run = min(second_run, started) + lone_cost(second, second_data, j - 1, is_beyond)
         if second_run < cost {
           cost = second_run
           trace |= by_second

@@ -52,7 +52,11 @@ fn move_cost(first: [u8], second: [u8], i: Int, j: Int, move: Move, previous: Mo
   is_beyond = if move == :first { j == 0 or j == second.size } else { i == 0 or i == first.size }
   start = if is_beyond or move == previous { 0 } else { run_cost }
   start
-    + if move == :first { lone_cost(first, i, is_beyond) } else { lone_cost(second, j, is_beyond) }
+    + if move == :first {
+      lone_cost(first, guide.data_extent(first), i, is_beyond)
+    } else {
+      lone_cost(second, guide.data_extent(second), j, is_beyond)
+    }
 }
 
 // Tries every path from the cell (i, j).

@@ -95,3 +95,8 @@ test "a reader that's stuck on one row doesn't make the search slow" {
   (first, second) = ("every node on the best path was reached", "a".repeat(4223))
   expect framed(first, second, layout).last()?.frame.end == align.pair_up(first, second).rows.size
 }
+
+test "a reader that stalls between blocks for a long time doesn't hide them" {
+  tape = punch(plain, 3)
+  expect sketch(tape[..10] + List.filled(200, tape[9]) + tape[10..], tape) == "210 10 10"
+}

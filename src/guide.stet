@@ -31,15 +31,18 @@ pub fn centers(first: [u8], second: [u8]) -> List<Int> {
 
 // A tape that repeats itself has no landmarks, but its leader still ends and its trailer begins.
 fn ends_of_data(first: [u8], second: [u8]) -> List<Point>? {
-  (in_first, in_second) = (busy_places(first), busy_places(second))
+  (in_first, in_second) = (try data_extent(first), try data_extent(second))
   [
-    Point { first: try in_first.first(), second: try in_second.first() },
-    Point { first: try in_first.last(), second: try in_second.last() },
+    Point { first: in_first.start, second: in_second.start },
+    Point { first: in_first.end, second: in_second.end },
   ]
 }
 
-// Returns where a window has more changes than a couple of faults in a leader would give it.
-fn busy_places(bytes: [u8]) -> List<Int> {
+pub data Extent { start: Int, end: Int }
+
+// Returns about where a reading's leader ends and its trailer begins, or none if it's nearly blank.
+// A window is data if it has more changes than a couple of faults in a leader would give it.
+pub fn data_extent(bytes: [u8]) -> Extent? {
   var places = List<Int>()
   for at in 0..bytes.size - window_rows {
     var changes = 0
@@ -47,7 +50,7 @@ fn busy_places(bytes: [u8]) -> List<Int> {
     if changes > 4 { places.push(at) }
   }
 
-  places
+  Extent { start: try places.first(), end: (try places.last()) + window_rows }
 }
 
 // Extends the chain in step at both ends until a reading runs out, and then goes on to `end`.
