@@ -11,7 +11,8 @@
   recovered. But if both readers made the same mistake in a block, a wrong alternative can be the
   only one to pass. With a checksum of eight holes, each one that's tried has 1 chance in 256.
   In a simulation with such a checksum, blocks of 128 and each reader wrong in about 1 row in 70,
-  2 of 703 recovered blocks were wrong. The summary says how many alternatives each block had.
+  2 of 703 recovered blocks were wrong. At 1 row in 25, 3 of 36 were. The summary says how many
+  alternatives each block had, and a lower `--max-alternatives` takes less of that risk.
 - **Should a checksum that can't see zeros be trusted?** `zero-sum`, `xor` and the CRCs still pass
   when a zero moves from one end of a block to the other. So on a tape with many zeros and no mark,
   a zero that both readers dropped or repeated may go unnoticed, or be blamed on another block.
