@@ -31,7 +31,8 @@
   reader's byte, or that byte with some unreliable holes from the other. A row that only one reader
   saw is kept or left out. Alternatives that give the same bytes pass as one.
 - A hole is unreliable if the readings differ there in at least 3m + 5 rows, where m is the median
-  for all the holes. That adds alternatives. Habits never remove one, or resolve a block.
+  for all the holes, or the lower of the middle two. That adds alternatives. Habits never remove
+  one, or resolve a block.
 - Faults are counted in intact and recovered blocks, and in blocks with several passes or too many
   alternatives in which just one reading passes as it stands.
 - An unresolved block is still written. It's the likeliest alternative that passed, by the readers'

@@ -6,7 +6,7 @@ import ./habits { Habits }
 import ./layout { Layout }
 import ./pieces { Piece, Status }
 import ./rows { Reader, Row, reading }
-import ./slots { Slot, is_supported, is_version }
+import ./slots { Slot, differences, has_every_mix, is_supported, is_version, marks_unreliable }
 
 pub data Direction {
   is_first_reversed: Bool,
@@ -52,6 +52,17 @@ pub fn recover(first: [u8], second: [u8], layout: Layout, limit: Int) -> Recover
       (slot.row.first != slot.row.second or piece.picks[at] == slot.row.first)
         and is_supported(slot.row, piece.picks[at])
     }
+  }
+
+  // Each row's choices include every mix of the holes at which the readings differ most often.
+  claim every piece in result.pieces {
+    every slot in piece.slots { has_every_mix(slot, result.unreliable_holes) }
+  }
+
+  claim marks_unreliable(result.unreliable_holes, result.disagreements)
+  claim result.disagreements.size == layout.holes
+  claim every hole, count in result.disagreements {
+    count == differences(rows_of(result.pieces), hole)
   }
 
   // A block is only resolved if it's within the limit, and what's written is all that passes.

@@ -131,3 +131,20 @@ test "a nearly blank block that only one reader read isn't taken for trailer" {
   tape = punch(plain, 2) + tapes.sealed([1, 2] + List.filled(17, u8(0)), plain)
   expect recover(tape, tape[..40], layout, 4096).verdicts() == [:intact, :intact, :one_reading]
 }
+
+test "a mix of unreliable holes can mend a block, or put it in doubt" {
+  layout = Layout { ..plain, checksum: :xor }
+  tape = punch(layout, 7)
+  var habitual = copy tape
+  for block in 2..7 { habitual[20 * block + 5] ^= 0x04 }
+
+  // Both readers get a row of the first block wrong. In the second block, two wrong holes could
+  // cancel out, but only if one of them is taken without the other fault in its row.
+  second = with_flip(with_flip(with_flip(tape, 3), 23, holes: 0x05), 27, holes: 0x04)
+  recovery = recover(with_flip(habitual, 3, holes: 0x04), second, layout, 4096)
+  expect recovery.unreliable_holes == 0x04 and recovery.bytes()[..20] == tape[..20]
+  expect recovery.verdicts()[..2] == [:recovered, :ambiguous]
+
+  reliable = recover(with_flip(tape, 3, holes: 0x04), second, layout, 4096)
+  expect reliable.unreliable_holes == 0 and reliable.verdicts()[..2] == [:none_pass, :recovered]
+}
