@@ -1,6 +1,7 @@
 // Tries the alternatives of one block, and gives the verdict on it.
 //
 // An alternative takes one choice for each row, and keeps as many bytes as a block may have.
+import ./counting { count_of_alternatives, count_within }
 import ./layout { Layout }
 import ./slots { Pick, Slot, is_version, kept }
 
@@ -45,7 +46,7 @@ pub spec fn is_sound(finding: Finding, block: [Slot], layout: Layout, limit: Int
     and if finding.verdict.is_resolved {
       finding.passing.size == 1
         and is_sole_pass(block, layout, finding.passing[0])
-        and count_within(block, layout, limit) is not none
+        and count_of_alternatives(block, layout) <= limit
         and (finding.verdict == :intact) == block.all(slot => slot.row.is_agreed())
     } else {
       true
@@ -57,7 +58,7 @@ pub fn judge(block: [Slot], layout: Layout, limit: Int) -> Finding {
 
   // A block that could be resolved isn't given up on.
   claim every picks: List<Pick> {
-    if is_sole_pass(block, layout, picks) and count_within(block, layout, limit) is not none {
+    if is_sole_pass(block, layout, picks) and count_of_alternatives(block, layout) <= limit {
       result.verdict.is_resolved or block.all(slot => slot.row.is_lone())
     }
   }
@@ -74,32 +75,6 @@ pub fn judge(block: [Slot], layout: Layout, limit: Int) -> Finding {
   }
 
   Finding { verdict, tried, passing }
-}
-
-// Counts the alternatives without listing them. Returns none if there are more than `limit`.
-pub fn count_within(block: [Slot], layout: Layout, limit: Int) -> Int? {
-  lone = block.count(slot => slot.row.is_lone())
-  var count = 0
-  for size in layout.sizes {
-    count = try count.checked_add(try binomial(lone, block.size - size))
-  }
-
-  for slot in block {
-    if not slot.row.is_lone() { count = try count.checked_mul(slot.choices.size) }
-  }
-
-  if count <= limit { count } else { none }
-}
-
-// Returns none if the answer doesn't fit in an Int.
-fn binomial(items: Int, chosen: Int) -> Int? {
-  if chosen < 0 or chosen > items { return 0 }
-  var ways = 1
-  for done in 0..min(chosen, items - chosen) {
-    ways = try ways.mul_div(items - done, done + 1, :down)
-  }
-
-  ways
 }
 
 // Returns the alternatives that pass, leaving out any that give the same bytes as an earlier one.

@@ -20,7 +20,7 @@ pub data Layout {
   skip: Size = 0,       // How many of a block's first rows the checksum leaves out.
   leader: u8? = none,   // The byte that fills the tape before the first block and after the last.
   gap: u8? = none,      // The byte that fills the tape between blocks.
-}
+} where every at in 0..sizes.size { not sizes[..at].has(sizes[at]) }
 
 const arc = crc.Crc.of(0xa001)
 const xmodem = crc.HighCrc.of(0x1021, 16)

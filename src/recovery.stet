@@ -1,6 +1,7 @@
 // Takes two readings through every stage, from aligning them to choosing each byte.
 import ./align
-import ./alternatives { count_within, is_sole_pass, is_sound }
+import ./alternatives { is_sole_pass, is_sound }
+import ./counting { count_of_alternatives }
 import ./framing { Span, covers, end_of }
 import ./habits { Habits }
 import ./layout { Layout }
@@ -69,7 +70,7 @@ pub fn recover(first: [u8], second: [u8], layout: Layout, limit: Int) -> Recover
   claim every piece in result.pieces {
     if piece.verdict() is some(:intact | :recovered) {
       is_sole_pass(piece.slots, layout, piece.picks)
-        and count_within(piece.slots, layout, limit) is not none
+        and count_of_alternatives(piece.slots, layout) <= limit
     }
   }
 
@@ -96,7 +97,7 @@ pub fn recover(first: [u8], second: [u8], layout: Layout, limit: Int) -> Recover
     invariant every piece in settled {
       if piece.verdict() is some(:intact | :recovered) {
         is_sole_pass(piece.slots, layout, piece.picks)
-          and count_within(piece.slots, layout, limit) is not none
+          and count_of_alternatives(piece.slots, layout) <= limit
       }
     }
 
