@@ -41,27 +41,46 @@ spec fn begins(start: [Pick], picks: [Pick]) -> Bool {
   start.size <= picks.size and every at in 0..start.size { start[at] == picks[at] }
 }
 
+pub spec fn is_disputed(block: [Slot]) -> Bool {
+  any slot in block { slot.row.first != slot.row.second }
+}
+
+pub spec fn is_in_both_readings(block: [Slot]) -> Bool {
+  any slot in block { slot.row.first is not none and slot.row.second is not none }
+}
+
+// What each verdict says of its block is true.
 pub spec fn is_sound(finding: Finding, block: [Slot], layout: Layout, limit: Int) -> Bool {
-  (every picks in finding.passing { passes(block, layout, picks) })
-    and if finding.verdict.is_resolved {
-      finding.passing.size == 1
-        and is_sole_pass(block, layout, finding.passing[0])
-        and count_of_alternatives(block, layout) <= limit
-        and (finding.verdict == :intact) == block.all(slot => slot.row.is_agreed())
-    } else {
-      true
-    }
+  count = count_of_alternatives(block, layout)
+  passing = finding.passing
+  was_tried = is_in_both_readings(block) and finding.tried == count <= limit
+
+  (every picks in passing { passes(block, layout, picks) }) and match finding.verdict {
+    :intact | :recovered | :unsure_ends => was_tried
+      and passing.size == 1
+      and is_sole_pass(block, layout, passing[0])
+      and (finding.verdict != :intact) == is_disputed(block)
+    :ambiguous => was_tried and passing.size > 1 and kept(passing[0]) != kept(passing[1])
+    :none_pass | :wrong_size => was_tried
+      and (every picks: List<Pick> { not passes(block, layout, picks) })
+      and (finding.verdict == :wrong_size) == (count == 0)
+    :too_many => is_in_both_readings(block) and count > limit
+    :one_reading => not is_in_both_readings(block)
+  }
+}
+
+// Both readings have the block, it's within the limit, and it has just one answer.
+pub spec fn has_one_answer(block: [Slot], layout: Layout, limit: Int) -> Bool {
+  is_in_both_readings(block)
+    and count_of_alternatives(block, layout) <= limit
+    and any picks: List<Pick> { is_sole_pass(block, layout, picks) }
 }
 
 pub fn judge(block: [Slot], layout: Layout, limit: Int) -> Finding {
-  claim is_sound(result, block, layout, limit)
+  claim is_sound(result, block, layout, limit) and result.verdict != :unsure_ends
 
   // A block that could be resolved isn't given up on.
-  claim every picks: List<Pick> {
-    if is_sole_pass(block, layout, picks) and count_of_alternatives(block, layout) <= limit {
-      result.verdict.is_resolved or block.all(slot => slot.row.is_lone())
-    }
-  }
+  claim if has_one_answer(block, layout, limit) { result.verdict.is_resolved }
 
   if block.all(slot => slot.row.is_lone()) { return Finding { verdict: :one_reading } }
   tried = count_within(block, layout, limit) else return Finding { verdict: :too_many }

@@ -29,6 +29,15 @@ pub spec fn covers(spans: [Span], rows: Int) -> Bool {
 
 pub spec fn end_of(spans: [Span]) -> Int { spans.last()?.frame.end else 0 }
 
+// A block's rival is another stretch of rows, whose middle is inside the block.
+pub spec fn is_rival(rival: Frame, start: Int, end: Int) -> Bool {
+  (rival.start != start or rival.end != end) and start <= (rival.start + rival.end) / 2 < end
+}
+
+pub spec fn has_near_rivals(span: Span) -> Bool {
+  every rival in span.rivals { is_rival(rival, span.frame.start, span.frame.end) }
+}
+
 // A run of stray rows costs the same whatever its length. That's more than a checksum can score, so
 // a chance pass in the middle of junk isn't taken for a block.
 const stray_score = -20
@@ -67,10 +76,13 @@ fn Paths.add(edit self, step: Step) {
 
 pub fn find_blocks(tape: [Slot], layout: Layout, max_alternatives: Int) -> Framing {
   claim covers(result.spans, tape.size)
+  claim every span in result.spans { has_near_rivals(span) }
 
   paths = explore(tape, layout, max_alternatives)
   var spans = paths.best_spans()
   for rival in paths.close_contenders() {
+    invariant covers(spans, tape.size) and every span in spans { has_near_rivals(span) }
+
     middle = (rival.start + rival.end) / 2
     edit span = spans[spans.partition_point(each => each.frame.end <= middle)]
     if span.kind == :block and span.frame != rival { span.rivals.push_unique(rival) }
@@ -132,6 +144,7 @@ fn filler_score(slot: Slot, filler: u8?) -> Int? {
 
 fn Paths.best_spans(self) -> List<Span> {
   claim covers(result, (@best.size - 1) / 2)
+  claim every span in result { span.rivals.is_empty() }
 
   var spans = List<Span>(), node = @best.size - 1
   while node != outside(0) {

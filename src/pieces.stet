@@ -1,5 +1,7 @@
 // Decides what to write for each span of the tape, and how sure that is.
-import ./alternatives { Finding, Verdict, is_sound, judge }
+import ./alternatives { Finding, Verdict, is_sound, judge, passes }
+import ./counting { count_of_alternatives }
+import ./evidence { Frame }
 import ./framing { Span }
 import ./habits { Habits }
 import ./layout { Layout }
@@ -9,7 +11,12 @@ import ./slots { Pick, Slot, is_version, kept }
 pub type Status = filler | stray | block(Finding)
 
 // A span of the tape, with the pick that's written for each of its rows.
-pub data Piece { slots: List<Slot>, picks: List<Pick>, status: Status }
+pub type Piece {
+  pub readonly slots: List<Slot>,
+  pub readonly picks: List<Pick>,
+  pub readonly status: Status,
+}
+  claim is_version(@slots, @picks)
 
 pub fn Piece.verdict(self) -> Verdict? {
   if @status is :block(finding) { finding.verdict } else { none }
@@ -23,9 +30,30 @@ pub fn Piece.is_unresolved(self) -> Bool {
   }
 }
 
+// A block at this place would have too many alternatives, or one that passes with other bytes.
+pub spec fn may_differ(
+  tape: [Slot],
+  place: Frame,
+  picks: [Pick],
+  layout: Layout,
+  limit: Int,
+) -> Bool {
+  opaque
+  if not (0 <= place.start <= place.end <= tape.size) { return false }
+  block = tape[place.start..place.end]
+  count_of_alternatives(block, layout) > limit
+    or any other: List<Pick> { passes(block, layout, other) and kept(other) != kept(picks) }
+}
+
 pub fn examine(tape: [Slot], span: Span, layout: Layout, limit: Int) -> Status {
+  claim (result is :block(_)) == (span.kind == :block)
+    and (result is :filler) == (span.kind == :filler)
   claim if result is :block(finding) {
     is_sound(finding, tape[span.frame.start..span.frame.end], layout, limit)
+  }
+
+  claim if result is :block(finding) and finding.verdict == :unsure_ends {
+    any rival in span.rivals { may_differ(tape, rival, finding.passing[0], layout, limit) }
   }
 
   if span.kind != :block {
@@ -42,6 +70,10 @@ pub fn examine(tape: [Slot], span: Span, layout: Layout, limit: Int) -> Status {
 
 // Returns whether the block's disputes could come out otherwise, if it lay at one of its rivals.
 fn is_contested(tape: [Slot], span: Span, picks: [Pick], layout: Layout, limit: Int) -> Bool {
+  claim if result {
+    any rival in span.rivals { may_differ(tape, rival, picks, layout, limit) }
+  }
+
   for rival in span.rivals {
     finding = judge(tape[rival.start..rival.end], layout, limit)
     if finding.verdict == :too_many { return true }
@@ -82,7 +114,7 @@ pub fn settle(span: [Slot], status: Status, habits: Habits, layout: Layout) -> P
     every picks in finding.passing { is_version(span, picks) }
   }
 
-  claim result.slots == span and result.status == status and is_version(span, result.picks)
+  claim result.slots == span and result.status == status
   claim if status is :block(finding) and finding.passing is [only] { result.picks == only }
 
   picks = match status {

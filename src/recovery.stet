@@ -1,13 +1,14 @@
 // Takes two readings through every stage, from aligning them to choosing each byte.
 import ./align
-import ./alternatives { is_sole_pass, is_sound }
+import ./alternatives { has_one_answer, is_disputed, is_sole_pass, is_sound }
 import ./counting { count_of_alternatives }
-import ./framing { Span, covers, end_of }
+import ./evidence { Frame }
+import ./framing { Span, covers, end_of, has_near_rivals, is_rival }
 import ./habits { Habits }
 import ./layout { Layout }
-import ./pieces { Piece, Status }
+import ./pieces { Piece, Status, may_differ }
 import ./rows { Reader, Row, reading }
-import ./slots { Slot, differences, has_every_mix, is_supported, is_version, marks_unreliable }
+import ./slots { Slot, differences, has_every_mix, is_supported, marks_unreliable }
 
 pub data Direction {
   is_first_reversed: Bool,
@@ -74,6 +75,29 @@ pub fn recover(first: [u8], second: [u8], layout: Layout, limit: Int) -> Recover
     }
   }
 
+  // Every verdict is true of its block. So a disputed block is never called intact.
+  claim every piece in result.pieces {
+    if piece.status is :block(finding) { is_sound(finding, piece.slots, layout, limit) }
+  }
+
+  // A block that has one answer is resolved, unless it's disputed and could lie a little elsewhere.
+  claim every piece in result.pieces {
+    if piece.status is :block(finding) and has_one_answer(piece.slots, layout, limit) {
+      if is_disputed(piece.slots) {
+        finding.verdict is :recovered | :unsure_ends
+      } else {
+        finding.verdict == :intact
+      }
+    }
+  }
+
+  claim every index, piece in result.pieces {
+    if piece.verdict() == :unsure_ends {
+      start = slots_of(result.pieces[..index]).size
+      could_lie_elsewhere(slots_of(result.pieces), start, piece, layout, limit)
+    }
+  }
+
   pairing = align.pair_up(first, second)
   disagreements = slots.disagreements(pairing.rows, layout.holes)
   unreliable_holes = slots.unreliable_holes(disagreements)
@@ -87,17 +111,37 @@ pub fn recover(first: [u8], second: [u8], layout: Layout, limit: Int) -> Recover
   proof reading_reversed(pairing.rows, :first)
   proof reading_reversed(pairing.rows, :second)
 
+  (settled, habits) = settle_all(tape, spans, layout, limit)
+  prove every slot in tape { has_every_mix(slot, unreliable_holes) }
+  prove every piece in settled {
+    every slot in piece.slots { tape.has(slot) }
+  }
+
+  Recovery { pieces: settled, direction, disagreements, unreliable_holes, habits }
+}
+
+// Judges each span, learns the readers' habits from the results, and then chooses its picks.
+fn settle_all(tape: [Slot], spans: [Span], layout: Layout, limit: Int) -> (List<Piece>, Habits) {
+  proved require covers(spans, tape.size) and every span in spans { has_near_rivals(span) }
+
+  claim slots_of(result.0) == tape
+  claim every piece in result.0 { is_judged(piece, layout, limit) }
+  claim every index, piece in result.0 {
+    if piece.verdict() == :unsure_ends {
+      could_lie_elsewhere(tape, slots_of(result.0[..index]).size, piece, layout, limit)
+    }
+  }
+
   statuses = spans.map(span => pieces.examine(tape, span, layout, limit))
   habits = learn_habits(tape, spans, statuses, layout)
   var settled = List<Piece>()
   for index, span in spans {
     invariant 0 <= end_of(spans[..index]) <= tape.size
-    invariant settled.flat_map(piece => piece.slots) == tape[..end_of(spans[..index])]
-    invariant every piece in settled { is_version(piece.slots, piece.picks) }
-    invariant every piece in settled {
-      if piece.verdict() is some(:intact | :recovered) {
-        is_sole_pass(piece.slots, layout, piece.picks)
-          and count_of_alternatives(piece.slots, layout) <= limit
+    invariant slots_of(settled) == tape[..end_of(spans[..index])]
+    invariant every piece in settled { is_judged(piece, layout, limit) }
+    invariant every at, piece in settled {
+      if piece.verdict() == :unsure_ends {
+        could_lie_elsewhere(tape, slots_of(settled[..at]).size, piece, layout, limit)
       }
     }
 
@@ -105,11 +149,32 @@ pub fn recover(first: [u8], second: [u8], layout: Layout, limit: Int) -> Recover
     settled.push(pieces.settle(covered, statuses[index], habits, layout))
   }
 
-  Recovery { pieces: settled, direction, disagreements, unreliable_holes, habits }
+  (settled, habits)
 }
 
-spec fn rows_of(settled: [Piece]) -> [Row] {
-  settled.flat_map(piece => piece.slots).map(slot => slot.row)
+// A block's verdict is true of it, and if just one alternative passed, that's what's written.
+spec fn is_judged(piece: Piece, layout: Layout, limit: Int) -> Bool {
+  :block(finding) = piece.status else return true
+  is_sound(finding, piece.slots, layout, limit)
+    and (finding.passing.size != 1 or piece.picks == finding.passing[0])
+}
+
+spec fn slots_of(settled: [Piece]) -> [Slot] { settled.flat_map(piece => piece.slots) }
+
+spec fn rows_of(settled: [Piece]) -> [Row] { slots_of(settled).map(slot => slot.row) }
+
+// The block that begins at `start` has a rival, which may have another answer.
+spec fn could_lie_elsewhere(
+  tape: [Slot],
+  start: Int,
+  block: Piece,
+  layout: Layout,
+  limit: Int,
+) -> Bool {
+  any rival: Frame {
+    is_rival(rival, start, start + block.slots.size)
+      and may_differ(tape, rival, block.picks, layout, limit)
+  }
 }
 
 spec fn turned(bytes: [u8], is_reversed: Bool) -> [u8] {
@@ -129,6 +194,7 @@ fn find_direction(
   limit: Int,
 ) -> (Direction, List<Span>) {
   claim result.0.are_opposed == are_opposed and covers(result.1, tape.size)
+  claim every span in result.1 { has_near_rivals(span) }
 
   forward = framing.find_blocks(tape, layout, limit)
   if layout.reads_both_ways() {

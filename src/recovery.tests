@@ -1,3 +1,4 @@
+import random
 import ./alternatives { Verdict }
 import ./layout { Checksum }
 import ./tapes { Flaws, misread, punch, with_flip, with_repeat, without }
@@ -147,4 +148,48 @@ test "a mix of unreliable holes can mend a block, or put it in doubt" {
 
   reliable = recover(with_flip(tape, 3, holes: 0x04), second, layout, 4096)
   expect reliable.unreliable_holes == 0 and reliable.verdicts()[..2] == [:none_pass, :recovered]
+}
+
+// No claim says where the blocks are placed, so this is what rules out calling them all stray.
+test "every block is resolved if it has at most one fault" (
+  seed: u16,
+  is_arc: Bool,
+  has_leader: Bool,
+  has_gap: Bool,
+  is_marked: Bool,
+) {
+  layout = Layout {
+    sizes: [24],
+    checksum: if is_arc { :crc16_arc } else { :crc16_xmodem },
+    leader: if has_leader { 0x80 } else { none },
+    gap: if has_gap { 0xff } else { none },
+    mark: if is_marked { [2] } else { [] },
+  }
+
+  var rng = random.new(seed)
+  blocks = rng.between(1, 6)
+  tape = punch(layout, blocks, seed)
+  var readings = [copy tape, copy tape], expected = List.filled(blocks, Verdict.intact)
+  for block in reverse 0..blocks {
+    if rng.chance(0.25) { continue }
+
+    // A fault at a block's very edge could as well belong to its neighbor.
+    at = 20 * Int(has_leader) + block * (24 + 3 * Int(has_gap)) + rng.between(3, 20)
+    edit faulty = readings[rng.below(2)]
+    faulty = match rng.below(3) {
+      0 => with_flip(faulty, at, holes: u8(rng.between(1, 255)))
+      1 => without(faulty, at)
+      else => with_repeat(faulty, at)
+    }
+
+    expected[block] = :recovered
+  }
+
+  for edit read in readings {
+    if rng.chance(0.5) { read.reverse() }
+  }
+
+  recovery = recover(readings[0], readings[1], layout, 4096)
+  expect recovery.verdicts() == expected and recovery.is_complete()
+  expect recovery.bytes() == tape
 }

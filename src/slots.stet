@@ -10,6 +10,7 @@ pub type Slot { pub readonly row: Row, pub readonly choices: List<Pick> }
   // Each reader's version is always tried, and nothing is made up.
   claim @choices.has(@row.first) and @choices.has(@row.second)
   claim every pick in @choices { is_supported(@row, pick) }
+  claim every pick in @choices { @row.first != @row.second or pick == @row.first }
   // No choice is counted twice.
   claim every pick in @choices { @choices.count_of(pick) == 1 }
 
@@ -29,6 +30,7 @@ pub spec fn is_mix(byte: u8, seen: u8, other: u8, unreliable: u8) -> Bool {
 
 // If both readers saw the row, its choices are all the mixes of their bytes, and no others.
 pub spec fn has_every_mix(slot: Slot, unreliable: u8) -> Bool {
+  opaque
   (some(first), some(second)) = (slot.row.first, slot.row.second) else return true
   every byte: u8 {
     slot.choices.has(byte)
