@@ -38,6 +38,18 @@ pub spec fn has_near_rivals(span: Span) -> Bool {
   every rival in span.rivals { is_rival(rival, span.frame.start, span.frame.end) }
 }
 
+// The readers didn't agree on a byte that's neither the leader's nor the gap's.
+pub spec fn may_be_filler(slot: Slot, layout: Layout) -> Bool {
+  seen = slot.row.first
+  seen != slot.row.second or seen == layout.leader or seen == layout.gap
+}
+
+pub spec fn hides_no_data(span: Span, tape: [Slot], layout: Layout) -> Bool {
+  span.kind != :filler or every at, slot in tape {
+    if span.frame.start <= at < span.frame.end { may_be_filler(slot, layout) }
+  }
+}
+
 // A run of stray rows costs the same whatever its length. That's more than a checksum can score, so
 // a chance pass in the middle of junk isn't taken for a block.
 const stray_score = -20
@@ -63,6 +75,24 @@ type Paths { steps: List<Step>, best: List<Int>, last_step: List<Step?> }
     if last is some(step) { step.to == node }
   }
 
+// Some path takes this row as filler.
+spec fn Paths.has_filler_at(self, at: Int) -> Bool {
+  any last in @last_step {
+    last is some(step) and step.kind == :filler and step.from / 2 <= at < step.to / 2
+  }
+}
+
+// Each step of filler covers one row, which may be filler.
+spec fn Paths.fills_fairly(self, tape: [Slot], layout: Layout) -> Bool {
+  every last in @last_step {
+    if last is some(step) and step.kind == :filler {
+      step.to / 2 == step.from / 2 + 1
+        and tape.get(step.from / 2) is some(slot)
+        and may_be_filler(slot, layout)
+    }
+  }
+}
+
 fn Paths.add(edit self, step: Step) {
   score = @best[step.from] + step.score
   loses_tie = @last_step[step.to] is some(other) and Int(step.kind) < Int(other.kind)
@@ -76,12 +106,13 @@ fn Paths.add(edit self, step: Step) {
 
 pub fn find_blocks(tape: [Slot], layout: Layout, max_alternatives: Int) -> Framing {
   claim covers(result.spans, tape.size)
-  claim every span in result.spans { has_near_rivals(span) }
+  claim every span in result.spans { has_near_rivals(span) and hides_no_data(span, tape, layout) }
 
   paths = explore(tape, layout, max_alternatives)
   var spans = paths.best_spans()
   for rival in paths.close_contenders() {
     invariant covers(spans, tape.size) and every span in spans { has_near_rivals(span) }
+    invariant every span in spans { hides_no_data(span, tape, layout) }
 
     middle = (rival.start + rival.end) / 2
     edit span = spans[spans.partition_point(each => each.frame.end <= middle)]
@@ -92,7 +123,7 @@ pub fn find_blocks(tape: [Slot], layout: Layout, max_alternatives: Int) -> Frami
 }
 
 fn explore(tape: [Slot], layout: Layout, max_alternatives: Int) -> Paths {
-  claim result.best.size == outside(tape.size) + 1
+  claim result.best.size == outside(tape.size) + 1 and result.fills_fairly(tape, layout)
 
   scorer = Scorer(tape, layout, max_alternatives)
   nodes = outside(tape.size) + 1
@@ -109,6 +140,8 @@ fn explore(tape: [Slot], layout: Layout, max_alternatives: Int) -> Paths {
     (tape.find_last_where(slot => filler_score(slot, layout.leader) is none) else -1) + 1
   var peak = 0, convinced_until = 0
   for at, slot in tape {
+    invariant paths.fills_fairly(tape, layout)
+
     // Looking for blocks at every row is slow, so it's done only while the path is lost.
     peak = max(peak, paths.best[outside(at)..].first_items(5).max() else peak)
     is_lost = paths.best[outside(at)] < peak - lost_margin
@@ -145,12 +178,18 @@ fn filler_score(slot: Slot, filler: u8?) -> Int? {
 fn Paths.best_spans(self) -> List<Span> {
   claim covers(result, (@best.size - 1) / 2)
   claim every span in result { span.rivals.is_empty() }
+  claim every span in result {
+    span.kind != :filler or every at in span.frame.start..span.frame.end { @has_filler_at(at) }
+  }
 
   var spans = List<Span>(), node = @best.size - 1
   while node != outside(0) {
     invariant (spans.last()?.frame.start else (@best.size - 1) / 2) == node / 2
     invariant if spans.size > 0 { spans[0].frame.end == (@best.size - 1) / 2 }
     invariant every at in 1..spans.size { spans[at].frame.end == spans[at - 1].frame.start }
+    invariant every span in spans {
+      span.kind != :filler or every at in span.frame.start..span.frame.end { @has_filler_at(at) }
+    }
 
     step = @last_step[node] else panic("every node on the best path was reached")
     if step.kind != :block and edit spans.last() is some(later) and later.kind == step.kind {

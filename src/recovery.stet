@@ -3,7 +3,7 @@ import ./align
 import ./alternatives { has_one_answer, is_disputed, is_sole_pass, is_sound }
 import ./counting { count_of_alternatives }
 import ./evidence { Frame }
-import ./framing { Span, covers, end_of, has_near_rivals, is_rival }
+import ./framing { Span, covers, end_of, has_near_rivals, hides_no_data, is_rival, may_be_filler }
 import ./habits { Habits }
 import ./layout { Layout }
 import ./pieces { Piece, Status, may_differ }
@@ -33,7 +33,17 @@ pub data Recovery {
 
 pub fn Recovery.bytes(self) -> List<u8> { slots.kept(@pieces.flat_map(piece => piece.picks)) }
 
+// There's at least one block, and all that isn't filler is an intact or a recovered block.
+pub spec fn is_all_resolved(settled: [Piece]) -> Bool {
+  (any piece in settled { piece.status is :block(_) }) and every piece in settled {
+    piece.status is :filler
+      or (piece.status is :block(finding) and finding.verdict is :intact | :recovered)
+  }
+}
+
 pub fn Recovery.is_complete(self) -> Bool {
+  claim result == is_all_resolved(@pieces)
+
   @pieces.any(piece => piece.status is :block(_))
     and not @pieces.any(piece => piece.is_unresolved())
 }
@@ -98,6 +108,13 @@ pub fn recover(first: [u8], second: [u8], layout: Layout, limit: Int) -> Recover
     }
   }
 
+  // Data that both readers saw is never passed off as filler, which no checksum covers.
+  claim every piece in result.pieces {
+    if piece.status is :filler {
+      every slot in piece.slots { may_be_filler(slot, layout) }
+    }
+  }
+
   pairing = align.pair_up(first, second)
   disagreements = slots.disagreements(pairing.rows, layout.holes)
   unreliable_holes = slots.unreliable_holes(disagreements)
@@ -123,6 +140,7 @@ pub fn recover(first: [u8], second: [u8], layout: Layout, limit: Int) -> Recover
 // Judges each span, learns the readers' habits from the results, and then chooses its picks.
 fn settle_all(tape: [Slot], spans: [Span], layout: Layout, limit: Int) -> (List<Piece>, Habits) {
   proved require covers(spans, tape.size) and every span in spans { has_near_rivals(span) }
+  proved require every span in spans { hides_no_data(span, tape, layout) }
 
   claim slots_of(result.0) == tape
   claim every piece in result.0 { is_judged(piece, layout, limit) }
@@ -152,11 +170,14 @@ fn settle_all(tape: [Slot], spans: [Span], layout: Layout, limit: Int) -> (List<
   (settled, habits)
 }
 
-// A block's verdict is true of it, and if just one alternative passed, that's what's written.
+// A piece's status is true of it, and if just one alternative passed, that's what's written.
 spec fn is_judged(piece: Piece, layout: Layout, limit: Int) -> Bool {
-  :block(finding) = piece.status else return true
-  is_sound(finding, piece.slots, layout, limit)
-    and (finding.passing.size != 1 or piece.picks == finding.passing[0])
+  match piece.status {
+    :filler => every slot in piece.slots { may_be_filler(slot, layout) }
+    :stray => true
+    :block(finding) => is_sound(finding, piece.slots, layout, limit)
+      and (finding.passing.size != 1 or piece.picks == finding.passing[0])
+  }
 }
 
 spec fn slots_of(settled: [Piece]) -> [Slot] { settled.flat_map(piece => piece.slots) }
@@ -195,6 +216,13 @@ fn find_direction(
 ) -> (Direction, List<Span>) {
   claim result.0.are_opposed == are_opposed and covers(result.1, tape.size)
   claim every span in result.1 { has_near_rivals(span) }
+  claim every span in result.1 {
+    if result.0.is_first_reversed {
+      hides_no_data(span, tape.reversed(), layout)
+    } else {
+      hides_no_data(span, tape, layout)
+    }
+  }
 
   forward = framing.find_blocks(tape, layout, limit)
   if layout.reads_both_ways() {

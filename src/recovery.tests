@@ -193,3 +193,11 @@ test "every block is resolved if it has at most one fault" (
   expect recovery.verdicts() == expected and recovery.is_complete()
   expect recovery.bytes() == tape
 }
+
+test "stray rows keep a tape from being complete, though all its blocks pass" {
+  layout = Layout { sizes: [20], checksum: :crc16_arc, leader: 0 }
+  tape = "FOCAL-69".bytes + punch(layout, 3)
+  recovery = recover(tape, tape, layout, 4096)
+  expect recovery.verdicts() == [:intact, :intact, :intact] and recovery.bytes() == tape
+  expect recovery.pieces[0].status is :stray and not recovery.is_complete()
+}
