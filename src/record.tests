@@ -24,10 +24,6 @@ test "a record of each kind of row, with the second reading reversed" {
     """
 }
 
-test "a byte with holes from both readers is mixed" {
-  expect source(Row { first: 0b01, second: 0b10 }, 0b11) == :mixed
-}
-
 test "the record lists each byte of all three files once, at its true offset" (
   seed: u16,
   is_first_reversed: Bool,

@@ -31,7 +31,12 @@ pub data Recovery {
   habits: Habits,
 }
 
-pub fn Recovery.bytes(self) -> List<u8> { slots.kept(@pieces.flat_map(piece => piece.picks)) }
+pub fn Recovery.bytes(self) -> List<u8> {
+  // It's each piece's bytes in turn, with nothing added or left out.
+  claim result == @pieces.flat_map(piece => piece.picks.filter_map(pick => pick))
+
+  slots.kept(@pieces.flat_map(piece => piece.picks))
+}
 
 // There's at least one block, and all that isn't filler is an intact or a recovered block.
 pub spec fn is_all_resolved(settled: [Piece]) -> Bool {
@@ -180,9 +185,9 @@ spec fn is_judged(piece: Piece, layout: Layout, limit: Int) -> Bool {
   }
 }
 
-spec fn slots_of(settled: [Piece]) -> [Slot] { settled.flat_map(piece => piece.slots) }
+pub spec fn slots_of(settled: [Piece]) -> [Slot] { settled.flat_map(piece => piece.slots) }
 
-spec fn rows_of(settled: [Piece]) -> [Row] { slots_of(settled).map(slot => slot.row) }
+pub spec fn rows_of(settled: [Piece]) -> [Row] { slots_of(settled).map(slot => slot.row) }
 
 // The block that begins at `start` has a rival, which may have another answer.
 spec fn could_lie_elsewhere(
@@ -198,7 +203,7 @@ spec fn could_lie_elsewhere(
   }
 }
 
-spec fn turned(bytes: [u8], is_reversed: Bool) -> [u8] {
+pub spec fn turned(bytes: [u8], is_reversed: Bool) -> [u8] {
   if is_reversed { bytes.reversed() } else { bytes }
 }
 

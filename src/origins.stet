@@ -1,0 +1,221 @@
+// Works out where each byte of a recovery came from, and where it is in each of the three files.
+part proofs/origins
+
+import ./alternatives { Verdict }
+import ./layout { Layout }
+import ./pieces { Piece, Status }
+import ./recovery { Direction, Recovery, rows_of, slots_of, turned }
+import ./rows { Row, reading }
+import ./slots { Pick }
+
+// A byte of a file.
+pub data Place { offset: Int, byte: u8 }
+
+pub type Source = both | first | second | mixed | omitted
+
+// What a row is part of. Blocks are numbered from 1.
+pub type Part = filler | stray | block(number: Int, verdict: Verdict)
+
+// An aligned row. A place is none if that file doesn't have the row.
+pub data Origin { output: Place?, source: Source, part: Part, first: Place?, second: Place? }
+
+// These are all the file's bytes, each once and at its true offset, in the order of the tape.
+pub spec fn lists(places: [Place], file: [u8], is_reversed: Bool) -> Bool {
+  opaque
+  places.size == file.size and every at, place in places {
+    place.offset == (if is_reversed { file.size - 1 - at } else { at })
+      and place.byte == file[place.offset]
+  }
+}
+
+// What the source says is borne out by the three bytes.
+pub spec fn has_true_source(origin: Origin) -> Bool {
+  (output, first, second) = (origin.output?.byte, origin.first?.byte, origin.second?.byte)
+  match origin.source {
+    :both => output is not none and output == first and output == second
+    :first => output is not none and output == first and output != second
+    :second => output is not none and output == second and output != first
+    :mixed => output is not none and output != first and output != second
+    :omitted => output is none
+  }
+}
+
+// The part has the status of the piece at `index`, and a block has its number among the blocks.
+pub spec fn names(part: Part, settled: [Piece], index: Int) -> Bool {
+  require 0 <= index < settled.size
+
+  match settled[index].status {
+    :filler => part is :filler
+    :stray => part is :stray
+    :block(finding) => part is :block(number, verdict)
+      and verdict == finding.verdict
+      and number == 1 + settled[..index].count(piece => piece.status is :block(_))
+  }
+}
+
+// There's an origin for each row of each piece, in order, with that row's bytes and status.
+pub spec fn follows(origins: [Origin], settled: [Piece]) -> Bool {
+  origins.size == slots_of(settled).size and every index, piece in settled {
+    every at, slot in piece.slots {
+      origins.get(slots_of(settled[..index]).size + at) is some(origin)
+        and origin.output?.byte == piece.picks[at]
+        and origin.first?.byte == slot.row.first
+        and origin.second?.byte == slot.row.second
+        and names(origin.part, settled, index)
+    }
+  }
+}
+
+// Whatever the readings are, the origins account truly for both of them and for the output.
+pub proof fn origins_are_true(first: [u8], second: [u8], layout: Layout, limit: Int) {
+  claim if recovery.recover(first, second, layout, limit) returns recovered
+      and origins_of(recovered) returns origins
+      and recovered.bytes() returns output {
+    accounts_for(origins, output, first, second, recovered.direction)
+  }
+}
+
+pub spec fn accounts_for(
+  origins: [Origin],
+  output: [u8],
+  first: [u8],
+  second: [u8],
+  direction: Direction,
+) -> Bool {
+  lists(origins.filter_map(origin => origin.output), output, false)
+    and lists(origins.filter_map(origin => origin.first), first, direction.is_reversed(:first))
+    and lists(origins.filter_map(origin => origin.second), second, direction.is_reversed(:second))
+}
+
+pub fn origins_of(recovered: Recovery) -> List<Origin> {
+  spec aligned_rows = rows_of(recovered.pieces)
+  claim follows(result, recovered.pieces)
+  claim every origin in result { has_true_source(origin) }
+  claim accounts_for(
+    result,
+    recovered.pieces.flat_map(piece => piece.picks.filter_map(pick => pick)),
+    turned(reading(aligned_rows, :first), recovered.direction.is_reversed(:first)),
+    turned(reading(aligned_rows, :second), recovered.direction.is_reversed(:second)),
+    recovered.direction,
+  )
+
+  (settled, direction) = (recovered.pieces, recovered.direction)
+  aligned = settled.flat_map(piece => piece.slots.map(slot => slot.row))
+  picks = settled.flat_map(piece => piece.picks)
+  proof pieces_line_up(settled)
+
+  origins = joined(
+    places(picks, is_reversed: false),
+    places(aligned.map(row => row.first), direction.is_reversed(:first)),
+    places(aligned.map(row => row.second), direction.is_reversed(:second)),
+    parts_of(settled),
+  )
+
+  proof columns_are_readings(aligned)
+  prove every index, piece in settled {
+    every at, slot in piece.slots {
+      aligned.get(slots_of(settled[..index]).size + at) == slot.row
+        and picks.get(slots_of(settled[..index]).size + at) == some(piece.picks[at])
+    }
+  } by {
+    piece_is_at(settled, index)
+  }
+
+  origins
+}
+
+// Puts the columns side by side.
+fn joined(output: [Place?], first: [Place?], second: [Place?], parts: [Part]) -> List<Origin> {
+  proved require output.size == first.size == second.size == parts.size
+
+  claim result.size == parts.size and every at, origin in result {
+    origin.output == output[at]
+      and origin.first == first[at]
+      and origin.second == second[at]
+      and origin.part == parts[at]
+      and has_true_source(origin)
+  }
+
+  claim result.filter_map(origin => origin.output) == output.filter_map(place => place)
+  claim result.filter_map(origin => origin.first) == first.filter_map(place => place)
+  claim result.filter_map(origin => origin.second) == second.filter_map(place => place)
+
+  List.filled_by(parts.size, at => Origin {
+    output: output[at],
+    source: source(output[at]?.byte, first[at]?.byte, second[at]?.byte),
+    part: parts[at],
+    first: first[at],
+    second: second[at],
+  })
+}
+
+// Gives each byte its offset, which runs backward through a reading that was reversed.
+fn places(column: [u8?], is_reversed: Bool) -> List<Place?> {
+  claim result.size == column.size and every at, place in result { place?.byte == column[at] }
+  claim lists(
+    result.filter_map(place => place),
+    turned(column.filter_map(seen => seen), is_reversed),
+    is_reversed,
+  )
+
+  size = column.count(seen => seen is not none)
+  var found = List<Place?>(), done = 0
+  for at, seen in column {
+    invariant found.size == at and every earlier, place in found { place?.byte == column[earlier] }
+    invariant done
+      == found.filter_map(place => place).size
+      == column[..at].filter_map(byte => byte).size
+    invariant every index, place in found.filter_map(place => place) {
+      place.byte == column[..at].filter_map(byte => byte)[index]
+        and place.offset == if is_reversed { size - 1 - index } else { index }
+    }
+
+    offset = if is_reversed { size - 1 - done } else { done }
+    found.push(seen.map(byte => Place { offset, byte }))
+    done += Int(seen is not none)
+  }
+
+  found
+}
+
+fn source(pick: Pick, first: u8?, second: u8?) -> Source {
+  match (pick is none, pick == first, pick == second) {
+    (true, _, _) => :omitted
+    (false, true, true) => :both
+    (false, true, false) => :first
+    (false, false, true) => :second
+    (false, false, false) => :mixed
+  }
+}
+
+// Returns the part that each row is in.
+fn parts_of(settled: [Piece]) -> List<Part> {
+  claim are_parts_of(result, settled, settled.size)
+
+  var parts = List<Part>(), blocks = 0
+  for index, piece in settled {
+    invariant blocks == settled[..index].count(earlier => earlier.status is :block(_))
+    invariant are_parts_of(parts, settled, index)
+
+    blocks += Int(piece.status is :block(_))
+    part: Part = match piece.status {
+      :filler => :filler
+      :stray => :stray
+      :block(finding) => :block(blocks, finding.verdict)
+    }
+
+    parts.grow_by(piece.slots.size, part)
+  }
+
+  parts
+}
+
+spec fn are_parts_of(parts: [Part], settled: [Piece], pieces_done: Int) -> Bool {
+  require 0 <= pieces_done <= settled.size
+
+  parts.size == slots_of(settled[..pieces_done]).size and every index in 0..pieces_done {
+    every at in 0..settled[index].slots.size {
+      parts.get(slots_of(settled[..index]).size + at) is some(part) and names(part, settled, index)
+    }
+  }
+}
