@@ -1,3 +1,4 @@
+import ./alternatives { Verdict }
 import ./layout { Layout }
 import ./recovery as recovering
 import ./tapes { Flaws, misread, punch }
@@ -44,4 +45,18 @@ test "the record lists each byte of all three files once, at its true offset" (
     listed = lines.filter_map(cells => (try cells[column].to_int(), "{cells[column + 1]}"))
     expect listed.sorted() == List.filled_by(file.size, at => (at, "0x{file[at].hex(2)}"))
   }
+}
+
+test "each status is spelled as README.md says" {
+  expect part_cells(:filler) == ",filler" and part_cells(:stray) == ",unresolved:stray"
+  expect Verdict.all.map(verdict => part_cells(:block(7, verdict))) == [
+    "7,intact",
+    "7,recovered",
+    "7,unresolved:ambiguous",
+    "7,unresolved:none_pass",
+    "7,unresolved:too_many",
+    "7,unresolved:wrong_size",
+    "7,unresolved:one_reading",
+    "7,unresolved:unsure_ends",
+  ]
 }
