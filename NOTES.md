@@ -46,3 +46,5 @@
   as stray rows. So is a block with more than 256 repeated rows.
 - An empty reading is refused, and so is one with a byte that needs more holes than the tape has.
 - Existing outputs are replaced, the record first and then the bytes, each of them whole.
+- The two outputs can't be one file. If that only shows once the record exists, as with a link to a
+  new file, the record is kept, the bytes aren't written and the exit code is 3.

@@ -34,6 +34,8 @@ Options is cli.Cli {
 // Each holds the message for the user.
 type Failure = bad_input(Text) | write_failed(Text)
 
+const same_outputs = "--out and --record are the same file"
+
 fn read_layout(file: cli.File) -> Layout {
   text = io.read_text(file.path()) catch e { fail Failure.bad_input(e.unquoted()) }
   description.parse(text) catch e { fail Failure.bad_input("{file}: {e.message}") }
@@ -58,9 +60,7 @@ fn refuse_overwriting(options: Options) {
     }
   }
 
-  if is_one_file(options.out, options.record) {
-    fail Failure.bad_input("--out and --record are the same file")
-  }
+  if is_one_file(options.out, options.record) { fail Failure.bad_input(same_outputs) }
 }
 
 // Only is_within can compare files that don't exist yet, and only is_same_file sees hard links.
@@ -74,6 +74,12 @@ fn is_one_file(first: cli.File, second: cli.File) -> Bool {
 // The record is saved first, so that recovered bytes never appear without it.
 fn write_results(options: Options, recovered: Recovery) {
   io.save(options.record.path(), record.csv(recovered))
+
+  // Two names for a new file, such as a link and its target, only show as one once it exists.
+  if io.is_same_file(options.out.path(), options.record.path()) {
+    fail Failure.write_failed(same_outputs)
+  }
+
   io.save(options.out.path(), recovered.bytes())
   io.write_stdout(summary.text(recovered))
 }
@@ -89,7 +95,7 @@ fn run(options: Options) -> Bool {
   refuse_overwriting(options)
 
   recovered = recovery.recover(first, second, described, options.max_alternatives)
-  write_results(options, recovered) catch e { fail Failure.write_failed(e.unquoted()) }
+  write_results(options, recovered) catch io.Error(e) { fail Failure.write_failed(e.unquoted()) }
   recovered.is_complete()
 }
 

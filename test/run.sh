@@ -27,5 +27,14 @@ expect_exit 2 a b layout --out soft --record record
 expect_exit 2 a b layout --out out --record hard
 [ "$(cat a b)" = 'Tqpe Reel>>lleeR epaT' ]
 
+# The bytes don't replace the record through a link to a file that doesn't exist yet.
+ln -s new_record to_record
+ln -s new_out to_out
+expect_exit 3 a b layout --out to_record --record new_record
+expect_exit 3 a b layout --out new_out --record to_out
+[ "$(cat errors)" = 'tworeads: --out and --record are the same file' ]
+grep -q '^offset,' new_record
+grep -q '^offset,' new_out
+
 expect_exit 0 --help
 grep -q usage printed
