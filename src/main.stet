@@ -36,6 +36,23 @@ type Failure = bad_input(Text) | write_failed(Text)
 
 const same_outputs = "--out and --record are the same file"
 
+// Saving is the only way that the program changes a file.
+claim never uses files except [files.read, io.save]
+
+// A file is only saved once the system has said that it's neither reading nor the description.
+claim before io.save(path, _) {
+  any cli.read<Options>(_, _, _, _, _) returned options {
+    is_found_apart(path, options.first.path())
+      and is_found_apart(path, options.second.path())
+      and is_found_apart(path, options.description.path())
+  }
+}
+
+spec fn is_found_apart(output: Path, input: Path) -> Bool {
+  io.is_same_file(output, input) returned false
+    and (io.is_within(output, input) returned false or io.is_within(input, output) returned false)
+}
+
 fn read_layout(file: cli.File) -> Layout {
   text = io.read_text(file.path()) catch e { fail Failure.bad_input(e.unquoted()) }
   description.parse(text) catch e { fail Failure.bad_input("{file}: {e.message}") }
@@ -53,6 +70,14 @@ fn read_reading(file: cli.File, described: Layout) -> List<u8> {
 
 // A reading may be the last that its tape will survive, so no output may replace one.
 fn refuse_overwriting(options: Options) {
+  // It only refuses if the system says that two paths overlap, or can't tell.
+  claim if fails {
+    io.is_same_file returned true
+      or io.is_within returned true
+      or io.is_same_file failed _
+      or io.is_within failed _
+  }
+
   for input in [options.first, options.second, options.description] {
     if is_one_file(options.out, input) { fail Failure.bad_input("--out would overwrite {input}") }
     if is_one_file(options.record, input) {
@@ -86,9 +111,6 @@ fn write_results(options: Options, recovered: Recovery) {
 
 // Returns whether the whole tape was resolved.
 fn run(options: Options) -> Bool {
-  // Nothing is saved until the outputs have been checked against the inputs.
-  claim before io.save(_, _) { refuse_overwriting returned _ }
-
   described = read_layout(options.description)
   first = read_reading(options.first, described)
   second = read_reading(options.second, described)

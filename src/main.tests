@@ -89,3 +89,26 @@ test "if the record can't be saved, nor are the bytes" with scenarios {
 test "the same command can run twice at once" with scenarios {
   with_tool(() => check_concurrent(command, command))
 }
+
+test "whatever fails, the inputs are safe, each output is whole, and the record comes first"
+    with scenarios {
+  had_outputs = each(false, true)
+  with_tool(() => {
+    expect run_command("a b layout -o good_out -r good_record").exit_code == 0
+    if had_outputs {
+      write_file("out", "earlier bytes")
+      write_file("record", "earlier record")
+    }
+
+    inputs = ["a", "b", "layout"].map(name => read_file(name))
+    (earlier_out, earlier_record) = (read_file("out"), read_file("record"))
+    run = simulate(() => run_command(command))
+
+    has_bytes = read_file("out") == tape
+    has_record = read_file("record") == read_file("good_record")
+    expect ["a", "b", "layout"].map(name => read_file(name)) == inputs
+    expect has_bytes or read_file("out") == earlier_out
+    expect has_record or (not has_bytes and read_file("record") == earlier_record)
+    expect has_bytes or run.exit_code != 0
+  })
+}

@@ -21,11 +21,19 @@ expect_exit 0 a b layout --out out --record record
 grep -q 'the second reading is reversed' printed
 
 # An input is safe under any other name.
-ln -s a soft
-ln b hard
-expect_exit 2 a b layout --out soft --record record
-expect_exit 2 a b layout --out out --record hard
-[ "$(cat a b)" = 'Tqpe Reel>>lleeR epaT' ]
+mkdir folder
+ln -s .. folder/up
+inputs=$(cat a b layout)
+for input in a b layout; do
+  ln -s $input soft_$input
+  ln $input hard_$input
+  for name in soft_$input hard_$input folder/../$input folder/up/$input "$PWD/$input"; do
+    expect_exit 2 a b layout --out "$name" --record record
+    expect_exit 2 a b layout --out out --record "$name"
+  done
+done
+expect_exit 2 soft_a b layout --out a --record record
+[ "$(cat a b layout)" = "$inputs" ]
 
 # The bytes don't replace the record through a link to a file that doesn't exist yet.
 ln -s new_record to_record
