@@ -6,8 +6,9 @@ import io
 import system
 import ./description
 import ./layout { Layout }
+import ./origins { origins_of }
 import ./record
-import ./recovery { Recovery }
+import ./recovery { Recovery, is_all_resolved }
 import ./summary
 
 type Limit = Int where it >= 1
@@ -36,23 +37,6 @@ type Failure = bad_input(Text) | write_failed(Text)
 
 const same_outputs = "--out and --record are the same file"
 
-// Saving is the only way that the program changes a file.
-claim never uses files except [files.read, io.save]
-
-// A file is only saved once the system has said that it's neither reading nor the description.
-claim before io.save(path, _) {
-  any cli.read<Options>(_, _, _, _, _) returned options {
-    is_found_apart(path, options.first.path())
-      and is_found_apart(path, options.second.path())
-      and is_found_apart(path, options.description.path())
-  }
-}
-
-spec fn is_found_apart(output: Path, input: Path) -> Bool {
-  io.is_same_file(output, input) returned false
-    and (io.is_within(output, input) returned false or io.is_within(input, output) returned false)
-}
-
 fn read_layout(file: cli.File) -> Layout {
   text = io.read_text(file.path()) catch e { fail Failure.bad_input(e.unquoted()) }
   description.parse(text) catch e { fail Failure.bad_input("{file}: {e.message}") }
@@ -70,6 +54,10 @@ fn read_reading(file: cli.File, described: Layout) -> List<u8> {
 
 // A reading may be the last that its tape will survive, so no output may replace one.
 fn refuse_overwriting(options: Options) {
+  claim if succeeds {
+    is_no_input(options.out.path(), options) and is_no_input(options.record.path(), options)
+  }
+
   // It only refuses if the system says that two paths overlap, or can't tell.
   claim if fails {
     io.is_same_file returned true
@@ -126,6 +114,19 @@ fn report_error(exit_code: u8, message: Str) -> u8 {
 }
 
 fn main() -> u8 {
+  // With 0 or 1 both outputs were saved, and it's 0 just if the whole tape was resolved.
+  claim result > 1 or cli.read<Options> failed _ or any cli.read<Options> returned options {
+    any recovery.recover returned recovered {
+      has_saved_record(options, recovered)
+        and has_saved_bytes(options, recovered)
+        and (result == 0) == is_all_resolved(recovered.pieces)
+    }
+  }
+
+  // There's at most one recovery and two saves, and no save if the input is refused.
+  claim recovery.recover.calls.size <= 1 and io.save.calls.size <= 2
+  claim if result == 2 { io.save never called }
+
   options = cli.read<Options>("tworeads") catch e { return cli.report(e) }
   is_complete = run(options) catch failure {
     return match failure {
@@ -135,4 +136,81 @@ fn main() -> u8 {
   }
 
   if is_complete { 0 } else { 1 }
+}
+
+// Saving is the only way that the program changes a file.
+claim never uses files except [files.read, io.save]
+
+// A file is only saved once the system has said that it's neither reading nor the description.
+claim before io.save(path, _) {
+  any cli.read<Options>(_, _, _, _, _) returned options { is_no_input(path, options) }
+}
+
+spec fn is_no_input(output: Path, options: Options) -> Bool {
+  is_found_apart(output, options.first.path())
+    and is_found_apart(output, options.second.path())
+    and is_found_apart(output, options.description.path())
+}
+
+spec fn is_found_apart(output: Path, input: Path) -> Bool {
+  io.is_same_file(output, input) returned false
+    and (io.is_within(output, input) returned false or io.is_within(input, output) returned false)
+}
+
+// The recovery is made from the files and the limit that the command line gives.
+claim before recovery.recover(first, second, described, limit) {
+  any cli.read<Options>(_, _, _, _, _) returned options {
+    was_read(options.first.path(), first)
+      and was_read(options.second.path(), second)
+      and was_described(options.description.path(), described)
+      and limit == options.max_alternatives
+  }
+}
+
+spec fn was_read(file: Path, reading: [u8]) -> Bool {
+  any io.read(path) returned contents { path == file and contents == reading }
+}
+
+spec fn was_described(file: Path, described: Layout) -> Bool {
+  any io.read_text(path) returned text {
+    path == file
+      and any description.parse(parsed) returned found { parsed == text and found == described }
+  }
+}
+
+// What's saved is its record, and after that its bytes, each in the file that was named for it.
+claim before io.save(path, contents) {
+  any cli.read<Options>(_, _, _, _, _) returned options {
+    any recovery.recover returned recovered {
+      (path == options.record.path() and is_record(contents, recovered))
+        or (path == options.out.path()
+          and contents == recovered.bytes()
+          and has_saved_record(options, recovered))
+    }
+  }
+}
+
+// The bytes are only saved if the two outputs were found to differ once the record was there.
+claim before io.save(_, _) {
+  any cli.read<Options>(_, _, _, _, _) returned options {
+    after io.save returned _ {
+      io.is_same_file(options.out.path(), options.record.path()) returned false
+    }
+  }
+}
+
+spec fn is_record(contents: [u8], recovered: Recovery) -> Bool {
+  record.spells(contents, origins_of(recovered))
+}
+
+spec fn has_saved_record(options: Options, recovered: Recovery) -> Bool {
+  any io.save(path, contents) returned _ {
+    path == options.record.path() and is_record(contents, recovered)
+  }
+}
+
+spec fn has_saved_bytes(options: Options, recovered: Recovery) -> Bool {
+  any io.save(path, contents) returned _ {
+    path == options.out.path() and contents == recovered.bytes()
+  }
 }

@@ -53,6 +53,7 @@ test "a block over the limit is written, marked as unresolved, and the exit code
 test "bad input is refused" with scenarios {
   with_tool(() => {
     expect refusal("a x layout -o out -r record") == "tworeads: x: no such file or folder\n"
+    expect refusal("a b x -o out -r record") == "tworeads: x: no such file or folder\n"
     expect refusal("{command} --max-alternatives 0").contains("--max-alternatives")
     expect refusal("a b layout -o out").contains("--record")
     write_file("b", "")
@@ -83,6 +84,23 @@ test "if the record can't be saved, nor are the bytes" with scenarios {
     }
 
     expect read_file("out") is none
+  })
+}
+
+test "if the bytes can't be saved, the exit code says so" with scenarios {
+  with_tool(() => {
+    expect run_command("a b layout -o missing/out -r record")
+      == CommandResult { exit_code: 3, stderr: "tworeads: missing/out: no such file or folder\n" }
+  })
+}
+
+test "a tape with no block is saved as it was read, and the exit code is 1" with scenarios {
+  with_tool(() => {
+    write_file("a", tape)
+    write_file("b", tape)
+    write_file("layout", "size 64\nchecksum sum\n")
+    expect run_command(command).exit_code == 1 and read_file("out") == tape
+    expect (read_file("record") else "").count(",both,,unresolved:stray,") == tape.size
   })
 }
 
