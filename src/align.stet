@@ -29,6 +29,10 @@ fn lone_cost(bytes: [u8], data: guide.Extent?, at: Int, is_beyond_other: Bool) -
   if is_beyond_other and not is_in_data { 0 } else { 4 }
 }
 
+// Whether the readings may have leaders of different lengths, or are taken to start and stop
+// together.
+type Ends = loose | together
+
 // Which readings supply the next row.
 type Move = both | first | second
 
@@ -45,28 +49,74 @@ data Strip { low: Int, traces: List<u8> }
 // The rows are in the first reading's order.
 pub data Pairing { rows: List<Row>, are_opposed: Bool }
 
+// Readings that differ by no more than this are paired from end to end, however blank the tape is.
+const few_faults = 5
+const max_fault_cost = run_cost + 5
+
 // Aligns the readings with the second one turned whichever way fits better, or as it is in a tie.
 pub fn pair_up(first: [u8], second: [u8]) -> Pairing {
   claim reading(result.rows, :first) == first
   claim reading(result.rows, :second) == if result.are_opposed { second.reversed() } else { second }
 
-  (along, against) = (align(first, second), align(first, second.reversed()))
-  are_opposed = against.cost < along.cost
-  Pairing { rows: if are_opposed { against.rows } else { along.rows }, are_opposed }
+  (loose, loose_cost) = pair_either_way(first, second, :loose)
+  may_be_close =
+    (first.size - second.size).abs() <= few_faults and loose_cost <= few_faults * max_fault_cost
+  if not may_be_close or loose.disputed_rows() <= few_faults { return loose }
+
+  // A nearly blank tape looks like leader, so it can be cheaper to slide the readings past each
+  // other than to pay for their faults. That isn't undone if it's what lines their data up.
+  (close, close_cost) = pair_either_way(first, second, :together)
+  is_better = close_cost <= few_faults * max_fault_cost
+    and close.disputed_rows() < loose.disputed_rows()
+    and 2 * close.agreed_changes() >= loose.agreed_changes()
+  if is_better { close } else { loose }
 }
 
-fn align(first: [u8], second: [u8]) -> Alignment {
+fn Pairing.disputed_rows(self) -> Int { @rows.count(row => not row.is_agreed()) }
+
+// Counts the places where both readings go from one byte to another in the same way.
+fn Pairing.agreed_changes(self) -> Int {
+  var changes = 0
+  for at in 1..@rows.size {
+    (previous, row) = (@rows[at - 1], @rows[at])
+    changes += Int(previous.is_agreed() and row.is_agreed() and previous.first != row.first)
+  }
+
+  changes
+}
+
+// Returns the cheaper pairing, and its cost.
+fn pair_either_way(first: [u8], second: [u8], ends: Ends) -> (Pairing, Int) {
+  (along, against) = (align(first, second, ends), align(first, second.reversed(), ends))
+  are_opposed = against.cost < along.cost
+  best = if are_opposed { against } else { along }
+  (Pairing { rows: best.rows, are_opposed }, best.cost)
+}
+
+fn align(first: [u8], second: [u8], ends: Ends = :loose) -> Alignment {
   // No row of either reading is lost, changed or moved.
   claim reading(result.rows, :first) == first and reading(result.rows, :second) == second
 
-  (moves, cost) = cheapest_path(first, second)
+  (moves, cost) = cheapest_path(first, second, ends)
   Alignment { rows: rows_along(moves, first, second), cost }
 }
 
+// Returns the part of a reading that can't be a longer leader or trailer than the other's.
+fn data_of(bytes: [u8], ends: Ends) -> guide.Extent? {
+  match ends {
+    :loose => guide.data_extent(bytes)
+    :together => guide.Extent { start: 0, end: bytes.size }
+  }
+}
+
 // Returns the moves from last to first, and their cost.
-fn cheapest_path(first: [u8], second: [u8]) -> (List<Move>, Int) {
-  centers = guide.centers(first, second)
-  (first_data, second_data) = (guide.data_extent(first), guide.data_extent(second))
+fn cheapest_path(first: [u8], second: [u8], ends: Ends = :loose) -> (List<Move>, Int) {
+  centers = match ends {
+    :loose => guide.centers(first, second)
+    :together => List.filled_by(first.size + 1, rows => min(rows, second.size))
+  }
+
+  (first_data, second_data) = (data_of(first, ends), data_of(second, ends))
   var strips = List<Strip>()
 
   // For each j, the cost of the latest cell, and its cost if it ends in a lone row of the first.

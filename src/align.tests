@@ -1,4 +1,5 @@
 import random
+import ./tapes { with_flip, with_repeat, without }
 
 // Draws an agreed row as its letter, a row that differs as (ab), a lone one as (a-) or (-b), and a
 // repeat with a star.
@@ -111,4 +112,106 @@ test "leaders that match when reversed don't outvote the data" {
   (long, short) = (".".repeat(3000), ".".repeat(1000))
   data = "a short program with a long leader"
   expect not pair_up("{long}{data}{short}", "{short}{data}{long}").are_opposed
+}
+
+type Fault = misread | dropped | repeated
+
+// Returns the rows that one row of the tape should become, if one reader has this fault there.
+fn faulty_rows(byte: u8, fault: Fault, reader: Reader, wrong_holes: u8) -> List<Row> {
+  seen: List<(u8?, u8?)> = match fault {
+    :misread => [(byte ^ wrong_holes, byte)]
+    :dropped => [(none, byte)]
+    :repeated => [(byte, byte), (byte, none)]
+  }
+
+  seen.map(((faulty, sound)) => {
+    (first, second) = if reader == :first { (faulty, sound) } else { (sound, faulty) }
+    Row { first, second, is_repeat: sound is none }
+  })
+}
+
+// Returns the true alignment of two readings of the tape, with a fault at each of these places.
+fn read_twice(tape: [u8], places: [Int], edit rng: random.Rng) -> List<Row> {
+  var truth = List<Row>()
+  for at, byte in tape {
+    if places.has(at) {
+      (fault, reader) = (Fault.all[rng.below(3)], Reader.all[rng.below(2)])
+      truth.extend(faulty_rows(byte, fault, reader, wrong_holes: u8(rng.between(1, 255))))
+    } else {
+      truth.push(Row { first: byte, second: byte })
+    }
+  }
+
+  truth
+}
+
+test "readings with scattered faults are paired exactly as they were read" (
+  seed: u16,
+  is_opposed: Bool,
+) {
+  var rng = random.new(seed), tape = List<u8>()
+  size = rng.between(40, if seed % 8 == 0 { 800 } else { 100 })
+
+  // With no two rows alike near each other, there's only one good way to explain a fault.
+  while tape.size < size {
+    byte = u8(rng.below(256))
+    if not tape.last_items(16).has(byte) { tape.push(byte) }
+  }
+
+  places = List.filled_by(size / 20, stretch => 20 * stretch + rng.between(5, 14))
+  truth = read_twice(tape, places, edit rng)
+  second = reading(truth, :second)
+  expect pair_up(reading(truth, :first), if is_opposed { second.reversed() } else { second })
+    == Pairing { rows: truth, are_opposed: is_opposed }
+}
+
+type Texture = noise | letters | long_runs | sparse | one_block_repeated | blank_blocks | blank
+
+fn textured(texture: Texture, size: Size, edit rng: random.Rng) -> List<u8> {
+  (noise, period) = (rng.bytes(size), rng.between(8, 64))
+  List.filled_by(size, at => match texture {
+    :noise => noise[at]
+    :letters => "eta o"[noise[at] % 5]
+    :long_runs => noise[at / period]
+    :sparse => if at % period == 0 { noise[at] } else { 0 }
+    :one_block_repeated => noise[at % period]
+    :blank_blocks => if at % period < 2 { noise[at % period] } else { 0x20 }
+    :blank => 0
+  })
+}
+
+test "on any kind of tape, a few faults leave only a few rows in dispute" (
+  seed: u16,
+  texture: Texture,
+  is_opposed: Bool,
+) {
+  var rng = random.new(seed)
+  tape = textured(texture, rng.between(40, if seed % 8 == 0 { 800 } else { 150 }), edit rng)
+  places = List.filled_by(rng.below(6), _ => rng.below(tape.size))
+  truth = read_twice(tape, places, edit rng)
+  second = reading(truth, :second)
+  pairing = pair_up(reading(truth, :first), if is_opposed { second.reversed() } else { second })
+
+  // If both readers make up the same byte on a blank tape, nothing can tell that from data.
+  if texture == :blank and pairing.rows.any(row => row.is_agreed() and row.first != 0) { return }
+
+  // A dropped row costs up to 11 and a disputed one at least 3, so one may be taken for several.
+  expect 3 * pairing.rows.count(row => not row.is_agreed()) <= 11 * places.size
+}
+
+test "a few faults don't slide the readings of a nearly blank tape past each other" {
+  tape = copy "z{" ".repeat(63)}".repeat(2).bytes
+  first = with_flip(without(without(tape, 100), 30), 80, holes: 0x1c)
+  expect pair_up(with_flip(first, 10, holes: 0x07), tape).disputed_rows() == 4
+
+  blank = List.filled(400, u8(0))
+  twice_misread = with_flip(with_flip(blank, 100, holes: 0x07), 200, holes: 0x70)
+  expect pair_up(twice_misread, blank).disputed_rows() == 2
+  expect pair_up(twice_misread, with_flip(blank, 50, holes: 0x1c)).disputed_rows() == 3
+}
+
+test "a few bytes of data aren't taken for faults, though the leaders add up to the same length" {
+  (long, short) = (".".repeat(200), "..")
+  pairing = pair_up("{long}ab{short}", "{short}ab{long}")
+  expect pairing.rows.has(Row { first: 'a', second: 'a' }) and not pairing.are_opposed
 }
