@@ -58,6 +58,9 @@ pub fn pair_up(first: [u8], second: [u8]) -> Pairing {
   claim reading(result.rows, :first) == first
   claim reading(result.rows, :second) == if result.are_opposed { second.reversed() } else { second }
 
+  // Readings that are the same are paired row for row.
+  claim if first == second { not result.are_opposed and is_all_agreed(result.rows) }
+
   (loose, loose_cost) = pair_either_way(first, second, :loose)
   may_be_close =
     (first.size - second.size).abs() <= few_faults and loose_cost <= few_faults * max_fault_cost
@@ -70,6 +73,10 @@ pub fn pair_up(first: [u8], second: [u8]) -> Pairing {
     and close.disputed_rows() < loose.disputed_rows()
     and 2 * close.agreed_changes() >= loose.agreed_changes()
   if is_better { close } else { loose }
+}
+
+pub spec fn is_all_agreed(aligned: [Row]) -> Bool {
+  every row in aligned { row.first == row.second }
 }
 
 fn Pairing.disputed_rows(self) -> Int { @rows.count(row => not row.is_agreed()) }
@@ -96,6 +103,8 @@ fn pair_either_way(first: [u8], second: [u8], ends: Ends) -> (Pairing, Int) {
 fn align(first: [u8], second: [u8], ends: Ends = :loose) -> Alignment {
   // No row of either reading is lost, changed or moved.
   claim reading(result.rows, :first) == first and reading(result.rows, :second) == second
+  claim result.cost >= 0
+  claim if first == second { result.cost == 0 and is_all_agreed(result.rows) }
 
   (moves, cost) = cheapest_path(first, second, ends)
   Alignment { rows: rows_along(moves, first, second), cost }
@@ -111,6 +120,11 @@ fn data_of(bytes: [u8], ends: Ends) -> guide.Extent? {
 
 // Returns the moves from last to first, and their cost.
 fn cheapest_path(first: [u8], second: [u8], ends: Ends = :loose) -> (List<Move>, Int) {
+  claim result.1 >= 0
+  claim if first == second {
+    result.1 == 0 and every move in result.0 { move == :both }
+  }
+
   centers = match ends {
     :loose => guide.centers(first, second)
     :together => List.filled_by(first.size + 1, rows => min(rows, second.size))
@@ -123,12 +137,26 @@ fn cheapest_path(first: [u8], second: [u8], ends: Ends = :loose) -> (List<Move>,
   var costs = List.filled(second.size + 1, unreachable)
   var first_runs = List.filled(second.size + 1, unreachable)
   for i in 0..=first.size {
+    invariant strips.size == i and are_costs(costs) and are_costs(first_runs)
+    invariant if first == second { runs_straight(strips) and (i == 0 or costs[i - 1] == 0) }
+
     low = max(centers[i] - reach, 0)
     high = if i == first.size { second.size } else { min(centers[i + 1] + reach, second.size) }
     var traces = List.filled(high - low + 1, u8(0))
     var diagonal = if i > 0 and low > strips[i - 1].low { costs[low - 1] } else { unreachable }
     var second_run = unreachable
     for j in low..=high {
+      invariant are_costs(costs) and are_costs(first_runs) and diagonal >= 0 and second_run >= 0
+      invariant if first == second {
+        if j < i {
+          costs[i - 1] == 0
+        } else if j == i {
+          i == 0 or diagonal == 0
+        } else {
+          costs[i] == 0 and cheapest_move(traces[i - low]) == :both
+        }
+      }
+
       var cost = if i == 0 and j == 0 { 0 } else { unreachable }, trace: u8 = 0
       if i > 0 and j > 0 { cost = diagonal + pair_cost(first[i - 1], second[j - 1]) }
 
@@ -165,9 +193,29 @@ fn cheapest_path(first: [u8], second: [u8], ends: Ends = :loose) -> (List<Move>,
   (trace_back(strips, second.size), costs[second.size])
 }
 
+spec fn are_costs(costs: [Int]) -> Bool {
+  every cost in costs { cost >= 0 }
+}
+
+// Each cell (i, i) is reached most cheaply by a row of both readings.
+spec fn runs_straight(strips: [Strip]) -> Bool {
+  every i, strip in strips {
+    0 <= i - strip.low < strip.traces.size and cheapest_move(strip.traces[i - strip.low]) == :both
+  }
+}
+
 fn trace_back(strips: [Strip], second_size: Int) -> List<Move> {
+  spec is_straight = runs_straight(strips) and second_size == strips.size - 1
+  claim if is_straight {
+    every move in result { move == :both }
+  }
+
   var moves = List<Move>(), i = strips.size - 1, j = second_size, run: Move? = none
   while i > 0 or j > 0 {
+    invariant if is_straight {
+      i == j and run is none and every done in moves { done == :both }
+    }
+
     trace = strips[i].traces[j - strips[i].low]
     move = run else cheapest_move(trace)
     moves.push(move)
@@ -193,11 +241,16 @@ fn continues_run(trace: u8, move: Move) -> Bool {
 
 fn rows_along(take moves: List<Move>, first: [u8], second: [u8]) -> List<Row> {
   claim reading(result, :first) == first and reading(result, :second) == second
+  spec is_straight = first == second and every move in old moves { move == :both }
+  claim if is_straight { is_all_agreed(result) }
 
   var aligned = List<Row>(), i = 0, j = 0
   while i < first.size or j < second.size {
     invariant 0 <= i <= first.size and reading(aligned, :first) == first[..i]
     invariant 0 <= j <= second.size and reading(aligned, :second) == second[..j]
+    invariant if is_straight {
+      i == j and is_all_agreed(aligned) and every next in moves { next == :both }
+    }
 
     move = moves.pop() else panic("a path covers both readings")
     var row = Row {

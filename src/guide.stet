@@ -8,18 +8,40 @@ data Point { first: Int, second: Int }
 
 const window_rows = 8
 
+// The points are at the same places in two readings of this size, and are in order.
+spec fn is_diagonal(points: [Point], size: Int) -> Bool {
+  (every point in points { point.first == point.second and 0 <= point.first <= size })
+    and every at in 1..points.size { points[at - 1].second <= points[at].second }
+}
+
 // For each count of the first reading's rows, from none to all, returns about how many rows of the
 // second cover the same length of tape. The counts start at 0 and never fall.
 pub fn centers(first: [u8], second: [u8]) -> List<Int> {
+  claim if first == second {
+    every rows, count in result { count == rows }
+  }
+
   // A stuck hole could spoil every landmark, so each hole in turn is ignored.
   chains = List.filled_by(8, hole => longest_chain(landmarks(first, second, hole)))
   var chain = chains.max_by(points => points.size) else panic("there are eight chains")
   if chain.is_empty() { chain = ends_of_data(first, second) else [] }
 
   var counts: List<Int> = [0], from = Point { first: 0, second: 0 }
-  for to in with_ends(chain, Point { first: first.size, second: second.size }) {
+  points = with_ends(chain, Point { first: first.size, second: second.size })
+  prove if first == second { is_diagonal(points, first.size) }
+  for index, to in points {
+    invariant if first == second {
+      from.first == from.second == counts.size - 1
+        and from.second == (if index == 0 { 0 } else { points[index - 1].second })
+        and every at, count in counts { count == at }
+    }
+
     rows = to.first - from.first
     for step in 1..=rows {
+      invariant if first == second {
+        counts.size == from.first + step and every at, count in counts { count == at }
+      }
+
       counts.push(from.second + step * (to.second - from.second) / rows)
     }
 
@@ -43,6 +65,8 @@ pub data Extent { start: Int, end: Int }
 // Returns about where a reading's leader ends and its trailer begins, or none if it's nearly blank.
 // A window is data if it has more changes than a couple of faults in a leader would give it.
 pub fn data_extent(bytes: [u8]) -> Extent? {
+  claim if result is some(extent) { 0 <= extent.start <= extent.end <= bytes.size }
+
   var places = List<Int>()
   for at in 0..bytes.size - window_rows {
     var changes = 0
@@ -55,6 +79,10 @@ pub fn data_extent(bytes: [u8]) -> Extent? {
 
 // Extends the chain in step at both ends until a reading runs out, and then goes on to `end`.
 fn with_ends(chain: [Point], end: Point) -> List<Point> {
+  claim if 0 <= end.first == end.second and is_diagonal(chain, end.first) {
+    is_diagonal(result, end.first)
+  }
+
   (some(head), some(tail)) = (chain.first(), chain.last()) else return [end]
   before = min(head.first, head.second)
   after = min(end.first - tail.first, end.second - tail.second)
@@ -68,9 +96,19 @@ fn with_ends(chain: [Point], end: Point) -> List<Point> {
 // Returns the landmarks in the first reading's order. Each is two windows long, since a single
 // window of a repetitive tape is often made unique just by a fault.
 fn landmarks(first: [u8], second: [u8], ignored_hole: Int) -> List<Point> {
+  claim if first == second {
+    every point in result {
+      point.first == point.second and 0 <= point.first <= first.size
+    }
+  }
+
   (in_first, in_second) = (windows(first, ignored_hole), windows(second, ignored_hole))
   var partners = List<Int?>.filled(first.size, none)
   for window, position in in_first {
+    invariant if first == second {
+      every at, partner in partners { partner is none or partner == at }
+    }
+
     if position is some(at) and in_second.get(window) is some(partner) { partners[at] = partner }
   }
 
@@ -98,9 +136,19 @@ fn windows(bytes: [u8], ignored_hole: Int) -> Map<u64, Int?> {
 
 // Keeps as many of the points as can be in order in the second reading too.
 fn longest_chain(points: [Point]) -> List<Point> {
+  claim every point in result { points.has(point) }
+  claim every at in 1..result.size { result[at - 1].second < result[at].second }
+
   // For each length, the index of the earliest point that ends a chain so long.
   var ends = List<Int>(), previous = List<Int?>()
   for index, point in points {
+    invariant previous.size == index and every end in ends { 0 <= end < index }
+    invariant every later, link in previous {
+      if link is some(earlier) {
+        0 <= earlier < later and points[earlier].second < points[later].second
+      }
+    }
+
     length = ends.partition_point(end => points[end].second < point.second)
     previous.push(ends.get(length - 1))
     if length == ends.size { ends.push(index) } else { ends[length] = index }
@@ -108,6 +156,13 @@ fn longest_chain(points: [Point]) -> List<Point> {
 
   var chain = List<Point>(), next: Int? = ends.last()
   while next is some(index) {
+    invariant every point in chain { points.has(point) }
+    invariant every at in 1..chain.size { chain[at].second < chain[at - 1].second }
+    invariant if next is some(earlier) {
+      0 <= earlier < points.size
+        and (chain.is_empty() or points[earlier].second < chain[chain.size - 1].second)
+    }
+
     chain.push(points[index])
     next = previous[index]
   }

@@ -63,6 +63,9 @@ pub fn recover(first: [u8], second: [u8], layout: Layout, limit: Int) -> Recover
   claim reading(rows_of(result.pieces), :second)
     == turned(second, result.direction.is_reversed(:second))
 
+  // Readings that are the same agree in every row.
+  claim if first == second { align.is_all_agreed(rows_of(result.pieces)) }
+
   // A byte that they agree on is written as it is, and no other is made up.
   claim every piece in result.pieces {
     piece.picks.size == piece.slots.size and every at, slot in piece.slots {
