@@ -1,3 +1,6 @@
+import random
+import ./tapes { sealed, with_flip }
+
 fn passes(checksum: Checksum, block: [u8], holes: Holes = 8) -> Bool {
   Layout { sizes: [block.size], checksum, holes }.accepts(block)
 }
@@ -28,4 +31,31 @@ test "a block needs a listed size and the mark" {
 test "the checksum leaves out the skipped rows" {
   layout = Layout { sizes: [4], checksum: :sum, skip: 1 }
   expect layout.accepts([99, 1, 2, 3]) and not layout.accepts([1, 1, 2, 4])
+}
+
+// Every claim about passing calls `accepts`, so only a test can say whether it's right.
+test "a block passes as it was punched, and never with one wrong row that the checksum covers" (
+  seed: u16,
+  checksum: Checksum,
+  narrow_holes: Holes,
+) {
+  var rng = random.new(seed)
+  holes: Holes = if checksum is :crc16_arc | :crc16_xmodem { 8 } else { narrow_holes }
+  start = List.filled_by(rng.between(3, 300), _ => u8(rng.below(1 << holes)))
+  (marked, skip) = (rng.below(3), Size(rng.below(3)))
+  layout = Layout {
+    sizes: [start.size + checksum.rows],
+    checksum,
+    holes,
+    mark: start[..marked],
+    skip,
+  }
+
+  block = sealed(start, layout)
+  expect layout.accepts(block)
+
+  for at in 0..block.size {
+    misread = with_flip(block, at, holes: u8(rng.between(1, (1 << holes) - 1)))
+    expect layout.accepts(misread) == (marked <= at < skip)
+  }
 }

@@ -1,3 +1,4 @@
+import ./alternatives { Verdict }
 import ./layout { Layout }
 import ./recovery as recovering
 import ./tapes { punch, with_flip, with_repeat, without }
@@ -41,4 +42,25 @@ test "a tape that doesn't fit its description is said not to" {
     "  stray rows, 500 bytes at 0: unresolved, no block could be placed here",
     "Wrote 500 bytes. No block was found, so check the description.",
   ]
+}
+
+test "each reversed reading is named" {
+  first_only = Direction { is_first_reversed: true, are_opposed: true, is_confirmed: true }
+  expect describe_direction(first_only) == "the first reading is reversed"
+  expect describe_direction(Direction { ..first_only, are_opposed: false })
+    == "both readings are reversed"
+}
+
+test "only a resolved block is called intact or recovered" {
+  expect Verdict.all.map(verdict => explain(Finding { verdict, tried: 8, passing: [[1], [2]] }))
+    == [
+      "intact",
+      "recovered, 1 of 8 alternatives passed",
+      "unresolved, 2 of 8 alternatives passed",
+      "unresolved, 0 of 8 alternatives passed",
+      "unresolved, too many alternatives to try",
+      "unresolved, no alternative has the size of a block",
+      "unresolved, only one reading has it",
+      "unresolved, 1 of 8 alternatives passed, but where it starts and ends is in doubt",
+    ]
 }
