@@ -43,7 +43,7 @@
   `zero-sum` and no `mark` or `skip`, the first reading is taken to run forward. Whenever the
   evidence is weak, the summary says that the direction is assumed.
 - Readings that differ by up to five faults are paired from end to end, even on a nearly blank tape,
-  unless sliding one along lines up much more of their data. With more faults, such a tape may be
+  unless sliding one along lines up more of their data. With more faults, such a tape may be
   taken for two leaders of different lengths, and then its blocks are left unresolved.
 - A long run of blocks that fail, or have too many alternatives to confirm their places, is reported
   as stray rows. So is a block with more than 256 repeated rows.

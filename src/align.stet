@@ -61,17 +61,15 @@ pub fn pair_up(first: [u8], second: [u8]) -> Pairing {
   // Readings that are the same are paired row for row.
   claim if first == second { not result.are_opposed and is_all_agreed(result.rows) }
 
-  (loose, loose_cost) = pair_either_way(first, second, :loose)
-  may_be_close =
-    (first.size - second.size).abs() <= few_faults and loose_cost <= few_faults * max_fault_cost
-  if not may_be_close or loose.disputed_rows() <= few_faults { return loose }
+  (loose, _) = pair_either_way(first, second, :loose)
+  if (first.size - second.size).abs() > few_faults { return loose }
 
-  // A nearly blank tape looks like leader, so it can be cheaper to slide the readings past each
-  // other than to pay for their faults. That isn't undone if it's what lines their data up.
+  // A nearly blank tape looks like leader and misleads the guide, so a few faults can slide the
+  // readings past each other. That's undone, unless it lines up more of their data.
   (close, close_cost) = pair_either_way(first, second, :together)
   is_better = close_cost <= few_faults * max_fault_cost
     and close.disputed_rows() < loose.disputed_rows()
-    and 2 * close.agreed_changes() >= loose.agreed_changes()
+    and close.agreed_changes() >= loose.agreed_changes()
   if is_better { close } else { loose }
 }
 
@@ -130,6 +128,7 @@ fn cheapest_path(first: [u8], second: [u8], ends: Ends = :loose) -> (List<Move>,
     :together => List.filled_by(first.size + 1, rows => min(rows, second.size))
   }
 
+  leeway = if ends == :loose { reach } else { few_faults }
   (first_data, second_data) = (data_of(first, ends), data_of(second, ends))
   var strips = List<Strip>()
 
@@ -140,8 +139,8 @@ fn cheapest_path(first: [u8], second: [u8], ends: Ends = :loose) -> (List<Move>,
     invariant strips.size == i and are_costs(costs) and are_costs(first_runs)
     invariant if first == second { runs_straight(strips) and (i == 0 or costs[i - 1] == 0) }
 
-    low = max(centers[i] - reach, 0)
-    high = if i == first.size { second.size } else { min(centers[i + 1] + reach, second.size) }
+    low = max(centers[i] - leeway, 0)
+    high = if i == first.size { second.size } else { min(centers[i + 1] + leeway, second.size) }
     var traces = List.filled(high - low + 1, u8(0))
     var diagonal = if i > 0 and low > strips[i - 1].low { costs[low - 1] } else { unreachable }
     var second_run = unreachable

@@ -189,14 +189,20 @@ test "on any kind of tape, a few faults leave only a few rows in dispute" (
   tape = textured(texture, rng.between(40, if seed % 8 == 0 { 800 } else { 150 }), edit rng)
   places = List.filled_by(rng.below(6), _ => rng.below(tape.size))
   truth = read_twice(tape, places, edit rng)
-  second = reading(truth, :second)
-  pairing = pair_up(reading(truth, :first), if is_opposed { second.reversed() } else { second })
-
-  // If both readers make up the same byte on a blank tape, nothing can tell that from data.
-  if texture == :blank and pairing.rows.any(row => row.is_agreed() and row.first != 0) { return }
+  first = reading(truth, :first)
+  second = reading(if is_opposed { truth.reversed() } else { truth }, :second)
+  pairing = pair_up(first, second)
+  (end_to_end, _) = pair_either_way(first, second, :together)
 
   // A dropped row costs up to 11 and a disputed one at least 3, so one may be taken for several.
-  expect 3 * pairing.rows.count(row => not row.is_agreed()) <= 11 * places.size
+  most_disputed = 11 * places.size / 3
+  expect end_to_end.disputed_rows() <= most_disputed
+
+  // With little data, faults can make the readings fit better when one is slid along, as when both
+  // readers make up the same byte. Nothing can tell that from leaders of different lengths.
+  has_little_data = texture is not :noise | :letters | :one_block_repeated
+  expect pairing.disputed_rows() <= most_disputed
+    or (has_little_data and pairing.agreed_changes() > end_to_end.agreed_changes())
 }
 
 test "a few faults don't slide the readings of a nearly blank tape past each other" {
@@ -208,6 +214,23 @@ test "a few faults don't slide the readings of a nearly blank tape past each oth
   twice_misread = with_flip(with_flip(blank, 100, holes: 0x07), 200, holes: 0x70)
   expect pair_up(twice_misread, blank).disputed_rows() == 2
   expect pair_up(twice_misread, with_flip(blank, 50, holes: 0x1c)).disputed_rows() == 3
+}
+
+test "a fault near either end of a blank tape isn't taken for a longer leader" {
+  blank = List.filled(40, u8(0))
+  expect pair_up(with_flip(blank, each(1, 2, 37, 38), holes: 0x07), blank).disputed_rows() <= 3
+}
+
+test "two faults that look like the only data on a long tape don't mislead the alignment" {
+  tape = copy "ab{" ".repeat(38)}".repeat(20).bytes
+  pairing = pair_up(with_flip(tape, 44, holes: 0x07), with_flip(tape, 724, holes: 0x70))
+  expect pairing.disputed_rows() == 2
+}
+
+test "a tape of like blocks isn't paired a block out, though that would line up its ends" {
+  (data, blank) = ("ab......".repeat(6), ".".repeat(8))
+  pairing = pair_up("..{blank}{data}..", "..{data}{blank}..")
+  expect pairing.rows.count(row => row == Row { first: 'a', second: 'a' }) == 6
 }
 
 test "a few bytes of data aren't taken for faults, though the leaders add up to the same length" {
