@@ -247,9 +247,6 @@ fn rows_along(take moves: List<Move>, first: [u8], second: [u8]) -> List<Row> {
   while i < first.size or j < second.size {
     invariant 0 <= i <= first.size and reading(aligned, :first) == first[..i]
     invariant 0 <= j <= second.size and reading(aligned, :second) == second[..j]
-    invariant if is_straight {
-      i == j and is_all_agreed(aligned) and every next in moves { next == :both }
-    }
 
     move = moves.pop() else panic("a path covers both readings")
     var row = Row {

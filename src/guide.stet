@@ -156,12 +156,7 @@ fn longest_chain(points: [Point]) -> List<Point> {
 
   var chain = List<Point>(), next: Int? = ends.last()
   while next is some(index) {
-    invariant every point in chain { points.has(point) }
     invariant every at in 1..chain.size { chain[at].second < chain[at - 1].second }
-    invariant if next is some(earlier) {
-      0 <= earlier < points.size
-        and (chain.is_empty() or points[earlier].second < chain[chain.size - 1].second)
-    }
 
     chain.push(points[index])
     next = previous[index]

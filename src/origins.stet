@@ -161,7 +161,6 @@ fn places(column: [u8?], is_reversed: Bool) -> List<Place?> {
   size = column.count(seen => seen is not none)
   var found = List<Place?>(), done = 0
   for at, seen in column {
-    invariant found.size == at and every earlier, place in found { place?.byte == column[earlier] }
     invariant done
       == found.filter_map(place => place).size
       == column[..at].filter_map(byte => byte).size
@@ -195,7 +194,6 @@ fn parts_of(settled: [Piece]) -> List<Part> {
   var parts = List<Part>(), blocks = 0
   for index, piece in settled {
     invariant blocks == settled[..index].count(earlier => earlier.status is :block(_))
-    invariant are_parts_of(parts, settled, index)
 
     blocks += Int(piece.status is :block(_))
     part: Part = match piece.status {

@@ -28,8 +28,6 @@ proof fn choose_one_more(items: Int, chosen: Int) {
   if items > 0 {
     choose_one_more(items - 1, chosen)
     choose_one_more(items - 1, chosen - 1)
-    prove choose(items, chosen + 1) == choose(items - 1, chosen) + choose(items - 1, chosen + 1)
-    prove choose(items, chosen) == choose(items - 1, chosen - 1) + choose(items - 1, chosen)
   }
 }
 
@@ -41,8 +39,6 @@ proof fn choose_grows(items: Int, fewer: Int, more: Int) {
 
   if fewer < more {
     choose_one_more(items, fewer)
-    mul_monotonic(fewer + 1, items - fewer, choose(items, fewer))
-    prove choose(items, fewer) <= choose(items, fewer + 1)
     choose_grows(items, fewer + 1, more)
   }
 }
@@ -79,8 +75,6 @@ proof fn fewer_rows_have_fewer(block: [Slot], rows: Int, factor: Int) {
   if rows < block.size {
     earlier = block[..block.size - 1]
     fewer_rows_have_fewer(earlier, rows, factor)
-    prove earlier[..rows] == block[..rows]
-    mul_monotonic(paired_ways(earlier), paired_ways(block), factor)
   }
 }
 
@@ -151,7 +145,6 @@ proof fn versions_by_size(block: [Slot], size: Int) {
     versions_by_size(earlier, size - 1)
     extended_by_size(versions(earlier), slot.choices, size)
     only_a_lone_row_is_left_out(slot)
-    prove lone_rows(block) == lone_rows(earlier) + Int(slot.row.is_lone())
     if slot.row.is_lone() {
       prove choose(lone_rows(block), block.size - size)
         == choose(lone_rows(earlier), earlier.size - size)

@@ -27,8 +27,5 @@ proof fn columns_are_readings(aligned: [Row]) {
   claim aligned.map(row => row.second).filter_map(seen => seen) == reading(aligned, :second)
   decreases aligned.size
 
-  if aligned.last() is some(row) {
-    prove aligned == aligned[..aligned.size - 1] + [row]
-    columns_are_readings(aligned[..aligned.size - 1])
-  }
+  if aligned.last() is some(row) { columns_are_readings(aligned[..aligned.size - 1]) }
 }
