@@ -25,6 +25,8 @@
 4. Nothing is made up: every hole that's written, or left blank, was seen so by one of the readers.
 5. The record accounts for every row of both readings, and says truly where each byte came from.
 6. The readings and the description are never overwritten.
+7. A recovery only exits with 0 if both outputs were saved, there's a block, and all that isn't
+   filler is intact or recovered. Data that both readers agree on is never called filler.
 
 ## Other rules
 - An alternative takes one choice for each row, and has a block's size. A row that differs is either

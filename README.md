@@ -63,25 +63,56 @@ one reader saw, and that was left out). The status is one of these:
 | `unresolved:none_pass` | None passes. |
 | `unresolved:too_many` | There are too many to try. |
 | `unresolved:wrong_size` | None has a block's size, as when both readers dropped the same row. |
-| `unresolved:one_reading` | Only one reading has the block. |
+| `unresolved:one_reading` | Each of the block's rows is in only one reading. |
 | `unresolved:unsure_ends` | One passes, but the block could start or end elsewhere, with another answer. |
 | `unresolved:stray` | No block could be placed here. It may be a title, a tear or very heavy damage. |
 
 ## What's proved
-These hold of the recovery for all readings, descriptions and limits:
-- Every row of both readings is in it, once and in order, after any reversal.
+These hold for all readings, descriptions and limits. They don't say that a run ends, or never
+panics.
+
+**The rows**
+- Every row of both readings is in the recovery, once and in order, after any reversal.
+- Readings that are the same are paired row for row. How any others are paired is only tested.
 - A byte on which the aligned readings agree is kept as it is. Any other has each hole as one of the
   readers saw it, and a row is left out only if one of them didn't see it.
-- A block is called recovered or intact only if its bytes pass, and no alternative with other bytes
-  does. The alternatives include every way of taking each row from one reading or the other.
-- A block that's counted as having more alternatives than the limit is never called either.
+- The choices for a row are each reader's version and every mix of its unreliable holes, each once.
+  The unreliable holes are those that the rule in NOTES.md gives.
 
-The rest is only tested:
-- The checksums' arithmetic, the counting of alternatives, and which mixes of holes are tried.
-- That the alignment, the direction and the places of the blocks are the right ones.
-- The diagnosis, and the guesses in unresolved parts.
-- Reading the description, and writing the bytes, the record and the summary.
+**The blocks,** wherever they were placed
+- A block is called recovered or intact only if what's written passes, no alternative with other
+  bytes does, and it has no more alternatives than the limit. They're counted exactly.
+- It's called intact only if the readings agree on all of it, and recovered only if they don't.
+- A block that both readings have, that's within the limit and that has one answer is resolved.
+  The exception is `unsure_ends`: the block is disputed, and another stretch whose middle is inside
+  it has too many alternatives, or passes with other bytes. Which stretches count is only tested.
+- Each other status of a block means what the table above says.
+- Filler holds no byte that the readers agreed on, other than the leader's or the gap's. It may hold
+  disputed rows of any kind.
 
-Before anything is saved, each run checks that no output is one of its inputs.
+**The files**
+- The recovery is made from the three files and the limit that the command line gives.
+- `--out` gets the recovery's bytes, and `--record` its record, which is saved first. Nothing else
+  is saved.
+- The record has a line for each aligned row. It lists every byte of both readings and of the output
+  once, at its true offset, with its true source, block and status.
+- With an exit code of 0 or 1, both files were saved. It's then 0 just if there's a block and all
+  that isn't filler is intact or recovered. With 2, nothing was saved. `--help` also exits with 0.
+
+**Checked on every run.** The program asks the system whether either output is one of the three
+inputs, and whether the outputs are one file. It's proved that no file is saved until the system has
+said that it's none of the inputs, nor the bytes until it has said that they won't replace the
+record. That can't cover a file that another program moves or links in the meantime.
+
+**Only tested**
+- Whether some bytes pass: the size, the mark and the checksums' arithmetic. The proofs take that as
+  given, and tests compare it with checksums that are worked out separately.
+- That the direction, and the alignment of readings that differ, are the right ones. Tests make
+  faults in many kinds of tape, and compare the alignment with those faults.
+- Where the blocks lie. The proofs would allow a whole tape to be called stray, so tests require
+  every block of a lightly damaged tape to be resolved.
+- The readers' habits, the guesses in unresolved parts, and the choice for a disputed row of filler.
+- Reading the description, refusing bad input, the record's header and the printed summary.
+- That each output is whole, and the inputs unharmed, after a kill, a power cut or a failing disk.
 
 Passing a checksum doesn't prove that a block is what was punched. NOTES.md says when it may not be.

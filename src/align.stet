@@ -49,7 +49,7 @@ data Strip { low: Int, traces: List<u8> }
 // The rows are in the first reading's order.
 pub data Pairing { rows: List<Row>, are_opposed: Bool }
 
-// Readings that differ by no more than this are paired from end to end, however blank the tape is.
+// An end-to-end pairing is only considered if it explains the readings by about this many faults.
 const few_faults = 5
 const max_fault_cost = run_cost + 5
 
