@@ -1,7 +1,7 @@
 import random
 import ./alternatives { Verdict }
 import ./layout { Checksum }
-import ./tapes { Flaws, misread, punch, with_flip, with_repeat, without }
+import ./tapes { Flaws, misread, punch, with_blank, with_flip, with_repeat, without }
 
 const plain = Layout { sizes: [20], checksum: :sum }
 
@@ -200,4 +200,20 @@ test "stray rows keep a tape from being complete, though all its blocks pass" {
   recovery = recover(tape, tape, layout, 4096)
   expect recovery.verdicts() == [:intact, :intact, :intact] and recovery.bytes() == tape
   expect recovery.pieces[0].status is :stray and not recovery.is_complete()
+}
+
+test "a block that one reader saw as blank isn't taken for a longer gap" {
+  layout = Layout { sizes: [32], checksum: :crc16_arc, leader: 0, gap: 0 }
+  tape = punch(layout, 3)
+  blanked = with_blank(tape, 55, 32, 0)
+  (first, second) = if each(true, false) { (tape, blanked) } else { (blanked, tape) }
+  recovery = recover(first, second, layout, 4096)
+  expect recovery.bytes() == tape and not recovery.is_complete()
+}
+
+test "the start of a block that only one reader got to isn't taken for trailer" {
+  layout = Layout { sizes: [32], checksum: :crc16_arc, leader: 0 }
+  tape = punch(layout, 3)
+  recovery = recover(tape[..92], tape[..84], layout, 4096)
+  expect recovery.bytes() == tape[..92] and not recovery.is_complete()
 }

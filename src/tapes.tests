@@ -78,3 +78,8 @@ pub fn misread(tape: [u8], layout: Layout, flaws: Flaws, seed: Int) -> List<u8> 
 
   read
 }
+
+// A reader whose lamp has failed, or whose tape has slipped aside, sees one byte for a while.
+pub fn with_blank(tape: [u8], at: Int, rows: Int, byte: u8) -> List<u8> {
+  tape[..at] + List.filled(rows, byte) + tape[at + rows..]
+}
