@@ -217,3 +217,41 @@ test "the start of a block that only one reader got to isn't taken for trailer" 
   recovery = recover(tape[..92], tape[..84], layout, 4096)
   expect recovery.bytes() == tape[..92] and not recovery.is_complete()
 }
+
+// How one reader lost a stretch of the tape.
+type Loss = saw_blank | skipped | stopped
+
+test "whatever stretch one reader loses, a complete recovery has all the data in its blocks" (
+  seed: u16,
+  loss: Loss,
+  has_gap: Bool,
+) {
+  var rng = random.new(seed)
+  filler = u8([0x00, 0x80, 0xff][rng.below(3)])
+  gap: u8? = if has_gap { filler } else { none }
+  layout = Layout { sizes: [24], checksum: :crc16_arc, leader: filler, gap }
+  tape = punch(layout, 4, seed)
+
+  // Half of the losses take whole blocks, since those leave nothing behind to fail a checksum.
+  pitch = 24 + 3 * Int(has_gap)
+  block_start = 20 + pitch * rng.between(1, 2)
+  (at, rows) = if rng.chance(0.5) {
+    (block_start, pitch * rng.between(1, 2))
+  } else {
+    (rng.between(20, 80), rng.between(1, 50))
+  }
+
+  (sound, lossy) = match loss {
+    :saw_blank => (tape, with_blank(tape, at, rows, filler))
+    :skipped => (tape, without(tape, at, rows))
+    :stopped => (copy tape[..block_start + rng.between(5, 24)], copy tape[..min(at, block_start)])
+  }
+
+  (first, second) = if rng.chance(0.5) { (sound, lossy) } else { (lossy, sound) }
+  recovery = recover(first, second, layout, 4096)
+  checked = recovery.pieces
+    .filter(piece => piece.status is :block(_))
+    .flat_map(piece => slots.kept(piece.picks))
+  expect not recovery.is_complete()
+    or checked.filter(byte => byte != filler) == sound.filter(byte => byte != filler)
+}
