@@ -16,6 +16,10 @@
 - **Should a checksum that can't see zeros be trusted?** `zero-sum`, `xor` and the CRCs still pass
   when a zero moves from one end of a block to the other. So on a tape with many zeros and no mark,
   a zero that both readers dropped or repeated may go unnoticed, or be blamed on another block.
+- **How much in a leader or gap is just specks?** Less than the rule under "Other rules" doesn't
+  affect the exit code. So a nearly blank block, such as `01 00 … 00 01`, is lost without a warning
+  if one reader saw it as blank beside a gap or the leader. And a speck in a row that only one
+  reader saw is written as it was seen. To report every speck would make most noisy tapes exit with 1.
 
 ## Rules that must always hold
 1. A byte on which both aligned readings agree is never changed or left out.
@@ -39,8 +43,11 @@
   alternatives in which just one reading passes as it stands.
 - An unresolved block is still written. It's the likeliest alternative that passed, by the readers'
   habits, or else a reading that passes as it stands, or else the likeliest choice for each row.
-- Leader, trailer and gaps are written too. A disputed row there is filler if either reader saw it
-  so, and doesn't affect the exit code. Blank blocks next to the leader or a gap count as filler.
+- Leader, trailer and gaps are written too. A disputed row there is written as filler if either
+  reader saw it so. Blank blocks next to the leader or a gap count as filler.
+- A leader, trailer or gap is reported as stray if it may hide data: two rows up to eight apart have
+  three wrong holes between them, or a row that no reader saw as filler has three by itself. What a
+  reader saw there is then written in place of the other's filler.
 - The checksums decide which end of the tape is its start. If they can't, as with `xor` or
   `zero-sum` and no `mark` or `skip`, the first reading is taken to run forward. Whenever the
   evidence is weak, the summary says that the direction is assumed.

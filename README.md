@@ -65,7 +65,7 @@ one reader saw, and that was left out). The status is one of these:
 | `unresolved:wrong_size` | None has a block's size, as when both readers dropped the same row. |
 | `unresolved:one_reading` | Each of the block's rows is in only one reading. |
 | `unresolved:unsure_ends` | One passes, but the block could start or end elsewhere, with another answer. |
-| `unresolved:stray` | No block could be placed here. It may be a title, a tear or very heavy damage. |
+| `unresolved:stray` | No block could be placed here. It may be a title, a tear, very heavy damage, or data that one reader saw in a leader or gap. |
 
 ## What's proved
 These hold for all readings, descriptions and limits. They don't say that a run ends, or never
@@ -87,8 +87,8 @@ panics.
   The exception is `unsure_ends`: the block is disputed, and another stretch whose middle is inside
   it has too many alternatives, or passes with other bytes. Which stretches count is only tested.
 - Each other status of a block means what the table above says.
-- Filler holds no byte that the readers agreed on, other than the leader's or the gap's. It may hold
-  disputed rows of any kind.
+- Filler holds no byte that the readers agreed on, other than the leader's or the gap's. Telling
+  specks there from data that only one reader saw is only tested.
 
 **The files**
 - The recovery is made from the three files and the limit that the command line gives.

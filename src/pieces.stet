@@ -2,6 +2,7 @@
 import ./alternatives { Finding, Verdict, is_sound, judge, passes }
 import ./counting { count_of_alternatives }
 import ./evidence { Frame }
+import ./filler
 import ./framing { Span }
 import ./habits { Habits }
 import ./layout { Layout }
@@ -47,7 +48,9 @@ pub spec fn may_differ(
 
 pub fn examine(tape: [Slot], span: Span, layout: Layout, limit: Int) -> Status {
   claim (result is :block(_)) == (span.kind == :block)
-    and (result is :filler) == (span.kind == :filler)
+  claim (result is :filler)
+    == (span.kind == :filler
+      and not filler.holds_data(tape[span.frame.start..span.frame.end], layout))
   claim if result is :block(finding) {
     is_sound(finding, tape[span.frame.start..span.frame.end], layout, limit)
   }
@@ -56,11 +59,11 @@ pub fn examine(tape: [Slot], span: Span, layout: Layout, limit: Int) -> Status {
     any rival in span.rivals { may_differ(tape, rival, finding.passing[0], layout, limit) }
   }
 
-  if span.kind != :block {
-    return if span.kind == :filler { :filler } else { :stray }
-  }
+  covered = tape[span.frame.start..span.frame.end]
+  if span.kind == :filler and not filler.holds_data(covered, layout) { return :filler }
+  if span.kind != :block { return :stray }
 
-  var finding = judge(tape[span.frame.start..span.frame.end], layout, limit)
+  var finding = judge(covered, layout, limit)
   if finding.verdict == :recovered and is_contested(tape, span, finding.passing[0], layout, limit) {
     finding.verdict = :unsure_ends
   }
@@ -118,8 +121,8 @@ pub fn settle(span: [Slot], status: Status, habits: Habits, layout: Layout) -> P
   claim if status is :block(finding) and finding.passing is [only] { result.picks == only }
 
   picks = match status {
-    :filler => span.map(slot => filler_pick(slot, habits, layout))
-    :stray => likeliest_picks(span, habits)
+    :filler => span.map(slot => filler.pick_for(slot, layout) else habits.likeliest_pick(slot))
+    :stray => stray_picks(span, habits, layout)
     :block(finding) => habits.likeliest_version(span, finding.passing)
       else habits.likeliest_version(span, passing_readings(span, layout))
       else likeliest_picks(span, habits)
@@ -132,10 +135,9 @@ fn likeliest_picks(span: [Slot], habits: Habits) -> List<Pick> {
   span.map(slot => habits.likeliest_pick(slot))
 }
 
-fn filler_pick(slot: Slot, habits: Habits, layout: Layout) -> Pick {
-  for filler in [layout.leader, layout.gap] {
-    if filler is not none and slot.choices.has(filler) { return filler }
-  }
-
-  habits.likeliest_pick(slot)
+// If the readers agree on nothing but filler, then any data is where one of them saw filler.
+fn stray_picks(span: [Slot], habits: Habits, layout: Layout) -> List<Pick> {
+  has_agreed_data = span.any(slot => slot.row.is_agreed() and filler.pick_for(slot, layout) is none)
+  if has_agreed_data { return likeliest_picks(span, habits) }
+  span.map(slot => filler.hidden_byte(slot, layout) else habits.likeliest_pick(slot))
 }

@@ -1,0 +1,24 @@
+import ./rows { Row }
+
+const blank_leader = Layout { sizes: [8], checksum: :sum, leader: 0, gap: 0xff }
+
+// One reader saw these bytes, and the other saw `other` in each of their rows.
+fn is_data(seen: [u8], other: u8? = 0) -> Bool {
+  holds_data(seen.map(byte => Slot(Row { first: byte, second: other }, 0)), blank_leader)
+}
+
+test "specks and stuck holes aren't data" {
+  other: u8? = each(0, none)
+  expect not is_data([0, 0x01, 0x10, 0x80, 0], other)
+  expect not is_data([0x04, 0x04, 0x05, 0x04], other)
+  expect not is_data([0xff, 0xfb, 0xfb, 0xff], other)
+}
+
+test "a garbled row is data only if no reader saw filler there" {
+  expect not is_data([0, 0x07, 0]) and is_data([0, 0x07, 0], none)
+}
+
+test "two rows with three wrong holes between them are data, if they're within eight rows" {
+  expect is_data([0x03, 0, 0, 0, 0, 0, 0, 0, 0x10])
+  expect not is_data([0x03, 0, 0, 0, 0, 0, 0, 0, 0, 0x10])
+}
