@@ -1,7 +1,7 @@
 import random
 import ./alternatives { Verdict }
 import ./layout { Checksum }
-import ./tapes { Flaws, misread, punch, with_blank, with_flip, with_repeat, without }
+import ./tapes { Flaws, misread, punch, with_blank, with_flip, with_repeat, with_stall, without }
 
 const plain = Layout { sizes: [20], checksum: :sum }
 
@@ -254,4 +254,14 @@ test "whatever stretch one reader loses, a complete recovery has all the data in
     .flat_map(piece => slots.kept(piece.picks))
   expect not recovery.is_complete()
     or checked.filter(byte => byte != filler) == sound.filter(byte => byte != filler)
+}
+
+test "a long stall in the last gap doesn't double the last block" {
+  layout = Layout { sizes: [8], checksum: :sum, leader: 0, gap: 0 }
+  (leader, last) = (List.filled(100, u8(0)), tapes.sealed([7, 0, 0, 0x30, 0, 0, 5], layout))
+  start = punch(layout, 3)
+  tape = start + last + leader
+  recovery = recover(with_stall(tape, start.size - 1, 50), tape, layout, 4096)
+  expect recovery.bytes().filter(byte => byte != 0) == tape.filter(byte => byte != 0)
+  expect recovery.verdicts() == List.filled(4, Verdict.intact)
 }

@@ -83,3 +83,7 @@ pub fn misread(tape: [u8], layout: Layout, flaws: Flaws, seed: Int) -> List<u8> 
 pub fn with_blank(tape: [u8], at: Int, rows: Int, byte: u8) -> List<u8> {
   tape[..at] + List.filled(rows, byte) + tape[at + rows..]
 }
+
+pub fn with_stall(tape: [u8], at: Int, repeats: Int) -> List<u8> {
+  tape[..at] + List.filled(repeats, tape[at]) + tape[at..]
+}
