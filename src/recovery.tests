@@ -265,3 +265,35 @@ test "a long stall in the last gap doesn't double the last block" {
   expect recovery.bytes().filter(byte => byte != 0) == tape.filter(byte => byte != 0)
   expect recovery.verdicts() == List.filled(4, Verdict.intact)
 }
+
+test "however long a reader stalls, the data is written once" (
+  seed: u16,
+  is_sparse: Bool,
+  has_gap: Bool,
+) {
+  var rng = random.new(seed)
+  layout = Layout {
+    sizes: [16],
+    checksum: :crc16_arc,
+    leader: 0,
+    gap: if has_gap { 0 } else { none },
+  }
+
+  blocks = List.filled_by(4, _ => {
+    data =
+      List.filled_by(14, at => if is_sparse and at % 4 != 0 { 0 } else { u8(rng.between(1, 255)) })
+    tapes.sealed(data, layout)
+  })
+
+  tape = blocks.join(List.filled(if has_gap { rng.between(1, 12) } else { 0 }, u8(0)))
+
+  // A stall within a few rows of either end could as well be a leader.
+  stalled = with_stall(tape, rng.between(16, tape.size - 17), rng.between(1, 200))
+  var readings = [stalled, tape].map(read => {
+    List.filled(rng.between(20, 250), u8(0)) + read + List.filled(rng.between(20, 250), u8(0))
+  })
+
+  rng.shuffle(edit readings)
+  recovery = recover(readings[0], readings[1], layout, 4096)
+  expect recovery.bytes().filter(byte => byte != 0) == tape.filter(byte => byte != 0)
+}
