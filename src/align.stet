@@ -29,9 +29,21 @@ fn lone_cost(bytes: [u8], data: guide.Extent?, at: Int, is_beyond_other: Bool) -
   if is_beyond_other and not is_in_data { 0 } else { 4 }
 }
 
-// Whether the readings may have leaders of different lengths, or are taken to start and stop
-// together.
-type Ends = loose | together
+// In the :stalling model, only this many rows of a run cost anything.
+const paid_repeats = 8
+
+// Returns whether the row is far into a run, of the byte that the other reading has got to.
+fn is_deep_in_stall(bytes: [u8], at: Int, others_latest: u8?) -> Bool {
+  others_latest == bytes[at]
+    and at >= paid_repeats
+    and bytes[at - paid_repeats..at].all(byte => byte == bytes[at])
+}
+
+// What's assumed about the two readings.
+type Model =
+  | loose     // They may have leaders of different lengths.
+  | stalling  // That too, and a stall is one fault however long it lasts.
+  | together  // They start and stop together.
 
 // Which readings supply the next row.
 type Move = both | first | second
@@ -61,7 +73,7 @@ pub fn pair_up(first: [u8], second: [u8]) -> Pairing {
   // Readings that are the same are paired row for row.
   claim if first == second { not result.are_opposed and is_all_agreed(result.rows) }
 
-  (loose, _) = pair_either_way(first, second, :loose)
+  loose = pair_loosely(first, second)
   if (first.size - second.size).abs() > few_faults { return loose }
 
   // A nearly blank tape looks like leader and misleads the guide, so a few faults can slide the
@@ -73,6 +85,17 @@ pub fn pair_up(first: [u8], second: [u8]) -> Pairing {
   if is_better { close } else { loose }
 }
 
+// A long stall in a gap can cost more than leaving all the data beyond it unpaired, so that it's
+// written twice. But free stalls would also excuse other faults, so they have to line up more data.
+fn pair_loosely(first: [u8], second: [u8]) -> Pairing {
+  (plain, _) = pair_either_way(first, second, :loose)
+  (stalled, _) = pair_either_way(first, second, :stalling)
+
+  // A row of data has a change on each side. A speck has too, but of only one hole.
+  gained = stalled.agreed_changes(min_holes: 2) - plain.agreed_changes(min_holes: 2)
+  if gained >= 2 { stalled } else { plain }
+}
+
 pub spec fn is_all_agreed(aligned: [Row]) -> Bool {
   every row in aligned { row.first == row.second }
 }
@@ -80,56 +103,58 @@ pub spec fn is_all_agreed(aligned: [Row]) -> Bool {
 fn Pairing.disputed_rows(self) -> Int { @rows.count(row => not row.is_agreed()) }
 
 // Counts the places where both readings go from one byte to another in the same way.
-fn Pairing.agreed_changes(self) -> Int {
+fn Pairing.agreed_changes(self, min_holes: Int = 1) -> Int {
   var changes = 0
   for at in 1..@rows.size {
     (previous, row) = (@rows[at - 1], @rows[at])
-    changes += Int(previous.is_agreed() and row.is_agreed() and previous.first != row.first)
+    if not previous.is_agreed() or not row.is_agreed() { continue }
+    (some(from), some(to)) = (previous.first, row.first) else panic("both saw an agreed row")
+    changes += Int((from ^ to).count_ones() >= min_holes)
   }
 
   changes
 }
 
 // Returns the cheaper pairing, and its cost.
-fn pair_either_way(first: [u8], second: [u8], ends: Ends) -> (Pairing, Int) {
-  (along, against) = (align(first, second, ends), align(first, second.reversed(), ends))
+fn pair_either_way(first: [u8], second: [u8], model: Model) -> (Pairing, Int) {
+  (along, against) = (align(first, second, model), align(first, second.reversed(), model))
   are_opposed = against.cost < along.cost
   best = if are_opposed { against } else { along }
   (Pairing { rows: best.rows, are_opposed }, best.cost)
 }
 
-fn align(first: [u8], second: [u8], ends: Ends = :loose) -> Alignment {
+fn align(first: [u8], second: [u8], model: Model = :loose) -> Alignment {
   // No row of either reading is lost, changed or moved.
   claim reading(result.rows, :first) == first and reading(result.rows, :second) == second
   claim result.cost >= 0
   claim if first == second { result.cost == 0 and is_all_agreed(result.rows) }
 
-  (moves, cost) = cheapest_path(first, second, ends)
+  (moves, cost) = cheapest_path(first, second, model)
   Alignment { rows: rows_along(moves, first, second), cost }
 }
 
 // Returns the part of a reading that can't be a longer leader or trailer than the other's.
-fn data_of(bytes: [u8], ends: Ends) -> guide.Extent? {
-  match ends {
-    :loose => guide.data_extent(bytes)
+fn data_of(bytes: [u8], model: Model) -> guide.Extent? {
+  match model {
+    :loose | :stalling => guide.data_extent(bytes)
     :together => guide.Extent { start: 0, end: bytes.size }
   }
 }
 
 // Returns the moves from last to first, and their cost.
-fn cheapest_path(first: [u8], second: [u8], ends: Ends = :loose) -> (List<Move>, Int) {
+fn cheapest_path(first: [u8], second: [u8], model: Model = :loose) -> (List<Move>, Int) {
   claim result.1 >= 0
   claim if first == second {
     result.1 == 0 and every move in result.0 { move == :both }
   }
 
-  centers = match ends {
-    :loose => guide.centers(first, second)
+  centers = match model {
+    :loose | :stalling => guide.centers(first, second)
     :together => List.filled_by(first.size + 1, rows => min(rows, second.size))
   }
 
-  leeway = if ends == :loose { reach } else { few_faults }
-  (first_data, second_data) = (data_of(first, ends), data_of(second, ends))
+  leeway = if model == :together { few_faults } else { reach }
+  (first_data, second_data) = (data_of(first, model), data_of(second, model))
   var strips = List<Strip>()
 
   // For each j, the cost of the latest cell, and its cost if it ends in a lone row of the first.
@@ -163,7 +188,9 @@ fn cheapest_path(first: [u8], second: [u8], ends: Ends = :loose) -> (List<Move>,
         is_beyond = j == 0 or j == second.size
         started = costs[j] + if is_beyond { 0 } else { run_cost }
         if first_runs[j] <= started { trace |= first_continues }
-        first_runs[j] = min(first_runs[j], started) + lone_cost(first, first_data, i - 1, is_beyond)
+        is_free = model == :stalling and is_deep_in_stall(first, i - 1, second.get(j - 1))
+        first_runs[j] = min(first_runs[j], started)
+          + if is_free { 0 } else { lone_cost(first, first_data, i - 1, is_beyond) }
         if first_runs[j] < cost {
           cost = first_runs[j]
           trace |= by_first
@@ -174,7 +201,9 @@ fn cheapest_path(first: [u8], second: [u8], ends: Ends = :loose) -> (List<Move>,
         is_beyond = i == 0 or i == first.size
         started = costs[j - 1] + if is_beyond { 0 } else { run_cost }
         if second_run <= started { trace |= second_continues }
-        second_run = min(second_run, started) + lone_cost(second, second_data, j - 1, is_beyond)
+        is_free = model == :stalling and is_deep_in_stall(second, j - 1, first.get(i - 1))
+        second_run = min(second_run, started)
+          + if is_free { 0 } else { lone_cost(second, second_data, j - 1, is_beyond) }
         if second_run < cost {
           cost = second_run
           trace |= by_second
