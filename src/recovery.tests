@@ -297,3 +297,14 @@ test "however long a reader stalls, the data is written once" (
   recovery = recover(readings[0], readings[1], layout, 4096)
   expect recovery.bytes().filter(byte => byte != 0) == tape.filter(byte => byte != 0)
 }
+
+test "a program that's punched twice isn't written three times" {
+  layout = Layout { sizes: [32], checksum: :crc16_arc, leader: 0 }
+  (leader, program) = (List.filled(20, u8(0)), punch(Layout { ..layout, leader: none }, 20))
+
+  // Each reader misreads the same two rows, but in a different copy.
+  misread_copy = with_flip(with_flip(program, 300, holes: 0x03), 308, holes: 0x03)
+  recovery = recover(leader + misread_copy + program, program + misread_copy, layout, 4096)
+  expect recovery.bytes().size == leader.size + 2 * program.size
+  expect recovery.bytes() == leader + program + program and recovery.is_complete()
+}
