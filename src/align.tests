@@ -238,3 +238,26 @@ test "a few bytes of data aren't taken for faults, though the leaders add up to 
   pairing = pair_up("{long}ab{short}", "{short}ab{long}")
   expect pairing.rows.has(Row { first: 'a', second: 'a' }) and not pairing.are_opposed
 }
+
+test "the copies of a long program are paired in their order, despite faults and a tear" (
+  seed: u16,
+  is_torn: Bool,
+) {
+  var rng = random.new(seed)
+  program = rng.bytes(rng.between(700, 1000))
+  tape = List.filled(rng.between(2, 4), program).join([])
+  places = List.filled_by(tape.size / 50, _ => rng.below(tape.size))
+  var truth = read_twice(tape, places, edit rng)
+  if is_torn {
+    in_copy = rng.between(50, program.size - 450)
+    at = if rng.chance(0.5) { in_copy } else { tape.size - 400 - in_copy }
+    for edit row in truth[at..at + 400] {
+      if row.second is not none { row.first = none }
+    }
+  }
+
+  // Faults that are close together can be explained in other ways, which are as good.
+  aligned = pair_up(reading(truth, :first), reading(truth, :second)).rows
+  expect (aligned.size - truth.size).abs() <= places.size
+  expect aligned.count(row => row.is_agreed()) >= truth.count(row => row.is_agreed()) - places.size
+}
