@@ -56,6 +56,8 @@
   taken for two leaders of different lengths, and then its blocks are left unresolved.
 - A long stall is aligned as one fault if that lines up more data. Within about four rows of either
   end of the data it may be taken for a leader, and then some rows are written twice.
+- If a tape holds several copies of a program, they're paired in their order, unless another
+  pairing lines up as much data.
 - A long run of blocks that fail, or have too many alternatives to confirm their places, is reported
   as stray rows. So is a block with more than 256 repeated rows.
 - An empty reading is refused, and so is one with a byte that needs more holes than the tape has.

@@ -29,7 +29,7 @@ fn lone_cost(bytes: [u8], data: guide.Extent?, at: Int, is_beyond_other: Bool) -
   if is_beyond_other and not is_in_data { 0 } else { 4 }
 }
 
-// In the :stalling model, only this many rows of a run cost anything.
+// In the :bold model, only this many rows of a run cost anything.
 const paid_repeats = 8
 
 // Returns whether the row is far into a run, of the byte that the other reading has got to.
@@ -42,7 +42,7 @@ fn is_deep_in_stall(bytes: [u8], at: Int, others_latest: u8?) -> Bool {
 // What's assumed about the two readings.
 type Model =
   | loose     // They may have leaders of different lengths.
-  | stalling  // That too, and a stall is one fault however long it lasts.
+  | bold      // That too, a stall is one fault however long it lasts, and the tape may hold copies.
   | together  // They start and stop together.
 
 // Which readings supply the next row.
@@ -85,15 +85,15 @@ pub fn pair_up(first: [u8], second: [u8]) -> Pairing {
   if is_better { close } else { loose }
 }
 
-// A long stall in a gap can cost more than leaving all the data beyond it unpaired, so that it's
-// written twice. But free stalls would also excuse other faults, so they have to line up more data.
+// A long stall, or copies of a program, can leave data unpaired, so that it's written twice. The
+// bold model copes with those, but misreads some other tapes, so it has to line up more data.
 fn pair_loosely(first: [u8], second: [u8]) -> Pairing {
   (plain, _) = pair_either_way(first, second, :loose)
-  (stalled, _) = pair_either_way(first, second, :stalling)
+  (bold, _) = pair_either_way(first, second, :bold)
 
   // A row of data has a change on each side. A speck has too, but of only one hole.
-  gained = stalled.agreed_changes(min_holes: 2) - plain.agreed_changes(min_holes: 2)
-  if gained >= 2 { stalled } else { plain }
+  gained = bold.agreed_changes(min_holes: 2) - plain.agreed_changes(min_holes: 2)
+  if gained >= 2 { bold } else { plain }
 }
 
 pub spec fn is_all_agreed(aligned: [Row]) -> Bool {
@@ -136,7 +136,7 @@ fn align(first: [u8], second: [u8], model: Model = :loose) -> Alignment {
 // Returns the part of a reading that can't be a longer leader or trailer than the other's.
 fn data_of(bytes: [u8], model: Model) -> guide.Extent? {
   match model {
-    :loose | :stalling => guide.data_extent(bytes)
+    :loose | :bold => guide.data_extent(bytes)
     :together => guide.Extent { start: 0, end: bytes.size }
   }
 }
@@ -149,7 +149,7 @@ fn cheapest_path(first: [u8], second: [u8], model: Model = :loose) -> (List<Move
   }
 
   centers = match model {
-    :loose | :stalling => guide.centers(first, second)
+    :loose | :bold => guide.centers(first, second, has_copies: model == :bold)
     :together => List.filled_by(first.size + 1, rows => min(rows, second.size))
   }
 
@@ -188,7 +188,7 @@ fn cheapest_path(first: [u8], second: [u8], model: Model = :loose) -> (List<Move
         is_beyond = j == 0 or j == second.size
         started = costs[j] + if is_beyond { 0 } else { run_cost }
         if first_runs[j] <= started { trace |= first_continues }
-        is_free = model == :stalling and is_deep_in_stall(first, i - 1, second.get(j - 1))
+        is_free = model == :bold and is_deep_in_stall(first, i - 1, second.get(j - 1))
         first_runs[j] = min(first_runs[j], started)
           + if is_free { 0 } else { lone_cost(first, first_data, i - 1, is_beyond) }
         if first_runs[j] < cost {
@@ -201,7 +201,7 @@ fn cheapest_path(first: [u8], second: [u8], model: Model = :loose) -> (List<Move
         is_beyond = i == 0 or i == first.size
         started = costs[j - 1] + if is_beyond { 0 } else { run_cost }
         if second_run <= started { trace |= second_continues }
-        is_free = model == :stalling and is_deep_in_stall(second, j - 1, first.get(i - 1))
+        is_free = model == :bold and is_deep_in_stall(second, j - 1, first.get(i - 1))
         second_run = min(second_run, started)
           + if is_free { 0 } else { lone_cost(second, second_data, j - 1, is_beyond) }
         if second_run < cost {

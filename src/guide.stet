@@ -2,6 +2,10 @@
 //
 // A landmark is a stretch of tape that occurs exactly once in each reading. The guide runs through
 // the longest chain of landmarks that are in the same order in both.
+//
+// If the tape holds copies of a program, only faults make such stretches, and they may join the
+// wrong copies. With `has_copies`, any stretch that occurs equally often in each reading is a
+// landmark, and its copies are matched in their order. That can mislead on a tape with very many.
 
 // A position in each reading.
 data Point { first: Int, second: Int }
@@ -16,13 +20,13 @@ spec fn is_diagonal(points: [Point], size: Int) -> Bool {
 
 // For each count of the first reading's rows, from none to all, returns about how many rows of the
 // second cover the same length of tape. The counts start at 0 and never fall.
-pub fn centers(first: [u8], second: [u8]) -> List<Int> {
+pub fn centers(first: [u8], second: [u8], has_copies: Bool = false) -> List<Int> {
   claim if first == second {
     every rows, count in result { count == rows }
   }
 
   // A stuck hole could spoil every landmark, so each hole in turn is ignored.
-  chains = List.filled_by(8, hole => longest_chain(landmarks(first, second, hole)))
+  chains = List.filled_by(8, hole => longest_chain(landmarks(first, second, hole, has_copies)))
   var chain = chains.max_by(points => points.size) else panic("there are eight chains")
   if chain.is_empty() { chain = ends_of_data(first, second) else [] }
 
@@ -95,7 +99,7 @@ fn with_ends(chain: [Point], end: Point) -> List<Point> {
 
 // Returns the landmarks in the first reading's order. Each is two windows long, since a single
 // window of a repetitive tape is often made unique just by a fault.
-fn landmarks(first: [u8], second: [u8], ignored_hole: Int) -> List<Point> {
+fn landmarks(first: [u8], second: [u8], ignored_hole: Int, has_copies: Bool) -> List<Point> {
   claim if first == second {
     every point in result {
       point.first == point.second and 0 <= point.first <= first.size
@@ -104,12 +108,14 @@ fn landmarks(first: [u8], second: [u8], ignored_hole: Int) -> List<Point> {
 
   (in_first, in_second) = (windows(first, ignored_hole), windows(second, ignored_hole))
   var partners = List<Int?>.filled(first.size, none)
-  for window, position in in_first {
+  for window, ours in in_first {
     invariant if first == second {
       every at, partner in partners { partner is none or partner == at }
     }
 
-    if position is some(at) and in_second.get(window) is some(partner) { partners[at] = partner }
+    theirs = in_second.get(window) else continue
+    if theirs.size != ours.size or (ours.size > 1 and not has_copies) { continue }
+    for index, at in ours { partners[at] = theirs[index] }
   }
 
   var found = List<Point>()
@@ -122,13 +128,13 @@ fn landmarks(first: [u8], second: [u8], ignored_hole: Int) -> List<Point> {
   found
 }
 
-// Maps each window to its position, or to none if it occurs more than once.
-fn windows(bytes: [u8], ignored_hole: Int) -> Map<u64, Int?> {
+// Maps each window to the positions of its copies.
+fn windows(bytes: [u8], ignored_hole: Int) -> Map<u64, List<Int>> {
   ignored = u64(0x0101_0101_0101_0101) << ignored_hole
-  var positions = Map<u64, Int?>()
+  var positions = Map<u64, List<Int>>()
   for at in 0..bytes.size {
     window = (bytes.le64(at) else break) | ignored
-    positions[window] = if positions.has(window) { none } else { at }
+    positions.get_or_insert(window, []).push(at)
   }
 
   positions
