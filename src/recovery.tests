@@ -308,3 +308,16 @@ test "a program that's punched twice isn't written three times" {
   expect recovery.bytes().size == leader.size + 2 * program.size
   expect recovery.bytes() == leader + program + program and recovery.is_complete()
 }
+
+test "the blocks on each side of a long tear are intact, even near the end of the tape" {
+  layout = Layout { sizes: [32], checksum: :crc16_arc }
+  tape = punch(layout, 40)
+  torn_blocks = 15
+  kept_before = each(12, 24)
+  recovery = recover(without(tape, 32 * kept_before, 32 * torn_blocks), tape, layout, 4096)
+  expect recovery.verdicts()
+    == List.filled(kept_before, Verdict.intact)
+      + List.filled(torn_blocks, Verdict.one_reading)
+      + List.filled(40 - kept_before - torn_blocks, Verdict.intact)
+  expect recovery.bytes() == tape
+}
