@@ -261,3 +261,20 @@ test "the copies of a long program are paired in their order, despite faults and
   expect (aligned.size - truth.size).abs() <= places.size
   expect aligned.count(row => row.is_agreed()) >= truth.count(row => row.is_agreed()) - places.size
 }
+
+test "whatever stretch one reading lacks, all its other rows are paired" (
+  seed: u16,
+  torn_reader: Reader,
+  has_leader: Bool,
+) {
+  var rng = random.new(seed)
+
+  // A stretch has to be 16 rows long to be a landmark.
+  before = rng.bytes(rng.between(16, 200))
+  lost = rng.bytes(rng.between(1, 700))
+  after = rng.bytes(rng.between(16, 200))
+  leader = List.filled(if has_leader { rng.between(1, 100) } else { 0 }, u8(0))
+  (whole, torn) = (leader + before + lost + after + leader, leader + before + after + leader)
+  pairing = if torn_reader == :first { pair_up(torn, whole) } else { pair_up(whole, torn) }
+  expect pairing.rows.count(row => row.is_agreed()) == torn.size
+}
