@@ -278,3 +278,14 @@ test "whatever stretch one reading lacks, all its other rows are paired" (
   pairing = if torn_reader == :first { pair_up(torn, whole) } else { pair_up(whole, torn) }
   expect pairing.rows.count(row => row.is_agreed()) == torn.size
 }
+
+test "a long stall doesn't let specks in the two leaders be paired with each other" {
+  var rng = random.new(4)
+  (leader, gap) = (List.filled(250, u8(0)), List.filled(10, u8(0)))
+  (start, end) = (rng.bytes(16), rng.bytes(16))
+  first = with_flip(with_flip(leader, 40), 60) + start + gap + leader[..100] + end + leader
+  second = with_flip(with_flip(leader, 100), 120) + start + gap + end + leader
+  aligned = pair_up(first, second).rows
+  expect aligned.count(row => row.is_agreed() and row.first != 0)
+    == (start + end).count(byte => byte != 0)
+}
