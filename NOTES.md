@@ -56,6 +56,8 @@
   taken for two leaders of different lengths, and then its blocks are left unresolved.
 - A long stall is aligned as one fault if that lines up more data. Within about four rows of either
   end of the data it may be taken for a leader, and then some rows are written twice.
+- Rows between a tear of more than 256 rows and an end of the data may be left unpaired, if there
+  are fewer than 16.
 - If a tape holds several copies of a program, they're paired in their order, unless another
   pairing lines up as much data.
 - A long run of blocks that fail, or have too many alternatives to confirm their places, is reported

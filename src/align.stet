@@ -19,10 +19,17 @@ const unreachable = 1 << 60
 fn pair_cost(first: u8, second: u8) -> Int { 3 * min((first ^ second).count_ones(), 3) }
 
 // Readings start and stop in different places, so rows beyond either end of the other reading are
-// cheap, and a longer leader is free. A stall in the data costs the same wherever it's put.
-fn lone_cost(bytes: [u8], data: guide.Extent?, at: Int, is_beyond_other: Bool) -> Int {
+// cheap, and a longer leader is free. A stall in the data costs the same wherever it's put. In the
+// bold model so does a tear, or it would be cheaper to move a long one to the nearer end.
+fn lone_cost(
+  bytes: [u8],
+  data: guide.Extent?,
+  at: Int,
+  is_beyond_other: Bool,
+  model: Model = :loose,
+) -> Int {
   if at == 0 or bytes[at] != bytes[at - 1] {
-    return if is_beyond_other { 3 } else { 5 }
+    return if is_beyond_other and model != :bold { 3 } else { 5 }
   }
 
   is_in_data = data is some(extent) and extent.start <= at < extent.end
@@ -32,9 +39,12 @@ fn lone_cost(bytes: [u8], data: guide.Extent?, at: Int, is_beyond_other: Bool) -
 // In the :bold model, only this many rows of a run cost anything.
 const paid_repeats = 8
 
-// Returns whether the row is far into a run, of the byte that the other reading has got to.
-fn is_deep_in_stall(bytes: [u8], at: Int, others_latest: u8?) -> Bool {
+// Returns whether the row is far into a run in the data, of the byte that the other reading has got
+// to. If a stall in the leader were free, its specks could be slid onto the other's.
+fn is_deep_in_stall(bytes: [u8], data: guide.Extent?, at: Int, others_latest: u8?) -> Bool {
   others_latest == bytes[at]
+    and data is some(extent)
+    and extent.start <= at < extent.end
     and at >= paid_repeats
     and bytes[at - paid_repeats..at].all(byte => byte == bytes[at])
 }
@@ -42,7 +52,7 @@ fn is_deep_in_stall(bytes: [u8], at: Int, others_latest: u8?) -> Bool {
 // What's assumed about the two readings.
 type Model =
   | loose     // They may have leaders of different lengths.
-  | bold      // That too, a stall is one fault however long it lasts, and the tape may hold copies.
+  | bold      // That too, stalls and tears may be long, and the tape may hold copies of a program.
   | together  // They start and stop together.
 
 // Which readings supply the next row.
@@ -85,7 +95,7 @@ pub fn pair_up(first: [u8], second: [u8]) -> Pairing {
   if is_better { close } else { loose }
 }
 
-// A long stall, or copies of a program, can leave data unpaired, so that it's written twice. The
+// A long stall or tear, or copies of a program, can leave data unpaired or wrongly paired. The
 // bold model copes with those, but misreads some other tapes, so it has to line up more data.
 fn pair_loosely(first: [u8], second: [u8]) -> Pairing {
   (plain, _) = pair_either_way(first, second, :loose)
@@ -136,7 +146,8 @@ fn align(first: [u8], second: [u8], model: Model = :loose) -> Alignment {
 // Returns the part of a reading that can't be a longer leader or trailer than the other's.
 fn data_of(bytes: [u8], model: Model) -> guide.Extent? {
   match model {
-    :loose | :bold => guide.data_extent(bytes)
+    :loose => guide.data_extent(bytes)
+    :bold => guide.widest_data_extent(bytes)
     :together => guide.Extent { start: 0, end: bytes.size }
   }
 }
@@ -164,7 +175,9 @@ fn cheapest_path(first: [u8], second: [u8], model: Model = :loose) -> (List<Move
     invariant strips.size == i and are_costs(costs) and are_costs(first_runs)
     invariant if first == second { runs_straight(strips) and (i == 0 or costs[i - 1] == 0) }
 
-    low = max(centers[i] - leeway, 0)
+    // The guide starts to cross a tear from the last landmark's first row, which is too soon.
+    lag = if model == :together { 0 } else { min(i, guide.landmark_rows) }
+    low = max(centers[i - lag] - leeway, 0)
     high = if i == first.size { second.size } else { min(centers[i + 1] + leeway, second.size) }
     var traces = List.filled(high - low + 1, u8(0))
     var diagonal = if i > 0 and low > strips[i - 1].low { costs[low - 1] } else { unreachable }
@@ -188,9 +201,9 @@ fn cheapest_path(first: [u8], second: [u8], model: Model = :loose) -> (List<Move
         is_beyond = j == 0 or j == second.size
         started = costs[j] + if is_beyond { 0 } else { run_cost }
         if first_runs[j] <= started { trace |= first_continues }
-        is_free = model == :bold and is_deep_in_stall(first, i - 1, second.get(j - 1))
+        is_free = model == :bold and is_deep_in_stall(first, first_data, i - 1, second.get(j - 1))
         first_runs[j] = min(first_runs[j], started)
-          + if is_free { 0 } else { lone_cost(first, first_data, i - 1, is_beyond) }
+          + if is_free { 0 } else { lone_cost(first, first_data, i - 1, is_beyond, model) }
         if first_runs[j] < cost {
           cost = first_runs[j]
           trace |= by_first
@@ -201,9 +214,9 @@ fn cheapest_path(first: [u8], second: [u8], model: Model = :loose) -> (List<Move
         is_beyond = i == 0 or i == first.size
         started = costs[j - 1] + if is_beyond { 0 } else { run_cost }
         if second_run <= started { trace |= second_continues }
-        is_free = model == :bold and is_deep_in_stall(second, j - 1, first.get(i - 1))
+        is_free = model == :bold and is_deep_in_stall(second, second_data, j - 1, first.get(i - 1))
         second_run = min(second_run, started)
-          + if is_free { 0 } else { lone_cost(second, second_data, j - 1, is_beyond) }
+          + if is_free { 0 } else { lone_cost(second, second_data, j - 1, is_beyond, model) }
         if second_run < cost {
           cost = second_run
           trace |= by_second

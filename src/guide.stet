@@ -11,6 +11,7 @@
 data Point { first: Int, second: Int }
 
 const window_rows = 8
+pub const landmark_rows = 2 * window_rows
 
 // The points are at the same places in two readings of this size, and are in order.
 spec fn is_diagonal(points: [Point], size: Int) -> Bool {
@@ -79,6 +80,17 @@ pub fn data_extent(bytes: [u8]) -> Extent? {
   }
 
   Extent { start: try places.first(), end: (try places.last()) + window_rows }
+}
+
+// Returns the rows from the first change of several holes to the last. That takes in even sparse
+// data, but not a speck.
+pub fn widest_data_extent(bytes: [u8]) -> Extent? {
+  var changes = List<Int>()
+  for at in 1..bytes.size {
+    if (bytes[at - 1] ^ bytes[at]).count_ones() > 1 { changes.push(at) }
+  }
+
+  Extent { start: try changes.first(), end: try changes.last() }
 }
 
 // Extends the chain in step at both ends until a reading runs out, and then goes on to `end`.
