@@ -19,7 +19,9 @@
 - **How much in a leader or gap is just specks?** Less than the rule under "Other rules" doesn't
   affect the exit code. So a nearly blank block, such as `01 00 … 00 01`, is lost without a warning
   if one reader saw it as blank beside a gap or the leader. And a speck in a row that only one
-  reader saw is written as it was seen. To report every speck would make most noisy tapes exit with 1.
+  reader saw is written as it was seen. To report those would make many more tapes exit with 1.
+- **Should an assumed direction exit with 0?** It does. So with `xor` or `zero-sum` and no `mark` or
+  `skip`, a reversed first reading gives backward bytes, and only the summary warns of it.
 
 ## Rules that must always hold
 1. A byte on which both aligned readings agree is never changed or left out.

@@ -28,7 +28,12 @@ That prints:
 A reading has one byte for each row, and hole 1 is the least significant bit. A block with more than
 4,096 alternatives is left unresolved, and `--max-alternatives N` changes that. The exit code is 0
 if every block passes, 1 if anything is unresolved or no block was found, 2 for bad input and 3 if
-an output couldn't be written. A full reel of 120,000 rows, in blocks of 128, takes 1 to 4 seconds.
+an output couldn't be written. A full reel of 120,000 rows, in blocks of 128, takes 2 to 8 seconds.
+Each size that's listed adds to that, and with 250 sizes it takes over two minutes and 4 GB.
+
+Even with an exit code of 0, no checksum covers the leader and the gaps, so they may have specks
+or be a few rows too long. And if the summary says that the direction is assumed, the bytes may be
+backward.
 
 ## Describing the tape
 Write one setting on each line. `#` starts a comment. Only the first two are required.
@@ -108,7 +113,8 @@ record. That can't cover a file that another program moves or links in the meant
 - Whether some bytes pass: the size, the mark and the checksums' arithmetic. The proofs take that as
   given, and tests compare it with checksums that are worked out separately.
 - That the direction, and the alignment of readings that differ, are the right ones. Tests make
-  faults in many kinds of tape, and compare the alignment with those faults.
+  faults in many kinds of tape, and compare the alignment with those faults. They include long
+  stalls and tears, and tapes that hold several copies of a program.
 - Where the blocks lie. The proofs would allow a whole tape to be called stray, so tests require
   every block of a lightly damaged tape to be resolved.
 - The readers' habits, the guesses in unresolved parts, and the choice for a disputed row of filler.
