@@ -28,6 +28,16 @@ fn refusal(arguments: Str = command) -> Text {
   run.stderr
 }
 
+// Blocks of eight rows that start with "A", in filler of "@".
+const marked = "size 8\nchecksum sum\nholes 7\nmark 41\nleader 40\ngap 40\n"
+
+fn run_on(first: Str, second: Str, layout: Str) -> CommandResult {
+  write_file("a", first)
+  write_file("b", second)
+  write_file("layout", layout)
+  run_command(command)
+}
+
 test "a tape is recovered, with its record" with scenarios {
   with_tool(() => {
     run = run_command(command)
@@ -101,6 +111,63 @@ test "a tape with no block is saved as it was read, and the exit code is 1" with
     write_file("layout", "size 64\nchecksum sum\n")
     expect run_command(command).exit_code == 1 and read_file("out") == tape
     expect (read_file("record") else "").count(",both,,unresolved:stray,") == tape.size
+  })
+}
+
+test "a nearly blank block that one reader saw in a gap is written, as stray rows" with scenarios {
+  first = "@@@@APAPER Y@@A@@@@@@A@@ATAPE 1<@@Areader4@@@@"
+  second = "@@@@APAPER Y@@@@@@@@@@@@ATAPE 1<@@Areader4@@@@"
+  with_tool(() => {
+    run = run_on(first, second, marked)
+    expect run.exit_code == 1 and read_file("out") == first
+    expect run.stdout == """
+      Direction: neither reading is reversed
+      Rows: 44 the same, 2 different, 0 in only one reading
+      Unreliable holes: none
+      Faults in the 24 rows that could be checked: none
+      Blocks: 3 intact, 0 recovered, 0 unresolved
+        stray rows, 12 bytes at 12: unresolved, no block could be placed here
+      Wrote 46 bytes. Disputed bytes in the unresolved parts are guesses.
+
+      """
+  })
+}
+
+test "a nearly blank block that the second reader saw in the trailer is written too"
+    with scenarios {
+  first = "@@@@APAPER Y@@ATAPE 1<@@Areader4@@@@@@@@@@@@@@"
+  second = "@@@@APAPER Y@@ATAPE 1<@@Areader4@@A@@@@@@A@@@@"
+  with_tool(() => {
+    run = run_on(first, second, marked)
+    expect run.exit_code == 1 and read_file("out") == second
+    expect run.stdout == """
+      Direction: neither reading is reversed
+      Rows: 44 the same, 2 different, 0 in only one reading
+      Unreliable holes: none
+      Faults in the 24 rows that could be checked: none
+      Blocks: 3 intact, 0 recovered, 0 unresolved
+        stray rows, 14 bytes at 32: unresolved, no block could be placed here
+      Wrote 46 bytes. Disputed bytes in the unresolved parts are guesses.
+
+      """
+  })
+}
+
+test "specks in a gap that don't pass as a block are written as filler" with scenarios {
+  first = "@@@@APAPER Y@@A@@@@@A@@@ATAPE 1<@@Areader4@@@@"
+  second = "@@@@APAPER Y@@@@@@@@@@@@ATAPE 1<@@Areader4@@@@"
+  with_tool(() => {
+    run = run_on(first, second, marked)
+    expect run.exit_code == 0 and read_file("out") == second
+    expect run.stdout == """
+      Direction: neither reading is reversed
+      Rows: 44 the same, 2 different, 0 in only one reading
+      Unreliable holes: none
+      Faults in the 24 rows that could be checked: none
+      Blocks: 3 intact, 0 recovered, 0 unresolved
+      Wrote 46 bytes. Every block passes its checksum.
+
+      """
   })
 }
 

@@ -218,6 +218,15 @@ test "the start of a block that only one reader got to isn't taken for trailer" 
   expect recovery.bytes() == tape[..92] and not recovery.is_complete()
 }
 
+test "a block with only its mark and checksum punched isn't erased by the other reader's blanks" {
+  layout = Layout { sizes: [16], checksum: :zero_sum, mark: [1, 0], leader: 0, gap: 0 }
+  sparse = tapes.sealed([1] + List.filled(14, u8(0)), layout)
+  before = punch(layout, 2)
+  tape = before + sparse + punch(layout, 2, seed: 2)
+  recovery = recover(tape, with_blank(tape, before.size, 16, 0), layout, 4096)
+  expect recovery.bytes() == tape and not recovery.is_complete()
+}
+
 // How one reader lost a stretch of the tape.
 type Loss = saw_blank | skipped | stopped
 
