@@ -2,6 +2,7 @@
 //
 // No checksum covers filler, so any data that's taken for it is lost without a warning.
 import ./layout { Layout }
+import ./rows { Reader }
 import ./slots { Pick, Slot }
 
 // A speck or a stuck hole is wrong at one hole, and two may coincide. Data soon uses more.
@@ -24,6 +25,20 @@ pub fn holds_data(span: [Slot], layout: Layout) -> Bool {
   }
 
   false
+}
+
+// The tape has a mark, and one reading of these rows has a whole block in it that passes, with at
+// least two rows that aren't filler.
+pub spec fn hides_a_block(span: [Slot], layout: Layout) -> Bool {
+  not layout.mark.is_empty() and any reader: Reader {
+    seen = span.filter_map(slot => slot.row.seen_by(reader))
+    any start in 0..seen.size {
+      any end in start..=seen.size {
+        layout.accepts(seen[start..end])
+          and seen[start..end].count(byte => byte != layout.leader and byte != layout.gap) >= 2
+      }
+    }
+  }
 }
 
 // Returns the leader's or the gap's byte, if the row could be that.

@@ -3,6 +3,7 @@ import ./align
 import ./alternatives { has_one_answer, is_disputed, is_sole_pass, is_sound }
 import ./counting { count_of_alternatives }
 import ./evidence { Frame }
+import ./filler { hides_a_block }
 import ./framing { Span, covers, end_of, has_near_rivals, hides_no_data, is_rival, may_be_filler }
 import ./habits { Habits }
 import ./layout { Layout }
@@ -121,6 +122,11 @@ pub fn recover(first: [u8], second: [u8], layout: Layout, limit: Int) -> Recover
     if piece.status is :filler {
       every slot in piece.slots { may_be_filler(slot, layout) }
     }
+  }
+
+  // Nor is a passing block that only one of them saw.
+  claim every piece in result.pieces {
+    if piece.status is :filler { not hides_a_block(piece.slots, layout) }
   }
 
   pairing = align.pair_up(first, second)

@@ -227,6 +227,33 @@ test "a block with only its mark and checksum punched isn't erased by the other 
   expect recovery.bytes() == tape and not recovery.is_complete()
 }
 
+test "a nearly blank block that only one reader saw is written whole, and never as filler" (
+  seed: u16,
+  checksum: Checksum,
+) {
+  var rng = random.new(seed)
+  (leader, gap) = [(u8(0), u8(0)), (0x80, 0x80), (0x80, 0)][rng.below(3)]
+  layout = Layout { sizes: [24, 16], checksum, mark: [1], leader, gap }
+  var start = [1] + List.filled(layout.sizes[rng.below(2)] - 1 - checksum.rows, gap)
+  start[rng.between(1, start.size - 1)] ^= u8(1) << rng.between(1, 6)
+  sparse = tapes.sealed(start, layout)
+
+  // It's in the leader, a gap or the trailer, where the other reader saw about as much filler.
+  tape = punch(layout, 4, seed)
+  (at, blank) = [(10, leader), (72, gap), (tape.size - 10, leader)][rng.below(3)]
+  blanks = List.filled(sparse.size + rng.between(-4, 4), blank)
+  var readings = [tape[..at] + sparse + tape[at..], tape[..at] + blanks + tape[at..]]
+  rng.shuffle(edit readings)
+  for edit read in readings {
+    if rng.chance(0.5) { read.reverse() }
+  }
+
+  recovery = recover(readings[0], readings[1], layout, 4096)
+  expect recovery.pieces.any(piece => {
+    piece.status is not :filler and slots.kept(piece.picks).contains(sparse)
+  })
+}
+
 // How one reader lost a stretch of the tape.
 type Loss = saw_blank | skipped | stopped
 
