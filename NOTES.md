@@ -16,10 +16,11 @@
 - **Should a checksum that can't see zeros be trusted?** `zero-sum`, `xor` and the CRCs still pass
   when a zero moves from one end of a block to the other. So on a tape with many zeros and no mark,
   a zero that both readers dropped or repeated may go unnoticed, or be blamed on another block.
-- **How much in a leader or gap is just specks?** Less than the rule under "Other rules" doesn't
-  affect the exit code. So a nearly blank block, such as `01 00 … 00 01`, is lost without a warning
-  if one reader saw it as blank beside a gap or the leader. And a speck in a row that only one
-  reader saw is written as it was seen. To report those would make many more tapes exit with 1.
+- **How much in a leader or gap is just specks?** A speck in a row that only one reader saw is
+  written as it was seen. To report those would make many more tapes exit with 1.
+- **Is a hidden block inside a gap if its end could be a stall?** Say that it touches the next block,
+  its last byte is that block's first, and the other reader dropped that row. That also looks like a
+  stall on the start mark, and if it's taken for one, the rest is too short for rule 8 and is lost.
 - **Should an assumed direction exit with 0?** It does. So with `xor` or `zero-sum` and no `mark` or
   `skip`, a reversed first reading gives backward bytes, and only the summary warns of it.
 
@@ -33,6 +34,8 @@
 6. The readings and the description are never overwritten.
 7. A recovery only exits with 0 if both outputs were saved, there's a block, and all that isn't
    filler is intact or recovered. Data that both readers agree on is never called filler.
+8. On a tape with a mark, rows aren't called filler if either reading, as it stands, has a whole
+   block in them that passes, with at least two rows that are neither the leader's nor the gap's byte.
 
 ## Other rules
 - An alternative takes one choice for each row, and has a block's size. A row that differs is either
@@ -48,8 +51,9 @@
 - Leader, trailer and gaps are written too. A disputed row there is written as filler if either
   reader saw it so. Blank blocks next to the leader or a gap count as filler.
 - A leader, trailer or gap is reported as stray if it may hide data: two rows up to eight apart have
-  three wrong holes between them, or a row that no reader saw as filler has three by itself. What a
-  reader saw there is then written in place of the other's filler.
+  three wrong holes between them, a row that no reader saw as filler has three by itself, or it
+  holds a block as in rule 8. What a reader saw there is then written in place of the other's
+  filler. Such a block is written just as its reader saw it, or as the first did if two overlap.
 - The checksums decide which end of the tape is its start. If they can't, as with `xor` or
   `zero-sum` and no `mark` or `skip`, the first reading is taken to run forward. Whenever the
   evidence is weak, the summary says that the direction is assumed.

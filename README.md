@@ -35,6 +35,10 @@ Even with an exit code of 0, no checksum covers the leader and the gaps, so they
 or be a few rows too long. And if the summary says that the direction is assumed, the bytes may be
 backward.
 
+A leader, trailer or gap in which one reader saw data is reported as stray, and what that reader saw
+is written. But a nearly blank block can look like specks. It can still be lost, with an exit code of
+0, if the tape has no `mark`, or if only one of its rows is neither the leader's nor the gap's byte.
+
 ## Describing the tape
 Write one setting on each line. `#` starts a comment. Only the first two are required.
 
@@ -92,8 +96,10 @@ panics.
   The exception is `unsure_ends`: the block is disputed, and another stretch whose middle is inside
   it has too many alternatives, or passes with other bytes. Which stretches count is only tested.
 - Each other status of a block means what the table above says.
-- Filler holds no byte that the readers agreed on, other than the leader's or the gap's. Telling
-  specks there from data that only one reader saw is only tested.
+- Filler holds no byte that the readers agreed on, other than the leader's or the gap's.
+- On a tape with a mark, neither reading of a leader, trailer or gap that's called filler has a whole
+  block in it that passes, with two or more rows that are neither the leader's nor the gap's byte.
+  That such a block is written, and telling specks from other data there, are only tested.
 
 **The files**
 - The recovery is made from the three files and the limit that the command line gives.

@@ -27,18 +27,71 @@ pub fn holds_data(span: [Slot], layout: Layout) -> Bool {
   false
 }
 
-// The tape has a mark, and one reading of these rows has a whole block in it that passes, with at
-// least two rows that aren't filler.
+// The tape has a mark, and one reading of these rows has a whole block in it.
 pub spec fn hides_a_block(span: [Slot], layout: Layout) -> Bool {
-  not layout.mark.is_empty() and any reader: Reader {
-    seen = span.filter_map(slot => slot.row.seen_by(reader))
-    any start in 0..seen.size {
-      any end in start..=seen.size {
-        layout.accepts(seen[start..end])
-          and seen[start..end].count(byte => byte != layout.leader and byte != layout.gap) >= 2
-      }
+  not layout.mark.is_empty() and any reader in Reader.all {
+    has_block(span.filter_map(slot => slot.row.seen_by(reader)), layout)
+  }
+}
+
+// Some stretch passes, and has at least two rows that aren't filler.
+spec fn has_block(seen: [u8], layout: Layout) -> Bool {
+  any start in 0..seen.size {
+    any end in start..=seen.size {
+      layout.accepts(seen[start..end])
+        and seen[start..end].count(byte => byte != layout.leader and byte != layout.gap) >= 2
     }
   }
+}
+
+// The rows in which one reader saw a block, counted from the start of their span.
+pub data HiddenBlock { reader: Reader, first_row: Int, last_row: Int }
+
+// Finds blocks, which may be too nearly blank for `holds_data`. The first reader's come first.
+pub fn hidden_blocks(span: [Slot], layout: Layout) -> List<HiddenBlock> {
+  claim result.is_empty() == not hides_a_block(span, layout)
+
+  // Without a mark, any two specks that cancel out would pass.
+  if layout.mark.is_empty() { return [] }
+  blocks_seen_by(:first, span, layout) + blocks_seen_by(:second, span, layout)
+}
+
+fn blocks_seen_by(reader: Reader, span: [Slot], layout: Layout) -> List<HiddenBlock> {
+  var places = List<Int>()
+  for at, slot in span {
+    if slot.row.seen_by(reader) is not none { places.push(at) }
+  }
+
+  blocks_in(span.filter_map(slot => slot.row.seen_by(reader)), layout).map(((start, end)) => {
+    HiddenBlock { reader, first_row: places[start], last_row: places[end - 1] }
+  })
+}
+
+// Returns where each block starts and ends.
+fn blocks_in(seen: [u8], layout: Layout) -> List<(Int, Int)> {
+  claim result.is_empty() == not has_block(seen, layout)
+
+  var found = List<(Int, Int)>()
+  for start in 0..seen.size {
+    invariant if not found.is_empty() { has_block(seen, layout) }
+    invariant if found.is_empty() {
+      every earlier in 0..start {
+        every end in earlier..=seen.size { not is_block(seen[earlier..end], layout) }
+      }
+    }
+
+    sizes = layout.sizes.filter(size => {
+      size <= seen.size - start and is_block(seen[start..start + size], layout)
+    })
+
+    found.append(sizes.map(size => (start, start + size)))
+  }
+
+  found
+}
+
+fn is_block(bytes: [u8], layout: Layout) -> Bool {
+  layout.accepts(bytes) and bytes.count(byte => not layout.is_filler(byte)) >= 2
 }
 
 // Returns the leader's or the gap's byte, if the row could be that.

@@ -46,7 +46,7 @@ pub spec fn names(part: Part, settled: [Piece], index: Int) -> Bool {
 
   match settled[index].status {
     :filler => part is :filler
-    :stray => part is :stray
+    :stray(_) => part is :stray
     :block(finding) => part is :block(number, verdict)
       and verdict == finding.verdict
       and number == 1 + settled[..index].count(piece => piece.status is :block(_))
@@ -198,7 +198,7 @@ fn parts_of(settled: [Piece]) -> List<Part> {
     blocks += Int(piece.status is :block(_))
     part: Part = match piece.status {
       :filler => :filler
-      :stray => :stray
+      :stray(_) => :stray
       :block(finding) => :block(blocks, finding.verdict)
     }
 

@@ -2,14 +2,17 @@
 import ./alternatives { Finding, Verdict, is_sound, judge, passes }
 import ./counting { count_of_alternatives }
 import ./evidence { Frame }
-import ./filler
+import ./filler { HiddenBlock, hides_a_block }
 import ./framing { Span }
 import ./habits { Habits }
 import ./layout { Layout }
 import ./rows { Reader }
 import ./slots { Pick, Slot, is_version, kept }
 
-pub type Status = filler | stray | block(Finding)
+pub type Status =
+  | filler
+  | stray(List<HiddenBlock>)  // It lists any blocks that kept it from being filler.
+  | block(Finding)
 
 // A span of the tape, with the pick that's written for each of its rows.
 pub type Piece {
@@ -26,7 +29,7 @@ pub fn Piece.verdict(self) -> Verdict? {
 pub fn Piece.is_unresolved(self) -> Bool {
   match @status {
     :filler => false
-    :stray => true
+    :stray(_) => true
     :block(finding) => not finding.verdict.is_resolved
   }
 }
@@ -50,7 +53,8 @@ pub fn examine(tape: [Slot], span: Span, layout: Layout, limit: Int) -> Status {
   claim (result is :block(_)) == (span.kind == :block)
   claim (result is :filler)
     == (span.kind == :filler
-      and not filler.holds_data(tape[span.frame.start..span.frame.end], layout))
+      and not filler.holds_data(tape[span.frame.start..span.frame.end], layout)
+      and not hides_a_block(tape[span.frame.start..span.frame.end], layout))
   claim if result is :block(finding) {
     is_sound(finding, tape[span.frame.start..span.frame.end], layout, limit)
   }
@@ -60,8 +64,12 @@ pub fn examine(tape: [Slot], span: Span, layout: Layout, limit: Int) -> Status {
   }
 
   covered = tape[span.frame.start..span.frame.end]
-  if span.kind == :filler and not filler.holds_data(covered, layout) { return :filler }
-  if span.kind != :block { return :stray }
+  if span.kind == :stray { return :stray([]) }
+  if span.kind == :filler {
+    hidden = filler.hidden_blocks(covered, layout)
+    if hidden.is_empty() and not filler.holds_data(covered, layout) { return :filler }
+    return :stray(hidden)
+  }
 
   var finding = judge(covered, layout, limit)
   if finding.verdict == :recovered and is_contested(tape, span, finding.passing[0], layout, limit) {
@@ -122,7 +130,7 @@ pub fn settle(span: [Slot], status: Status, habits: Habits, layout: Layout) -> P
 
   picks = match status {
     :filler => span.map(slot => filler.pick_for(slot, layout) else habits.likeliest_pick(slot))
-    :stray => stray_picks(span, habits, layout)
+    :stray(hidden) => with_blocks(stray_picks(span, habits, layout), span, hidden)
     :block(finding) => habits.likeliest_version(span, finding.passing)
       else habits.likeliest_version(span, passing_readings(span, layout))
       else likeliest_picks(span, habits)
@@ -140,4 +148,14 @@ fn stray_picks(span: [Slot], habits: Habits, layout: Layout) -> List<Pick> {
   has_agreed_data = span.any(slot => slot.row.is_agreed() and filler.pick_for(slot, layout) is none)
   if has_agreed_data { return likeliest_picks(span, habits) }
   span.map(slot => filler.hidden_byte(slot, layout) else habits.likeliest_pick(slot))
+}
+
+// Each block is written just as its reader saw it, whatever the other dropped or added there. If
+// two overlap, the one that's listed first wins.
+fn with_blocks(take picks: List<Pick>, span: [Slot], hidden: [HiddenBlock]) -> List<Pick> {
+  for block in reverse hidden {
+    for at in block.first_row..=block.last_row { picks[at] = span[at].row.seen_by(block.reader) }
+  }
+
+  picks
 }

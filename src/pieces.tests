@@ -51,5 +51,5 @@ test "habits are learned from an unresolved block only if just one reading passe
   over_limit = Status.block(Finding { verdict: :too_many })
   expect lesson(slots_of([(9, 1), (8, 2), (3, 3)]), over_limit, three_rows) == [1, 2, 3]
   expect lesson(slots_of([(2, 1), (1, 2), (3, 3)]), over_limit, three_rows) is none
-  expect lesson(slots_of([(1, 1), (2, 2), (3, 3)]), :stray, three_rows) is none
+  expect lesson(slots_of([(1, 1), (2, 2), (3, 3)]), :stray([]), three_rows) is none
 }

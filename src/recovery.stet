@@ -187,8 +187,9 @@ fn settle_all(tape: [Slot], spans: [Span], layout: Layout, limit: Int) -> (List<
 // A piece's status is true of it, and if just one alternative passed, that's what's written.
 spec fn is_judged(piece: Piece, layout: Layout, limit: Int) -> Bool {
   match piece.status {
-    :filler => every slot in piece.slots { may_be_filler(slot, layout) }
-    :stray => true
+    :filler => not hides_a_block(piece.slots, layout)
+      and every slot in piece.slots { may_be_filler(slot, layout) }
+    :stray(_) => true
     :block(finding) => is_sound(finding, piece.slots, layout, limit)
       and (finding.passing.size != 1 or piece.picks == finding.passing[0])
   }

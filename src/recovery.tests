@@ -199,7 +199,7 @@ test "stray rows keep a tape from being complete, though all its blocks pass" {
   tape = "FOCAL-69".bytes + punch(layout, 3)
   recovery = recover(tape, tape, layout, 4096)
   expect recovery.verdicts() == [:intact, :intact, :intact] and recovery.bytes() == tape
-  expect recovery.pieces[0].status is :stray and not recovery.is_complete()
+  expect recovery.pieces[0].status is :stray(_) and not recovery.is_complete()
 }
 
 test "a block that one reader saw as blank isn't taken for a longer gap" {

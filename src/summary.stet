@@ -96,7 +96,7 @@ fn details(recovery: Recovery) -> List<Text> {
     offset += size
     match piece.status {
       :filler => {}
-      :stray => lines.push("  stray rows, {place}: unresolved, no block could be placed here")
+      :stray(_) => lines.push("  stray rows, {place}: unresolved, no block could be placed here")
       :block(finding) => {
         blocks += 1
         if finding.verdict != :intact {
