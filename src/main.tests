@@ -171,6 +171,22 @@ test "specks in a gap that don't pass as a block are written as filler" with sce
   })
 }
 
+test "opposed readings exit with 1 if nothing shows which of them runs forward" with scenarios {
+  with_tool(() => {
+    run = run_on(">leeR epaT", tape, "size 5\nchecksum xor\n")
+    expect run.exit_code == 1 and read_file("out") == ">leeR epaT"
+    expect run.stdout == """
+      Direction: the second reading is reversed (assumed: the checksums don't show which end is the start)
+      Rows: 10 the same, 0 different, 0 in only one reading
+      Unreliable holes: none
+      Faults in the 10 rows that could be checked: none
+      Blocks: 2 intact, 0 recovered, 0 unresolved
+      Wrote 10 bytes. Every block passes its checksum, but the bytes may be backward, so give --direction.
+
+      """
+  })
+}
+
 test "the same command can run twice at once" with scenarios {
   with_tool(() => check_concurrent(command, command))
 }

@@ -39,6 +39,12 @@ test "if the checksums pass both ways, the first reading is assumed to run forwa
     == Direction { is_first_reversed: false, are_opposed: true, is_confirmed: false }
 }
 
+test "opposed readings aren't complete if their blocks also pass backward, cut a row further on" {
+  layout = Layout { ..plain, checksum: each(:xor, :zero_sum), skip: 1, leader: 0 }
+  tape = punch(layout, 3)
+  expect not recover(tape, tape.reversed(), layout, 4096).is_complete()
+}
+
 test "a fault that both readers share is left alone, even though mending it would pass" {
   damaged = with_flip(punch(plain, 3), 25)
   recovery = recover(damaged, damaged, plain, 4096)
