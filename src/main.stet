@@ -123,6 +123,13 @@ fn main() -> u8 {
     }
   }
 
+  // Readings that run opposite ways only exit with 0 if it's known which is forward.
+  claim if result == 0 {
+    every recovery.recover returned recovered {
+      not recovered.direction.are_opposed or recovered.direction.is_confirmed
+    }
+  }
+
   // There's at most one recovery and two saves, and no save if the input is refused.
   claim recovery.recover.calls.size <= 1 and io.save.calls.size <= 2
   claim if result == 2 { io.save never called }

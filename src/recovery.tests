@@ -45,6 +45,29 @@ test "opposed readings aren't complete if their blocks also pass backward, cut a
   expect not recover(tape, tape.reversed(), layout, 4096).is_complete()
 }
 
+test "a complete recovery of opposed readings is never backward" (
+  seed: u16,
+  checksum: Checksum,
+  has_leader: Bool,
+  is_marked: Bool,
+  has_skip: Bool,
+) {
+  layout = Layout {
+    sizes: [12],
+    checksum,
+    leader: if has_leader { 0 } else { none },
+    mark: if is_marked { [2] } else { [] },
+    skip: if has_skip { 1 } else { 0 },
+  }
+
+  var rng = random.new(seed)
+  tape = punch(layout, rng.between(1, 4), seed)
+  var readings = [copy tape, tape.reversed()]
+  rng.shuffle(edit readings)
+  recovery = recover(readings[0], readings[1], layout, 4096)
+  expect not recovery.is_complete() or recovery.bytes() == tape
+}
+
 test "a fault that both readers share is left alone, even though mending it would pass" {
   damaged = with_flip(punch(plain, 3), 25)
   recovery = recover(damaged, damaged, plain, 4096)
