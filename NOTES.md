@@ -21,8 +21,9 @@
 - **Is a hidden block inside a gap if its end could be a stall?** Say that it touches the next block,
   its last byte is that block's first, and the other reader dropped that row. That also looks like a
   stall on the start mark, and if it's taken for one, the rest is too short for rule 8 and is lost.
-- **Should an assumed direction exit with 0?** It does. So with `xor` or `zero-sum` and no `mark` or
-  `skip`, a reversed first reading gives backward bytes, and only the summary warns of it.
+- **Should readings that run the same way be turned around if they pass both ways?** They are, if
+  that scores better, and the exit code is 0. With `xor` or `zero-sum`, a `skip`, no `mark` and a
+  blank leader, it often does, so two good forward readings can come out backward.
 
 ## Rules that must always hold
 1. A byte on which both aligned readings agree is never changed or left out.
@@ -36,6 +37,7 @@
    filler is intact or recovered. Data that both readers agree on is never called filler.
 8. On a tape with a mark, rows aren't called filler if either reading, as it stands, has a whole
    block in them that passes, with at least two rows that are neither the leader's nor the gap's byte.
+9. Readings that run opposite ways only exit with 0 if the checksums showed which is forward.
 
 ## Other rules
 - An alternative takes one choice for each row, and has a block's size. A row that differs is either
@@ -56,7 +58,8 @@
   filler. Such a block is written just as its reader saw it, or as the first did if two overlap.
 - The checksums decide which end of the tape is its start. If they can't, as with `xor` or
   `zero-sum` and no `mark` or `skip`, the first reading is taken to run forward. Whenever the
-  evidence is weak, the summary says that the direction is assumed.
+  evidence is weak, the summary says that the direction is assumed. So it does for readings that
+  run opposite ways, if every block would also pass in the direction that wasn't taken.
 - Readings that differ by up to five faults are paired from end to end, even on a nearly blank tape,
   unless sliding one along lines up more of their data. With more faults, such a tape may be
   taken for two leaders of different lengths, and then its blocks are left unresolved.

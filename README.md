@@ -27,8 +27,8 @@ That prints:
 
 A reading has one byte for each row, and hole 1 is the least significant bit. A block with more than
 4,096 alternatives is left unresolved, and `--max-alternatives N` changes that. The exit code is 0
-if every block passes, 1 if anything is unresolved or no block was found, 2 for bad input and 3 if
-an output couldn't be written. A full reel of 120,000 rows, in blocks of 128, takes 2 to 8 seconds.
+if every block passes, 2 for bad input and 3 if an output couldn't be written. It's 1 if anything is
+unresolved, no block was found, or the readings run opposite ways and the direction is assumed. A full reel of 120,000 rows, in blocks of 128, takes 2 to 8 seconds.
 Each size that's listed adds to that, and with 250 sizes it takes over two minutes and 4 GB.
 
 Even with an exit code of 0, no checksum covers the leader and the gaps, so they may have specks
@@ -107,8 +107,9 @@ panics.
   is saved.
 - The record has a line for each aligned row. It lists every byte of both readings and of the output
   once, at its true offset, with its true source, block and status.
-- With an exit code of 0 or 1, both files were saved. It's then 0 just if there's a block and all
-  that isn't filler is intact or recovered. With 2, nothing was saved. `--help` also exits with 0.
+- With an exit code of 0 or 1, both files were saved. It's then 0 just if there's a block, all
+  that isn't filler is intact or recovered, and the readings run the same way or their direction
+  isn't assumed. With 2, nothing was saved. `--help` also exits with 0.
 
 **Checked on every run.** The program asks the system whether either output is one of the three
 inputs, and whether the outputs are one file. It's proved that no file is saved until the system has

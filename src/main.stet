@@ -14,7 +14,8 @@ import ./summary
 type Limit = Int where it >= 1
 
 // Recovers a punched tape from two faulty readings, which have a byte for each row. Exits with 0 if
-// every block passes its checksum, and with 1 if some of the tape is unresolved.
+// every block passes its checksum, and with 1 if some of the tape is unresolved or it may be
+// backward.
 data Options {
   first: cli.File,  // one reading
   second: cli.File,  // the other reading
@@ -97,7 +98,7 @@ fn write_results(options: Options, recovered: Recovery) {
   io.write_stdout(summary.text(recovered))
 }
 
-// Returns whether the whole tape was resolved.
+// Returns whether the recovery is complete.
 fn run(options: Options) -> Bool {
   described = read_layout(options.description)
   first = read_reading(options.first, described)
@@ -114,12 +115,14 @@ fn report_error(exit_code: u8, message: Str) -> u8 {
 }
 
 fn main() -> u8 {
-  // With 0 or 1 both outputs were saved, and it's 0 just if the whole tape was resolved.
+  // With 0 or 1 both outputs were saved, and it's 0 just if the whole tape was resolved, in a
+  // direction that isn't in doubt.
   claim result > 1 or cli.read<Options> failed _ or any cli.read<Options> returned options {
     any recovery.recover returned recovered {
       has_saved_record(options, recovered)
         and has_saved_bytes(options, recovered)
-        and (result == 0) == is_all_resolved(recovered.pieces)
+        and (result == 0)
+          == (is_all_resolved(recovered.pieces) and not recovered.direction.is_in_doubt())
     }
   }
 

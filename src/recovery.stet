@@ -1,6 +1,6 @@
 // Takes two readings through every stage, from aligning them to choosing each byte.
 import ./align
-import ./alternatives { has_one_answer, is_disputed, is_sole_pass, is_sound }
+import ./alternatives { has_one_answer, is_disputed, is_sole_pass, is_sound, judge }
 import ./counting { count_of_alternatives }
 import ./evidence { Frame }
 import ./filler { hides_a_block }
@@ -23,6 +23,9 @@ pub fn Direction.is_reversed(self, reader: Reader) -> Bool {
     :second => @is_first_reversed != @are_opposed
   }
 }
+
+// One of two opposed readings is reversed, so to assume which is a coin toss.
+pub fn Direction.is_in_doubt(self) -> Bool { @are_opposed and not @is_confirmed }
 
 pub data Recovery {
   pieces: List<Piece>,  // From the start of the tape to its end.
@@ -47,12 +50,14 @@ pub spec fn is_all_resolved(settled: [Piece]) -> Bool {
   }
 }
 
-pub fn Recovery.is_complete(self) -> Bool {
+pub fn Recovery.is_resolved(self) -> Bool {
   claim result == is_all_resolved(@pieces)
 
   @pieces.any(piece => piece.status is :block(_))
     and not @pieces.any(piece => piece.is_unresolved())
 }
+
+pub fn Recovery.is_complete(self) -> Bool { @is_resolved() and not @direction.is_in_doubt() }
 
 // One direction has to score this much more than the other to count as shown.
 const direction_margin = 6
@@ -249,13 +254,31 @@ fn find_direction(
   backward = framing.find_blocks(tape.reversed(), layout, limit)
   lead = backward.score - forward.score
   is_first_reversed = if are_opposed { lead > 0 } else { lead >= direction_margin }
+
+  // Blocks may pass both ways, and score more in one just because they're cut into more pieces.
+  is_ambiguous = are_opposed
+    and if is_first_reversed {
+      passes_throughout(tape, forward.spans, layout, limit)
+    } else {
+      passes_throughout(tape.reversed(), backward.spans, layout, limit)
+    }
+
   direction = Direction {
     is_first_reversed,
     are_opposed,
-    is_confirmed: lead.abs() >= direction_margin,
+    is_confirmed: lead.abs() >= direction_margin and not is_ambiguous,
   }
 
   (direction, if is_first_reversed { backward.spans } else { forward.spans })
+}
+
+// Returns whether there's a block, and all that isn't filler is a block that can pass.
+fn passes_throughout(tape: [Slot], spans: [Span], layout: Layout, limit: Int) -> Bool {
+  spans.any(span => span.kind == :block) and spans.all(span => match span.kind {
+    :filler => true
+    :stray => false
+    :block => not judge(tape[span.frame.start..span.frame.end], layout, limit).passing.is_empty()
+  })
 }
 
 fn learn_habits(tape: [Slot], spans: [Span], statuses: [Status], layout: Layout) -> Habits {

@@ -128,6 +128,8 @@ fn conclusion(recovery: Recovery) -> Text {
   wrote = "Wrote {recovery.bytes().size.with_noun("byte")}."
   if recovery.is_complete() {
     "{wrote} Every block passes its checksum."
+  } else if recovery.is_resolved() {
+    "{wrote} Every block passes its checksum, but the bytes may be backward, so give --direction."
   } else if recovery.pieces.any(piece => piece.status is :block(_)) {
     "{wrote} Disputed bytes in the unresolved parts are guesses."
   } else {

@@ -16,9 +16,10 @@ expect_exit() {
 printf 'Tqpe Reel>' > a
 printf '>lleeR epaT' > b
 printf 'size 5\nchecksum xor\n' > layout
-expect_exit 0 a b layout --out out --record record
+expect_exit 1 a b layout --out out --record record
 [ "$(cat out)" = 'Tape Reel>' ]
 grep -q 'the second reading is reversed' printed
+grep -q 'Every block passes its checksum, but the bytes may be backward' printed
 
 # An input is safe under any other name.
 mkdir folder
