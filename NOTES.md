@@ -24,6 +24,7 @@
 - **Should readings that run the same way be turned around if they pass both ways?** They are, if
   that scores better, and the exit code is 0. With `xor` or `zero-sum`, a `skip`, no `mark` and a
   blank leader, it often does, so two good forward readings can come out backward.
+  `--direction forward` avoids that.
 
 ## Rules that must always hold
 1. A byte on which both aligned readings agree is never changed or left out.
@@ -37,7 +38,7 @@
    filler is intact or recovered. Data that both readers agree on is never called filler.
 8. On a tape with a mark, rows aren't called filler if either reading, as it stands, has a whole
    block in them that passes, with at least two rows that are neither the leader's nor the gap's byte.
-9. Readings that run opposite ways only exit with 0 if the checksums showed which is forward.
+9. Readings that run opposite ways only exit with 0 if the checksums or the user said which is forward.
 
 ## Other rules
 - An alternative takes one choice for each row, and has a block's size. A row that differs is either
@@ -56,7 +57,7 @@
   three wrong holes between them, a row that no reader saw as filler has three by itself, or it
   holds a block as in rule 8. What a reader saw there is then written in place of the other's
   filler. Such a block is written just as its reader saw it, or as the first did if two overlap.
-- The checksums decide which end of the tape is its start. If they can't, as with `xor` or
+- Without `--direction`, the checksums decide which end of the tape is its start. If they can't, as with `xor` or
   `zero-sum` and no `mark` or `skip`, the first reading is taken to run forward. Whenever the
   evidence is weak, the summary says that the direction is assumed. So it does for readings that
   run opposite ways, if every block would also pass in the direction that wasn't taken.

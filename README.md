@@ -31,6 +31,9 @@ if every block passes, 2 for bad input and 3 if an output couldn't be written. I
 unresolved, no block was found, or the readings run opposite ways and the direction is assumed. A full reel of 120,000 rows, in blocks of 128, takes 2 to 8 seconds.
 Each size that's listed adds to that, and with 250 sizes it takes over two minutes and 4 GB.
 
+`--direction forward` or `--direction reversed` says which way the first reading ran. It's followed
+even if the checksums point the other way, and the second reading's is found from how the two line up.
+
 Even with an exit code of 0, no checksum covers the leader and the gaps, so they may have specks
 or be a few rows too long. And if the summary says that the direction is assumed, the bytes may be
 backward.
@@ -82,6 +85,8 @@ panics.
 
 **The rows**
 - Every row of both readings is in the recovery, once and in order, after any reversal.
+- A direction that's given is followed, and only then is it said to be given. With `xor` or `zero-sum`
+  and no `mark` or `skip`, any other is assumed.
 - Readings that are the same are paired row for row. How any others are paired is only tested.
 - A byte on which the aligned readings agree is kept as it is. Any other has each hole as one of the
   readers saw it, and a row is left out only if one of them didn't see it.
@@ -102,7 +107,7 @@ panics.
   That such a block is written, and telling specks from other data there, are only tested.
 
 **The files**
-- The recovery is made from the three files and the limit that the command line gives.
+- The recovery is made from the three files, the limit and the direction that the command line gives.
 - `--out` gets the recovery's bytes, and `--record` its record, which is saved first. Nothing else
   is saved.
 - The record has a line for each aligned row. It lists every byte of both readings and of the output
@@ -119,7 +124,7 @@ record. That can't cover a file that another program moves or links in the meant
 **Only tested**
 - Whether some bytes pass: the size, the mark and the checksums' arithmetic. The proofs take that as
   given, and tests compare it with checksums that are worked out separately.
-- That the direction, and the alignment of readings that differ, are the right ones. Tests make
+- That a direction that's found, and the alignment of readings that differ, are the right ones. Tests make
   faults in many kinds of tape, and compare the alignment with those faults. They include long
   stalls and tears, and tapes that hold several copies of a program.
 - Where the blocks lie. The proofs would allow a whole tape to be called stray, so tests require

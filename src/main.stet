@@ -8,7 +8,7 @@ import ./description
 import ./layout { Layout }
 import ./origins { origins_of }
 import ./record
-import ./recovery { Recovery, is_all_resolved }
+import ./recovery { Recovery, Way, is_all_resolved }
 import ./summary
 
 type Limit = Int where it >= 1
@@ -23,6 +23,7 @@ data Options {
   out: cli.File,  // where to write the recovered bytes
   record: cli.File,  // where to write the origin of each byte, as CSV
   max_alternatives: Limit = 4096,  // leave a block unresolved if it has more than this
+  direction: Way?,  // which way the first reading ran
 }
 
 Options is cli.Cli {
@@ -30,7 +31,8 @@ Options is cli.Cli {
   second as "SECOND",
   description as "DESCRIPTION",
   out as "-o --out FILE",
-  record as "-r --record FILE"
+  record as "-r --record FILE",
+  direction as "--direction"
 }
 
 // Each holds the message for the user.
@@ -105,7 +107,8 @@ fn run(options: Options) -> Bool {
   second = read_reading(options.second, described)
   refuse_overwriting(options)
 
-  recovered = recovery.recover(first, second, described, options.max_alternatives)
+  recovered =
+    recovery.recover(first, second, described, options.max_alternatives, options.direction)
   write_results(options, recovered) catch io.Error(e) { fail Failure.write_failed(e.unquoted()) }
   recovered.is_complete()
 }
@@ -126,10 +129,11 @@ fn main() -> u8 {
     }
   }
 
-  // Readings that run opposite ways only exit with 0 if it's known which is forward.
+  // Readings that run opposite ways only exit with 0 if the checksums or the user said which is
+  // forward.
   claim if result == 0 {
     every recovery.recover returned recovered {
-      not recovered.direction.are_opposed or recovered.direction.is_confirmed
+      not recovered.direction.are_opposed or recovered.direction.basis is :checksums | :given
     }
   }
 
@@ -167,13 +171,14 @@ spec fn is_found_apart(output: Path, input: Path) -> Bool {
     and (io.is_within(output, input) returned false or io.is_within(input, output) returned false)
 }
 
-// The recovery is made from the files and the limit that the command line gives.
-claim before recovery.recover(first, second, described, limit) {
+// The recovery is made from the files, the limit and the direction that the command line gives.
+claim before recovery.recover(first, second, described, limit, given) {
   any cli.read<Options>(_, _, _, _, _) returned options {
     was_read(options.first.path(), first)
       and was_read(options.second.path(), second)
       and was_described(options.description.path(), described)
       and limit == options.max_alternatives
+      and given == options.direction
   }
 }
 

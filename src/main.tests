@@ -31,11 +31,14 @@ fn refusal(arguments: Str = command) -> Text {
 // Blocks of eight rows that start with "A", in filler of "@".
 const marked = "size 8\nchecksum sum\nholes 7\nmark 41\nleader 40\ngap 40\n"
 
-fn run_on(first: Str, second: Str, layout: Str) -> CommandResult {
+// These blocks pass just as well backward.
+const two_way = "size 5\nchecksum xor\n"
+
+fn run_on(first: Str, second: Str, layout: Str, arguments: Str = command) -> CommandResult {
   write_file("a", first)
   write_file("b", second)
   write_file("layout", layout)
-  run_command(command)
+  run_command(arguments)
 }
 
 test "a tape is recovered, with its record" with scenarios {
@@ -65,6 +68,7 @@ test "bad input is refused" with scenarios {
     expect refusal("a x layout -o out -r record") == "tworeads: x: no such file or folder\n"
     expect refusal("a b x -o out -r record") == "tworeads: x: no such file or folder\n"
     expect refusal("{command} --max-alternatives 0").contains("--max-alternatives")
+    expect refusal("{command} --direction sideways").contains("--direction")
     expect refusal("a b layout -o out").contains("--record")
     write_file("b", "")
     expect refusal() == "tworeads: b: the reading is empty\n"
@@ -173,7 +177,7 @@ test "specks in a gap that don't pass as a block are written as filler" with sce
 
 test "opposed readings exit with 1 if nothing shows which of them runs forward" with scenarios {
   with_tool(() => {
-    run = run_on(">leeR epaT", tape, "size 5\nchecksum xor\n")
+    run = run_on(">leeR epaT", tape, two_way)
     expect run.exit_code == 1 and read_file("out") == ">leeR epaT"
     expect run.stdout == """
       Direction: the second reading is reversed (assumed: the checksums don't show which end is the start)
@@ -182,6 +186,42 @@ test "opposed readings exit with 1 if nothing shows which of them runs forward" 
       Faults in the 10 rows that could be checked: none
       Blocks: 2 intact, 0 recovered, 0 unresolved
       Wrote 10 bytes. Every block passes its checksum, but the bytes may be backward, so give --direction.
+
+      """
+  })
+}
+
+test "--direction reversed turns the first reading around" with scenarios {
+  with_tool(() => {
+    run = run_on(">leeR epaT", "Tqpe Reel>", two_way, "{command} --direction reversed")
+    expect run.exit_code == 0 and read_file("out") == tape
+    expect (read_file("record") else "").contains("\n1,0x61,first,1,recovered,8,0x61,1,0x71\n")
+    expect run.stdout == """
+      Direction: the first reading is reversed (as given)
+      Rows: 9 the same, 1 different, 0 in only one reading
+      Unreliable holes: none
+      Faults in the 10 rows that could be checked:
+                      first reader  second reader
+        added hole 5             0              1
+      Blocks: 1 intact, 1 recovered, 0 unresolved
+        block 1, 5 bytes at 0: recovered, 1 of 2 alternatives passed
+      Wrote 10 bytes. Every block passes its checksum.
+
+      """
+  })
+}
+
+test "--direction forward still finds that the second reading is reversed" with scenarios {
+  with_tool(() => {
+    run = run_on(tape, ">leeR epaT", two_way, "{command} --direction forward")
+    expect run.exit_code == 0 and read_file("out") == tape
+    expect run.stdout == """
+      Direction: the second reading is reversed (as given)
+      Rows: 10 the same, 0 different, 0 in only one reading
+      Unreliable holes: none
+      Faults in the 10 rows that could be checked: none
+      Blocks: 2 intact, 0 recovered, 0 unresolved
+      Wrote 10 bytes. Every block passes its checksum.
 
       """
   })

@@ -4,7 +4,7 @@ part proofs/origins
 import ./alternatives { Verdict }
 import ./layout { Layout }
 import ./pieces { Piece, Status }
-import ./recovery { Direction, Recovery, rows_of, slots_of, turned }
+import ./recovery { Direction, Recovery, Way, rows_of, slots_of, turned }
 import ./rows { Row, reading }
 import ./slots { Pick }
 
@@ -67,8 +67,8 @@ pub spec fn follows(origins: [Origin], settled: [Piece]) -> Bool {
 }
 
 // Whatever the readings are, the origins account truly for both of them and for the output.
-pub proof fn origins_are_true(first: [u8], second: [u8], layout: Layout, limit: Int) {
-  claim if recovery.recover(first, second, layout, limit) returns recovered
+pub proof fn origins_are_true(first: [u8], second: [u8], layout: Layout, limit: Int, given: Way?) {
+  claim if recovery.recover(first, second, layout, limit, given) returns recovered
       and origins_of(recovered) returns origins
       and recovered.bytes() returns output {
     accounts_for(origins, output, first, second, recovered.direction)

@@ -11,11 +11,13 @@ import ./pieces { Piece, Status, may_differ }
 import ./rows { Reader, Row, reading }
 import ./slots { Slot, differences, has_every_mix, is_supported, marks_unreliable }
 
-pub data Direction {
-  is_first_reversed: Bool,
-  are_opposed: Bool,
-  is_confirmed: Bool,  // The checksums show which end of the tape is its start.
-}
+// Which way a reading ran.
+pub type Way = forward | reversed
+
+// What says which end of the tape is its start.
+pub type Basis = checksums | given | assumed
+
+pub data Direction { is_first_reversed: Bool, are_opposed: Bool, basis: Basis }
 
 pub fn Direction.is_reversed(self, reader: Reader) -> Bool {
   match reader {
@@ -25,7 +27,7 @@ pub fn Direction.is_reversed(self, reader: Reader) -> Bool {
 }
 
 // One of two opposed readings is reversed, so to assume which is a coin toss.
-pub fn Direction.is_in_doubt(self) -> Bool { @are_opposed and not @is_confirmed }
+pub fn Direction.is_in_doubt(self) -> Bool { @are_opposed and @basis == :assumed }
 
 pub data Recovery {
   pieces: List<Piece>,  // From the start of the tape to its end.
@@ -62,12 +64,24 @@ pub fn Recovery.is_complete(self) -> Bool { @is_resolved() and not @direction.is
 // One direction has to score this much more than the other to count as shown.
 const direction_margin = 6
 
-pub fn recover(first: [u8], second: [u8], layout: Layout, limit: Int) -> Recovery {
+// `given` is the way that the first reading ran, if the user knows it.
+pub fn recover(
+  first: [u8],
+  second: [u8],
+  layout: Layout,
+  limit: Int,
+  given: Way? = none,
+) -> Recovery {
   // The pieces hold every row of both readings, once and in order.
   claim reading(rows_of(result.pieces), :first)
     == turned(first, result.direction.is_reversed(:first))
   claim reading(rows_of(result.pieces), :second)
     == turned(second, result.direction.is_reversed(:second))
+
+  claim is_as_given(result.direction, given)
+
+  // Checksums that can't tell one end from the other are never said to.
+  claim if layout.reads_both_ways() { result.direction.basis != :checksums }
 
   // Readings that are the same agree in every row.
   claim if first == second { align.is_all_agreed(rows_of(result.pieces)) }
@@ -140,7 +154,7 @@ pub fn recover(first: [u8], second: [u8], layout: Layout, limit: Int) -> Recover
   var tape = pairing.rows.map(row => Slot(row, unreliable_holes))
   prove tape.map(slot => slot.row) == pairing.rows
 
-  (direction, spans) = find_direction(tape, pairing.are_opposed, layout, limit)
+  (direction, spans) = find_direction(tape, pairing.are_opposed, layout, limit, given)
   if direction.is_first_reversed { tape.reverse() }
   prove tape.map(slot => slot.row)
     == if direction.is_first_reversed { pairing.rows.reversed() } else { pairing.rows }
@@ -227,13 +241,23 @@ proof fn reading_reversed(aligned: [Row], reader: Reader) {
     == aligned.filter_map(row => row.seen_by(reader)).reversed()
 }
 
-// Looks for blocks in both directions, and returns the spans in the one that's chosen.
+// A direction that's given is followed, and no other is called given.
+spec fn is_as_given(direction: Direction, given: Way?) -> Bool {
+  way = given else return direction.basis != :given
+  direction.basis == :given and direction.is_reversed(:first) == (way == :reversed)
+}
+
+// Looks for blocks in the given direction, or else in both, and returns the spans in the one that's
+// chosen.
 fn find_direction(
   tape: [Slot],
   are_opposed: Bool,
   layout: Layout,
   limit: Int,
+  given: Way?,
 ) -> (Direction, List<Span>) {
+  claim is_as_given(result.0, given)
+  claim if layout.reads_both_ways() { result.0.basis != :checksums }
   claim result.0.are_opposed == are_opposed and covers(result.1, tape.size)
   claim every span in result.1 { has_near_rivals(span) }
   claim every span in result.1 {
@@ -244,9 +268,19 @@ fn find_direction(
     }
   }
 
+  if given is some(way) {
+    direction = Direction { is_first_reversed: way == :reversed, are_opposed, basis: :given }
+    found = match way {
+      :forward => framing.find_blocks(tape, layout, limit)
+      :reversed => framing.find_blocks(tape.reversed(), layout, limit)
+    }
+
+    return (direction, found.spans)
+  }
+
   forward = framing.find_blocks(tape, layout, limit)
   if layout.reads_both_ways() {
-    return (Direction { is_first_reversed: false, are_opposed, is_confirmed: false }, forward.spans)
+    return (Direction { is_first_reversed: false, are_opposed, basis: :assumed }, forward.spans)
   }
 
   // One of two opposed readings has to be reversed, but it takes good evidence to say that both
@@ -266,7 +300,7 @@ fn find_direction(
   direction = Direction {
     is_first_reversed,
     are_opposed,
-    is_confirmed: lead.abs() >= direction_margin and not is_ambiguous,
+    basis: if lead.abs() >= direction_margin and not is_ambiguous { :checksums } else { :assumed },
   }
 
   (direction, if is_first_reversed { backward.spans } else { forward.spans })

@@ -25,7 +25,7 @@ test "either reading may be reversed, or both" {
   if is_second_reversed { second.reverse() }
 
   recovery = recover(first, second, plain, 4096)
-  expect recovery.bytes() == tape and recovery.direction.is_confirmed
+  expect recovery.bytes() == tape and recovery.direction.basis == :checksums
   expect recovery.direction.is_reversed(:first) == is_first_reversed
   expect recovery.direction.is_reversed(:second) == is_second_reversed
 }
@@ -36,7 +36,7 @@ test "if the checksums pass both ways, the first reading is assumed to run forwa
   recovery = recover(tape.reversed(), tape, layout, 4096)
   expect recovery.bytes() == tape.reversed()
   expect recovery.direction
-    == Direction { is_first_reversed: false, are_opposed: true, is_confirmed: false }
+    == Direction { is_first_reversed: false, are_opposed: true, basis: :assumed }
 }
 
 test "opposed readings aren't complete if their blocks also pass backward, cut a row further on" {
@@ -66,6 +66,27 @@ test "a complete recovery of opposed readings is never backward" (
   rng.shuffle(edit readings)
   recovery = recover(readings[0], readings[1], layout, 4096)
   expect not recovery.is_complete() or recovery.bytes() == tape
+}
+
+test "a given direction puts the tape right, whichever way each reading ran" {
+  layout = Layout { ..plain, checksum: each(Checksum.all), leader: 0 }
+  tape = punch(layout, 3)
+  (first_way, second_way) = (each(Way.all), each(Way.all))
+  var first = with_repeat(tape, 25), second = without(tape, 50)
+  if first_way == :reversed { first.reverse() }
+  if second_way == :reversed { second.reverse() }
+
+  recovery = recover(first, second, layout, 4096, given: first_way)
+  expect recovery.bytes() == tape and recovery.is_complete()
+  expect recovery.direction.is_reversed(:second) == (second_way == :reversed)
+}
+
+test "a given direction is followed against the checksums, and the blocks are judged in it" {
+  tape = punch(plain, 3)
+  (way, first) = each((Way.reversed, copy tape), (Way.forward, tape.reversed()))
+  recovery = recover(first, each(tape, tape.reversed()), plain, 4096, given: way)
+  expect recovery.bytes() == tape.reversed() and not recovery.is_complete()
+  expect recovery.verdicts() == List.filled(3, Verdict.none_pass)
 }
 
 test "a fault that both readers share is left alone, even though mending it would pass" {

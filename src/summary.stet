@@ -26,10 +26,10 @@ fn describe_direction(direction: Direction) -> Text {
     (true, true) => "both readings are reversed"
   }
 
-  if direction.is_confirmed {
-    found
-  } else {
-    "{found} (assumed: the checksums don't show which end is the start)"
+  match direction.basis {
+    :checksums => found
+    :given => "{found} (as given)"
+    :assumed => "{found} (assumed: the checksums don't show which end is the start)"
   }
 }
 

@@ -20,6 +20,8 @@ expect_exit 1 a b layout --out out --record record
 [ "$(cat out)" = 'Tape Reel>' ]
 grep -q 'the second reading is reversed' printed
 grep -q 'Every block passes its checksum, but the bytes may be backward' printed
+expect_exit 0 --direction reversed b a layout --out out --record record
+[ "$(cat out)" = 'Tape Reel>' ]
 
 # An input is safe under any other name.
 mkdir folder
