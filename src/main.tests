@@ -175,6 +175,26 @@ test "specks in a gap that don't pass as a block are written as filler" with sce
   })
 }
 
+test "specks in a leader or trailer that only one reader read are omitted" with scenarios {
+  first = "@A@@@@@@@@@@APAPER Y@@ATAPE 1<@@Areader4@@@@"
+  second = "@@@@APAPER Y@@ATAPE 1<@@Areader4@@@@@@@@@@H@"
+  with_tool(() => {
+    run = run_on(first, second, marked)
+    expect read_file("out") == "@@@@@@@@@@@APAPER Y@@ATAPE 1<@@Areader4@@@@@@@@@@@"
+    expect (read_file("record") else "").lines().filter(line => line.contains("omitted"))
+      == [",,omitted,,filler,1,0x41,,", ",,omitted,,filler,,,42,0x48"]
+    expect run.exit_code == 0 and run.stdout == """
+      Direction: neither reading is reversed
+      Rows: 36 the same, 0 different, 16 in only one reading
+      Unreliable holes: none
+      Faults in the 24 rows that could be checked: none
+      Blocks: 3 intact, 0 recovered, 0 unresolved
+      Wrote 50 bytes. Every block passes its checksum.
+
+      """
+  })
+}
+
 test "opposed readings exit with 1 if nothing shows which of them runs forward" with scenarios {
   with_tool(() => {
     run = run_on(">leeR epaT", tape, two_way)

@@ -177,6 +177,13 @@ test "faults in a trailer that only one reader read don't make a block of it" {
   expect recover(tape, longer, layout, 4096).verdicts() == [:intact, :intact]
 }
 
+test "a start mark on which a reader stalled isn't written twice" {
+  layout = Layout { ..plain, mark: [2], leader: 0 }
+  tape = punch(layout, 2)
+  recovery = recover(with_repeat(tape, 20), tape[20..], layout, 4096)
+  expect recovery.bytes() == tape and recovery.is_complete()
+}
+
 test "a nearly blank block that only one reader read isn't taken for trailer" {
   layout = Layout { ..plain, leader: 0 }
   tape = punch(plain, 2) + tapes.sealed([1, 2] + List.filled(17, u8(0)), plain)
