@@ -94,6 +94,19 @@ fn is_block(bytes: [u8], layout: Layout) -> Bool {
   layout.accepts(bytes) and bytes.count(byte => not layout.is_filler(byte)) >= 2
 }
 
+// A row that only one reader saw is kept if it's the leader's or the gap's byte, and else left out.
+pub spec fn omits_lone_specks(span: [Slot], picks: [Pick], layout: Layout) -> Bool {
+  picks.size == span.size and every at, slot in span {
+    if (slot.row.first, slot.row.second) is (some(byte), none) | (none, some(byte)) {
+      if byte == layout.leader or byte == layout.gap {
+        picks[at] == byte
+      } else {
+        picks[at] is none
+      }
+    }
+  }
+}
+
 // Returns the leader's or the gap's byte, if the row could be that.
 pub fn pick_for(slot: Slot, layout: Layout) -> u8? {
   claim result is none or slot.choices.has(result)

@@ -3,7 +3,7 @@ import ./align
 import ./alternatives { has_one_answer, is_disputed, is_sole_pass, is_sound, judge }
 import ./counting { count_of_alternatives }
 import ./evidence { Frame }
-import ./filler { hides_a_block }
+import ./filler { hides_a_block, omits_lone_specks }
 import ./framing { Span, covers, end_of, has_near_rivals, hides_no_data, is_rival, may_be_filler }
 import ./habits { Habits }
 import ./layout { Layout }
@@ -146,6 +146,11 @@ pub fn recover(
   // Nor is a passing block that only one of them saw.
   claim every piece in result.pieces {
     if piece.status is :filler { not hides_a_block(piece.slots, layout) }
+  }
+
+  // No speck is written in filler on the word of one reader alone.
+  claim every piece in result.pieces {
+    if piece.status is :filler { omits_lone_specks(piece.slots, piece.picks, layout) }
   }
 
   pairing = align.pair_up(first, second)

@@ -177,6 +177,39 @@ test "faults in a trailer that only one reader read don't make a block of it" {
   expect recover(tape, longer, layout, 4096).verdicts() == [:intact, :intact]
 }
 
+test "whatever specks a longer leader or trailer has, only blanks are written around the blocks" (
+  seed: u16,
+) {
+  var rng = random.new(seed)
+  blank = u8([0x00, 0x80, 0xff][rng.below(3)])
+  layout = Layout { sizes: [24], checksum: :crc16_arc, mark: [2], leader: blank }
+  blocks = punch(Layout { ..layout, leader: none }, 3, seed)
+
+  // Specks that are closer together may be data.
+  var ends = List.filled_by(2, _ => List.filled(rng.between(1, 80), blank))
+  for edit end in ends {
+    for at in rng.below(9)..end.size by 9 {
+      if rng.chance(0.5) { end[at] ^= u8(1) << rng.below(8) }
+    }
+  }
+
+  // Each end is read by one of the readers, and the other has little or none of it.
+  var readings = [copy blocks, copy blocks]
+  (early, late) = (rng.below(2), rng.below(2))
+  readings[early] = ends[0] + readings[early]
+  readings[1 - early] = List.filled(rng.below(4), blank) + readings[1 - early]
+  readings[late].extend(ends[1])
+  readings[1 - late].grow_by(rng.below(4), blank)
+  for edit read in readings {
+    if rng.chance(0.5) { read.reverse() }
+  }
+
+  recovery = recover(readings[0], readings[1], layout, 4096)
+  expect recovery.is_complete()
+  (before, after) = recovery.bytes().cut_bytes(blocks)
+  expect after is some(rest) and (before + rest).all(byte => byte == blank)
+}
+
 test "a start mark on which a reader stalled isn't written twice" {
   layout = Layout { ..plain, mark: [2], leader: 0 }
   tape = punch(layout, 2)
