@@ -16,8 +16,6 @@
 - **Should a checksum that can't see zeros be trusted?** `zero-sum`, `xor` and the CRCs still pass
   when a zero moves from one end of a block to the other. So on a tape with many zeros and no mark,
   a zero that both readers dropped or repeated may go unnoticed, or be blamed on another block.
-- **How much in a leader or gap is just specks?** A speck in a row that only one reader saw is
-  written as it was seen. To report those would make many more tapes exit with 1.
 - **Is a hidden block inside a gap if its end could be a stall?** Say that it touches the next block,
   its last byte is that block's first, and the other reader dropped that row. That also looks like a
   stall on the start mark, and if it's taken for one, the rest is too short for rule 8 and is lost.
@@ -39,6 +37,7 @@
 8. On a tape with a mark, rows aren't called filler if either reading, as it stands, has a whole
    block in them that passes, with at least two rows that are neither the leader's nor the gap's byte.
 9. Readings that run opposite ways only exit with 0 if the checksums or the user said which is forward.
+10. In filler, a row that only one reader saw is left out, unless it's the leader's or the gap's byte.
 
 ## Other rules
 - An alternative takes one choice for each row, and has a block's size. A row that differs is either

@@ -34,9 +34,10 @@ Each size that's listed adds to that, and with 250 sizes it takes over two minut
 `--direction forward` or `--direction reversed` says which way the first reading ran. It's followed
 even if the checksums point the other way, and the second reading's is found from how the two line up.
 
-Even with an exit code of 0, no checksum covers the leader and the gaps, so they may have specks
-or be a few rows too long. And if the summary says that the direction is assumed, the bytes may be
-backward.
+Even with an exit code of 0, no checksum covers the leader and the gaps. A row there that only one
+reader saw is left out, unless it's the leader's or the gap's byte. But they may be a few rows too
+long or short, or have a speck where both readers misread a row. And if the readings run the same way
+and the summary says that the direction is assumed, the bytes may be backward.
 
 A leader, trailer or gap in which one reader saw data is reported as stray, and what that reader saw
 is written. But a nearly blank block can look like specks. It can still be lost, with an exit code of
@@ -102,6 +103,7 @@ panics.
   it has too many alternatives, or passes with other bytes. Which stretches count is only tested.
 - Each other status of a block means what the table above says.
 - Filler holds no byte that the readers agreed on, other than the leader's or the gap's.
+- In filler, a row that only one reader saw is written if it's one of those bytes, and else left out.
 - On a tape with a mark, neither reading of a leader, trailer or gap that's called filler has a whole
   block in it that passes, with two or more rows that are neither the leader's nor the gap's byte.
   That such a block is written, and telling specks from other data there, are only tested.
@@ -129,7 +131,8 @@ record. That can't cover a file that another program moves or links in the meant
   stalls and tears, and tapes that hold several copies of a program.
 - Where the blocks lie. The proofs would allow a whole tape to be called stray, so tests require
   every block of a lightly damaged tape to be resolved.
-- The readers' habits, the guesses in unresolved parts, and the choice for a disputed row of filler.
+- The readers' habits, the guesses in unresolved parts, and the choice for a row of filler that the
+  readers saw differently.
 - Reading the description, refusing bad input, the record's header and the printed summary.
 - That each output is whole, and the inputs unharmed, after a kill, a power cut or a failing disk.
 

@@ -2,7 +2,7 @@
 import ./alternatives { Finding, Verdict, is_sound, judge, passes }
 import ./counting { count_of_alternatives }
 import ./evidence { Frame }
-import ./filler { HiddenBlock, hides_a_block }
+import ./filler { HiddenBlock, hides_a_block, omits_lone_specks }
 import ./framing { Span }
 import ./habits { Habits }
 import ./layout { Layout }
@@ -127,9 +127,10 @@ pub fn settle(span: [Slot], status: Status, habits: Habits, layout: Layout) -> P
 
   claim result.slots == span and result.status == status
   claim if status is :block(finding) and finding.passing is [only] { result.picks == only }
+  claim if status is :filler { omits_lone_specks(span, result.picks, layout) }
 
   picks = match status {
-    :filler => span.map(slot => filler.pick_for(slot, layout) else habits.likeliest_pick(slot))
+    :filler => span.map(slot => filler_pick(slot, habits, layout))
     :stray(hidden) => with_blocks(stray_picks(span, habits, layout), span, hidden)
     :block(finding) => habits.likeliest_version(span, finding.passing)
       else habits.likeliest_version(span, passing_readings(span, layout))
@@ -137,6 +138,12 @@ pub fn settle(span: [Slot], status: Status, habits: Habits, layout: Layout) -> P
   }
 
   Piece { slots: span, picks, status }
+}
+
+// A loader could take a speck for the start of a block, so one reader's word isn't enough for it.
+fn filler_pick(slot: Slot, habits: Habits, layout: Layout) -> Pick {
+  if filler.pick_for(slot, layout) is some(byte) { return byte }
+  if slot.row.is_lone() { none } else { habits.likeliest_pick(slot) }
 }
 
 fn likeliest_picks(span: [Slot], habits: Habits) -> List<Pick> {

@@ -47,6 +47,12 @@ test "a disputed row of filler is written as filler" {
   expect settle(span, :filler, Habits(), three_rows).picks == [0, 0, 5]
 }
 
+test "a speck in a row that only one reader saw is left out of filler, but not of stray rows" {
+  span = slots_of([(4, none), (0, none), (none, 4)])
+  expect settle(span, :filler, Habits(), three_rows).picks == [none, 0, none]
+  expect settle(span, :stray([]), Habits(), three_rows).picks == [4, 0, 4]
+}
+
 test "habits are learned from an unresolved block only if just one reading passes" {
   over_limit = Status.block(Finding { verdict: :too_many })
   expect lesson(slots_of([(9, 1), (8, 2), (3, 3)]), over_limit, three_rows) == [1, 2, 3]

@@ -212,6 +212,7 @@ fn settle_all(tape: [Slot], spans: [Span], layout: Layout, limit: Int) -> (List<
 spec fn is_judged(piece: Piece, layout: Layout, limit: Int) -> Bool {
   match piece.status {
     :filler => not hides_a_block(piece.slots, layout)
+      and omits_lone_specks(piece.slots, piece.picks, layout)
       and every slot in piece.slots { may_be_filler(slot, layout) }
     :stray(_) => true
     :block(finding) => is_sound(finding, piece.slots, layout, limit)
