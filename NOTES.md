@@ -1,24 +1,10 @@
 # Notes
 
 ## Open questions about the spec
-- **What does the description of a tape look like?** The spec only says that it's simple. Here it
-  gives the sizes that a block may have, its checksum, and any start mark, leader and gaps. Blocks
-  that state their own length aren't read as such, though their sizes can be listed.
-- **What does "reversed" cover?** Here it's a tape that was read from its last row to its first.
-  Holes that are mirrored from left to right aren't detected.
-- **How many alternatives are too many?** More than 4,096 in a block, unless the user says otherwise.
-- **Should a lone pass be trusted when the checksum is weak?** The spec says so, and so it's called
-  recovered. But if both readers made the same mistake in a block, a wrong alternative can be the
-  only one to pass. With a checksum of eight holes, each one that's tried has 1 chance in 256.
-  In a simulation with such a checksum, blocks of 128 and each reader wrong in about 1 row in 70,
-  2 of 703 recovered blocks were wrong. At 1 row in 25, 3 of 36 were. The summary says how many
-  alternatives each block had, and a lower `--max-alternatives` takes less of that risk.
-- **Should a checksum that can't see zeros be trusted?** `zero-sum`, `xor` and the CRCs still pass
-  when a zero moves from one end of a block to the other. So on a tape with many zeros and no mark,
-  a zero that both readers dropped or repeated may go unnoticed, or be blamed on another block.
-- **Is a hidden block inside a gap if its end could be a stall?** Say that it touches the next block,
-  its last byte is that block's first, and the other reader dropped that row. That also looks like a
-  stall on the start mark, and if it's taken for one, the rest is too short for rule 8 and is lost.
+- **Is a nearly blank block inside a gap, if its last row could be a stall?** Say that it touches
+  the next block, ends in that block's first byte, and the other reader dropped that row. That looks
+  like a stall on the start mark. If it's taken for one, what's left is no block by rule 8, and is
+  lost.
 - **Should readings that run the same way be turned around if they pass both ways?** They are, if
   that scores better, and the exit code is 0. With `xor` or `zero-sum`, a `skip`, no `mark` and a
   blank leader, it often does, so two good forward readings can come out backward.
@@ -34,12 +20,26 @@
 6. The readings and the description are never overwritten.
 7. A recovery only exits with 0 if both outputs were saved, there's a block, and all that isn't
    filler is intact or recovered. Data that both readers agree on is never called filler.
-8. On a tape with a mark, rows aren't called filler if either reading, as it stands, has a whole
-   block in them that passes, with at least two rows that are neither the leader's nor the gap's byte.
-9. Readings that run opposite ways only exit with 0 if the checksums or the user said which is forward.
-10. In filler, a row that only one reader saw is left out, unless it's the leader's or the gap's byte.
+8. On a tape with a mark, a leader, trailer or gap isn't called filler if either reading, as it
+   stands, has a whole block inside it that passes, with at least two rows that are neither the
+   leader's nor the gap's byte.
+9. Readings that run opposite ways only exit with 0 if the checksums or the user said which is
+   forward.
+10. In filler, a row that only one reader saw is left out, unless it's the leader's or the gap's
+    byte.
 
 ## Other rules
+- Blocks that state their own length aren't read as such, though their sizes can be listed.
+- A reversed reading ran from the tape's last row to its first. Holes that are mirrored from left to
+  right aren't detected.
+- A lone pass is trusted, however weak the checksum. If both readers made the same mistake in a
+  block, a wrong alternative can be the only one to pass. With a checksum of eight holes, each one
+  that's tried has 1 chance in 256. In a simulation with such a checksum, blocks of 128 and each
+  reader wrong in about 1 row in 70, 2 of 703 recovered blocks were wrong. At 1 row in 25, 3 of 36
+  were. A lower `--max-alternatives` than the usual 4,096 takes less of that risk.
+- Checksums that can't see zeros are trusted too. `zero-sum`, `xor` and the CRCs still pass when a
+  zero moves from one end of a block to the other. So on a tape with many zeros and no mark, a zero
+  that both readers dropped or repeated may go unnoticed, or be blamed on another block.
 - An alternative takes one choice for each row, and has a block's size. A row that differs is either
   reader's byte, or that byte with some unreliable holes from the other. A row that only one reader
   saw is kept or left out. Alternatives that give the same bytes pass as one.
@@ -56,10 +56,10 @@
   three wrong holes between them, a row that no reader saw as filler has three by itself, or it
   holds a block as in rule 8. What a reader saw there is then written in place of the other's
   filler. Such a block is written just as its reader saw it, or as the first did if two overlap.
-- Without `--direction`, the checksums decide which end of the tape is its start. If they can't, as with `xor` or
-  `zero-sum` and no `mark` or `skip`, the first reading is taken to run forward. Whenever the
-  evidence is weak, the summary says that the direction is assumed. So it does for readings that
-  run opposite ways, if every block would also pass in the direction that wasn't taken.
+- Without `--direction`, the checksums decide which end of the tape is its start. If they can't, as
+  with `xor` or `zero-sum` and no `mark` or `skip`, the first reading is taken to run forward.
+  Whenever the evidence is weak, the summary says that the direction is assumed. It does so too if
+  the readings run opposite ways, and every block would pass in the direction that wasn't taken.
 - Readings that differ by up to five faults are paired from end to end, even on a nearly blank tape,
   unless sliding one along lines up more of their data. With more faults, such a tape may be
   taken for two leaders of different lengths, and then its blocks are left unresolved.

@@ -26,22 +26,31 @@ That prints:
     Wrote 182 bytes. Disputed bytes in the unresolved parts are guesses.
 
 A reading has one byte for each row, and hole 1 is the least significant bit. A block with more than
-4,096 alternatives is left unresolved, and `--max-alternatives N` changes that. The exit code is 0
-if every block passes, 2 for bad input and 3 if an output couldn't be written. It's 1 if anything is
-unresolved, no block was found, or the readings run opposite ways and the direction is assumed. A full reel of 120,000 rows, in blocks of 128, takes 2 to 8 seconds.
-Each size that's listed adds to that, and with 250 sizes it takes over two minutes and 4 GB.
+4,096 alternatives is left unresolved, and `--max-alternatives N` changes that. A full reel of
+120,000 rows, in blocks of 128, takes 2 to 8 seconds. Each size that's listed adds to that, and with
+250 sizes it takes over two minutes and 4 GB.
 
 `--direction forward` or `--direction reversed` says which way the first reading ran. It's followed
-even if the checksums point the other way, and the second reading's is found from how the two line up.
+even if the checksums point the other way. The second's is still found from how the two line up.
 
-Even with an exit code of 0, no checksum covers the leader and the gaps. A row there that only one
-reader saw is left out, unless it's the leader's or the gap's byte. But they may be a few rows too
-long or short, or have a speck where both readers misread a row. And if the readings run the same way
-and the summary says that the direction is assumed, the bytes may be backward.
+The exit code is 0 if every block passes, 2 for bad input and 3 if an output couldn't be written.
+It's 1 if anything is unresolved, if no block was found, or if the readings run opposite ways and
+the direction is assumed.
 
-A leader, trailer or gap in which one reader saw data is reported as stray, and what that reader saw
-is written. But a nearly blank block can look like specks. It can still be lost, with an exit code of
-0, if the tape has no `mark`, or if only one of its rows is neither the leader's nor the gap's byte.
+No checksum covers the leader, the trailer and the gaps. A row there that only one reader saw is
+left out, unless it's the leader's or the gap's byte. But if one of them may hide data, it's
+reported as stray, and what the reader saw is written.
+
+## Limits
+- A nearly blank block that only one reader saw can look like specks. It can still be lost, with an
+  exit code of 0, if the tape has no `mark`, or if only one of its rows is neither the leader's nor
+  the gap's byte. NOTES.md has a rarer case, in which it touches the next block.
+- The leader and the gaps may be a few rows too long or short, or have a speck in a row that both
+  readers misread.
+- Readings that run the same way can exit with 0 and be backward, if their blocks pass both ways.
+  They often do with `xor` or `zero-sum` and no `mark`, so give `--direction` for such a tape.
+- Two readings that each have only part of the tape, and share just a few blocks, may be paired
+  wrongly.
 
 ## Describing the tape
 Write one setting on each line. `#` starts a comment. Only the first two are required.
@@ -86,8 +95,8 @@ panics.
 
 **The rows**
 - Every row of both readings is in the recovery, once and in order, after any reversal.
-- A direction that's given is followed, and only then is it said to be given. With `xor` or `zero-sum`
-  and no `mark` or `skip`, any other is assumed.
+- A direction that's given is followed, and only then is it said to be given. With `xor` or
+  `zero-sum` and no `mark` or `skip`, any other is assumed.
 - Readings that are the same are paired row for row. How any others are paired is only tested.
 - A byte on which the aligned readings agree is kept as it is. Any other has each hole as one of the
   readers saw it, and a row is left out only if one of them didn't see it.
@@ -103,13 +112,15 @@ panics.
   it has too many alternatives, or passes with other bytes. Which stretches count is only tested.
 - Each other status of a block means what the table above says.
 - Filler holds no byte that the readers agreed on, other than the leader's or the gap's.
-- In filler, a row that only one reader saw is written if it's one of those bytes, and else left out.
-- On a tape with a mark, neither reading of a leader, trailer or gap that's called filler has a whole
-  block in it that passes, with two or more rows that are neither the leader's nor the gap's byte.
-  That such a block is written, and telling specks from other data there, are only tested.
+- In filler, a row that only one reader saw is written if it's one of those bytes, and else left
+  out.
+- On a tape with a mark, neither reading of a leader, trailer or gap that's called filler has a
+  whole block in it that passes, with two or more rows that are neither the leader's nor the gap's
+  byte. That such a block is written, and telling specks from other data there, are only tested.
 
 **The files**
-- The recovery is made from the three files, the limit and the direction that the command line gives.
+- The recovery is made from the three files, the limit and the direction that the command line
+  gives.
 - `--out` gets the recovery's bytes, and `--record` its record, which is saved first. Nothing else
   is saved.
 - The record has a line for each aligned row. It lists every byte of both readings and of the output
@@ -126,9 +137,9 @@ record. That can't cover a file that another program moves or links in the meant
 **Only tested**
 - Whether some bytes pass: the size, the mark and the checksums' arithmetic. The proofs take that as
   given, and tests compare it with checksums that are worked out separately.
-- That a direction that's found, and the alignment of readings that differ, are the right ones. Tests make
-  faults in many kinds of tape, and compare the alignment with those faults. They include long
-  stalls and tears, and tapes that hold several copies of a program.
+- That a direction that's found, and the alignment of readings that differ, are the right ones.
+  Tests make faults in many kinds of tape, and compare the alignment with those faults. They include
+  long stalls and tears, and tapes that hold several copies of a program.
 - Where the blocks lie. The proofs would allow a whole tape to be called stray, so tests require
   every block of a lightly damaged tape to be resolved.
 - The readers' habits, the guesses in unresolved parts, and the choice for a row of filler that the
