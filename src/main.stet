@@ -8,7 +8,7 @@ import ./description
 import ./layout { Layout }
 import ./origins { origins_of }
 import ./record
-import ./recovery { Recovery, Way, is_all_resolved }
+import ./recovery { Direction, Recovery, Way, is_all_resolved }
 import ./summary
 
 type Limit = Int where it >= 1
@@ -124,16 +124,7 @@ fn main() -> u8 {
     any recovery.recover returned recovered {
       has_saved_record(options, recovered)
         and has_saved_bytes(options, recovered)
-        and (result == 0)
-          == (is_all_resolved(recovered.pieces) and not recovered.direction.is_in_doubt())
-    }
-  }
-
-  // Readings that run opposite ways only exit with 0 if the checksums or the user said which is
-  // forward.
-  claim if result == 0 {
-    every recovery.recover returned recovered {
-      not recovered.direction.are_opposed or recovered.direction.basis is :checksums | :given
+        and (result == 0) == (is_all_resolved(recovered.pieces) and is_trusted(recovered.direction))
     }
   }
 
@@ -150,6 +141,11 @@ fn main() -> u8 {
   }
 
   if is_complete { 0 } else { 1 }
+}
+
+// The readings run the same way, or the checksums or the user said which is forward.
+spec fn is_trusted(direction: Direction) -> Bool {
+  not direction.are_opposed or direction.basis is :checksums | :given
 }
 
 // Saving is the only way that the program changes a file.

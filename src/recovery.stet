@@ -81,7 +81,9 @@ pub fn recover(
   claim is_as_given(result.direction, given)
 
   // Checksums that can't tell one end from the other are never said to.
-  claim if layout.reads_both_ways() { result.direction.basis != :checksums }
+  claim if layout.checksum is :xor | :zero_sum and layout.mark.is_empty() and layout.skip == 0 {
+    result.direction.basis != :checksums
+  }
 
   // Readings that are the same agree in every row.
   claim if first == second { align.is_all_agreed(rows_of(result.pieces)) }
