@@ -1,32 +1,38 @@
 # Notes
 
 ## Open questions about the spec
-- **Is a nearly blank block inside a gap, if its last row could be a stall?** Say that it touches
-  the next block, ends in that block's first byte, and the other reader dropped that row. That looks
-  like a stall on the start mark. If it's taken for one, what's left is no block by rule 8, and is
-  lost.
-- **Should readings that run the same way be turned around if they pass both ways?** They are, if
-  that scores better, and the exit code is 0. With `xor` or `zero-sum`, a `skip`, no `mark` and a
-  blank leader, it often does, so two good forward readings can come out backward.
-  `--direction forward` avoids that.
+- **Should answers be able to clear a block that one reader saw in a gap?** They can't. Rule 8 goes
+  by each reading as it stands, so the gap stays stray, with an exit code of 1, even if all its rows
+  are checked and found blank. The answers are written.
+- **Does rule 13 cover an answer that's none of its row's choices?** Such a byte gives the block new
+  alternatives, and two of those can pass, by differing in rows that weren't listed. The block is
+  then ambiguous again, and the next worklist has those rows. To prevent that, the first worklist
+  would have to have every disputed row.
 
 ## Rules that must always hold
-1. A byte on which both aligned readings agree is never changed or left out.
+1. A byte on which both aligned readings agree is never changed or left out, even by an answer.
 2. A disputed block is called recovered only if all its alternatives were tried and exactly one
-   passed its checksum, and that one is what's written.
+   passed its checksum, and that one is what's written. It's never called intact, even if all its
+   rows were checked.
 3. A block with too many alternatives stays marked as unresolved.
-4. Nothing is made up: every hole that's written, or left blank, was seen so by one of the readers.
+4. Nothing is made up: every hole that's written, or left blank, was seen so by one of the readers,
+   or is in a row that the user checked.
 5. The record accounts for every row of both readings, and says truly where each byte came from.
-6. The readings and the description are never overwritten.
+6. The readings, the description and the answers are never overwritten.
 7. A recovery only exits with 0 if both outputs were saved, there's a block, and all that isn't
-   filler is intact or recovered. Data that both readers agree on is never called filler.
+   filler is intact or recovered. Data that both readers agree on, or that the user checked, is
+   never called filler.
 8. On a tape with a mark, a leader, trailer or gap isn't called filler if either reading, as it
    stands, has a whole block inside it that passes, with at least two rows that are neither the
    leader's nor the gap's byte.
 9. Readings that run opposite ways only exit with 0 if the checksums or the user said which is
    forward.
 10. In filler, a row that only one reader saw is left out, unless it's the leader's or the gap's
-    byte.
+    byte, or was checked.
+11. A checked row is written as the user gave it, or the run is refused.
+12. The record calls a row checked only if the user gave it.
+13. Once every row that's listed for an ambiguous block has been checked, at most one of the
+    alternatives that it had passes.
 
 ## Other rules
 - Blocks that state their own length aren't read as such, though their sizes can be listed.
@@ -42,7 +48,13 @@
   that both readers dropped or repeated may go unnoticed, or be blamed on another block.
 - An alternative takes one choice for each row, and has a block's size. A row that differs is either
   reader's byte, or that byte with some unreliable holes from the other. A row that only one reader
-  saw is kept or left out. Alternatives that give the same bytes pass as one.
+  saw is kept or left out. A checked row has its answer as its only choice. Alternatives that give
+  the same bytes pass as one, but the worklist also has the rows in which they differ.
+- Where a reading may pass "as it stands" below, the user's answers are put into it first.
+- A block is only `unsure_ends` while it has a disputed row that isn't checked. One that only one
+  reading has stays `one_reading`, whatever is checked.
+- A row that's checked as `none` may be in a block or in filler. Between the two, it goes with the
+  block if it's a repeat of data.
 - A hole is unreliable if the readings differ there in at least 3m + 5 rows, where m is the median
   for all the holes, or the lower of the middle two. That adds alternatives. Habits never remove
   one, or resolve a block.
@@ -55,11 +67,20 @@
 - A leader, trailer or gap is reported as stray if it may hide data: two rows up to eight apart have
   three wrong holes between them, a row that no reader saw as filler has three by itself, or it
   holds a block as in rule 8. What a reader saw there is then written in place of the other's
-  filler. Such a block is written just as its reader saw it, or as the first did if two overlap.
+  filler. Such a block is written just as its reader saw it, or as the first did if two overlap,
+  apart from its checked rows. A checked row has no wrong holes, and a reading is searched for such
+  blocks both with and without the answers.
+- A nearly blank block is lost if it touches the next block, ends in that block's first byte, and
+  the other reader dropped that row. That looks like a stall on the start mark, and what's left is
+  no block by rule 8.
 - Without `--direction`, the checksums decide which end of the tape is its start. If they can't, as
   with `xor` or `zero-sum` and no `mark` or `skip`, the first reading is taken to run forward.
   Whenever the evidence is weak, the summary says that the direction is assumed. It does so too if
   the readings run opposite ways, and every block would pass in the direction that wasn't taken.
+- Readings that run the same way aren't turned around if every block can pass forward. If backward
+  would have been chosen, the direction is called assumed, which doesn't prevent an exit code of 0.
+  A block can pass if an alternative that's tried does, or a reading as it stands. Stray rows, such
+  as a title, don't count against that unless they hold a block that can pass backward.
 - Readings that differ by up to five faults are paired from end to end, even on a nearly blank tape,
   unless sliding one along lines up more of their data. With more faults, such a tape may be
   taken for two leaders of different lengths, and then its blocks are left unresolved.
