@@ -47,8 +47,9 @@ reported as stray, and what the reader saw is written.
   the gap's byte. NOTES.md has a rarer case, in which it touches the next block.
 - The leader and the gaps may be a few rows too long or short, or have a speck in a row that both
   readers misread.
-- Readings that run the same way can exit with 0 and be backward, if their blocks pass both ways.
-  They often do with `xor` or `zero-sum` and no `mark`, so give `--direction` for such a tape.
+- Two reversed readings aren't turned around if their blocks pass both ways, so they can exit with 0
+  and be backward. Blocks often do with `xor` or `zero-sum` and no `mark`, so give `--direction` for
+  such a tape.
 - Two readings that each have only part of the tape, and share just a few blocks, may be paired
   wrongly.
 

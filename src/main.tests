@@ -247,6 +247,24 @@ test "--direction forward still finds that the second reading is reversed" with 
   })
 }
 
+test "readings that run the same way stay so if they pass forward, and exit with 0" with scenarios {
+  leader = "\0".repeat(8)
+  both = "{leader}1Tape 2Reel>{leader}"
+  with_tool(() => {
+    run = run_on(both, both, "size 6\nchecksum xor\nskip 1\nleader 00\n")
+    expect run.exit_code == 0 and read_file("out") == both
+    expect run.stdout == """
+      Direction: neither reading is reversed (assumed: the checksums don't show which end is the start)
+      Rows: 28 the same, 0 different, 0 in only one reading
+      Unreliable holes: none
+      Faults in the 12 rows that could be checked: none
+      Blocks: 2 intact, 0 recovered, 0 unresolved
+      Wrote 28 bytes. Every block passes its checksum.
+
+      """
+  })
+}
+
 test "the same command can run twice at once" with scenarios {
   with_tool(() => check_concurrent(command, command))
 }

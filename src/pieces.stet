@@ -113,6 +113,12 @@ pub fn lesson(block: [Slot], status: Status, layout: Layout) -> List<Pick>? {
   }
 }
 
+// A reading that passes as it stands counts, even if the block's alternatives can't be tried.
+pub fn can_pass(block: [Slot], layout: Layout, limit: Int) -> Bool {
+  not passing_readings(block, layout).is_empty()
+    or not judge(block, layout, limit).passing.is_empty()
+}
+
 fn passing_readings(block: [Slot], layout: Layout) -> List<List<Pick>> {
   Reader.all
     .map(reader => block.map(slot => slot.row.seen_by(reader)))

@@ -295,16 +295,17 @@ fn find_direction(
   // are.
   backward = framing.find_blocks(tape.reversed(), layout, limit)
   lead = backward.score - forward.score
-  is_first_reversed = if are_opposed { lead > 0 } else { lead >= direction_margin }
+  favors_backward = if are_opposed { lead > 0 } else { lead >= direction_margin }
 
   // Blocks may pass both ways, and score more in one just because they're cut into more pieces.
-  is_ambiguous = are_opposed
-    and if is_first_reversed {
-      passes_throughout(tape, forward.spans, layout, limit)
-    } else {
-      passes_throughout(tape.reversed(), backward.spans, layout, limit)
-    }
+  is_ambiguous = match (are_opposed, favors_backward) {
+    (true, true) => passes_throughout(tape, forward.spans, layout, limit)
+    (true, false) => passes_throughout(tape.reversed(), backward.spans, layout, limit)
+    (false, true) => can_pass_forward(tape, forward.spans, backward.spans, layout, limit)
+    (false, false) => false
+  }
 
+  is_first_reversed = favors_backward and (are_opposed or not is_ambiguous)
   direction = Direction {
     is_first_reversed,
     are_opposed,
@@ -320,6 +321,36 @@ fn passes_throughout(tape: [Slot], spans: [Span], layout: Layout, limit: Int) ->
     :filler => true
     :stray => false
     :block => not judge(tape[span.frame.start..span.frame.end], layout, limit).passing.is_empty()
+  })
+}
+
+// Returns whether there's a block, and every block can pass forward. That includes any that were
+// only found backward, so stray rows may be a title, but mustn't hold one of those.
+fn can_pass_forward(
+  tape: [Slot],
+  forward: [Span],
+  backward: [Span],
+  layout: Layout,
+  limit: Int,
+) -> Bool {
+  middles =
+    middles_of_blocks(tape.reversed(), backward, layout, limit).map(at => tape.size - 1 - at)
+  forward.any(span => span.kind == :block) and forward.all(span => match span.kind {
+    :filler => true
+    :stray => not middles.any(at => span.frame.start <= at < span.frame.end)
+    :block => pieces.can_pass(tape[span.frame.start..span.frame.end], layout, limit)
+  })
+}
+
+// This leaves out blocks that can't pass, and those with under two rows of data, since a skipped
+// row and some blank leader always pass.
+fn middles_of_blocks(tape: [Slot], spans: [Span], layout: Layout, limit: Int) -> List<Int> {
+  spans.filter_map(span => {
+    block = tape[span.frame.start..span.frame.end]
+    is_real = span.kind == :block
+      and block.count(slot => filler.pick_for(slot, layout) is none) >= 2
+      and pieces.can_pass(block, layout, limit)
+    if is_real { (span.frame.start + span.frame.end) / 2 } else { none }
   })
 }
 

@@ -68,6 +68,35 @@ test "a complete recovery of opposed readings is never backward" (
   expect not recovery.is_complete() or recovery.bytes() == tape
 }
 
+test "forward readings whose blocks also pass backward aren't turned around" (
+  seed: u16,
+  is_xor: Bool,
+) {
+  layout = Layout { ..plain, checksum: if is_xor { :xor } else { :zero_sum }, skip: 1, leader: 0 }
+  tape = punch(layout, 3, seed)
+  recovery = recover(tape, tape, layout, 4096)
+  expect recovery.bytes() == tape and recovery.is_complete()
+}
+
+test "nor are they for a title, a block over the limit or a block that one reader missed" {
+  layout = Layout { ..plain, checksum: :xor, skip: 1, leader: 0 }
+  tape = punch(layout, 3)
+  titled = "FOCAL-69".repeat(9).bytes + tape
+  (first, second) = each((titled, titled), (tape, with_flip(tape, 25)), (tape, copy tape[..60]))
+  recovery = recover(first, second, layout, 1)
+  expect recovery.bytes() == first and not recovery.is_resolved()
+  expect recovery.direction
+    == Direction { is_first_reversed: false, are_opposed: false, basis: :assumed }
+}
+
+test "two reversed readings are still turned around if only one of their blocks passes forward" {
+  layout = Layout { ..plain, checksum: :crc16_arc, leader: 0 }
+  lucky = punch(Layout { ..layout, leader: none }, 1, seed: 2).reversed()
+  tape = punch(layout, 12) + lucky + List.filled(20, u8(0))
+  recovery = recover(tape.reversed(), tape.reversed(), layout, 4096)
+  expect recovery.bytes() == tape and recovery.direction.basis == :checksums
+}
+
 test "a given direction puts the tape right, whichever way each reading ran" {
   layout = Layout { ..plain, checksum: each(Checksum.all), leader: 0 }
   tape = punch(layout, 3)
