@@ -41,6 +41,18 @@ No checksum covers the leader, the trailer and the gaps. A row there that only o
 left out, unless it's the leader's or the gap's byte. But if one of them may hide data, it's
 reported as stray, and what the reader saw is written.
 
+## Checking rows by eye
+`--worklist` adds the rows that are worth looking at under each unresolved block:
+
+      block 2, 8 bytes at 14: unresolved, 2 of 8 alternatives passed
+        look at first 15: 55 or 54
+        look at second 17: none or 50
+
+Each is named by its offset in the first reading's own file, or the second's if the first lacks it.
+Then comes what the first and second readers saw. An `ambiguous` block lists the rows on which its
+passing alternatives differ. One that's `none_pass`, `too_many` or `unsure_ends` lists its disputed
+rows.
+
 ## Limits
 - A nearly blank block that only one reader saw can look like specks. It can still be lost, with an
   exit code of 0, if the tape has no `mark`, or if only one of its rows is neither the leader's nor

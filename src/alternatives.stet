@@ -106,32 +106,48 @@ pub fn try_all(block: [Slot], layout: Layout) -> List<List<Pick>> {
     }
   }
 
+  found = all_passing(block, layout)
   var passing = List<List<Pick>>(), seen = Set<List<u8>>()
+  for at, next in found {
+    invariant every picks in passing { found.has(picks) and seen.has(kept(picks)) }
+    invariant if passing.size > 1 { kept(passing[0]) != kept(passing[1]) }
+    invariant every picks in found[..at] { seen.has(kept(picks)) }
+    invariant every bytes in seen {
+      any picks in passing { kept(picks) == bytes }
+    }
+
+    bytes = kept(next)
+    if not seen.has(bytes) {
+      seen.add(bytes)
+      passing.push(next)
+    }
+  }
+
+  passing
+}
+
+// Returns every alternative that passes, even those that give the same bytes.
+pub fn all_passing(block: [Slot], layout: Layout) -> List<List<Pick>> {
+  claim every picks in result { passes(block, layout, picks) }
+  claim every other: List<Pick> {
+    if passes(block, layout, other) { result.has(other) }
+  }
+
+  var passing = List<List<Pick>>()
 
   // Every alternative that hasn't been tried yet begins with one of these.
   var pending: List<List<Pick>> = [[]]
   while pending.pop() is some(start) {
     invariant every begun in pending { is_start(block, begun) }
-
     invariant every picks in passing { passes(block, layout, picks) }
-    invariant every picks in passing { seen.has(kept(picks)) }
-    invariant if passing.size > 1 { kept(passing[0]) != kept(passing[1]) }
-    invariant every bytes in seen {
-      any picks in passing { kept(picks) == bytes }
-    }
-
     invariant every other: List<Pick> {
       if passes(block, layout, other) {
-        seen.has(kept(other)) or any begun in pending { begins(begun, other) }
+        passing.has(other) or any begun in pending { begins(begun, other) }
       }
     }
 
     picks = complete(start, block, layout, edit pending) else continue
-    bytes = kept(picks)
-    if layout.accepts(bytes) and not seen.has(bytes) {
-      seen.add(bytes)
-      passing.push(picks)
-    }
+    if layout.accepts(kept(picks)) { passing.push(picks) }
   }
 
   passing

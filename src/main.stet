@@ -10,6 +10,7 @@ import ./origins { origins_of }
 import ./record
 import ./recovery { Direction, Recovery, Way, is_all_resolved }
 import ./summary
+import ./worklist
 
 type Limit = Int where it >= 1
 
@@ -24,6 +25,7 @@ data Options {
   record: cli.File,  // where to write the origin of each byte, as CSV
   max_alternatives: Limit = 4096,  // leave a block unresolved if it has more than this
   direction: Way?,  // which way the first reading ran
+  worklist: Bool,  // list the rows to look at in each unresolved block
 }
 
 Options is cli.Cli {
@@ -88,7 +90,7 @@ fn is_one_file(first: cli.File, second: cli.File) -> Bool {
 }
 
 // The record is saved first, so that recovered bytes never appear without it.
-fn write_results(options: Options, recovered: Recovery) {
+fn write_results(options: Options, recovered: Recovery, described: Layout) {
   io.save(options.record.path(), record.csv(recovered))
 
   // Two names for a new file, such as a link and its target, only show as one once it exists.
@@ -97,7 +99,8 @@ fn write_results(options: Options, recovered: Recovery) {
   }
 
   io.save(options.out.path(), recovered.bytes())
-  io.write_stdout(summary.text(recovered))
+  to_check = if options.worklist { worklist.rows_to_check(recovered, described) } else { [] }
+  io.write_stdout(summary.text(recovered, to_check))
 }
 
 // Returns whether the recovery is complete.
@@ -109,7 +112,10 @@ fn run(options: Options) -> Bool {
 
   recovered =
     recovery.recover(first, second, described, options.max_alternatives, options.direction)
-  write_results(options, recovered) catch io.Error(e) { fail Failure.write_failed(e.unquoted()) }
+  write_results(options, recovered, described) catch io.Error(e) {
+    fail Failure.write_failed(e.unquoted())
+  }
+
   recovered.is_complete()
 }
 

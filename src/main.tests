@@ -34,6 +34,18 @@ const marked = "size 8\nchecksum sum\nholes 7\nmark 41\nleader 40\ngap 40\n"
 // These blocks pass just as well backward.
 const two_way = "size 5\nchecksum xor\n"
 
+// Block 2 is ambiguous, both readers got a row of block 3 wrong, and the second ran backward.
+const smudged = (
+  "@@@@APAPER Y@@AUAPE 1<@@Ardader4@@APAPER Y@@ATAPE 1<@@@@",
+  "@@@@<1 EPATA@@Y REPAPA@@4redagrA@@<10DPATA@@Y REPAPA@@@@",
+)
+
+// Block 2 has a dropped row and an invented one, and block 3 has three rows that differ.
+const slipped = (
+  "@@@@APAPER Y@@ATAE 1<@@Areader4@@APAPER Y@@@@",
+  "@@@@APAPER Y@@ATAPE x1<@@Asecdep4@@APAPER Y@@@@",
+)
+
 fn run_on(first: Str, second: Str, layout: Str, arguments: Str = command) -> CommandResult {
   write_file("a", first)
   write_file("b", second)
@@ -262,6 +274,67 @@ test "readings that run the same way stay so if they pass forward, and exit with
       Wrote 28 bytes. Every block passes its checksum.
 
       """
+  })
+}
+
+test "--worklist lists the rows to look at, and only changes the summary" with scenarios {
+  with_tool(() => {
+    plain = run_on(smudged.0, smudged.1, marked)
+    outputs = (read_file("out"), read_file("record"))
+    run = run_command("{command} --worklist")
+    expect (read_file("out"), read_file("record")) == outputs
+    expect plain.stdout.lines() == run.stdout.lines().filter(line => not line.contains("look at"))
+    expect run.exit_code == 1 and run.stdout == """
+      Direction: the second reading is reversed
+      Rows: 52 the same, 4 different, 0 in only one reading
+      Unreliable holes: none
+      Faults in the 24 rows that could be checked: none
+      Blocks: 3 intact, 0 recovered, 2 unresolved
+        block 2, 8 bytes at 14: unresolved, 2 of 8 alternatives passed
+          look at first 15: 55 or 54
+          look at first 18: 45 or 44
+        block 3, 8 bytes at 24: unresolved, 0 of 2 alternatives passed
+          look at first 26: 64 or 67
+      Wrote 56 bytes. Disputed bytes in the unresolved parts are guesses.
+
+      """
+  })
+}
+
+test "--worklist names a row by the second reading if the first lacks it" with scenarios {
+  with_tool(() => {
+    run = run_on(slipped.0, slipped.1, marked, "{command} --max-alternatives 1 --worklist")
+    expect run.exit_code == 1 and run.stdout == """
+      Direction: neither reading is reversed
+      Rows: 42 the same, 3 different, 2 in only one reading
+      Unreliable holes: none
+      Faults in the 24 rows that could be checked:
+                       first reader  second reader
+        added hole 1              0              1
+        missed hole 2             0              1
+        added hole 2              0              1
+      Blocks: 2 intact, 0 recovered, 2 unresolved
+        block 2, 9 bytes at 14: unresolved, too many alternatives to try
+          look at second 17: none or 50
+          look at second 20: none or 78
+        block 3, 8 bytes at 25: unresolved, too many alternatives to try
+          look at first 24: 72 or 73
+          look at first 26: 61 or 63
+          look at first 29: 72 or 70
+      Wrote 47 bytes. Disputed bytes in the unresolved parts are guesses.
+
+      """
+  })
+}
+
+test "--worklist gives offsets in a reversed reading's own file, in tape order" with scenarios {
+  with_tool(() => {
+    run = run_on(smudged.1, smudged.0, marked, "{command} --worklist")
+    expect run.stdout.lines().filter(line => line.contains("look at")) == [
+      "    look at first 40: 54 or 55",
+      "    look at first 37: 44 or 45",
+      "    look at first 29: 67 or 64",
+    ]
   })
 }
 

@@ -2,11 +2,13 @@
 import unicode
 import ./alternatives { Finding }
 import ./habits { Fault, Habits }
+import ./origins { Origin, Place }
 import ./recovery { Direction, Recovery }
 import ./rows { Reader }
 import ./slots { kept }
 
-pub fn text(recovery: Recovery) -> Text {
+// `worklist` has the rows to look at, which are listed under their blocks.
+pub fn text(recovery: Recovery, worklist: [Origin] = []) -> Text {
   lines: List<Text> = [
     "Direction: {describe_direction(recovery.direction)}",
     "Rows: {describe_rows(recovery)}",
@@ -15,7 +17,7 @@ pub fn text(recovery: Recovery) -> Text {
     "Blocks: {describe_blocks(recovery)}",
   ]
 
-  (lines + details(recovery) + [conclusion(recovery)]).join("\n") + "\n"
+  (lines + details(recovery, worklist) + [conclusion(recovery)]).join("\n") + "\n"
 }
 
 fn describe_direction(direction: Direction) -> Text {
@@ -87,9 +89,9 @@ fn describe_blocks(recovery: Recovery) -> Text {
   "{intact} intact, {recovered} recovered, {verdicts.size - intact - recovered} unresolved"
 }
 
-// Returns a line for each piece that's neither filler nor intact.
-fn details(recovery: Recovery) -> List<Text> {
-  var lines = List<Text>(), offset = 0, blocks = 0
+// Returns a line for each piece that's neither filler nor intact, and for each row to look at.
+fn details(recovery: Recovery, worklist: [Origin]) -> List<Text> {
+  var lines = List<Text>(), offset = 0, blocks = 0, listed = 0
   for piece in recovery.pieces {
     size = kept(piece.picks).size
     place = "{size.with_noun("byte")} at {offset}"
@@ -102,12 +104,27 @@ fn details(recovery: Recovery) -> List<Text> {
         if finding.verdict != :intact {
           lines.push("  block {blocks}, {place}: {explain(finding)}")
         }
+
+        while worklist.get(listed) is some(row) and row.part == :block(blocks, finding.verdict) {
+          lines.push(
+            "    look at {name_row(row)}: {name_byte(row.first)} or {name_byte(row.second)}"
+          )
+          listed += 1
+        }
       }
     }
   }
 
   lines
 }
+
+fn name_row(row: Origin) -> Text {
+  if row.first is some(place) { return "first {place.offset}" }
+  place = row.second else panic("one of the readers saw each row")
+  "second {place.offset}"
+}
+
+fn name_byte(seen: Place?) -> Text { seen.map(place => place.byte.hex(2)) else "none" }
 
 fn explain(finding: Finding) -> Text {
   tried = finding.tried.with_noun("alternative")
