@@ -174,12 +174,15 @@ fn complete(
     }
   }
 
-  var left_out = picks.count(pick => pick is none)
-  var lone_ahead = block[picks.size..].count(slot => slot.row.is_lone())
+  // Absent rows are counted from the start, so that no turning is taken that can't reach a size.
+  var left_out =
+    picks.count(pick => pick is none) + block[picks.size..].count(slot => slot.is_absent())
+  var optional_ahead = block[picks.size..].count(slot => slot.is_optional())
   for at in picks.size..block.size {
     invariant picks.size == at and is_start(block, picks)
-    invariant left_out == picks.count(pick => pick is none)
-    invariant lone_ahead == block[at..].count(slot => slot.row.is_lone())
+    invariant left_out
+      == picks.count(pick => pick is none) + block[at..].count(slot => slot.is_absent())
+    invariant optional_ahead == block[at..].count(slot => slot.is_optional())
     invariant every begun in pending { is_start(block, begun) }
 
     invariant every begun in old pending { pending.has(begun) }
@@ -195,10 +198,10 @@ fn complete(
       continue
     }
 
-    lone_ahead -= Int(slot.row.is_lone())
+    optional_ahead -= Int(slot.is_optional())
     var viable = slot.choices.filter(choice => {
       most = block.size - left_out - Int(choice is none)
-      layout.sizes.any(size => most - lone_ahead <= size <= most)
+      layout.sizes.any(size => most - optional_ahead <= size <= most)
     })
 
     prove every other: List<Pick> {
@@ -232,12 +235,15 @@ fn complete(
   picks
 }
 
-// Past any point, a version can only leave out lone rows.
+// Past any point, a version leaves out the absent rows, and can only leave out optional ones too.
 proof fn size_is_bounded(block: [Slot], picks: [Pick], at: Int) {
   require is_version(block, picks) and 0 <= at <= block.size
-  claim kept(picks).size <= block.size - picks[..at].count(pick => pick is none)
-  claim kept(picks).size + block[at..].count(slot => slot.row.is_lone())
-    >= block.size - picks[..at].count(pick => pick is none)
+
+  spec left_out =
+    picks[..at].count(pick => pick is none) + block[at..].count(slot => slot.is_absent())
+  claim kept(picks).size <= block.size - left_out
+  claim kept(picks).size + block[at..].count(slot => slot.is_optional()) >= block.size - left_out
+
   decreases block.size - at
 
   if at < block.size { size_is_bounded(block, picks, at + 1) }

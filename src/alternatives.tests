@@ -53,6 +53,27 @@ test "a row that both readers got wrong is recovered through the unreliable hole
   expect judge(block_of(seen, unreliable: 0b10), three_rows, 100).passing == [[0b11, 4, 7]]
 }
 
+test "a checked row has one choice, which neither reader need have seen" {
+  var block = block_of([(1, 9), (8, 4), (3, 3)])
+  block[1] = Slot.checked(block[1].row, 2)
+  expect judge(block, three_rows, 2)
+    == Finding { verdict: :recovered, tried: 2, passing: [[1, 2, 3]] }
+}
+
+test "a disputed block whose rows are all checked is recovered if it passes, and never intact" {
+  (answer, expected) = each((u8(2), Verdict.recovered), (u8(8), Verdict.none_pass))
+  var block = block_of([(1, 1), (8, 2), (3, 3)])
+  block[1] = Slot.checked(block[1].row, answer)
+  expect judge(block, three_rows, 1).verdict == expected
+}
+
+test "rows that were found absent don't make the search slow" {
+  lone = Row { first: 0, second: none }
+  block =
+    block_of([(0, 0)]) + List.filled(60, Slot(lone, 0)) + List.filled(30, Slot.checked(lone, none))
+  expect judge(block, Layout { sizes: [61], checksum: :sum }, 1).verdict == :recovered
+}
+
 // Lists the bytes of every combination of choices, whatever their size.
 fn combinations(block: [Slot]) -> List<List<u8>> {
   last = block.last() else return [[]]
@@ -61,7 +82,7 @@ fn combinations(block: [Slot]) -> List<List<u8>> {
   })
 }
 
-test "the finding matches a listing of every combination" (seed: u32) {
+test "the finding matches a listing of every combination" (seed: u32, has_answers: Bool) {
   var rng = random.new(seed)
   for _ in 0..30 {
     // Small bytes make it common for several alternatives to pass.
@@ -71,7 +92,13 @@ test "the finding matches a listing of every combination" (seed: u32) {
       kinds[rng.below(4)]
     })
 
-    block = block_of(seen, unreliable: u8(rng.below(4)))
+    var block = block_of(seen, unreliable: u8(rng.below(4)))
+    for edit slot in block {
+      if not has_answers or slot.row.is_agreed() or rng.chance(0.6) { continue }
+      is_absent = slot.row.is_lone() and rng.chance(0.5)
+      slot = Slot.checked(slot.row, if is_absent { none } else { u8(rng.below(4)) })
+    }
+
     layout = Layout { sizes: if rng.chance(0.5) { [4] } else { [3, 5] }, checksum: :xor }
     limit = rng.between(1, 30)
     sized = combinations(block).filter(bytes => layout.sizes.has(bytes.size))

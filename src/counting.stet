@@ -42,20 +42,21 @@ pub fn count_within(block: [Slot], layout: Layout, limit: Int) -> Int? {
   claim if result is some(count) { count == count_of_alternatives(block, layout) }
 
   proof formula_counts_alternatives(block, layout)
-  lone = block.count(slot => slot.row.is_lone())
+  optional = block.count(slot => slot.is_optional())
+  possible = block.count(slot => not slot.is_absent())
   var count = 0
   for at, size in layout.sizes {
     invariant count == ways_to_fit(block, layout.sizes[..at])
 
     proof fewer_sizes_fit_fewer(block, layout.sizes, at + 1)
-    count = try count.checked_add(try binomial(lone, block.size - size))
+    count = try count.checked_add(try binomial(optional, possible - size))
   }
 
   for at, slot in block {
     invariant count == ways_to_fit(block, layout.sizes) * paired_ways(block[..at])
 
     proof fewer_rows_have_fewer(block, at + 1, ways_to_fit(block, layout.sizes))
-    if not slot.row.is_lone() { count = try count.checked_mul(slot.choices.size) }
+    if not slot.is_optional() { count = try count.checked_mul(slot.choices.size) }
   }
 
   if count <= limit { count } else { none }

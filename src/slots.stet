@@ -6,11 +6,23 @@ import ./rows { Row }
 pub type Pick = u8?
 
 // A row, with each pick that will be tried for it.
-pub type Slot { pub readonly row: Row, pub readonly choices: List<Pick> }
-  // Each reader's version is always tried, and nothing is made up.
-  claim @choices.has(@row.first) and @choices.has(@row.second)
-  claim every pick in @choices { is_supported(@row, pick) }
+pub type Slot {
+  pub readonly row: Row,
+  pub readonly choices: List<Pick>,
+  // The user looked at it, and its one choice is the answer.
+  pub readonly is_checked: Bool = false,
+}
+  // Unless the row was checked, each reader's version is tried, and nothing is made up.
+  claim if @is_checked {
+    @choices.size == 1
+  } else {
+    @choices.has(@row.first) and @choices.has(@row.second)
+  }
+
+  claim every pick in @choices { @is_checked or is_supported(@row, pick) }
+  // Not even an answer changes a byte that the readers agree on, or drops a row that both saw.
   claim every pick in @choices { @row.first != @row.second or pick == @row.first }
+  claim every pick in @choices { pick is not none or @row.is_lone() }
   // No choice is counted twice.
   claim every pick in @choices { @choices.count_of(pick) == 1 }
 
@@ -70,6 +82,23 @@ pub fn Slot.new(row: Row, unreliable: u8) -> Slot {
 
   Slot { row, choices }
 }
+
+// Returns the slot for a row that the user has looked at.
+pub fn Slot.checked(row: Row, answer: Pick) -> Slot {
+  require not row.is_agreed() or answer == row.first
+  require answer is not none or row.is_lone()
+
+  Slot { row, choices: [answer], is_checked: true }
+}
+
+// Returns whether the row is disputed, and hasn't been checked.
+pub fn Slot.is_open(self) -> Bool { not @is_checked and not @row.is_agreed() }
+
+// Returns whether the row may be kept or left out.
+pub fn Slot.is_optional(self) -> Bool { not @is_checked and @row.is_lone() }
+
+// Returns whether the user found that the tape has no such row.
+pub fn Slot.is_absent(self) -> Bool { @is_checked and @choices[0] is none }
 
 // The byte is `seen` with some doubtful holes flipped, which make a number below `below`.
 spec fn is_flip(byte: u8, seen: u8, doubtful: u8, below: Int) -> Bool {

@@ -43,22 +43,25 @@ proof fn choose_grows(items: Int, fewer: Int, more: Int) {
   }
 }
 
-spec fn lone_rows(block: [Slot]) -> Int { block.count(slot => slot.row.is_lone()) }
+spec fn optional_rows(block: [Slot]) -> Int { block.count(slot => slot.is_optional()) }
 
-// The ways to leave out lone rows, so that the block has one of these sizes.
+spec fn possible_rows(block: [Slot]) -> Int { block.count(slot => not slot.is_absent()) }
+
+// The ways to leave out optional rows, so that the block has one of these sizes.
 spec fn ways_to_fit(block: [Slot], sizes: [Size]) -> Int {
   claim result >= 0
 
   size = sizes.last() else return 0
-  ways_to_fit(block, sizes[..sizes.size - 1]) + choose(lone_rows(block), block.size - size)
+  ways_to_fit(block, sizes[..sizes.size - 1])
+    + choose(optional_rows(block), possible_rows(block) - size)
 }
 
-// The ways to choose for the rows that both readers saw.
+// The ways to choose for the other rows.
 spec fn paired_ways(block: [Slot]) -> Int {
   claim result >= 1
 
   slot = block.last() else return 1
-  paired_ways(block[..block.size - 1]) * if slot.row.is_lone() { 1 } else { slot.choices.size }
+  paired_ways(block[..block.size - 1]) * if slot.is_optional() { 1 } else { slot.choices.size }
 }
 
 proof fn fewer_sizes_fit_fewer(block: [Slot], sizes: [Size], some_sizes: Int) {
@@ -124,11 +127,11 @@ proof fn extended_by_size(starts: [[Pick]], choices: [Pick], size: Int) {
   }
 }
 
-proof fn only_a_lone_row_is_left_out(slot: Slot) {
-  claim slot.choices.count_of(none) == Int(slot.row.is_lone())
-  claim if slot.row.is_lone() { slot.choices.size == 2 }
+proof fn which_rows_are_left_out(slot: Slot) {
+  claim slot.choices.count_of(none) == Int(slot.is_optional() or slot.is_absent())
+  claim if slot.is_optional() { slot.choices.size == 2 }
 
-  if slot.row.is_lone() {
+  if slot.is_optional() {
     prove slot.choices.size
       == slot.choices.count_of(slot.row.first) + slot.choices.count_of(slot.row.second)
   }
@@ -136,7 +139,7 @@ proof fn only_a_lone_row_is_left_out(slot: Slot) {
 
 proof fn versions_by_size(block: [Slot], size: Int) {
   claim of_size(versions(block), size)
-    == choose(lone_rows(block), block.size - size) * paired_ways(block)
+    == choose(optional_rows(block), possible_rows(block) - size) * paired_ways(block)
   decreases block.size
 
   if block.last() is some(slot) {
@@ -144,11 +147,11 @@ proof fn versions_by_size(block: [Slot], size: Int) {
     versions_by_size(earlier, size)
     versions_by_size(earlier, size - 1)
     extended_by_size(versions(earlier), slot.choices, size)
-    only_a_lone_row_is_left_out(slot)
-    if slot.row.is_lone() {
-      prove choose(lone_rows(block), block.size - size)
-        == choose(lone_rows(earlier), earlier.size - size)
-          + choose(lone_rows(earlier), block.size - size)
+    which_rows_are_left_out(slot)
+    if slot.is_optional() {
+      prove choose(optional_rows(block), possible_rows(block) - size)
+        == choose(optional_rows(earlier), possible_rows(earlier) - size)
+          + choose(optional_rows(earlier), possible_rows(block) - size)
     }
   }
 }
