@@ -74,7 +74,7 @@ fn parse_sizes(words: [Str]) -> List<Size>? {
   sizes
 }
 
-fn parse_byte(word: Str) -> u8? {
+pub fn parse_byte(word: Str) -> u8? {
   if word.size == 2 { u8.of(try word.parse_digits(16)) } else { none }
 }
 
