@@ -51,7 +51,21 @@ reported as stray, and what the reader saw is written.
 Each is named by its offset in the first reading's own file, or the second's if the first lacks it.
 Then comes what the first and second readers saw. An `ambiguous` block lists the rows on which its
 passing alternatives differ. One that's `none_pass`, `too_many` or `unsure_ends` lists its disputed
-rows.
+rows that you haven't checked.
+
+`--checked FILE` takes your answers, one on each line. `#` starts a comment.
+
+    first 15 54
+    second 20 none
+
+That's a reading, an offset in its own file, and the true byte in hex, or `none` if the tape has no
+such row. An answer is its row's only choice, and is written wherever the row lies, even if neither
+reader saw that byte. The checksum still decides whether a block is recovered. You may confirm a row
+on which the readings agree, or give the same answer twice.
+
+These are bad input: a malformed line, an offset past the reading's end, a byte that needs more
+holes than the tape has, `none` for a row that both readers saw, another byte for a row on which
+they agree, and a second, different answer for a row.
 
 ## Limits
 - A nearly blank block that only one reader saw can look like specks. It can still be lost, with an
@@ -86,8 +100,9 @@ with the low byte first, and `crc16-xmodem` two with the high byte first.
 The CSV has a line for each aligned row. It gives the `offset` and `byte` in the output, the `source`
 of that byte, its `block` and `status`, and the offset and byte in each reading's own file.
 
-The source is `both`, `first`, `second`, `mixed` (some holes from each) or `omitted` (a row that only
-one reader saw, and that was left out). The status is one of these:
+The source is `both`, `first`, `second`, `mixed` (some holes from each), `omitted` (a row that only
+one reader saw, and that was left out) or `checked` (your answer, with no offset or byte if that was
+`none`). The status is one of these:
 
 | Status | Meaning |
 |-|-|

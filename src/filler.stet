@@ -94,10 +94,12 @@ fn is_block(bytes: [u8], layout: Layout) -> Bool {
   layout.accepts(bytes) and bytes.count(byte => not layout.is_filler(byte)) >= 2
 }
 
-// A row that only one reader saw is kept if it's the leader's or the gap's byte, and else left out.
+// An unchecked row that only one reader saw is kept if it's the leader's or the gap's byte, and
+// else left out.
 pub spec fn omits_lone_specks(span: [Slot], picks: [Pick], layout: Layout) -> Bool {
   picks.size == span.size and every at, slot in span {
-    if (slot.row.first, slot.row.second) is (some(byte), none) | (none, some(byte)) {
+    if not slot.is_checked
+        and (slot.row.first, slot.row.second) is (some(byte), none) | (none, some(byte)) {
       if byte == layout.leader or byte == layout.gap {
         picks[at] == byte
       } else {
@@ -122,7 +124,7 @@ pub fn pick_for(slot: Slot, layout: Layout) -> u8? {
 pub fn hidden_byte(slot: Slot, layout: Layout) -> u8? {
   claim result is none or slot.choices.has(result)
 
-  (some(first), some(second)) = (slot.row.first, slot.row.second) else return none
+  (some(first), some(second)) = (slot.corrected(:first), slot.corrected(:second)) else return none
   match (layout.is_filler(first), layout.is_filler(second)) {
     (true, false) => second
     (false, true) => first

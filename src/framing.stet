@@ -38,10 +38,13 @@ pub spec fn has_near_rivals(span: Span) -> Bool {
   every rival in span.rivals { is_rival(rival, span.frame.start, span.frame.end) }
 }
 
-// The readers didn't agree on a byte that's neither the leader's nor the gap's.
+// Neither the user nor both readers gave it a byte that's neither the leader's nor the gap's.
 pub spec fn may_be_filler(slot: Slot, layout: Layout) -> Bool {
   seen = slot.row.first
-  seen != slot.row.second or seen == layout.leader or seen == layout.gap
+  (seen != slot.row.second or seen == layout.leader or seen == layout.gap)
+    and every pick in slot.choices {
+      not slot.is_checked or pick is none or pick == layout.leader or pick == layout.gap
+    }
 }
 
 pub spec fn hides_no_data(span: Span, tape: [Slot], layout: Layout) -> Bool {
@@ -169,10 +172,11 @@ fn explore(tape: [Slot], layout: Layout, max_alternatives: Int) -> Paths {
 }
 
 // Returns none if the row can't be this filler. It can if no reader saw it so, provided that they
-// didn't agree.
+// didn't agree, and the user didn't find another byte there.
 fn filler_score(slot: Slot, filler: u8?) -> Int? {
   if shows(slot, filler) { return 0 }
-  if filler is none or slot.row.is_agreed() { none } else { evidence.misread_filler_score }
+  if filler is none { return none }
+  if slot.is_open() or slot.is_absent() { evidence.misread_filler_score } else { none }
 }
 
 fn Paths.best_spans(self) -> List<Span> {

@@ -4,6 +4,7 @@
 import cli
 import io
 import system
+import ./answers { Answer, BadAnswer }
 import ./description
 import ./layout { Layout }
 import ./origins { origins_of }
@@ -26,6 +27,7 @@ data Options {
   max_alternatives: Limit = 4096,  // leave a block unresolved if it has more than this
   direction: Way?,  // which way the first reading ran
   worklist: Bool,  // list the rows to look at in each unresolved block
+  checked: cli.File?,  // the rows that you looked at, in lines such as "first 15 54"
 }
 
 Options is cli.Cli {
@@ -34,7 +36,8 @@ Options is cli.Cli {
   description as "DESCRIPTION",
   out as "-o --out FILE",
   record as "-r --record FILE",
-  direction as "--direction"
+  direction as "--direction",
+  checked as "--checked FILE"
 }
 
 // Each holds the message for the user.
@@ -57,6 +60,18 @@ fn read_reading(file: cli.File, described: Layout) -> List<u8> {
   bytes
 }
 
+// Bytes that aren't UTF-8 do no harm in a comment, and elsewhere they make their line malformed.
+fn read_answers(options: Options, described: Layout) -> List<Answer> {
+  file = options.checked else return []
+  bytes = io.read(file.path()) catch e { fail Failure.bad_input(e.unquoted()) }
+  answers.parse(bytes.utf8_lossy(), described) catch e { fail refused(options, e) }
+}
+
+fn refused(options: Options, answer: BadAnswer) -> Failure {
+  file = options.checked else panic("only a file has answers")
+  :bad_input("{file}: line {answer.line}: {answer.message}")
+}
+
 // A reading may be the last that its tape will survive, so no output may replace one.
 fn refuse_overwriting(options: Options) {
   claim if succeeds {
@@ -71,7 +86,13 @@ fn refuse_overwriting(options: Options) {
       or io.is_within failed _
   }
 
-  for input in [options.first, options.second, options.description] {
+  for named in [
+    some(options.first),
+    some(options.second),
+    some(options.description),
+    options.checked,
+  ] {
+    input = named else continue
     if is_one_file(options.out, input) { fail Failure.bad_input("--out would overwrite {input}") }
     if is_one_file(options.record, input) {
       fail Failure.bad_input("--record would overwrite {input}")
@@ -100,7 +121,7 @@ fn write_results(options: Options, recovered: Recovery, described: Layout) {
 
   io.save(options.out.path(), recovered.bytes())
   to_check = if options.worklist { worklist.rows_to_check(recovered, described) } else { [] }
-  io.write_stdout(summary.text(recovered, to_check))
+  io.write_stdout(summary.text(recovered, to_check, has_answers: options.checked is not none))
 }
 
 // Returns whether the recovery is complete.
@@ -108,10 +129,15 @@ fn run(options: Options) -> Bool {
   described = read_layout(options.description)
   first = read_reading(options.first, described)
   second = read_reading(options.second, described)
+  checked = read_answers(options, described)
   refuse_overwriting(options)
 
-  recovered =
-    recovery.recover(first, second, described, options.max_alternatives, options.direction)
+  recovered = recovery.recover(
+    first, second, described, options.max_alternatives, options.direction, checked,
+  ) catch e {
+    fail refused(options, e)
+  }
+
   write_results(options, recovered, described) catch io.Error(e) {
     fail Failure.write_failed(e.unquoted())
   }
@@ -157,7 +183,7 @@ spec fn is_trusted(direction: Direction) -> Bool {
 // Saving is the only way that the program changes a file.
 claim never uses files except [files.read, io.save]
 
-// A file is only saved once the system has said that it's neither reading nor the description.
+// A file is only saved once the system has said that it's none of the inputs.
 claim before io.save(path, _) {
   any cli.read<Options>(_, _, _, _, _) returned options { is_no_input(path, options) }
 }
@@ -166,6 +192,7 @@ spec fn is_no_input(output: Path, options: Options) -> Bool {
   is_found_apart(output, options.first.path())
     and is_found_apart(output, options.second.path())
     and is_found_apart(output, options.description.path())
+    and if options.checked is some(file) { is_found_apart(output, file.path()) }
 }
 
 spec fn is_found_apart(output: Path, input: Path) -> Bool {
@@ -174,13 +201,18 @@ spec fn is_found_apart(output: Path, input: Path) -> Bool {
 }
 
 // The recovery is made from the files, the limit and the direction that the command line gives.
-claim before recovery.recover(first, second, described, limit, given) {
+claim before recovery.recover(first, second, described, limit, given, checked) {
   any cli.read<Options>(_, _, _, _, _) returned options {
     was_read(options.first.path(), first)
       and was_read(options.second.path(), second)
       and was_described(options.description.path(), described)
       and limit == options.max_alternatives
       and given == options.direction
+      and if options.checked is some(file) {
+        were_answered(file.path(), checked)
+      } else {
+        checked.is_empty()
+      }
   }
 }
 
@@ -192,6 +224,14 @@ spec fn was_described(file: Path, described: Layout) -> Bool {
   any io.read_text(path) returned text {
     path == file
       and any description.parse(parsed) returned found { parsed == text and found == described }
+  }
+}
+
+spec fn were_answered(file: Path, checked: [Answer]) -> Bool {
+  any io.read(path) returned contents {
+    path == file and any answers.parse(parsed, _) returned found {
+      parsed == contents.utf8_lossy() and found == checked
+    }
   }
 }
 

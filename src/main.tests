@@ -338,6 +338,126 @@ test "--worklist gives offsets in a reversed reading's own file, in tape order" 
   })
 }
 
+fn run_checked(readings: (Str, Str), eye: Str, options: Str = "") -> CommandResult {
+  write_file("eye", eye)
+  run_on(readings.0, readings.1, marked, "{command} --checked eye {options}".trim())
+}
+
+fn checked_lines() -> List<Text> {
+  (read_file("record") else "").lines()
+    .filter(line => line.contains(",checked,"))
+    .map(line => "{line}")
+}
+
+test "--checked takes each answer once, by either reading, and finishes the tape" with scenarios {
+  eye = "# Under the lamp\nsecond 37 45\nfirst 18 45  # the same row\n\nfirst 26 65\nfirst 4 41\n"
+  with_tool(() => {
+    run = run_checked(smudged, eye, "--worklist")
+    expect read_file("out") == "@@@@APAPER Y@@ATAPE 1<@@Areader4@@APAPER Y@@ATAPE 1<@@@@"
+    expect checked_lines() == [
+      "4,0x41,checked,1,intact,4,0x41,51,0x41",
+      "18,0x45,checked,2,recovered,18,0x45,37,0x44",
+      "26,0x65,checked,3,recovered,26,0x64,29,0x67",
+    ]
+
+    expect run.exit_code == 0 and run.stdout == """
+      Direction: the second reading is reversed
+      Rows: 52 the same, 4 different, 0 in only one reading
+      Checked by eye: 3 rows
+      Unreliable holes: none
+      Faults in the 40 rows that could be checked:
+                       first reader  second reader
+        missed hole 1             1              1
+        added hole 1              1              0
+        added hole 2              0              1
+        added hole 5              0              1
+      Blocks: 3 intact, 2 recovered, 0 unresolved
+        block 2, 8 bytes at 14: recovered, 1 of 4 alternatives passed
+        block 3, 8 bytes at 24: recovered, 1 of 1 alternative passed
+      Wrote 56 bytes. Every block passes its checksum.
+
+      """
+  })
+}
+
+test "an answer that fails the checksum is written, and its block stays unresolved" with scenarios {
+  with_tool(() => {
+    run = run_checked(smudged, "first 15 57\n", "--worklist")
+    expect read_file("out") == smudged.0.replace("AUAPE", "AWAPE")
+    expect run.exit_code == 1 and run.stdout == """
+      Direction: the second reading is reversed
+      Rows: 52 the same, 4 different, 0 in only one reading
+      Checked by eye: 1 row
+      Unreliable holes: none
+      Faults in the 24 rows that could be checked: none
+      Blocks: 3 intact, 0 recovered, 2 unresolved
+        block 2, 8 bytes at 14: unresolved, 0 of 4 alternatives passed
+          look at first 18: 45 or 44
+          look at first 19: 20 or 30
+        block 3, 8 bytes at 24: unresolved, 0 of 2 alternatives passed
+          look at first 26: 64 or 67
+      Wrote 56 bytes. Disputed bytes in the unresolved parts are guesses.
+
+      """
+  })
+}
+
+test "the limit counts the alternatives that the answers leave" with scenarios {
+  with_tool(() => {
+    run = run_checked(slipped, "second 20 none\nfirst 24 72\nfirst 26 61\n", "--max-alternatives 2")
+    expect read_file("out") == "@@@@APAPER Y@@ATAPE 1<@@Areader4@@APAPER Y@@@@"
+    expect checked_lines()[0] == ",,checked,2,recovered,,,20,0x78"
+    expect run.exit_code == 0 and run.stdout == """
+      Direction: neither reading is reversed
+      Rows: 42 the same, 3 different, 2 in only one reading
+      Checked by eye: 3 rows
+      Unreliable holes: none
+      Faults in the 33 rows that could be checked:
+                        first reader  second reader
+        dropped a row              1              0
+        invented a row             0              1
+        added hole 1               0              1
+        missed hole 2              0              1
+        added hole 2               0              1
+      Blocks: 2 intact, 2 recovered, 0 unresolved
+        block 2, 8 bytes at 14: recovered, 1 of 1 alternative passed
+        block 3, 8 bytes at 24: recovered, 1 of 2 alternatives passed
+      Wrote 46 bytes. Every block passes its checksum.
+
+      """
+  })
+}
+
+test "a file with no answers checks 0 rows, whatever its comments hold" with scenarios {
+  with_tool(() => {
+    write_file("eye", concat(["# caf", [0xe9], "\n"]))
+    expect run_command("{command} --checked eye").stdout.contains("\nChecked by eye: 0 rows\n")
+  })
+}
+
+test "bad answers are refused, with their file and line" with scenarios {
+  with_tool(() => {
+    arguments = "{command} --checked eye"
+    expect refusal(arguments) == "tworeads: eye: no such file or folder\n"
+    expect run_checked(smudged, "first 15 54\n\nfirst 16 43\n").exit_code == 2
+    expect refusal(arguments)
+      == "tworeads: eye: line 3: the readings agree on another byte for this row\n"
+    write_file("eye", concat(["first 15 54\nfirst 18 ", [0xe9]]))
+    expect refusal(arguments).starts_with("tworeads: eye: line 2: expected ")
+  })
+}
+
+test "an output never replaces the answers" with scenarios {
+  with_tool(() => {
+    write_file("eye", "first 1 61\n")
+    expect refusal("a b layout -o eye -r record --checked eye")
+      == "tworeads: --out would overwrite eye\n"
+    expect refusal("a b layout -o out -r ./eye --checked eye")
+      == "tworeads: --record would overwrite eye\n"
+    expect read_file("eye") == "first 1 61\n"
+  })
+}
+
 test "the same command can run twice at once" with scenarios {
   with_tool(() => check_concurrent(command, command))
 }

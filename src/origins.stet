@@ -2,6 +2,7 @@
 part proofs/origins
 
 import ./alternatives { Verdict }
+import ./answers { Answer }
 import ./layout { Layout }
 import ./pieces { Piece, Status }
 import ./recovery { Direction, Recovery, Way, rows_of, slots_of, turned }
@@ -11,7 +12,7 @@ import ./slots { Pick }
 // A byte of a file.
 pub data Place { offset: Int, byte: u8 }
 
-pub type Source = both | first | second | mixed | omitted
+pub type Source = both | first | second | mixed | omitted | checked
 
 // What a row is part of. Blocks are numbered from 1.
 pub type Part = filler | stray | block(number: Int, verdict: Verdict)
@@ -37,6 +38,7 @@ pub spec fn has_true_source(origin: Origin) -> Bool {
     :second => output is not none and output == second and output != first
     :mixed => output is not none and output != first and output != second
     :omitted => output is none
+    :checked => true  // `follows` says which rows have this source.
   }
 }
 
@@ -61,14 +63,22 @@ pub spec fn follows(origins: [Origin], settled: [Piece]) -> Bool {
         and origin.output?.byte == piece.picks[at]
         and origin.first?.byte == slot.row.first
         and origin.second?.byte == slot.row.second
+        and (origin.source == :checked) == slot.is_checked
         and names(origin.part, settled, index)
     }
   }
 }
 
 // Whatever the readings are, the origins account truly for both of them and for the output.
-pub proof fn origins_are_true(first: [u8], second: [u8], layout: Layout, limit: Int, given: Way?) {
-  claim if recovery.recover(first, second, layout, limit, given) returns recovered
+pub proof fn origins_are_true(
+  first: [u8],
+  second: [u8],
+  layout: Layout,
+  limit: Int,
+  given: Way?,
+  checked: [Answer],
+) {
+  claim if recovery.recover(first, second, layout, limit, given, checked) returns recovered
       and origins_of(recovered) returns origins
       and recovered.bytes() returns output {
     accounts_for(origins, output, first, second, recovered.direction)
@@ -109,6 +119,7 @@ pub fn origins_of(recovered: Recovery) -> List<Origin> {
     places(aligned.map(row => row.first), direction.is_reversed(:first)),
     places(aligned.map(row => row.second), direction.is_reversed(:second)),
     parts_of(settled),
+    settled.flat_map(piece => piece.slots.map(slot => slot.is_checked)),
   )
 
   proof columns_are_readings(aligned)
@@ -125,14 +136,21 @@ pub fn origins_of(recovered: Recovery) -> List<Origin> {
 }
 
 // Puts the columns side by side.
-fn joined(output: [Place?], first: [Place?], second: [Place?], parts: [Part]) -> List<Origin> {
-  proved require output.size == first.size == second.size == parts.size
+fn joined(
+  output: [Place?],
+  first: [Place?],
+  second: [Place?],
+  parts: [Part],
+  is_checked: [Bool],
+) -> List<Origin> {
+  proved require output.size == first.size == second.size == parts.size == is_checked.size
 
   claim result.size == parts.size and every at, origin in result {
     origin.output == output[at]
       and origin.first == first[at]
       and origin.second == second[at]
       and origin.part == parts[at]
+      and (origin.source == :checked) == is_checked[at]
       and has_true_source(origin)
   }
 
@@ -142,7 +160,11 @@ fn joined(output: [Place?], first: [Place?], second: [Place?], parts: [Part]) ->
 
   List.filled_by(parts.size, at => Origin {
     output: output[at],
-    source: source(output[at]?.byte, first[at]?.byte, second[at]?.byte),
+    source: if is_checked[at] {
+      :checked
+    } else {
+      source(output[at]?.byte, first[at]?.byte, second[at]?.byte)
+    },
     part: parts[at],
     first: first[at],
     second: second[at],

@@ -119,9 +119,10 @@ pub fn can_pass(block: [Slot], layout: Layout, limit: Int) -> Bool {
     or not judge(block, layout, limit).passing.is_empty()
 }
 
+// The answers are put into each reading first, so that neither can overrule one.
 fn passing_readings(block: [Slot], layout: Layout) -> List<List<Pick>> {
   Reader.all
-    .map(reader => block.map(slot => slot.row.seen_by(reader)))
+    .map(reader => block.map(slot => slot.corrected(reader)))
     .filter(picks => layout.accepts(kept(picks)))
 }
 
@@ -149,7 +150,7 @@ pub fn settle(span: [Slot], status: Status, habits: Habits, layout: Layout) -> P
 // A loader could take a speck for the start of a block, so one reader's word isn't enough for it.
 fn filler_pick(slot: Slot, habits: Habits, layout: Layout) -> Pick {
   if filler.pick_for(slot, layout) is some(byte) { return byte }
-  if slot.row.is_lone() { none } else { habits.likeliest_pick(slot) }
+  if slot.is_optional() { none } else { habits.likeliest_pick(slot) }
 }
 
 fn likeliest_picks(span: [Slot], habits: Habits) -> List<Pick> {
@@ -163,11 +164,11 @@ fn stray_picks(span: [Slot], habits: Habits, layout: Layout) -> List<Pick> {
   span.map(slot => filler.hidden_byte(slot, layout) else habits.likeliest_pick(slot))
 }
 
-// Each block is written just as its reader saw it, whatever the other dropped or added there. If
-// two overlap, the one that's listed first wins.
+// Each block is written just as its reader saw it, whatever the other dropped or added there,
+// apart from its checked rows. If two overlap, the one that's listed first wins.
 fn with_blocks(take picks: List<Pick>, span: [Slot], hidden: [HiddenBlock]) -> List<Pick> {
   for block in reverse hidden {
-    for at in block.first_row..=block.last_row { picks[at] = span[at].row.seen_by(block.reader) }
+    for at in block.first_row..=block.last_row { picks[at] = span[at].corrected(block.reader) }
   }
 
   picks

@@ -53,6 +53,22 @@ test "a speck in a row that only one reader saw is left out of filler, but not o
   expect settle(span, :stray([]), Habits(), three_rows).picks == [4, 0, 4]
 }
 
+test "no guess replaces an answer, in any kind of piece" {
+  answer: Pick = each(7, none)
+  var span = slots_of([(1, 0), (2, none), (3, 0)])
+  span[1] = Slot.checked(span[1].row, answer)
+  hidden = HiddenBlock { reader: :first, first_row: 0, last_row: 2 }
+  over_limit = Status.block(Finding { verdict: :too_many })
+  status = each(Status.filler, :stray([]), :stray([hidden]), over_limit)
+  expect settle(span, status, Habits(), three_rows).picks[1] == answer
+}
+
+test "habits aren't learned from a reading that only passes against an answer" {
+  var block = slots_of([(2, 1), (1, 2), (3, 3)])
+  block[0] = Slot.checked(block[0].row, 1)
+  expect lesson(block, :block(Finding { verdict: :too_many }), three_rows) == [1, 2, 3]
+}
+
 test "habits are learned from an unresolved block only if just one reading passes" {
   over_limit = Status.block(Finding { verdict: :too_many })
   expect lesson(slots_of([(9, 1), (8, 2), (3, 3)]), over_limit, three_rows) == [1, 2, 3]

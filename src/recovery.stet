@@ -1,6 +1,7 @@
 // Takes two readings through every stage, from aligning them to choosing each byte.
 import ./align
 import ./alternatives { has_one_answer, is_disputed, is_sole_pass, is_sound, judge }
+import ./answers { Answer }
 import ./counting { count_of_alternatives }
 import ./evidence { Frame }
 import ./filler { hides_a_block, omits_lone_specks }
@@ -64,101 +65,133 @@ pub fn Recovery.is_complete(self) -> Bool { @is_resolved() and not @direction.is
 // One direction has to score this much more than the other to count as shown.
 const direction_margin = 6
 
-// `given` is the way that the first reading ran, if the user knows it.
+// `given` is the way that the first reading ran, if the user knows it, and `checked` has the rows
+// that they've looked at. It fails if one of those answers can't be true of its row.
 pub fn recover(
   first: [u8],
   second: [u8],
   layout: Layout,
   limit: Int,
   given: Way? = none,
+  checked: [Answer] = [],
 ) -> Recovery {
-  // The pieces hold every row of both readings, once and in order.
-  claim reading(rows_of(result.pieces), :first)
-    == turned(first, result.direction.is_reversed(:first))
-  claim reading(rows_of(result.pieces), :second)
-    == turned(second, result.direction.is_reversed(:second))
+  claim if checked.is_empty() { succeeds }
 
-  claim is_as_given(result.direction, given)
+  // The pieces hold every row of both readings, once and in order.
+  claim if succeeds {
+    reading(rows_of(result.pieces), :first) == turned(first, result.direction.is_reversed(:first))
+      and reading(rows_of(result.pieces), :second)
+        == turned(second, result.direction.is_reversed(:second))
+  }
+
+  claim if succeeds { is_as_given(result.direction, given) }
 
   // Checksums that can't tell one end from the other are never said to.
-  claim if layout.checksum is :xor | :zero_sum and layout.mark.is_empty() and layout.skip == 0 {
+  claim if succeeds
+      and layout.checksum is :xor | :zero_sum
+      and layout.mark.is_empty()
+      and layout.skip == 0 {
     result.direction.basis != :checksums
   }
 
   // Readings that are the same agree in every row.
-  claim if first == second { align.is_all_agreed(rows_of(result.pieces)) }
+  claim if succeeds and first == second { align.is_all_agreed(rows_of(result.pieces)) }
 
-  // A byte that they agree on is written as it is, and no other is made up.
-  claim every piece in result.pieces {
-    piece.picks.size == piece.slots.size and every at, slot in piece.slots {
-      (slot.row.first != slot.row.second or piece.picks[at] == slot.row.first)
-        and is_supported(slot.row, piece.picks[at])
-    }
-  }
-
-  // Each row's choices include every mix of the holes at which the readings differ most often.
-  claim every piece in result.pieces {
-    every slot in piece.slots { has_every_mix(slot, result.unreliable_holes) }
-  }
-
-  claim marks_unreliable(result.unreliable_holes, result.disagreements)
-  claim result.disagreements.size == layout.holes
-  claim every hole, count in result.disagreements {
-    count == differences(rows_of(result.pieces), hole)
-  }
-
-  // A block is only resolved if it's within the limit, and what's written is all that passes.
-  claim every piece in result.pieces {
-    if piece.verdict() is some(:intact | :recovered) {
-      is_sole_pass(piece.slots, layout, piece.picks)
-        and count_of_alternatives(piece.slots, layout) <= limit
-    }
-  }
-
-  // Every verdict is true of its block. So a disputed block is never called intact.
-  claim every piece in result.pieces {
-    if piece.status is :block(finding) { is_sound(finding, piece.slots, layout, limit) }
-  }
-
-  // A block that has one answer is resolved, unless it's disputed and could lie a little elsewhere.
-  claim every piece in result.pieces {
-    if piece.status is :block(finding) and has_one_answer(piece.slots, layout, limit) {
-      if is_disputed(piece.slots) {
-        finding.verdict is :recovered | :unsure_ends
-      } else {
-        finding.verdict == :intact
+  // A byte that they agree on is written as it is, and no other is made up unless it was checked.
+  claim if succeeds {
+    every piece in result.pieces {
+      piece.picks.size == piece.slots.size and every at, slot in piece.slots {
+        (slot.row.first != slot.row.second or piece.picks[at] == slot.row.first)
+          and (slot.is_checked or is_supported(slot.row, piece.picks[at]))
       }
     }
   }
 
-  claim every index, piece in result.pieces {
-    if piece.verdict() == :unsure_ends {
-      start = slots_of(result.pieces[..index]).size
-      could_lie_elsewhere(slots_of(result.pieces), start, piece, layout, limit)
+  // An unchecked row's choices include every mix of the holes at which the readings differ most
+  // often.
+  claim if succeeds {
+    every piece in result.pieces {
+      every slot in piece.slots {
+        slot.is_checked or has_every_mix(slot, result.unreliable_holes)
+      }
     }
   }
 
-  // Data that both readers saw is never passed off as filler, which no checksum covers.
-  claim every piece in result.pieces {
-    if piece.status is :filler {
-      every slot in piece.slots { may_be_filler(slot, layout) }
+  claim if succeeds {
+    marks_unreliable(result.unreliable_holes, result.disagreements)
+      and result.disagreements.size == layout.holes
+      and every hole, count in result.disagreements {
+        count == differences(rows_of(result.pieces), hole)
+      }
+  }
+
+  // A block is only resolved if it's within the limit, and what's written is all that passes.
+  claim if succeeds {
+    every piece in result.pieces {
+      if piece.verdict() is some(:intact | :recovered) {
+        is_sole_pass(piece.slots, layout, piece.picks)
+          and count_of_alternatives(piece.slots, layout) <= limit
+      }
+    }
+  }
+
+  // Every verdict is true of its block. So a disputed block is never called intact.
+  claim if succeeds {
+    every piece in result.pieces {
+      if piece.status is :block(finding) { is_sound(finding, piece.slots, layout, limit) }
+    }
+  }
+
+  // A block that has one answer is resolved, unless it's disputed and could lie a little elsewhere.
+  claim if succeeds {
+    every piece in result.pieces {
+      if piece.status is :block(finding) and has_one_answer(piece.slots, layout, limit) {
+        if is_disputed(piece.slots) {
+          finding.verdict is :recovered | :unsure_ends
+        } else {
+          finding.verdict == :intact
+        }
+      }
+    }
+  }
+
+  claim if succeeds {
+    every index, piece in result.pieces {
+      if piece.verdict() == :unsure_ends {
+        start = slots_of(result.pieces[..index]).size
+        could_lie_elsewhere(slots_of(result.pieces), start, piece, layout, limit)
+      }
+    }
+  }
+
+  // Data that both readers or the user saw is never passed off as filler, which no checksum covers.
+  claim if succeeds {
+    every piece in result.pieces {
+      if piece.status is :filler {
+        every slot in piece.slots { may_be_filler(slot, layout) }
+      }
     }
   }
 
   // Nor is a passing block that only one of them saw.
-  claim every piece in result.pieces {
-    if piece.status is :filler { not hides_a_block(piece.slots, layout) }
+  claim if succeeds {
+    every piece in result.pieces {
+      if piece.status is :filler { not hides_a_block(piece.slots, layout) }
+    }
   }
 
   // No speck is written in filler on the word of one reader alone.
-  claim every piece in result.pieces {
-    if piece.status is :filler { omits_lone_specks(piece.slots, piece.picks, layout) }
+  claim if succeeds {
+    every piece in result.pieces {
+      if piece.status is :filler { omits_lone_specks(piece.slots, piece.picks, layout) }
+    }
   }
 
   pairing = align.pair_up(first, second)
   disagreements = slots.disagreements(pairing.rows, layout.holes)
   unreliable_holes = slots.unreliable_holes(disagreements)
   var tape = pairing.rows.map(row => Slot(row, unreliable_holes))
+  answers.apply(edit tape, checked, pairing.are_opposed)
   prove tape.map(slot => slot.row) == pairing.rows
 
   (direction, spans) = find_direction(tape, pairing.are_opposed, layout, limit, given)
@@ -169,7 +202,7 @@ pub fn recover(
   proof reading_reversed(pairing.rows, :second)
 
   (settled, habits) = settle_all(tape, spans, layout, limit)
-  prove every slot in tape { has_every_mix(slot, unreliable_holes) }
+  prove every slot in tape { slot.is_checked or has_every_mix(slot, unreliable_holes) }
   prove every piece in settled {
     every slot in piece.slots { tape.has(slot) }
   }

@@ -1,6 +1,6 @@
 // What each aligned row could really have been.
 import ./layout { Holes }
-import ./rows { Row }
+import ./rows { Reader, Row }
 
 // What a row is taken to be: a byte, or none if it's taken not to be on the tape.
 pub type Pick = u8?
@@ -89,6 +89,13 @@ pub fn Slot.checked(row: Row, answer: Pick) -> Slot {
   require answer is not none or row.is_lone()
 
   Slot { row, choices: [answer], is_checked: true }
+}
+
+// Returns what a reader saw, or the answer if the row was checked.
+pub fn Slot.corrected(self, reader: Reader) -> Pick {
+  claim @choices.has(result)
+
+  if @is_checked { @choices[0] } else { @row.seen_by(reader) }
 }
 
 // Returns whether the row is disputed, and hasn't been checked.

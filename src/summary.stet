@@ -7,11 +7,16 @@ import ./recovery { Direction, Recovery }
 import ./rows { Reader }
 import ./slots { kept }
 
-// `worklist` has the rows to look at, which are listed under their blocks.
-pub fn text(recovery: Recovery, worklist: [Origin] = []) -> Text {
-  lines: List<Text> = [
+// `worklist` has the rows to look at, which are listed under their blocks. `has_answers` is true if
+// there's a file of them, even an empty one.
+pub fn text(recovery: Recovery, worklist: [Origin] = [], has_answers: Bool = false) -> Text {
+  var lines: List<Text> = [
     "Direction: {describe_direction(recovery.direction)}",
     "Rows: {describe_rows(recovery)}",
+  ]
+
+  if has_answers { lines.push("Checked by eye: {describe_checked(recovery)}") }
+  lines += [
     "Unreliable holes: {describe_holes(recovery)}",
     "Faults in the {recovery.habits.rows_checked} rows that could be checked:{describe_faults(recovery.habits)}",
     "Blocks: {describe_blocks(recovery)}",
@@ -39,6 +44,10 @@ fn describe_rows(recovery: Recovery) -> Text {
   aligned = recovery.pieces.flat_map(piece => piece.slots.map(slot => slot.row))
   (agreed, lone) = (aligned.count(row => row.is_agreed()), aligned.count(row => row.is_lone()))
   "{agreed} the same, {aligned.size - agreed - lone} different, {lone} in only one reading"
+}
+
+fn describe_checked(recovery: Recovery) -> Text {
+  recovery.pieces.sum(piece => piece.slots.count(slot => slot.is_checked)).with_noun("row")
 }
 
 fn describe_holes(recovery: Recovery) -> Text {

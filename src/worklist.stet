@@ -21,7 +21,7 @@ pub fn rows_to_check(recovered: Recovery, layout: Layout) -> List<Origin> {
 pub fn listed_rows(piece: Piece, layout: Layout) -> List<Bool> {
   match piece.verdict() {
     some(:ambiguous) => deciding_rows(piece.slots, layout)
-    some(:none_pass | :too_many | :unsure_ends) => piece.slots.map(slot => not slot.row.is_agreed())
+    some(:none_pass | :too_many | :unsure_ends) => piece.slots.map(slot => slot.is_open())
     some(:intact | :recovered | :wrong_size | :one_reading) | none => piece.slots.map(_ => false)
   }
 }
