@@ -4,7 +4,6 @@
 // Scores only decide where the blocks lie. They never decide between a block's alternatives.
 import ./alternatives
 import ./layout { Layout }
-import ./rows { reading }
 import ./slots { Slot }
 
 const untried_score = -1
@@ -41,17 +40,18 @@ pub data Frame { start: Int, end: Int }
 data Counts {
   first: Int = 0,
   second: Int = 0,
+  possible: Int = 0,  // The user didn't find it absent.
   real: Int = 0,
-  disputed: Int = 0,
+  open: Int = 0,
   punched: Int = 0,         // Neither reader saw filler.
-  surely_punched: Int = 0,  // They agree on what they saw instead.
+  surely_punched: Int = 0,  // They agree on what they saw instead, or the user checked it.
 }
 
 pub type Scorer {
   slots: [Slot],
   layout: Layout,
   limit: Int,
-  first: List<u8>,
+  first: List<u8>,  // Each reading has the answers put into it.
   second: List<u8>,
   before: List<Counts>,
 }
@@ -60,24 +60,25 @@ pub fn Scorer.new(slots: [Slot], layout: Layout, max_alternatives: Int) -> Score
   var counts = Counts {}
   var before: List<Counts> = [counts]
   for slot in slots {
-    counts.first += Int(slot.row.first is not none)
-    counts.second += Int(slot.row.second is not none)
-    counts.real += Int(not slot.row.is_repeat)
-    counts.disputed += Int(not slot.row.is_agreed())
-    is_punched = not shows(slot, layout.leader) and not shows(slot, layout.gap)
+    counts.first += Int(slot.corrected(:first) is not none)
+    counts.second += Int(slot.corrected(:second) is not none)
+    counts.possible += Int(not slot.is_absent())
+    counts.real += Int(if slot.is_checked { not slot.is_absent() } else { not slot.row.is_repeat })
+    counts.open += Int(slot.is_open())
+    is_punched =
+      not slot.is_absent() and not shows(slot, layout.leader) and not shows(slot, layout.gap)
     counts.punched += Int(is_punched)
-    counts.surely_punched += Int(is_punched and slot.row.is_agreed())
+    counts.surely_punched += Int(is_punched and not slot.is_open())
     before.push(counts)
   }
 
-  aligned = slots.map(slot => slot.row)
   Scorer {
     slots,
     layout,
     // With more alternatives than this, one would pass by chance, which is no evidence.
     limit: min(max_alternatives, 1 << (layout.checksum_bits() - 1)),
-    first: reading(aligned, :first),
-    second: reading(aligned, :second),
+    first: slots.filter_map(slot => slot.corrected(:first)),
+    second: slots.filter_map(slot => slot.corrected(:second)),
     before,
   }
 }
@@ -140,7 +141,7 @@ fn Scorer.capped_if_blank(self, frame: Frame, score: Int) -> Int {
 }
 
 fn Scorer.can_have_size(self, frame: Frame, size: Int) -> Bool {
-  rows = frame.end - frame.start
+  rows = @before[frame.end].possible - @before[frame.start].possible
   paired = @readings(frame).sum(bytes => bytes.size) - rows
   paired <= size <= rows
 }
@@ -166,9 +167,9 @@ fn Scorer.score_checksum(self, frame: Frame, size: Int, is_quick: Bool) -> Int {
     return pass_score
   }
 
-  disputed = @before[frame.end].disputed - @before[frame.start].disputed
-  if disputed == 0 { return failed_score }
-  if is_quick and disputed >= (quick_rows / size).bit_width() { return untried_score }
+  open = @before[frame.end].open - @before[frame.start].open
+  if open == 0 { return failed_score }
+  if is_quick and open >= (quick_rows / size).bit_width() { return untried_score }
 
   finding = alternatives.judge(@slots[frame.start..frame.end], @layout, @limit)
   match finding.verdict {

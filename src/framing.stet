@@ -176,7 +176,14 @@ fn explore(tape: [Slot], layout: Layout, max_alternatives: Int) -> Paths {
 fn filler_score(slot: Slot, filler: u8?) -> Int? {
   if shows(slot, filler) { return 0 }
   if filler is none { return none }
-  if slot.is_open() or slot.is_absent() { evidence.misread_filler_score } else { none }
+
+  // An absent row is free in a block too. A repeat of data stays with the block that it came from.
+  if slot.is_absent() {
+    is_repeated_data = slot.row.is_repeat and (slot.row.first else slot.row.second) != filler
+    return if is_repeated_data { evidence.misread_filler_score } else { 0 }
+  }
+
+  if slot.is_open() { evidence.misread_filler_score } else { none }
 }
 
 fn Paths.best_spans(self) -> List<Span> {

@@ -85,6 +85,7 @@ fn is_contested(tape: [Slot], span: Span, picks: [Pick], layout: Layout, limit: 
     any rival in span.rivals { may_differ(tape, rival, picks, layout, limit) }
   }
 
+  if not tape[span.frame.start..span.frame.end].any(slot => slot.is_open()) { return false }
   for rival in span.rivals {
     finding = judge(tape[rival.start..rival.end], layout, limit)
     if finding.verdict == :too_many { return true }
@@ -93,7 +94,7 @@ fn is_contested(tape: [Slot], span: Span, picks: [Pick], layout: Layout, limit: 
       for offset, pick in picks {
         at = span.frame.start + offset
         is_the_same = rival.start <= at < rival.end and other[at - rival.start] == pick
-        if not is_the_same and not tape[at].row.is_agreed() { return true }
+        if not is_the_same and tape[at].is_open() { return true }
       }
     }
   }

@@ -36,6 +36,19 @@ test "a block isn't recovered if it has another answer with its end moved" {
     == :unsure_ends
 }
 
+test "a block's ends aren't in doubt once its disputed rows are checked" {
+  var tape = slots_of([(1, 1), (2, none), (3, 3), (4, 9)])
+  span = Span {
+    kind: :block,
+    frame: Frame { start: 0, end: 3 },
+    rivals: [Frame { start: 1, end: 4 }],
+  }
+
+  expect examine(tape, span, three_rows, 1) is :block(Finding { verdict: :unsure_ends, .. })
+  tape[1] = Slot.checked(tape[1].row, 2)
+  expect examine(tape, span, three_rows, 1) is :block(Finding { verdict: :recovered, .. })
+}
+
 test "a rival that settles the disputes the same way is no objection" {
   shifted = Frame { start: 1, end: 4 }
   expect first_block([(0, 0), (2, 7), (2, 2), (4, 4)], [shifted]).verdict() == :recovered

@@ -476,3 +476,66 @@ test "the blocks on each side of a long tear are intact, even near the end of th
       + List.filled(40 - kept_before - torn_blocks, Verdict.intact)
   expect recovery.bytes() == tape
 }
+
+fn answer(reader: Reader, offset: Size, pick: u8?) -> Answer {
+  Answer { reader, offset, pick, line: 1 }
+}
+
+test "a block is placed without the rows that were found absent, however many it has" {
+  layout = Layout { ..plain, checksum: :crc16_arc }
+  tape = punch(layout, 3)
+  longer = tape[..30] + "garbage".bytes + tape[30..]
+  expect not recover(longer, tape, layout, 4096).is_complete()
+
+  recovery = recover(
+    longer,
+    tape,
+    layout,
+    1,
+    checked: List.filled_by(7, at => answer(:first, 30 + at, none)),
+  )
+  expect recovery.bytes() == tape and recovery.verdicts() == [:intact, :recovered, :intact]
+}
+
+test "a block is placed with the repeats that were found real" {
+  layout = Layout { ..plain, checksum: :crc16_arc }
+  run = tapes.sealed("abc".bytes + List.filled(12, u8('x')) + "def".bytes, layout)
+  tape = punch(layout, 1) + run + punch(layout, 1, seed: 2)
+  checked = List.filled_by(12, at => answer(:first, 23 + at, 'x'))
+  recovery = recover(tape, without(tape, 24, 11), layout, 1, checked: checked)
+  expect recovery.bytes() == tape and recovery.verdicts() == [:intact, :recovered, :intact]
+}
+
+test "a stall on a block's last row is still its fault once the repeat is found absent" {
+  layout = Layout { ..plain, leader: 0, gap: 0 }
+  tape = punch(layout, 2)
+  recovery = recover(with_repeat(tape, 39), tape, layout, 4096, checked: [answer(:first, 40, none)])
+  expect recovery.bytes() == tape and recovery.verdicts() == [:recovered, :intact]
+  expect recovery.habits.count(:first, :repeated_row) == 1
+}
+
+test "a speck that's found absent beside a block leaves the block intact" {
+  layout = Layout { ..plain, leader: 0, gap: 0 }
+  (tape, at) = (punch(layout, 2), each(40, 43))
+  specked = tape[..at] + [4] + tape[at..]
+  recovery = recover(specked, tape, layout, 4096, checked: [answer(:first, at, none)])
+  expect recovery.bytes() == tape and recovery.verdicts() == [:intact, :intact]
+}
+
+test "a speck that's found real is written, and isn't called filler" {
+  layout = Layout { ..plain, mark: [2], leader: 0, gap: 0 }
+  tape = punch(layout, 2)
+  specked = with_flip(tape, 5, holes: 4)
+  recovery =
+    recover(specked, each(tape, copy tape[10..]), layout, 4096, checked: [answer(:first, 5, 4)])
+  expect recovery.bytes() == specked and not recovery.is_complete()
+}
+
+test "checking a nearly blank block that one reader saw in a gap recovers it" {
+  layout = Layout { sizes: [16], checksum: :zero_sum, mark: [1, 0], leader: 0, gap: 0 }
+  before = punch(layout, 2)
+  tape = before + tapes.sealed([1] + List.filled(14, u8(0)), layout) + punch(layout, 2, seed: 2)
+  blanked = with_blank(tape, before.size, 16, 0)
+  recovery = recover(blanked, tape, layout, 4096, checked: [answer(:first, before.size, 1)])
+  expect recovery.bytes() == tape and recovery.is_complete()
+}
