@@ -3,16 +3,19 @@
 // No checksum covers filler, so any data that's taken for it is lost without a warning.
 import ./layout { Layout }
 import ./rows { Reader }
-import ./slots { Pick, Slot }
+import ./slots { Pick, Slot, kept }
 
 // A speck or a stuck hole is wrong at one hole, and two may coincide. Data soon uses more.
 const max_wrong_holes = 2
 const nearby_rows = 8
 
-// Returns whether the readers saw more in these rows than filler and its usual faults.
+// Returns whether the readers saw more in these rows than filler and its usual faults. A checked
+// row hides nothing.
 pub fn holds_data(span: [Slot], layout: Layout) -> Bool {
-  wrong =
-    span.map(slot => wrong_holes(slot.row.first, layout) | wrong_holes(slot.row.second, layout))
+  wrong = span.map(slot => {
+    wrong_holes(slot.corrected(:first), layout) | wrong_holes(slot.corrected(:second), layout)
+  })
+
   for at, holes in wrong {
     if holes == 0 { continue }
 
@@ -27,10 +30,12 @@ pub fn holds_data(span: [Slot], layout: Layout) -> Bool {
   false
 }
 
-// The tape has a mark, and one reading of these rows has a whole block in it.
+// The tape has a mark, and one reading of these rows has a whole block in it, either as it stands
+// or with the answers put in.
 pub spec fn hides_a_block(span: [Slot], layout: Layout) -> Bool {
   not layout.mark.is_empty() and any reader in Reader.all {
     has_block(span.filter_map(slot => slot.row.seen_by(reader)), layout)
+      or has_block(span.filter_map(slot => slot.corrected(reader)), layout)
   }
 }
 
@@ -57,12 +62,19 @@ pub fn hidden_blocks(span: [Slot], layout: Layout) -> List<HiddenBlock> {
 }
 
 fn blocks_seen_by(reader: Reader, span: [Slot], layout: Layout) -> List<HiddenBlock> {
+  as_seen = span.map(slot => slot.row.seen_by(reader))
+  corrected = span.map(slot => slot.corrected(reader))
+  found = blocks_in_rows(reader, as_seen, layout)
+  if corrected == as_seen { found } else { found + blocks_in_rows(reader, corrected, layout) }
+}
+
+fn blocks_in_rows(reader: Reader, picks: [Pick], layout: Layout) -> List<HiddenBlock> {
   var places = List<Int>()
-  for at, slot in span {
-    if slot.row.seen_by(reader) is not none { places.push(at) }
+  for at, pick in picks {
+    if pick is not none { places.push(at) }
   }
 
-  blocks_in(span.filter_map(slot => slot.row.seen_by(reader)), layout).map(((start, end)) => {
+  blocks_in(kept(picks), layout).map(((start, end)) => {
     HiddenBlock { reader, first_row: places[start], last_row: places[end - 1] }
   })
 }

@@ -428,6 +428,37 @@ test "the limit counts the alternatives that the answers leave" with scenarios {
   })
 }
 
+test "a gap isn't stray for garbled rows that were found blank or absent" with scenarios {
+  first = "@@@@APAPER Y@@@@@@@@ATAPE 1<@@Areader4@@@@"
+  second = "@@@@APAPER Y@@xy@@@@ATAPE 1<@7@Areader4@@@@"
+  with_tool(() => {
+    expect run_checked((first, second), "").stdout.count("stray rows") == 2
+    run = run_checked((first, second), "first 14 40\nsecond 15 40\nsecond 29 none\n")
+    expect run.exit_code == 0 and read_file("out") == first
+    expect checked_lines()[2] == ",,checked,,filler,,,29,0x37"
+  })
+}
+
+test "a block that one reader saw in a gap keeps it stray, and the answers are written"
+    with scenarios {
+  first = "@@@@APAPER Y@@A@@@@@@A@@ATAPE 1<@@Areader4@@@@"
+  second = "@@@@APAPER Y@@@@@@@@@@@@ATAPE 1<@@Areader4@@@@"
+  with_tool(() => {
+    run = run_checked((first, second), "first 14 40\nfirst 21 40\n")
+    expect run.exit_code == 1 and read_file("out") == second
+    expect checked_lines()[0] == "14,0x40,checked,,unresolved:stray,14,0x41,14,0x40"
+  })
+}
+
+test "a block in a gap that only passes with an answer isn't erased" with scenarios {
+  first = "@@@@APAPER Y@@A@@x@@@A@@ATAPE 1<@@Areader4@@@@"
+  second = "@@@@APAPER Y@@@@@@@@@@@@ATAPE 1<@@Areader4@@@@"
+  with_tool(() => {
+    run = run_checked((first, second), "first 17 40\n")
+    expect run.exit_code == 1 and read_file("out") == first.replace("x", "@")
+  })
+}
+
 test "a file with no answers checks 0 rows, whatever its comments hold" with scenarios {
   with_tool(() => {
     write_file("eye", concat(["# caf", [0xe9], "\n"]))
