@@ -1,6 +1,9 @@
+import random
 import ./alternatives { Verdict }
+import ./answers { Answer }
 import ./layout { Layout }
 import ./recovery as recovering
+import ./rows { Reader }
 import ./tapes { Flaws, misread, punch }
 
 test "a record of each kind of row, with the second reading reversed" {
@@ -45,6 +48,85 @@ test "the record lists each byte of all three files once, at its true offset" (
     listed = lines.filter_map(cells => (try cells[column].to_int(), "{cells[column + 1]}"))
     expect listed.sorted() == List.filled_by(file.size, at => (at, "0x{file[at].hex(2)}"))
   }
+}
+
+test "whatever the answers, each is written as given, and only those rows are called checked" (
+  seed: u16,
+  has_gap: Bool,
+  is_marked: Bool,
+) {
+  var rng = random.new(seed)
+  layout = Layout {
+    sizes: [8],
+    checksum: :sum,
+    leader: 0,
+    gap: if has_gap { 0 } else { none },
+    mark: if is_marked { [2] } else { [] },
+  }
+
+  flaws = Flaws { flip: 0.1, drop: 0.03, repeat: 0.03 }
+  tape = punch(layout, 4, seed)
+  var readings = [1, 2].map(offset => misread(tape, layout, flaws, Int(seed) + offset))
+  for edit read in readings {
+    if rng.chance(0.5) { read.reverse() }
+  }
+
+  // Each row is known by its offsets, which no answer changes.
+  limit = [1, 4, 64][rng.below(3)]
+  plain = recovering.recover(readings[0], readings[1], layout, limit)
+  var checked = List<Answer>(), expected = Map<(Int?, Int?), u8?>()
+  for origin in origins_of(plain) {
+    if rng.chance(0.6) { continue }
+    (first, second) = (origin.first, origin.second)
+    picks: [u8?] = [first?.byte, second?.byte, 0, u8(rng.below(256))]
+    pick = if first?.byte == second?.byte { picks[0] } else { picks[rng.below(4)] }
+    expected[(first?.offset, second?.offset)] = pick
+    var names = [(Reader.first, first), (Reader.second, second)].filter_map(((reader, place)) => {
+      Answer { reader, offset: (try place).offset, pick, line: 1 }
+    })
+
+    rng.shuffle(edit names)
+    checked.extend(names.first_items(rng.between(1, 2)))
+  }
+
+  rng.shuffle(edit checked)
+  recovered = recovering.recover(readings[0], readings[1], layout, limit, checked: checked)
+  expect recovered.unreliable_holes == plain.unreliable_holes
+  (text, output) = (csv(recovered), recovered.bytes())
+  var found = Map<(Int?, Int?), u8?>()
+  for line in text.lines()[1..] {
+    cells = line.split(',').list()
+    written = cells[0].to_int().map(offset => output[offset])
+    expect cells[6] != cells[8] or cells[1] == cells[6]
+    if cells[2] != "checked" { continue }
+    found[(cells[5].to_int(), cells[7].to_int())] = written
+    expect cells[4] != "filler" or (written else 0) == 0
+  }
+
+  expect found == expected
+  for piece in recovered.pieces {
+    if piece.verdict() is some(:intact | :recovered) {
+      block = piece.picks.filter_map(pick => pick)
+      expect block.size == 8 and block == tapes.sealed(block[..7], layout)
+      expect (piece.verdict() == :intact) == piece.slots.all(slot => slot.row.is_agreed())
+    }
+  }
+}
+
+test "confirming rows on which the readings agree changes nothing but their source" (seed: u16) {
+  layout = Layout { sizes: [8], checksum: :sum, leader: 0, gap: 0, mark: [2] }
+  flaws = Flaws { flip: 0.1, drop: 0.03, repeat: 0.03 }
+  tape = punch(layout, 4, seed)
+  first = misread(tape, layout, flaws, Int(seed) + 1)
+  second = misread(tape, layout, flaws, Int(seed) + 2)
+  plain = recovering.recover(first, second, layout, 16)
+  checked = origins_of(plain).filter(origin => origin.source == :both).filter_map(origin => {
+    place = try origin.first
+    Answer { reader: :first, offset: place.offset, pick: place.byte, line: 1 }
+  })
+
+  confirmed = recovering.recover(first, second, layout, 16, checked: checked)
+  expect csv(confirmed) == csv(plain).replace(",both,", ",checked,")
 }
 
 test "each status is spelled as README.md says" {
