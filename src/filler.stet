@@ -62,13 +62,21 @@ pub fn hidden_blocks(span: [Slot], layout: Layout) -> List<HiddenBlock> {
 }
 
 fn blocks_seen_by(reader: Reader, span: [Slot], layout: Layout) -> List<HiddenBlock> {
+  claim result.is_empty()
+    == not (has_block(span.filter_map(slot => slot.row.seen_by(reader)), layout)
+      or has_block(span.filter_map(slot => slot.corrected(reader)), layout))
+
   as_seen = span.map(slot => slot.row.seen_by(reader))
   corrected = span.map(slot => slot.corrected(reader))
+  prove kept(as_seen) == span.filter_map(slot => slot.row.seen_by(reader))
+  prove kept(corrected) == span.filter_map(slot => slot.corrected(reader))
   found = blocks_in_rows(reader, as_seen, layout)
   if corrected == as_seen { found } else { found + blocks_in_rows(reader, corrected, layout) }
 }
 
 fn blocks_in_rows(reader: Reader, picks: [Pick], layout: Layout) -> List<HiddenBlock> {
+  claim result.is_empty() == not has_block(kept(picks), layout)
+
   var places = List<Int>()
   for at, pick in picks {
     if pick is not none { places.push(at) }

@@ -110,7 +110,8 @@ pub fn origins_of(recovered: Recovery) -> List<Origin> {
   )
 
   (settled, direction) = (recovered.pieces, recovered.direction)
-  aligned = settled.flat_map(piece => piece.slots.map(slot => slot.row))
+  tape = settled.flat_map(piece => piece.slots)
+  aligned = tape.map(slot => slot.row)
   picks = settled.flat_map(piece => piece.picks)
   proof pieces_line_up(settled)
 
@@ -119,13 +120,13 @@ pub fn origins_of(recovered: Recovery) -> List<Origin> {
     places(aligned.map(row => row.first), direction.is_reversed(:first)),
     places(aligned.map(row => row.second), direction.is_reversed(:second)),
     parts_of(settled),
-    settled.flat_map(piece => piece.slots.map(slot => slot.is_checked)),
+    tape.map(slot => slot.is_checked),
   )
 
   proof columns_are_readings(aligned)
   prove every index, piece in settled {
     every at, slot in piece.slots {
-      aligned.get(slots_of(settled[..index]).size + at) == slot.row
+      tape.get(slots_of(settled[..index]).size + at) == slot
         and picks.get(slots_of(settled[..index]).size + at) == some(piece.picks[at])
     }
   } by {

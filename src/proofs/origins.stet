@@ -2,7 +2,6 @@
 part of origins
 
 proof fn pieces_line_up(settled: [Piece]) {
-  claim settled.flat_map(piece => piece.slots.map(slot => slot.row)) == rows_of(settled)
   claim settled.flat_map(piece => piece.picks).size == slots_of(settled).size
   claim settled.flat_map(piece => piece.picks).filter_map(pick => pick)
     == settled.flat_map(piece => piece.picks.filter_map(pick => pick))
