@@ -1,7 +1,7 @@
 // Reads what the user saw on the tape, in lines such as "first 15 54", and puts it in its rows.
 import ./description { parse_byte }
 import ./layout { Layout }
-import ./rows { Reader }
+import ./rows { Reader, Row, has_offset, rows_seen }
 import ./slots { Pick, Slot }
 
 // The offset is in the reader's own file, and the line is in the file of answers.
@@ -38,11 +38,62 @@ fn parse_answer(words: [Str], line: Int) -> Answer? {
   }
 }
 
+// The answer is about the row at `at`.
+pub spec fn is_about(
+  answer: Answer,
+  aligned: [Row],
+  at: Int,
+  is_first_reversed: Bool,
+  are_opposed: Bool,
+) -> Bool {
+  is_reversed = if answer.reader == :first {
+    is_first_reversed
+  } else {
+    is_first_reversed != are_opposed
+  }
+
+  has_offset(aligned, at, answer.reader, answer.offset, is_reversed)
+}
+
+// Each answer is the only choice of the row that it's about, and no other row is checked.
+pub spec fn are_applied(
+  given: [Answer],
+  tape: [Slot],
+  is_first_reversed: Bool,
+  are_opposed: Bool,
+) -> Bool {
+  aligned = tape.map(slot => slot.row)
+  (every answer in given {
+    any at in 0..tape.size {
+      is_about(answer, aligned, at, is_first_reversed, are_opposed)
+        and tape[at].is_checked
+        and tape[at].choices[0] == answer.pick
+    }
+  })
+    and every at, slot in tape {
+      not slot.is_checked or any answer in given {
+        is_about(answer, aligned, at, is_first_reversed, are_opposed)
+      }
+    }
+}
+
 // Checks the row that each answer names. The tape is in the first reading's order.
 pub fn apply(edit tape: List<Slot>, given: [Answer], are_opposed: Bool) {
+  proved require every slot in tape { not slot.is_checked }
+
+  claim if succeeds { are_applied(given, tape, false, are_opposed) }
+  claim tape.map(slot => slot.row) == (old tape).map(slot => slot.row)
+  claim every at, slot in tape { slot.is_checked or slot == (old tape)[at] }
+  claim if given.is_empty() { succeeds }
+
+  spec aligned = tape.map(slot => slot.row)
   first = rows_by_offset(tape, :first, is_reversed: false)
   second = rows_by_offset(tape, :second, is_reversed: are_opposed)
-  for answer in given {
+  for done, answer in given {
+    invariant tape.map(slot => slot.row) == aligned
+    invariant every at, slot in tape { slot.is_checked or slot == (old tape)[at] }
+    invariant are_applied(given[..done], tape, false, are_opposed)
+
     seen = if answer.reader == :first { first } else { second }
     at = seen.get(answer.offset) else {
       message = "the {answer.reader.name} reading ends before offset {answer.offset}"
@@ -53,15 +104,30 @@ pub fn apply(edit tape: List<Slot>, given: [Answer], are_opposed: Bool) {
       fail BadAnswer { line: answer.line, message }
     }
 
+    prove is_about(answer, aligned, at, false, are_opposed)
     tape[at] = Slot.checked(tape[at].row, answer.pick)
+    prove tape.map(slot => slot.row) == aligned
   }
 }
 
 // Returns the row that each byte of a reading's own file is in.
 fn rows_by_offset(tape: [Slot], reader: Reader, is_reversed: Bool) -> List<Int> {
+  spec aligned = tape.map(slot => slot.row)
+  claim result.size == rows_seen(aligned, reader)
+  claim every offset, at in result { has_offset(aligned, at, reader, offset, is_reversed) }
+
   var found = List<Int>()
   for at, slot in tape {
+    invariant found.size == rows_seen(aligned[..at], reader)
+    invariant every offset, row in found { has_offset(aligned, row, reader, offset, false) }
+
     if slot.row.seen_by(reader) is not none { found.push(at) }
+  }
+
+  prove every offset, at in found {
+    has_offset(aligned, at, reader, found.size - 1 - offset, true)
+  } by {
+    prove aligned == aligned[..at] + [aligned[at]] + aligned[at + 1..]
   }
 
   if is_reversed { found.reversed() } else { found }
@@ -76,4 +142,31 @@ fn objection(slot: Slot, pick: Pick) -> Text? {
 
   if slot.is_checked and pick != slot.choices[0] { return "this row already has another answer" }
   none
+}
+
+pub proof fn reversal_keeps_answers(given: [Answer], tape: [Slot], are_opposed: Bool) {
+  require are_applied(given, tape, false, are_opposed)
+  claim are_applied(given, tape.reversed(), true, are_opposed)
+
+  spec aligned = tape.map(slot => slot.row)
+  prove tape.reversed().map(slot => slot.row) == aligned.reversed()
+  prove every answer in given {
+    every at in 0..tape.size {
+      is_about(answer, aligned, at, false, are_opposed)
+        == is_about(answer, aligned.reversed(), tape.size - 1 - at, true, are_opposed)
+    }
+  } by {
+    reversal_keeps_offsets(aligned, at, answer.reader)
+  }
+}
+
+proof fn reversal_keeps_offsets(aligned: [Row], at: Int, reader: Reader) {
+  require 0 <= at < aligned.size
+
+  spec mirrored = aligned.size - 1 - at
+  claim rows_seen(aligned.reversed()[..mirrored], reader) == rows_seen(aligned[at + 1..], reader)
+  claim rows_seen(aligned.reversed()[mirrored + 1..], reader) == rows_seen(aligned[..at], reader)
+
+  prove aligned.reversed()[..mirrored] == aligned[at + 1..].reversed()
+  prove aligned.reversed()[mirrored + 1..] == aligned[..at].reversed()
 }

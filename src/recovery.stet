@@ -1,7 +1,7 @@
 // Takes two readings through every stage, from aligning them to choosing each byte.
 import ./align
 import ./alternatives { has_one_answer, is_disputed, is_sole_pass, is_sound, judge }
-import ./answers { Answer }
+import ./answers { Answer, are_applied }
 import ./counting { count_of_alternatives }
 import ./evidence { Frame }
 import ./filler { hides_a_block, omits_lone_specks }
@@ -107,6 +107,16 @@ pub fn recover(
     }
   }
 
+  // Each answer is its row's only choice, and no other row is checked.
+  claim if succeeds {
+    are_applied(
+      checked,
+      slots_of(result.pieces),
+      result.direction.is_first_reversed,
+      result.direction.are_opposed,
+    )
+  }
+
   // An unchecked row's choices include every mix of the holes at which the readings differ most
   // often.
   claim if succeeds {
@@ -195,7 +205,9 @@ pub fn recover(
   prove tape.map(slot => slot.row) == pairing.rows
 
   (direction, spans) = find_direction(tape, pairing.are_opposed, layout, limit, given)
+  proof answers.reversal_keeps_answers(checked, tape, pairing.are_opposed)
   if direction.is_first_reversed { tape.reverse() }
+  prove are_applied(checked, tape, direction.is_first_reversed, direction.are_opposed)
   prove tape.map(slot => slot.row)
     == if direction.is_first_reversed { pairing.rows.reversed() } else { pairing.rows }
   proof reading_reversed(pairing.rows, :first)

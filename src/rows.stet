@@ -24,3 +24,23 @@ pub fn Row.is_lone(self) -> Bool { @first is none or @second is none }
 pub fn reading(rows: [Row], reader: Reader) -> List<u8> {
   rows.filter_map(row => row.seen_by(reader))
 }
+
+// The row at `at` has the byte at this offset of the reader's own file.
+pub spec fn has_offset(
+  aligned: [Row],
+  at: Int,
+  reader: Reader,
+  offset: Int,
+  is_reversed: Bool,
+) -> Bool {
+  if not (0 <= at < aligned.size) or aligned[at].seen_by(reader) is none { return false }
+  if is_reversed {
+    offset == rows_seen(aligned[at + 1..], reader)
+  } else {
+    offset == rows_seen(aligned[..at], reader)
+  }
+}
+
+pub spec fn rows_seen(aligned: [Row], reader: Reader) -> Int {
+  aligned.count(row => row.seen_by(reader) is not none)
+}

@@ -53,7 +53,7 @@ pub spec fn has_every_mix(slot: Slot, unreliable: u8) -> Bool {
 // An unreliable hole adds choices and never removes one, since a block with fewer alternatives
 // would look more certain than it is.
 pub fn Slot.new(row: Row, unreliable: u8) -> Slot {
-  claim result.row == row and has_every_mix(result, unreliable)
+  claim result.row == row and not result.is_checked and has_every_mix(result, unreliable)
 
   var choices: List<Pick> = [row.first]
   choices.push_unique(row.second)
