@@ -2,12 +2,12 @@
 part proofs/origins
 
 import ./alternatives { Verdict }
-import ./answers { Answer }
+import ./answers { Answer, are_applied, is_about }
 import ./layout { Layout }
 import ./pieces { Piece, Status }
 import ./recovery { Direction, Recovery, Way, rows_of, slots_of, turned }
-import ./rows { Row, reading }
-import ./slots { Pick }
+import ./rows { Reader, Row, has_offset, reading, rows_seen }
+import ./slots { Pick, Slot }
 
 // A byte of a file.
 pub data Place { offset: Int, byte: u8 }
@@ -85,6 +85,66 @@ pub proof fn origins_are_true(
   }
 }
 
+// Whatever the answers are, they're refused or the origins show just them, each as it was given.
+pub proof fn answers_are_written(
+  first: [u8],
+  second: [u8],
+  layout: Layout,
+  limit: Int,
+  given: Way?,
+  checked: [Answer],
+) {
+  claim if recovery.recover(first, second, layout, limit, given, checked) returns recovered
+      and origins_of(recovered) returns origins {
+    shows_answers(origins, checked)
+  }
+
+  if recovery.recover(first, second, layout, limit, given, checked) returns recovered
+      and origins_of(recovered) returns origins {
+    applied_answers_show(origins, checked, slots_of(recovered.pieces), recovered.direction)
+  }
+}
+
+pub spec fn shows_answers(origins: [Origin], checked: [Answer]) -> Bool {
+  (every answer in checked {
+    any origin in origins {
+      is_named(origin, answer) and origin.source == :checked and origin.output?.byte == answer.pick
+    }
+  })
+    and every origin in origins {
+      origin.source != :checked or any answer in checked { is_named(origin, answer) }
+    }
+}
+
+spec fn is_named(origin: Origin, answer: Answer) -> Bool {
+  place = if answer.reader == :first { origin.first } else { origin.second }
+  place?.offset == answer.offset
+}
+
+// Each origin has its row's offsets and one of its choices, and is called checked if the row is.
+spec fn lies_on(origins: [Origin], tape: [Slot], direction: Direction) -> Bool {
+  aligned = tape.map(slot => slot.row)
+  origins.size == tape.size and every at, origin in origins {
+    (origin.source == :checked) == tape[at].is_checked
+      and tape[at].choices.has(origin.output?.byte)
+      and is_place_of(origin.first, aligned, at, :first, direction.is_reversed(:first))
+      and is_place_of(origin.second, aligned, at, :second, direction.is_reversed(:second))
+  }
+}
+
+spec fn is_place_of(
+  place: Place?,
+  aligned: [Row],
+  at: Int,
+  reader: Reader,
+  is_reversed: Bool,
+) -> Bool {
+  require 0 <= at < aligned.size
+
+  found = place else return aligned[at].seen_by(reader) is none
+  has_offset(aligned, at, reader, found.offset, is_reversed)
+}
+
 pub spec fn accounts_for(
   origins: [Origin],
   output: [u8],
@@ -100,6 +160,7 @@ pub spec fn accounts_for(
 pub fn origins_of(recovered: Recovery) -> List<Origin> {
   spec aligned_rows = rows_of(recovered.pieces)
   claim follows(result, recovered.pieces)
+  claim lies_on(result, slots_of(recovered.pieces), recovered.direction)
   claim every origin in result { has_true_source(origin) }
   claim accounts_for(
     result,
@@ -124,6 +185,14 @@ pub fn origins_of(recovered: Recovery) -> List<Origin> {
   )
 
   proof columns_are_readings(aligned)
+  proof picks_are_choices(settled)
+  prove every at, origin in origins {
+    is_place_of(origin.first, aligned, at, :first, direction.is_reversed(:first))
+      and is_place_of(origin.second, aligned, at, :second, direction.is_reversed(:second))
+  } by {
+    columns_count_rows(aligned, at)
+  }
+
   prove every index, piece in settled {
     every at, slot in piece.slots {
       tape.get(slots_of(settled[..index]).size + at) == slot
@@ -181,6 +250,17 @@ fn places(column: [u8?], is_reversed: Bool) -> List<Place?> {
     is_reversed,
   )
 
+  claim every at, place in result {
+    if place is some(found) {
+      found.offset
+        == if is_reversed {
+          bytes_in(column) - 1 - bytes_in(column[..at])
+        } else {
+          bytes_in(column[..at])
+        }
+    }
+  }
+
   size = column.count(seen => seen is not none)
   var found = List<Place?>(), done = 0
   for at, seen in column {
@@ -190,6 +270,18 @@ fn places(column: [u8?], is_reversed: Bool) -> List<Place?> {
     invariant every index, place in found.filter_map(place => place) {
       place.byte == column[..at].filter_map(byte => byte)[index]
         and place.offset == if is_reversed { size - 1 - index } else { index }
+    }
+
+    invariant done == bytes_in(column[..at])
+    invariant every index, place in found {
+      if place is some(known) {
+        known.offset
+          == if is_reversed {
+            size - 1 - bytes_in(column[..index])
+          } else {
+            bytes_in(column[..index])
+          }
+      }
     }
 
     offset = if is_reversed { size - 1 - done } else { done }

@@ -28,3 +28,47 @@ proof fn columns_are_readings(aligned: [Row]) {
 
   if aligned.last() is some(row) { columns_are_readings(aligned[..aligned.size - 1]) }
 }
+
+spec fn bytes_in(column: [u8?]) -> Int { column.count(seen => seen is not none) }
+
+proof fn columns_count_rows(aligned: [Row], at: Int) {
+  require 0 <= at < aligned.size
+
+  spec first = aligned.map(row => row.first)
+  spec second = aligned.map(row => row.second)
+  claim bytes_in(first[..at]) == rows_seen(aligned[..at], :first)
+  claim bytes_in(second[..at]) == rows_seen(aligned[..at], :second)
+  claim bytes_in(first) == bytes_in(first[..at + 1]) + rows_seen(aligned[at + 1..], :first)
+  claim bytes_in(second) == bytes_in(second[..at + 1]) + rows_seen(aligned[at + 1..], :second)
+
+  prove first[..at] == aligned[..at].map(row => row.first)
+  prove second[..at] == aligned[..at].map(row => row.second)
+  prove first[at + 1..] == aligned[at + 1..].map(row => row.first)
+  prove second[at + 1..] == aligned[at + 1..].map(row => row.second)
+}
+
+proof fn picks_are_choices(settled: [Piece]) {
+  claim slots.is_version(slots_of(settled), settled.flat_map(piece => piece.picks))
+  decreases settled.size
+
+  if settled.size > 0 { picks_are_choices(settled[..settled.size - 1]) }
+}
+
+proof fn applied_answers_show(
+  origins: [Origin],
+  checked: [Answer],
+  tape: [Slot],
+  direction: Direction,
+) {
+  require lies_on(origins, tape, direction)
+  require are_applied(checked, tape, direction.is_first_reversed, direction.are_opposed)
+  claim shows_answers(origins, checked)
+
+  spec aligned = tape.map(slot => slot.row)
+  prove every answer in checked {
+    every at, origin in origins {
+      is_named(origin, answer)
+        == is_about(answer, aligned, at, direction.is_first_reversed, direction.are_opposed)
+    }
+  }
+}
