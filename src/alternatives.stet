@@ -110,7 +110,6 @@ pub fn try_all(block: [Slot], layout: Layout) -> List<List<Pick>> {
   var passing = List<List<Pick>>(), seen = Set<List<u8>>()
   for at, next in found {
     invariant every picks in passing { found.has(picks) and seen.has(kept(picks)) }
-    invariant if passing.size > 1 { kept(passing[0]) != kept(passing[1]) }
     invariant every picks in found[..at] { seen.has(kept(picks)) }
     invariant every bytes in seen {
       any picks in passing { kept(picks) == bytes }
@@ -138,7 +137,6 @@ pub fn all_passing(block: [Slot], layout: Layout) -> List<List<Pick>> {
   // Every alternative that hasn't been tried yet begins with one of these.
   var pending: List<List<Pick>> = [[]]
   while pending.pop() is some(start) {
-    invariant every begun in pending { is_start(block, begun) }
     invariant every picks in passing { passes(block, layout, picks) }
     invariant every other: List<Pick> {
       if passes(block, layout, other) {

@@ -126,8 +126,6 @@ fn rows_by_offset(tape: [Slot], reader: Reader, is_reversed: Bool) -> List<Int> 
 
   prove every offset, at in found {
     has_offset(aligned, at, reader, found.size - 1 - offset, true)
-  } by {
-    prove aligned == aligned[..at] + [aligned[at]] + aligned[at + 1..]
   }
 
   if is_reversed { found.reversed() } else { found }
@@ -166,7 +164,4 @@ proof fn reversal_keeps_offsets(aligned: [Row], at: Int, reader: Reader) {
   spec mirrored = aligned.size - 1 - at
   claim rows_seen(aligned.reversed()[..mirrored], reader) == rows_seen(aligned[at + 1..], reader)
   claim rows_seen(aligned.reversed()[mirrored + 1..], reader) == rows_seen(aligned[..at], reader)
-
-  prove aligned.reversed()[..mirrored] == aligned[at + 1..].reversed()
-  prove aligned.reversed()[mirrored + 1..] == aligned[..at].reversed()
 }

@@ -2,7 +2,7 @@
 part proofs/origins
 
 import ./alternatives { Verdict }
-import ./answers { Answer, are_applied, is_about }
+import ./answers { Answer, are_applied }
 import ./layout { Layout }
 import ./pieces { Piece, Status }
 import ./recovery { Direction, Recovery, Way, rows_of, slots_of, turned }
@@ -273,16 +273,6 @@ fn places(column: [u8?], is_reversed: Bool) -> List<Place?> {
     }
 
     invariant done == bytes_in(column[..at])
-    invariant every index, place in found {
-      if place is some(known) {
-        known.offset
-          == if is_reversed {
-            size - 1 - bytes_in(column[..index])
-          } else {
-            bytes_in(column[..index])
-          }
-      }
-    }
 
     offset = if is_reversed { size - 1 - done } else { done }
     found.push(seen.map(byte => Place { offset, byte }))

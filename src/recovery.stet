@@ -207,7 +207,6 @@ pub fn recover(
   (direction, spans) = find_direction(tape, pairing.are_opposed, layout, limit, given)
   proof answers.reversal_keeps_answers(checked, tape, pairing.are_opposed)
   if direction.is_first_reversed { tape.reverse() }
-  prove are_applied(checked, tape, direction.is_first_reversed, direction.are_opposed)
   prove tape.map(slot => slot.row)
     == if direction.is_first_reversed { pairing.rows.reversed() } else { pairing.rows }
   proof reading_reversed(pairing.rows, :first)

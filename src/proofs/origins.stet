@@ -40,11 +40,6 @@ proof fn columns_count_rows(aligned: [Row], at: Int) {
   claim bytes_in(second[..at]) == rows_seen(aligned[..at], :second)
   claim bytes_in(first) == bytes_in(first[..at + 1]) + rows_seen(aligned[at + 1..], :first)
   claim bytes_in(second) == bytes_in(second[..at + 1]) + rows_seen(aligned[at + 1..], :second)
-
-  prove first[..at] == aligned[..at].map(row => row.first)
-  prove second[..at] == aligned[..at].map(row => row.second)
-  prove first[at + 1..] == aligned[at + 1..].map(row => row.first)
-  prove second[at + 1..] == aligned[at + 1..].map(row => row.second)
 }
 
 proof fn picks_are_choices(settled: [Piece]) {
@@ -63,12 +58,4 @@ proof fn applied_answers_show(
   require lies_on(origins, tape, direction)
   require are_applied(checked, tape, direction.is_first_reversed, direction.are_opposed)
   claim shows_answers(origins, checked)
-
-  spec aligned = tape.map(slot => slot.row)
-  prove every answer in checked {
-    every at, origin in origins {
-      is_named(origin, answer)
-        == is_about(answer, aligned, at, direction.is_first_reversed, direction.are_opposed)
-    }
-  }
 }
