@@ -377,12 +377,15 @@ fn can_pass_forward(
   layout: Layout,
   limit: Int,
 ) -> Bool {
+  blocks = forward.filter(span => span.kind == :block)
+  all_pass =
+    blocks.all(span => pieces.can_pass(tape[span.frame.start..span.frame.end], layout, limit))
+  if blocks.is_empty() or not all_pass { return false }
+
   middles =
     middles_of_blocks(tape.reversed(), backward, layout, limit).map(at => tape.size - 1 - at)
-  forward.any(span => span.kind == :block) and forward.all(span => match span.kind {
-    :filler => true
-    :stray => not middles.any(at => span.frame.start <= at < span.frame.end)
-    :block => pieces.can_pass(tape[span.frame.start..span.frame.end], layout, limit)
+  not forward.any(span => {
+    span.kind == :stray and middles.any(at => span.frame.start <= at < span.frame.end)
   })
 }
 
