@@ -63,3 +63,20 @@ resolved = [number for number, status in statuses.items() if not status.startswi
 assert len(statuses) == 940 and len(resolved) >= 930, collections.Counter(statuses.values())
 assert all(found[number] == blocks[number - 1] for number in resolved)
 assert run.returncode == (0 if len(resolved) == 940 else 1)
+
+# With every row of those blocks checked as it was written, none needs a second alternative.
+answered = [row for row in rows if row["block"] and int(row["block"]) in resolved]
+with open("eye", "w") as file:
+    for row in answered:
+        name = "first" if row["first_offset"] else "second"
+        print(name, row[f"{name}_offset"], row["byte"][2:] or "none", file=file)
+
+options = ["--checked", "eye", "--worklist", "--max-alternatives", "1"]
+run = subprocess.run(command + options, capture_output=True, text=True)
+assert f"Checked by eye: {len(answered):,} rows\n" in run.stdout, run.stdout[:500] + run.stderr
+with open("record") as file:
+    checked = [row for row in csv.DictReader(file) if row["source"] == "checked"]
+columns = ("byte", "block", "status", "first_offset", "second_offset")
+assert len(checked) == len(answered)
+for before, after in zip(answered, checked):
+    assert all(before[column] == after[column] for column in columns), (before, after)

@@ -26,17 +26,21 @@ expect_exit 0 --direction reversed b a layout --out out --record record
 # An input is safe under any other name.
 mkdir folder
 ln -s .. folder/up
-inputs=$(cat a b layout)
-for input in a b layout; do
+printf 'first 1 61\n' > eye
+expect_exit 0 --direction forward --checked eye a b layout --out out --record record
+grep -q '^1,0x61,checked,' record
+inputs=$(cat a b layout eye)
+for input in a b layout eye; do
   ln -s $input soft_$input
   ln $input hard_$input
   for name in soft_$input hard_$input folder/../$input folder/up/$input "$PWD/$input"; do
-    expect_exit 2 a b layout --out "$name" --record record
-    expect_exit 2 a b layout --out out --record "$name"
+    checked=$([ $input != eye ] || echo --checked eye)
+    expect_exit 2 a b layout $checked --out "$name" --record record
+    expect_exit 2 a b layout $checked --out out --record "$name"
   done
 done
 expect_exit 2 soft_a b layout --out a --record record
-[ "$(cat a b layout)" = "$inputs" ]
+[ "$(cat a b layout eye)" = "$inputs" ]
 
 # The bytes don't replace the record through a link to a file that doesn't exist yet.
 ln -s new_record to_record
