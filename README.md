@@ -61,7 +61,8 @@ rows that you haven't checked.
 That's a reading, an offset in its own file, and the true byte in hex, or `none` if the tape has no
 such row. An answer is its row's only choice, and is written wherever the row lies, even if neither
 reader saw that byte. The checksum still decides whether a block is recovered. You may confirm a row
-on which the readings agree, or give the same answer twice.
+on which the readings agree, or give the same answer twice. If a reader stalled, the extra row's
+answer is `none`, so count the equal rows there.
 
 These are bad input: a malformed line, an offset past the reading's end, a byte that needs more
 holes than the tape has, `none` for a row that both readers saw, another byte for a row on which
@@ -76,6 +77,8 @@ they agree, and a second, different answer for a row.
 - Two reversed readings aren't turned around if their blocks pass both ways, so they can exit with 0
   and be backward. Blocks often do with `xor` or `zero-sum` and no `mark`, so give `--direction` for
   such a tape.
+- The worklist has nothing for stray rows, or for a block that's `wrong_size` or `one_reading`. No
+  answer can add a row that both readers dropped, or mend one that they misread alike.
 - Two readings that each have only part of the tape, and share just a few blocks, may be paired
   wrongly.
 
@@ -118,18 +121,28 @@ one reader saw, and that was left out) or `checked` (your answer, with no offset
 | `unresolved:stray` | No block could be placed here. It may be a title, a tear, very heavy damage, or data that one reader saw in a leader or gap. |
 
 ## What's proved
-These hold for all readings, descriptions and limits. They don't say that a run ends, or never
-panics.
+These hold for all readings, descriptions, limits and answers, unless the input is refused. They
+don't say that a run ends, or never panics.
 
 **The rows**
 - Every row of both readings is in the recovery, once and in order, after any reversal.
 - A direction that's given is followed, and only then is it said to be given. With `xor` or
   `zero-sum` and no `mark` or `skip`, any other is assumed.
 - Readings that are the same are paired row for row. How any others are paired is only tested.
-- A byte on which the aligned readings agree is kept as it is. Any other has each hole as one of the
-  readers saw it, and a row is left out only if one of them didn't see it.
-- The choices for a row are each reader's version and every mix of its unreliable holes, each once.
-  The unreliable holes are those that the rule in NOTES.md gives.
+- A byte on which the aligned readings agree is kept as it is, whatever the answers. Any other that
+  isn't checked has each hole as one of the readers saw it. A row is left out only if one of them
+  didn't see it.
+- The choices for an unchecked row are each reader's version and every mix of its unreliable holes,
+  each once. The unreliable holes are those that the rule in NOTES.md gives.
+
+**Checking by eye**
+- Each answer is the only choice of the row at its offset, and is written as it was given. The
+  record calls just those rows checked. Reading the answers' file, and which answers are refused,
+  are only tested.
+- The rows chosen for the worklist are those that are described above, and no others. Naming and
+  printing them is only tested.
+- Once the rows listed for an ambiguous block are checked, at most one of the alternatives that it
+  had passes. An answer that's none of its row's choices makes new ones, which that doesn't cover.
 
 **The blocks,** wherever they were placed
 - A block is called recovered or intact only if what's written passes, no alternative with other
@@ -139,15 +152,17 @@ panics.
   The exception is `unsure_ends`: the block is disputed, and another stretch whose middle is inside
   it has too many alternatives, or passes with other bytes. Which stretches count is only tested.
 - Each other status of a block means what the table above says.
-- Filler holds no byte that the readers agreed on, other than the leader's or the gap's.
-- In filler, a row that only one reader saw is written if it's one of those bytes, and else left
-  out.
+- Filler holds no byte that the readers agreed on or that you checked, other than the leader's or
+  the gap's.
+- In filler, an unchecked row that only one reader saw is written if it's one of those bytes, and
+  else left out.
 - On a tape with a mark, neither reading of a leader, trailer or gap that's called filler has a
   whole block in it that passes, with two or more rows that are neither the leader's nor the gap's
-  byte. That such a block is written, and telling specks from other data there, are only tested.
+  byte. That's so with your answers put in, too. That such a block is written, and telling specks
+  from other data there, are only tested.
 
 **The files**
-- The recovery is made from the three files, the limit and the direction that the command line
+- The recovery is made from the files, the limit and the direction that the command line
   gives.
 - `--out` gets the recovery's bytes, and `--record` its record, which is saved first. Nothing else
   is saved.
@@ -157,7 +172,7 @@ panics.
   that isn't filler is intact or recovered, and the readings run the same way or their direction
   isn't assumed. With 2, nothing was saved. `--help` also exits with 0.
 
-**Checked on every run.** The program asks the system whether either output is one of the three
+**Checked on every run.** The program asks the system whether either output is one of the
 inputs, and whether the outputs are one file. It's proved that no file is saved until the system has
 said that it's none of the inputs, nor the bytes until it has said that they won't replace the
 record. That can't cover a file that another program moves or links in the meantime.
