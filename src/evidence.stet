@@ -3,6 +3,7 @@
 // A score is roughly the number of bits by which a block explains the rows better than junk would.
 // Scores only decide where the blocks lie. They never decide between a block's alternatives.
 import ./alternatives
+import ./filler { holds_data }
 import ./layout { Layout }
 import ./slots { Slot }
 
@@ -133,11 +134,20 @@ fn Scorer.capped_if_blank(self, frame: Frame, score: Int) -> Int {
   punched = to.punched - from.punched
   could_be_filler =
     to.surely_punched == from.surely_punched and 4 * punched <= frame.end - frame.start
-  if could_be_filler and (score <= 0 or punched <= 2) {
+  if could_be_filler and (score <= 0 or punched <= 2 or @is_lone_specks(frame)) {
     min(score, punched * misread_filler_score)
   } else {
     score
   }
+}
+
+// Rows that only one reader saw are never tried, so a speck that looks like the mark scores
+// above 0.
+fn Scorer.is_lone_specks(self, frame: Frame) -> Bool {
+  rows = @slots[frame.start..frame.end]
+  rows.all(slot => slot.row.is_lone())
+    and not @readings(frame).any(bytes => @layout.accepts(bytes))
+    and not holds_data(rows, @layout)
 }
 
 fn Scorer.can_have_size(self, frame: Frame, size: Int) -> Bool {

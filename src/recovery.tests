@@ -239,6 +239,15 @@ test "whatever specks a longer leader or trailer has, only blanks are written ar
   expect after is some(rest) and (before + rest).all(byte => byte == blank)
 }
 
+test "a speck that looks like the mark doesn't make a block of a leader that one reader read" {
+  layout = Layout { sizes: [24], checksum: :crc16_arc, mark: [2], leader: 0 }
+  tape = punch(layout, 3)
+  var leader = List.filled(60, u8(0))
+  for (at, speck) in [(10, u8(0x02)), (19, 0x40), (28, 0x02)] { leader[at] = speck }
+  recovery = recover(tape, leader + tape, layout, 4096)
+  expect recovery.is_complete() and recovery.bytes() == List.filled(57, u8(0)) + tape
+}
+
 test "a start mark on which a reader stalled isn't written twice" {
   layout = Layout { ..plain, mark: [2], leader: 0 }
   tape = punch(layout, 2)
