@@ -313,13 +313,26 @@ test "every block is resolved if it has at most one fault" (
     expected[block] = :recovered
   }
 
-  for edit read in readings {
-    if rng.chance(0.5) { read.reverse() }
+  ways = List.filled_by(2, _ => if rng.chance(0.5) { Way.reversed } else { Way.forward })
+  for at, way in ways {
+    if way == :reversed { readings[at].reverse() }
   }
 
-  recovery = recover(readings[0], readings[1], layout, 4096)
+  // About one tape in 1,000 has a stretch that passes backward, and may need its direction given.
+  backward = tape.reversed()
+  passes_backward =
+    List.filled_by(tape.size - 23, at => layout.accepts(backward[at..at + 24])).has(true)
+  given: Way? = if passes_backward { ways[0] } else { none }
+  recovery = recover(readings[0], readings[1], layout, 4096, given)
   expect recovery.verdicts() == expected and recovery.is_complete()
   expect recovery.bytes() == tape
+}
+
+test "a chance pass the wrong way leaves a short tape's direction assumed, and it isn't complete" {
+  layout = Layout { sizes: [24], checksum: :crc16_arc, leader: 0x80 }
+  backward = punch(layout, 1, seed: 43391).reversed()
+  recovery = recover(with_repeat(backward, 37), backward, layout, 4096)
+  expect recovery.direction.basis == :assumed and not recovery.is_complete()
 }
 
 test "stray rows keep a tape from being complete, though all its blocks pass" {
