@@ -80,8 +80,8 @@
 - Readings that run the same way aren't turned around if every block can pass forward. If backward
   would have been chosen, the direction is called assumed, which doesn't prevent an exit code of 0.
   A block can pass if an alternative that's tried does, or a reading as it stands. Stray rows, such
-  as a title, don't count against that unless they hold a block that can pass backward, with at least
-  two rows that aren't filler.
+  as a title, don't count against that unless they hold a block that can pass backward, with at
+  least two rows that aren't filler.
 - Readings that differ by up to five faults are paired from end to end, even on a nearly blank tape,
   unless sliding one along lines up more of their data. With more faults, such a tape may be
   taken for two leaders of different lengths, and then its blocks are left unresolved.
