@@ -1,13 +1,7 @@
 # Notes
 
 ## Open questions about the spec
-- **Should answers be able to clear a block that one reader saw in a gap?** They can't. Rule 8 goes
-  by each reading as it stands, so the gap stays stray, with an exit code of 1, even if all its rows
-  are checked and found blank. The answers are written.
-- **Does rule 13 cover an answer that's none of its row's choices?** Such a byte gives the block new
-  alternatives, and two of those can pass, by differing in rows that weren't listed. The block is
-  then ambiguous again, and the next worklist has those rows. To prevent that, the first worklist
-  would have to have every disputed row.
+None.
 
 ## Rules that must always hold
 1. A byte on which both aligned readings agree is never changed or left out, even by an answer.
@@ -19,9 +13,9 @@
    or is in a row that the user checked.
 5. The record accounts for every row of both readings, and says truly where each byte came from.
 6. The readings, the description and the answers are never overwritten.
-7. A recovery only exits with 0 if both outputs were saved, there's a block, and all that isn't
-   filler is intact or recovered. Data that both readers agree on, or that the user checked, is
-   never called filler.
+7. A recovery only exits with 0 if every output that was asked for was saved, there's a block, and
+   all that isn't filler is intact or recovered. Data that both readers agree on, or that the user
+   checked, is never called filler.
 8. On a tape with a mark, a leader, trailer or gap isn't called filler if either reading, as it
    stands, has a whole block inside it that passes, with at least two rows that are neither the
    leader's nor the gap's byte.
@@ -33,6 +27,10 @@
 12. The record calls a row checked only if the user gave it.
 13. Once every row that's listed for an ambiguous block has been checked, at most one of the
     alternatives that it had passes.
+14. The data is each block's recovered bytes, less its mark and checksum, once and in order, and
+    nothing else.
+15. Asking for the data changes nothing in the recovered tape, the record or the summary's other
+    lines.
 
 ## Other rules
 - Blocks that state their own length aren't read as such, though their sizes can be listed.
@@ -94,6 +92,11 @@
 - A long run of blocks that fail, or have too many alternatives to confirm their places, is reported
   as stray rows. So is a block with more than 256 repeated rows.
 - An empty reading is refused, and so is one with a byte that needs more holes than the tape has.
-- Existing outputs are replaced, the record first and then the bytes, each of them whole.
-- The two outputs can't be one file. If that only shows once the record exists, as with a link to a
-  new file, the record is kept, the bytes aren't written and the exit code is 3.
+- Existing outputs are replaced, the record first, then the bytes and then the data, each of them
+  whole.
+- No two outputs can be one file, and naming one twice is bad input. If that only shows once the
+  earlier one exists, as with a link to a new file, that one is kept, the later ones aren't written
+  and the exit code is 3.
+- A `--data` path that the system can't even look up, such as one that goes through a plain file,
+  counts as one that can't be written. So the other outputs are saved, and the exit code is 3. For
+  `--out` or `--record`, such a path is bad input.

@@ -79,6 +79,11 @@ they agree, and a second, different answer for a row.
   such a tape.
 - The worklist has nothing for stray rows, or for a block that's `wrong_size` or `one_reading`. No
   answer can add a row that both readers dropped, or mend one that they misread alike.
+- Answers don't clear a passing block that one reader saw in a gap. The gap stays stray, with an
+  exit code of 1, even if all its rows are checked and found blank. The answers are still written.
+- An answer that's none of its row's choices may need another worklist. It gives the block new
+  alternatives, and two of those can pass by differing in rows that weren't listed. The block is
+  then ambiguous again, and the next worklist has those rows.
 - Two readings that each have only part of the tape, and share just a few blocks, may be paired
   wrongly.
 
