@@ -41,6 +41,19 @@ No checksum covers the leader, the trailer and the gaps. A row there that only o
 left out, unless it's the leader's or the gap's byte. But if one of them may hide data, it's
 reported as stray, and what the reader saw is written.
 
+## Saving the data alone
+`--data FILE` also writes just the data: each block's bytes as they are in `--out`, in tape order,
+with nothing between them. A block loses as many of its first bytes as the `mark` has, and the
+checksum's one or two at its end. `skip` makes no difference. An unresolved block is cut the same
+way, whatever its bytes and its size, and counts even if nothing is left. Filler and stray rows give
+nothing, so with no block the file is empty. The summary gets a last line:
+
+    Data: 29 bytes from 5 blocks, 2 unresolved
+
+The file doesn't show where a block is unresolved, or where stray rows were left out, so read the
+summary if the exit code is 1. It's written after the other two outputs. If it can't be, they stay,
+there's no summary and the exit code is 3. Naming an input or another output is bad input.
+
 ## Checking rows by eye
 `--worklist` adds the rows that are worth looking at under each unresolved block:
 

@@ -8,6 +8,7 @@ import ./answers { Answer, BadAnswer }
 import ./description
 import ./layout { Layout }
 import ./origins { origins_of }
+import ./payload
 import ./record
 import ./recovery { Direction, Recovery, Way, is_all_resolved }
 import ./summary
@@ -24,6 +25,7 @@ data Options {
   description: cli.File,  // the tape's blocks, in lines such as "size 64" and "checksum sum"
   out: cli.File,  // where to write the recovered bytes
   record: cli.File,  // where to write the origin of each byte, as CSV
+  data: cli.File?,  // where to write the blocks' data alone, without marks and checksums
   max_alternatives: Limit = 4096,  // leave a block unresolved if it has more than this
   direction: Way?,  // which way the first reading ran
   worklist: Bool,  // list the rows to look at in each unresolved block
@@ -36,6 +38,7 @@ Options is cli.Cli {
   description as "DESCRIPTION",
   out as "-o --out FILE",
   record as "-r --record FILE",
+  data as "--data FILE",
   direction as "--direction",
   checked as "--checked FILE"
 }
@@ -72,6 +75,10 @@ fn refused(options: Options, answer: BadAnswer) -> Failure {
   :bad_input("{file}: line {answer.line}: {answer.message}")
 }
 
+fn inputs(options: Options) -> List<cli.File> {
+  [options.first, options.second, options.description] + [options.checked].filter_map(file => file)
+}
+
 // A reading may be the last that its tape will survive, so no output may replace one.
 fn refuse_overwriting(options: Options) {
   claim if succeeds {
@@ -86,13 +93,7 @@ fn refuse_overwriting(options: Options) {
       or io.is_within failed _
   }
 
-  for named in [
-    some(options.first),
-    some(options.second),
-    some(options.description),
-    options.checked,
-  ] {
-    input = named else continue
+  for input in inputs(options) {
     if is_one_file(options.out, input) { fail Failure.bad_input("--out would overwrite {input}") }
     if is_one_file(options.record, input) {
       fail Failure.bad_input("--record would overwrite {input}")
@@ -100,14 +101,28 @@ fn refuse_overwriting(options: Options) {
   }
 
   if is_one_file(options.out, options.record) { fail Failure.bad_input(same_outputs) }
+
+  // A path that can't be looked up mustn't cost the other outputs, so save_data reports that.
+  file = options.data else return
+  clash = data_clash(file, options) catch io.Error(_) { none }
+  if clash is some(message) { fail Failure.bad_input(message) }
+}
+
+// Says which of the other files the data would replace, if any.
+fn data_clash(file: cli.File, options: Options) -> Text? {
+  for input in inputs(options) {
+    if is_one_file(file, input) { return "--data would overwrite {input}" }
+  }
+
+  if is_one_file(file, options.out) { return "--data and --out are the same file" }
+  if is_one_file(file, options.record) { return "--data and --record are the same file" }
+  none
 }
 
 // Only is_within can compare files that don't exist yet, and only is_same_file sees hard links.
 fn is_one_file(first: cli.File, second: cli.File) -> Bool {
   (a, b) = (first.path(), second.path())
-  (io.is_same_file(a, b) or (io.is_within(a, b) and io.is_within(b, a))) catch e {
-    fail Failure.bad_input(e.unquoted())
-  }
+  io.is_same_file(a, b) or (io.is_within(a, b) and io.is_within(b, a))
 }
 
 // The record is saved first, so that recovered bytes never appear without it.
@@ -121,7 +136,20 @@ fn write_results(options: Options, recovered: Recovery, described: Layout) {
 
   io.save(options.out.path(), recovered.bytes())
   to_check = if options.worklist { worklist.rows_to_check(recovered, described) } else { [] }
-  io.write_stdout(summary.text(recovered, to_check, has_answers: options.checked is not none))
+  var report = summary.text(recovered, to_check, has_answers: options.checked is not none)
+  if options.data is some(file) {
+    contents = payload.data_of(recovered.pieces, described)
+    save_data(file, contents, options)
+    report.add(summary.data_line(recovered, contents.size))
+  }
+
+  io.write_stdout(report)
+}
+
+// This looks for a clash again, now that the other outputs exist.
+fn save_data(file: cli.File, contents: [u8], options: Options) {
+  if data_clash(file, options) is some(message) { fail Failure.write_failed("{file}: {message}") }
+  io.save(file.path(), contents)
 }
 
 // Returns whether the recovery is complete.
@@ -130,7 +158,7 @@ fn run(options: Options) -> Bool {
   first = read_reading(options.first, described)
   second = read_reading(options.second, described)
   checked = read_answers(options, described)
-  refuse_overwriting(options)
+  refuse_overwriting(options) catch io.Error(e) { fail Failure.bad_input(e.unquoted()) }
 
   recovered = recovery.recover(
     first, second, described, options.max_alternatives, options.direction, checked,
@@ -150,18 +178,19 @@ fn report_error(exit_code: u8, message: Str) -> u8 {
 }
 
 fn main() -> u8 {
-  // With 0 or 1 both outputs were saved, and it's 0 just if the whole tape was resolved, in a
+  // With 0 or 1 every output was saved, and it's 0 just if the whole tape was resolved, in a
   // direction that isn't in doubt.
   claim result > 1 or cli.read<Options> failed _ or any cli.read<Options> returned options {
-    any recovery.recover returned recovered {
+    any recovery.recover(_, _, described, _, _, _) returned recovered {
       has_saved_record(options, recovered)
         and has_saved_bytes(options, recovered)
+        and has_saved_any_data(options, recovered, described)
         and (result == 0) == (is_all_resolved(recovered.pieces) and is_trusted(recovered.direction))
     }
   }
 
-  // There's at most one recovery and two saves, and no save if the input is refused.
-  claim recovery.recover.calls.size <= 1 and io.save.calls.size <= 2
+  // There's at most one recovery, and no save if the input is refused.
+  claim recovery.recover.calls.size <= 1
   claim if result == 2 { io.save never called }
 
   options = cli.read<Options>("tworeads") catch e { return cli.report(e) }
@@ -235,25 +264,29 @@ spec fn were_answered(file: Path, checked: [Answer]) -> Bool {
   }
 }
 
-// What's saved is its record, and after that its bytes, each in the file that was named for it.
+// What's saved is its record, then its bytes and then its data if that was asked for, each once and
+// in the file that was named for it.
 claim before io.save(path, contents) {
   any cli.read<Options>(_, _, _, _, _) returned options {
-    any recovery.recover returned recovered {
-      (path == options.record.path() and is_record(contents, recovered))
-        or (path == options.out.path()
+    any recovery.recover(_, _, described, _, _, _) returned recovered {
+      match io.save.calls.size {
+        0 => path == options.record.path() and is_record(contents, recovered)
+        1 => path == options.out.path()
           and contents == recovered.bytes()
-          and has_saved_record(options, recovered))
+          and has_saved_record(options, recovered)
+        2 => options.data is some(file)
+          and path == file.path()
+          and contents == payload.data_of(recovered.pieces, described)
+          and has_saved_bytes(options, recovered)
+        else => false
+      }
     }
   }
 }
 
-// The bytes are only saved if the two outputs were found to differ once the record was there.
-claim before io.save(_, _) {
-  any cli.read<Options>(_, _, _, _, _) returned options {
-    after io.save returned _ {
-      io.is_same_file(options.out.path(), options.record.path()) returned false
-    }
-  }
+// An output is only saved if it was found to differ from each earlier one, once that was there.
+claim before io.save(path, _) {
+  after io.save(earlier, _) returned _ { io.is_same_file(path, earlier) returned false }
 }
 
 spec fn is_record(contents: [u8], recovered: Recovery) -> Bool {
@@ -269,5 +302,13 @@ spec fn has_saved_record(options: Options, recovered: Recovery) -> Bool {
 spec fn has_saved_bytes(options: Options, recovered: Recovery) -> Bool {
   any io.save(path, contents) returned _ {
     path == options.out.path() and contents == recovered.bytes()
+  }
+}
+
+spec fn has_saved_any_data(options: Options, recovered: Recovery, described: Layout) -> Bool {
+  if options.data is some(file) {
+    any io.save(path, contents) returned _ {
+      path == file.path() and contents == payload.data_of(recovered.pieces, described)
+    }
   }
 }

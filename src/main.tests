@@ -1,5 +1,7 @@
 // These tests run the real main on a simulated machine.
-import server/scenarios { CommandResult, check_concurrent, read_file, run_command, write_file }
+import server/scenarios {
+  CommandResult, check_concurrent, read_file, read_file_bytes, run_command, write_file,
+}
 
 // Two blocks, each of four letters and their xor.
 const tape = "Tape Reel>"
@@ -489,8 +491,197 @@ test "an output never replaces the answers" with scenarios {
   })
 }
 
+// The simulated machine has a folder called data, so the file has another name.
+const with_data = "{command} --data cut"
+const clean = "@@@@APAPER Y@@ATAPE 1<@@Areader4@@@@"
+
+// Runs a command with and without --data, and expects just the file and the last line to differ.
+fn run_for_data(first: Str, second: Str, layout: Str, options: Str = "") -> CommandResult {
+  run = run_on(first, second, layout, "{with_data} {options}".trim())
+  plain = run_command("a b layout -o plain_out -r plain_record {options}".trim())
+  expect read_file_bytes("out") == read_file_bytes("plain_out")
+  expect read_file("record") == read_file("plain_record")
+  expect run
+    == CommandResult { ..plain, stdout: "{plain.stdout}{run.stdout.lines().last() else ""}\n" }
+  run
+}
+
+test "--data saves the blocks without their filler, marks and checksums" with scenarios {
+  with_tool(() => {
+    run = run_for_data(clean, clean, marked)
+    expect read_file("cut") == "PAPER TAPE 1reader"
+    expect run.exit_code == 0 and run.stdout == """
+      Direction: neither reading is reversed
+      Rows: 36 the same, 0 different, 0 in only one reading
+      Unreliable holes: none
+      Faults in the 24 rows that could be checked: none
+      Blocks: 3 intact, 0 recovered, 0 unresolved
+      Wrote 36 bytes. Every block passes its checksum.
+      Data: 18 bytes from 3 blocks
+
+      """
+  })
+}
+
+test "the data has the recovered bytes, in tape order" with scenarios {
+  with_tool(() => {
+    run = run_for_data("@@@@4redaerA@@<1 EATA@@Y REPAPA@@@@", clean.replace("ade", "aee"), marked)
+    expect read_file("cut") == "PAPER TAPE 1reader"
+    expect run.exit_code == 0 and run.stdout == """
+      Direction: the first reading is reversed
+      Rows: 34 the same, 1 different, 1 in only one reading
+      Unreliable holes: none
+      Faults in the 24 rows that could be checked:
+                       first reader  second reader
+        dropped a row             1              0
+        added hole 1              0              1
+      Blocks: 1 intact, 2 recovered, 0 unresolved
+        block 2, 8 bytes at 14: recovered, 1 of 1 alternative passed
+        block 3, 8 bytes at 24: recovered, 1 of 2 alternatives passed
+      Wrote 36 bytes. Every block passes its checksum.
+      Data: 18 bytes from 3 blocks
+
+      """
+  })
+}
+
+test "unresolved blocks give their data, and are counted" with scenarios {
+  both = "@@@@APAPER YAchds dATAPE 1<Aredder4Aholes |@@@@"
+  with_tool(() => {
+    run = run_for_data(both, both, marked.replace("gap 40\n", ""))
+    expect read_file("cut") == "PAPER chds TAPE 1redderholes "
+    expect run.exit_code == 1 and run.stdout == """
+      Direction: neither reading is reversed
+      Rows: 47 the same, 0 different, 0 in only one reading
+      Unreliable holes: none
+      Faults in the 24 rows that could be checked: none
+      Blocks: 3 intact, 0 recovered, 2 unresolved
+        block 2, 7 bytes at 12: unresolved, no alternative has the size of a block
+        block 4, 8 bytes at 27: unresolved, it fails its checksum
+      Wrote 47 bytes. Disputed bytes in the unresolved parts are guesses.
+      Data: 29 bytes from 5 blocks, 2 unresolved
+
+      """
+  })
+}
+
+test "a title is no part of the data" with scenarios {
+  both = "@@@@the first of two reels@@@@@@{clean}"
+  with_tool(() => {
+    run = run_for_data(both, both, marked)
+    expect read_file("cut") == "PAPER TAPE 1reader"
+    expect run.exit_code == 1 and run.stdout == """
+      Direction: neither reading is reversed
+      Rows: 68 the same, 0 different, 0 in only one reading
+      Unreliable holes: none
+      Faults in the 24 rows that could be checked: none
+      Blocks: 3 intact, 0 recovered, 0 unresolved
+        stray rows, 22 bytes at 4: unresolved, no block could be placed here
+      Wrote 68 bytes. Disputed bytes in the unresolved parts are guesses.
+      Data: 18 bytes from 3 blocks
+
+      """
+  })
+}
+
+test "a mark and a checksum of two rows are cut, and the skipped row isn't" with scenarios {
+  both = "@@@@ABpunchyj_ABno0-G@@@@"
+  layout = "size 10 7\nchecksum crc16-xmodem\nmark 41 42\nskip 3\nleader 40\n"
+  with_tool(() => {
+    run = run_for_data(both, both, layout)
+    expect read_file("cut") == "punchyno0"
+    expect run.exit_code == 0 and run.stdout == """
+      Direction: neither reading is reversed
+      Rows: 25 the same, 0 different, 0 in only one reading
+      Unreliable holes: none
+      Faults in the 17 rows that could be checked: none
+      Blocks: 2 intact, 0 recovered, 0 unresolved
+      Wrote 25 bytes. Every block passes its checksum.
+      Data: 9 bytes from 2 blocks
+
+      """
+  })
+}
+
+test "the data has the user's answers" with scenarios {
+  layout = "size 3\nchecksum sum\nholes 7\nmark 41\nleader 40\n"
+  with_tool(() => {
+    write_file("eye", "first 5 23\n")
+    run = run_for_data("@@@@A!b@@@@", "@@@@A#d@@@@", layout, "--checked eye")
+    expect read_file("cut") == "#"
+    expect run.exit_code == 0 and run.stdout == """
+      Direction: neither reading is reversed
+      Rows: 9 the same, 2 different, 0 in only one reading
+      Checked by eye: 1 row
+      Unreliable holes: none
+      Faults in the 3 rows that could be checked:
+                       first reader  second reader
+        missed hole 2             1              0
+        added hole 2              1              0
+        missed hole 3             1              0
+      Blocks: 0 intact, 1 recovered, 0 unresolved
+        block 1, 3 bytes at 4: recovered, 1 of 2 alternatives passed
+      Wrote 11 bytes. Every block passes its checksum.
+      Data: 1 byte from 1 block
+
+      """
+  })
+}
+
+test "with no block, an empty file replaces the earlier data" with scenarios {
+  with_tool(() => {
+    write_file("cut", "old data")
+    run = run_for_data("@@@@@@@@@@@@", "@@@@@@@@@@@@", marked)
+    expect read_file("cut") == ""
+    expect run.exit_code == 1 and run.stdout == """
+      Direction: neither reading is reversed (assumed: the checksums don't show which end is the start)
+      Rows: 12 the same, 0 different, 0 in only one reading
+      Unreliable holes: none
+      Faults in the 0 rows that could be checked: none
+      Blocks: 0 intact, 0 recovered, 0 unresolved
+      Wrote 12 bytes. No block was found, so check the description.
+      Data: 0 bytes from 0 blocks
+
+      """
+  })
+}
+
+test "the data's line is last, even with a worklist" with scenarios {
+  with_tool(() => {
+    run = run_for_data(smudged.0, smudged.1, marked, "--worklist")
+    expect run.stdout.ends_with("guesses.\nData: 30 bytes from 5 blocks, 2 unresolved\n")
+  })
+}
+
+test "if the data can't be saved, the other outputs stay, and there's no summary" with scenarios {
+  (path, reason) = each(("nowhere/data", "no such file or folder"), ("a/data", "it isn't a folder"))
+  with_tool(() => {
+    expect run_on(clean, clean, marked, "{command} --data {path}")
+      == CommandResult { exit_code: 3, stderr: "tworeads: {path}: {reason}\n" }
+    expect read_file("out") == clean and (read_file("record") else "").count(",both,") == clean.size
+  })
+}
+
+test "the data never replaces an input, or another output" with scenarios {
+  with_tool(() => {
+    write_file("eye", "first 1 61\n")
+    for input in ["a", "b", "layout", "eye"] {
+      expect refusal("{command} --checked eye --data ./{input}")
+        == "tworeads: --data would overwrite {input}\n"
+    }
+
+    for output in ["out", "record"] {
+      expect refusal("{command} --data ./{output}")
+        == "tworeads: --data and --{output} are the same file\n"
+    }
+
+    expect read_file("eye") == "first 1 61\n"
+  })
+}
+
 test "the same command can run twice at once" with scenarios {
-  with_tool(() => check_concurrent(command, command))
+  arguments = each(command, with_data)
+  with_tool(() => check_concurrent(arguments, arguments))
 }
 
 test "whatever fails, the inputs are safe, each output is whole, and the record comes first"
@@ -513,5 +704,23 @@ test "whatever fails, the inputs are safe, each output is whole, and the record 
     expect has_bytes or read_file("out") == earlier_out
     expect has_record or (not has_bytes and read_file("record") == earlier_record)
     expect has_bytes or run.exit_code != 0
+  })
+}
+
+test "whatever fails, the data is whole, and comes after the other outputs and before the summary"
+    with scenarios {
+  had_data = each(false, true)
+  with_tool(() => {
+    expect run_command("a b layout -o good_out -r good_record").exit_code == 0
+    if had_data { write_file("cut", "earlier data") }
+    (inputs_before, earlier) = (["a", "b", "layout"].map(name => read_file(name)), read_file("cut"))
+    run = simulate(() => run_command(with_data))
+
+    expect ["a", "b", "layout"].map(name => read_file(name)) == inputs_before
+    if read_file("cut") == "TapeReel" {
+      expect read_file("out") == tape and read_file("record") == read_file("good_record")
+    } else {
+      expect read_file("cut") == earlier and run.exit_code != 0 and run.stdout == ""
+    }
   })
 }

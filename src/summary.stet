@@ -25,6 +25,14 @@ pub fn text(recovery: Recovery, worklist: [Origin] = [], has_answers: Bool = fal
   (lines + details(recovery, worklist) + [conclusion(recovery)]).join("\n") + "\n"
 }
 
+// Returns the line that follows the summary if the data was saved. `size` is the data's, in bytes.
+pub fn data_line(recovery: Recovery, size: Size) -> Text {
+  verdicts = recovery.pieces.filter_map(piece => piece.verdict())
+  unresolved = verdicts.count(verdict => not verdict.is_resolved)
+  ending = if unresolved == 0 { "" } else { ", {unresolved} unresolved" }
+  "Data: {size.with_noun("byte")} from {verdicts.size.with_noun("block")}{ending}\n"
+}
+
 fn describe_direction(direction: Direction) -> Text {
   found = match (direction.is_reversed(:first), direction.is_reversed(:second)) {
     (false, false) => "neither reading is reversed"

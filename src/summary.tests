@@ -1,6 +1,10 @@
 import ./alternatives { Verdict }
+import ./habits { Habits }
 import ./layout { Layout }
+import ./pieces
 import ./recovery as recovering
+import ./rows { Row }
+import ./slots { Slot }
 import ./tapes { punch, with_flip, with_repeat, without }
 
 const described = Layout { sizes: [16], checksum: :crc16_arc }
@@ -63,4 +67,13 @@ test "only a resolved block is called intact or recovered" {
       "unresolved, only one reading has it",
       "unresolved, 1 of 8 alternatives passed, but where it starts and ends is in doubt",
     ]
+}
+
+test "a block that gives no data still counts" {
+  block = [Slot(Row { first: 1, second: 1 }, 0)]
+  short = pieces.settle(block, :block(Finding { verdict: :wrong_size }), Habits(), described)
+  tape = punch(described, 2)
+  var recovered = recovering.recover(tape, tape, described, 4096)
+  recovered.pieces.push(short)
+  expect data_line(recovered, 28) == "Data: 28 bytes from 3 blocks, 1 unresolved\n"
 }
