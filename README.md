@@ -182,18 +182,23 @@ don't say that a run ends, or never panics.
 **The files**
 - The recovery is made from the files, the limit and the direction that the command line
   gives.
-- `--out` gets the recovery's bytes, and `--record` its record, which is saved first. Nothing else
-  is saved.
+- `--record` gets the recovery's record, then `--out` its bytes, and then `--data`, if it's given,
+  its data. Nothing else is saved.
+- The data is each block's recovered bytes, less its mark and checksum, once and in order, and
+  nothing else.
+- Asking for the data doesn't change the recovery, its bytes or its record, and only adds to the end
+  of the summary. The summary isn't printed until every output is saved. The wording of the data's
+  line, and its counts of blocks, are only tested.
 - The record has a line for each aligned row. It lists every byte of both readings and of the output
   once, at its true offset, with its true source, block and status.
-- With an exit code of 0 or 1, both files were saved. It's then 0 just if there's a block, all
+- With an exit code of 0 or 1, every output was saved. It's then 0 just if there's a block, all
   that isn't filler is intact or recovered, and the readings run the same way or their direction
   isn't assumed. With 2, nothing was saved. `--help` also exits with 0.
 
-**Checked on every run.** The program asks the system whether either output is one of the
-inputs, and whether the outputs are one file. It's proved that no file is saved until the system has
-said that it's none of the inputs, nor the bytes until it has said that they won't replace the
-record. That can't cover a file that another program moves or links in the meantime.
+**Checked on every run.** The program asks the system whether any output is one of the inputs, and
+whether two outputs are one file. It's proved that no file is saved until the system has said that
+it's none of the inputs, and none of the outputs that were saved before it. That can't cover a file
+that another program moves or links in the meantime.
 
 **Only tested**
 - Whether some bytes pass: the size, the mark and the checksums' arithmetic. The proofs take that as
@@ -206,6 +211,7 @@ record. That can't cover a file that another program moves or links in the meant
 - The readers' habits, the guesses in unresolved parts, and the choice for a row of filler that the
   readers saw differently.
 - Reading the description, refusing bad input, the record's header and the printed summary.
+- That data which can't be saved leaves the other outputs, with an exit code of 3.
 - That each output is whole, and the inputs unharmed, after a kill, a power cut or a failing disk.
 
 Passing a checksum doesn't prove that a block is what was punched. NOTES.md says when it may not be.

@@ -7,7 +7,7 @@ import system
 import ./answers { Answer, BadAnswer }
 import ./description
 import ./layout { Layout }
-import ./origins { origins_of }
+import ./origins { Origin, origins_of }
 import ./payload
 import ./record
 import ./recovery { Direction, Recovery, Way, is_all_resolved }
@@ -287,6 +287,44 @@ claim before io.save(path, contents) {
 // An output is only saved if it was found to differ from each earlier one, once that was there.
 claim before io.save(path, _) {
   after io.save(earlier, _) returned _ { io.is_same_file(path, earlier) returned false }
+}
+
+// The summary is only printed once every output was saved. All that --data does to it is to add
+// the last line.
+claim before io.write_stdout(printed) {
+  any cli.read<Options>(_, _, _, _, _) returned options {
+    any recovery.recover(_, _, described, _, _, _) returned recovered {
+      has_saved_bytes(options, recovered)
+        and has_saved_any_data(options, recovered, described)
+        and any summary.text(summed_up, to_check, has_answers) returned lines {
+          summed_up == recovered
+            and is_worklist(to_check, options, recovered, described)
+            and has_answers == (options.checked is not none)
+            and if options.data is none {
+              printed == lines.bytes
+            } else {
+              any summary.data_line(counted, size) returned line {
+                counted == recovered
+                  and size == payload.data_of(recovered.pieces, described).size
+                  and printed == lines.bytes + line.bytes
+              }
+            }
+        }
+    }
+  }
+}
+
+spec fn is_worklist(
+  to_check: [Origin],
+  options: Options,
+  recovered: Recovery,
+  described: Layout,
+) -> Bool {
+  if options.worklist {
+    to_check == worklist.rows_to_check(recovered, described)
+  } else {
+    to_check.is_empty()
+  }
 }
 
 spec fn is_record(contents: [u8], recovered: Recovery) -> Bool {
