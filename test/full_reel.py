@@ -39,7 +39,7 @@ for name, contents in files.items():
         file.write(contents)
 
 command = [os.environ["PROGRAM"], *files, "--out", "out", "--record", "record"]
-run = subprocess.run(command, capture_output=True, text=True)
+run = subprocess.run(command + ["--data", "data"], capture_output=True, text=True)
 assert "Direction: the first reading is reversed\n" in run.stdout, run.stdout[:500] + run.stderr
 assert "Unreliable holes: hole 3 (" in run.stdout, run.stdout[:500]
 
@@ -63,6 +63,12 @@ resolved = [number for number, status in statuses.items() if not status.startswi
 assert len(statuses) == 940 and len(resolved) >= 930, collections.Counter(statuses.values())
 assert all(found[number] == blocks[number - 1] for number in resolved)
 assert run.returncode == (0 if len(resolved) == 940 else 1)
+
+data = b"".join(block[:-2] for block in found.values())
+with open("data", "rb") as file:
+    assert file.read() == data
+ending = f", {940 - len(resolved)} unresolved" if len(resolved) < 940 else ""
+assert run.stdout.endswith(f"\nData: {len(data):,} bytes from 940 blocks{ending}\n"), run.stdout[-200:]
 
 # With every row of those blocks checked as it was written, none needs a second alternative.
 answered = [row for row in rows if row["block"] and int(row["block"]) in resolved]

@@ -37,6 +37,7 @@ for input in a b layout eye; do
     checked=$([ $input != eye ] || echo --checked eye)
     expect_exit 2 a b layout $checked --out "$name" --record record
     expect_exit 2 a b layout $checked --out out --record "$name"
+    expect_exit 2 a b layout $checked --out out --record record --data "$name"
   done
 done
 expect_exit 2 soft_a b layout --out a --record record
@@ -50,6 +51,33 @@ expect_exit 3 a b layout --out new_out --record to_out
 [ "$(cat errors)" = 'tworeads: --out and --record are the same file' ]
 grep -q '^offset,' new_record
 grep -q '^offset,' new_out
+
+# Nor does the data replace another output, through a link in either direction.
+for output in out record; do
+  ln -s $output link_to_$output
+  ln $output twin_of_$output
+  expect_exit 2 a b layout --out out --record record --data link_to_$output
+  expect_exit 2 a b layout --out out --record record --data twin_of_$output
+  rm out record
+  expect_exit 3 a b layout --out out --record record --data link_to_$output
+  [ "$(cat errors)" = "tworeads: link_to_$output: --data and --$output are the same file" ]
+  [ "$(cat out)" = 'Tape Reel>' ]
+  grep -q '^offset,' record
+done
+ln -s new_data to_data
+expect_exit 3 a b layout --out to_data --record record --data new_data
+[ "$(cat new_data)" = 'Tape Reel>' ]
+
+# However the data's path is wrong, the other outputs are saved.
+ln -s loop loop
+for name in nowhere/data a/data folder loop "$(printf '%0300d' 0)"; do
+  rm out record
+  expect_exit 3 a b layout --out out --record record --data "$name"
+  grep -q "^tworeads: $name: " errors
+  [ ! -s printed ]
+  [ "$(cat out)" = 'Tape Reel>' ]
+  grep -q '^offset,' record
+done
 
 expect_exit 0 --help
 grep -q usage printed
