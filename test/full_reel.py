@@ -68,7 +68,7 @@ data = b"".join(block[:-2] for block in found.values())
 with open("data", "rb") as file:
     assert file.read() == data
 ending = f", {940 - len(resolved)} unresolved" if len(resolved) < 940 else ""
-assert run.stdout.endswith(f"\nData: {len(data):,} bytes from 940 blocks{ending}\n"), run.stdout[-200:]
+assert run.stdout.splitlines()[-1] == f"Data: {len(data):,} bytes from 940 blocks{ending}"
 
 # With every row of those blocks checked as it was written, none needs a second alternative.
 answered = [row for row in rows if row["block"] and int(row["block"]) in resolved]
