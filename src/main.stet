@@ -75,8 +75,9 @@ fn refused(options: Options, answer: BadAnswer) -> Failure {
   :bad_input("{file}: line {answer.line}: {answer.message}")
 }
 
-fn inputs(options: Options) -> List<cli.File> {
-  [options.first, options.second, options.description] + [options.checked].filter_map(file => file)
+// This is an array, since the proof that none is overwritten is far quicker with a fixed size.
+fn inputs(options: Options) -> [cli.File?; 4] {
+  [some(options.first), some(options.second), some(options.description), options.checked]
 }
 
 // A reading may be the last that its tape will survive, so no output may replace one.
@@ -93,7 +94,8 @@ fn refuse_overwriting(options: Options) {
       or io.is_within failed _
   }
 
-  for input in inputs(options) {
+  for named in inputs(options) {
+    input = named else continue
     if is_one_file(options.out, input) { fail Failure.bad_input("--out would overwrite {input}") }
     if is_one_file(options.record, input) {
       fail Failure.bad_input("--record would overwrite {input}")
@@ -110,7 +112,8 @@ fn refuse_overwriting(options: Options) {
 
 // Says which of the other files the data would replace, if any.
 fn data_clash(file: cli.File, options: Options) -> Text? {
-  for input in inputs(options) {
+  for named in inputs(options) {
+    input = named else continue
     if is_one_file(file, input) { return "--data would overwrite {input}" }
   }
 
