@@ -142,42 +142,51 @@ one reader saw, and that was left out) or `checked` (your answer, with no offset
 These hold for all readings, descriptions, limits and answers, unless the input is refused. They
 don't say that a run ends, or never panics.
 
+**It isn't proved that the readings are lined up rightly, or that the blocks are found in the right
+places.** The rules below are about the rows as they were paired, and the blocks as they were
+placed. So a run can keep them all, exit with 0, and still lose a block or give the wrong data, even
+from two faultless readings. REVIEWS.md has examples.
+
 **The rows**
 - Every row of both readings is in the recovery, once and in order, after any reversal.
-- A direction that's given is followed, and only then is it said to be given. With `xor` or
-  `zero-sum` and no `mark` or `skip`, any other is assumed.
-- Readings that are the same are paired row for row. How any others are paired is only tested.
+- `--direction` is followed, and without it the direction is never called given. With `xor` or
+  `zero-sum` and no `mark` or `skip`, it's then always called assumed.
+- Readings that are the same are paired row for row.
 - A byte on which the aligned readings agree is kept as it is, whatever the answers. Any other that
   isn't checked has each hole as one of the readers saw it. A row is left out only if one of them
   didn't see it.
-- The choices for an unchecked row are each reader's version and every mix of its unreliable holes,
-  each once. The unreliable holes are those that the rule in NOTES.md gives.
+- The choices for an unchecked row are what each reader saw, and those bytes with any of their
+  unreliable holes as the other reader saw them. None is counted twice. The unreliable holes are
+  those that the rule in NOTES.md gives.
 
 **Checking by eye**
 - Each answer is the only choice of the row at its offset, and is written as it was given. The
   record calls just those rows checked. Reading the answers' file, and which answers are refused,
   are only tested.
-- The rows chosen for the worklist are those that are described above, and no others. Naming and
+- The worklist chooses the rows that "Checking rows by eye" says it does, and no others. Naming and
   printing them is only tested.
 - Once the rows listed for an ambiguous block are checked, at most one of the alternatives that it
   had passes. An answer that's none of its row's choices makes new ones, which that doesn't cover.
 
-**The blocks,** wherever they were placed
+**The blocks.** An alternative takes one choice for each row, and has a block's size.
 - A block is called recovered or intact only if what's written passes, no alternative with other
-  bytes does, and it has no more alternatives than the limit. They're counted exactly.
+  bytes does, and its alternatives, counted exactly, are within `--max-alternatives`.
 - It's called intact only if the readings agree on all of it, and recovered only if they don't.
-- A block that both readings have, that's within the limit and that has one answer is resolved.
-  The exception is `unsure_ends`: the block is disputed, and another stretch whose middle is inside
-  it has too many alternatives, or passes with other bytes. Which stretches count is only tested.
+- If both readings have a block, it's within that limit and only one set of bytes passes, it's
+  intact, recovered or `unsure_ends`.
+- A block is only `unsure_ends` if it's disputed, and at an overlapping place it would pass with
+  other bytes, or have too many alternatives. It isn't proved that every such block is flagged, and
+  one on which the readings agree never is.
 - Each other status of a block means what the table above says.
-- Filler holds no byte that the readers agreed on or that you checked, other than the leader's or
-  the gap's.
+- Filler holds no byte that the aligned readings agree on or that you checked, other than the
+  leader's or the gap's.
 - In filler, an unchecked row that only one reader saw is written if it's one of those bytes, and
   else left out.
-- On a tape with a mark, neither reading of a leader, trailer or gap that's called filler has a
-  whole block in it that passes, with two or more rows that are neither the leader's nor the gap's
-  byte. That's so with your answers put in, too. That such a block is written, and telling specks
-  from other data there, are only tested.
+- On a tape with a mark, a leader, trailer or gap isn't called filler if either reading has a whole
+  passing block in it, with or without your answers. That only covers a block with two or more rows
+  that are neither the leader's nor the gap's byte. One that's blank but for its mark can be lost,
+  even if both readers saw it. Writing a block that's found there, and telling specks from other
+  data, are only tested.
 
 **The files**
 - The recovery is made from the files, the limit and the direction that the command line
@@ -185,15 +194,16 @@ don't say that a run ends, or never panics.
 - `--record` gets the recovery's record, then `--out` its bytes, and then `--data`, if it's given,
   its data. Nothing else is saved.
 - The data is each block's recovered bytes, less its mark and checksum, once and in order, and
-  nothing else.
+  nothing else. Those are cut by position, so a misplaced block can lose data, and put leader or
+  its real checksum in the file.
 - Asking for the data doesn't change the recovery, its bytes or its record, and only adds to the end
   of the summary. The summary isn't printed until every output is saved. The wording of the data's
   line, and its counts of blocks, are only tested.
 - The record has a line for each aligned row. It lists every byte of both readings and of the output
   once, at its true offset, with its true source, block and status.
-- With an exit code of 0 or 1, every output was saved. It's then 0 just if there's a block, all
-  that isn't filler is intact or recovered, and the readings run the same way or their direction
-  isn't assumed. With 2, nothing was saved. `--help` also exits with 0.
+- With an exit code of 0 or 1, every output was saved, unless you asked for `--help`. It's 1 rather
+  than 0 in just three cases: no block was found, something is unresolved, or the readings run
+  opposite ways and the direction is assumed. With 2, nothing was saved.
 
 **Checked on every run.** The program asks the system whether any output is one of the inputs, and
 whether two outputs are one file. It's proved that no file is saved until the system has said that
@@ -207,7 +217,8 @@ that another program moves or links in the meantime.
   Tests make faults in many kinds of tape, and compare the alignment with those faults. They include
   long stalls and tears, and tapes that hold several copies of a program.
 - Where the blocks lie. The proofs would allow a whole tape to be called stray, so tests require
-  every block of a lightly damaged tape to be resolved.
+  every block of a lightly damaged tape to be resolved. With no `mark` and a leader or gap of `00`,
+  a block can pass at the wrong place, or as two blocks, and be called intact.
 - The readers' habits, the guesses in unresolved parts, and the choice for a row of filler that the
   readers saw differently.
 - Reading the description, refusing bad input, the record's header and the printed summary.
