@@ -104,3 +104,129 @@ README.md or NOTES.md names each of these. All gave wrong data with an exit code
 - `--data` as a device, a pipe, a folder, another output or an odd spelling of an input; `--out` fed
   back in; and a description with a BOM or CR LF. A reading given as `<(cat a)` is refused, with
   "access is denied".
+
+## 2027-01-09, at 802b7f1: five more bugs
+The program is the same as in the review above, so these are numbered on from it. The notation and
+the command are the same too, and text in quotes stands for its bytes.
+
+### 5. A repeated row and a dropped one turn `10500` into `15000`, with an exit code of 0
+- **Input:** `size 11 / checksum sum / mark 02 / leader 00`. The tape says `PAY 10500`. The first
+  reader repeated the last `0`, and the second dropped the `5`.
+
+      a: 00×10  02 "PAY 105000" 02  00×10
+      b: 00×10  02 "PAY 1000"   02  00×10
+
+- **Right answer:** `PAY 10500`, or else an unresolved block and exit code 1. SPEC.md asks for the
+  readings to be aligned around dropped and repeated rows, and here there's just one of each.
+  NOTES.md only warns of a wrong lone pass when both readers made the same mistake.
+- **What it did:** `recovered, 1 of 2 alternatives passed` and exit code 0, with `PAY 15000` in both
+  `--out` and `--data`. It leaves out a real `0`, keeps the repeated one, and says that the first
+  reader "invented a row". `--worklist` lists nothing.
+
+It's the same with `xor` and `zero-sum`. It isn't a 1 in 256 chance, since those three checksums
+pass the right bytes in any order. A dropped row beside a misread one does it too: for
+`02 "THE QUICK FOX" 8d` (`size 15`), the readings `THE UICK FOX` and `THE QQICK FOX` are recovered
+as `THE UQICK FOX`. I made 1,000 tapes of ten 64-row blocks of numbers in columns, with `sum`, a
+mark and gaps, and each reader wrong in 1 row in 250. Four had a wrong block in `--out` and an exit
+code of 0, three of them near a repeated row. None of 1,000 with prose did.
+
+### 6. A zero that only one reader dropped is lost, even with a CRC and a mark
+- **Input:** `size 10 / checksum crc16-arc / mark 02 / skip 1 / leader 00`. The data is
+  `00 00 00 "ABCD"`. The first reader saw a speck in one of the zeros, and the second dropped one.
+
+      a: 00×10  02 00 04 00 "ABCD" 85 2b  00×10
+      b: 00×10  02 00 00    "ABCD" 85 2b  00×10
+
+- **Right answer:** the block with its three zeros, or else exit code 1. The first reader saw three
+  rows there. NOTES.md and the review above only warn of a zero that both readers dropped.
+- **What it did:** `recovered, 1 of 1 alternative passed` and exit code 0. The block in `--out` has
+  two zeros, and takes a row of trailer. The data is `00 00 "ABCD" 85`, with half the CRC in it.
+
+With a CRC, I only saw it in zeros at the start of what the checksum covers. With `xor` they can be
+anywhere: for `02 "AB" 00 00 00 "CD" 06` (`size 9`, no `skip`), the same two faults give the data
+`"AB" 00 00 "CD" 06`.
+
+### 7. With several sizes, a block gets the wrong one, and the data is wrong with an exit code of 0
+- **Input:** `size 13 14 / checksum crc16-arc / mark 02 / leader 00`. The tape has one block of 13,
+  `PAPER TAPE`. The first reader repeated a row, and the second missed a hole.
+
+      a: 00×10  02 "PAPPER TAPE" 14 f0  00×10
+      b: 00×10  02 "PAPER TAPD"  14 f0  00×10
+
+- **Right answer:** the data `PAPER TAPE`, as it is if the second reading has no fault, or else
+  `unsure_ends`. TICKET.md allows no checksum in the data.
+- **What it did:** `block 1, 14 bytes at 10: recovered` and exit code 0. Both faults are mended and
+  `--out` is right, but the data is `"PAPER TAPE" 14`.
+
+Unlike bug 2, this needs no special checksum or data. NOTES.md suggests listing the sizes of blocks
+that state their own length, so I made 500 tapes of ten blocks of text, in eight consecutive sizes,
+with a mark, gaps of `00` and each reader wrong in 1 row in 125. With `crc16-arc`, 37 exited with 0
+and had extra bytes in the data. With `zero-sum`, 34 did.
+
+A block can also be cut into two smaller ones, with no fault and, unlike bug 1, no blank row. With
+`size 8 4 / checksum xor`, two readings of `"NOONTAP" 45` give `2 intact`, the data `NOOTAP` and
+exit code 0. With `size 64 32 / checksum zero-sum`, 37 of 200 faultless tapes of 51 random blocks
+had wrong data and an exit code of 0.
+
+### 8. The true answer for a repeated row is refused, so its block can't be recovered
+- **Input:** `size 13 / checksum crc16-arc / mark 02 / leader 00`. Each reader repeated a different
+  row of `PAPER TAPE`. The file for `--checked` has `first 14 none`.
+
+      a: 00×10  02 "PAPPER TAPE" 14 f0  00×10
+      b: 00×10  02 "PAPERR TAPE" 14 f0  00×10
+
+- **Right answer:** `PAPER TAPE`, recovered. Both readers read every row rightly, and SPEC.md asks
+  for alignment around repeated rows. Failing that, the answer should be taken: README.md says that
+  a stalled reader's extra row is answered with `none`, and only the first reader has this one.
+- **What it did:** without the answer, `no alternative has the size of a block`, an empty worklist,
+  `PAPPER TAPE` in the outputs and exit code 1. With it, `both readers saw this row` and exit code
+  2. `none` is refused for every row of the block, in either reading.
+
+Of 408 tries with one repeat in each reading, 324 were unresolved when the repeats were one row
+apart, 302 at two rows, 109 at three and 12 at four. Two dropped rows fare much the same. Bug 5's
+readings end here too if the tape has `crc16-arc` (`size 12`, ending `20 8e`). The worklist asks for
+two real rows, confirming them leaves the block the wrong size, and `first 20 none` is refused.
+
+### 9. Gaps between blocks of 512 make a reel take over two minutes
+This may be bug 4 again, but it needs no leader and no huge block, and the tape has a mark.
+- **Input:** `size 512 / checksum crc16-xmodem / mark 02 / gap 00`, and these readings, which are a
+  full reel with each reader wrong in 1 row in 100:
+
+      import binascii, random
+      rng = random.Random(1)
+      blocks = [b"\x02" + rng.randbytes(509) for _ in range(200)]
+      tape = bytes(80).join(b + binascii.crc_hqx(b, 0).to_bytes(2, "big") for b in blocks)
+      for name in "ab":
+          open(name, "wb").write(b"".join(
+              bytes([row ^ (rng.random() < .008) << rng.randrange(8)])
+              * rng.choices([0, 1, 2], [1, 998, 1])[0] for row in tape))
+
+- **Right answer:** the same in seconds. With `bytes(0)` for the gaps, it takes 10 s.
+- **What it did:** it took 135 s. A reel in blocks of 256, with gaps of 30 and each reader wrong in
+  about 1 row in 50, took 57 s.
+
+### For the owner to decide
+- **Bug 2 also hits a tape whose mark is its leader's byte,** though README.md only warns of tapes
+  with no mark and a filler of `00`. With `size 8 / checksum xor / mark ff / leader ff`, two
+  readings of `ff×11 "BBBBBB" ff×11` give the data `ff "BBBBB"` and exit code 0.
+- **A block that both readers skipped whole leaves no trace,** and the exit code is 0. No checksum
+  could show it, but README.md's limits don't say so.
+- **A worklist's offset can name either of two rows.** If one reader repeats a space before `-----`
+  and drops one after it, the worklist shows two misread rows and no extra one. I answered with the
+  rows that this reader really read at those offsets. With `sum`, its shifted version was then
+  recovered, with exit code 0, though the other reading was right. Counting rows on the tape itself
+  gives other answers, and README.md doesn't say how to find a row.
+
+### What else I tried, and found sound
+- 16,000 tapes with leaders of `00`, `80` or `ff`, other bytes as gaps, identical or nearly
+  identical blocks, and stalls, answering each worklist truthfully for up to three rounds. Then
+  about 80,000 with up to four faults close together, or scattered ones. I saw no panic. The wrong
+  ones that I looked into were the bugs and gaps in these two reviews, or a lone pass where both
+  readers misread the same row, each in its own way.
+- A hole stuck on or off, an inverted, blank or one-byte reading, a stretch that was read twice,
+  `ff` after the trailer, and two programs on one tape all exit with 1.
+- Full reels in blocks of 128 with many stalls, drops or ambiguous blocks took under 20 s, with
+  `--worklist` on two of them.
+- Options in any order and spelling, names that aren't UTF-8 or that start with `-`, a reading from
+  a named pipe or `/dev/stdin`, outputs through links, a full standard output, numbers too big to
+  hold, and answers with a BOM.
