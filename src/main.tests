@@ -679,6 +679,48 @@ test "the data never replaces an input, or another output" with scenarios {
   })
 }
 
+fn zeros(rows: Size) -> Text { "\0".repeat(rows) }
+
+test "a blank block before the trailer is intact, though its gap was read short" with scenarios {
+  first = "{zeros(10)}\x02PAPER \x18{zeros(4)}\x02{zeros(17)}"
+  second = "{zeros(10)}\x02PAPER \x18{zeros(3)}\x02{zeros(22)}"
+  layout = "size 8\nchecksum sum\nholes 7\nmark 02\nskip 1\nleader 00\ngap 00\n"
+  with_tool(() => {
+    run = run_for_data(first, second, layout, "--direction forward")
+    expect read_file("cut") == "PAPER {zeros(6)}"
+    expect run.exit_code == 0 and run.stdout == """
+      Direction: neither reading is reversed (as given)
+      Rows: 39 the same, 0 different, 6 in only one reading
+      Unreliable holes: none
+      Faults in the 16 rows that could be checked: none
+      Blocks: 2 intact, 0 recovered, 0 unresolved
+      Wrote 45 bytes. Every block passes its checksum.
+      Data: 12 bytes from 2 blocks
+
+      """
+  })
+}
+
+test "a blank block is intact between gaps that were read at different lengths" with scenarios {
+  first = "{zeros(10)}\x02PAPER \x18{zeros(4)}\x02{zeros(11)}\x02TAPE 1\{{zeros(10)}"
+  second = "{zeros(10)}\x02PAPER \x18{zeros(3)}\x02{zeros(12)}\x02TAPE 1\{{zeros(10)}"
+  layout = "size 8\nchecksum sum\nholes 7\nmark 02\nskip 1\nleader 00\ngap 00\n"
+  with_tool(() => {
+    run = run_for_data(first, second, layout, "--direction forward")
+    expect read_file("cut") == "PAPER {zeros(6)}TAPE 1"
+    expect run.exit_code == 0 and run.stdout == """
+      Direction: neither reading is reversed (as given)
+      Rows: 51 the same, 0 different, 2 in only one reading
+      Unreliable holes: none
+      Faults in the 24 rows that could be checked: none
+      Blocks: 3 intact, 0 recovered, 0 unresolved
+      Wrote 53 bytes. Every block passes its checksum.
+      Data: 18 bytes from 3 blocks
+
+      """
+  })
+}
+
 test "the same command can run twice at once" with scenarios {
   arguments = each(command, with_data)
   with_tool(() => check_concurrent(arguments, arguments))
