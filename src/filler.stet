@@ -30,21 +30,28 @@ pub fn holds_data(span: [Slot], layout: Layout) -> Bool {
   false
 }
 
-// The tape has a mark, and one reading of these rows has a whole block in it, either as it stands
-// or with the answers put in.
+// The tape has a mark, and one reading of these rows has a whole block in it. If that's blank but
+// for one row, it could be a speck, so the other reading has to have a block too.
 pub spec fn hides_a_block(span: [Slot], layout: Layout) -> Bool {
-  not layout.mark.is_empty() and any reader in Reader.all {
-    has_block(span.filter_map(slot => slot.row.seen_by(reader)), layout)
-      or has_block(span.filter_map(slot => slot.corrected(reader)), layout)
-  }
+  not layout.mark.is_empty()
+    and (saw_block(:first, span, layout, 2)
+      or saw_block(:second, span, layout, 2)
+      or (saw_block(:first, span, layout, 1) and saw_block(:second, span, layout, 1)))
 }
 
-// Some stretch passes, and has at least two rows that aren't filler.
-spec fn has_block(seen: [u8], layout: Layout) -> Bool {
+// The reading has a block, either as it stands or with the answers put in.
+spec fn saw_block(reader: Reader, span: [Slot], layout: Layout, min_punched: Int) -> Bool {
+  has_block(span.filter_map(slot => slot.row.seen_by(reader)), layout, min_punched)
+    or has_block(span.filter_map(slot => slot.corrected(reader)), layout, min_punched)
+}
+
+// Some stretch passes, and has at least `min_punched` rows that aren't filler.
+spec fn has_block(seen: [u8], layout: Layout, min_punched: Int) -> Bool {
   any start in 0..seen.size {
     any end in start..=seen.size {
       layout.accepts(seen[start..end])
-        and seen[start..end].count(byte => byte != layout.leader and byte != layout.gap) >= 2
+        and seen[start..end].count(byte => byte != layout.leader and byte != layout.gap)
+          >= min_punched
     }
   }
 }
@@ -62,9 +69,7 @@ pub fn hidden_blocks(span: [Slot], layout: Layout) -> List<HiddenBlock> {
 }
 
 fn blocks_seen_by(reader: Reader, span: [Slot], layout: Layout) -> List<HiddenBlock> {
-  claim result.is_empty()
-    == not (has_block(span.filter_map(slot => slot.row.seen_by(reader)), layout)
-      or has_block(span.filter_map(slot => slot.corrected(reader)), layout))
+  claim result.is_empty() == not saw_block(reader, span, layout, 2)
 
   as_seen = span.map(slot => slot.row.seen_by(reader))
   corrected = span.map(slot => slot.corrected(reader))
@@ -75,7 +80,7 @@ fn blocks_seen_by(reader: Reader, span: [Slot], layout: Layout) -> List<HiddenBl
 }
 
 fn blocks_in_rows(reader: Reader, picks: [Pick], layout: Layout) -> List<HiddenBlock> {
-  claim result.is_empty() == not has_block(kept(picks), layout)
+  claim result.is_empty() == not has_block(kept(picks), layout, 2)
 
   var places = List<Int>()
   for at, pick in picks {
@@ -89,11 +94,11 @@ fn blocks_in_rows(reader: Reader, picks: [Pick], layout: Layout) -> List<HiddenB
 
 // Returns where each block starts and ends.
 fn blocks_in(seen: [u8], layout: Layout) -> List<(Int, Int)> {
-  claim result.is_empty() == not has_block(seen, layout)
+  claim result.is_empty() == not has_block(seen, layout, 2)
 
   var found = List<(Int, Int)>()
   for start in 0..seen.size {
-    invariant if not found.is_empty() { has_block(seen, layout) }
+    invariant if not found.is_empty() { has_block(seen, layout, 2) }
     invariant if found.is_empty() {
       every earlier in 0..start {
         every end in earlier..=seen.size { not is_block(seen[earlier..end], layout) }

@@ -183,7 +183,7 @@ pub fn recover(
     }
   }
 
-  // Nor is a passing block that only one of them saw.
+  // Nor is a passing block that only one of them saw, or a blank one that both did.
   claim if succeeds {
     every piece in result.pieces {
       if piece.status is :filler { not hides_a_block(piece.slots, layout) }

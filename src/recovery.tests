@@ -1,6 +1,7 @@
 import random
 import ./alternatives { Verdict }
 import ./layout { Checksum }
+import ./payload
 import ./tapes { Flaws, misread, punch, with_blank, with_flip, with_repeat, with_stall, without }
 
 const plain = Layout { sizes: [20], checksum: :sum }
@@ -560,4 +561,39 @@ test "checking a nearly blank block that one reader saw in a gap recovers it" {
   blanked = with_blank(tape, before.size, 16, 0)
   recovery = recover(blanked, tape, layout, 4096, checked: [answer(:first, before.size, 1)])
   expect recovery.bytes() == tape and recovery.is_complete()
+}
+
+test "blank blocks are all found, at whatever lengths the blank rows around them were read" (
+  seed: u16,
+  checksum: Checksum,
+  is_direction_given: Bool,
+) {
+  var rng = random.new(seed)
+  marks: [List<u8>] = [[0x02], [0x3a], [0x01, 0x00], [0x01, 0x02], [0x80]]
+  (mark, leader) = (marks[rng.below(5)], u8([0, 0, 0x80][rng.below(3)]))
+  layout = Layout { sizes: [rng.between(8, 24)], checksum, mark, skip: mark.size, leader, gap: 0 }
+
+  // A blank block whose mark is the leader's byte can't be told from the end of the leader.
+  data_size = layout.sizes[0] - mark.size - checksum.rows
+  punched = List.filled_by(rng.between(2, 8), at => {
+    is_blank = rng.chance(0.6) and (at > 0 or mark[0] != leader)
+    List.filled_by(data_size, _ => if is_blank { 0 } else { u8(rng.between(4, 127)) })
+  })
+
+  blocks = punched.map(part => tapes.sealed(mark + part, layout))
+  ways = List.filled_by(2, _ => Way.all[rng.below(2)])
+  widest = [3, 30][rng.below(2)]
+  readings = ways.map(way => {
+    gaps = blocks.map(_ => List.filled(rng.between(1, widest), u8(0)))
+    middle = List.filled_by(blocks.size, at => blocks[at] + gaps[at]).join([])
+    read = List.filled(rng.between(5, 40), leader) + middle + List.filled(rng.below(40), leader)
+    if way == :reversed { read.reversed() } else { read }
+  })
+
+  // Blank blocks alone say little about the direction.
+  needs_direction = punched.count(part => part[0] != 0) < 2
+  given: Way? = if is_direction_given or needs_direction { ways[0] } else { none }
+  recovery = recover(readings[0], readings[1], layout, 4096, given)
+  expect payload.data_of(recovery.pieces, layout) == punched.join([])
+  expect recovery.is_complete()
 }
