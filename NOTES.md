@@ -1,7 +1,10 @@
 # Notes
 
 ## Open questions about the spec
-None.
+- Two specks can look just like a blank block. On a tape where the mark and then blank rows pass, a
+  speck that looks like the mark is a block if each reader saw one in the same leader, trailer or
+  long gap. That's so however far apart they are, since a block that both read may not be dropped.
+  Should it be unresolved if they're far apart?
 
 ## Rules that must always hold
 1. A byte on which both aligned readings agree is never changed or left out, even by an answer.
@@ -31,6 +34,8 @@ None.
     nothing else.
 15. Asking for the data changes nothing in the recovered tape, the record or the summary's other
     lines.
+16. On a tape with a mark, a block that both readers read whole and rightly is never dropped as
+    filler.
 
 ## Other rules
 - Blocks that state their own length aren't read as such, though their sizes can be listed.
@@ -61,13 +66,16 @@ None.
 - An unresolved block is still written. It's the likeliest alternative that passed, by the readers'
   habits, or else a reading that passes as it stands, or else the likeliest choice for each row.
 - Leader, trailer and gaps are written too. A disputed row there is written as filler if either
-  reader saw it so. Blank blocks next to the leader or a gap count as filler.
+  reader saw it so. A block that can't be told from the leader or gap beside it counts as filler.
 - A leader, trailer or gap is reported as stray if it may hide data: two rows up to eight apart have
   three wrong holes between them, a row that no reader saw as filler has three by itself, or it
   holds a block as in rule 8. What a reader saw there is then written in place of the other's
   filler. Such a block is written just as its reader saw it, or as the first did if two overlap,
   apart from its checked rows. A checked row has no wrong holes, and a reading is searched for such
   blocks both with and without the answers.
+- If each reading has the same whole block, and they agree on no data in between, the two are paired
+  row for row. If one reading has more of them, the nearest are paired, and the rest may be specks.
+  Filler in which both readings still have a block is reported as stray, however blank the blocks.
 - A nearly blank block is lost if it touches the next block, ends in that block's first byte, and
   the other reader dropped that row. That looks like a stall on the start mark, and what's left is
   no block by rule 8.

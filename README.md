@@ -82,9 +82,11 @@ holes than the tape has, `none` for a row that both readers saw, another byte fo
 they agree, and a second, different answer for a row.
 
 ## Limits
-- A nearly blank block that only one reader saw can look like specks. It can still be lost, with an
-  exit code of 0, if the tape has no `mark`, or if only one of its rows is neither the leader's nor
+- A nearly blank block can look like specks. It can still be lost, with an exit code of 0, if the
+  tape has no `mark`, or if a reader misread it and only one of its rows is neither the leader's nor
   the gap's byte. NOTES.md has a rarer case, in which it touches the next block.
+- Specks can look like a block that's blank but for its mark. If each reader saw one in the same
+  leader, trailer or gap, they're taken for an intact block.
 - The leader and the gaps may be a few rows too long or short, or have a speck in a row that both
   readers misread.
 - Two reversed readings aren't turned around if their blocks pass both ways, so they can exit with 0
@@ -183,10 +185,10 @@ from two faultless readings. REVIEWS.md has examples.
 - In filler, an unchecked row that only one reader saw is written if it's one of those bytes, and
   else left out.
 - On a tape with a mark, a leader, trailer or gap isn't called filler if either reading has a whole
-  passing block in it, with or without your answers. That only covers a block with two or more rows
-  that are neither the leader's nor the gap's byte. One that's blank but for its mark can be lost,
-  even if both readers saw it. Writing a block that's found there, and telling specks from other
-  data, are only tested.
+  passing block in it, with or without your answers. The block needs two rows that are neither the
+  leader's nor the gap's byte, or just one if both readings have such a block there. Pairing the two
+  readings of a blank block, writing a block that's found in filler, and telling specks from other
+  data are only tested.
 
 **The files**
 - The recovery is made from the files, the limit and the direction that the command line

@@ -54,6 +54,7 @@ type Model =
   | loose     // They may have leaders of different lengths.
   | bold      // That too, stalls and tears may be long, and the tape may hold copies of a program.
   | together  // They start and stop together.
+  | pinned    // They lie between rows that are paired, so neither goes beyond the other.
 
 // Which readings supply the next row.
 type Move = both | first | second
@@ -143,12 +144,32 @@ fn align(first: [u8], second: [u8], model: Model = :loose) -> Alignment {
   Alignment { rows: rows_along(moves, first, second), cost }
 }
 
+// Some rows that are known to pair, with the offset at which they start in each reading.
+pub data Anchor { first: Int, second: Int, rows: Int }
+
+// Pairs the anchors' rows, and aligns what lies around them. They have to be in order.
+pub fn pair_through(first: [u8], second: [u8], anchors: [Anchor]) -> List<Row> {
+  claim reading(result, :first) == first and reading(result, :second) == second
+
+  var moves = List<Move>(), i = first.size, j = second.size
+  for anchor in reverse anchors {
+    after = (first[anchor.first + anchor.rows..i], second[anchor.second + anchor.rows..j])
+    moves.append(cheapest_path(after.0, after.1, :pinned).0)
+    moves.grow_by(anchor.rows, :both)
+    i = anchor.first
+    j = anchor.second
+  }
+
+  moves.append(cheapest_path(first[..i], second[..j], :pinned).0)
+  rows_along(moves, first, second)
+}
+
 // Returns the part of a reading that can't be a longer leader or trailer than the other's.
 fn data_of(bytes: [u8], model: Model) -> guide.Extent? {
   match model {
     :loose => guide.data_extent(bytes)
     :bold => guide.widest_data_extent(bytes)
-    :together => guide.Extent { start: 0, end: bytes.size }
+    :together | :pinned => guide.Extent { start: 0, end: bytes.size }
   }
 }
 
@@ -160,7 +181,7 @@ fn cheapest_path(first: [u8], second: [u8], model: Model = :loose) -> (List<Move
   }
 
   centers = match model {
-    :loose | :bold => guide.centers(first, second, has_copies: model == :bold)
+    :loose | :bold | :pinned => guide.centers(first, second, has_copies: model == :bold)
     :together => List.filled_by(first.size + 1, rows => min(rows, second.size))
   }
 
@@ -198,7 +219,7 @@ fn cheapest_path(first: [u8], second: [u8], model: Model = :loose) -> (List<Move
       if i > 0 and j > 0 { cost = diagonal + pair_cost(first[i - 1], second[j - 1]) }
 
       if i > 0 {
-        is_beyond = j == 0 or j == second.size
+        is_beyond = model != :pinned and (j == 0 or j == second.size)
         started = costs[j] + if is_beyond { 0 } else { run_cost }
         if first_runs[j] <= started { trace |= first_continues }
         is_free = model == :bold and is_deep_in_stall(first, first_data, i - 1, second.get(j - 1))
@@ -211,7 +232,7 @@ fn cheapest_path(first: [u8], second: [u8], model: Model = :loose) -> (List<Move
       }
 
       if j > low {
-        is_beyond = i == 0 or i == first.size
+        is_beyond = model != :pinned and (i == 0 or i == first.size)
         started = costs[j - 1] + if is_beyond { 0 } else { run_cost }
         if second_run <= started { trace |= second_continues }
         is_free = model == :bold and is_deep_in_stall(second, second_data, j - 1, first.get(i - 1))

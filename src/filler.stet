@@ -65,48 +65,65 @@ pub fn hidden_blocks(span: [Slot], layout: Layout) -> List<HiddenBlock> {
 
   // Without a mark, any two specks that cancel out would pass.
   if layout.mark.is_empty() { return [] }
-  blocks_seen_by(:first, span, layout) + blocks_seen_by(:second, span, layout)
+  first = blocks_seen_by(:first, span, layout, 1)
+  second = blocks_seen_by(:second, span, layout, 1)
+  if not first.is_empty() and not second.is_empty() { return first + second }
+  blocks_seen_by(:first, span, layout, 2) + blocks_seen_by(:second, span, layout, 2)
 }
 
-fn blocks_seen_by(reader: Reader, span: [Slot], layout: Layout) -> List<HiddenBlock> {
-  claim result.is_empty() == not saw_block(reader, span, layout, 2)
+fn blocks_seen_by(
+  reader: Reader,
+  span: [Slot],
+  layout: Layout,
+  min_punched: Int,
+) -> List<HiddenBlock> {
+  claim result.is_empty() == not saw_block(reader, span, layout, min_punched)
 
   as_seen = span.map(slot => slot.row.seen_by(reader))
   corrected = span.map(slot => slot.corrected(reader))
   prove kept(as_seen) == span.filter_map(slot => slot.row.seen_by(reader))
   prove kept(corrected) == span.filter_map(slot => slot.corrected(reader))
-  found = blocks_in_rows(reader, as_seen, layout)
-  if corrected == as_seen { found } else { found + blocks_in_rows(reader, corrected, layout) }
+  found = blocks_in_rows(reader, as_seen, layout, min_punched)
+  if corrected == as_seen {
+    found
+  } else {
+    found + blocks_in_rows(reader, corrected, layout, min_punched)
+  }
 }
 
-fn blocks_in_rows(reader: Reader, picks: [Pick], layout: Layout) -> List<HiddenBlock> {
-  claim result.is_empty() == not has_block(kept(picks), layout, 2)
+fn blocks_in_rows(
+  reader: Reader,
+  picks: [Pick],
+  layout: Layout,
+  min_punched: Int,
+) -> List<HiddenBlock> {
+  claim result.is_empty() == not has_block(kept(picks), layout, min_punched)
 
   var places = List<Int>()
   for at, pick in picks {
     if pick is not none { places.push(at) }
   }
 
-  blocks_in(kept(picks), layout).map(((start, end)) => {
+  blocks_in(kept(picks), layout, min_punched).map(((start, end)) => {
     HiddenBlock { reader, first_row: places[start], last_row: places[end - 1] }
   })
 }
 
 // Returns where each block starts and ends.
-fn blocks_in(seen: [u8], layout: Layout) -> List<(Int, Int)> {
-  claim result.is_empty() == not has_block(seen, layout, 2)
+fn blocks_in(seen: [u8], layout: Layout, min_punched: Int) -> List<(Int, Int)> {
+  claim result.is_empty() == not has_block(seen, layout, min_punched)
 
   var found = List<(Int, Int)>()
   for start in 0..seen.size {
-    invariant if not found.is_empty() { has_block(seen, layout, 2) }
+    invariant if not found.is_empty() { has_block(seen, layout, min_punched) }
     invariant if found.is_empty() {
       every earlier in 0..start {
-        every end in earlier..=seen.size { not is_block(seen[earlier..end], layout) }
+        every end in earlier..=seen.size { not is_block(seen[earlier..end], layout, min_punched) }
       }
     }
 
     sizes = layout.sizes.filter(size => {
-      size <= seen.size - start and is_block(seen[start..start + size], layout)
+      size <= seen.size - start and is_block(seen[start..start + size], layout, min_punched)
     })
 
     found.append(sizes.map(size => (start, start + size)))
@@ -115,8 +132,8 @@ fn blocks_in(seen: [u8], layout: Layout) -> List<(Int, Int)> {
   found
 }
 
-fn is_block(bytes: [u8], layout: Layout) -> Bool {
-  layout.accepts(bytes) and bytes.count(byte => not layout.is_filler(byte)) >= 2
+fn is_block(bytes: [u8], layout: Layout, min_punched: Int) -> Bool {
+  layout.accepts(bytes) and bytes.count(byte => not layout.is_filler(byte)) >= min_punched
 }
 
 // An unchecked row that only one reader saw is kept if it's the leader's or the gap's byte, and

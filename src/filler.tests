@@ -22,3 +22,10 @@ test "two rows with three wrong holes between them are data, if they're within e
   expect is_data([0x03, 0, 0, 0, 0, 0, 0, 0, 0x10])
   expect not is_data([0x03, 0, 0, 0, 0, 0, 0, 0, 0, 0x10])
 }
+
+test "a block with one punched row is a speck, unless the other reading has one too" {
+  layout = Layout { sizes: [3], checksum: :sum, mark: [2], skip: 1, leader: 0 }
+  (first, second) = ([u8(2), 0, 0, 0, 0], [u8(0), 0, 2, 0, 0])
+  span = List.filled_by(5, at => Slot(Row { first: first[at], second: second[at] }, 0))
+  expect hidden_blocks(span, layout).size == 2 and hidden_blocks(span[..4], layout).is_empty()
+}

@@ -2,6 +2,7 @@
 import ./align
 import ./alternatives { has_one_answer, is_disputed, is_sole_pass, is_sound, judge }
 import ./answers { Answer, are_applied }
+import ./blanks
 import ./counting { count_of_alternatives }
 import ./evidence { Frame }
 import ./filler { hides_a_block, omits_lone_specks }
@@ -197,7 +198,7 @@ pub fn recover(
     }
   }
 
-  pairing = align.pair_up(first, second)
+  pairing = blanks.pair_up(first, second, layout, given.map(way => way == :reversed))
   disagreements = slots.disagreements(pairing.rows, layout.holes)
   unreliable_holes = slots.unreliable_holes(disagreements)
   var tape = pairing.rows.map(row => Slot(row, unreliable_holes))

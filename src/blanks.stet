@@ -1,0 +1,241 @@
+// Pairs up blocks that are too nearly blank for the alignment to notice.
+//
+// If the blank rows around such a block were read at different lengths, it costs less to take each
+// reader's mark for a speck than to line the two up. Only the layout shows that it's a block.
+import ./align { Anchor, Pairing, is_all_agreed }
+import ./layout { Layout }
+import ./rows { Reader, Row, reading }
+
+// The rows of one reading in which a whole block passes.
+data Sighting { start: Int, end: Int }
+
+// Aligns the readings, and then lines up the blocks that both have whole. `is_reversed` says
+// whether the first ran backward, if the user knows.
+pub fn pair_up(first: [u8], second: [u8], layout: Layout, is_reversed: Bool?) -> Pairing {
+  claim reading(result.rows, :first) == first
+  claim reading(result.rows, :second) == if result.are_opposed { second.reversed() } else { second }
+  claim if first == second { not result.are_opposed and is_all_agreed(result.rows) }
+
+  // Without a mark, any two specks that cancel out would pass.
+  plain = align.pair_up(first, second)
+  if layout.mark.is_empty() or plain.rows.all(row => row.is_agreed()) { return plain }
+  paired = Pairing { ..plain, rows: pair_blocks(plain.rows, layout, is_reversed) }
+  if paired.rows.any(row => is_agreed_data(row, layout)) { return paired }
+
+  // With no data to line up, only the blocks show whether the readings run opposite ways.
+  turned = if plain.are_opposed { copy second } else { second.reversed() }
+  other = pair_blocks(align.pair_through(first, turned, []), layout, is_reversed)
+  if paired_blocks(other, layout, is_reversed) > paired_blocks(paired.rows, layout, is_reversed) {
+    Pairing { rows: other, are_opposed: not plain.are_opposed }
+  } else {
+    paired
+  }
+}
+
+fn pair_blocks(aligned: [Row], layout: Layout, is_reversed: Bool?) -> List<Row> {
+  claim reading(result, :first) == reading(aligned, :first)
+  claim reading(result, :second) == reading(aligned, :second)
+
+  var paired = copy aligned
+  for is_backward in directions(aligned, layout, is_reversed) {
+    paired = pair_between_data(paired, layout, is_backward)
+  }
+
+  paired
+}
+
+fn paired_blocks(aligned: [Row], layout: Layout, is_reversed: Bool?) -> Int {
+  directions(aligned, layout, is_reversed).sum(is_backward => {
+    min(
+      Side(aligned, :first, layout, is_backward).paired_count(),
+      Side(aligned, :second, layout, is_backward).paired_count(),
+    )
+  })
+}
+
+// Returns whether the rows run backward, or both answers if no block shows it. The wrong one would
+// take a speck just before a block for a blank block.
+fn directions(aligned: [Row], layout: Layout, is_reversed: Bool?) -> List<Bool> {
+  if is_reversed is some(given) { return [given] }
+  lead = blocks_with_data(aligned.reversed(), layout) - blocks_with_data(aligned, layout)
+  if lead == 0 { [false, true] } else { [lead > 0] }
+}
+
+fn blocks_with_data(aligned: [Row], layout: Layout) -> Int {
+  Reader.all.sum(reader => {
+    seen = reading(aligned, reader)
+    sightings(seen, layout, is_reversed: false)
+      .count(block => seen[block.start..block.end].count(byte => not is_blank(byte, layout)) >= 2)
+  })
+}
+
+// Takes each stretch from one row of agreed data to the next by itself, so that no data is moved.
+fn pair_between_data(aligned: [Row], layout: Layout, is_reversed: Bool) -> List<Row> {
+  claim reading(result, :first) == reading(aligned, :first)
+  claim reading(result, :second) == reading(aligned, :second)
+
+  var paired = List<Row>(), start = 0
+  while start < aligned.size {
+    invariant 0 <= start <= aligned.size
+    invariant reading(paired, :first) == reading(aligned[..start], :first)
+    invariant reading(paired, :second) == reading(aligned[..start], :second)
+
+    later = aligned[start + 1..]
+    end = start + 1 + (later.find_where(row => is_agreed_data(row, layout)) else later.size)
+    paired.append(pair_stretch(aligned[start..end], layout, is_reversed))
+    start = end
+  }
+
+  paired
+}
+
+// A mark isn't data, since a run of blank blocks may have been paired a whole block out.
+fn is_agreed_data(row: Row, layout: Layout) -> Bool {
+  row.is_agreed()
+    and row.first is some(byte)
+    and not layout.is_filler(byte)
+    and not layout.mark.has(byte)
+}
+
+// A mark that's the leader's byte still stands out from the gaps.
+fn is_blank(byte: u8, layout: Layout) -> Bool {
+  layout.gap == byte
+    or (layout.leader == byte and (layout.gap is none or not layout.mark.has(byte)))
+}
+
+fn is_in_leader(stretch: [Row], at: Int, layout: Layout) -> Bool {
+  around = stretch[max(at - 1, 0)..min(at + 2, stretch.size)]
+  stretch[at].first == layout.leader
+    and Reader.all.any(reader => reading(around, reader).count(byte => byte == layout.leader) > 1)
+}
+
+// One reader's side of a stretch.
+data Side {
+  seen: List<u8>,
+  rows: List<Int>,      // The row that each byte is in.
+  is_tied: List<Bool>,  // Whether each byte is punched, and is to be paired with one like it.
+  blocks: List<Sighting>,
+}
+
+fn Side.new(stretch: [Row], reader: Reader, layout: Layout, is_reversed: Bool) -> Side {
+  var side = Side { seen: [], rows: [], is_tied: [], blocks: [] }
+  for at, row in stretch {
+    byte = row.seen_by(reader) else continue
+    side.seen.push(byte)
+    side.rows.push(at)
+    side.is_tied.push(
+      row.is_agreed() and not is_blank(byte, layout) and not is_in_leader(stretch, at, layout)
+    )
+  }
+
+  side.blocks = sightings(side.seen, layout, is_reversed)
+  side
+}
+
+fn Side.bytes(self, block: Sighting) -> [u8] { @seen[block.start..block.end] }
+
+// Returns the blocks that have no punched row in common with the other reading.
+fn Side.unpaired(self) -> List<Sighting> {
+  @blocks.filter(block => not @is_tied[block.start..block.end].has(true))
+}
+
+fn Side.paired_count(self) -> Int { @blocks.size - @unpaired().size }
+
+fn Side.tie(edit self, block: Sighting, layout: Layout) {
+  for at in block.start..block.end { @is_tied[at] = not is_blank(@seen[at], layout) }
+}
+
+fn Side.tied_offsets(self) -> List<Int> {
+  List.filled_by(@seen.size, at => at).filter(at => @is_tied[at])
+}
+
+fn Side.block_at(self, offset: Int) -> Sighting? {
+  block = try @blocks.get(@blocks.partition_point(earlier => earlier.end <= offset))
+  if block.start <= offset { block } else { none }
+}
+
+// The rows stay as they are unless each reading has an unpaired block with the same bytes.
+fn pair_stretch(stretch: [Row], layout: Layout, is_reversed: Bool) -> List<Row> {
+  claim reading(result, :first) == reading(stretch, :first)
+  claim reading(result, :second) == reading(stretch, :second)
+
+  if stretch.all(row => row.is_agreed()) { return stretch }
+  var first = Side(stretch, :first, layout, is_reversed)
+  var second = Side(stretch, :second, layout, is_reversed)
+  has_twins = if first.unpaired().size <= second.unpaired().size {
+    tie_twins(edit first, edit second, layout)
+  } else {
+    tie_twins(edit second, edit first, layout)
+  }
+
+  if not has_twins { return stretch }
+  align.pair_through(reading(stretch, :first), reading(stretch, :second), anchors(first, second))
+}
+
+// Ties each unpaired block of `fewer` to the nearest like it in `more`, whose others may be specks.
+// Returns whether it tied any.
+fn tie_twins(edit fewer: Side, edit more: Side, layout: Layout) -> Bool {
+  var left = more.unpaired(), has_twins = false
+  for block in fewer.unpaired() {
+    twin = left
+        .filter(other => more.bytes(other) == fewer.bytes(block))
+        .min_by(other => (more.rows[other.start] - fewer.rows[block.start]).abs())
+      else continue
+    left.retain(other => other != twin)
+    fewer.tie(block, layout)
+    more.tie(twin, layout)
+    has_twins = true
+  }
+
+  has_twins
+}
+
+// Pairs the tied bytes in their order. Where both are in a whole block, all its rows are paired.
+fn anchors(first: Side, second: Side) -> List<Anchor> {
+  var found = List<Anchor>()
+  partners = second.tied_offsets()
+  for index, i in first.tied_offsets() {
+    j = partners[index]
+    anchor = match (first.block_at(i), second.block_at(j)) {
+      (some(ours), some(theirs))
+        if first.bytes(ours) == second.bytes(theirs)
+          and i - ours.start == j - theirs.start => Anchor {
+            first: ours.start,
+            second: theirs.start,
+            rows: ours.end - ours.start,
+          }
+      else => Anchor { first: i, second: j, rows: 1 }
+    }
+
+    is_behind = found.last() is some(last)
+      and (anchor.first < last.first + last.rows or anchor.second < last.second + last.rows)
+    if first.seen[i] == second.seen[j] and not is_behind { found.push(anchor) }
+  }
+
+  found
+}
+
+// Returns the blocks that have a punched row, in the reading's order. None overlaps another, and
+// each is as short as it can be.
+fn sightings(seen: [u8], layout: Layout, is_reversed: Bool) -> List<Sighting> {
+  tape = if is_reversed { seen.reversed() } else { copy seen }
+  sizes = layout.sizes.sorted()
+  var found = List<Sighting>(), start = 0
+  while start < tape.size {
+    rest = tape[start..]
+    size = sizes.first_where(size => {
+      size <= rest.size
+        and layout.accepts(rest[..size])
+        and not rest[..size].all(byte => is_blank(byte, layout))
+        and not rest[..size].all(byte => byte == layout.leader)
+    })
+
+    if size is some(rows) { found.push(Sighting { start, end: start + rows }) }
+    start += size else 1
+  }
+
+  if not is_reversed { return found }
+  found.reversed().map(block => {
+    Sighting { start: seen.size - block.end, end: seen.size - block.start }
+  })
+}
