@@ -721,6 +721,50 @@ test "a blank block is intact between gaps that were read at different lengths" 
   })
 }
 
+test "a repeated row and a dropped one leave the order of a block's rows in doubt" with scenarios {
+  first = "{zeros(10)}\x02PAY 105000\x02{zeros(10)}"
+  second = "{zeros(10)}\x02PAY 1000\x02{zeros(10)}"
+  layout = "size 11\nchecksum sum\nmark 02\nleader 00\n"
+  with_tool(() => {
+    run = run_for_data(first, second, layout, "--direction forward")
+    expect read_file("cut") == "PAY 15000"
+    expect (read_file("record") else "").count(",1,unresolved:unsure_order,") == 12
+    expect run.exit_code == 1 and run.stdout == """
+      Direction: neither reading is reversed (as given)
+      Rows: 30 the same, 0 different, 2 in only one reading
+      Unreliable holes: none
+      Faults in the 0 rows that could be checked: none
+      Blocks: 0 intact, 0 recovered, 1 unresolved
+        block 1, 11 bytes at 10: unresolved, the order of its rows is in doubt
+      Wrote 31 bytes. Disputed bytes in the unresolved parts are guesses.
+      Data: 9 bytes from 1 block, 1 unresolved
+
+      """
+  })
+}
+
+test "so does a dropped row beside a misread one" with scenarios {
+  first = "{zeros(10)}\x02THE UICK FOX\x0d{zeros(10)}"
+  second = "{zeros(10)}\x02THE QQICK FOX\x0d{zeros(10)}"
+  layout = "size 15\nchecksum sum\nholes 7\nmark 02\nleader 00\n"
+  with_tool(() => {
+    run = run_for_data(first, second, layout, "--direction forward")
+    expect read_file("cut") == "THE UQICK FOX"
+    expect (read_file("record") else "").count(",1,unresolved:unsure_order,") == 15
+    expect run.exit_code == 1 and run.stdout == """
+      Direction: neither reading is reversed (as given)
+      Rows: 33 the same, 1 different, 1 in only one reading
+      Unreliable holes: none
+      Faults in the 0 rows that could be checked: none
+      Blocks: 0 intact, 0 recovered, 1 unresolved
+        block 1, 15 bytes at 10: unresolved, the order of its rows is in doubt
+      Wrote 35 bytes. Disputed bytes in the unresolved parts are guesses.
+      Data: 13 bytes from 1 block, 1 unresolved
+
+      """
+  })
+}
+
 test "the same command can run twice at once" with scenarios {
   arguments = each(command, with_data)
   with_tool(() => check_concurrent(arguments, arguments))
