@@ -36,6 +36,8 @@
     lines.
 16. On a tape with a mark, a block that both readers read whole and rightly is never dropped as
     filler.
+17. A block is never called recovered if its readings, lined up another way with no more disputed
+    rows, pass with other bytes, unless the user's answers settle it.
 
 ## Other rules
 - Blocks that state their own length aren't read as such, though their sizes can be listed.
@@ -56,6 +58,11 @@
 - Where a reading may pass "as it stands" below, the user's answers are put into it first.
 - A block is only `unsure_ends` while it has a disputed row that isn't checked. One that only one
   reading has stays `one_reading`, whatever is checked.
+- Other line-ups of a block are made from just the bytes that each reader has in it, and their rows
+  have the usual choices. `--max-alternatives` doesn't limit them. Checked rows count as disputed if
+  the readings differ there. A block whose ends and order are both in doubt is `unsure_ends`.
+- In another line-up, an answer stays with the byte that it names, in that reading. The line-up
+  doesn't fit if the answer would be refused there. So confirming an agreed row can settle an order.
 - A row that's checked as `none` may be in a block or in filler. Between the two, it goes with the
   block if it's a repeat of data.
 - A hole is unreliable if the readings differ there in at least 3m + 5 rows, where m is the median

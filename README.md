@@ -63,8 +63,8 @@ there's no summary and the exit code is 3. Naming an input or another output is 
 
 Each is named by its offset in the first reading's own file, or the second's if the first lacks it.
 Then comes what the first and second readers saw. An `ambiguous` block lists the rows on which its
-passing alternatives differ. One that's `none_pass`, `too_many` or `unsure_ends` lists its disputed
-rows that you haven't checked.
+passing alternatives differ. One that's `none_pass`, `too_many`, `unsure_ends` or `unsure_order`
+lists its disputed rows that you haven't checked.
 
 `--checked FILE` takes your answers, one on each line. `#` starts a comment.
 
@@ -138,6 +138,7 @@ one reader saw, and that was left out) or `checked` (your answer, with no offset
 | `unresolved:wrong_size` | None has a block's size, as when both readers dropped the same row. |
 | `unresolved:one_reading` | Each of the block's rows is in only one reading. |
 | `unresolved:unsure_ends` | One passes, but the block could start or end elsewhere, with another answer. |
+| `unresolved:unsure_order` | One passes, and is written. But other bytes pass and fit your answers if the readings are lined up another way, with no more disputed rows. Once all its disputed rows are checked, the checksum decides. |
 | `unresolved:stray` | No block could be placed here. It may be a title, a tear, very heavy damage, or data that one reader saw in a leader or gap. |
 
 ## What's proved
@@ -175,7 +176,9 @@ from two faultless readings. REVIEWS.md has examples.
   bytes does, and its alternatives, counted exactly, are within `--max-alternatives`.
 - It's called intact only if the readings agree on all of it, and recovered only if they don't.
 - If both readings have a block, it's within that limit and only one set of bytes passes, it's
-  intact, recovered or `unsure_ends`.
+  intact, recovered, `unsure_ends` or `unsure_order`.
+- A block is only `unsure_order` while it has a disputed row that you haven't checked. The search
+  for other line-ups is only tested, against a slow one that lists them all.
 - A block is only `unsure_ends` if it's disputed, and at an overlapping place it would pass with
   other bytes, or have too many alternatives. It isn't proved that every such block is flagged, and
   one on which the readings agree never is.

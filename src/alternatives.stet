@@ -14,6 +14,7 @@ pub table Verdict | is_resolved: Bool {
   wrong_size      | false  // No choices give a block's size, as when both readers dropped a row.
   one_reading     | false  // The other reading has none of its rows.
   unsure_ends     | false  // One passes, but the block could lie a little elsewhere.
+  unsure_order    | false  // One passes, but so do other bytes if the readings are lined up otherwise.
 }
 
 pub data Finding {
@@ -56,7 +57,7 @@ pub spec fn is_sound(finding: Finding, block: [Slot], layout: Layout, limit: Int
   was_tried = is_in_both_readings(block) and finding.tried == count <= limit
 
   (every picks in passing { passes(block, layout, picks) }) and match finding.verdict {
-    :intact | :recovered | :unsure_ends => was_tried
+    :intact | :recovered | :unsure_ends | :unsure_order => was_tried
       and passing.size == 1
       and is_sole_pass(block, layout, passing[0])
       and (finding.verdict != :intact) == is_disputed(block)
@@ -77,7 +78,8 @@ pub spec fn has_one_answer(block: [Slot], layout: Layout, limit: Int) -> Bool {
 }
 
 pub fn judge(block: [Slot], layout: Layout, limit: Int) -> Finding {
-  claim is_sound(result, block, layout, limit) and result.verdict != :unsure_ends
+  claim is_sound(result, block, layout, limit)
+    and result.verdict is not :unsure_ends | :unsure_order
 
   // A block that could be resolved isn't given up on.
   claim if has_one_answer(block, layout, limit) { result.verdict.is_resolved }

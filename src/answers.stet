@@ -105,7 +105,9 @@ pub fn apply(edit tape: List<Slot>, given: [Answer], are_opposed: Bool) {
     }
 
     prove is_about(answer, aligned, at, false, are_opposed)
-    tape[at] = Slot.checked(tape[at].row, answer.pick)
+    var named_in = copy tape[at].named_in
+    named_in.push_unique(answer.reader)
+    tape[at] = Slot.checked(tape[at].row, answer.pick, named_in)
     prove tape.map(slot => slot.row) == aligned
   }
 }
@@ -132,7 +134,7 @@ fn rows_by_offset(tape: [Slot], reader: Reader, is_reversed: Bool) -> List<Int> 
 }
 
 // Says why the row can't have this answer, if that's so.
-fn objection(slot: Slot, pick: Pick) -> Text? {
+pub fn objection(slot: Slot, pick: Pick) -> Text? {
   if pick is none and not slot.row.is_lone() { return "both readers saw this row" }
   if slot.row.is_agreed() and pick != slot.row.first {
     return "the readings agree on another byte for this row"

@@ -183,7 +183,8 @@ fn Scorer.score_checksum(self, frame: Frame, size: Int, is_quick: Bool) -> Int {
 
   finding = alternatives.judge(@slots[frame.start..frame.end], @layout, @limit)
   match finding.verdict {
-    :intact | :recovered | :ambiguous | :unsure_ends => pass_score - bits_to_choose(finding.tried)
+    :intact | :recovered | :ambiguous | :unsure_ends | :unsure_order =>
+      pass_score - bits_to_choose(finding.tried)
     :none_pass | :wrong_size => failed_score
     :too_many | :one_reading => untried_score
   }

@@ -42,6 +42,17 @@ pub fn Layout.accepts(self, block: [u8]) -> Bool {
   }
 }
 
+// Takes a checksum on by one covered row, starting from 0. Rows of the same number that give the
+// same result can stand in for each other before a block's last row.
+pub fn Layout.run_checksum(self, so_far: u32, byte: u8) -> u32 {
+  match @checksum {
+    :sum | :zero_sum => (so_far + byte) % (u32(1) << @holes)
+    :xor => so_far ^ byte
+    :crc16_arc => arc.update_raw(so_far, [byte])
+    :crc16_xmodem => xmodem.update_raw(so_far, [byte])
+  }
+}
+
 // Returns whether a good block is just as good backward.
 pub fn Layout.reads_both_ways(self) -> Bool {
   @checksum is :zero_sum | :xor and @mark.is_empty() and @skip == 0

@@ -1,4 +1,5 @@
 import random
+import ./alternatives { Verdict }
 import ./answers { Answer }
 import ./layout { Checksum, Layout }
 import ./origins { origins_of }
@@ -8,10 +9,10 @@ import ./slots { Pick, kept }
 import ./tapes { sealed, with_flip, with_repeat, without }
 
 // A byte of a reading, with any answer that named it.
-data Seen { byte: u8, answers: List<Pick> }
+data ReadByte { byte: u8, answers: List<Pick> }
 
 // Lists the bytes of every version of every line-up that has at most `disputes` disputed rows.
-fn all_versions(first: [Seen], second: [Seen], disputes: Int) -> List<List<u8>> {
+fn all_versions(first: [ReadByte], second: [ReadByte], disputes: Int) -> List<List<u8>> {
   if (first.size - second.size).abs() > disputes { return [] }
   if first.is_empty() and second.is_empty() { return [[]] }
 
@@ -58,7 +59,7 @@ fn faulty_readings(layout: Layout, edit rng: random.Rng) -> List<List<u8>> {
   readings
 }
 
-test "no block is recovered if its readings pass with other bytes in a line-up that's as good" (
+test "a block's order is in doubt just if other bytes pass in a line-up that's as good" (
   seed: u32,
   checksum: Checksum,
 ) {
@@ -87,12 +88,14 @@ test "no block is recovered if its readings pass with other bytes in a line-up t
       }
     }
 
-    var unread = Reader.all.map(reader => List.filled_by(readings[Int(reader)].size, at => Seen {
-      byte: readings[Int(reader)][at],
-      answers: checked
-        .filter(given => given.reader == reader and given.offset == at)
-        .map(given => given.pick),
-    }))
+    var unread = Reader.all.map(
+      reader => List.filled_by(readings[Int(reader)].size, at => ReadByte {
+        byte: readings[Int(reader)][at],
+        answers: checked
+          .filter(given => given.reader == reader and given.offset == at)
+          .map(given => given.pick),
+      })
+    )
 
     for piece in recovery.recover(
       readings[0],
@@ -108,12 +111,65 @@ test "no block is recovered if its readings pass with other bytes in a line-up t
         replace(edit side, rest)
       })
 
-      if piece.verdict() != :recovered { continue }
+      if piece.verdict() is not some(:recovered | :unsure_order) { continue }
       disputes = piece.slots.count(slot => not slot.row.is_agreed())
       is_in_doubt = piece.slots.any(slot => slot.is_open())
         and all_versions(sides[0], sides[1], disputes)
           .any(bytes => layout.accepts(bytes) and bytes != kept(piece.picks))
-      expect not is_in_doubt
+      expect is_in_doubt == (piece.verdict() == :unsure_order)
     }
   }
+}
+
+fn verdicts(first: Str, second: Str, layout: Layout, checked: [Answer] = []) -> List<Verdict> {
+  recovery.recover(first, second, layout, 4096, :forward, checked).pieces
+    .filter_map(piece => piece.verdict())
+}
+
+test "an answer settles the order if it rules out the other line-up, or leaves no row in dispute" {
+  layout = Layout { sizes: [10], checksum: :sum, holes: 7 }
+  (first, second) = ("THE UICK~", "THE QQICK~")
+  expect verdicts(first, second, layout) == [:unsure_order]
+
+  // The first reader's U may be either row, but the second reader's bytes can't change places.
+  by_first = Answer { reader: :first, offset: 4, pick: 'U', line: 1 }
+  expect verdicts(first, second, layout, [by_first]) == [:unsure_order]
+  expect verdicts(first, second, layout, [Answer { ..by_first, reader: :second }]) == [:recovered]
+  lone = Answer { reader: :second, offset: 5, pick: 'Q', line: 2 }
+  expect verdicts(first, second, layout, [by_first, lone]) == [:recovered]
+}
+
+fn slots_of(seen: [(u8?, u8?)], unreliable: u8 = 0) -> List<Slot> {
+  seen.map(((first, second)) => Slot(Row { first, second }, unreliable))
+}
+
+test "other line-ups mix the unreliable holes too" {
+  layout = Layout { sizes: [4], checksum: :sum }
+  unreliable: u8 = each(0, 0x01)
+
+  // If 0x21 is paired with 0x42, a mix of them is 0x20, and 0x10 + 0x20 + 0x44 is 0x74.
+  block = slots_of([(0x10, 0x10), (0x21, none), (0x44, 0x42), (0x73, 0x74)], unreliable)
+  expect pass_otherwise(block, [0x10, 0x21, 0x42, 0x73], layout, unreliable) == (unreliable != 0)
+}
+
+test "a long stall, or a block with very many line-ups, doesn't make the search slow" {
+  layout = Layout { sizes: [400], checksum: :crc16_arc }
+  block = sealed(List.filled(398, u8(0)), layout)
+  agreed = block.map(byte => (some(byte), some(byte)))
+  expect not pass_otherwise(
+    slots_of(agreed + List.filled(200, (some(u8(0)), none))),
+    block,
+    layout,
+    0,
+  )
+
+  // Each pair of lone rows could be one agreed row, which frees two disputes for anywhere else.
+  tape = tapes.punch(layout, 1)
+  var seen = tape.map(byte => (some(byte), some(byte)))
+  for at in reverse 0..100 by 10 {
+    seen[at].1 = none
+    seen.insert(at, (none, tape[at]))
+  }
+
+  expect pass_otherwise(slots_of(seen), tape, layout, 0)
 }

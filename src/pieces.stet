@@ -6,6 +6,7 @@ import ./filler { HiddenBlock, hides_a_block, omits_lone_specks }
 import ./framing { Span }
 import ./habits { Habits }
 import ./layout { Layout }
+import ./lineups
 import ./rows { Reader }
 import ./slots { Pick, Slot, is_version, kept }
 
@@ -49,7 +50,7 @@ pub spec fn may_differ(
     or any other: List<Pick> { passes(block, layout, other) and kept(other) != kept(picks) }
 }
 
-pub fn examine(tape: [Slot], span: Span, layout: Layout, limit: Int) -> Status {
+pub fn examine(tape: [Slot], span: Span, layout: Layout, limit: Int, unreliable: u8 = 0) -> Status {
   claim (result is :block(_)) == (span.kind == :block)
   claim (result is :filler)
     == (span.kind == :filler
@@ -63,6 +64,10 @@ pub fn examine(tape: [Slot], span: Span, layout: Layout, limit: Int) -> Status {
     any rival in span.rivals { may_differ(tape, rival, finding.passing[0], layout, limit) }
   }
 
+  claim if result is :block(finding) and finding.verdict == :unsure_order {
+    any slot in tape[span.frame.start..span.frame.end] { slot.is_open() }
+  }
+
   covered = tape[span.frame.start..span.frame.end]
   if span.kind == :stray { return :stray([]) }
   if span.kind == :filler {
@@ -72,8 +77,14 @@ pub fn examine(tape: [Slot], span: Span, layout: Layout, limit: Int) -> Status {
   }
 
   var finding = judge(covered, layout, limit)
-  if finding.verdict == :recovered and is_contested(tape, span, finding.passing[0], layout, limit) {
-    finding.verdict = :unsure_ends
+
+  // Once every disputed row is checked, the checksum decides.
+  if finding.verdict == :recovered and covered.any(slot => slot.is_open()) {
+    if is_contested(tape, span, finding.passing[0], layout, limit) {
+      finding.verdict = :unsure_ends
+    } else if lineups.pass_otherwise(covered, kept(finding.passing[0]), layout, unreliable) {
+      finding.verdict = :unsure_order
+    }
   }
 
   :block(finding)
@@ -85,7 +96,6 @@ fn is_contested(tape: [Slot], span: Span, picks: [Pick], layout: Layout, limit: 
     any rival in span.rivals { may_differ(tape, rival, picks, layout, limit) }
   }
 
-  if not tape[span.frame.start..span.frame.end].any(slot => slot.is_open()) { return false }
   for rival in span.rivals {
     finding = judge(tape[rival.start..rival.end], layout, limit)
     if finding.verdict == :too_many { return true }
@@ -110,7 +120,7 @@ pub fn lesson(block: [Slot], status: Status, layout: Layout) -> List<Pick>? {
   match finding.verdict {
     :intact | :recovered => finding.passing[0]
     :ambiguous | :too_many => if passing_readings(block, layout) is [only] { only } else { none }
-    :none_pass | :wrong_size | :one_reading | :unsure_ends => none
+    :none_pass | :wrong_size | :one_reading | :unsure_ends | :unsure_order => none
   }
 }
 

@@ -113,7 +113,9 @@ test "whatever the answers, each is written as given, and only those rows are ca
   }
 }
 
-test "confirming rows on which the readings agree changes nothing but their source" (seed: u16) {
+test "confirming rows on which the readings agree only changes their source, or settles an order" (
+  seed: u16,
+) {
   layout = Layout { sizes: [8], checksum: :sum, leader: 0, gap: 0, mark: [2] }
   flaws = Flaws { flip: 0.1, drop: 0.03, repeat: 0.03 }
   tape = punch(layout, 4, seed)
@@ -126,7 +128,18 @@ test "confirming rows on which the readings agree changes nothing but their sour
   })
 
   confirmed = recovering.recover(first, second, layout, 16, checked: checked)
-  expect csv(confirmed) == csv(plain).replace(",both,", ",checked,")
+
+  // It can rule out another line-up, and a block that's settled so changes the habits and guesses.
+  expected = List.filled_by(plain.pieces.size, at => {
+    is_settled =
+      plain.pieces[at].verdict() == :unsure_order and confirmed.pieces[at].verdict() == :recovered
+    if is_settled { some(Verdict.recovered) } else { plain.pieces[at].verdict() }
+  })
+
+  expect confirmed.pieces.map(piece => piece.verdict()) == expected
+  if expected == plain.pieces.map(piece => piece.verdict()) {
+    expect csv(confirmed) == csv(plain).replace(",both,", ",checked,")
+  }
 }
 
 test "each status is spelled as README.md says" {
@@ -140,5 +153,6 @@ test "each status is spelled as README.md says" {
     "7,unresolved:wrong_size",
     "7,unresolved:one_reading",
     "7,unresolved:unsure_ends",
+    "7,unresolved:unsure_order",
   ]
 }

@@ -153,12 +153,13 @@ pub fn recover(
     }
   }
 
-  // A block that has one answer is resolved, unless it's disputed and could lie a little elsewhere.
+  // A block that has one answer is resolved, unless it's disputed and its ends or order are in
+  // doubt.
   claim if succeeds {
     every piece in result.pieces {
       if piece.status is :block(finding) and has_one_answer(piece.slots, layout, limit) {
         if is_disputed(piece.slots) {
-          finding.verdict is :recovered | :unsure_ends
+          finding.verdict is :recovered | :unsure_ends | :unsure_order
         } else {
           finding.verdict == :intact
         }
@@ -171,6 +172,15 @@ pub fn recover(
       if piece.verdict() == :unsure_ends {
         start = slots_of(result.pieces[..index]).size
         could_lie_elsewhere(slots_of(result.pieces), start, piece, layout, limit)
+      }
+    }
+  }
+
+  // Checking all of a block's disputed rows settles their order.
+  claim if succeeds {
+    every piece in result.pieces {
+      if piece.verdict() == :unsure_order {
+        any slot in piece.slots { slot.is_open() }
       }
     }
   }
@@ -213,7 +223,7 @@ pub fn recover(
   proof reading_reversed(pairing.rows, :first)
   proof reading_reversed(pairing.rows, :second)
 
-  (settled, habits) = settle_all(tape, spans, layout, limit)
+  (settled, habits) = settle_all(tape, spans, layout, limit, unreliable_holes)
   prove every slot in tape { slot.is_checked or has_every_mix(slot, unreliable_holes) }
   prove every piece in settled {
     every slot in piece.slots { tape.has(slot) }
@@ -223,7 +233,13 @@ pub fn recover(
 }
 
 // Judges each span, learns the readers' habits from the results, and then chooses its picks.
-fn settle_all(tape: [Slot], spans: [Span], layout: Layout, limit: Int) -> (List<Piece>, Habits) {
+fn settle_all(
+  tape: [Slot],
+  spans: [Span],
+  layout: Layout,
+  limit: Int,
+  unreliable: u8,
+) -> (List<Piece>, Habits) {
   proved require covers(spans, tape.size) and every span in spans { has_near_rivals(span) }
   proved require every span in spans { hides_no_data(span, tape, layout) }
 
@@ -235,7 +251,7 @@ fn settle_all(tape: [Slot], spans: [Span], layout: Layout, limit: Int) -> (List<
     }
   }
 
-  statuses = spans.map(span => pieces.examine(tape, span, layout, limit))
+  statuses = spans.map(span => pieces.examine(tape, span, layout, limit, unreliable))
   habits = learn_habits(tape, spans, statuses, layout)
   var settled = List<Piece>()
   for index, span in spans {
@@ -263,6 +279,7 @@ spec fn is_judged(piece: Piece, layout: Layout, limit: Int) -> Bool {
       and every slot in piece.slots { may_be_filler(slot, layout) }
     :stray(_) => true
     :block(finding) => is_sound(finding, piece.slots, layout, limit)
+      and (finding.verdict != :unsure_order or piece.slots.any(slot => slot.is_open()))
       and (finding.passing.size != 1 or piece.picks == finding.passing[0])
   }
 }

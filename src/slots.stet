@@ -11,6 +11,7 @@ pub type Slot {
   pub readonly choices: List<Pick>,
   // The user looked at it, and its one choice is the answer.
   pub readonly is_checked: Bool = false,
+  pub readonly named_in: List<Reader> = [],  // The readings whose offsets the answers gave.
 }
   // Unless the row was checked, each reader's version is tried, and nothing is made up.
   claim if @is_checked {
@@ -84,11 +85,11 @@ pub fn Slot.new(row: Row, unreliable: u8) -> Slot {
 }
 
 // Returns the slot for a row that the user has looked at.
-pub fn Slot.checked(row: Row, answer: Pick) -> Slot {
+pub fn Slot.checked(row: Row, answer: Pick, named_in: [Reader] = Reader.all) -> Slot {
   require not row.is_agreed() or answer == row.first
   require answer is not none or row.is_lone()
 
-  Slot { row, choices: [answer], is_checked: true }
+  Slot { row, choices: [answer], is_checked: true, named_in }
 }
 
 // Returns what a reader saw, or the answer if the row was checked.

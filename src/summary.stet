@@ -155,6 +155,7 @@ fn explain(finding: Finding) -> Text {
     :wrong_size => "unresolved, no alternative has the size of a block"
     :one_reading => "unresolved, only one reading has it"
     :unsure_ends => "unresolved, 1 of {tried} passed, but where it starts and ends is in doubt"
+    :unsure_order => "unresolved, the order of its rows is in doubt"
   }
 }
 

@@ -66,6 +66,7 @@ test "only a resolved block is called intact or recovered" {
       "unresolved, no alternative has the size of a block",
       "unresolved, only one reading has it",
       "unresolved, 1 of 8 alternatives passed, but where it starts and ends is in doubt",
+      "unresolved, the order of its rows is in doubt",
     ]
 }
 

@@ -23,7 +23,7 @@ pub fn listed_rows(piece: Piece, layout: Layout) -> List<Bool> {
   claim every at, slot in piece.slots {
     result[at] == match piece.verdict() {
       some(:ambiguous) => passes_differ_at(piece.slots, layout, at)
-      some(:none_pass | :too_many | :unsure_ends) =>
+      some(:none_pass | :too_many | :unsure_ends | :unsure_order) =>
         slot.row.first != slot.row.second and not slot.is_checked
       else => false
     }
@@ -31,7 +31,8 @@ pub fn listed_rows(piece: Piece, layout: Layout) -> List<Bool> {
 
   match piece.verdict() {
     some(:ambiguous) => deciding_rows(piece.slots, layout)
-    some(:none_pass | :too_many | :unsure_ends) => piece.slots.map(slot => slot.is_open())
+    some(:none_pass | :too_many | :unsure_ends | :unsure_order) =>
+      piece.slots.map(slot => slot.is_open())
     some(:intact | :recovered | :wrong_size | :one_reading) | none => piece.slots.map(_ => false)
   }
 }

@@ -33,8 +33,11 @@ test "that includes alternatives that give the same bytes" {
   expect listed_rows(piece, four_rows) == [true, true, true, true, false]
 }
 
-test "a block that fails, is over the limit or has unsure ends lists its disputed rows" {
-  status = Status.block(Finding { verdict: each(Verdict.none_pass, :too_many, :unsure_ends) })
+test "a block that fails, is over the limit or is in doubt lists its disputed rows" {
+  status = Status.block(Finding {
+    verdict: each(Verdict.none_pass, :too_many, :unsure_ends, :unsure_order),
+  })
+
   piece = settle(slots_of([(1, 1), (2, 3), (none, 4), (9, 9)]), status, Habits(), four_rows)
   expect listed_rows(piece, four_rows) == [false, true, true, false]
 }
