@@ -765,6 +765,49 @@ test "so does a dropped row beside a misread one" with scenarios {
   })
 }
 
+test "a mended block gets the shortest size that passes" with scenarios {
+  first = "{zeros(10)}\x02PAPPER HOLEzc{zeros(10)}"
+  second = "{zeros(10)}\x02PAPER HOLDzc{zeros(10)}"
+  layout = "size 13 14\nchecksum crc16-arc\nmark 02\nleader 00\n"
+  with_tool(() => {
+    run = run_for_data(first, second, layout, "--direction forward")
+    expect read_file("cut") == "PAPER HOLE"
+    expect run.exit_code == 0 and run.stdout == """
+      Direction: neither reading is reversed (as given)
+      Rows: 32 the same, 1 different, 1 in only one reading
+      Unreliable holes: none
+      Faults in the 14 rows that could be checked:
+                        first reader  second reader
+        repeated a row             1              0
+        missed hole 1              0              1
+      Blocks: 0 intact, 1 recovered, 0 unresolved
+        block 1, 13 bytes at 10: recovered, 1 of 4 alternatives passed
+      Wrote 33 bytes. Every block passes its checksum.
+      Data: 10 bytes from 1 block
+
+      """
+  })
+}
+
+test "a block whose first rows cancel out isn't cut in two" with scenarios {
+  both = "{zeros(10)}LLAMA 1\\{zeros(10)}"
+  layout = "size 8\nchecksum xor\nleader 00\n"
+  with_tool(() => {
+    run = run_for_data(both, both, layout, "--direction forward")
+    expect read_file("cut") == "LLAMA 1"
+    expect run.exit_code == 0 and run.stdout == """
+      Direction: neither reading is reversed (as given)
+      Rows: 28 the same, 0 different, 0 in only one reading
+      Unreliable holes: none
+      Faults in the 8 rows that could be checked: none
+      Blocks: 1 intact, 0 recovered, 0 unresolved
+      Wrote 28 bytes. Every block passes its checksum.
+      Data: 7 bytes from 1 block
+
+      """
+  })
+}
+
 test "the same command can run twice at once" with scenarios {
   arguments = each(command, with_data)
   with_tool(() => check_concurrent(arguments, arguments))
