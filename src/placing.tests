@@ -1,0 +1,95 @@
+import random
+import ./layout { Checksum, Layout }
+import ./recovery { Recovery, recover }
+import ./slots { kept }
+import ./tapes { sealed, with_flip, with_repeat, without }
+
+// Where each block starts and ends among the recovered bytes.
+type Cuts = List<(Int, Int)>
+
+// Lists every way in which the bytes from `start` on pass as blocks, with only filler left over.
+fn all_ways(bytes: [u8], layout: Layout, start: Int = 0) -> List<Cuts> {
+  if start == bytes.size { return [[]] }
+
+  is_leader = bytes[..start + 1].all(byte => byte == layout.leader)
+    or bytes[start..].all(byte => byte == layout.leader)
+  var found = List<Cuts>()
+  if is_leader or bytes[start] == layout.gap { found = all_ways(bytes, layout, start + 1) }
+  for size in layout.sizes {
+    end = start + size
+    if end > bytes.size or not layout.accepts(bytes[start..end]) { continue }
+    found += all_ways(bytes, layout, end).map(later => [(start, end)] + later)
+  }
+
+  found
+}
+
+fn rows_in(cuts: Cuts) -> Int { cuts.sum(((start, end)) => end - start) }
+
+fn Recovery.cuts(self) -> Cuts {
+  var found: Cuts = [], start = 0
+  for piece in @pieces {
+    end = start + kept(piece.picks).size
+    if piece.status is :block(_) { found.push((start, end)) }
+    start = end
+  }
+
+  found
+}
+
+// Returns whether all that isn't filler is a block with one alternative that passes.
+fn Recovery.passes_throughout(self) -> Bool {
+  @pieces.all(piece => match piece.status {
+    :filler => true
+    :stray(_) => false
+    :block(finding) => finding.passing.size == 1
+  })
+}
+
+// Recovers a short tape with up to two faults. Its bytes are often blank, or cancel out, so its
+// blocks often pass in several ways.
+fn drawn_recovery(checksum: Checksum, edit rng: random.Rng) -> (Recovery, Layout) {
+  sizes: [List<Size>] = [[6], [6], [6, 7], [8, 5, 6], [10, 5]]
+  layout = Layout {
+    sizes: sizes[rng.below(5)],
+    checksum,
+    mark: if rng.chance(0.3) { [u8(rng.below(2))] } else { [] },
+    skip: Int(rng.chance(0.2)),
+    leader: 0,
+    gap: if rng.chance(0.5) { 0 } else { none },
+  }
+
+  alphabet: [u8] = [0x00, 0x00, 0x31, 0xcf, 0x57]
+  var tape = List.filled(rng.between(2, 7), u8(0))
+  for _ in 0..rng.between(1, 3) {
+    size = layout.sizes[rng.below(layout.sizes.size)] - layout.mark.size - checksum.rows
+    tape += sealed(layout.mark + List.filled_by(size, _ => alphabet[rng.below(5)]), layout)
+    if layout.gap is not none { tape.grow_by(rng.below(4), 0) }
+  }
+
+  tape.grow_by(rng.between(2, 7), 0)
+  var readings = [copy tape, copy tape]
+  for edit read in readings {
+    at = rng.below(tape.size)
+    match rng.below(6) {
+      0 => read = with_flip(read, at, holes: 0x08)
+      1 => read = without(read, at)
+      2 => read = with_repeat(read, at)
+      else => {}
+    }
+  }
+
+  (recover(readings[0], readings[1], layout, 4096, :forward), layout)
+}
+
+test "the recovered bytes don't pass in any way that has fewer rows in blocks" (
+  seed: u32,
+  checksum: Checksum,
+) {
+  var rng = random.new(seed)
+  for _ in 0..10 {
+    (recovered, layout) = drawn_recovery(checksum, edit rng)
+    if not recovered.passes_throughout() { continue }
+    expect all_ways(recovered.bytes(), layout).all(way => rows_in(way) >= rows_in(recovered.cuts()))
+  }
+}
