@@ -5,6 +5,9 @@
   speck that looks like the mark is a block if each reader saw one in the same leader, trailer or
   long gap. That's so however far apart they are, since a block that both read may not be dropped.
   Should it be unresolved if they're far apart?
+- A block that also passes as several shorter ones, in the same rows, "stays as it is". That's taken
+  to mean that it's cut as it always was, which is usually into the shorter ones. Should it be one
+  block instead?
 
 ## Rules that must always hold
 1. A byte on which both aligned readings agree is never changed or left out, even by an answer.
@@ -86,6 +89,9 @@
 - A nearly blank block is lost if it touches the next block, ends in that block's first byte, and
   the other reader dropped that row. That looks like a stall on the start mark, and what's left is
   no block by rule 8.
+- Blocks are only moved or resized among filler and other blocks in which just one alternative
+  passes. Stray rows and other blocks stay where they were found. A block that's moved is judged
+  again in its new rows.
 - Without `--direction`, the checksums decide which end of the tape is its start. If they can't, as
   with `xor` or `zero-sum` and no `mark` or `skip`, the first reading is taken to run forward.
   Whenever the evidence is weak, the summary says that the direction is assumed. It does so too if

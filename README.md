@@ -41,6 +41,9 @@ No checksum covers the leader, the trailer and the gaps. A row there that only o
 left out, unless it's the leader's or the gap's byte. But if one of them may hide data, it's
 reported as stray, and what the reader saw is written.
 
+Where the recovered bytes pass as blocks in several ways, with only filler left over, the way with
+the fewest rows in blocks is taken. That's a guess, and "Limits" says when it's wrong.
+
 ## Saving the data alone
 `--data FILE` also writes just the data: each block's bytes as they are in `--out`, in tape order,
 with nothing between them. A block loses as many of its first bytes as the `mark` has, and the
@@ -87,6 +90,12 @@ they agree, and a second, different answer for a row.
   the gap's byte. NOTES.md has a rarer case, in which it touches the next block.
 - Specks can look like a block that's blank but for its mark. If each reader saw one in the same
   leader, trailer or gap, they're taken for an intact block.
+- With several sizes, a longer block that ends in filler's byte can be taken for a shorter one, with
+  an exit code of 0. `--out` is right, but `--data` loses that block's last bytes. With no `mark`,
+  the same goes for one that starts with filler's byte.
+- A block that also passes as several shorter ones, in the same rows, stays as it was found. That's
+  usually as the shorter ones, with an exit code of 0, so `--data` loses the bytes that are taken for
+  their marks and checksums.
 - The leader and the gaps may be a few rows too long or short, or have a speck in a row that both
   readers misread.
 - Two reversed readings aren't turned around if their blocks pass both ways, so they can exit with 0

@@ -37,6 +37,8 @@ const quick_rows = 8192
 // A stretch of rows that might be a block.
 pub data Frame { start: Int, end: Int }
 
+pub fn Frame.middle(self) -> Int { (@start + @end) / 2 }
+
 // How many rows of each kind come before some position, so that a frame's can be counted at once.
 data Counts {
   first: Int = 0,

@@ -117,7 +117,7 @@ pub fn find_blocks(tape: [Slot], layout: Layout, max_alternatives: Int) -> Frami
     invariant covers(spans, tape.size) and every span in spans { has_near_rivals(span) }
     invariant every span in spans { hides_no_data(span, tape, layout) }
 
-    middle = (rival.start + rival.end) / 2
+    middle = rival.middle()
     edit span = spans[spans.partition_point(each => each.frame.end <= middle)]
     if span.kind == :block and span.frame != rival { span.rivals.push_unique(rival) }
   }
@@ -138,9 +138,7 @@ fn explore(tape: [Slot], layout: Layout, max_alternatives: Int) -> Paths {
 
   paths.best[outside(0)] = 0
 
-  leader_end = tape.find_where(slot => filler_score(slot, layout.leader) is none) else tape.size
-  trailer_start =
-    (tape.find_last_where(slot => filler_score(slot, layout.leader) is none) else -1) + 1
+  inner = between_leaders(tape, layout)
   var peak = 0, convinced_until = 0
   for at, slot in tape {
     invariant paths.fills_fairly(tape, layout)
@@ -157,7 +155,7 @@ fn explore(tape: [Slot], layout: Layout, max_alternatives: Int) -> Paths {
       }
     }
 
-    is_at_an_end = at < leader_end or at >= trailer_start
+    is_at_an_end = at < inner.start or at >= inner.end
     for filler in [layout.gap, if is_at_an_end { layout.leader } else { none }] {
       score = filler_score(slot, filler) else continue
       paths.add(Step { kind: :filler, from: outside(at), to: outside(at + 1), score })
@@ -169,6 +167,14 @@ fn explore(tape: [Slot], layout: Layout, max_alternatives: Int) -> Paths {
   }
 
   paths
+}
+
+// Returns the rows from the first that can't be leader to the last that can't be trailer.
+pub fn between_leaders(tape: [Slot], layout: Layout) -> Frame {
+  Frame {
+    start: tape.find_where(slot => filler_score(slot, layout.leader) is none) else tape.size,
+    end: (tape.find_last_where(slot => filler_score(slot, layout.leader) is none) else -1) + 1,
+  }
 }
 
 // Returns none if the row can't be this filler. It can if no reader saw it so, provided that they

@@ -159,7 +159,7 @@ pub fn settle(span: [Slot], status: Status, habits: Habits, layout: Layout) -> P
 }
 
 // A loader could take a speck for the start of a block, so one reader's word isn't enough for it.
-fn filler_pick(slot: Slot, habits: Habits, layout: Layout) -> Pick {
+pub fn filler_pick(slot: Slot, habits: Habits, layout: Layout) -> Pick {
   if filler.pick_for(slot, layout) is some(byte) { return byte }
   if slot.is_optional() { none } else { habits.likeliest_pick(slot) }
 }

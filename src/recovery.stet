@@ -10,6 +10,7 @@ import ./framing { Span, covers, end_of, has_near_rivals, hides_no_data, is_riva
 import ./habits { Habits }
 import ./layout { Layout }
 import ./pieces { Piece, Status, may_differ }
+import ./placing
 import ./rows { Reader, Row, reading }
 import ./slots { Slot, differences, has_every_mix, is_supported, marks_unreliable }
 
@@ -215,7 +216,7 @@ pub fn recover(
   answers.apply(edit tape, checked, pairing.are_opposed)
   prove tape.map(slot => slot.row) == pairing.rows
 
-  (direction, spans) = find_direction(tape, pairing.are_opposed, layout, limit, given)
+  (direction, found) = find_direction(tape, pairing.are_opposed, layout, limit, given)
   proof answers.reversal_keeps_answers(checked, tape, pairing.are_opposed)
   if direction.is_first_reversed { tape.reverse() }
   prove tape.map(slot => slot.row)
@@ -223,6 +224,7 @@ pub fn recover(
   proof reading_reversed(pairing.rows, :first)
   proof reading_reversed(pairing.rows, :second)
 
+  spans = placing.place_blocks(tape, found, layout, limit)
   (settled, habits) = settle_all(tape, spans, layout, limit, unreliable_holes)
   prove every slot in tape { slot.is_checked or has_every_mix(slot, unreliable_holes) }
   prove every piece in settled {
