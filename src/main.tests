@@ -808,6 +808,48 @@ test "a block whose first rows cancel out isn't cut in two" with scenarios {
   })
 }
 
+test "a faultless block whose checksum ends in a blank row has unsure ends" with scenarios {
+  both = "{zeros(10)}LINE 0693i{zeros(11)}"
+  layout = "size 11\nchecksum crc16-xmodem\nleader 00\n"
+  with_tool(() => {
+    run = run_for_data(both, both, layout, "--direction forward")
+    expect read_file("cut") == "LINE 0693"
+    expect run.exit_code == 1 and run.stdout == """
+      Direction: neither reading is reversed (as given)
+      Rows: 31 the same, 0 different, 0 in only one reading
+      Unreliable holes: none
+      Faults in the 0 rows that could be checked: none
+      Blocks: 0 intact, 0 recovered, 1 unresolved
+        block 1, 11 bytes at 10: unresolved, 1 of 1 alternative passed, but where it starts and ends is in doubt
+      Wrote 31 bytes. Disputed bytes in the unresolved parts are guesses.
+      Data: 9 bytes from 1 block, 1 unresolved
+
+      """
+  })
+}
+
+test "a block that starts with a blank row has unsure ends, and its neighbors don't"
+    with scenarios {
+  first = "{zeros(10)}LINE 0003a8{zeros(5)}LINE 004Hb{zeros(4)}LINE 0010bj{zeros(10)}"
+  second = "{zeros(10)}LINE 0003a8{zeros(5)}LIND 004Hb{zeros(4)}LINE 0010bj{zeros(10)}"
+  layout = "size 11\nchecksum crc16-xmodem\nleader 00\ngap 00\n"
+  with_tool(() => {
+    run = run_for_data(first, second, layout, "--direction forward")
+    expect read_file("cut") == "LINE 0003LINE 004HLINE 0010"
+    expect run.exit_code == 1 and run.stdout == """
+      Direction: neither reading is reversed (as given)
+      Rows: 60 the same, 1 different, 0 in only one reading
+      Unreliable holes: none
+      Faults in the 22 rows that could be checked: none
+      Blocks: 2 intact, 0 recovered, 1 unresolved
+        block 2, 11 bytes at 26: unresolved, 1 of 2 alternatives passed, but where it starts and ends is in doubt
+      Wrote 61 bytes. Disputed bytes in the unresolved parts are guesses.
+      Data: 27 bytes from 3 blocks, 1 unresolved
+
+      """
+  })
+}
+
 test "the same command can run twice at once" with scenarios {
   arguments = each(command, with_data)
   with_tool(() => check_concurrent(arguments, arguments))
