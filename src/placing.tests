@@ -93,3 +93,43 @@ test "the recovered bytes don't pass in any way that has fewer rows in blocks" (
     expect all_ways(recovered.bytes(), layout).all(way => rows_in(way) >= rows_in(recovered.cuts()))
   }
 }
+
+// Returns whether one of the blocks also passes as several shorter ones, in the same rows.
+fn can_be_cut(way: Cuts, bytes: [u8], layout: Layout) -> Bool {
+  no_filler = Layout { ..layout, leader: none, gap: none }
+  way.any(((start, end)) => all_ways(bytes[start..end], no_filler).size > 1)
+}
+
+fn blocks_of(way: Cuts, bytes: [u8]) -> List<List<u8>> {
+  way.map(((start, end)) => copy bytes[start..end])
+}
+
+test "blocks are at their latest places, and have unsure ends if another would give other data" (
+  seed: u32,
+  checksum: Checksum,
+) {
+  var rng = random.new(seed)
+  for _ in 0..10 {
+    (recovered, layout) = drawn_recovery(checksum, edit rng)
+    (bytes, cuts) = (recovered.bytes(), recovered.cuts())
+    if not recovered.passes_throughout() or can_be_cut(cuts, bytes, layout) { continue }
+
+    ways = all_ways(bytes, layout)
+      .filter(way => rows_in(way) == rows_in(cuts) and not can_be_cut(way, bytes, layout))
+    written = blocks_of(cuts, bytes)
+    expect not recovered.is_complete() or ways.all(way => blocks_of(way, bytes) == written)
+
+    // With the same sizes, it's plain which block is which.
+    alike = ways.filter(
+      way => blocks_of(way, bytes).map(block => block.size) == written.map(block => block.size)
+    )
+    for at, piece in recovered.pieces.filter(piece => piece.status is :block(_)) {
+      expect alike.all(way => way[at].0 <= cuts[at].0)
+      if alike.any(way => blocks_of(way, bytes)[at] != written[at]) {
+        expect piece.verdict() == :unsure_ends
+      } else if alike == ways and piece.slots.all(slot => slot.row.is_agreed()) {
+        expect piece.verdict() == :intact
+      }
+    }
+  }
+}
