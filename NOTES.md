@@ -41,6 +41,7 @@
     filler.
 17. A block is never called recovered if its readings, lined up another way with no more disputed
     rows, pass with other bytes, unless the user's answers settle it.
+18. A run never exits with 0 if a block could as well lie earlier or later, with other data.
 
 ## Other rules
 - Blocks that state their own length aren't read as such, though their sizes can be listed.
@@ -59,8 +60,11 @@
   saw is kept or left out. A checked row has its answer as its only choice. Alternatives that give
   the same bytes pass as one, but the worklist also has the rows in which they differ.
 - Where a reading may pass "as it stands" below, the user's answers are put into it first.
-- A block is only `unsure_ends` while it has a disputed row that isn't checked. One that only one
-  reading has stays `one_reading`, whatever is checked.
+- A block is also `unsure_ends` if its disputes would come out otherwise at a place that's nearly as
+  likely, but only while it has a disputed row that isn't checked. One that only one reading has
+  stays `one_reading`, whatever is checked.
+- A block could "as well" lie elsewhere only in a way with as few rows in blocks. Two blocks that
+  could trade a row both have unsure ends, and the earlier one is given it.
 - Other line-ups of a block are made from just the bytes that each reader has in it, and their rows
   have the usual choices. `--max-alternatives` doesn't limit them. Checked rows count as disputed if
   the readings differ there. A block whose ends and order are both in doubt is `unsure_ends`.

@@ -42,7 +42,10 @@ left out, unless it's the leader's or the gap's byte. But if one of them may hid
 reported as stray, and what the reader saw is written.
 
 Where the recovered bytes pass as blocks in several ways, with only filler left over, the way with
-the fewest rows in blocks is taken. That's a guess, and "Limits" says when it's wrong.
+the fewest rows in blocks is taken. That's a guess, and "Limits" says when it's wrong. If
+blocks could as well lie earlier or later, they're taken at the latest place, and each whose data
+would differ is `unsure_ends`. That happens on a tape with no `mark`, if a block starts or ends with
+filler's byte, even if both readings are faultless. No answer clears it.
 
 ## Saving the data alone
 `--data FILE` also writes just the data: each block's bytes as they are in `--out`, in tape order,
@@ -96,6 +99,8 @@ they agree, and a second, different answer for a row.
 - A block that also passes as several shorter ones, in the same rows, stays as it was found. That's
   usually as the shorter ones, with an exit code of 0, so `--data` loses the bytes that are taken for
   their marks and checksums.
+- If one reader dropped a zero in a block and the other saw a speck among the same zeros, the speck
+  can be taken for the extra row. The block may then pass with a row of filler, and exit with 0.
 - The leader and the gaps may be a few rows too long or short, or have a speck in a row that both
   readers misread.
 - Two reversed readings aren't turned around if their blocks pass both ways, so they can exit with 0
@@ -146,7 +151,7 @@ one reader saw, and that was left out) or `checked` (your answer, with no offset
 | `unresolved:too_many` | There are too many to try. |
 | `unresolved:wrong_size` | None has a block's size, as when both readers dropped the same row. |
 | `unresolved:one_reading` | Each of the block's rows is in only one reading. |
-| `unresolved:unsure_ends` | One passes, but the block could start or end elsewhere, with another answer. |
+| `unresolved:unsure_ends` | One passes, but the block could start or end elsewhere, with another answer or other data. |
 | `unresolved:unsure_order` | One passes, and is written. But other bytes pass and fit your answers if the readings are lined up another way, with no more disputed rows. Once all its disputed rows are checked, the checksum decides. |
 | `unresolved:stray` | No block could be placed here. It may be a title, a tear, very heavy damage, or data that one reader saw in a leader or gap. |
 
@@ -156,8 +161,8 @@ don't say that a run ends, or never panics.
 
 **It isn't proved that the readings are lined up rightly, or that the blocks are found in the right
 places.** The rules below are about the rows as they were paired, and the blocks as they were
-placed. So a run can keep them all, exit with 0, and still lose a block or give the wrong data, even
-from two faultless readings. REVIEWS.md has examples.
+placed. So a run can keep them all, exit with 0, and still lose a block or give the wrong data.
+"Limits" says when.
 
 **The rows**
 - Every row of both readings is in the recovery, once and in order, after any reversal.
@@ -188,12 +193,12 @@ from two faultless readings. REVIEWS.md has examples.
   intact, recovered, `unsure_ends` or `unsure_order`.
 - A block is only `unsure_order` while it has a disputed row that you haven't checked. The search
   for other line-ups is only tested, against a slow one that lists them all.
-- A block is only `unsure_ends` if it's disputed, and at an overlapping place it would pass with
-  other bytes, or have too many alternatives. It isn't proved that every such block is flagged, and
-  one on which the readings agree never is.
+- A block is only `unsure_ends` if at an overlapping place it would pass with other bytes, or have
+  too many alternatives. That every block which could as well lie elsewhere is flagged is only
+  tested.
 - Each other status of a block means what the table above says.
 - Filler holds no byte that the aligned readings agree on or that you checked, other than the
-  leader's or the gap's.
+  leader's or the gap's. That's checked on every run, once the blocks have their final places.
 - In filler, an unchecked row that only one reader saw is written if it's one of those bytes, and
   else left out.
 - On a tape with a mark, a leader, trailer or gap isn't called filler if either reading has a whole
@@ -231,8 +236,8 @@ that another program moves or links in the meantime.
   Tests make faults in many kinds of tape, and compare the alignment with those faults. They include
   long stalls and tears, and tapes that hold several copies of a program.
 - Where the blocks lie. The proofs would allow a whole tape to be called stray, so tests require
-  every block of a lightly damaged tape to be resolved. With no `mark` and a leader or gap of `00`,
-  a block can pass at the wrong place, or as two blocks, and be called intact.
+  every block of a lightly damaged tape to be resolved. Others list every way to cut the recovered
+  bytes into blocks, and check the fewest rows, the latest places and which ends are in doubt.
 - The readers' habits, the guesses in unresolved parts, and the choice for a row of filler that the
   readers saw differently.
 - Reading the description, refusing bad input, the record's header and the printed summary.

@@ -60,7 +60,7 @@ pub spec fn is_sound(finding: Finding, block: [Slot], layout: Layout, limit: Int
     :intact | :recovered | :unsure_ends | :unsure_order => was_tried
       and passing.size == 1
       and is_sole_pass(block, layout, passing[0])
-      and (finding.verdict != :intact) == is_disputed(block)
+      and (finding.verdict == :unsure_ends or (finding.verdict != :intact) == is_disputed(block))
     :ambiguous => was_tried and passing.size > 1 and kept(passing[0]) != kept(passing[1])
     :none_pass | :wrong_size => was_tried
       and (every picks: List<Pick> { not passes(block, layout, picks) })

@@ -16,7 +16,8 @@ pub type Kind =
 pub data Span {
   kind: Kind,
   frame: Frame,
-  rivals: List<Frame> = [],  // Other places for this block that explain the tape nearly as well.
+  rivals: List<Frame> = [],    // Other places for this block that explain the tape nearly as well.
+  other_place: Frame? = none,  // One that's just as good, among the same recovered bytes.
 }
 
 pub data Framing { spans: List<Span>, score: Int }
@@ -32,6 +33,10 @@ pub spec fn end_of(spans: [Span]) -> Int { spans.last()?.frame.end else 0 }
 // A block's rival is another stretch of rows, whose middle is inside the block.
 pub spec fn is_rival(rival: Frame, start: Int, end: Int) -> Bool {
   (rival.start != start or rival.end != end) and start <= (rival.start + rival.end) / 2 < end
+}
+
+pub spec fn overlaps(place: Frame, start: Int, end: Int) -> Bool {
+  place.start < end and start < place.end
 }
 
 pub spec fn has_near_rivals(span: Span) -> Bool {

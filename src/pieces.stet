@@ -1,9 +1,9 @@
 // Decides what to write for each span of the tape, and how sure that is.
-import ./alternatives { Finding, Verdict, is_sound, judge, passes }
-import ./counting { count_of_alternatives }
+import ./alternatives { Finding, Verdict, is_disputed, is_sound, judge, passes, try_all }
+import ./counting { count_of_alternatives, count_within }
 import ./evidence { Frame }
 import ./filler { HiddenBlock, hides_a_block, omits_lone_specks }
-import ./framing { Span }
+import ./framing { Span, overlaps }
 import ./habits { Habits }
 import ./layout { Layout }
 import ./lineups
@@ -61,7 +61,11 @@ pub fn examine(tape: [Slot], span: Span, layout: Layout, limit: Int, unreliable:
   }
 
   claim if result is :block(finding) and finding.verdict == :unsure_ends {
-    any rival in span.rivals { may_differ(tape, rival, finding.passing[0], layout, limit) }
+    (span.other_place is some(place)
+        and overlaps(place, span.frame.start, span.frame.end)
+        and may_differ(tape, place, finding.passing[0], layout, limit))
+      or (is_disputed(tape[span.frame.start..span.frame.end])
+        and any rival in span.rivals { may_differ(tape, rival, finding.passing[0], layout, limit) })
   }
 
   claim if result is :block(finding) and finding.verdict == :unsure_order {
@@ -78,7 +82,11 @@ pub fn examine(tape: [Slot], span: Span, layout: Layout, limit: Int, unreliable:
 
   var finding = judge(covered, layout, limit)
 
-  // Once every disputed row is checked, the checksum decides.
+  if finding.verdict.is_resolved and could_slide(tape, span, finding.passing[0], layout, limit) {
+    finding.verdict = :unsure_ends
+  }
+
+  // Once every disputed row is checked, the checksum decides these doubts.
   if finding.verdict == :recovered and covered.any(slot => slot.is_open()) {
     if is_contested(tape, span, finding.passing[0], layout, limit) {
       finding.verdict = :unsure_ends
@@ -88,6 +96,21 @@ pub fn examine(tape: [Slot], span: Span, layout: Layout, limit: Int, unreliable:
   }
 
   :block(finding)
+}
+
+// Returns whether the block has another place, and would have other bytes there.
+fn could_slide(tape: [Slot], span: Span, picks: [Pick], layout: Layout, limit: Int) -> Bool {
+  claim result
+    == (span.other_place is some(place)
+      and overlaps(place, span.frame.start, span.frame.end)
+      and may_differ(tape, place, picks, layout, limit))
+
+  place = span.other_place else return false
+  block = tape[place.start..place.end]
+  place.start < span.frame.end
+    and span.frame.start < place.end
+    and (count_within(block, layout, limit) is none
+      or try_all(block, layout).any(other => kept(other) != kept(picks)))
 }
 
 // Returns whether the block's disputes could come out otherwise, if it lay at one of its rivals.

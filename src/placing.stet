@@ -20,6 +20,23 @@ pub fn place_blocks(tape: [Slot], found: [Span], layout: Layout, limit: Int) -> 
   claim covers(result, tape.size)
   claim every span in result { has_near_rivals(span) and hides_no_data(span, tape, layout) }
 
+  // A blank row that a block left out is written once it's in filler, and may make room for a move.
+  var spans = copy found
+  loop {
+    invariant every span in spans { has_near_rivals(span) }
+
+    moved = move_blocks(tape, spans, layout, limit)
+    if moved.map(span => span.frame) == spans.map(span => span.frame) { return moved }
+    spans = moved
+  }
+}
+
+fn move_blocks(tape: [Slot], found: [Span], layout: Layout, limit: Int) -> List<Span> {
+  proved require every span in found { has_near_rivals(span) }
+
+  claim covers(result, tape.size)
+  claim every span in result { has_near_rivals(span) and hides_no_data(span, tape, layout) }
+
   between_leaders = framing.between_leaders(tape, layout)
   var placed = List<Span>(), stretch = Stretch {}
   for span in found {
@@ -97,12 +114,13 @@ fn Stretch.placed_blocks(self, tape: [Slot], layout: Layout, limit: Int) -> List
     .sorted_by(rival => rival.middle())
 
   var placed = List<Span>()
-  for tile in ways.latest(@frames.keys()) {
+  for block in ways.latest(@frames.keys()) {
     invariant every span in placed { has_near_rivals(span) and span.kind == :block }
 
-    var frame = @frames.get(tile) else @frame_around(tile)
+    var frame = @frames.get(block.tile) else @frame_around(block.tile)
     if placed.last() is some(earlier) { frame.start = max(frame.start, earlier.frame.end) }
-    placed.push(Span { kind: :block, frame, rivals: rivals_of(frame, rivals) })
+    other_place = block.other.map(other => @frame_around(other))
+    placed.push(Span { kind: :block, frame, rivals: rivals_of(frame, rivals), other_place })
   }
 
   placed

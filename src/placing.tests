@@ -1,5 +1,7 @@
 import random
+import ./answers { Answer }
 import ./layout { Checksum, Layout }
+import ./payload
 import ./recovery { Recovery, recover }
 import ./slots { kept }
 import ./tapes { sealed, with_flip, with_repeat, without }
@@ -132,4 +134,37 @@ test "blocks are at their latest places, and have unsure ends if another would g
       }
     }
   }
+}
+
+test "a block's ends stay in doubt even if all its rows are checked" {
+  layout = Layout { sizes: [6], checksum: :xor, leader: 0 }
+  tape = "\0\0abba\0\0\0".bytes
+  checked = List.filled_by(tape.size, offset => Answer {
+    reader: :first,
+    offset,
+    pick: tape[offset],
+    line: 1,
+  })
+
+  recovered = recover(tape, each(copy tape, with_flip(tape, 3)), layout, 4096, :forward, checked)
+  expect recovered.cuts() == [(2, 8)] and recovered.pieces[1].verdict() == :unsure_ends
+}
+
+test "a block that was cut in two is recovered whole, wherever a reader went wrong in it" {
+  layout = Layout { sizes: [8], checksum: :xor, leader: 0 }
+  tape = List.filled(10, u8(0)) + sealed("LLAMA 1", layout) + List.filled(10, u8(0))
+  at = each(10..18)
+  faulty = each(with_flip(tape, at), without(tape, at), with_repeat(tape, at))
+  recovered = recover(tape, faulty, layout, 4096, :forward)
+  expect recovered.is_complete() and payload.data_of(recovered.pieces, layout) == "LLAMA 1".bytes
+}
+
+test "a block moves into a blank row that its neighbor gave up" {
+  layout = Layout { sizes: [10, 5], checksum: :crc16_xmodem, leader: 0, gap: 0 }
+  early: List<u8> = [0, 0, 0, 0, 0x31, 0, 0, 0, 0x57, 0x31, 0xdb, 0x76, 0]
+  late: List<u8> = [
+    0xcf, 0x57, 0x2c, 0x78, 0, 0xcf, 0x31, 0xcf, 0, 0, 0x57, 0x31, 0x71, 0xcb, 0, 0, 0, 0,
+  ]
+  recovered = recover(early + [0] + late, early + late, layout, 4096, :forward)
+  expect recovered.cuts()[0] == (4, 14)
 }

@@ -6,7 +6,9 @@ import ./blanks
 import ./counting { count_of_alternatives }
 import ./evidence { Frame }
 import ./filler { hides_a_block, omits_lone_specks }
-import ./framing { Span, covers, end_of, has_near_rivals, hides_no_data, is_rival, may_be_filler }
+import ./framing {
+  Span, covers, end_of, has_near_rivals, hides_no_data, is_rival, may_be_filler, overlaps,
+}
 import ./habits { Habits }
 import ./layout { Layout }
 import ./pieces { Piece, Status, may_differ }
@@ -154,7 +156,7 @@ pub fn recover(
     }
   }
 
-  // A block that has one answer is resolved, unless it's disputed and its ends or order are in
+  // A block that has one answer is resolved, unless its ends or its order are in
   // doubt.
   claim if succeeds {
     every piece in result.pieces {
@@ -162,7 +164,7 @@ pub fn recover(
         if is_disputed(piece.slots) {
           finding.verdict is :recovered | :unsure_ends | :unsure_order
         } else {
-          finding.verdict == :intact
+          finding.verdict is :intact | :unsure_ends
         }
       }
     }
@@ -290,7 +292,7 @@ pub spec fn slots_of(settled: [Piece]) -> [Slot] { settled.flat_map(piece => pie
 
 pub spec fn rows_of(settled: [Piece]) -> [Row] { slots_of(settled).map(slot => slot.row) }
 
-// The block that begins at `start` has a rival, which may have another answer.
+// The block that begins at `start` may have another answer at an overlapping place.
 spec fn could_lie_elsewhere(
   tape: [Slot],
   start: Int,
@@ -299,7 +301,8 @@ spec fn could_lie_elsewhere(
   limit: Int,
 ) -> Bool {
   any rival: Frame {
-    is_rival(rival, start, start + block.slots.size)
+    (overlaps(rival, start, start + block.slots.size)
+        or is_rival(rival, start, start + block.slots.size))
       and may_differ(tape, rival, block.picks, layout, limit)
   }
 }

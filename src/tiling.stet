@@ -9,11 +9,15 @@ pub data Tile { start: Int, end: Int }
 
 fn Tile.size(self) -> Int { @end - @start }
 
+// A block's place, and another at which it would have other bytes, if there is one.
+pub data Placement { tile: Tile, other: Tile? = none }
+
 const no_way = 1 << 60
 
 // The lists of numbers have an item for each position, from before the first byte to after the
 // last.
 pub type Ways {
+  bytes: [u8],
   is_spare: [Bool],       // Whether each byte may be left over.
   ends: List<List<Int>>,  // The ends of the blocks that can start here, in order.
   before: List<Int>,      // The fewest rows in blocks, up to here and from here on.
@@ -22,6 +26,8 @@ pub type Ways {
 
 // There has to be at least one way.
 pub fn Ways.new(bytes: [u8], is_spare: [Bool], layout: Layout) -> Ways {
+  require is_spare.size == bytes.size
+
   sizes = layout.sizes.sorted()
   var ends = List.filled(bytes.size + 1, List<Int>()), before = List.filled(bytes.size + 1, no_way)
   before[0] = 0
@@ -42,7 +48,7 @@ pub fn Ways.new(bytes: [u8], is_spare: [Bool], layout: Layout) -> Ways {
     for end in ends[start] { after[start] = min(after[start], end - start + after[end]) }
   }
 
-  Ways { is_spare, ends, before, after }
+  Ways { bytes, is_spare, ends, before, after }
 }
 
 // Returns the fewest rows in blocks, of the ways that have this block.
@@ -77,29 +83,49 @@ fn Ways.tight_from(self, start: Int) -> List<Tile> {
 
 // Returns the tight way whose blocks are latest. One of the `present` blocks isn't cut up into
 // shorter ones in the same rows.
-pub fn Ways.latest(self, present: [Tile]) -> List<Tile> {
-  var blocks = List<Tile>(), at = 0
-  while at < @is_spare.size {
+pub fn Ways.latest(self, present: [Tile]) -> List<Placement> {
+  var blocks = List<Placement>(), at = 0
+  while at < @bytes.size {
     if @is_spare[at] and @after[at + 1] == @after[at] {
       at += 1
     } else {
-      block = @tight_from(at).last() else panic("the bytes pass in some way")
-      blocks.push(block)
-      at = block.end
+      tile = @tight_from(at).last() else panic("the bytes pass in some way")
+      blocks.push(Placement { tile })
+      at = tile.end
     }
   }
 
+  @find_other_places(edit blocks)
   rejoined(blocks, present)
 }
 
-fn rejoined(blocks: [Tile], wholes: [Tile]) -> List<Tile> {
-  var joined = List<Tile>(), done = 0
+// A block is compared with the one that comes after as many rows of blocks in another tight way. So
+// a blank block that would only slide along with its neighbors has no other place.
+fn Ways.find_other_places(self, edit blocks: List<Placement>) {
+  for start in 0..@bytes.size {
+    for other in @tight_from(start) {
+      first = blocks.partition_point(block => @before[block.tile.start] < @before[other.start])
+      end = blocks.partition_point(block => @before[block.tile.start] < @before[other.end])
+      for edit block in blocks[first..end] {
+        tile = block.tile
+        overlaps = other.start < tile.end and tile.start < other.end
+        if overlaps and @bytes[other.start..other.end] != @bytes[tile.start..tile.end] {
+          block.other = other
+        }
+      }
+    }
+  }
+}
+
+fn rejoined(blocks: [Placement], wholes: [Tile]) -> List<Placement> {
+  var joined = List<Placement>(), done = 0
   for whole in wholes {
-    first = blocks.partition_point(block => block.start < whole.start)
-    end = blocks.partition_point(block => block.end <= whole.end)
-    if first >= end or blocks[first..end].sum(block => block.size()) < whole.size() { continue }
+    first = blocks.partition_point(block => block.tile.start < whole.start)
+    end = blocks.partition_point(block => block.tile.end <= whole.end)
+    parts = blocks[first..max(first, end)]
+    if parts.sum(part => part.tile.size()) < whole.size() { continue }
     joined.extend(blocks[done..first])
-    joined.push(whole)
+    joined.push(Placement { tile: whole, other: parts.filter_map(part => part.other).first() })
     done = end
   }
 
