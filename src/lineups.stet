@@ -32,65 +32,39 @@ fn seen_by(reader: Reader, block: [Slot]) -> List<Seen> {
 
 // The start of a version of some line-up. If two are equal, the same endings make them pass.
 data Start {
-  first_left: Int,  // The bytes of each reading that are still to be lined up.
-  second_left: Int,
-  disputes_left: Int,
+  point: Int = 0,
   size: Int = 0,
   last: u8 = 0,
   running: u32 = 0,      // The checksum so far.
   is_same: Bool = true,  // The recovered block starts with the same bytes.
 }
 
-fn Start.after(self, first_bytes: Int, second_bytes: Int, disputes: Int) -> Start {
-  Start {
-    ..self,
-    first_left: @first_left - first_bytes,
-    second_left: @second_left - second_bytes,
-    disputes_left: @disputes_left - disputes,
-  }
-}
-
-type Search {
-  first: List<Seen>,
-  second: List<Seen>,
-  reach: Reach,
-  recovered: [u8],
-  layout: Layout,
-  unreliable: u8,
-}
-
 // Returns whether other bytes than `recovered` pass and fit the answers, in a line-up that has no
 // more disputed rows than the block has.
 pub fn pass_otherwise(block: [Slot], recovered: [u8], layout: Layout, unreliable: u8) -> Bool {
-  (first, second) = (seen_by(:first, block), seen_by(:second, block))
-  disputes = block.count(slot => not slot.row.is_agreed())
-  var pending: List<Start> = [
-    Start { first_left: first.size, second_left: second.size, disputes_left: disputes },
-  ]
-  search = Search {
-    reach: Reach(first, second, disputes),
-    first,
-    second,
-    recovered,
-    layout,
-    unreliable,
-  }
+  points = all_points(block, unreliable)
 
   // The search is depth first, so `bytes` always has all but the last byte of the next start.
-  var bytes = List<u8>(), branched = Set<Start>()
+  var pending: List<Start> = [Start {}], bytes = List<u8>(), branched = Set<Start>()
   while pending.pop() is some(start) {
     if start.size > 0 {
       bytes.truncate(start.size - 1)
       bytes.push(start.last)
     }
 
-    if start.first_left == 0 and start.second_left == 0 {
-      if layout.accepts(bytes[..start.size]) and bytes[..start.size] != recovered { return true }
-      continue
+    point = points[start.point]
+    if point.is_end() and layout.accepts(bytes[..start.size]) and bytes[..start.size] != recovered {
+      return true
     }
 
     older = pending.size
-    search.add_next_rows(start, edit pending)
+    for step in point.steps {
+      next = start.after(step, recovered, layout) else continue
+
+      // Most line-ups of a long stall end at the wrong size, and there are far too many to follow.
+      if points[step.to].can_fill(next.size, layout) { pending.push(next) }
+    }
+
     if pending.size <= older + 1 { continue }
     if branched.has(start) {
       pending.truncate(older)
@@ -105,40 +79,95 @@ pub fn pass_otherwise(block: [Slot], recovered: [u8], layout: Layout, unreliable
   false
 }
 
-// Adds each way in which the start can go on for one more row, and still end as a block.
-fn Search.add_next_rows(self, start: Start, edit pending: List<Start>) {
-  first: Seen? = @first.get(@first.size - start.first_left)
-  second: Seen? = @second.get(@second.size - start.second_left)
-  if (first, second) is (some(a), some(b)) and a.byte == b.byte and a.run > 0 and b.run > 0 {
-    // Lone rows give the same bytes wherever they are in a run, so they're only tried at its end.
-    if not @can_finish(start.after(a.run, 0, a.run))
-        and not @can_finish(start.after(0, b.run, b.run)) {
-      if @extended(start.after(1, 1, 0), a.byte) is some(longer) { pending.push(longer) }
-      return
+// Returns none if the step spoils the mark.
+fn Start.after(self, step: Step, recovered: [u8], layout: Layout) -> Start? {
+  byte = step.pick else return Start { ..self, point: step.to }
+  if layout.mark.get(@size) is some(expected) and byte != expected { return none }
+  Start {
+    point: step.to,
+    size: @size + 1,
+    last: byte,
+    running: if @size < layout.skip { @running } else { layout.run_checksum(@running, byte) },
+    is_same: @is_same and recovered.get(@size) == byte,
+  }
+}
+
+// How many bytes of each reading are still to be lined up, and in how many disputed rows at most.
+data Left { first: Int, second: Int, disputes: Int }
+
+fn Left.less(self, first: Int, second: Int, disputes: Int) -> Left {
+  Left { first: @first - first, second: @second - second, disputes: @disputes - disputes }
+}
+
+// A point partway through some line-ups.
+data Point {
+  left: Left,
+  steps: List<Step> = [],
+  // The fewest and the most bytes that can follow, unless it's a dead end.
+  rest: (Int, Int)? = none,
+}
+
+// One more row, with one of its choices.
+data Step { pick: Pick, to: Int }
+
+fn Point.is_end(self) -> Bool { @left.first == 0 and @left.second == 0 }
+
+// Returns whether `size` bytes so far can still be made up to a block's size.
+fn Point.can_fill(self, size: Int, layout: Layout) -> Bool {
+  @rest is some((fewest, most)) and layout.sizes.any(whole => fewest <= whole - size <= most)
+}
+
+// Every line-up is a path from the first point to an end.
+fn all_points(block: [Slot], unreliable: u8) -> List<Point> {
+  (first, second) = (seen_by(:first, block), seen_by(:second, block))
+  disputes = block.count(slot => not slot.row.is_agreed())
+  reach = Reach(first, second, disputes)
+  var points: List<Point> = [
+    Point { left: Left { first: first.size, second: second.size, disputes } },
+  ]
+  var indexes = Map<Left, Int>(), at = 0
+  while at < points.size {
+    left = points[at].left
+    ahead = (first.get(first.size - left.first), second.get(second.size - left.second))
+    for (ours, theirs) in next_rows(ahead.0, ahead.1, left, reach) {
+      next =
+        left.less(Int(ours is not none), Int(theirs is not none), Int(ours?.byte != theirs?.byte))
+      if not reach.allows(next) { continue }
+      to = indexes.get_or_insert(next, points.size)
+      if to == points.size { points.push(Point { left: next }) }
+      for pick in choices(ours, theirs, unreliable) { points[at].steps.push(Step { pick, to }) }
     }
+
+    at += 1
   }
 
-  if first is not none { @add_row(start, first, none, edit pending) }
-  if second is not none { @add_row(start, none, second, edit pending) }
-  if first is not none and second is not none { @add_row(start, first, second, edit pending) }
+  measure_rests(edit points)
+  points
 }
 
-fn Search.add_row(self, start: Start, first: Seen?, second: Seen?, edit pending: List<Start>) {
-  next =
-    start.after(Int(first is not none), Int(second is not none), Int(first?.byte != second?.byte))
-  if not @can_finish(next) { return }
-  for pick in @choices(first, second) {
-    if @extended(next, pick) is some(longer) { pending.push(longer) }
+// Returns the rows that can be made of each reading's next byte.
+fn next_rows(first: Seen?, second: Seen?, left: Left, reach: Reach) -> List<(Seen?, Seen?)> {
+  match (first, second) {
+    (none, none) => []
+    (some(ours), some(theirs)) => {
+      // Lone rows give the same bytes wherever they are in a run, so they're only tried at its end.
+      is_inside_run = ours.byte == theirs.byte
+        and min(ours.run, theirs.run) > 0
+        and not reach.allows(left.less(ours.run, 0, ours.run))
+        and not reach.allows(left.less(0, theirs.run, theirs.run))
+      if is_inside_run {
+        [(first, second)]
+      } else {
+        [(first, none), (none, second), (first, second)]
+      }
+    }
+    else => [(first, second)]
   }
-}
-
-fn Search.can_finish(self, start: Start) -> Bool {
-  @reach.allows(start.first_left, start.second_left, start.disputes_left)
 }
 
 // A row has no choice if it would have refused an answer.
-fn Search.choices(self, first: Seen?, second: Seen?) -> List<Pick> {
-  var slot = Slot(Row { first: first?.byte, second: second?.byte }, @unreliable)
+fn choices(first: Seen?, second: Seen?, unreliable: u8) -> List<Pick> {
+  var slot = Slot(Row { first: first?.byte, second: second?.byte }, unreliable)
   for side in [first, second] {
     if side is some(seen) and seen.is_checked {
       if answers.objection(slot, seen.answer) is not none { return [] }
@@ -149,21 +178,21 @@ fn Search.choices(self, first: Seen?, second: Seen?) -> List<Pick> {
   slot.choices
 }
 
-// Returns none if the pick spoils the mark, or leaves no size within reach.
-fn Search.extended(self, start: Start, pick: Pick) -> Start? {
-  var next = start
-  if pick is some(byte) {
-    if @layout.mark.get(start.size) is some(expected) and byte != expected { return none }
-    if start.size >= @layout.skip { next.running = @layout.run_checksum(start.running, byte) }
-    next.is_same = start.is_same and @recovered.get(start.size) == byte
-    next.last = byte
-    next.size += 1
-  }
+fn measure_rests(edit points: List<Point>) {
+  from_the_end = List
+    .filled_by(points.size, at => at)
+    .sorted_by(at => points[at].left.first + points[at].left.second)
+  for at in from_the_end {
+    var rest: (Int, Int)? = if points[at].is_end() { (0, 0) } else { none }
+    for step in points[at].steps {
+      (fewest, most) = points[step.to].rest else continue
+      kept = Int(step.pick is not none)
+      (low, high) = rest else (fewest + kept, most + kept)
+      rest = (min(low, fewest + kept), max(high, most + kept))
+    }
 
-  // Two bytes left make one row, but each dispute can add or take away half a row.
-  doubled = 2 * next.size + next.first_left + next.second_left
-  can_fit = @layout.sizes.any(size => (2 * size - doubled).abs() <= next.disputes_left)
-  if can_fit { next } else { none }
+    points[at].rest = rest
+  }
 }
 
 // How much of the readings' ends can be lined up with each number of disputed rows. This is
@@ -207,6 +236,6 @@ fn Reach.new(first: [Seen], second: [Seen], disputes: Int) -> Reach {
   Reach { levels }
 }
 
-fn Reach.allows(self, first_left: Int, second_left: Int, disputes: Int) -> Bool {
-  disputes >= 0 and first_left <= @levels[disputes].at(first_left - second_left)
+fn Reach.allows(self, left: Left) -> Bool {
+  left.disputes >= 0 and left.first <= @levels[left.disputes].at(left.first - left.second)
 }

@@ -173,3 +173,12 @@ test "a long stall, or a block with very many line-ups, doesn't make the search 
 
   expect pass_otherwise(slots_of(seen), tape, layout, 0)
 }
+
+test "nor do stalls in both readings, close enough together to be lined up with each other" {
+  layout = Layout { sizes: [160], checksum: :crc16_arc }
+  tape = tapes.punch(layout, 1)
+  var seen = tape.map(byte => (some(byte), some(byte)))
+  for _ in 0..20 { seen.insert(127, (none, tape[126])) }
+  for _ in 0..20 { seen.insert(120, (tape[119], none)) }
+  expect not pass_otherwise(slots_of(seen), tape, layout, 0)
+}
