@@ -90,12 +90,14 @@
 - If each reading has the same whole block, and they agree on no data in between, the two are paired
   row for row. If one reading has more of them, the nearest are paired, and the rest may be specks.
   Filler in which both readings still have a block is reported as stray, however blank the blocks.
+- If the readings agree on nothing but marks and filler, the second is turned whichever way pairs
+  more whole blocks.
 - A nearly blank block is lost if it touches the next block, ends in that block's first byte, and
   the other reader dropped that row. That looks like a stall on the start mark, and what's left is
   no block by rule 8.
 - Blocks are only moved or resized among filler and other blocks in which just one alternative
-  passes. Stray rows and other blocks stay where they were found. A block that's moved is judged
-  again in its new rows.
+  passes. Other blocks stay where they were found, and so do rows that can't be filler or a block,
+  such as a title. A block that's moved is judged again in its new rows.
 - Without `--direction`, the checksums decide which end of the tape is its start. If they can't, as
   with `xor` or `zero-sum` and no `mark` or `skip`, the first reading is taken to run forward.
   Whenever the evidence is weak, the summary says that the direction is assumed. It does so too if

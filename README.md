@@ -44,8 +44,8 @@ reported as stray, and what the reader saw is written.
 Where the recovered bytes pass as blocks in several ways, with only filler left over, the way with
 the fewest rows in blocks is taken. That's a guess, and "Limits" says when it's wrong. If
 blocks could as well lie earlier or later, they're taken at the latest place, and each whose data
-would differ is `unsure_ends`. That happens on a tape with no `mark`, if a block starts or ends with
-filler's byte, even if both readings are faultless. No answer clears it.
+would differ is `unsure_ends`. That can happen even to faultless readings, mostly on a tape with no
+`mark` where a block starts or ends with filler's byte. No answer clears it.
 
 ## Saving the data alone
 `--data FILE` also writes just the data: each block's bytes as they are in `--out`, in tape order,
@@ -97,8 +97,8 @@ they agree, and a second, different answer for a row.
   an exit code of 0. `--out` is right, but `--data` loses that block's last bytes. With no `mark`,
   the same goes for one that starts with filler's byte.
 - A block that also passes as several shorter ones, in the same rows, stays as it was found. That's
-  usually as the shorter ones, with an exit code of 0, so `--data` loses the bytes that are taken for
-  their marks and checksums.
+  usually as the shorter ones, with an exit code of 0, so `--data` loses the bytes that are taken
+  for their marks and checksums.
 - If one reader dropped a zero in a block and the other saw a speck among the same zeros, the speck
   can be taken for the extra row. The block may then pass with a row of filler, and exit with 0.
 - The leader and the gaps may be a few rows too long or short, or have a speck in a row that both
@@ -134,8 +134,8 @@ Write one setting on each line. `#` starts a comment. Only the first two are req
 with the low byte first, and `crc16-xmodem` two with the high byte first.
 
 ## The record
-The CSV has a line for each aligned row. It gives the `offset` and `byte` in the output, the `source`
-of that byte, its `block` and `status`, and the offset and byte in each reading's own file.
+The CSV has a line for each aligned row. It gives the `offset` and `byte` in the output, the
+`source` of that byte, its `block` and `status`, and the offset and byte in each reading's own file.
 
 The source is `both`, `first`, `second`, `mixed` (some holes from each), `omitted` (a row that only
 one reader saw, and that was left out) or `checked` (your answer, with no offset or byte if that was
@@ -234,7 +234,8 @@ that another program moves or links in the meantime.
   given, and tests compare it with checksums that are worked out separately.
 - That a direction that's found, and the alignment of readings that differ, are the right ones.
   Tests make faults in many kinds of tape, and compare the alignment with those faults. They include
-  long stalls and tears, and tapes that hold several copies of a program.
+  long stalls and tears, and tapes that hold several copies of a program. Others read the gaps
+  around blank blocks at different lengths, and require all the data.
 - Where the blocks lie. The proofs would allow a whole tape to be called stray, so tests require
   every block of a lightly damaged tape to be resolved. Others list every way to cut the recovered
   bytes into blocks, and check the fewest rows, the latest places and which ends are in doubt.
