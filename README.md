@@ -42,10 +42,10 @@ left out, unless it's the leader's or the gap's byte. But if one of them may hid
 reported as stray, and what the reader saw is written.
 
 Where the recovered bytes pass as blocks in several ways, with only filler left over, the way with
-the fewest rows in blocks is taken. That's a guess, and "Limits" says when it's wrong. If
-blocks could as well lie earlier or later, they're taken at the latest place, and each whose data
-would differ is `unsure_ends`. That can happen even to faultless readings, mostly on a tape with no
-`mark` where a block starts or ends with filler's byte. No answer clears it.
+the fewest rows in blocks is taken. That's a guess, and "Limits" says when it's wrong. If blocks
+could as well lie earlier or later, they're taken at the latest place, and each whose data would
+differ is `unsure_ends`. That can happen even to faultless readings, mostly on a tape with no `mark`
+where a block starts or ends with filler's byte. No answer clears it.
 
 ## Saving the data alone
 `--data FILE` also writes just the data: each block's bytes as they are in `--out`, in tape order,
@@ -162,7 +162,7 @@ don't say that a run ends, or never panics.
 **It isn't proved that the readings are lined up rightly, or that the blocks are found in the right
 places.** The rules below are about the rows as they were paired, and the blocks as they were
 placed. So a run can keep them all, exit with 0, and still lose a block or give the wrong data.
-"Limits" says when.
+"Limits" and NOTES.md say when.
 
 **The rows**
 - Every row of both readings is in the recovery, once and in order, after any reversal.

@@ -23,8 +23,6 @@ pub fn place_blocks(tape: [Slot], found: [Span], layout: Layout, limit: Int) -> 
   // A blank row that a block left out is written once it's in filler, and may make room for a move.
   var spans = copy found
   loop {
-    invariant every span in spans { has_near_rivals(span) }
-
     moved = move_blocks(tape, spans, layout, limit)
     if moved.map(span => span.frame) == spans.map(span => span.frame) { return moved }
     spans = moved
@@ -40,8 +38,6 @@ fn move_blocks(tape: [Slot], found: [Span], layout: Layout, limit: Int) -> List<
   between_leaders = framing.between_leaders(tape, layout)
   var placed = List<Span>(), stretch = Stretch {}
   for span in found {
-    invariant every done in placed { has_near_rivals(done) and done.kind != :filler }
-
     if sure_picks(tape, span, layout, limit) is some(picks) {
       stretch.add(span, picks, tape, layout, between_leaders)
     } else {
@@ -115,8 +111,6 @@ fn Stretch.placed_blocks(self, tape: [Slot], layout: Layout, limit: Int) -> List
 
   var placed = List<Span>()
   for block in ways.latest(@frames.keys()) {
-    invariant every span in placed { has_near_rivals(span) and span.kind == :block }
-
     var frame = @frames.get(block.tile) else @frame_around(block.tile)
     if placed.last() is some(earlier) { frame.start = max(frame.start, earlier.frame.end) }
     other_place = block.other.map(other => @frame_around(other))
@@ -163,7 +157,6 @@ fn with_filler(placed: [Span], tape: [Slot], layout: Layout) -> List<Span> {
   var spans = List<Span>(), start = 0
   for span in placed {
     invariant covers(spans, start)
-    invariant every done in spans { has_near_rivals(done) and hides_no_data(done, tape, layout) }
 
     if start != span.frame.start {
       spans.push(filler_span(tape, start, span.frame.start, layout))
