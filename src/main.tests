@@ -721,6 +721,153 @@ test "a blank block is intact between gaps that were read at different lengths" 
   })
 }
 
+// On this tape, a speck of hole 2 and seven blank rows pass as a block.
+const speckable = "size 8\nchecksum sum\nholes 7\nmark 02\nskip 1\nleader 00\ngap 00\n"
+
+// Each reader saw a speck in the leader, 22 rows apart.
+fn run_on_specked_leader(options: Str = "") -> CommandResult {
+  first = "{zeros(3)}\x02{zeros(36)}\x02PAPER \x18{zeros(4)}\x02TAPE 1\{{zeros(10)}"
+  second = "{zeros(25)}\x02{zeros(14)}\x02PAPER \x18{zeros(4)}\x02TAPE 1\{{zeros(10)}"
+  run_for_data(first, second, speckable, "--direction forward {options}")
+}
+
+test "two specks far apart in the leader make it stray, and give no data" with scenarios {
+  with_tool(() => {
+    run = run_on_specked_leader()
+    expect read_file("cut") == "PAPER TAPE 1"
+    expect run.exit_code == 1 and run.stdout == """
+      Direction: neither reading is reversed (as given)
+      Rows: 68 the same, 2 different, 0 in only one reading
+      Unreliable holes: none
+      Faults in the 16 rows that could be checked: none
+      Blocks: 2 intact, 0 recovered, 0 unresolved
+        stray rows, 40 bytes at 0: unresolved, no block could be placed here
+      Wrote 70 bytes. Disputed bytes in the unresolved parts are guesses.
+      Data: 12 bytes from 2 blocks
+
+      """
+  })
+}
+
+test "so do two in the trailer, nine rows apart" with scenarios {
+  first = "{zeros(10)}\x02PAPER \x18{zeros(4)}\x02TAPE 1\{{zeros(4)}\x02{zeros(35)}"
+  second = "{zeros(10)}\x02PAPER \x18{zeros(4)}\x02TAPE 1\{{zeros(13)}\x02{zeros(26)}"
+  with_tool(() => {
+    run = run_for_data(first, second, speckable, "--direction forward")
+    expect read_file("cut") == "PAPER TAPE 1"
+    expect run.exit_code == 1 and run.stdout == """
+      Direction: neither reading is reversed (as given)
+      Rows: 68 the same, 2 different, 0 in only one reading
+      Unreliable holes: none
+      Faults in the 16 rows that could be checked: none
+      Blocks: 2 intact, 0 recovered, 0 unresolved
+        stray rows, 40 bytes at 30: unresolved, no block could be placed here
+      Wrote 70 bytes. Disputed bytes in the unresolved parts are guesses.
+      Data: 12 bytes from 2 blocks
+
+      """
+  })
+}
+
+test "two marks that are eight rows apart are an intact block" with scenarios {
+  first = "{zeros(10)}\x02PAPER \x18{zeros(4)}\x02TAPE 1\{{zeros(4)}\x02{zeros(35)}"
+  second = "{zeros(10)}\x02PAPER \x18{zeros(4)}\x02TAPE 1\{{zeros(12)}\x02{zeros(27)}"
+  with_tool(() => {
+    run = run_for_data(first, second, speckable, "--direction forward")
+    expect read_file("cut") == "PAPER TAPE 1{zeros(6)}"
+    expect run.exit_code == 0 and run.stdout == """
+      Direction: neither reading is reversed (as given)
+      Rows: 62 the same, 0 different, 16 in only one reading
+      Unreliable holes: none
+      Faults in the 24 rows that could be checked: none
+      Blocks: 3 intact, 0 recovered, 0 unresolved
+      Wrote 78 bytes. Every block passes its checksum.
+      Data: 18 bytes from 3 blocks
+
+      """
+  })
+}
+
+test "two specks in a gap make it stray, if they're far apart from both its ends" with scenarios {
+  first = "{zeros(10)}\x02PAPER \x18{zeros(4)}\x02{zeros(45)}\x02TAPE 1\{{zeros(10)}"
+  second = "{zeros(10)}\x02PAPER \x18{zeros(30)}\x02{zeros(19)}\x02TAPE 1\{{zeros(10)}"
+  with_tool(() => {
+    run = run_for_data(first, second, speckable, "--direction forward")
+    expect read_file("cut") == "PAPER TAPE 1"
+    expect run.exit_code == 1 and run.stdout == """
+      Direction: neither reading is reversed (as given)
+      Rows: 84 the same, 2 different, 0 in only one reading
+      Unreliable holes: none
+      Faults in the 16 rows that could be checked: none
+      Blocks: 2 intact, 0 recovered, 0 unresolved
+        stray rows, 50 bytes at 18: unresolved, no block could be placed here
+      Wrote 86 bytes. Disputed bytes in the unresolved parts are guesses.
+      Data: 12 bytes from 2 blocks
+
+      """
+  })
+}
+
+test "two marks at the same distance from the next block are an intact block" with scenarios {
+  first = "{zeros(10)}\x02PAPER \x18{zeros(4)}\x02{zeros(11)}\x02TAPE 1\{{zeros(10)}"
+  second = "{zeros(10)}\x02PAPER \x18{zeros(16)}\x02{zeros(11)}\x02TAPE 1\{{zeros(10)}"
+  with_tool(() => {
+    run = run_for_data(first, second, speckable, "--direction forward")
+    expect read_file("cut") == "PAPER {zeros(6)}TAPE 1"
+    expect run.exit_code == 0 and run.stdout == """
+      Direction: neither reading is reversed (as given)
+      Rows: 52 the same, 0 different, 12 in only one reading
+      Unreliable holes: none
+      Faults in the 24 rows that could be checked: none
+      Blocks: 3 intact, 0 recovered, 0 unresolved
+      Wrote 64 bytes. Every block passes its checksum.
+      Data: 18 bytes from 3 blocks
+
+      """
+  })
+}
+
+test "once one of two specks is found blank, the other is just a speck" with scenarios {
+  with_tool(() => {
+    write_file("eye", "first 3 00\n")
+    run = run_on_specked_leader("--checked eye")
+    expect read_file("cut") == "PAPER TAPE 1"
+    expect run.exit_code == 0 and run.stdout == """
+      Direction: neither reading is reversed (as given)
+      Rows: 68 the same, 2 different, 0 in only one reading
+      Checked by eye: 1 row
+      Unreliable holes: none
+      Faults in the 16 rows that could be checked: none
+      Blocks: 2 intact, 0 recovered, 0 unresolved
+      Wrote 70 bytes. Every block passes its checksum.
+      Data: 12 bytes from 2 blocks
+
+      """
+  })
+}
+
+test "once one of two specks is found punched, its block is recovered" with scenarios {
+  with_tool(() => {
+    write_file("eye", "first 3 02\n")
+    run = run_on_specked_leader("--checked eye")
+    expect read_file("cut") == "{zeros(6)}PAPER TAPE 1"
+    expect run.exit_code == 0 and run.stdout == """
+      Direction: neither reading is reversed (as given)
+      Rows: 68 the same, 2 different, 0 in only one reading
+      Checked by eye: 1 row
+      Unreliable holes: none
+      Faults in the 24 rows that could be checked:
+                       first reader  second reader
+        missed hole 2             0              1
+      Blocks: 2 intact, 1 recovered, 0 unresolved
+        block 1, 8 bytes at 3: recovered, 1 of 1 alternative passed
+      Wrote 70 bytes. Every block passes its checksum.
+      Data: 18 bytes from 3 blocks
+
+      """
+  })
+}
+
 test "a repeated row and a dropped one leave the order of a block's rows in doubt" with scenarios {
   first = "{zeros(10)}\x02PAY 105000\x02{zeros(10)}"
   second = "{zeros(10)}\x02PAY 1000\x02{zeros(10)}"
