@@ -164,6 +164,17 @@ pub fn pair_through(first: [u8], second: [u8], anchors: [Anchor]) -> List<Row> {
   rows_along(moves, first, second)
 }
 
+// Pairs the readings just as those of `shape` are paired, which have to be of the same lengths.
+pub fn pair_like(shape: [Row], first: [u8], second: [u8]) -> List<Row> {
+  claim reading(result, :first) == first and reading(result, :second) == second
+
+  moves = shape.reversed().map(row => {
+    if row.second is none { Move.first } else if row.first is none { :second } else { :both }
+  })
+
+  rows_along(moves, first, second)
+}
+
 // Returns the part of a reading that can't be a longer leader or trailer than the other's.
 fn data_of(bytes: [u8], model: Model) -> guide.Extent? {
   match model {

@@ -5,9 +5,10 @@
 import ./align { Anchor, Pairing, is_all_agreed }
 import ./layout { Layout }
 import ./rows { Reader, Row, reading }
+import ./specks { Mark }
 
 // The rows of one reading in which a whole block passes.
-data Sighting { start: Int, end: Int }
+pub data Sighting { start: Int, end: Int }
 
 // Aligns the readings, and then lines up the blocks that both have whole. `is_reversed` says
 // whether the first ran backward, if the user knows.
@@ -36,21 +37,39 @@ fn pair_blocks(aligned: [Row], layout: Layout, is_reversed: Bool?) -> List<Row> 
   claim reading(result, :first) == reading(aligned, :first)
   claim reading(result, :second) == reading(aligned, :second)
 
-  var paired = copy aligned
-  for is_backward in directions(aligned, layout, is_reversed) {
-    paired = pair_between_data(paired, layout, is_backward)
+  // Only a pairing shows which marks are out of place, so it's then made again without them.
+  ways = directions(aligned, layout, is_reversed)
+  var paired = pair_twins(aligned, layout, ways), refused = Set<Mark>()
+  loop {
+    marks = specks.out_of_place(paired, layout, ways, refused)
+    if marks.is_empty() { return paired }
+    refused.extend(marks)
+    shape = pair_twins(specks.without(refused, aligned, layout), layout, ways)
+    paired = specks.unpaired(refused, shape, reading(aligned, :first), reading(aligned, :second))
   }
+}
 
+fn pair_twins(aligned: [Row], layout: Layout, ways: [Bool]) -> List<Row> {
+  claim reading(result, :first) == reading(aligned, :first)
+  claim reading(result, :second) == reading(aligned, :second)
+
+  var paired = copy aligned
+  for is_backward in ways { paired = pair_between_data(paired, layout, is_backward) }
   paired
 }
 
-fn paired_blocks(aligned: [Row], layout: Layout, is_reversed: Bool?) -> Int {
-  directions(aligned, layout, is_reversed).sum(is_backward => {
-    min(
-      Side(aligned, :first, layout, is_backward).paired_count(),
-      Side(aligned, :second, layout, is_backward).paired_count(),
+// Counts the blocks that both readings have, first with those that were refused and then without.
+fn paired_blocks(aligned: [Row], layout: Layout, is_reversed: Bool?) -> (Int, Int) {
+  counts = directions(aligned, layout, is_reversed).map(is_backward => {
+    first = Side(aligned, :first, layout, is_backward)
+    second = Side(aligned, :second, layout, is_backward)
+    (
+      min(first.matched_count(aligned), second.matched_count(aligned)),
+      min(first.paired_count(), second.paired_count()),
     )
   })
+
+  (counts.sum(count => count.0), counts.sum(count => count.1))
 }
 
 // Returns whether the rows run backward, or both answers if no block shows it. The wrong one would
@@ -90,7 +109,7 @@ fn pair_between_data(aligned: [Row], layout: Layout, is_reversed: Bool) -> List<
 }
 
 // A mark isn't data, since a run of blank blocks may have been paired a whole block out.
-fn is_agreed_data(row: Row, layout: Layout) -> Bool {
+pub fn is_agreed_data(row: Row, layout: Layout) -> Bool {
   row.is_agreed()
     and row.first is some(byte)
     and not layout.is_filler(byte)
@@ -98,7 +117,7 @@ fn is_agreed_data(row: Row, layout: Layout) -> Bool {
 }
 
 // A mark that's the leader's byte still stands out from the gaps.
-fn is_blank(byte: u8, layout: Layout) -> Bool {
+pub fn is_blank(byte: u8, layout: Layout) -> Bool {
   layout.gap == byte
     or (layout.leader == byte and (layout.gap is none or not layout.mark.has(byte)))
 }
@@ -141,6 +160,12 @@ fn Side.unpaired(self) -> List<Sighting> {
 
 fn Side.paired_count(self) -> Int { @blocks.size - @unpaired().size }
 
+fn Side.matched_count(self, stretch: [Row]) -> Int {
+  @paired_count() + @unpaired().count(block => {
+    @rows[block.start..block.end].any(at => stretch[at].refused_mark is not none)
+  })
+}
+
 fn Side.tie(edit self, block: Sighting, layout: Layout) {
   for at in block.start..block.end { @is_tied[at] = not is_blank(@seen[at], layout) }
 }
@@ -154,6 +179,21 @@ fn Side.block_at(self, offset: Int) -> Sighting? {
   if block.start <= offset { block } else { none }
 }
 
+// Returns the offset of the mark that comes before the next data, if that's how the stretch ends.
+fn Side.next_mark(self, layout: Layout, is_reversed: Bool) -> Int? {
+  is_mark = @seen.map(byte => layout.mark.has(byte) and not is_blank(byte, layout))
+  at = try if is_reversed { is_mark.find(true) } else { is_mark.find_last_where(found => found) }
+  if @block_at(at) is none { at } else { none }
+}
+
+fn Side.move_tie_to(edit self, mark: Int) {
+  alike = @tied_offsets().filter(at => @seen[at] == @seen[mark])
+  speck = alike.min_by(at => (at - mark).abs()) else return
+  if @block_at(speck) is none { return }
+  @is_tied[speck] = false
+  @is_tied[mark] = true
+}
+
 // The rows stay as they are unless each reading has an unpaired block with the same bytes.
 fn pair_stretch(stretch: [Row], layout: Layout, is_reversed: Bool) -> List<Row> {
   claim reading(result, :first) == reading(stretch, :first)
@@ -162,6 +202,7 @@ fn pair_stretch(stretch: [Row], layout: Layout, is_reversed: Bool) -> List<Row> 
   if stretch.all(row => row.is_agreed()) { return stretch }
   var first = Side(stretch, :first, layout, is_reversed)
   var second = Side(stretch, :second, layout, is_reversed)
+  tie_next_marks(edit first, edit second, layout, is_reversed)
   has_twins = if first.unpaired().size <= second.unpaired().size {
     tie_twins(edit first, edit second, layout)
   } else {
@@ -170,6 +211,15 @@ fn pair_stretch(stretch: [Row], layout: Layout, is_reversed: Bool) -> List<Row> 
 
   if not has_twins { return stretch }
   align.pair_through(reading(stretch, :first), reading(stretch, :second), anchors(first, second))
+}
+
+// If a gap was read long, it can cost the same to pair a speck in it with the other's next mark.
+fn tie_next_marks(edit first: Side, edit second: Side, layout: Layout, is_reversed: Bool) {
+  ours = first.next_mark(layout, is_reversed) else return
+  theirs = second.next_mark(layout, is_reversed) else return
+  if first.seen[ours] != second.seen[theirs] { return }
+  if first.is_tied[ours] { second.move_tie_to(theirs) }
+  if second.is_tied[theirs] { first.move_tie_to(ours) }
 }
 
 // Ties each unpaired block of `fewer` to the nearest like it in `more`, whose others may be specks.
@@ -217,7 +267,7 @@ fn anchors(first: Side, second: Side) -> List<Anchor> {
 
 // Returns the blocks that have a punched row, in the reading's order. None overlaps another, and
 // each is as short as it can be.
-fn sightings(seen: [u8], layout: Layout, is_reversed: Bool) -> List<Sighting> {
+pub fn sightings(seen: [u8], layout: Layout, is_reversed: Bool) -> List<Sighting> {
   tape = if is_reversed { seen.reversed() } else { copy seen }
   sizes = layout.sizes.sorted()
   var found = List<Sighting>(), start = 0

@@ -68,8 +68,10 @@ pub fn Scorer.new(slots: [Slot], layout: Layout, max_alternatives: Int) -> Score
     counts.possible += Int(not slot.is_absent())
     counts.real += Int(if slot.is_checked { not slot.is_absent() } else { not slot.row.is_repeat })
     counts.open += Int(slot.is_open())
-    is_punched =
-      not slot.is_absent() and not shows(slot, layout.leader) and not shows(slot, layout.gap)
+
+    // A refused mark is no likelier to be a block for being the leader's byte.
+    shows_leader = shows(slot, layout.leader) and slot.row.refused_mark is none
+    is_punched = not slot.is_absent() and not shows_leader and not shows(slot, layout.gap)
     counts.punched += Int(is_punched)
     counts.surely_punched += Int(is_punched and not slot.is_open())
     before.push(counts)

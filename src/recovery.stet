@@ -15,6 +15,7 @@ import ./pieces { Piece, Status, may_differ }
 import ./placing
 import ./rows { Reader, Row, reading }
 import ./slots { Slot, differences, has_every_mix, is_supported, marks_unreliable }
+import ./specks
 
 // Which way a reading ran.
 pub type Way = forward | reversed
@@ -257,6 +258,7 @@ fn settle_all(
 
   statuses = spans.map(span => pieces.examine(tape, span, layout, limit, unreliable))
   habits = learn_habits(tape, spans, statuses, layout)
+  is_doubted = specks.doubted_spans(tape, spans, layout)
   var settled = List<Piece>()
   for index, span in spans {
     invariant 0 <= end_of(spans[..index]) <= tape.size
@@ -269,7 +271,9 @@ fn settle_all(
     }
 
     covered = tape[span.frame.start..span.frame.end]
-    settled.push(pieces.settle(covered, statuses[index], habits, layout))
+    is_stray = statuses[index] is :filler and is_doubted[index]
+    status = if is_stray { Status.stray([]) } else { statuses[index] }
+    settled.push(pieces.settle(covered, status, habits, layout))
   }
 
   (settled, habits)

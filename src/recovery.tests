@@ -563,7 +563,7 @@ test "checking a nearly blank block that one reader saw in a gap recovers it" {
   expect recovery.bytes() == tape and recovery.is_complete()
 }
 
-test "blank blocks are all found, at whatever lengths the blank rows around them were read" (
+test "blank blocks are all found or left stray, at whatever lengths their gaps were read" (
   seed: u16,
   checksum: Checksum,
   is_direction_given: Bool,
@@ -583,17 +583,40 @@ test "blank blocks are all found, at whatever lengths the blank rows around them
   blocks = punched.map(part => tapes.sealed(mark + part, layout))
   ways = List.filled_by(2, _ => Way.all[rng.below(2)])
   widest = [3, 30][rng.below(2)]
-  readings = ways.map(way => {
-    gaps = blocks.map(_ => List.filled(rng.between(1, widest), u8(0)))
-    middle = List.filled_by(blocks.size, at => blocks[at] + gaps[at]).join([])
-    read = List.filled(rng.between(5, 40), leader) + middle + List.filled(rng.below(40), leader)
-    if way == :reversed { read.reversed() } else { read }
+  gaps = ways.map(_ => blocks.map(_ => rng.between(1, widest)))
+  readings = List.filled_by(2, reader => {
+    middle = List.filled_by(blocks.size, at => blocks[at] + List.filled(gaps[reader][at], u8(0)))
+    read =
+      List.filled(rng.between(5, 40), leader) + middle.join([]) + List.filled(rng.below(40), leader)
+    if ways[reader] == :reversed { read.reversed() } else { read }
   })
 
-  // Blank blocks alone say little about the direction.
+  // A block with just one hole needs a gap to another that both readers found about as long.
+  is_steady = List.filled_by(blocks.size - 1, at => (gaps[0][at] - gaps[1][at]).abs() <= 8)
+  is_in_place = List.filled_by(blocks.size, at => {
+    blocks[at].sum(byte => byte.count_ones()) > 1
+      or is_steady.get(at - 1) == true
+      or is_steady.get(at) == true
+  })
+
+  // Blank blocks alone say little about the direction. Nor do these checksums if a block can be
+  // read backward from the next one's mark, with a short gap as that mark's 00.
   needs_direction = punched.count(part => part[0] != 0) < 2
+    or (checksum is :xor | :zero_sum and mark == [0x01, 0x00] and widest == 3)
   given: Way? = if is_direction_given or needs_direction { ways[0] } else { none }
   recovery = recover(readings[0], readings[1], layout, 4096, given)
-  expect payload.data_of(recovery.pieces, layout) == punched.join([])
-  expect recovery.is_complete()
+  data = payload.data_of(recovery.pieces, layout)
+  if not is_in_place.has(false) {
+    expect recovery.is_complete()
+  } else if punched.any(part => part[0] != 0) {
+    // With only blank blocks, they may all be in place once a reading is turned around.
+    expect not recovery.is_complete()
+  }
+
+  expect if recovery.is_complete() {
+    data == punched.join([])
+  } else {
+    data.size < punched.join([]).size
+      and data.filter(byte => byte != 0) == punched.join([]).filter(byte => byte != 0)
+  }
 }

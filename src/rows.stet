@@ -5,7 +5,8 @@ pub type Reader = first | second
 pub data Row {
   first: u8?,  // This is none if the first reading has no such row.
   second: u8?,
-  is_repeat: Bool = false,  // Only one reading has the row, as if its reader had stalled.
+  is_repeat: Bool = false,       // Only one reading has the row, as if its reader had stalled.
+  refused_mark: Reader? = none,  // This reader's byte starts a blank block that couldn't be paired.
 } where first is not none or second is not none
 
 pub fn Row.seen_by(self, reader: Reader) -> u8? {

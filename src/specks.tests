@@ -130,3 +130,92 @@ test "two specks that are over eight rows apart add nothing to the data, and tak
   expect payload.data_of(recovered.pieces, layout) == parts.join([])
   expect not recovered.is_complete()
 }
+
+const speckable = Layout { sizes: [8], checksum: :sum, mark: [2], skip: 1, leader: 0, gap: 0 }
+
+// Each number is that many blank rows, "m" is the mark, and a word of six letters is a block.
+fn punched(drawn: Str, layout: Layout) -> List<u8> {
+  drawn.words().list().flat_map(word => {
+    if word.to_int() is some(rows) { return blanks(rows) }
+    match word {
+      "m" => copy layout.mark
+      else => if word.size == 6 {
+        sealed(layout.mark + word.bytes, layout)
+      } else {
+        copy word.bytes
+      }
+    }
+  })
+}
+
+// Returns the data, with a dot for each blank block, and how many parts of the tape are stray.
+fn outcome(
+  first: Str,
+  second: Str,
+  checked: [Answer] = [],
+  way: Way = :forward,
+  layout: Layout = speckable,
+) -> (Text, Int) {
+  readings = [first, second].map(drawn => {
+    if way == :reversed { punched(drawn, layout).reversed() } else { punched(drawn, layout) }
+  })
+
+  recovered = recover(readings[0], readings[1], layout, 4096, way, checked)
+  expect recovered.pieces.all(piece => piece.status is :stray(_) or not piece.is_unresolved())
+  data = payload.data_of(recovered.pieces, layout).utf8_lossy()
+  (data.replace("\0".repeat(6), "."), recovered.pieces.count(piece => piece.status is :stray(_)))
+}
+
+test "a tape's only block needs no neighbor, and a title isn't one" {
+  expect outcome("3 m 40", "30 m 13") == (".", 0)
+  expect outcome("FOCAL-1969-DEC-08 3 m 40", "FOCAL-1969-DEC-08 30 m 13") == (".", 1)
+  expect outcome("FOCAL-1969-DEC-08 9 m 20 abcdef 9", "FOCAL-1969-DEC-08 9 m 40 abcdef 9").0
+    == "abcdef"
+}
+
+test "blank blocks that are in place beside each other need no other" {
+  expect outcome("9 abcdef 4 m 9 m 50", "9 abcdef 40 m 9 m 14") == ("abcdef..", 0)
+}
+
+test "a stall on a block's last row doesn't add to the distance from it" {
+  (first, second) = (punched("9 abcdef 4 m 40", speckable), punched("9 abcdef 12 m 32", speckable))
+  expect recover(first, tapes.with_stall(second, 16, 3), speckable, 4096, :forward).is_complete()
+}
+
+test "a mark with more holes needs no neighbor at the same distance" {
+  layout = Layout { ..speckable, mark: [0x3a] }
+  expect outcome("3 m 36 abcdef 9", "25 m 14 abcdef 9", layout: layout) == (".abcdef", 0)
+}
+
+test "a refused mark that agrees with the other reading gets a row to itself" {
+  shape = List.filled(3, Row { first: 0, second: 0 })
+  marks = Set.of([Mark { reader: :first, offset: 1 }, Mark { reader: :second, offset: 1 }])
+  expect unpaired(marks, shape, [0, 2, 0], [0, 2, 0])[1..3] == [
+    Row { first: 2, second: none, refused_mark: :first },
+    Row { first: none, second: 2, refused_mark: :second },
+  ]
+}
+
+test "a speck isn't paired with the next block's mark" {
+  expect outcome("9 abcdef 65 m 44 ghijkl 9", "9 abcdef 110 m 141 ghijkl 9", way: each(Way.all))
+    == ("abcdefghijkl", 1)
+}
+
+test "a block that was paired with a speck is paired with its twin instead" {
+  expect outcome("9 abcdef 4 m 17 ghijkl 9", "9 abcdef 15 m 30 m 17 ghijkl 9", way: each(Way.all))
+    == ("abcdef.ghijkl", 0)
+}
+
+test "marks on each side of a blank block could be another, so both gaps are stray" {
+  expect outcome("9 abcdef 4 m 35 m 40 ghijkl 9", "9 abcdef 40 m 14 m 25 ghijkl 9")
+    == ("abcdef.ghijkl", 2)
+}
+
+test "marks that are the leader's byte are neither dropped nor taken for a block" {
+  layout = Layout { ..speckable, mark: [0x80], leader: 0x80 }
+  expect outcome(
+    "abcdef 4 m 20 ghijkl",
+    each("abcdef 14 m 10 ghijkl", "abcdef 14 m 60 ghijkl"),
+    layout: layout,
+  ) == ("abcdefghijkl", 1)
+}

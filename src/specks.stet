@@ -1,0 +1,286 @@
+// Tells two specks, one from each reader, from a block that's blank but for one hole.
+//
+// Such a block is just a mark and some filler. All that shows it to be real is that both readings
+// put it at about the same distance from a block beside it.
+import ./align
+import ./blanks { is_agreed_data, is_blank, sightings }
+import ./framing { Span }
+import ./layout { Layout }
+import ./rows { Reader, Row, reading }
+import ./slots { Slot }
+
+// How many rows the readings may differ by, in the distance between two blocks.
+const max_drift = 8
+
+// The one punched row of a block, in one reading. Its offset is in the order of the aligned rows.
+pub data Mark { reader: Reader, offset: Int }
+
+// One reader's side of the tape.
+type Track {
+  reader: Reader,
+  seen: List<u8>,
+  places: List<Int>,  // How far along each byte is. A stall on data takes it no further.
+  marks: Map<Int, List<Extent>>,  // The blocks that are blank but for one hole, by its offset.
+  has_other_blocks: Bool,
+}
+
+// How many of a block's rows lie on each side of its mark.
+data Extent { before: Int, after: Int }
+
+// `directions` says whether the rows run backward, or has both answers.
+fn Track.new(aligned: [Row], reader: Reader, layout: Layout, directions: [Bool]) -> Track {
+  seen = reading(aligned, reader)
+  var places = List<Int>(), place = 0
+  for at, byte in seen {
+    place += Int(layout.is_filler(byte) or seen.get(at - 1) != byte)
+    places.push(place)
+  }
+
+  var marks = Map<Int, List<Extent>>(), has_other_blocks = false
+  for block in directions.flat_map(is_backward => sightings(seen, layout, is_backward)) {
+    at = only_hole(seen[block.start..block.end], layout) else {
+      has_other_blocks = true
+      continue
+    }
+
+    // The end of a leader passes as a block too, if the mark is its byte.
+    offset = block.start + at
+    if seen[offset] == layout.leader
+        and (seen.get(offset - 1) == layout.leader or seen.get(offset + 1) == layout.leader) {
+      continue
+    }
+
+    marks.get_or_insert(offset, []).push(Extent { before: at, after: block.end - offset - 1 })
+  }
+
+  Track { reader, seen, places, marks, has_other_blocks }
+}
+
+// Returns the row that has the block's one hole, if it's blank but for that.
+fn only_hole(block: [u8], layout: Layout) -> Int? {
+  at = try block.find_where(byte => not is_blank(byte, layout))
+  is_alone = block[at + 1..].all(byte => is_blank(byte, layout))
+  if is_alone and block.any(byte => (byte ^ block[at]).count_ones() == 1) { at } else { none }
+}
+
+// Returns whether this reading has a mark here, and the other has just specks in the same rows.
+fn Track.could_be_speck(self, offset: Int, other: Track, twin: Int, layout: Layout) -> Bool {
+  @marks.get(offset) is some(extents) and extents.any(extent => {
+    rows = other.seen[max(twin - extent.before, 0)..min(twin + extent.after + 1, other.seen.size)]
+    rows.all(byte => [layout.leader, layout.gap].any(filler => {
+      filler is some(blank) and (blank ^ byte).count_ones() <= 1
+    }))
+  })
+}
+
+// A punched row of a block that both readings have, by its offset in each.
+data Post { first: Int, second: Int, could_be_specks: Bool = false }
+
+type Tracks { first: Track, second: Track }
+
+fn Tracks.drift(self, from: Post, to: Post) -> Int {
+  in_first = @first.places[to.first] - @first.places[from.first]
+  in_second = @second.places[to.second] - @second.places[from.second]
+  (in_first - in_second).abs()
+}
+
+fn Tracks.posts(self, paired: [Row], layout: Layout, directions: [Bool]) -> List<Post> {
+  in_blocks = directions.map(is_backward => rows_in_blocks(paired, layout, is_backward))
+  var posts = List<Post>(), i = 0, j = 0
+  for at, row in paired {
+    if row.is_agreed() {
+      could_be_specks =
+        @first.could_be_speck(i, @second, j, layout) or @second.could_be_speck(j, @first, i, layout)
+      is_data = not layout.is_filler(@first.seen[i]) and in_blocks.any(rows => rows[at])
+      if could_be_specks or is_data { posts.push(Post { first: i, second: j, could_be_specks }) }
+    }
+
+    i += Int(row.first is not none)
+    j += Int(row.second is not none)
+  }
+
+  posts
+}
+
+// Returns whether each row is near enough after a mark to be in a block, as a title isn't.
+fn rows_in_blocks(paired: [Row], layout: Layout, is_backward: Bool) -> List<Bool> {
+  longest = layout.sizes.max() else panic("a block has a size")
+  var is_in_block = List.filled(paired.size, false), rows_left = 0
+  for step in 0..paired.size {
+    at = if is_backward { paired.size - 1 - step } else { step }
+    row = paired[at]
+    if row.first == layout.mark[0] or row.second == layout.mark[0] { rows_left = longest }
+    is_in_block[at] = rows_left > 0
+    rows_left -= Int(not row.is_lone())
+  }
+
+  is_in_block
+}
+
+// Returns the marks that mustn't be paired, if any that are paired are out of place. Those that are
+// `refused` already aren't paired, and aren't returned.
+pub fn out_of_place(
+  paired: [Row],
+  layout: Layout,
+  directions: [Bool],
+  refused: Set<Mark>,
+) -> List<Mark> {
+  tracks = Tracks {
+    first: Track(paired, :first, layout, directions),
+    second: Track(paired, :second, layout, directions),
+  }
+
+  posts = tracks.posts(paired, layout, directions)
+  has_one_block =
+    posts.size == 1 and not tracks.first.has_other_blocks and not tracks.second.has_other_blocks
+  if has_one_block { return [] }
+
+  // Each run of posts that are out of place ends at one that isn't, or at the end of the tape.
+  var found = List<Mark>(), start = 0
+  for end in 0..=posts.size {
+    if end < posts.size and not tracks.is_in_place(posts, end) { continue }
+    if start < end {
+      found += tracks.left_over(posts.get(start - 1), posts[start..end], posts.get(end), refused)
+    }
+
+    start = end + 1
+  }
+
+  found
+}
+
+fn Tracks.is_in_place(self, posts: [Post], at: Int) -> Bool {
+  not posts[at].could_be_specks or [at - 1, at + 1].any(beside => {
+    posts.get(beside) is some(neighbor) and @drift(neighbor, posts[at]) <= max_drift
+  })
+}
+
+// A real block may have been paired with a speck, or have two for its neighbor. So this pairs the
+// marks between two posts again, working in from each, and returns those that are left.
+fn Tracks.left_over(
+  self,
+  before: Post?,
+  misplaced: [Post],
+  after: Post?,
+  refused: Set<Mark>,
+) -> List<Mark> {
+  ours = @first.marks_between(before?.first, after?.first, refused)
+  theirs = @second.marks_between(before?.second, after?.second, refused)
+  early = @chain(before, ours, theirs)
+  reached = early.last() else Post { first: -1, second: -1 }
+  late = @chain(
+    after,
+    ours.filter(offset => offset > reached.first).reversed(),
+    theirs.filter(offset => offset > reached.second).reversed(),
+  )
+
+  kept = Set.of((early + late).flat_map(post => post.marks()))
+  suspects = misplaced.flat_map(post => post.marks())
+  all = suspects
+    + ours.map(offset => Mark { reader: :first, offset })
+    + theirs.map(offset => Mark { reader: :second, offset })
+  left = all.filter(mark => not kept.has(mark))
+  if left.is_empty() { suspects } else { left }
+}
+
+fn Post.marks(self) -> List<Mark> {
+  [Mark { reader: :first, offset: @first }, Mark { reader: :second, offset: @second }]
+}
+
+fn Track.marks_between(self, start: Int?, end: Int?, refused: Set<Mark>) -> List<Int> {
+  var offsets = List<Int>()
+  for offset in (start else -1) + 1..(end else @seen.size) {
+    if @marks.has(offset) and not refused.has(Mark { reader: @reader, offset }) {
+      offsets.push(offset)
+    }
+  }
+
+  offsets
+}
+
+// Pairs each mark that's in place after the last that was paired. The offsets lead away from
+// `from`.
+fn Tracks.chain(self, from: Post?, ours: [Int], theirs: [Int]) -> List<Post> {
+  var last = from else return []
+  var chained = List<Post>(), used = 0
+  for first in ours {
+    nearest = theirs[used..].find_min_by(second => @drift(last, Post { first, second })) else break
+    next = Post { first, second: theirs[used + nearest] }
+    if @drift(last, next) > max_drift { continue }
+    chained.push(next)
+    last = next
+    used += nearest + 1
+  }
+
+  chained
+}
+
+// Returns the rows with filler in place of the marks, so that nothing tries to line those up.
+pub fn without(marks: Set<Mark>, aligned: [Row], layout: Layout) -> List<Row> {
+  blank = layout.gap else layout.leader else panic("a mark's block has filler")
+  readings = Reader.all.map(reader => {
+    seen = reading(aligned, reader)
+    List.filled_by(seen.size, offset => {
+      if marks.has(Mark { reader, offset }) { blank } else { seen[offset] }
+    })
+  })
+
+  align.pair_like(aligned, readings[0], readings[1])
+}
+
+// Lines the readings up like `shape`, and notes the marks in their rows. One that would agree with
+// the other reading gets a row to itself.
+pub fn unpaired(marks: Set<Mark>, shape: [Row], first: [u8], second: [u8]) -> List<Row> {
+  claim reading(result, :first) == first and reading(result, :second) == second
+
+  lined_up = align.pair_like(shape, first, second)
+  var parted = List<Row>()
+  for at, readers in readers_of(marks, lined_up) {
+    row = lined_up[at]
+    if row.is_agreed() and not readers.is_empty() {
+      parted.extend([Row { ..row, second: none }, Row { ..row, first: none }])
+    } else {
+      parted.push(row)
+    }
+  }
+
+  aligned = align.pair_like(parted, first, second)
+  var noted = copy aligned
+  for at, readers in readers_of(marks, aligned) { noted[at].refused_mark = readers.first() }
+  noted
+}
+
+// Returns the readers that have one of these marks, for each row.
+fn readers_of(marks: Set<Mark>, aligned: [Row]) -> List<List<Reader>> {
+  var readers = List.filled(aligned.size, List<Reader>())
+  for reader in Reader.all {
+    var offset = 0
+    for at, row in aligned {
+      if row.seen_by(reader) is none { continue }
+      if marks.has(Mark { reader, offset }) { readers[at].push(reader) }
+      offset += 1
+    }
+  }
+
+  readers
+}
+
+// Returns whether each span has a refused mark that may still be a block. It may if the other
+// reading has one too, with no agreed data between them, and the user has checked neither.
+pub fn doubted_spans(tape: [Slot], spans: [Span], layout: Layout) -> List<Bool> {
+  var is_doubted = List<Bool>(), pending = List<List<Reader>>()
+  for index, span in spans {
+    covered = tape[span.frame.start..span.frame.end]
+    pending.push(covered.filter_map(slot => {
+      if span.kind != :block and slot.is_open() { slot.row.refused_mark } else { none }
+    }))
+
+    if index == spans.size - 1 or covered.any(slot => is_agreed_data(slot.row, layout)) {
+      has_both = Reader.all.all(reader => pending.any(readers => readers.has(reader)))
+      is_doubted += pending.map(readers => has_both and not readers.is_empty())
+      pending.clear()
+    }
+  }
+
+  is_doubted
+}
