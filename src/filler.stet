@@ -31,18 +31,24 @@ pub fn holds_data(span: [Slot], layout: Layout) -> Bool {
 }
 
 // The tape has a mark, and one reading of these rows has a whole block in it. If that's blank but
-// for one row, it could be a speck, so the other reading has to have a block too.
+// for one row, it could be a speck, so the other reading has to have a block too, and the answers
+// have to leave both.
 pub spec fn hides_a_block(span: [Slot], layout: Layout) -> Bool {
   not layout.mark.is_empty()
     and (saw_block(:first, span, layout, 2)
       or saw_block(:second, span, layout, 2)
-      or (saw_block(:first, span, layout, 1) and saw_block(:second, span, layout, 1)))
+      or (keeps_block(:first, span, layout, 1) and keeps_block(:second, span, layout, 1)))
 }
 
 // The reading has a block, either as it stands or with the answers put in.
 spec fn saw_block(reader: Reader, span: [Slot], layout: Layout, min_punched: Int) -> Bool {
   has_block(span.filter_map(slot => slot.row.seen_by(reader)), layout, min_punched)
-    or has_block(span.filter_map(slot => slot.corrected(reader)), layout, min_punched)
+    or keeps_block(reader, span, layout, min_punched)
+}
+
+// The reading has a block with the answers put in.
+spec fn keeps_block(reader: Reader, span: [Slot], layout: Layout, min_punched: Int) -> Bool {
+  has_block(span.filter_map(slot => slot.corrected(reader)), layout, min_punched)
 }
 
 // Some stretch passes, and has at least `min_punched` rows that aren't filler.
@@ -65,10 +71,10 @@ pub fn hidden_blocks(span: [Slot], layout: Layout) -> List<HiddenBlock> {
 
   // Without a mark, any two specks that cancel out would pass.
   if layout.mark.is_empty() { return [] }
-  first = blocks_seen_by(:first, span, layout, 1)
-  second = blocks_seen_by(:second, span, layout, 1)
-  if not first.is_empty() and not second.is_empty() { return first + second }
-  blocks_seen_by(:first, span, layout, 2) + blocks_seen_by(:second, span, layout, 2)
+  has_twins = Reader.all.all(reader => not blocks_kept_by(reader, span, layout, 1).is_empty())
+  min_punched = if has_twins { 1 } else { 2 }
+  blocks_seen_by(:first, span, layout, min_punched)
+    + blocks_seen_by(:second, span, layout, min_punched)
 }
 
 fn blocks_seen_by(
@@ -80,15 +86,26 @@ fn blocks_seen_by(
   claim result.is_empty() == not saw_block(reader, span, layout, min_punched)
 
   as_seen = span.map(slot => slot.row.seen_by(reader))
-  corrected = span.map(slot => slot.corrected(reader))
   prove kept(as_seen) == span.filter_map(slot => slot.row.seen_by(reader))
-  prove kept(corrected) == span.filter_map(slot => slot.corrected(reader))
-  found = blocks_in_rows(reader, as_seen, layout, min_punched)
-  if corrected == as_seen {
-    found
+  corrected = blocks_kept_by(reader, span, layout, min_punched)
+  if span.any(slot => slot.is_checked) {
+    blocks_in_rows(reader, as_seen, layout, min_punched) + corrected
   } else {
-    found + blocks_in_rows(reader, corrected, layout, min_punched)
+    corrected
   }
+}
+
+fn blocks_kept_by(
+  reader: Reader,
+  span: [Slot],
+  layout: Layout,
+  min_punched: Int,
+) -> List<HiddenBlock> {
+  claim result.is_empty() == not keeps_block(reader, span, layout, min_punched)
+
+  corrected = span.map(slot => slot.corrected(reader))
+  prove kept(corrected) == span.filter_map(slot => slot.corrected(reader))
+  blocks_in_rows(reader, corrected, layout, min_punched)
 }
 
 fn blocks_in_rows(
