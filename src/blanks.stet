@@ -3,6 +3,7 @@
 // If the blank rows around such a block were read at different lengths, it costs less to take each
 // reader's mark for a speck than to line the two up. Only the layout shows that it's a block.
 import ./align { Anchor, Pairing, is_all_agreed }
+import ./answers { Answer }
 import ./layout { Layout }
 import ./rows { Reader, Row, reading }
 import ./specks { Mark }
@@ -12,7 +13,13 @@ pub data Sighting { start: Int, end: Int }
 
 // Aligns the readings, and then lines up the blocks that both have whole. `is_reversed` says
 // whether the first ran backward, if the user knows.
-pub fn pair_up(first: [u8], second: [u8], layout: Layout, is_reversed: Bool?) -> Pairing {
+pub fn pair_up(
+  first: [u8],
+  second: [u8],
+  layout: Layout,
+  is_reversed: Bool?,
+  checked: [Answer] = [],
+) -> Pairing {
   claim reading(result.rows, :first) == first
   claim reading(result.rows, :second) == if result.are_opposed { second.reversed() } else { second }
   claim if first == second { not result.are_opposed and is_all_agreed(result.rows) }
@@ -20,12 +27,14 @@ pub fn pair_up(first: [u8], second: [u8], layout: Layout, is_reversed: Bool?) ->
   // Without a mark, any two specks that cancel out would pass.
   plain = align.pair_up(first, second)
   if layout.mark.is_empty() or plain.rows.all(row => row.is_agreed()) { return plain }
-  paired = Pairing { ..plain, rows: pair_blocks(plain.rows, layout, is_reversed) }
+  confirmed = specks.confirmed(checked, first, second, plain.are_opposed)
+  paired = Pairing { ..plain, rows: pair_blocks(plain.rows, layout, is_reversed, confirmed) }
   if paired.rows.any(row => is_agreed_data(row, layout)) { return paired }
 
   // With no data to line up, only the blocks show whether the readings run opposite ways.
   turned = if plain.are_opposed { copy second } else { second.reversed() }
-  other = pair_blocks(align.pair_through(first, turned, []), layout, is_reversed)
+  if_turned = specks.confirmed(checked, first, second, not plain.are_opposed)
+  other = pair_blocks(align.pair_through(first, turned, []), layout, is_reversed, if_turned)
   if paired_blocks(other, layout, is_reversed) > paired_blocks(paired.rows, layout, is_reversed) {
     Pairing { rows: other, are_opposed: not plain.are_opposed }
   } else {
@@ -33,20 +42,30 @@ pub fn pair_up(first: [u8], second: [u8], layout: Layout, is_reversed: Bool?) ->
   }
 }
 
-fn pair_blocks(aligned: [Row], layout: Layout, is_reversed: Bool?) -> List<Row> {
+fn pair_blocks(
+  aligned: [Row],
+  layout: Layout,
+  is_reversed: Bool?,
+  confirmed: Set<Mark> = Set(),
+) -> List<Row> {
   claim reading(result, :first) == reading(aligned, :first)
   claim reading(result, :second) == reading(aligned, :second)
 
   // Only a pairing shows which marks are out of place, so it's then made again without them.
   ways = directions(aligned, layout, is_reversed)
+  (first, second) = (reading(aligned, :first), reading(aligned, :second))
   var paired = pair_twins(aligned, layout, ways), refused = Set<Mark>()
   loop {
     marks = specks.out_of_place(paired, layout, ways, refused)
-    if marks.is_empty() { return paired }
+    if marks.is_empty() { break }
     refused.extend(marks)
     shape = pair_twins(specks.without(refused, aligned, layout), layout, ways)
-    paired = specks.unpaired(refused, shape, reading(aligned, :first), reading(aligned, :second))
+    paired = specks.unpaired(refused, shape, first, second)
   }
+
+  if not refused.has_any(confirmed) { return paired }
+  twinned = specks.beside_twins(confirmed, refused, paired, layout, ways)
+  specks.unpaired(refused, twinned, first, second)
 }
 
 fn pair_twins(aligned: [Row], layout: Layout, ways: [Bool]) -> List<Row> {

@@ -212,7 +212,7 @@ pub fn recover(
     }
   }
 
-  pairing = blanks.pair_up(first, second, layout, given.map(way => way == :reversed))
+  pairing = blanks.pair_up(first, second, layout, given.map(way => way == :reversed), checked)
   disagreements = slots.disagreements(pairing.rows, layout.holes)
   unreliable_holes = slots.unreliable_holes(disagreements)
   var tape = pairing.rows.map(row => Slot(row, unreliable_holes))

@@ -2,8 +2,10 @@
 //
 // Such a block is just a mark and some filler. All that shows it to be real is that both readings
 // put it at about the same distance from a block beside it.
-import ./align
+import ./align { Anchor }
+import ./answers { Answer }
 import ./blanks { is_agreed_data, is_blank, sightings }
+import ./evidence { Frame }
 import ./framing { Span }
 import ./layout { Layout }
 import ./rows { Reader, Row, reading }
@@ -19,6 +21,7 @@ pub data Mark { reader: Reader, offset: Int }
 type Track {
   reader: Reader,
   seen: List<u8>,
+  rows: List<Int>,  // The aligned row that each byte is in.
   places: List<Int>,  // How far along each byte is. A stall on data takes it no further.
   marks: Map<Int, List<Extent>>,  // The blocks that are blank but for one hole, by its offset.
   has_other_blocks: Bool,
@@ -26,6 +29,8 @@ type Track {
 
 // How many of a block's rows lie on each side of its mark.
 data Extent { before: Int, after: Int }
+
+fn Extent.size(self) -> Int { @before + 1 + @after }
 
 // `directions` says whether the rows run backward, or has both answers.
 fn Track.new(aligned: [Row], reader: Reader, layout: Layout, directions: [Bool]) -> Track {
@@ -53,7 +58,9 @@ fn Track.new(aligned: [Row], reader: Reader, layout: Layout, directions: [Bool])
     marks.get_or_insert(offset, []).push(Extent { before: at, after: block.end - offset - 1 })
   }
 
-  Track { reader, seen, places, marks, has_other_blocks }
+  rows =
+    List.filled_by(aligned.size, at => at).filter(at => aligned[at].seen_by(reader) is not none)
+  Track { reader, seen, rows, places, marks, has_other_blocks }
 }
 
 // Returns the row that has the block's one hole, if it's blank but for that.
@@ -263,6 +270,93 @@ fn readers_of(marks: Set<Mark>, aligned: [Row]) -> List<List<Reader>> {
   }
 
   readers
+}
+
+// Returns the rows that the user found just as their reader saw them.
+pub fn confirmed(checked: [Answer], first: [u8], second: [u8], are_opposed: Bool) -> Set<Mark> {
+  Set.of(checked.filter_map(answer => {
+    seen = if answer.reader == :first { first } else { second }
+    is_turned = answer.reader == :second and are_opposed
+    offset = if is_turned { seen.size - 1 - answer.offset } else { answer.offset }
+    if seen.get(answer.offset) == answer.pick {
+      Mark { reader: answer.reader, offset }
+    } else {
+      none
+    }
+  }))
+}
+
+// A block that's partly in one reading may not be recovered, even if its mark is confirmed. So this
+// lines such a block up with the nearest that the other reading has, whose blank rows will serve.
+pub fn beside_twins(
+  confirmed: Set<Mark>,
+  refused: Set<Mark>,
+  aligned: [Row],
+  layout: Layout,
+  directions: [Bool],
+) -> List<Row> {
+  tracks = Reader.all.map(reader => Track(aligned, reader, layout, directions))
+  blocks = refused.keys()
+    .filter_map(mark => tracks[Int(mark.reader)].block_of(mark))
+    .sorted_by(block => block.rows.start)
+  var shape = List<Row>(), done = 0
+  for block in blocks {
+    is_patchy = aligned[block.rows.start..block.rows.end].any(row => row.is_lone())
+    if not (is_patchy and confirmed.has(block.mark)) { continue }
+    twin = blocks
+        .filter(other => {
+          both = block.rows_with(other)
+          other.mark.reader != block.mark.reader
+            and other.extent == block.extent
+            and not confirmed.has(other.mark)
+            and both.start >= done
+            and aligned[both.start..both.end].all(
+              row => not row.is_agreed() or is_blank_row(row, layout)
+            )
+        })
+        .min_by(other => (other.rows.start - block.rows.start).abs())
+      else continue
+
+    both = block.rows_with(twin)
+    starts = [block, twin].sorted_by(each => Int(each.mark.reader)).map(each => {
+      reading(aligned[both.start..each.rows.start], each.mark.reader).size
+    })
+
+    rows = aligned[both.start..both.end]
+    anchor = Anchor { first: starts[0], second: starts[1], rows: block.extent.size() }
+    shape.extend(aligned[done..both.start])
+    shape.append(align.pair_through(reading(rows, :first), reading(rows, :second), [anchor]))
+    done = both.end
+  }
+
+  shape + aligned[done..]
+}
+
+fn is_blank_row(row: Row, layout: Layout) -> Bool {
+  row.first is some(byte) and is_blank(byte, layout)
+}
+
+// A mark's block, and the aligned rows that it lies in.
+data Block { mark: Mark, extent: Extent, rows: Frame }
+
+// If the direction isn't known, it may take in the rows on both sides of the mark.
+fn Track.block_of(self, mark: Mark) -> Block? {
+  extents = try @marks.get(mark.offset)
+  extent = Extent {
+    before: try extents.map(each => each.before).max(),
+    after: try extents.map(each => each.after).max(),
+  }
+
+  rows = Frame {
+    start: @rows[mark.offset - extent.before],
+    end: @rows[mark.offset + extent.after] + 1,
+  }
+
+  Block { mark, extent, rows }
+}
+
+fn Block.rows_with(self, other: Block) -> Frame {
+  Frame { start: min(@rows.start, other.rows.start), end: max(@rows.end, other.rows.end) }
 }
 
 // Returns whether each span has a refused mark that may still be a block. It may if the other

@@ -4,6 +4,7 @@ import ./layout { Checksum, Layout }
 import ./payload
 import ./recovery { Recovery, Way, recover }
 import ./rows { Reader }
+import ./slots
 import ./tapes { sealed, with_flip }
 
 // Two readings that each have a lone mark in the same leader, trailer or gap.
@@ -100,7 +101,10 @@ test "an answer for either mark settles two that are out of place" (
   recovered = tape.recovered(checked)
   expect payload.data_of(recovered.pieces, tape.layout)
     == if is_punched { tape.data_with } else { tape.data_without }
-  expect recovered.pieces.count(piece => piece.verdict() == :recovered) == Int(is_punched)
+  expect recovered.pieces.count(piece => {
+    piece.verdict() == :recovered and slots.kept(piece.picks).count(byte => byte != 0) == 1
+  }) == Int(is_punched)
+
   expect recovered.is_complete()
 }
 
@@ -218,4 +222,17 @@ test "marks that are the leader's byte are neither dropped nor taken for a block
     each("abcdef 14 m 10 ghijkl", "abcdef 14 m 60 ghijkl"),
     layout: layout,
   ) == ("abcdefghijkl", 1)
+}
+
+test "a confirmed block is recovered, even where the other reading has no rows" {
+  checked = [Answer { reader: :first, offset: 3, pick: 2, line: 1 }]
+  expect outcome("3 m 60 abcdef 9", "3 m 14 abcdef 9", checked) == (".abcdef", 0)
+}
+
+test "each of two marks is a block if both are confirmed" {
+  checked = [(Reader.first, 3), (:second, 25)].map(((reader, offset)) => {
+    Answer { reader, offset, pick: 2, line: 1 }
+  })
+
+  expect outcome("3 m 36 abcdef 9", "25 m 14 abcdef 9", checked) == ("..abcdef", 0)
 }
