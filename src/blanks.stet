@@ -5,6 +5,7 @@
 import ./align { Anchor, Pairing, is_all_agreed }
 import ./answers { Answer }
 import ./layout { Layout }
+import ./parting
 import ./rows { Reader, Row, reading }
 import ./specks { Mark }
 
@@ -27,13 +28,13 @@ pub fn pair_up(
   // Without a mark, any two specks that cancel out would pass.
   plain = align.pair_up(first, second)
   if layout.mark.is_empty() or plain.rows.all(row => row.is_agreed()) { return plain }
-  confirmed = specks.confirmed(checked, first, second, plain.are_opposed)
+  confirmed = parting.confirmed(checked, first, second, plain.are_opposed)
   paired = Pairing { ..plain, rows: pair_blocks(plain.rows, layout, is_reversed, confirmed) }
   if paired.rows.any(row => is_agreed_data(row, layout)) { return paired }
 
   // With no data to line up, only the blocks show whether the readings run opposite ways.
   turned = if plain.are_opposed { copy second } else { second.reversed() }
-  if_turned = specks.confirmed(checked, first, second, not plain.are_opposed)
+  if_turned = parting.confirmed(checked, first, second, not plain.are_opposed)
   other = pair_blocks(align.pair_through(first, turned, []), layout, is_reversed, if_turned)
   if paired_blocks(other, layout, is_reversed) > paired_blocks(paired.rows, layout, is_reversed) {
     Pairing { rows: other, are_opposed: not plain.are_opposed }
@@ -59,13 +60,23 @@ fn pair_blocks(
     marks = specks.out_of_place(paired, layout, ways, refused)
     if marks.is_empty() { break }
     refused.extend(marks)
-    shape = pair_twins(specks.without(refused, aligned, layout), layout, ways)
-    paired = specks.unpaired(refused, shape, first, second)
+    shape = pair_twins(parting.without(refused, aligned, layout), layout, ways)
+    paired = parting.unpaired(refused, shape, first, second)
   }
 
-  if not refused.has_any(confirmed) { return paired }
-  twinned = specks.beside_twins(confirmed, refused, paired, layout, ways)
-  specks.unpaired(refused, twinned, first, second)
+  if refused.is_empty() { return paired }
+  for is_backward in ways {
+    cleared = parting.clear_of_neighbors(paired, layout, is_backward)
+    twinned = parting.beside_twins(
+      confirmed,
+      parting.unpaired(refused, cleared, first, second),
+      layout,
+      is_backward,
+    )
+    paired = parting.unpaired(refused, twinned, first, second)
+  }
+
+  paired
 }
 
 fn pair_twins(aligned: [Row], layout: Layout, ways: [Bool]) -> List<Row> {
@@ -148,14 +159,14 @@ fn is_in_leader(stretch: [Row], at: Int, layout: Layout) -> Bool {
 }
 
 // One reader's side of a stretch.
-data Side {
+pub data Side {
   seen: List<u8>,
   rows: List<Int>,      // The row that each byte is in.
   is_tied: List<Bool>,  // Whether each byte is punched, and is to be paired with one like it.
   blocks: List<Sighting>,
 }
 
-fn Side.new(stretch: [Row], reader: Reader, layout: Layout, is_reversed: Bool) -> Side {
+pub fn Side.new(stretch: [Row], reader: Reader, layout: Layout, is_reversed: Bool) -> Side {
   var side = Side { seen: [], rows: [], is_tied: [], blocks: [] }
   for at, row in stretch {
     byte = row.seen_by(reader) else continue
@@ -170,7 +181,10 @@ fn Side.new(stretch: [Row], reader: Reader, layout: Layout, is_reversed: Bool) -
   side
 }
 
-fn Side.bytes(self, block: Sighting) -> [u8] { @seen[block.start..block.end] }
+pub fn Side.bytes(self, block: Sighting) -> [u8] { @seen[block.start..block.end] }
+
+// Returns the offset of the first byte that's in this row or a later one.
+pub fn Side.offset_at(self, row: Int) -> Int { @rows.partition_point(earlier => earlier < row) }
 
 // Returns the blocks that have no punched row in common with the other reading.
 fn Side.unpaired(self) -> List<Sighting> {
@@ -193,7 +207,7 @@ fn Side.tied_offsets(self) -> List<Int> {
   List.filled_by(@seen.size, at => at).filter(at => @is_tied[at])
 }
 
-fn Side.block_at(self, offset: Int) -> Sighting? {
+pub fn Side.block_at(self, offset: Int) -> Sighting? {
   block = try @blocks.get(@blocks.partition_point(earlier => earlier.end <= offset))
   if block.start <= offset { block } else { none }
 }

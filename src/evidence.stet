@@ -3,6 +3,7 @@
 // A score is roughly the number of bits by which a block explains the rows better than junk would.
 // Scores only decide where the blocks lie. They never decide between a block's alternatives.
 import ./alternatives
+import ./blanks { is_blank }
 import ./filler { holds_data }
 import ./layout { Layout }
 import ./slots { Slot }
@@ -48,6 +49,8 @@ data Counts {
   open: Int = 0,
   punched: Int = 0,         // Neither reader saw filler.
   surely_punched: Int = 0,  // They agree on what they saw instead, or the user checked it.
+  refused: Int = 0,         // It has a refused mark, and isn't checked.
+  firm: Int = 0,            // It's agreed or checked, and isn't blank.
 }
 
 pub type Scorer {
@@ -68,12 +71,12 @@ pub fn Scorer.new(slots: [Slot], layout: Layout, max_alternatives: Int) -> Score
     counts.possible += Int(not slot.is_absent())
     counts.real += Int(if slot.is_checked { not slot.is_absent() } else { not slot.row.is_repeat })
     counts.open += Int(slot.is_open())
-
-    // A refused mark is no likelier to be a block for being the leader's byte.
-    shows_leader = shows(slot, layout.leader) and slot.row.refused_mark is none
-    is_punched = not slot.is_absent() and not shows_leader and not shows(slot, layout.gap)
+    is_punched =
+      not slot.is_absent() and not shows(slot, layout.leader) and not shows(slot, layout.gap)
     counts.punched += Int(is_punched)
     counts.surely_punched += Int(is_punched and not slot.is_open())
+    counts.refused += Int(slot.is_open() and slot.row.refused_mark is not none)
+    counts.firm += Int(slot.choices is [some(byte)] and not is_blank(byte, layout))
     before.push(counts)
   }
 
@@ -106,6 +109,7 @@ pub fn Scorer.frames_from(self, start: Int, is_quick: Bool) -> List<(Frame, Int)
       if @is_deep_in_repeats(end) { continue }
 
       frame = Frame { start, end }
+      if @rests_on_refused_marks(frame) { continue }
       score = if @can_have_size(frame, size) {
         score_surplus(surplus) + @score_checksum(frame, size, is_quick)
       } else if surplus.abs() <= max_surplus_rows {
@@ -125,6 +129,12 @@ fn Scorer.is_deep_in_repeats(self, position: Int) -> Bool {
   @before.get(position - max_cut_depth - 1) is some(from)
     and @before.get(position + max_cut_depth + 1) is some(to)
     and from.real == to.real
+}
+
+// It takes the user's word to make a block of one.
+fn Scorer.rests_on_refused_marks(self, frame: Frame) -> Bool {
+  (from, to) = (@before[frame.start], @before[frame.end])
+  to.refused > from.refused and to.firm == from.firm
 }
 
 fn score_surplus(rows: Int) -> Int {

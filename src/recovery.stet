@@ -258,7 +258,7 @@ fn settle_all(
 
   statuses = spans.map(span => pieces.examine(tape, span, layout, limit, unreliable))
   habits = learn_habits(tape, spans, statuses, layout)
-  is_doubted = specks.doubted_spans(tape, spans, layout)
+  is_doubted = specks.doubted_rows(tape, layout)
   var settled = List<Piece>()
   for index, span in spans {
     invariant 0 <= end_of(spans[..index]) <= tape.size
@@ -271,7 +271,7 @@ fn settle_all(
     }
 
     covered = tape[span.frame.start..span.frame.end]
-    is_stray = statuses[index] is :filler and is_doubted[index]
+    is_stray = statuses[index] is :filler and is_doubted[span.frame.start..span.frame.end].has(true)
     status = if is_stray { Status.stray([]) } else { statuses[index] }
     settled.push(pieces.settle(covered, status, habits, layout))
   }

@@ -2,11 +2,7 @@
 //
 // Such a block is just a mark and some filler. All that shows it to be real is that both readings
 // put it at about the same distance from a block beside it.
-import ./align { Anchor }
-import ./answers { Answer }
 import ./blanks { is_agreed_data, is_blank, sightings }
-import ./evidence { Frame }
-import ./framing { Span }
 import ./layout { Layout }
 import ./rows { Reader, Row, reading }
 import ./slots { Slot }
@@ -21,7 +17,6 @@ pub data Mark { reader: Reader, offset: Int }
 type Track {
   reader: Reader,
   seen: List<u8>,
-  rows: List<Int>,  // The aligned row that each byte is in.
   places: List<Int>,  // How far along each byte is. A stall on data takes it no further.
   marks: Map<Int, List<Extent>>,  // The blocks that are blank but for one hole, by its offset.
   has_other_blocks: Bool,
@@ -29,8 +24,6 @@ type Track {
 
 // How many of a block's rows lie on each side of its mark.
 data Extent { before: Int, after: Int }
-
-fn Extent.size(self) -> Int { @before + 1 + @after }
 
 // `directions` says whether the rows run backward, or has both answers.
 fn Track.new(aligned: [Row], reader: Reader, layout: Layout, directions: [Bool]) -> Track {
@@ -58,9 +51,7 @@ fn Track.new(aligned: [Row], reader: Reader, layout: Layout, directions: [Bool])
     marks.get_or_insert(offset, []).push(Extent { before: at, after: block.end - offset - 1 })
   }
 
-  rows =
-    List.filled_by(aligned.size, at => at).filter(at => aligned[at].seen_by(reader) is not none)
-  Track { reader, seen, rows, places, marks, has_other_blocks }
+  Track { reader, seen, places, marks, has_other_blocks }
 }
 
 // Returns the row that has the block's one hole, if it's blank but for that.
@@ -222,157 +213,16 @@ fn Tracks.chain(self, from: Post?, ours: [Int], theirs: [Int]) -> List<Post> {
   chained
 }
 
-// Returns the rows with filler in place of the marks, so that nothing tries to line those up.
-pub fn without(marks: Set<Mark>, aligned: [Row], layout: Layout) -> List<Row> {
-  blank = layout.gap else layout.leader else panic("a mark's block has filler")
-  readings = Reader.all.map(reader => {
-    seen = reading(aligned, reader)
-    List.filled_by(seen.size, offset => {
-      if marks.has(Mark { reader, offset }) { blank } else { seen[offset] }
-    })
-  })
-
-  align.pair_like(aligned, readings[0], readings[1])
-}
-
-// Lines the readings up like `shape`, and notes the marks in their rows. One that would agree with
-// the other reading gets a row to itself.
-pub fn unpaired(marks: Set<Mark>, shape: [Row], first: [u8], second: [u8]) -> List<Row> {
-  claim reading(result, :first) == first and reading(result, :second) == second
-
-  lined_up = align.pair_like(shape, first, second)
-  var parted = List<Row>()
-  for at, readers in readers_of(marks, lined_up) {
-    row = lined_up[at]
-    if row.is_agreed() and not readers.is_empty() {
-      parted.extend([Row { ..row, second: none }, Row { ..row, first: none }])
-    } else {
-      parted.push(row)
-    }
-  }
-
-  aligned = align.pair_like(parted, first, second)
-  var noted = copy aligned
-  for at, readers in readers_of(marks, aligned) { noted[at].refused_mark = readers.first() }
-  noted
-}
-
-// Returns the readers that have one of these marks, for each row.
-fn readers_of(marks: Set<Mark>, aligned: [Row]) -> List<List<Reader>> {
-  var readers = List.filled(aligned.size, List<Reader>())
-  for reader in Reader.all {
-    var offset = 0
-    for at, row in aligned {
-      if row.seen_by(reader) is none { continue }
-      if marks.has(Mark { reader, offset }) { readers[at].push(reader) }
-      offset += 1
-    }
-  }
-
-  readers
-}
-
-// Returns the rows that the user found just as their reader saw them.
-pub fn confirmed(checked: [Answer], first: [u8], second: [u8], are_opposed: Bool) -> Set<Mark> {
-  Set.of(checked.filter_map(answer => {
-    seen = if answer.reader == :first { first } else { second }
-    is_turned = answer.reader == :second and are_opposed
-    offset = if is_turned { seen.size - 1 - answer.offset } else { answer.offset }
-    if seen.get(answer.offset) == answer.pick {
-      Mark { reader: answer.reader, offset }
-    } else {
-      none
-    }
-  }))
-}
-
-// A block that's partly in one reading may not be recovered, even if its mark is confirmed. So this
-// lines such a block up with the nearest that the other reading has, whose blank rows will serve.
-pub fn beside_twins(
-  confirmed: Set<Mark>,
-  refused: Set<Mark>,
-  aligned: [Row],
-  layout: Layout,
-  directions: [Bool],
-) -> List<Row> {
-  tracks = Reader.all.map(reader => Track(aligned, reader, layout, directions))
-  blocks = refused.keys()
-    .filter_map(mark => tracks[Int(mark.reader)].block_of(mark))
-    .sorted_by(block => block.rows.start)
-  var shape = List<Row>(), done = 0
-  for block in blocks {
-    is_patchy = aligned[block.rows.start..block.rows.end].any(row => row.is_lone())
-    if not (is_patchy and confirmed.has(block.mark)) { continue }
-    twin = blocks
-        .filter(other => {
-          both = block.rows_with(other)
-          other.mark.reader != block.mark.reader
-            and other.extent == block.extent
-            and not confirmed.has(other.mark)
-            and both.start >= done
-            and aligned[both.start..both.end].all(
-              row => not row.is_agreed() or is_blank_row(row, layout)
-            )
-        })
-        .min_by(other => (other.rows.start - block.rows.start).abs())
-      else continue
-
-    both = block.rows_with(twin)
-    starts = [block, twin].sorted_by(each => Int(each.mark.reader)).map(each => {
-      reading(aligned[both.start..each.rows.start], each.mark.reader).size
-    })
-
-    rows = aligned[both.start..both.end]
-    anchor = Anchor { first: starts[0], second: starts[1], rows: block.extent.size() }
-    shape.extend(aligned[done..both.start])
-    shape.append(align.pair_through(reading(rows, :first), reading(rows, :second), [anchor]))
-    done = both.end
-  }
-
-  shape + aligned[done..]
-}
-
-fn is_blank_row(row: Row, layout: Layout) -> Bool {
-  row.first is some(byte) and is_blank(byte, layout)
-}
-
-// A mark's block, and the aligned rows that it lies in.
-data Block { mark: Mark, extent: Extent, rows: Frame }
-
-// If the direction isn't known, it may take in the rows on both sides of the mark.
-fn Track.block_of(self, mark: Mark) -> Block? {
-  extents = try @marks.get(mark.offset)
-  extent = Extent {
-    before: try extents.map(each => each.before).max(),
-    after: try extents.map(each => each.after).max(),
-  }
-
-  rows = Frame {
-    start: @rows[mark.offset - extent.before],
-    end: @rows[mark.offset + extent.after] + 1,
-  }
-
-  Block { mark, extent, rows }
-}
-
-fn Block.rows_with(self, other: Block) -> Frame {
-  Frame { start: min(@rows.start, other.rows.start), end: max(@rows.end, other.rows.end) }
-}
-
-// Returns whether each span has a refused mark that may still be a block. It may if the other
+// Returns whether each row has a refused mark that may still be a block. It may if the other
 // reading has one too, with no agreed data between them, and the user has checked neither.
-pub fn doubted_spans(tape: [Slot], spans: [Span], layout: Layout) -> List<Bool> {
-  var is_doubted = List<Bool>(), pending = List<List<Reader>>()
-  for index, span in spans {
-    covered = tape[span.frame.start..span.frame.end]
-    pending.push(covered.filter_map(slot => {
-      if span.kind != :block and slot.is_open() { slot.row.refused_mark } else { none }
-    }))
-
-    if index == spans.size - 1 or covered.any(slot => is_agreed_data(slot.row, layout)) {
-      has_both = Reader.all.all(reader => pending.any(readers => readers.has(reader)))
-      is_doubted += pending.map(readers => has_both and not readers.is_empty())
-      pending.clear()
+pub fn doubted_rows(tape: [Slot], layout: Layout) -> List<Bool> {
+  var is_doubted = List<Bool>(), readers = List<Reader?>()
+  for at, slot in tape {
+    readers.push(if slot.is_open() { slot.row.refused_mark } else { none })
+    if at == tape.size - 1 or is_agreed_data(slot.row, layout) {
+      has_both = Reader.all.all(reader => readers.has(reader))
+      is_doubted += readers.map(reader => has_both and reader is not none)
+      readers.clear()
     }
   }
 

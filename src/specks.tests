@@ -1,6 +1,7 @@
 import random
 import ./answers { Answer }
 import ./layout { Checksum, Layout }
+import ./parting
 import ./payload
 import ./recovery { Recovery, Way, recover }
 import ./rows { Reader }
@@ -194,7 +195,7 @@ test "a mark with more holes needs no neighbor at the same distance" {
 test "a refused mark that agrees with the other reading gets a row to itself" {
   shape = List.filled(3, Row { first: 0, second: 0 })
   marks = Set.of([Mark { reader: :first, offset: 1 }, Mark { reader: :second, offset: 1 }])
-  expect unpaired(marks, shape, [0, 2, 0], [0, 2, 0])[1..3] == [
+  expect parting.unpaired(marks, shape, [0, 2, 0], [0, 2, 0])[1..3] == [
     Row { first: 2, second: none, refused_mark: :first },
     Row { first: none, second: 2, refused_mark: :second },
   ]
@@ -235,4 +236,40 @@ test "each of two marks is a block if both are confirmed" {
   })
 
   expect outcome("3 m 36 abcdef 9", "25 m 14 abcdef 9", checked) == ("..abcdef", 0)
+}
+
+test "a refused mark isn't taken for a fault in the blank rows of the block before it" {
+  expect outcome(
+    "9 abcdef 3 m 27 m 40 ghijkl 9",
+    "9 abcdef 3 m 36 m 7 ghijkl 9",
+    way: each(Way.all),
+  ) == ("abcdef.ghijkl", 1)
+}
+
+test "refused marks that are close together make no block between them" {
+  expect outcome("1 m 24 m 7", "11 m 7 m 9", way: :reversed) == ("", 1)
+}
+
+test "blocks that both readers read rightly are all in the data, or the run isn't complete" (
+  seed: u32,
+  way: Way,
+) {
+  var rng = random.new(seed)
+  for _ in 0..20 {
+    // A block with data may end in blank rows too.
+    blocks = List.filled_by(rng.between(2, 6), _ => {
+      sealed([[u8(2), 0, 0], [2, 0, 0], [2, 0x41, 0xbf]][rng.below(3)] + blanks(4), speckable)
+    })
+
+    widest = rng.between(10, 40)
+    readings = List.filled_by(2, _ => {
+      read = blanks(rng.below(widest))
+        + blocks.flat_map(block => block + blanks(rng.below([4, widest][rng.below(2)])))
+      if way == :reversed { read.reversed() } else { read }
+    })
+
+    recovered = recover(readings[0], readings[1], speckable, 4096, way)
+    expect not recovered.is_complete()
+      or payload.data_of(recovered.pieces, speckable) == blocks.flat_map(block => copy block[1..7])
+  }
 }

@@ -1,0 +1,172 @@
+// Keeps refused marks apart in the alignment, and out of the way of the blocks around them.
+import ./align { Anchor }
+import ./answers { Answer }
+import ./blanks { Side, Sighting, is_blank }
+import ./layout { Layout }
+import ./rows { Reader, Row, reading }
+import ./specks { Mark }
+
+// Returns the rows with filler in place of the marks, so that nothing tries to line those up.
+pub fn without(marks: Set<Mark>, aligned: [Row], layout: Layout) -> List<Row> {
+  blank = layout.gap else layout.leader else panic("a mark's block has filler")
+  readings = Reader.all.map(reader => {
+    seen = reading(aligned, reader)
+    List.filled_by(seen.size, offset => {
+      if marks.has(Mark { reader, offset }) { blank } else { seen[offset] }
+    })
+  })
+
+  align.pair_like(aligned, readings[0], readings[1])
+}
+
+// Lines the readings up like `shape`, and notes the marks in their rows. One that would agree with
+// the other reading gets a row to itself.
+pub fn unpaired(marks: Set<Mark>, shape: [Row], first: [u8], second: [u8]) -> List<Row> {
+  claim reading(result, :first) == first and reading(result, :second) == second
+
+  lined_up = align.pair_like(shape, first, second)
+  var parted = List<Row>()
+  for at, readers in readers_of(marks, lined_up) {
+    row = lined_up[at]
+    if row.is_agreed() and not readers.is_empty() {
+      parted.extend([Row { ..row, second: none }, Row { ..row, first: none }])
+    } else {
+      parted.push(row)
+    }
+  }
+
+  aligned = align.pair_like(parted, first, second)
+  var noted = copy aligned
+  for at, readers in readers_of(marks, aligned) { noted[at].refused_mark = readers.first() }
+  noted
+}
+
+// Returns the readers that have one of these marks, for each row.
+fn readers_of(marks: Set<Mark>, aligned: [Row]) -> List<List<Reader>> {
+  var readers = List.filled(aligned.size, List<Reader>())
+  for reader in Reader.all {
+    var offset = 0
+    for at, row in aligned {
+      if row.seen_by(reader) is none { continue }
+      if marks.has(Mark { reader, offset }) { readers[at].push(reader) }
+      offset += 1
+    }
+  }
+
+  readers
+}
+
+// Returns the rows that the user found just as their reader saw them.
+pub fn confirmed(checked: [Answer], first: [u8], second: [u8], are_opposed: Bool) -> Set<Mark> {
+  Set.of(checked.filter_map(answer => {
+    seen = if answer.reader == :first { first } else { second }
+    is_turned = answer.reader == :second and are_opposed
+    offset = if is_turned { seen.size - 1 - answer.offset } else { answer.offset }
+    if seen.get(answer.offset) == answer.pick {
+      Mark { reader: answer.reader, offset }
+    } else {
+      none
+    }
+  }))
+}
+
+// A block in each reading, with the same bytes, and the aligned rows that take in both.
+data Pin { first: Sighting, second: Sighting, start: Int, end: Int }
+
+type Sides { first: Side, second: Side }
+
+fn Sides.new(aligned: [Row], layout: Layout, is_reversed: Bool) -> Sides {
+  Sides {
+    first: Side(aligned, :first, layout, is_reversed),
+    second: Side(aligned, :second, layout, is_reversed),
+  }
+}
+
+fn Sides.pin(self, first: Sighting, second: Sighting) -> Pin? {
+  if @first.bytes(first) != @second.bytes(second) { return none }
+  Pin {
+    first,
+    second,
+    start: min(@first.rows[first.start], @second.rows[second.start]),
+    end: max(@first.rows[first.end - 1], @second.rows[second.end - 1]) + 1,
+  }
+}
+
+// Pairs each pin's blocks row for row, unless it overlaps an earlier one.
+fn Sides.pinned(self, pins: [Pin], aligned: [Row]) -> List<Row> {
+  var shape = List<Row>(), done = 0
+  for pin in pins.sorted_by(each => each.start) {
+    if pin.start < done { continue }
+    around = aligned[pin.start..pin.end]
+    anchor = Anchor {
+      first: pin.first.start - @first.offset_at(pin.start),
+      second: pin.second.start - @second.offset_at(pin.start),
+      rows: pin.first.end - pin.first.start,
+    }
+
+    shape.extend(aligned[done..pin.start])
+    shape.append(align.pair_through(reading(around, :first), reading(around, :second), [anchor]))
+    done = pin.end
+  }
+
+  shape + aligned[done..]
+}
+
+// If a block ends in blank rows, the rest of a longer gap may have been put among them. A refused
+// mark there would be taken for a fault in that block, so this pairs the block row for row.
+pub fn clear_of_neighbors(aligned: [Row], layout: Layout, is_reversed: Bool) -> List<Row> {
+  sides = Sides(aligned, layout, is_reversed)
+  pins = sides.first.blocks.filter_map(ours => {
+    tied = ours.start + try sides.first.is_tied[ours.start..ours.end].find(true)
+    theirs = try sides.second.block_at(sides.second.offset_at(sides.first.rows[tied]))
+    sides.pin(ours, theirs)
+  })
+
+  crowded = pins.filter(pin => aligned[pin.start..pin.end].any(row => row.refused_mark is not none))
+  sides.pinned(crowded, aligned)
+}
+
+// A block that's partly in one reading may not be recovered, even if its mark is confirmed. So this
+// lines such a block up with the other reading's nearest refused one, for the sake of its blank
+// rows.
+pub fn beside_twins(
+  confirmed: Set<Mark>,
+  aligned: [Row],
+  layout: Layout,
+  is_reversed: Bool,
+) -> List<Row> {
+  sides = Sides(aligned, layout, is_reversed)
+  ours = refused_blocks(:first, sides.first, aligned, confirmed)
+  theirs = refused_blocks(:second, sides.second, aligned, confirmed)
+  choices = ours.patchy.map(block => theirs.unconfirmed.filter_map(twin => sides.pin(block, twin)))
+    + theirs.patchy.map(block => ours.unconfirmed.filter_map(twin => sides.pin(twin, block)))
+  pins = choices.filter_map(possible => {
+    possible
+      .filter(pin => not aligned[pin.start..pin.end].any(row => is_agreed_punch(row, layout)))
+      .min_by(pin => pin.end - pin.start)
+  })
+
+  sides.pinned(pins, aligned)
+}
+
+// A patchy block's mark is confirmed, and it has rows that are in only one reading.
+data Refused { patchy: List<Sighting> = [], unconfirmed: List<Sighting> = [] }
+
+fn refused_blocks(reader: Reader, side: Side, aligned: [Row], confirmed: Set<Mark>) -> Refused {
+  var found = Refused {}
+  for block in side.blocks {
+    rows = side.rows[block.start..block.end]
+    at = rows.find_where(row => aligned[row].refused_mark == reader) else continue
+    if not confirmed.has(Mark { reader, offset: block.start + at }) {
+      found.unconfirmed.push(block)
+    } else if aligned[rows[0]..rows[rows.size - 1] + 1].any(row => row.is_lone()) {
+      found.patchy.push(block)
+    }
+  }
+
+  found
+}
+
+fn is_agreed_punch(row: Row, layout: Layout) -> Bool {
+  row.is_agreed() and row.first is some(byte) and not is_blank(byte, layout)
+}
