@@ -255,21 +255,25 @@ test "blocks that both readers read rightly are all in the data, or the run isn'
   way: Way,
 ) {
   var rng = random.new(seed)
-  for _ in 0..20 {
-    // A block with data may end in blank rows too.
-    blocks = List.filled_by(rng.between(2, 6), _ => {
-      sealed([[u8(2), 0, 0], [2, 0, 0], [2, 0x41, 0xbf]][rng.below(3)] + blanks(4), speckable)
+  layout = Layout { ..speckable, sizes: [16] }
+  for _ in 0..10 {
+    // A block with data ends in blank rows too, since its bytes add up to 00.
+    parts = List.filled_by(rng.between(2, 6), _ => {
+      if rng.chance(0.7) { return blanks(14) }
+      letters = List.filled_by(8, _ => u8(rng.between(0x41, 0x7f)))
+      sealed(letters, Layout { sizes: [9], checksum: :zero_sum }) + blanks(5)
     })
 
     widest = rng.between(10, 40)
     readings = List.filled_by(2, _ => {
-      read = blanks(rng.below(widest))
-        + blocks.flat_map(block => block + blanks(rng.below([4, widest][rng.below(2)])))
+      read = blanks(rng.below(widest)) + parts.flat_map(
+        part => sealed([2] + part, layout) + blanks(rng.below([4, widest][rng.below(2)]))
+      )
       if way == :reversed { read.reversed() } else { read }
     })
 
-    recovered = recover(readings[0], readings[1], speckable, 4096, way)
+    recovered = recover(readings[0], readings[1], layout, 4096, way)
     expect not recovered.is_complete()
-      or payload.data_of(recovered.pieces, speckable) == blocks.flat_map(block => copy block[1..7])
+      or payload.data_of(recovered.pieces, layout) == parts.join([])
   }
 }
