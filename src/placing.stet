@@ -5,7 +5,7 @@
 import ./alternatives { judge }
 import ./evidence { Frame }
 import ./filler
-import ./framing { Span, covers, end_of, has_near_rivals, hides_no_data, is_rival }
+import ./framing { Span, covers, end_of, has_near_rivals, hides_no_data, is_rival, may_be_filler }
 import ./habits { Habits }
 import ./layout { Layout }
 import ./pieces
@@ -171,9 +171,9 @@ fn with_filler(placed: [Span], tape: [Slot], layout: Layout) -> List<Span> {
 }
 
 fn filler_span(tape: [Slot], start: Int, end: Int, layout: Layout) -> Span {
-  require tape[start..end].all(
-    slot => slot.is_open() or slot.is_absent() or filler.pick_for(slot, layout) is not none
-  )
+  proved require every at, slot in tape {
+    if start <= at < end { may_be_filler(slot, layout) }
+  }
 
   claim hides_no_data(result, tape, layout)
 
