@@ -9,13 +9,14 @@ import ./framing { Span, covers, end_of, has_near_rivals, hides_no_data, is_riva
 import ./habits { Habits }
 import ./layout { Layout }
 import ./pieces
-import ./slots { Pick, Slot }
-import ./tiling { Tile, Ways }
+import ./slots { Pick, Slot, is_version }
+import ./tiling { Tile, Ways, are_spare }
 
 // Moves the blocks to the latest places at which they have the fewest rows. Stray rows stay where
 // they are, and so does a block unless just one of its alternatives passes.
 pub fn place_blocks(tape: [Slot], found: [Span], layout: Layout, limit: Int) -> List<Span> {
-  proved require every span in found { has_near_rivals(span) }
+  proved require covers(found, tape.size)
+  proved require every span in found { has_near_rivals(span) and hides_no_data(span, tape, layout) }
 
   claim covers(result, tape.size)
   claim every span in result { has_near_rivals(span) and hides_no_data(span, tape, layout) }
@@ -30,28 +31,40 @@ pub fn place_blocks(tape: [Slot], found: [Span], layout: Layout, limit: Int) -> 
 }
 
 fn move_blocks(tape: [Slot], found: [Span], layout: Layout, limit: Int) -> List<Span> {
-  proved require every span in found { has_near_rivals(span) }
+  proved require covers(found, tape.size)
+  proved require every span in found { has_near_rivals(span) and hides_no_data(span, tape, layout) }
 
   claim covers(result, tape.size)
   claim every span in result { has_near_rivals(span) and hides_no_data(span, tape, layout) }
 
   between_leaders = framing.between_leaders(tape, layout)
-  var placed = List<Span>(), stretch = Stretch {}
-  for span in found {
+  var placed = List<Span>(), stretch = Stretch.at(0)
+  for index, span in found {
+    invariant covers(placed, stretch.start) and stretch.end == end_of(found[..index])
+    invariant every done in placed { has_near_rivals(done) and hides_no_data(done, tape, layout) }
+    invariant stretch.has_all_data(tape, layout)
+
     if sure_picks(tape, span, layout, limit) is some(picks) {
       stretch.add(span, picks, tape, layout, between_leaders)
     } else {
-      placed.append(stretch.placed_blocks(tape, layout, limit))
+      stretch.place(edit placed, tape, layout, limit)
       placed.push(span)
-      stretch = Stretch {}
+      stretch = Stretch.at(span.frame.end)
     }
   }
 
-  placed.append(stretch.placed_blocks(tape, layout, limit))
-  with_filler(placed, tape, layout)
+  stretch.place(edit placed, tape, layout, limit)
+  placed
 }
 
 fn sure_picks(tape: [Slot], span: Span, layout: Layout, limit: Int) -> List<Pick>? {
+  claim if result is some(picks) {
+    span.kind != :stray
+      and 0 <= span.frame.start <= span.frame.end <= tape.size
+      and picks.size == span.frame.end - span.frame.start
+      and (span.kind == :filler or is_version(tape[span.frame.start..span.frame.end], picks))
+  }
+
   covered = tape[span.frame.start..span.frame.end]
   match span.kind {
     :filler => covered.map(slot => pieces.filler_pick(slot, Habits(), layout))
@@ -62,12 +75,54 @@ fn sure_picks(tape: [Slot], span: Span, layout: Layout, limit: Int) -> List<Pick
 
 // The bytes of some spans in a row, each of which is filler or a block that passes.
 type Stretch {
+  start: Int,  // The rows that it covers.
+  end: Int,
   bytes: List<u8> = [],
   rows: List<Int> = [],              // The row that each byte is in.
   is_spare: List<Bool> = [],         // Whether each byte may be filler.
   omitted: Set<Int> = Set(),         // The rows that a block left out, and that aren't blank.
   frames: Map<Tile, Frame> = Map(),  // Where each block was found.
   rivals: List<Frame> = [],
+}
+  claim @rows.size == @is_spare.size
+  claim @start <= @end and every row in @rows { @start <= row < @end }
+  claim every at in 0..@rows.size {
+    every later in at..@rows.size { @rows[at] <= @rows[later] }
+  }
+  claim every tile, frame in @frames {
+    tile.end <= @rows.size
+      and frame.start <= @end
+      and @start <= frame.end
+      and holds(frame, tile, @rows)
+  }
+
+// The frame has the rows of all the tile's bytes.
+spec fn holds(frame: Frame, tile: Tile, rows: [Int]) -> Bool {
+  every at, row in rows {
+    (at < tile.start or frame.start <= row) and (at >= tile.end or row < frame.end)
+  }
+}
+
+fn Stretch.at(row: Int) -> Stretch { Stretch { start: row, end: row } }
+
+// Each row that can't be filler has a byte that isn't spare.
+spec fn Stretch.has_all_data(self, tape: [Slot], layout: Layout) -> Bool {
+  has_data_of(@rows, @is_spare, @start, @end, tape, layout)
+}
+
+spec fn has_data_of(
+  rows: [Int],
+  is_spare: [Bool],
+  start: Int,
+  end: Int,
+  tape: [Slot],
+  layout: Layout,
+) -> Bool {
+  rows.size == is_spare.size and every row, slot in tape {
+    if start <= row < end and not may_be_filler(slot, layout) {
+      any at in 0..rows.size { rows[at] == row and not is_spare[at] }
+    }
+  }
 }
 
 fn Stretch.add(
@@ -78,8 +133,26 @@ fn Stretch.add(
   layout: Layout,
   between_leaders: Frame,
 ) {
-  start = @bytes.size
+  proved require span.frame.start == @end and @has_all_data(tape, layout)
+  proved require span.kind != :stray and hides_no_data(span, tape, layout)
+  proved require 0 <= span.frame.start <= span.frame.end <= tape.size
+  proved require picks.size == span.frame.end - span.frame.start
+  proved require span.kind == :filler or is_version(tape[span.frame.start..span.frame.end], picks)
+
+  claim @start == old @start and @end == span.frame.end and @has_all_data(tape, layout)
+
+  start = @rows.size
   for offset, pick in picks {
+    invariant has_data_of(@rows, @is_spare, @start, span.frame.start + offset, tape, layout)
+    invariant start <= @rows.size and @rows[..start] == old @rows
+    invariant every at in start..@rows.size {
+      span.frame.start <= @rows[at] < span.frame.start + offset
+    }
+
+    invariant every at in 0..@rows.size {
+      every later in at..@rows.size { @rows[at] <= @rows[later] }
+    }
+
     row = span.frame.start + offset
     if pick is some(byte) {
       is_at_an_end = not (between_leaders.start <= row < between_leaders.end)
@@ -93,12 +166,20 @@ fn Stretch.add(
     }
   }
 
-  if span.kind == :block { @frames[Tile { start, end: @bytes.size }] = span.frame }
+  @end = span.frame.end
+  if span.kind == :block { @frames[Tile { start, end: @rows.size }] = span.frame }
   @rivals.extend(span.rivals)
 }
 
-fn Stretch.placed_blocks(self, tape: [Slot], layout: Layout, limit: Int) -> List<Span> {
-  claim every span in result { has_near_rivals(span) and span.kind == :block }
+// Adds the stretch's blocks to `placed`, with the filler around them.
+fn Stretch.place(self, edit placed: List<Span>, tape: [Slot], layout: Layout, limit: Int) {
+  proved require covers(placed, @start) and @has_all_data(tape, layout)
+  proved require every span in placed {
+    has_near_rivals(span) and hides_no_data(span, tape, layout)
+  }
+
+  claim covers(placed, @end)
+  claim every span in placed { has_near_rivals(span) and hides_no_data(span, tape, layout) }
 
   // A rival that only recovers the same bytes, in more rows, casts no doubt on them.
   ways = Ways(@bytes, @is_spare, layout)
@@ -109,15 +190,24 @@ fn Stretch.placed_blocks(self, tape: [Slot], layout: Layout, limit: Int) -> List
     })
     .sorted_by(rival => rival.middle())
 
-  var placed = List<Span>()
-  for block in ways.latest(@frames.keys()) {
+  blocks = ways.latest(@frames.keys())
+  var start = @start
+  for index, block in blocks {
+    invariant covers(placed, start) and start >= @start
+    invariant every span in placed { has_near_rivals(span) and hides_no_data(span, tape, layout) }
+    invariant every at, row in @rows {
+      if at < tiling.end_of(blocks[..index]) { row < start }
+    }
+
     var frame = @frames.get(block.tile) else @frame_around(block.tile)
-    if placed.last() is some(earlier) { frame.start = max(frame.start, earlier.frame.end) }
+    frame.start = max(frame.start, start)
+    if start != frame.start { placed.push(filler_span(tape, start, frame.start, layout)) }
     other_place = block.other.map(other => @frame_around(other))
     placed.push(Span { kind: :block, frame, rivals: rivals_of(frame, rivals), other_place })
+    start = frame.end
   }
 
-  placed
+  if start != @end { placed.push(filler_span(tape, start, @end, layout)) }
 }
 
 // The frames are in the order of their middles.
@@ -142,32 +232,12 @@ fn Stretch.tile_at(self, frame: Frame) -> Tile {
 
 // A row that was left out at the edge of a block, such as a repeat, is still tried with it.
 fn Stretch.frame_around(self, tile: Tile) -> Frame {
+  claim holds(result, tile, @rows) and @start <= result.end
+
   var frame = Frame { start: @rows[tile.start], end: @rows[tile.end - 1] + 1 }
   while @omitted.has(frame.start - 1) { frame.start -= 1 }
   while @omitted.has(frame.end) { frame.end += 1 }
   frame
-}
-
-fn with_filler(placed: [Span], tape: [Slot], layout: Layout) -> List<Span> {
-  proved require every span in placed { has_near_rivals(span) and span.kind != :filler }
-
-  claim covers(result, tape.size)
-  claim every span in result { has_near_rivals(span) and hides_no_data(span, tape, layout) }
-
-  var spans = List<Span>(), start = 0
-  for span in placed {
-    invariant covers(spans, start)
-
-    if start != span.frame.start {
-      spans.push(filler_span(tape, start, span.frame.start, layout))
-    }
-
-    spans.push(span)
-    start = span.frame.end
-  }
-
-  if start != tape.size { spans.push(filler_span(tape, start, tape.size, layout)) }
-  spans
 }
 
 fn filler_span(tape: [Slot], start: Int, end: Int, layout: Layout) -> Span {

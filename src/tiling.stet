@@ -12,21 +12,44 @@ fn Tile.size(self) -> Int { @end - @start }
 // A block's place, and another at which it would have other bytes, if there is one.
 pub data Placement { tile: Tile, other: Tile? = none }
 
+// Each byte before the first block, or between one block and the next, may be left over.
+pub spec fn leaves_spare(blocks: [Placement], is_spare: [Bool]) -> Bool {
+  every index, block in blocks {
+    are_spare(is_spare, end_of(blocks[..index]), block.tile.start)
+  }
+}
+
+pub spec fn end_of(blocks: [Placement]) -> Int { blocks.last()?.tile.end else 0 }
+
+pub spec fn are_spare(is_spare: [Bool], start: Int, end: Int) -> Bool {
+  every at, spare in is_spare {
+    if start <= at < end { spare }
+  }
+}
+
+// Only bytes that may be left over are in none of the blocks.
+pub spec fn covers_data(blocks: [Placement], is_spare: [Bool]) -> Bool {
+  leaves_spare(blocks, is_spare) and are_spare(is_spare, end_of(blocks), is_spare.size)
+}
+
 const no_way = 1 << 60
 
 // The lists of numbers have an item for each position, from before the first byte to after the
 // last.
 pub type Ways {
   bytes: [u8],
-  is_spare: [Bool],       // Whether each byte may be left over.
-  ends: List<List<Int>>,  // The ends of the blocks that can start here, in order.
-  before: List<Int>,      // The fewest rows in blocks, up to here and from here on.
+  pub readonly is_spare: [Bool],  // Whether each byte may be left over.
+  ends: List<List<Int>>,          // The ends of the blocks that can start here, in order.
+  before: List<Int>,              // The fewest rows in blocks, up to here and from here on.
   after: List<Int>,
 }
+  claim @is_spare.size == @bytes.size
 
 // There has to be at least one way.
 pub fn Ways.new(bytes: [u8], is_spare: [Bool], layout: Layout) -> Ways {
   require is_spare.size == bytes.size
+
+  claim result.is_spare == is_spare
 
   sizes = layout.sizes.sorted()
   var ends = List.filled(bytes.size + 1, List<Int>()), before = List.filled(bytes.size + 1, no_way)
@@ -64,6 +87,8 @@ pub fn Ways.is_loose(self, block: Tile) -> Bool {
 // Returns the blocks that start here in a tight way, from the shortest up. It leaves out any that
 // also passes as several shorter ones in the same rows, since nothing can choose between those.
 fn Ways.tight_from(self, start: Int) -> List<Tile> {
+  claim every block in result { block.start == start }
+
   tight =
     @ends[start].map(end => Tile { start, end }).filter(block => @rows_with(block) == @after[0])
   [_, .., longest] = tight else return tight
@@ -84,8 +109,12 @@ fn Ways.tight_from(self, start: Int) -> List<Tile> {
 // Returns the tight way whose blocks are latest. One of the `present` blocks isn't cut up into
 // shorter ones in the same rows.
 pub fn Ways.latest(self, present: [Tile]) -> List<Placement> {
+  claim covers_data(result, @is_spare)
+
   var blocks = List<Placement>(), at = 0
   while at < @bytes.size {
+    invariant leaves_spare(blocks, @is_spare) and are_spare(@is_spare, end_of(blocks), at)
+
     if @is_spare[at] and @after[at + 1] == @after[at] {
       at += 1
     } else {
@@ -102,6 +131,9 @@ pub fn Ways.latest(self, present: [Tile]) -> List<Placement> {
 // A block is compared with the one that comes after as many rows of blocks in another tight way. So
 // a blank block that would only slide along with its neighbors has no other place.
 fn Ways.find_other_places(self, edit blocks: List<Placement>) {
+  claim blocks.size == (old blocks).size
+  claim every index, block in blocks { block.tile == (old blocks)[index].tile }
+
   for start in 0..@bytes.size {
     for other in @tight_from(start) {
       first = blocks.partition_point(block => @before[block.tile.start] < @before[other.start])
@@ -118,8 +150,17 @@ fn Ways.find_other_places(self, edit blocks: List<Placement>) {
 }
 
 fn rejoined(blocks: [Placement], wholes: [Tile]) -> List<Placement> {
+  claim every is_spare: List<Bool> {
+    if covers_data(blocks, is_spare) { covers_data(result, is_spare) }
+  }
+
   var joined = List<Placement>(), done = 0
   for whole in wholes {
+    invariant 0 <= done <= blocks.size and max(end_of(joined), 0) >= end_of(blocks[..done])
+    invariant every is_spare: List<Bool> {
+      if covers_data(blocks, is_spare) { leaves_spare(joined, is_spare) }
+    }
+
     first = blocks.partition_point(block => block.tile.start < whole.start)
     end = blocks.partition_point(block => block.tile.end <= whole.end)
     parts = blocks[first..max(first, end)]
