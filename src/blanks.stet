@@ -2,6 +2,7 @@
 //
 // If the blank rows around such a block were read at different lengths, it costs less to take each
 // reader's mark for a speck than to line the two up. Only the layout shows that it's a block.
+// specks.stet says which of those pairs could as well be specks.
 import ./align { Anchor, Pairing, is_all_agreed }
 import ./answers { Answer }
 import ./layout { Layout }
@@ -67,12 +68,8 @@ fn pair_blocks(
   if refused.is_empty() { return paired }
   for is_backward in ways {
     cleared = parting.clear_of_neighbors(paired, layout, is_backward)
-    twinned = parting.beside_twins(
-      confirmed,
-      parting.unpaired(refused, cleared, first, second),
-      layout,
-      is_backward,
-    )
+    paired = parting.unpaired(refused, cleared, first, second)
+    twinned = parting.beside_twins(confirmed, paired, layout, is_backward)
     paired = parting.unpaired(refused, twinned, first, second)
   }
 

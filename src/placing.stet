@@ -41,8 +41,6 @@ fn move_blocks(tape: [Slot], found: [Span], layout: Layout, limit: Int) -> List<
   var placed = List<Span>(), stretch = Stretch.at(0)
   for index, span in found {
     invariant covers(placed, stretch.start) and stretch.end == end_of(found[..index])
-    invariant every done in placed { has_near_rivals(done) and hides_no_data(done, tape, layout) }
-    invariant stretch.has_all_data(tape, layout)
 
     if sure_picks(tape, span, layout, limit) is some(picks) {
       stretch.add(span, picks, tape, layout, between_leaders)
@@ -144,14 +142,6 @@ fn Stretch.add(
   start = @rows.size
   for offset, pick in picks {
     invariant has_data_of(@rows, @is_spare, @start, span.frame.start + offset, tape, layout)
-    invariant start <= @rows.size and @rows[..start] == old @rows
-    invariant every at in start..@rows.size {
-      span.frame.start <= @rows[at] < span.frame.start + offset
-    }
-
-    invariant every at in 0..@rows.size {
-      every later in at..@rows.size { @rows[at] <= @rows[later] }
-    }
 
     row = span.frame.start + offset
     if pick is some(byte) {

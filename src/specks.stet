@@ -18,7 +18,7 @@ type Track {
   reader: Reader,
   seen: List<u8>,
   places: List<Int>,  // How far along each byte is. A stall on data takes it no further.
-  marks: Map<Int, List<Extent>>,  // The blocks that are blank but for one hole, by its offset.
+  marks: Map<Int, List<Extent>>,  // Each one-hole block, by its mark's offset.
   has_other_blocks: Bool,
 }
 
@@ -178,6 +178,8 @@ fn Tracks.left_over(
     + ours.map(offset => Mark { reader: :first, offset })
     + theirs.map(offset => Mark { reader: :second, offset })
   left = all.filter(mark => not kept.has(mark))
+
+  // Something has to be refused, or the next pairing would be the same.
   if left.is_empty() { suspects } else { left }
 }
 
