@@ -1,13 +1,18 @@
 # Notes
 
 ## Open questions about the spec
-- Two specks can look just like a blank block. On a tape where the mark and then blank rows pass, a
-  speck that looks like the mark is a block if each reader saw one in the same leader, trailer or
-  long gap. That's so however far apart they are, since a block that both read may not be dropped.
-  Should it be unresolved if they're far apart?
-- A block that also passes as several shorter ones, in the same rows, "stays as it is". That's taken
-  to mean that it's cut as it always was, which is usually into the shorter ones. Should it be one
-  block instead?
+- If two marks are out of place and you find both punched, each is a block. But they may be one
+  block that the readers put in different places, and then the data has it twice, with an exit code
+  of 0. Should that be refused?
+- "The block before it or after it" is taken to include another one-hole block. So a run of them is
+  intact if they're in place beside each other, however far the whole run has moved. But then four
+  specks with the same spacing in both readings make two blocks. Should a run need a block with data
+  at the same distance too?
+- Rule 16 isn't kept if the readings' data is lined up wrongly. That can happen to blocks with about
+  three punched rows, if their gaps were read a whole block longer or shorter. With `size 8`,
+  `checksum sum`, `mark 02`, `skip 1`, `leader 00` and `gap 00`, the readings
+  `00×8 02 68 98 00×5 02 00×10 02 00×8` and `02 68 98 00×8 02 00×16 02 00×8` give the first block
+  twice and lose the second, with an exit code of 0. Should the alignment follow whole blocks?
 
 ## Rules that must always hold
 1. A byte on which both aligned readings agree is never changed or left out, even by an answer.
@@ -42,6 +47,8 @@
 17. A block is never called recovered if its readings, lined up another way with no more disputed
     rows, pass with other bytes, unless the user's answers settle it.
 18. A run never exits with 0 if a block could as well lie earlier or later, with other data.
+19. Two specks that fail the distance test in README.md never put a block in the data, unless the
+    user confirms one.
 
 ## Other rules
 - Blocks that state their own length aren't read as such, though their sizes can be listed.
@@ -88,10 +95,22 @@
   apart from its checked rows. A checked row has no wrong holes, and a reading is searched for such
   blocks both with and without the answers.
 - If each reading has the same whole block, and they agree on no data in between, the two are paired
-  row for row. If one reading has more of them, the nearest are paired, and the rest may be specks.
-  Filler in which both readings still have a block is reported as stray, however blank the blocks.
+  row for row, unless they fail the distance test. If one reading has more of them, the nearest are
+  paired, or else those that pass the test, and the rest may be specks. Filler in which both readings
+  still have a block, with the answers put in, is reported as stray, however blank the blocks.
+- The distance test is only for tapes with a mark. "Blank but for one hole" means that the block
+  differs from its filler by one hole in all, so a mark of `3a` needs no test.
+- A distance is counted from the neighbor's nearest punched row that both readings agree on, without
+  any stall on data. A title isn't a neighbor, unless it's within a block's size after a mark, and
+  nor is a block whose mark neither reader saw.
+- Marks that fail the test keep their filler stray as long as each reading has one that isn't
+  checked, with no agreed data between them. So two gaps can be stray, with a blank block between.
+- A tape's only block does need the test if each reader saw a speck like it too. Finding the specks
+  blank doesn't recover it then, but finding its mark punched does.
+- If a mark is found punched where the other reading lacks some of its block's rows, that block is
+  lined up with the other mark's, so that it can be recovered.
 - If the readings agree on nothing but marks and filler, the second is turned whichever way pairs
-  more whole blocks.
+  more whole blocks, and in a tie, whichever way leaves more of them in place.
 - A nearly blank block is lost if it touches the next block, ends in that block's first byte, and
   the other reader dropped that row. That looks like a stall on the start mark, and what's left is
   no block by rule 8.

@@ -41,6 +41,13 @@ No checksum covers the leader, the trailer and the gaps. A row there that only o
 left out, unless it's the leader's or the gap's byte. But if one of them may hide data, it's
 reported as stray, and what the reader saw is written.
 
+A block that's blank but for one hole looks just like a speck. So it's intact only if both readings
+put it the same distance, within 8 rows, from the block before it or from the block after it. A
+tape's only block needs no such test. Otherwise the two marks aren't paired, and that leader, trailer
+or gap is stray, with an exit code of 1 and nothing in the data. `--checked` settles it. If you find
+either mark blank, the other is judged as any speck is. If you find one punched, its block is
+recovered. The record has the marks' offsets.
+
 Where the recovered bytes pass as blocks in several ways, with only filler left over, the way with
 the fewest rows in blocks is taken. That's a guess, and "Limits" says when it's wrong. If blocks
 could as well lie earlier or later, they're taken at the latest place, and each whose data would
@@ -91,8 +98,15 @@ they agree, and a second, different answer for a row.
 - A nearly blank block can look like specks. It can still be lost, with an exit code of 0, if the
   tape has no `mark`, or if a reader misread it and only one of its rows is neither the leader's nor
   the gap's byte. NOTES.md has a rarer case, in which it touches the next block.
-- Specks can look like a block that's blank but for its mark. If each reader saw one in the same
-  leader, trailer or gap, they're taken for an intact block.
+- Two specks like the mark, one from each reader, still make an intact block if they're within 8
+  rows of the same distance from a block, or the tape has no other. The readings then agree on that
+  row, so an answer that it's blank is refused. The block that they're measured from may be two more
+  specks.
+- If you find both of two unpaired marks punched, the data gets two blocks. So confirm just one if
+  they're the same hole in the tape.
+- Blocks with only about three punched rows can be lined up wrongly, if their gaps were read a whole
+  block longer or shorter. One can then be written twice and a blank one lost, with an exit code
+  of 0.
 - With several sizes, a longer block that ends in filler's byte can be taken for a shorter one, with
   an exit code of 0. `--out` is right, but `--data` loses that block's last bytes. With no `mark`,
   the same goes for one that starts with filler's byte.
@@ -108,8 +122,9 @@ they agree, and a second, different answer for a row.
   such a tape.
 - The worklist has nothing for stray rows, or for a block that's `wrong_size` or `one_reading`. No
   answer can add a row that both readers dropped, or mend one that they misread alike.
-- Answers don't clear a passing block that one reader saw in a gap. The gap stays stray, with an
-  exit code of 1, even if all its rows are checked and found blank. The answers are still written.
+- Answers don't clear a passing block that one reader saw in a gap, if it has two punched rows or
+  more. The gap stays stray, with an exit code of 1, even if all its rows are checked and found
+  blank. The answers are still written.
 - An answer that's none of its row's choices may need another worklist. It gives the block new
   alternatives, and two of those can pass by differing in rows that weren't listed. The block is
   then ambiguous again, and the next worklist has those rows.
@@ -153,7 +168,7 @@ one reader saw, and that was left out) or `checked` (your answer, with no offset
 | `unresolved:one_reading` | Each of the block's rows is in only one reading. |
 | `unresolved:unsure_ends` | One passes, but the block could start or end elsewhere, with another answer or other data. |
 | `unresolved:unsure_order` | One passes, and is written. But other bytes pass and fit your answers if the readings are lined up another way, with no more disputed rows. Once all its disputed rows are checked, the checksum decides. |
-| `unresolved:stray` | No block could be placed here. It may be a title, a tear, very heavy damage, or data that one reader saw in a leader or gap. |
+| `unresolved:stray` | No block could be placed here. It may be a title, a tear, very heavy damage, data that one reader saw in a leader or gap, or two marks that are out of place. |
 
 ## What's proved
 These hold for all readings, descriptions, limits and answers, unless the input is refused. They
@@ -198,14 +213,14 @@ placed. So a run can keep them all, exit with 0, and still lose a block or give 
   tested.
 - Each other status of a block means what the table above says.
 - Filler holds no byte that the aligned readings agree on or that you checked, other than the
-  leader's or the gap's. That's checked on every run, once the blocks have their final places.
+  leader's or the gap's.
 - In filler, an unchecked row that only one reader saw is written if it's one of those bytes, and
   else left out.
 - On a tape with a mark, a leader, trailer or gap isn't called filler if either reading has a whole
   passing block in it, with or without your answers. The block needs two rows that are neither the
-  leader's nor the gap's byte, or just one if both readings have such a block there. Pairing the two
-  readings of a blank block, writing a block that's found in filler, and telling specks from other
-  data are only tested.
+  leader's nor the gap's byte, or just one if both readings have such a block there once your
+  answers are put in. Pairing the two readings of a blank block, writing a block that's found in
+  filler, and telling specks from other data are only tested.
 
 **The files**
 - The recovery is made from the files, the limit and the direction that the command line
@@ -235,7 +250,9 @@ that another program moves or links in the meantime.
 - That a direction that's found, and the alignment of readings that differ, are the right ones.
   Tests make faults in many kinds of tape, and compare the alignment with those faults. They include
   long stalls and tears, and tapes that hold several copies of a program. Others read the gaps
-  around blank blocks at different lengths, and require all the data.
+  around blank blocks at different lengths, and require all the data or an exit code of 1.
+- The distance test for a block with one hole, and that your answers settle it. Tests put the two
+  marks at any distances in a leader, trailer or gap, and require a block just when the test passes.
 - Where the blocks lie. The proofs would allow a whole tape to be called stray, so tests require
   every block of a lightly damaged tape to be resolved. Others list every way to cut the recovered
   bytes into blocks, and check the fewest rows, the latest places and which ends are in doubt.
