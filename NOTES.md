@@ -96,8 +96,9 @@
   blocks both with and without the answers.
 - If each reading has the same whole block, and they agree on no data in between, the two are paired
   row for row, unless they fail the distance test. If one reading has more of them, the nearest are
-  paired, or else those that pass the test, and the rest may be specks. Filler in which both readings
-  still have a block, with the answers put in, is reported as stray, however blank the blocks.
+  paired, or else those that pass the test, and the rest may be specks. Filler in which both
+  readings still have a block, with the answers put in, is reported as stray, however blank the
+  blocks.
 - The distance test is only for tapes with a mark. "Blank but for one hole" means that the block
   differs from its filler by one hole in all, so a mark of `3a` needs no test.
 - A distance is counted from the neighbor's nearest punched row that both readings agree on, without

@@ -43,10 +43,10 @@ reported as stray, and what the reader saw is written.
 
 A block that's blank but for one hole looks just like a speck. So it's intact only if both readings
 put it the same distance, within 8 rows, from the block before it or from the block after it. A
-tape's only block needs no such test. Otherwise the two marks aren't paired, and that leader, trailer
-or gap is stray, with an exit code of 1 and nothing in the data. `--checked` settles it. If you find
-either mark blank, the other is judged as any speck is. If you find one punched, its block is
-recovered. The record has the marks' offsets.
+tape's only block needs no such test. Otherwise the two marks aren't paired, and that leader,
+trailer or gap is stray, with an exit code of 1 and nothing in the data. `--checked` settles it. If
+you find either mark blank, the other is judged as any speck is. If you find one punched, its block
+is recovered. The record has the marks' offsets.
 
 Where the recovered bytes pass as blocks in several ways, with only filler left over, the way with
 the fewest rows in blocks is taken. That's a guess, and "Limits" says when it's wrong. If blocks
