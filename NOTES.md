@@ -11,8 +11,8 @@
 - Rule 16 isn't kept if the readings' data is lined up wrongly. That can happen to blocks with about
   three punched rows, if their gaps were read a whole block longer or shorter. With `size 8`,
   `checksum sum`, `mark 02`, `skip 1`, `leader 00` and `gap 00`, the readings
-  `00×8 02 68 98 00×5 02 00×10 02 00×8` and `02 68 98 00×8 02 00×16 02 00×8` give the first block
-  twice and lose the second, with an exit code of 0. Should the alignment follow whole blocks?
+  `00×8 02 68 98 00×5 02 00×10 02 00×8` and `02 68 98 00×8 02 00×16 02 00×8` give the first
+  block twice and lose the second, with an exit code of 0. Should the alignment follow whole blocks?
 
 ## Rules that must always hold
 1. A byte on which both aligned readings agree is never changed or left out, even by an answer.

@@ -104,6 +104,9 @@ they agree, and a second, different answer for a row.
   specks.
 - If you find both of two unpaired marks punched, the data gets two blocks. So confirm just one if
   they're the same hole in the tape.
+- A mark that you find punched can give a block that's `one_reading`, though it's in the data. That
+  takes rows that the other reading lacks, and another blank block between it and the other's mark,
+  or two confirmed marks with only one in the other reading's gap.
 - Blocks with only about three punched rows can be lined up wrongly, if their gaps were read a whole
   block longer or shorter. One can then be written twice and a blank one lost, with an exit code
   of 0.
