@@ -1,5 +1,5 @@
 import random
-import ./tapes { with_flip, with_repeat, without }
+import ./tapes { blank_rows, with_flip, with_repeat, without }
 
 // Draws an agreed row as its letter, a row that differs as (ab), a lone one as (a-) or (-b), and a
 // repeat with a star.
@@ -210,14 +210,14 @@ test "a few faults don't slide the readings of a nearly blank tape past each oth
   first = with_flip(without(without(tape, 100), 30), 80, holes: 0x1c)
   expect pair_up(with_flip(first, 10, holes: 0x07), tape).disputed_rows() == 4
 
-  blank = List.filled(400, u8(0))
+  blank = blank_rows(400)
   twice_misread = with_flip(with_flip(blank, 100, holes: 0x07), 200, holes: 0x70)
   expect pair_up(twice_misread, blank).disputed_rows() == 2
   expect pair_up(twice_misread, with_flip(blank, 50, holes: 0x1c)).disputed_rows() == 3
 }
 
 test "a fault near either end of a blank tape isn't taken for a longer leader" {
-  blank = List.filled(40, u8(0))
+  blank = blank_rows(40)
   expect pair_up(with_flip(blank, each(1, 2, 37, 38), holes: 0x07), blank).disputed_rows() <= 3
 }
 
@@ -273,7 +273,7 @@ test "whatever stretch one reading lacks, all its other rows are paired" (
   before = rng.bytes(rng.between(16, 200))
   lost = rng.bytes(rng.between(1, 700))
   after = rng.bytes(rng.between(16, 200))
-  leader = List.filled(if has_leader { rng.between(1, 100) } else { 0 }, u8(0))
+  leader = blank_rows(if has_leader { rng.between(1, 100) } else { 0 })
   (whole, torn) = (leader + before + lost + after + leader, leader + before + after + leader)
   pairing = if torn_reader == :first { pair_up(torn, whole) } else { pair_up(whole, torn) }
   expect pairing.rows.count(row => row.is_agreed()) == torn.size
@@ -281,7 +281,7 @@ test "whatever stretch one reading lacks, all its other rows are paired" (
 
 test "a long stall doesn't let specks in the two leaders be paired with each other" {
   var rng = random.new(4)
-  (leader, gap) = (List.filled(250, u8(0)), List.filled(10, u8(0)))
+  (leader, gap) = (blank_rows(250), blank_rows(10))
   (start, end) = (rng.bytes(16), rng.bytes(16))
   first = with_flip(with_flip(leader, 40), 60) + start + gap + leader[..100] + end + leader
   second = with_flip(with_flip(leader, 100), 120) + start + gap + end + leader

@@ -1,16 +1,11 @@
 import random
 import ./rows { Row }
-
-type Seen = (u8?, u8?)
+import ./tapes { RowSeen, slots_of }
 
 const three_rows = Layout { sizes: [3], checksum: :sum }
 
-fn block_of(seen: [Seen], unreliable: u8 = 0) -> List<Slot> {
-  seen.map(((first, second)) => Slot(Row { first, second }, unreliable))
-}
-
-fn verdict(seen: [Seen], limit: Int = 100) -> Verdict {
-  judge(block_of(seen), three_rows, limit).verdict
+fn verdict(seen: [RowSeen], limit: Int = 100) -> Verdict {
+  judge(slots_of(seen), three_rows, limit).verdict
 }
 
 test "each verdict" {
@@ -30,31 +25,32 @@ test "a block over the limit is unresolved, though only one alternative would pa
 
 test "a count too large for an Int is too many" {
   layout = Layout { sizes: [100], checksum: :sum }
-  differing = block_of(List<Seen>.filled(100, (1, 2)))
+  differing = slots_of(List<RowSeen>.filled(100, (1, 2)))
   expect judge(differing, layout, Int.max_value()).verdict == :too_many
-  expect count_within(block_of(List<Seen>.filled(200, (1, none))), layout, Int.max_value()) is none
+  expect count_within(slots_of(List<RowSeen>.filled(200, (1, none))), layout, Int.max_value())
+    is none
 }
 
 test "keeping either of two equal rows is one answer, not two" {
-  finding = judge(block_of([(1, 1), (2, none), (2, none), (3, 3)]), three_rows, 100)
+  finding = judge(slots_of([(1, 1), (2, none), (2, none), (3, 3)]), three_rows, 100)
   expect finding.verdict == :recovered and finding.tried == 2
   expect kept(finding.passing[0]) == [1, 2, 3]
 }
 
 test "a reader that stalls for a long time leaves one alternative" {
-  stall = List<Seen>.filled(70, (2, none))
-  finding = judge(block_of([(1, 1), (2, 2)] + stall + [(3, 3)]), three_rows, 1)
+  stall = List<RowSeen>.filled(70, (2, none))
+  finding = judge(slots_of([(1, 1), (2, 2)] + stall + [(3, 3)]), three_rows, 1)
   expect finding.verdict == :recovered
 }
 
 test "a row that both readers got wrong is recovered through the unreliable hole" {
-  seen: [Seen] = [(0b01, 0b10), (4, 4), (7, 7)]
-  expect judge(block_of(seen), three_rows, 100).verdict == :none_pass
-  expect judge(block_of(seen, unreliable: 0b10), three_rows, 100).passing == [[0b11, 4, 7]]
+  seen: [RowSeen] = [(0b01, 0b10), (4, 4), (7, 7)]
+  expect judge(slots_of(seen), three_rows, 100).verdict == :none_pass
+  expect judge(slots_of(seen, unreliable: 0b10), three_rows, 100).passing == [[0b11, 4, 7]]
 }
 
 test "a checked row has one choice, which neither reader need have seen" {
-  var block = block_of([(1, 9), (8, 4), (3, 3)])
+  var block = slots_of([(1, 9), (8, 4), (3, 3)])
   block[1] = Slot.checked(block[1].row, 2)
   expect judge(block, three_rows, 2)
     == Finding { verdict: :recovered, tried: 2, passing: [[1, 2, 3]] }
@@ -62,7 +58,7 @@ test "a checked row has one choice, which neither reader need have seen" {
 
 test "a disputed block whose rows are all checked is recovered if it passes, and never intact" {
   (answer, expected) = each((u8(2), Verdict.recovered), (u8(8), Verdict.none_pass))
-  var block = block_of([(1, 1), (8, 2), (3, 3)])
+  var block = slots_of([(1, 1), (8, 2), (3, 3)])
   block[1] = Slot.checked(block[1].row, answer)
   expect judge(block, three_rows, 1).verdict == expected
 }
@@ -70,7 +66,7 @@ test "a disputed block whose rows are all checked is recovered if it passes, and
 test "rows that were found absent don't make the search slow" {
   lone = Row { first: 0, second: none }
   block =
-    block_of([(0, 0)]) + List.filled(60, Slot(lone, 0)) + List.filled(30, Slot.checked(lone, none))
+    slots_of([(0, 0)]) + List.filled(60, Slot(lone, 0)) + List.filled(30, Slot.checked(lone, none))
   expect judge(block, Layout { sizes: [61], checksum: :sum }, 1).verdict == :recovered
 }
 
@@ -88,11 +84,11 @@ test "the finding matches a listing of every combination" (seed: u32, has_answer
     // Small bytes make it common for several alternatives to pass.
     seen = List.filled_by(rng.between(2, 7), _ => {
       (first, second) = (some(u8(rng.below(4))), some(u8(rng.below(4))))
-      kinds: [Seen] = [(first, first), (first, second), (first, none), (none, second)]
+      kinds: [RowSeen] = [(first, first), (first, second), (first, none), (none, second)]
       kinds[rng.below(4)]
     })
 
-    var block = block_of(seen, unreliable: u8(rng.below(4)))
+    var block = slots_of(seen, unreliable: u8(rng.below(4)))
     for edit slot in block {
       if not has_answers or slot.row.is_agreed() or rng.chance(0.6) { continue }
       is_absent = slot.row.is_lone() and rng.chance(0.5)

@@ -1,11 +1,10 @@
-import ./rows { Row }
+import ./tapes { slots_of }
 
 const seven_holes = Layout { sizes: [8], checksum: :sum, holes: 7 }
 
 // The rows are agreed, different, only in the second reading, and only in the first.
 fn checked_with(text: Str, are_opposed: Bool = false) -> List<Slot> {
-  seen: [(u8?, u8?)] = [(1, 1), (2, 3), (none, 4), (5, none)]
-  var tape = seen.map(((first, second)) => Slot(Row { first, second }, 0))
+  var tape = slots_of([(1, 1), (2, 3), (none, 4), (5, none)])
   apply(edit tape, parse(text, seven_holes), are_opposed)
   tape
 }

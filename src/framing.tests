@@ -1,6 +1,6 @@
 import random
 import ./align
-import ./tapes { punch, sealed, with_flip, with_repeat, without }
+import ./tapes { blank_rows, punch, sealed, with_flip, with_repeat, without }
 
 const plain = Layout { sizes: [10], checksum: :sum }
 
@@ -44,13 +44,13 @@ test "the blocks are found again after both readers lose or repeat the same rows
 test "a title in the leader is stray" {
   // Without a mark, a title this short can't be told from a damaged block and two blank ones.
   layout = Layout { ..plain, leader: 0, mark: [2] }
-  tape = List.filled(5, u8(0)) + "FOCAL-69".bytes + punch(layout, 3)
+  tape = blank_rows(5) + "FOCAL-69".bytes + punch(layout, 3)
   expect sketch(tape, tape, layout) == "filler5 stray28 10 10 10 filler20"
 }
 
 test "blank blocks in the middle of a tape are blocks" {
   layout = Layout { ..plain, leader: 0 }
-  tape = punch(plain, 2) + List.filled(300, u8(0)) + punch(plain, 2, seed: 2)
+  tape = punch(plain, 2) + blank_rows(300) + punch(plain, 2, seed: 2)
   expect sketch(tape, tape, layout) == List.filled(34, "10").join(" ")
 }
 

@@ -1,4 +1,5 @@
 import random
+import ./tapes { blank_rows }
 
 fn noise(size: Size) -> List<u8> {
   var rng = random.new(7)
@@ -34,7 +35,7 @@ test "the counts start at 0, never fall and stay inside the second reading" (cut
 }
 
 test "a tape that repeats itself is lined up by where its leader ends" {
-  (blank, data) = (List.filled(1000, u8(0)), List.filled_by(3000, at => u8(at % 30)))
+  (blank, data) = (blank_rows(1000), List.filled_by(3000, at => u8(at % 30)))
   margin = blank[..10]
   counts = centers(blank + data + margin, margin + data + blank)
   expect counts[1000] == 10 and counts[3900] == 2910

@@ -6,7 +6,7 @@ import ./origins { origins_of }
 import ./recovery
 import ./rows { Reader }
 import ./slots { Pick, kept }
-import ./tapes { sealed, with_flip, with_repeat, without }
+import ./tapes { blank_rows, sealed, slots_of, with_flip, with_repeat, without }
 
 // A byte of a reading, with any answer that named it.
 data ReadByte { byte: u8, answers: List<Pick> }
@@ -139,10 +139,6 @@ test "an answer settles the order if it rules out the other line-up, or leaves n
   expect verdicts(first, second, layout, [by_first, lone]) == [:recovered]
 }
 
-fn slots_of(seen: [(u8?, u8?)], unreliable: u8 = 0) -> List<Slot> {
-  seen.map(((first, second)) => Slot(Row { first, second }, unreliable))
-}
-
 test "other line-ups mix the unreliable holes too" {
   layout = Layout { sizes: [4], checksum: :sum }
   unreliable: u8 = each(0, 0x01)
@@ -154,7 +150,7 @@ test "other line-ups mix the unreliable holes too" {
 
 test "a long stall, or a block with very many line-ups, doesn't make the search slow" {
   layout = Layout { sizes: [400], checksum: :crc16_arc }
-  block = sealed(List.filled(398, u8(0)), layout)
+  block = sealed(blank_rows(398), layout)
   agreed = block.map(byte => (some(byte), some(byte)))
   expect not pass_otherwise(
     slots_of(agreed + List.filled(200, (some(u8(0)), none))),

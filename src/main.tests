@@ -2,6 +2,7 @@
 import server/scenarios {
   CommandResult, check_concurrent, read_file, read_file_bytes, run_command, write_file,
 }
+import ./tapes { blank_rows }
 
 // Two blocks, each of four letters and their xor.
 const tape = "Tape Reel>"
@@ -48,7 +49,7 @@ const slipped = (
   "@@@@APAPER Y@@ATAPE x1<@@Asecdep4@@APAPER Y@@@@",
 )
 
-fn run_on(first: Str, second: Str, layout: Str, arguments: Str = command) -> CommandResult {
+fn run_on(first: [u8], second: [u8], layout: Str, arguments: Str = command) -> CommandResult {
   write_file("a", first)
   write_file("b", second)
   write_file("layout", layout)
@@ -262,11 +263,10 @@ test "--direction forward still finds that the second reading is reversed" with 
 }
 
 test "readings that run the same way stay so if they pass forward, and exit with 0" with scenarios {
-  leader = "\0".repeat(8)
-  both = "{leader}1Tape 2Reel>{leader}"
+  both = concat([blank_rows(8), "1Tape 2Reel>", blank_rows(8)])
   with_tool(() => {
     run = run_on(both, both, "size 6\nchecksum xor\nskip 1\nleader 00\n")
-    expect run.exit_code == 0 and read_file("out") == both
+    expect run.exit_code == 0 and read_file_bytes("out") == both
     expect run.stdout == """
       Direction: neither reading is reversed (assumed: the checksums don't show which end is the start)
       Rows: 28 the same, 0 different, 0 in only one reading
@@ -496,7 +496,7 @@ const with_data = "{command} --data cut"
 const clean = "@@@@APAPER Y@@ATAPE 1<@@Areader4@@@@"
 
 // Runs a command with and without --data, and expects just the file and the last line to differ.
-fn run_for_data(first: Str, second: Str, layout: Str, options: Str = "") -> CommandResult {
+fn run_for_data(first: [u8], second: [u8], layout: Str, options: Str = "") -> CommandResult {
   run = run_on(first, second, layout, "{with_data} {options}".trim())
   plain = run_command("a b layout -o plain_out -r plain_record {options}".trim())
   expect read_file_bytes("out") == read_file_bytes("plain_out")
@@ -679,15 +679,18 @@ test "the data never replaces an input, or another output" with scenarios {
   })
 }
 
-fn zeros(rows: Size) -> Text { "\0".repeat(rows) }
+// Two blocks, and a hole that looks like their mark.
+const paper: [u8] = "\x02PAPER \x18"
+const tape_1: [u8] = "\x02TAPE 1\{"
+const speck: [u8] = "\x02"
 
 test "a blank block before the trailer is intact, though its gap was read short" with scenarios {
-  first = "{zeros(10)}\x02PAPER \x18{zeros(4)}\x02{zeros(17)}"
-  second = "{zeros(10)}\x02PAPER \x18{zeros(3)}\x02{zeros(22)}"
+  first = blank_rows(10) + paper + blank_rows(4) + speck + blank_rows(17)
+  second = blank_rows(10) + paper + blank_rows(3) + speck + blank_rows(22)
   layout = "size 8\nchecksum sum\nholes 7\nmark 02\nskip 1\nleader 00\ngap 00\n"
   with_tool(() => {
     run = run_for_data(first, second, layout, "--direction forward")
-    expect read_file("cut") == "PAPER {zeros(6)}"
+    expect read_file_bytes("cut") == concat(["PAPER ", blank_rows(6)])
     expect run.exit_code == 0 and run.stdout == """
       Direction: neither reading is reversed (as given)
       Rows: 39 the same, 0 different, 6 in only one reading
@@ -702,12 +705,12 @@ test "a blank block before the trailer is intact, though its gap was read short"
 }
 
 test "a blank block is intact between gaps that were read at different lengths" with scenarios {
-  first = "{zeros(10)}\x02PAPER \x18{zeros(4)}\x02{zeros(11)}\x02TAPE 1\{{zeros(10)}"
-  second = "{zeros(10)}\x02PAPER \x18{zeros(3)}\x02{zeros(12)}\x02TAPE 1\{{zeros(10)}"
+  first = blank_rows(10) + paper + blank_rows(4) + speck + blank_rows(11) + tape_1 + blank_rows(10)
+  second = blank_rows(10) + paper + blank_rows(3) + speck + blank_rows(12) + tape_1 + blank_rows(10)
   layout = "size 8\nchecksum sum\nholes 7\nmark 02\nskip 1\nleader 00\ngap 00\n"
   with_tool(() => {
     run = run_for_data(first, second, layout, "--direction forward")
-    expect read_file("cut") == "PAPER {zeros(6)}TAPE 1"
+    expect read_file_bytes("cut") == concat(["PAPER ", blank_rows(6), "TAPE 1"])
     expect run.exit_code == 0 and run.stdout == """
       Direction: neither reading is reversed (as given)
       Rows: 51 the same, 0 different, 2 in only one reading
@@ -726,8 +729,8 @@ const speckable = "size 8\nchecksum sum\nholes 7\nmark 02\nskip 1\nleader 00\nga
 
 // Each reader saw a speck in the leader, 22 rows apart.
 fn run_on_specked_leader(options: Str = "") -> CommandResult {
-  first = "{zeros(3)}\x02{zeros(36)}\x02PAPER \x18{zeros(4)}\x02TAPE 1\{{zeros(10)}"
-  second = "{zeros(25)}\x02{zeros(14)}\x02PAPER \x18{zeros(4)}\x02TAPE 1\{{zeros(10)}"
+  first = blank_rows(3) + speck + blank_rows(36) + paper + blank_rows(4) + tape_1 + blank_rows(10)
+  second = blank_rows(25) + speck + blank_rows(14) + paper + blank_rows(4) + tape_1 + blank_rows(10)
   run_for_data(first, second, speckable, "--direction forward {options}")
 }
 
@@ -750,8 +753,8 @@ test "two specks far apart in the leader make it stray, and give no data" with s
 }
 
 test "so do two in the trailer, nine rows apart" with scenarios {
-  first = "{zeros(10)}\x02PAPER \x18{zeros(4)}\x02TAPE 1\{{zeros(4)}\x02{zeros(35)}"
-  second = "{zeros(10)}\x02PAPER \x18{zeros(4)}\x02TAPE 1\{{zeros(13)}\x02{zeros(26)}"
+  first = blank_rows(10) + paper + blank_rows(4) + tape_1 + blank_rows(4) + speck + blank_rows(35)
+  second = blank_rows(10) + paper + blank_rows(4) + tape_1 + blank_rows(13) + speck + blank_rows(26)
   with_tool(() => {
     run = run_for_data(first, second, speckable, "--direction forward")
     expect read_file("cut") == "PAPER TAPE 1"
@@ -770,11 +773,11 @@ test "so do two in the trailer, nine rows apart" with scenarios {
 }
 
 test "two marks that are eight rows apart are an intact block" with scenarios {
-  first = "{zeros(10)}\x02PAPER \x18{zeros(4)}\x02TAPE 1\{{zeros(4)}\x02{zeros(35)}"
-  second = "{zeros(10)}\x02PAPER \x18{zeros(4)}\x02TAPE 1\{{zeros(12)}\x02{zeros(27)}"
+  first = blank_rows(10) + paper + blank_rows(4) + tape_1 + blank_rows(4) + speck + blank_rows(35)
+  second = blank_rows(10) + paper + blank_rows(4) + tape_1 + blank_rows(12) + speck + blank_rows(27)
   with_tool(() => {
     run = run_for_data(first, second, speckable, "--direction forward")
-    expect read_file("cut") == "PAPER TAPE 1{zeros(6)}"
+    expect read_file_bytes("cut") == concat(["PAPER TAPE 1", blank_rows(6)])
     expect run.exit_code == 0 and run.stdout == """
       Direction: neither reading is reversed (as given)
       Rows: 62 the same, 0 different, 16 in only one reading
@@ -789,8 +792,9 @@ test "two marks that are eight rows apart are an intact block" with scenarios {
 }
 
 test "two specks in a gap make it stray, if they're far apart from both its ends" with scenarios {
-  first = "{zeros(10)}\x02PAPER \x18{zeros(4)}\x02{zeros(45)}\x02TAPE 1\{{zeros(10)}"
-  second = "{zeros(10)}\x02PAPER \x18{zeros(30)}\x02{zeros(19)}\x02TAPE 1\{{zeros(10)}"
+  first = blank_rows(10) + paper + blank_rows(4) + speck + blank_rows(45) + tape_1 + blank_rows(10)
+  second =
+    blank_rows(10) + paper + blank_rows(30) + speck + blank_rows(19) + tape_1 + blank_rows(10)
   with_tool(() => {
     run = run_for_data(first, second, speckable, "--direction forward")
     expect read_file("cut") == "PAPER TAPE 1"
@@ -809,11 +813,12 @@ test "two specks in a gap make it stray, if they're far apart from both its ends
 }
 
 test "two marks at the same distance from the next block are an intact block" with scenarios {
-  first = "{zeros(10)}\x02PAPER \x18{zeros(4)}\x02{zeros(11)}\x02TAPE 1\{{zeros(10)}"
-  second = "{zeros(10)}\x02PAPER \x18{zeros(16)}\x02{zeros(11)}\x02TAPE 1\{{zeros(10)}"
+  first = blank_rows(10) + paper + blank_rows(4) + speck + blank_rows(11) + tape_1 + blank_rows(10)
+  second =
+    blank_rows(10) + paper + blank_rows(16) + speck + blank_rows(11) + tape_1 + blank_rows(10)
   with_tool(() => {
     run = run_for_data(first, second, speckable, "--direction forward")
-    expect read_file("cut") == "PAPER {zeros(6)}TAPE 1"
+    expect read_file_bytes("cut") == concat(["PAPER ", blank_rows(6), "TAPE 1"])
     expect run.exit_code == 0 and run.stdout == """
       Direction: neither reading is reversed (as given)
       Rows: 52 the same, 0 different, 12 in only one reading
@@ -850,7 +855,7 @@ test "once one of two specks is found punched, its block is recovered" with scen
   with_tool(() => {
     write_file("eye", "first 3 02\n")
     run = run_on_specked_leader("--checked eye")
-    expect read_file("cut") == "{zeros(6)}PAPER TAPE 1"
+    expect read_file_bytes("cut") == concat([blank_rows(6), "PAPER TAPE 1"])
     expect run.exit_code == 0 and run.stdout == """
       Direction: neither reading is reversed (as given)
       Rows: 68 the same, 2 different, 0 in only one reading
@@ -869,8 +874,8 @@ test "once one of two specks is found punched, its block is recovered" with scen
 }
 
 test "a repeated row and a dropped one leave the order of a block's rows in doubt" with scenarios {
-  first = "{zeros(10)}\x02PAY 105000\x02{zeros(10)}"
-  second = "{zeros(10)}\x02PAY 1000\x02{zeros(10)}"
+  first = concat([blank_rows(10), "\x02PAY 105000\x02", blank_rows(10)])
+  second = concat([blank_rows(10), "\x02PAY 1000\x02", blank_rows(10)])
   layout = "size 11\nchecksum sum\nmark 02\nleader 00\n"
   with_tool(() => {
     run = run_for_data(first, second, layout, "--direction forward")
@@ -891,8 +896,8 @@ test "a repeated row and a dropped one leave the order of a block's rows in doub
 }
 
 test "so does a dropped row beside a misread one" with scenarios {
-  first = "{zeros(10)}\x02THE UICK FOX\x0d{zeros(10)}"
-  second = "{zeros(10)}\x02THE QQICK FOX\x0d{zeros(10)}"
+  first = concat([blank_rows(10), "\x02THE UICK FOX\x0d", blank_rows(10)])
+  second = concat([blank_rows(10), "\x02THE QQICK FOX\x0d", blank_rows(10)])
   layout = "size 15\nchecksum sum\nholes 7\nmark 02\nleader 00\n"
   with_tool(() => {
     run = run_for_data(first, second, layout, "--direction forward")
@@ -913,8 +918,8 @@ test "so does a dropped row beside a misread one" with scenarios {
 }
 
 test "a mended block gets the shortest size that passes" with scenarios {
-  first = "{zeros(10)}\x02PAPPER HOLEzc{zeros(10)}"
-  second = "{zeros(10)}\x02PAPER HOLDzc{zeros(10)}"
+  first = concat([blank_rows(10), "\x02PAPPER HOLEzc", blank_rows(10)])
+  second = concat([blank_rows(10), "\x02PAPER HOLDzc", blank_rows(10)])
   layout = "size 13 14\nchecksum crc16-arc\nmark 02\nleader 00\n"
   with_tool(() => {
     run = run_for_data(first, second, layout, "--direction forward")
@@ -937,7 +942,7 @@ test "a mended block gets the shortest size that passes" with scenarios {
 }
 
 test "a block whose first rows cancel out isn't cut in two" with scenarios {
-  both = "{zeros(10)}LLAMA 1\\{zeros(10)}"
+  both = concat([blank_rows(10), "LLAMA 1\\", blank_rows(10)])
   layout = "size 8\nchecksum xor\nleader 00\n"
   with_tool(() => {
     run = run_for_data(both, both, layout, "--direction forward")
@@ -956,7 +961,7 @@ test "a block whose first rows cancel out isn't cut in two" with scenarios {
 }
 
 test "a faultless block whose checksum ends in a blank row has unsure ends" with scenarios {
-  both = "{zeros(10)}LINE 0693i{zeros(11)}"
+  both = concat([blank_rows(10), "LINE 0693i", blank_rows(11)])
   layout = "size 11\nchecksum crc16-xmodem\nleader 00\n"
   with_tool(() => {
     run = run_for_data(both, both, layout, "--direction forward")
@@ -977,8 +982,24 @@ test "a faultless block whose checksum ends in a blank row has unsure ends" with
 
 test "a block that starts with a blank row has unsure ends, and its neighbors don't"
     with scenarios {
-  first = "{zeros(10)}LINE 0003a8{zeros(5)}LINE 004Hb{zeros(4)}LINE 0010bj{zeros(10)}"
-  second = "{zeros(10)}LINE 0003a8{zeros(5)}LIND 004Hb{zeros(4)}LINE 0010bj{zeros(10)}"
+  first = concat([
+    blank_rows(10),
+    "LINE 0003a8",
+    blank_rows(5),
+    "LINE 004Hb",
+    blank_rows(4),
+    "LINE 0010bj",
+    blank_rows(10),
+  ])
+  second = concat([
+    blank_rows(10),
+    "LINE 0003a8",
+    blank_rows(5),
+    "LIND 004Hb",
+    blank_rows(4),
+    "LINE 0010bj",
+    blank_rows(10),
+  ])
   layout = "size 11\nchecksum crc16-xmodem\nleader 00\ngap 00\n"
   with_tool(() => {
     run = run_for_data(first, second, layout, "--direction forward")

@@ -1,16 +1,10 @@
 import ./evidence { Frame }
-import ./rows { Row }
-
-type Seen = (u8?, u8?)
+import ./tapes { RowSeen, slots_of }
 
 const three_rows = Layout { sizes: [3], checksum: :sum, leader: 0 }
 
-fn slots_of(seen: [Seen]) -> List<Slot> {
-  seen.map(((first, second)) => Slot(Row { first, second }, 0))
-}
-
 // Settles the first rows as a block, which might instead lie at `rivals`.
-fn first_block(seen: [Seen], rivals: List<Frame> = [], limit: Int = 100) -> Piece {
+fn first_block(seen: [RowSeen], rivals: List<Frame> = [], limit: Int = 100) -> Piece {
   tape = slots_of(seen)
   span = Span { kind: :block, frame: Frame { start: 0, end: 3 }, rivals }
   settle(tape[..3], examine(tape, span, three_rows, limit), Habits(), three_rows)

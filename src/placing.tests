@@ -4,7 +4,7 @@ import ./layout { Checksum, Layout }
 import ./payload
 import ./recovery { Recovery, recover }
 import ./slots { kept }
-import ./tapes { sealed, with_flip, with_repeat, without }
+import ./tapes { blank_rows, sealed, with_flip, with_repeat, without }
 
 // Where each block starts and ends among the recovered bytes.
 type Cuts = List<(Int, Int)>
@@ -62,7 +62,7 @@ fn drawn_recovery(checksum: Checksum, edit rng: random.Rng) -> (Recovery, Layout
   }
 
   alphabet: [u8] = [0x00, 0x00, 0x31, 0xcf, 0x57]
-  var tape = List.filled(rng.between(2, 7), u8(0))
+  var tape = blank_rows(rng.between(2, 7))
   for _ in 0..rng.between(1, 3) {
     size = layout.sizes[rng.below(layout.sizes.size)] - layout.mark.size - checksum.rows
     tape += sealed(layout.mark + List.filled_by(size, _ => alphabet[rng.below(5)]), layout)
@@ -152,7 +152,7 @@ test "a block's ends stay in doubt even if all its rows are checked" {
 
 test "a block that was cut in two is recovered whole, wherever a reader went wrong in it" {
   layout = Layout { sizes: [8], checksum: :xor, leader: 0 }
-  tape = List.filled(10, u8(0)) + sealed("LLAMA 1", layout) + List.filled(10, u8(0))
+  tape = blank_rows(10) + sealed("LLAMA 1", layout) + blank_rows(10)
   at = each(10..18)
   faulty = each(with_flip(tape, at), without(tape, at), with_repeat(tape, at))
   recovered = recover(tape, faulty, layout, 4096, :forward)

@@ -2,7 +2,9 @@ import random
 import ./alternatives { Verdict }
 import ./layout { Checksum }
 import ./payload
-import ./tapes { Flaws, misread, punch, with_blank, with_flip, with_repeat, with_stall, without }
+import ./tapes {
+  Flaws, blank_rows, misread, punch, with_blank, with_flip, with_repeat, with_stall, without,
+}
 
 const plain = Layout { sizes: [20], checksum: :sum }
 
@@ -93,7 +95,7 @@ test "nor are they for a title, a block over the limit or a block that one reade
 test "two reversed readings are still turned around if only one of their blocks passes forward" {
   layout = Layout { ..plain, checksum: :crc16_arc, leader: 0 }
   lucky = punch(Layout { ..layout, leader: none }, 1, seed: 2).reversed()
-  tape = punch(layout, 12) + lucky + List.filled(20, u8(0))
+  tape = punch(layout, 12) + lucky + blank_rows(20)
   recovery = recover(tape.reversed(), tape.reversed(), layout, 4096)
   expect recovery.bytes() == tape and recovery.direction.basis == :checksums
 }
@@ -149,7 +151,7 @@ test "readings of two different tapes recover nothing" {
 }
 
 test "a blank tape isn't a complete recovery" {
-  blank = List.filled(50, u8(0))
+  blank = blank_rows(50)
   expect not recover(blank, blank, Layout { ..plain, leader: 0 }, 4096).is_complete()
 }
 
@@ -200,7 +202,7 @@ test "whatever the faults, agreed bytes are kept and every row is accounted for"
 test "faults in a trailer that only one reader read don't make a block of it" {
   layout = Layout { sizes: [64], checksum: :sum, leader: 0 }
   tape = punch(layout, 2)
-  var longer = tape + List.filled(200, u8(0))
+  var longer = tape + blank_rows(200)
 
   // Faults that happened to add up to a checksum would count as a block, and these don't.
   for at in [5, 15, 25, 35] { longer[tape.size + at] = 0x04 }
@@ -243,10 +245,10 @@ test "whatever specks a longer leader or trailer has, only blanks are written ar
 test "a speck that looks like the mark doesn't make a block of a leader that one reader read" {
   layout = Layout { sizes: [24], checksum: :crc16_arc, mark: [2], leader: 0 }
   tape = punch(layout, 3)
-  var leader = List.filled(60, u8(0))
+  var leader = blank_rows(60)
   for (at, speck) in [(10, u8(0x02)), (19, 0x40), (28, 0x02)] { leader[at] = speck }
   recovery = recover(tape, leader + tape, layout, 4096)
-  expect recovery.is_complete() and recovery.bytes() == List.filled(57, u8(0)) + tape
+  expect recovery.is_complete() and recovery.bytes() == blank_rows(57) + tape
 }
 
 test "a start mark on which a reader stalled isn't written twice" {
@@ -258,7 +260,7 @@ test "a start mark on which a reader stalled isn't written twice" {
 
 test "a nearly blank block that only one reader read isn't taken for trailer" {
   layout = Layout { ..plain, leader: 0 }
-  tape = punch(plain, 2) + tapes.sealed([1, 2] + List.filled(17, u8(0)), plain)
+  tape = punch(plain, 2) + tapes.sealed([1, 2] + blank_rows(17), plain)
   expect recover(tape, tape[..40], layout, 4096).verdicts() == [:intact, :intact, :one_reading]
 }
 
@@ -362,7 +364,7 @@ test "the start of a block that only one reader got to isn't taken for trailer" 
 
 test "a block with only its mark and checksum punched isn't erased by the other reader's blanks" {
   layout = Layout { sizes: [16], checksum: :zero_sum, mark: [1, 0], leader: 0, gap: 0 }
-  sparse = tapes.sealed([1] + List.filled(14, u8(0)), layout)
+  sparse = tapes.sealed([1] + blank_rows(14), layout)
   before = punch(layout, 2)
   tape = before + sparse + punch(layout, 2, seed: 2)
   recovery = recover(tape, with_blank(tape, before.size, 16, 0), layout, 4096)
@@ -436,7 +438,7 @@ test "whatever stretch one reader loses, a complete recovery has all the data in
 
 test "a long stall in the last gap doesn't double the last block" {
   layout = Layout { sizes: [8], checksum: :sum, leader: 0, gap: 0 }
-  (leader, last) = (List.filled(100, u8(0)), tapes.sealed([7, 0, 0, 0x30, 0, 0, 5], layout))
+  (leader, last) = (blank_rows(100), tapes.sealed([7, 0, 0, 0x30, 0, 0, 5], layout))
   start = punch(layout, 3)
   tape = start + last + leader
   recovery = recover(with_stall(tape, start.size - 1, 50), tape, layout, 4096)
@@ -463,12 +465,12 @@ test "however long a reader stalls, the data is written once" (
     tapes.sealed(data, layout)
   })
 
-  tape = blocks.join(List.filled(if has_gap { rng.between(1, 12) } else { 0 }, u8(0)))
+  tape = blocks.join(blank_rows(if has_gap { rng.between(1, 12) } else { 0 }))
 
   // A stall within a few rows of either end could as well be a leader.
   stalled = with_stall(tape, rng.between(16, tape.size - 17), rng.between(1, 200))
   var readings = [stalled, tape].map(read => {
-    List.filled(rng.between(20, 250), u8(0)) + read + List.filled(rng.between(20, 250), u8(0))
+    blank_rows(rng.between(20, 250)) + read + blank_rows(rng.between(20, 250))
   })
 
   rng.shuffle(edit readings)
@@ -478,7 +480,7 @@ test "however long a reader stalls, the data is written once" (
 
 test "a program that's punched twice isn't written three times" {
   layout = Layout { sizes: [32], checksum: :crc16_arc, leader: 0 }
-  (leader, program) = (List.filled(20, u8(0)), punch(Layout { ..layout, leader: none }, 20))
+  (leader, program) = (blank_rows(20), punch(Layout { ..layout, leader: none }, 20))
 
   // Each reader misreads the same two rows, but in a different copy.
   misread_copy = with_flip(with_flip(program, 300, holes: 0x03), 308, holes: 0x03)
@@ -557,7 +559,7 @@ test "a speck that's found real is written, and isn't called filler" {
 test "checking a nearly blank block that one reader saw in a gap recovers it" {
   layout = Layout { sizes: [16], checksum: :zero_sum, mark: [1, 0], leader: 0, gap: 0 }
   before = punch(layout, 2)
-  tape = before + tapes.sealed([1] + List.filled(14, u8(0)), layout) + punch(layout, 2, seed: 2)
+  tape = before + tapes.sealed([1] + blank_rows(14), layout) + punch(layout, 2, seed: 2)
   blanked = with_blank(tape, before.size, 16, 0)
   recovery = recover(blanked, tape, layout, 4096, checked: [answer(:first, before.size, 1)])
   expect recovery.bytes() == tape and recovery.is_complete()
@@ -585,7 +587,7 @@ test "blank blocks are all found or left stray, at whatever lengths their gaps w
   widest = [3, 30][rng.below(2)]
   gaps = ways.map(_ => blocks.map(_ => rng.between(1, widest)))
   readings = List.filled_by(2, reader => {
-    middle = List.filled_by(blocks.size, at => blocks[at] + List.filled(gaps[reader][at], u8(0)))
+    middle = List.filled_by(blocks.size, at => blocks[at] + blank_rows(gaps[reader][at]))
     read =
       List.filled(rng.between(5, 40), leader) + middle.join([]) + List.filled(rng.below(40), leader)
     if ways[reader] == :reversed { read.reversed() } else { read }

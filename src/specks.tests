@@ -6,7 +6,7 @@ import ./payload
 import ./recovery { Recovery, Way, recover }
 import ./rows { Reader }
 import ./slots
-import ./tapes { sealed, with_flip }
+import ./tapes { blank_rows, sealed, with_flip }
 
 // Two readings that each have a lone mark in the same leader, trailer or gap.
 data Marked {
@@ -18,8 +18,6 @@ data Marked {
   data_with: List<u8>,  // The data if the mark starts a block, and if it doesn't.
   data_without: List<u8>,
 }
-
-fn blanks(rows: Int) -> List<u8> { List.filled(rows, u8(0)) }
 
 fn drawn_marks(checksum: Checksum, edit rng: random.Rng) -> Marked {
   marks: [List<u8>] = [[0x02], [0x40], [0x01, 0x00]]
@@ -33,8 +31,8 @@ fn drawn_marks(checksum: Checksum, edit rng: random.Rng) -> Marked {
   blocks = parts.map(part => sealed(mark + part, layout))
   place = rng.between(0, blocks.size)
   (has_earlier, has_later) = (place > 0, place < blocks.size)
-  head = if has_earlier { blanks(10) + blocks[..place].join(blanks(4)) } else { [] }
-  tail = if has_later { blocks[place..].join(blanks(4)) + blanks(10) } else { [] }
+  head = if has_earlier { blank_rows(10) + blocks[..place].join(blank_rows(4)) } else { [] }
+  tail = if has_later { blocks[place..].join(blank_rows(4)) + blank_rows(10) } else { [] }
 
   // Each reader has its own number of blank rows on each side of the mark's block.
   widest = [14, 40, 120][rng.below(3)]
@@ -45,7 +43,7 @@ fn drawn_marks(checksum: Checksum, edit rng: random.Rng) -> Marked {
   ways = List.filled_by(2, _ => Way.all[rng.below(2)])
   var readings = List<List<u8>>(), offsets = List<Int>()
   for at, way in ways {
-    read = head + blanks(before[at]) + mark + blanks(size - mark.size + after[at]) + tail
+    read = head + blank_rows(before[at]) + mark + blank_rows(size - mark.size + after[at]) + tail
     offset = head.size + before[at]
     readings.push(if way == :reversed { read.reversed() } else { read })
     offsets.push(if way == :reversed { read.size - 1 - offset } else { offset })
@@ -58,7 +56,7 @@ fn drawn_marks(checksum: Checksum, edit rng: random.Rng) -> Marked {
     way: ways[0],
     is_in_place: (has_earlier and (before[0] - before[1]).abs() <= 8)
       or (has_later and (after[0] - after[1]).abs() <= 8),
-    data_with: parts[..place].join([]) + blanks(data_size) + parts[place..].join([]),
+    data_with: parts[..place].join([]) + blank_rows(data_size) + parts[place..].join([]),
     data_without: parts.join([]),
   }
 }
@@ -124,8 +122,8 @@ test "two specks that are over eight rows apart add nothing to the data, and tak
   // block.
   blocks = parts.map(part => sealed([2] + part, layout))
   (place, rows) = (rng.between(0, blocks.size), rng.between(40, 600))
-  head = blocks[..place].join(blanks(4))
-  tape = head + blanks(rows) + blocks[place..].join(blanks(4))
+  head = blocks[..place].join(blank_rows(4))
+  tape = head + blank_rows(rows) + blocks[place..].join(blank_rows(4))
   early = rng.between(0, rows - 21)
   var readings =
     [early, rng.between(early + 9, rows - 12)].map(at => with_flip(tape, head.size + at, holes: 2))
@@ -141,7 +139,7 @@ const speckable = Layout { sizes: [8], checksum: :sum, mark: [2], skip: 1, leade
 // Each number is that many blank rows, "m" is the mark, and a word of six letters is a block.
 fn punched(drawn: Str, layout: Layout) -> List<u8> {
   drawn.words().list().flat_map(word => {
-    if word.to_int() is some(rows) { return blanks(rows) }
+    if word.to_int() is some(rows) { return blank_rows(rows) }
     match word {
       "m" => copy layout.mark
       else => if word.size == 6 {
@@ -259,15 +257,15 @@ test "blocks that both readers read rightly are all in the data, or the run isn'
   for _ in 0..10 {
     // A block with data ends in blank rows too, since its bytes add up to 00.
     parts = List.filled_by(rng.between(2, 6), _ => {
-      if rng.chance(0.7) { return blanks(14) }
+      if rng.chance(0.7) { return blank_rows(14) }
       letters = List.filled_by(8, _ => u8(rng.between(0x41, 0x7f)))
-      sealed(letters, Layout { sizes: [9], checksum: :zero_sum }) + blanks(5)
+      sealed(letters, Layout { sizes: [9], checksum: :zero_sum }) + blank_rows(5)
     })
 
     widest = rng.between(10, 40)
     readings = List.filled_by(2, _ => {
-      read = blanks(rng.below(widest)) + parts.flat_map(
-        part => sealed([2] + part, layout) + blanks(rng.below([4, widest][rng.below(2)]))
+      read = blank_rows(rng.below(widest)) + parts.flat_map(
+        part => sealed([2] + part, layout) + blank_rows(rng.below([4, widest][rng.below(2)]))
       )
       if way == :reversed { read.reversed() } else { read }
     })

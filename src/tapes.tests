@@ -1,6 +1,21 @@
-// Punches tapes for the other tests. The checksums are worked out here, apart from the program's.
+// Punches and misreads tapes for the other tests. The checksums are worked out here, apart from the
+// program's.
 import random
 import ./layout { Layout }
+import ./rows { Row }
+import ./slots { Slot }
+
+// What the first and second readers saw in a row.
+pub type RowSeen = (u8?, u8?)
+
+pub fn slots_of(seen: [RowSeen], unreliable: u8 = 0) -> List<Slot> {
+  seen.map(((first, second)) => Slot(Row { first, second }, unreliable))
+}
+
+// Returns no rows if the tape has no such filler.
+pub fn blank_rows(rows: Int, filler: u8? = 0) -> List<u8> {
+  if filler is some(byte) { List.filled(rows, byte) } else { [] }
+}
 
 // Adds the checksum to the rest of a block.
 pub fn sealed(start: [u8], layout: Layout) -> List<u8> {
@@ -47,12 +62,8 @@ pub fn punch(layout: Layout, blocks: Size, seed: Int = 1) -> List<u8> {
     sealed(layout.mark + List.filled_by(data_size, _ => u8(rng.below(1 << layout.holes))), layout)
   })
 
-  leader = run_of(layout.leader, 20)
-  leader + punched.join(run_of(layout.gap, 3)) + leader
-}
-
-fn run_of(filler: u8?, rows: Size) -> List<u8> {
-  if filler is some(byte) { List.filled(rows, byte) } else { [] }
+  leader = blank_rows(20, layout.leader)
+  leader + punched.join(blank_rows(3, layout.gap)) + leader
 }
 
 pub fn without(tape: [u8], at: Int, rows: Int = 1) -> List<u8> { tape[..at] + tape[at + rows..] }

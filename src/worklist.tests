@@ -5,16 +5,9 @@ import ./evidence { Frame }
 import ./framing { Span }
 import ./habits { Habits }
 import ./pieces { Status, examine, settle }
-import ./rows { Row }
-import ./tapes { punch }
-
-type Seen = (u8?, u8?)
+import ./tapes { RowSeen, punch, slots_of }
 
 const four_rows = Layout { sizes: [4], checksum: :sum }
-
-fn slots_of(seen: [Seen]) -> List<Slot> {
-  seen.map(((first, second)) => Slot(Row { first, second }, 0))
-}
 
 fn judged(block: [Slot], layout: Layout = four_rows) -> Piece {
   span = Span { kind: :block, frame: Frame { start: 0, end: block.size } }
@@ -59,7 +52,7 @@ test "whichever choices the listed rows turn out to have, at most one alternativ
     // Small bytes make it common for several alternatives to pass, and to give the same bytes.
     var block = slots_of(List.filled_by(rng.between(4, 7), _ => {
       (first, second) = (some(u8(rng.below(3))), some(u8(rng.below(3))))
-      kinds: [Seen] = [(first, second), (first, none), (none, second)]
+      kinds: [RowSeen] = [(first, second), (first, none), (none, second)]
       kinds[rng.below(3)]
     }))
 
