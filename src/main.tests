@@ -3,6 +3,7 @@
 import server/scenarios {
   CommandResult, check_concurrent, read_file, read_file_bytes, run_command, write_file,
 }
+import ./tapes { blank_rows }
 
 // Two blocks, each of four letters and their xor.
 pub const tape = "Tape Reel>"
@@ -104,6 +105,19 @@ test "bad input is refused" with scenarios {
   })
 }
 
+test "an impossible description or an empty reading writes no data either" with scenarios {
+  whole = blank_rows(10) + paper + blank_rows(4) + tape_1 + blank_rows(4) + "\x02readers".bytes
+  with_tool(() => {
+    for name in ["a", "b"] { write_file(name, whole + blank_rows(10)) }
+    write_file("layout", "size 8\nchecksum crc16-arc\nholes 7\n")
+    expect refusal(with_data) == "tworeads: layout: crc16-arc needs a tape with 8 holes\n"
+    write_file("layout", speckable)
+    write_file("b", "")
+    expect refusal(with_data) == "tworeads: b: the reading is empty\n"
+    expect read_file("cut") is none
+  })
+}
+
 test "bad answers are refused, with their file and line" with scenarios {
   with_tool(() => {
     arguments = "{command} --checked eye"
@@ -152,6 +166,15 @@ test "the data never replaces an input, or another output" with scenarios {
     }
 
     expect read_file("eye") == "first 1 61\n"
+  })
+}
+
+test "of several clashes, the earliest input's is named, and the data's comes last" with scenarios {
+  with_tool(() => {
+    expect refusal("a b layout -o b -r a") == "tworeads: --record would overwrite a\n"
+    expect refusal("a b layout -o b -r b --data a") == "tworeads: --out would overwrite b\n"
+    expect refusal("a b layout -o out -r out --data a")
+      == "tworeads: --out and --record are the same file\n"
   })
 }
 

@@ -1,7 +1,77 @@
 // The place and the status that the command gives each block.
-import server/scenarios { read_file, run_command, write_file }
-import ../main { command, run_for_data, tape, with_tool }
+import server/scenarios { read_file, read_file_bytes, run_command, write_file }
+import ../main { command, paper, run_for_data, speckable, tape, tape_1, with_tool }
 import ../tapes { blank_rows }
+
+test "a byte is mixed if it takes its unreliable hole from one reader and the rest from the other"
+    with scenarios {
+  first = concat([blank_rows(10), "\x02P@PDR \x18", blank_rows(4), "\x02T@PD 0\{", blank_rows(10)])
+  second = concat([blank_rows(10), paper, blank_rows(4), "\x02TAPE 9\{", blank_rows(10)])
+  with_tool(() => {
+    run = run_for_data(first, second, speckable, "--direction forward")
+    expect read_file("cut") == "PAPER TAPE 1"
+    expect (read_file("record") else "").contains("\n28,0x31,mixed,2,recovered,28,0x30,28,0x39\n")
+    expect run.exit_code == 0 and run.stdout == """
+      Direction: neither reading is reversed (as given)
+      Rows: 35 the same, 5 different, 0 in only one reading
+      Unreliable holes: hole 1 (differs in 5 rows)
+      Faults in the 16 rows that could be checked:
+                       first reader  second reader
+        missed hole 1             5              0
+        added hole 4              0              1
+      Blocks: 0 intact, 2 recovered, 0 unresolved
+        block 1, 8 bytes at 10: recovered, 1 of 4 alternatives passed
+        block 2, 8 bytes at 22: recovered, 1 of 16 alternatives passed
+      Wrote 40 bytes. Every block passes its checksum.
+      Data: 12 bytes from 2 blocks
+
+      """
+  })
+}
+
+test "a tape of five holes is recovered" with scenarios {
+  early = blank_rows(10) + [0x1f, 0x16, 0x03, 0x16, 0x01, 0x11]
+  first = early + [0x1f, 0x10, 0x03, 0x16, 0x01, 0x17] + blank_rows(10)
+  second = early + [0x1f, 0x10, 0x16, 0x01, 0x17] + blank_rows(10)
+  layout = "size 6\nchecksum zero-sum\nholes 5\nmark 1f\nleader 00\n"
+  with_tool(() => {
+    run = run_for_data(first, second, layout, "--direction forward")
+    expect read_file_bytes("cut") == [0x16, 0x03, 0x16, 0x01, 0x10, 0x03, 0x16, 0x01]
+    expect run.exit_code == 0 and run.stdout == """
+      Direction: neither reading is reversed (as given)
+      Rows: 31 the same, 0 different, 1 in only one reading
+      Unreliable holes: none
+      Faults in the 12 rows that could be checked:
+                       first reader  second reader
+        dropped a row             0              1
+      Blocks: 1 intact, 1 recovered, 0 unresolved
+        block 2, 6 bytes at 16: recovered, 1 of 1 alternative passed
+      Wrote 32 bytes. Every block passes its checksum.
+      Data: 8 bytes from 2 blocks
+
+      """
+  })
+}
+
+test "a block that only one reader got to is unresolved, and gives its data" with scenarios {
+  early = blank_rows(10) + paper + blank_rows(4) + tape_1
+  first = concat([early, blank_rows(4), "\x02readers", blank_rows(10)])
+  with_tool(() => {
+    run = run_for_data(first, early + blank_rows(2), speckable, "--direction forward")
+    expect read_file("cut") == "PAPER TAPE 1reader"
+    expect run.exit_code == 1 and run.stdout == """
+      Direction: neither reading is reversed (as given)
+      Rows: 32 the same, 0 different, 20 in only one reading
+      Unreliable holes: none
+      Faults in the 16 rows that could be checked: none
+      Blocks: 2 intact, 0 recovered, 1 unresolved
+        block 3, 8 bytes at 34: unresolved, only one reading has it
+      Wrote 52 bytes. Disputed bytes in the unresolved parts are guesses.
+      Data: 18 bytes from 3 blocks, 1 unresolved
+
+      """
+  })
+}
 
 test "a block over the limit is written, marked as unresolved, and the exit code is 1"
     with scenarios {

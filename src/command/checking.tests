@@ -1,6 +1,7 @@
 // Finishing a tape by eye, with --worklist and --checked.
-import server/scenarios { read_file, run_command, write_file }
-import ../main { command, marked, run_checked, run_on, smudged, with_tool }
+import server/scenarios { CommandResult, read_file, run_command, write_file }
+import ../main { command, marked, run_checked, run_for_data, run_on, smudged, with_tool }
+import ../tapes { blank_rows }
 
 // Block 2 has a dropped row and an invented one, and block 3 has three rows that differ.
 const slipped = (
@@ -12,6 +13,14 @@ fn checked_lines() -> List<Text> {
   (read_file("record") else "").lines()
     .filter(line => line.contains(",checked,"))
     .map(line => "{line}")
+}
+
+// The first reader repeated a row, and the second dropped one near it.
+fn run_on_payment(options: Str) -> CommandResult {
+  first = concat([blank_rows(10), "\x02PAY 105000\x02", blank_rows(10)])
+  second = concat([blank_rows(10), "\x02PAY 1000\x02", blank_rows(10)])
+  layout = "size 11\nchecksum sum\nmark 02\nleader 00\n"
+  run_for_data(first, second, layout, "--direction forward {options}")
 }
 
 test "--worklist lists the rows to look at, and only changes the summary" with scenarios {
@@ -75,6 +84,26 @@ test "--worklist gives offsets in a reversed reading's own file, in tape order" 
   })
 }
 
+test "--worklist lists the disputed rows of a block whose order is in doubt" with scenarios {
+  with_tool(() => {
+    run = run_on_payment("--worklist")
+    expect read_file("cut") == "PAY 15000"
+    expect run.exit_code == 1 and run.stdout == """
+      Direction: neither reading is reversed (as given)
+      Rows: 30 the same, 0 different, 2 in only one reading
+      Unreliable holes: none
+      Faults in the 0 rows that could be checked: none
+      Blocks: 0 intact, 0 recovered, 1 unresolved
+        block 1, 11 bytes at 10: unresolved, the order of its rows is in doubt
+          look at first 16: 30 or none
+          look at first 17: 35 or none
+      Wrote 31 bytes. Disputed bytes in the unresolved parts are guesses.
+      Data: 9 bytes from 1 block, 1 unresolved
+
+      """
+  })
+}
+
 test "--checked takes each answer once, by either reading, and finishes the tape" with scenarios {
   eye = "# Under the lamp\nsecond 37 45\nfirst 18 45  # the same row\n\nfirst 26 65\nfirst 4 41\n"
   with_tool(() => {
@@ -101,6 +130,29 @@ test "--checked takes each answer once, by either reading, and finishes the tape
         block 2, 8 bytes at 14: recovered, 1 of 4 alternatives passed
         block 3, 8 bytes at 24: recovered, 1 of 1 alternative passed
       Wrote 56 bytes. Every block passes its checksum.
+
+      """
+  })
+}
+
+test "answers for all its disputed rows settle a block's order" with scenarios {
+  with_tool(() => {
+    write_file("eye", "first 16 none\nfirst 17 35\n")
+    run = run_on_payment("--checked eye")
+    expect read_file("cut") == "PAY 15000"
+    expect run.exit_code == 0 and run.stdout == """
+      Direction: neither reading is reversed (as given)
+      Rows: 30 the same, 0 different, 2 in only one reading
+      Checked by eye: 2 rows
+      Unreliable holes: none
+      Faults in the 12 rows that could be checked:
+                        first reader  second reader
+        dropped a row              0              1
+        invented a row             1              0
+      Blocks: 0 intact, 1 recovered, 0 unresolved
+        block 1, 11 bytes at 10: recovered, 1 of 1 alternative passed
+      Wrote 31 bytes. Every block passes its checksum.
+      Data: 9 bytes from 1 block
 
       """
   })

@@ -1,6 +1,6 @@
 // What the command does with readings that may have run backward.
 import server/scenarios { read_file, read_file_bytes }
-import ../main { command, run_on, tape, with_tool }
+import ../main { command, paper, run_for_data, run_on, speckable, tape, tape_1, with_tool }
 import ../tapes { blank_rows }
 
 // These blocks pass just as well backward.
@@ -70,6 +70,28 @@ test "readings that run the same way stay so if they pass forward, and exit with
       Faults in the 12 rows that could be checked: none
       Blocks: 2 intact, 0 recovered, 0 unresolved
       Wrote 28 bytes. Every block passes its checksum.
+
+      """
+  })
+}
+
+test "two reversed readings are both turned around" with scenarios {
+  blocks = [paper, tape_1, "\x02readers"].map(block => copy block)
+  first = (blank_rows(10) + blocks.join(blank_rows(4)) + blank_rows(10)).reversed()
+  with_tool(() => {
+    run = run_for_data(first, first.replace("EPAT", "DPAT"), speckable)
+    expect read_file("cut") == "PAPER TAPE 1reader"
+    expect run.exit_code == 0 and run.stdout == """
+      Direction: both readings are reversed
+      Rows: 51 the same, 1 different, 0 in only one reading
+      Unreliable holes: none
+      Faults in the 24 rows that could be checked:
+                       first reader  second reader
+        missed hole 1             0              1
+      Blocks: 2 intact, 1 recovered, 0 unresolved
+        block 2, 8 bytes at 22: recovered, 1 of 2 alternatives passed
+      Wrote 52 bytes. Every block passes its checksum.
+      Data: 18 bytes from 3 blocks
 
       """
   })
