@@ -8,7 +8,16 @@ import ./tapes {
 
 const plain = Layout { sizes: [20], checksum: :sum }
 
+// How one reader lost a stretch of the tape.
+type Loss = saw_blank | skipped | stopped
+
 fn Recovery.verdicts(self) -> List<Verdict> { @pieces.filter_map(piece => piece.verdict()) }
+
+fn answer(reader: Reader, offset: Size, pick: u8?) -> Answer {
+  Answer { reader, offset, pick, line: 1 }
+}
+
+// Mending blocks
 
 test "faults in both readings are mended, with every checksum" {
   layout = Layout { ..plain, checksum: each(Checksum.all), leader: 0 }
@@ -19,6 +28,136 @@ test "faults in both readings are mended, with every checksum" {
   expect recovery.bytes() == tape and recovery.is_complete()
   expect recovery.verdicts() == [:recovered, :intact, :recovered, :intact]
 }
+
+test "a fault that both readers share is left alone, even though mending it would pass" {
+  damaged = with_flip(punch(plain, 3), 25)
+  recovery = recover(damaged, damaged, plain, 4096)
+  expect recovery.bytes() == damaged and not recovery.is_complete()
+  expect recovery.verdicts() == [:intact, :none_pass, :intact]
+}
+
+test "a dead hole leaves too many alternatives, but is diagnosed and guessed around" {
+  layout = Layout { sizes: [64], checksum: :crc16_arc }
+  tape = punch(layout, 5)
+  recovery = recover(tape.map(byte => byte & ~0x10), tape, layout, 4096)
+  expect recovery.verdicts() == List.filled(5, Verdict.too_many) and not recovery.is_complete()
+  expect recovery.unreliable_holes == 0x10 and recovery.bytes() == tape
+  expect recovery.habits.count(:first, :missed_hole(4)) == tape.count(byte => (byte & 0x10) != 0)
+  expect recovery.habits.count(:second, :false_hole(4)) == 0
+}
+
+test "a mix of unreliable holes can mend a block, or put it in doubt" {
+  layout = Layout { ..plain, checksum: :xor }
+  tape = punch(layout, 7)
+  var habitual = copy tape
+  for block in 2..7 { habitual[20 * block + 5] ^= 0x04 }
+
+  // Both readers get a row of the first block wrong. In the second block, two wrong holes could
+  // cancel out, but only if one of them is taken without the other fault in its row.
+  second = with_flip(with_flip(with_flip(tape, 3), 23, holes: 0x05), 27, holes: 0x04)
+  recovery = recover(with_flip(habitual, 3, holes: 0x04), second, layout, 4096)
+  expect recovery.unreliable_holes == 0x04 and recovery.bytes()[..20] == tape[..20]
+  expect recovery.verdicts()[..2] == [:recovered, :ambiguous]
+
+  reliable = recover(with_flip(tape, 3, holes: 0x04), second, layout, 4096)
+  expect reliable.unreliable_holes == 0 and reliable.verdicts()[..2] == [:none_pass, :recovered]
+}
+
+test "on a long, noisy tape nearly every block is resolved, and each of those is right" {
+  layout = Layout { sizes: [64], checksum: :crc16_xmodem, leader: 0 }
+  flaws = Flaws { flip: 0.01, drop: 0.002, repeat: 0.002 }
+  tape = punch(layout, 100)
+  recovery = recover(misread(tape, layout, flaws, 1), misread(tape, layout, flaws, 2), layout, 4096)
+
+  blocks = recovery.pieces.filter(piece => piece.status is :block(_))
+  expect blocks.size == 100 and blocks.count(block => block.is_unresolved()) <= 5
+  for index, block in blocks {
+    expect block.is_unresolved() or slots.kept(block.picks) == tape[20 + 64 * index..][..64]
+  }
+}
+
+// No claim says where the blocks are placed, so this is what rules out calling them all stray.
+test "every block is resolved if it has at most one fault" (
+  seed: u16,
+  is_arc: Bool,
+  has_leader: Bool,
+  has_gap: Bool,
+  is_marked: Bool,
+) {
+  layout = Layout {
+    sizes: [24],
+    checksum: if is_arc { :crc16_arc } else { :crc16_xmodem },
+    leader: if has_leader { 0x80 } else { none },
+    gap: if has_gap { 0xff } else { none },
+    mark: if is_marked { [2] } else { [] },
+  }
+
+  var rng = random.new(seed)
+  blocks = rng.between(1, 6)
+  tape = punch(layout, blocks, seed)
+  var readings = [copy tape, copy tape], expected = List.filled(blocks, Verdict.intact)
+  for block in reverse 0..blocks {
+    if rng.chance(0.25) { continue }
+
+    // A fault at a block's very edge could as well belong to its neighbor.
+    at = 20 * Int(has_leader) + block * (24 + 3 * Int(has_gap)) + rng.between(3, 20)
+    edit faulty = readings[rng.below(2)]
+    faulty = match rng.below(3) {
+      0 => with_flip(faulty, at, holes: u8(rng.between(1, 255)))
+      1 => without(faulty, at)
+      else => with_repeat(faulty, at)
+    }
+
+    expected[block] = :recovered
+  }
+
+  ways = List.filled_by(2, _ => if rng.chance(0.5) { Way.reversed } else { Way.forward })
+  for at, way in ways {
+    if way == :reversed { readings[at].reverse() }
+  }
+
+  // About one tape in 1,000 has a stretch that passes backward, and may need its direction given.
+  backward = tape.reversed()
+  passes_backward =
+    List.filled_by(tape.size - 23, at => layout.accepts(backward[at..at + 24])).has(true)
+  given: Way? = if passes_backward { ways[0] } else { none }
+  recovery = recover(readings[0], readings[1], layout, 4096, given)
+  expect recovery.verdicts() == expected and recovery.is_complete()
+  expect recovery.bytes() == tape
+}
+
+test "whatever the faults, agreed bytes are kept and every row is accounted for" (
+  seed: u16,
+  checksum: Checksum,
+  gap: u8?,
+  is_marked: Bool,
+  is_reversed: Bool,
+) {
+  layout = Layout { sizes: [8], checksum, leader: 0, gap, mark: if is_marked { [2] } else { [] } }
+  flaws = Flaws { flip: 0.05, drop: 0.03, repeat: 0.03 }
+  tape = punch(layout, 5, seed)
+  first = misread(if is_reversed { tape.reversed() } else { tape }, layout, flaws, Int(seed) + 1)
+  second = misread(tape, layout, flaws, Int(seed) + 2)
+  recovery = recover(first, second, layout, 64)
+
+  for (reader, given) in [(Reader.first, first), (Reader.second, second)] {
+    seen =
+      recovery.pieces.flat_map(piece => piece.slots.filter_map(slot => slot.row.seen_by(reader)))
+    expect given == if recovery.direction.is_reversed(reader) { seen.reversed() } else { seen }
+  }
+
+  for piece in recovery.pieces {
+    for at, slot in piece.slots {
+      expect not slot.row.is_agreed() or piece.picks[at] == slot.row.first
+    }
+
+    if piece.verdict() is some(:intact | :recovered) {
+      expect layout.accepts(slots.kept(piece.picks))
+    }
+  }
+}
+
+// The direction
 
 test "either reading may be reversed, or both" {
   tape = punch(plain, 3)
@@ -100,6 +239,13 @@ test "two reversed readings are still turned around if only one of their blocks 
   expect recovery.bytes() == tape and recovery.direction.basis == :checksums
 }
 
+test "a chance pass the wrong way leaves a short tape's direction assumed, and it isn't complete" {
+  layout = Layout { sizes: [24], checksum: :crc16_arc, leader: 0x80 }
+  backward = punch(layout, 1, seed: 43391).reversed()
+  recovery = recover(with_repeat(backward, 37), backward, layout, 4096)
+  expect recovery.direction.basis == :assumed and not recovery.is_complete()
+}
+
 test "a given direction puts the tape right, whichever way each reading ran" {
   layout = Layout { ..plain, checksum: each(Checksum.all), leader: 0 }
   tape = punch(layout, 3)
@@ -121,22 +267,7 @@ test "a given direction is followed against the checksums, and the blocks are ju
   expect recovery.verdicts() == List.filled(3, Verdict.none_pass)
 }
 
-test "a fault that both readers share is left alone, even though mending it would pass" {
-  damaged = with_flip(punch(plain, 3), 25)
-  recovery = recover(damaged, damaged, plain, 4096)
-  expect recovery.bytes() == damaged and not recovery.is_complete()
-  expect recovery.verdicts() == [:intact, :none_pass, :intact]
-}
-
-test "a dead hole leaves too many alternatives, but is diagnosed and guessed around" {
-  layout = Layout { sizes: [64], checksum: :crc16_arc }
-  tape = punch(layout, 5)
-  recovery = recover(tape.map(byte => byte & ~0x10), tape, layout, 4096)
-  expect recovery.verdicts() == List.filled(5, Verdict.too_many) and not recovery.is_complete()
-  expect recovery.unreliable_holes == 0x10 and recovery.bytes() == tape
-  expect recovery.habits.count(:first, :missed_hole(4)) == tape.count(byte => (byte & 0x10) != 0)
-  expect recovery.habits.count(:second, :false_hole(4)) == 0
-}
+// Tapes that can't be completed
 
 test "blocks that only one reading covers are kept, but unresolved" {
   tape = punch(plain, 4)
@@ -155,49 +286,15 @@ test "a blank tape isn't a complete recovery" {
   expect not recover(blank, blank, Layout { ..plain, leader: 0 }, 4096).is_complete()
 }
 
-test "on a long, noisy tape nearly every block is resolved, and each of those is right" {
-  layout = Layout { sizes: [64], checksum: :crc16_xmodem, leader: 0 }
-  flaws = Flaws { flip: 0.01, drop: 0.002, repeat: 0.002 }
-  tape = punch(layout, 100)
-  recovery = recover(misread(tape, layout, flaws, 1), misread(tape, layout, flaws, 2), layout, 4096)
-
-  blocks = recovery.pieces.filter(piece => piece.status is :block(_))
-  expect blocks.size == 100 and blocks.count(block => block.is_unresolved()) <= 5
-  for index, block in blocks {
-    expect block.is_unresolved() or slots.kept(block.picks) == tape[20 + 64 * index..][..64]
-  }
+test "stray rows keep a tape from being complete, though all its blocks pass" {
+  layout = Layout { sizes: [20], checksum: :crc16_arc, leader: 0 }
+  tape = "FOCAL-69".bytes + punch(layout, 3)
+  recovery = recover(tape, tape, layout, 4096)
+  expect recovery.verdicts() == [:intact, :intact, :intact] and recovery.bytes() == tape
+  expect recovery.pieces[0].status is :stray(_) and not recovery.is_complete()
 }
 
-test "whatever the faults, agreed bytes are kept and every row is accounted for" (
-  seed: u16,
-  checksum: Checksum,
-  gap: u8?,
-  is_marked: Bool,
-  is_reversed: Bool,
-) {
-  layout = Layout { sizes: [8], checksum, leader: 0, gap, mark: if is_marked { [2] } else { [] } }
-  flaws = Flaws { flip: 0.05, drop: 0.03, repeat: 0.03 }
-  tape = punch(layout, 5, seed)
-  first = misread(if is_reversed { tape.reversed() } else { tape }, layout, flaws, Int(seed) + 1)
-  second = misread(tape, layout, flaws, Int(seed) + 2)
-  recovery = recover(first, second, layout, 64)
-
-  for (reader, given) in [(Reader.first, first), (Reader.second, second)] {
-    seen =
-      recovery.pieces.flat_map(piece => piece.slots.filter_map(slot => slot.row.seen_by(reader)))
-    expect given == if recovery.direction.is_reversed(reader) { seen.reversed() } else { seen }
-  }
-
-  for piece in recovery.pieces {
-    for at, slot in piece.slots {
-      expect not slot.row.is_agreed() or piece.picks[at] == slot.row.first
-    }
-
-    if piece.verdict() is some(:intact | :recovered) {
-      expect layout.accepts(slots.kept(piece.picks))
-    }
-  }
-}
+// Specks in a leader or trailer
 
 test "faults in a trailer that only one reader read don't make a block of it" {
   layout = Layout { sizes: [64], checksum: :sum, leader: 0 }
@@ -258,92 +355,12 @@ test "a start mark on which a reader stalled isn't written twice" {
   expect recovery.bytes() == tape and recovery.is_complete()
 }
 
+// Data that could be taken for filler
+
 test "a nearly blank block that only one reader read isn't taken for trailer" {
   layout = Layout { ..plain, leader: 0 }
   tape = punch(plain, 2) + tapes.sealed([1, 2] + blank_rows(17), plain)
   expect recover(tape, tape[..40], layout, 4096).verdicts() == [:intact, :intact, :one_reading]
-}
-
-test "a mix of unreliable holes can mend a block, or put it in doubt" {
-  layout = Layout { ..plain, checksum: :xor }
-  tape = punch(layout, 7)
-  var habitual = copy tape
-  for block in 2..7 { habitual[20 * block + 5] ^= 0x04 }
-
-  // Both readers get a row of the first block wrong. In the second block, two wrong holes could
-  // cancel out, but only if one of them is taken without the other fault in its row.
-  second = with_flip(with_flip(with_flip(tape, 3), 23, holes: 0x05), 27, holes: 0x04)
-  recovery = recover(with_flip(habitual, 3, holes: 0x04), second, layout, 4096)
-  expect recovery.unreliable_holes == 0x04 and recovery.bytes()[..20] == tape[..20]
-  expect recovery.verdicts()[..2] == [:recovered, :ambiguous]
-
-  reliable = recover(with_flip(tape, 3, holes: 0x04), second, layout, 4096)
-  expect reliable.unreliable_holes == 0 and reliable.verdicts()[..2] == [:none_pass, :recovered]
-}
-
-// No claim says where the blocks are placed, so this is what rules out calling them all stray.
-test "every block is resolved if it has at most one fault" (
-  seed: u16,
-  is_arc: Bool,
-  has_leader: Bool,
-  has_gap: Bool,
-  is_marked: Bool,
-) {
-  layout = Layout {
-    sizes: [24],
-    checksum: if is_arc { :crc16_arc } else { :crc16_xmodem },
-    leader: if has_leader { 0x80 } else { none },
-    gap: if has_gap { 0xff } else { none },
-    mark: if is_marked { [2] } else { [] },
-  }
-
-  var rng = random.new(seed)
-  blocks = rng.between(1, 6)
-  tape = punch(layout, blocks, seed)
-  var readings = [copy tape, copy tape], expected = List.filled(blocks, Verdict.intact)
-  for block in reverse 0..blocks {
-    if rng.chance(0.25) { continue }
-
-    // A fault at a block's very edge could as well belong to its neighbor.
-    at = 20 * Int(has_leader) + block * (24 + 3 * Int(has_gap)) + rng.between(3, 20)
-    edit faulty = readings[rng.below(2)]
-    faulty = match rng.below(3) {
-      0 => with_flip(faulty, at, holes: u8(rng.between(1, 255)))
-      1 => without(faulty, at)
-      else => with_repeat(faulty, at)
-    }
-
-    expected[block] = :recovered
-  }
-
-  ways = List.filled_by(2, _ => if rng.chance(0.5) { Way.reversed } else { Way.forward })
-  for at, way in ways {
-    if way == :reversed { readings[at].reverse() }
-  }
-
-  // About one tape in 1,000 has a stretch that passes backward, and may need its direction given.
-  backward = tape.reversed()
-  passes_backward =
-    List.filled_by(tape.size - 23, at => layout.accepts(backward[at..at + 24])).has(true)
-  given: Way? = if passes_backward { ways[0] } else { none }
-  recovery = recover(readings[0], readings[1], layout, 4096, given)
-  expect recovery.verdicts() == expected and recovery.is_complete()
-  expect recovery.bytes() == tape
-}
-
-test "a chance pass the wrong way leaves a short tape's direction assumed, and it isn't complete" {
-  layout = Layout { sizes: [24], checksum: :crc16_arc, leader: 0x80 }
-  backward = punch(layout, 1, seed: 43391).reversed()
-  recovery = recover(with_repeat(backward, 37), backward, layout, 4096)
-  expect recovery.direction.basis == :assumed and not recovery.is_complete()
-}
-
-test "stray rows keep a tape from being complete, though all its blocks pass" {
-  layout = Layout { sizes: [20], checksum: :crc16_arc, leader: 0 }
-  tape = "FOCAL-69".bytes + punch(layout, 3)
-  recovery = recover(tape, tape, layout, 4096)
-  expect recovery.verdicts() == [:intact, :intact, :intact] and recovery.bytes() == tape
-  expect recovery.pieces[0].status is :stray(_) and not recovery.is_complete()
 }
 
 test "a block that one reader saw as blank isn't taken for a longer gap" {
@@ -398,9 +415,6 @@ test "a nearly blank block that only one reader saw is written whole, and never 
   })
 }
 
-// How one reader lost a stretch of the tape.
-type Loss = saw_blank | skipped | stopped
-
 test "whatever stretch one reader loses, a complete recovery has all the data in its blocks" (
   seed: u16,
   loss: Loss,
@@ -435,6 +449,66 @@ test "whatever stretch one reader loses, a complete recovery has all the data in
   expect not recovery.is_complete()
     or checked.filter(byte => byte != filler) == sound.filter(byte => byte != filler)
 }
+
+test "blank blocks are all found or left stray, at whatever lengths their gaps were read" (
+  seed: u16,
+  checksum: Checksum,
+  is_direction_given: Bool,
+) {
+  var rng = random.new(seed)
+  marks: [List<u8>] = [[0x02], [0x3a], [0x01, 0x00], [0x01, 0x02], [0x80]]
+  (mark, leader) = (marks[rng.below(5)], u8([0, 0, 0x80][rng.below(3)]))
+  layout = Layout { sizes: [rng.between(8, 24)], checksum, mark, skip: mark.size, leader, gap: 0 }
+
+  // A blank block whose mark is the leader's byte can't be told from the end of the leader.
+  data_size = layout.sizes[0] - mark.size - checksum.rows
+  punched = List.filled_by(rng.between(2, 8), at => {
+    is_blank = rng.chance(0.6) and (at > 0 or mark[0] != leader)
+    List.filled_by(data_size, _ => if is_blank { 0 } else { u8(rng.between(4, 127)) })
+  })
+
+  blocks = punched.map(part => tapes.sealed(mark + part, layout))
+  ways = List.filled_by(2, _ => Way.all[rng.below(2)])
+  widest = [3, 30][rng.below(2)]
+  gaps = ways.map(_ => blocks.map(_ => rng.between(1, widest)))
+  readings = List.filled_by(2, reader => {
+    middle = List.filled_by(blocks.size, at => blocks[at] + blank_rows(gaps[reader][at]))
+    read =
+      List.filled(rng.between(5, 40), leader) + middle.join([]) + List.filled(rng.below(40), leader)
+    if ways[reader] == :reversed { read.reversed() } else { read }
+  })
+
+  // A block with just one hole needs a gap to another that both readers found about as long.
+  is_steady = List.filled_by(blocks.size - 1, at => (gaps[0][at] - gaps[1][at]).abs() <= 8)
+  is_in_place = List.filled_by(blocks.size, at => {
+    blocks[at].sum(byte => byte.count_ones()) > 1
+      or is_steady.get(at - 1) == true
+      or is_steady.get(at) == true
+  })
+
+  // Blank blocks alone say little about the direction. Nor do these checksums if a block can be
+  // read backward from the next one's mark, with a short gap as that mark's 00.
+  needs_direction = punched.count(part => part[0] != 0) < 2
+    or (checksum is :xor | :zero_sum and mark == [0x01, 0x00] and widest == 3)
+  given: Way? = if is_direction_given or needs_direction { ways[0] } else { none }
+  recovery = recover(readings[0], readings[1], layout, 4096, given)
+  data = payload.data_of(recovery.pieces, layout)
+  if not is_in_place.has(false) {
+    expect recovery.is_complete()
+  } else if punched.any(part => part[0] != 0) {
+    // With only blank blocks, they may all be in place once a reading is turned around.
+    expect not recovery.is_complete()
+  }
+
+  expect if recovery.is_complete() {
+    data == punched.join([])
+  } else {
+    data.size < punched.join([]).size
+      and data.filter(byte => byte != 0) == punched.join([]).filter(byte => byte != 0)
+  }
+}
+
+// Stalls, tears and copies
 
 test "a long stall in the last gap doesn't double the last block" {
   layout = Layout { sizes: [8], checksum: :sum, leader: 0, gap: 0 }
@@ -502,9 +576,7 @@ test "the blocks on each side of a long tear are intact, even near the end of th
   expect recovery.bytes() == tape
 }
 
-fn answer(reader: Reader, offset: Size, pick: u8?) -> Answer {
-  Answer { reader, offset, pick, line: 1 }
-}
+// Answers
 
 test "a block is placed without the rows that were found absent, however many it has" {
   layout = Layout { ..plain, checksum: :crc16_arc }
@@ -563,62 +635,4 @@ test "checking a nearly blank block that one reader saw in a gap recovers it" {
   blanked = with_blank(tape, before.size, 16, 0)
   recovery = recover(blanked, tape, layout, 4096, checked: [answer(:first, before.size, 1)])
   expect recovery.bytes() == tape and recovery.is_complete()
-}
-
-test "blank blocks are all found or left stray, at whatever lengths their gaps were read" (
-  seed: u16,
-  checksum: Checksum,
-  is_direction_given: Bool,
-) {
-  var rng = random.new(seed)
-  marks: [List<u8>] = [[0x02], [0x3a], [0x01, 0x00], [0x01, 0x02], [0x80]]
-  (mark, leader) = (marks[rng.below(5)], u8([0, 0, 0x80][rng.below(3)]))
-  layout = Layout { sizes: [rng.between(8, 24)], checksum, mark, skip: mark.size, leader, gap: 0 }
-
-  // A blank block whose mark is the leader's byte can't be told from the end of the leader.
-  data_size = layout.sizes[0] - mark.size - checksum.rows
-  punched = List.filled_by(rng.between(2, 8), at => {
-    is_blank = rng.chance(0.6) and (at > 0 or mark[0] != leader)
-    List.filled_by(data_size, _ => if is_blank { 0 } else { u8(rng.between(4, 127)) })
-  })
-
-  blocks = punched.map(part => tapes.sealed(mark + part, layout))
-  ways = List.filled_by(2, _ => Way.all[rng.below(2)])
-  widest = [3, 30][rng.below(2)]
-  gaps = ways.map(_ => blocks.map(_ => rng.between(1, widest)))
-  readings = List.filled_by(2, reader => {
-    middle = List.filled_by(blocks.size, at => blocks[at] + blank_rows(gaps[reader][at]))
-    read =
-      List.filled(rng.between(5, 40), leader) + middle.join([]) + List.filled(rng.below(40), leader)
-    if ways[reader] == :reversed { read.reversed() } else { read }
-  })
-
-  // A block with just one hole needs a gap to another that both readers found about as long.
-  is_steady = List.filled_by(blocks.size - 1, at => (gaps[0][at] - gaps[1][at]).abs() <= 8)
-  is_in_place = List.filled_by(blocks.size, at => {
-    blocks[at].sum(byte => byte.count_ones()) > 1
-      or is_steady.get(at - 1) == true
-      or is_steady.get(at) == true
-  })
-
-  // Blank blocks alone say little about the direction. Nor do these checksums if a block can be
-  // read backward from the next one's mark, with a short gap as that mark's 00.
-  needs_direction = punched.count(part => part[0] != 0) < 2
-    or (checksum is :xor | :zero_sum and mark == [0x01, 0x00] and widest == 3)
-  given: Way? = if is_direction_given or needs_direction { ways[0] } else { none }
-  recovery = recover(readings[0], readings[1], layout, 4096, given)
-  data = payload.data_of(recovery.pieces, layout)
-  if not is_in_place.has(false) {
-    expect recovery.is_complete()
-  } else if punched.any(part => part[0] != 0) {
-    // With only blank blocks, they may all be in place once a reading is turned around.
-    expect not recovery.is_complete()
-  }
-
-  expect if recovery.is_complete() {
-    data == punched.join([])
-  } else {
-    data.size < punched.join([]).size
-      and data.filter(byte => byte != 0) == punched.join([]).filter(byte => byte != 0)
-  }
 }
