@@ -1,4 +1,4 @@
-// Weighs the evidence that a stretch of aligned rows is a block.
+// Weighs the evidence for a frame, which is a range of aligned rows that might be a block.
 //
 // A score is roughly the number of bits by which a block explains the rows better than junk would.
 // Scores only decide where the blocks lie. They never decide between a block's alternatives.
@@ -6,6 +6,7 @@ import ./alternatives
 import ./blanks { is_blank }
 import ./filler { holds_data }
 import ./layout { Layout }
+import ./range { Range }
 import ./slots { Slot }
 
 const untried_score = -1
@@ -34,11 +35,6 @@ const max_cut_depth = 3
 
 // A quick look at a frame reads about this many rows at most, over all its alternatives.
 const quick_rows = 8192
-
-// A stretch of rows that might be a block.
-pub data Frame { start: Int, end: Int }
-
-pub fn Frame.middle(self) -> Int { (@start + @end) / 2 }
 
 // How many rows of each kind come before some position, so that a frame's can be counted at once.
 data Counts {
@@ -96,10 +92,10 @@ pub fn shows(slot: Slot, filler: u8?) -> Bool { filler is not none and slot.choi
 
 // Scores the frames that begin at `start`. A quick look only takes the likeliest, and only tries
 // the alternatives of those that have few.
-pub fn Scorer.frames_from(self, start: Int, is_quick: Bool) -> List<(Frame, Int)> {
+pub fn Scorer.frames_from(self, start: Int, is_quick: Bool) -> List<(Range, Int)> {
   if @is_deep_in_repeats(start) { return [] }
 
-  var scored = List<(Frame, Int)>()
+  var scored = List<(Range, Int)>()
   for size in @layout.sizes {
     last_end = min(start + size + max_repeats, @slots.size)
     for end in max(start + size - max_surplus_rows, start + 1)..=last_end {
@@ -108,7 +104,7 @@ pub fn Scorer.frames_from(self, start: Int, is_quick: Bool) -> List<(Frame, Int)
       if surplus < -max_missing_rows or (is_quick and surplus != 0) { continue }
       if @is_deep_in_repeats(end) { continue }
 
-      frame = Frame { start, end }
+      frame = Range { start, end }
       if @rests_on_refused_marks(frame) { continue }
       score = if @can_have_size(frame, size) {
         score_surplus(surplus) + @score_checksum(frame, size, is_quick)
@@ -132,7 +128,7 @@ fn Scorer.is_deep_in_repeats(self, position: Int) -> Bool {
 }
 
 // It takes the user's word to make a block of one.
-fn Scorer.rests_on_refused_marks(self, frame: Frame) -> Bool {
+fn Scorer.rests_on_refused_marks(self, frame: Range) -> Bool {
   (from, to) = (@before[frame.start], @before[frame.end])
   to.refused > from.refused and to.firm == from.firm
 }
@@ -143,11 +139,10 @@ fn score_surplus(rows: Int) -> Int {
 
 // Blank tape passes most checksums wherever it's cut. So rows that could be filler score no more as
 // a block than as filler, unless they pass with more than a couple of them punched.
-fn Scorer.capped_if_blank(self, frame: Frame, score: Int) -> Int {
+fn Scorer.capped_if_blank(self, frame: Range, score: Int) -> Int {
   (from, to) = (@before[frame.start], @before[frame.end])
   punched = to.punched - from.punched
-  could_be_filler =
-    to.surely_punched == from.surely_punched and 4 * punched <= frame.end - frame.start
+  could_be_filler = to.surely_punched == from.surely_punched and 4 * punched <= frame.size()
   if could_be_filler and (score <= 0 or punched <= 2 or @is_lone_specks(frame)) {
     min(score, punched * misread_filler_score)
   } else {
@@ -157,25 +152,25 @@ fn Scorer.capped_if_blank(self, frame: Frame, score: Int) -> Int {
 
 // Rows that only one reader saw are never tried, so a speck that looks like the mark scores
 // above 0.
-fn Scorer.is_lone_specks(self, frame: Frame) -> Bool {
-  rows = @slots[frame.start..frame.end]
+fn Scorer.is_lone_specks(self, frame: Range) -> Bool {
+  rows = frame.of(@slots)
   rows.all(slot => slot.row.is_lone())
     and not @readings(frame).any(bytes => @layout.accepts(bytes))
     and not holds_data(rows, @layout)
 }
 
-fn Scorer.can_have_size(self, frame: Frame, size: Int) -> Bool {
+fn Scorer.can_have_size(self, frame: Range, size: Int) -> Bool {
   rows = @before[frame.end].possible - @before[frame.start].possible
   paired = @readings(frame).sum(bytes => bytes.size) - rows
   paired <= size <= rows
 }
 
-fn Scorer.readings(self, frame: Frame) -> [[u8]; 2] {
+fn Scorer.readings(self, frame: Range) -> [[u8]; 2] {
   (from, to) = (@before[frame.start], @before[frame.end])
   [@first[from.first..to.first], @second[from.second..to.second]]
 }
 
-fn Scorer.score_mark(self, frame: Frame) -> Int {
+fn Scorer.score_mark(self, frame: Range) -> Int {
   if @layout.mark.is_empty() { return 0 }
   if @readings(frame).any(bytes => bytes.starts_with(@layout.mark)) {
     mark_score
@@ -184,7 +179,7 @@ fn Scorer.score_mark(self, frame: Frame) -> Int {
   }
 }
 
-fn Scorer.score_checksum(self, frame: Frame, size: Int, is_quick: Bool) -> Int {
+fn Scorer.score_checksum(self, frame: Range, size: Int, is_quick: Bool) -> Int {
   // Each size that a block may have is another chance for junk to pass.
   pass_score = @layout.checksum_bits() - 1 - bits_to_choose(@layout.sizes.size)
   if @readings(frame).any(bytes => bytes.size == size and @layout.accepts(bytes)) {
@@ -195,7 +190,7 @@ fn Scorer.score_checksum(self, frame: Frame, size: Int, is_quick: Bool) -> Int {
   if open == 0 { return failed_score }
   if is_quick and open >= (quick_rows / size).bit_width() { return untried_score }
 
-  finding = alternatives.judge(@slots[frame.start..frame.end], @layout, @limit)
+  finding = alternatives.judge(frame.of(@slots), @layout, @limit)
   match finding.verdict {
     :intact | :recovered | :ambiguous | :unsure_ends | :unsure_order =>
       pass_score - bits_to_choose(finding.tried)

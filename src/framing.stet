@@ -3,8 +3,9 @@
 // Counting rows isn't enough, since a lone row may or may not be real, and both readers may have
 // lost the same stretch. So this takes the best-scoring path along the whole tape, in steps that
 // each cover a block, a row of filler or a stray row.
-import ./evidence { Frame, Scorer, shows }
+import ./evidence { Scorer, shows }
 import ./layout { Layout }
+import ./range { Range }
 import ./slots { Slot }
 
 // If two steps score the same, the kind that's listed later is taken.
@@ -15,9 +16,9 @@ pub type Kind =
 
 pub data Span {
   kind: Kind,
-  frame: Frame,
-  rivals: List<Frame> = [],    // Other places for this block that explain the tape nearly as well.
-  other_place: Frame? = none,  // One that's just as good, among the same recovered bytes.
+  frame: Range,
+  rivals: List<Range> = [],    // Other places for this block that explain the tape nearly as well.
+  other_place: Range? = none,  // One that's just as good, among the same recovered bytes.
 }
 
 pub data Framing { spans: List<Span>, score: Int }
@@ -31,11 +32,11 @@ pub spec fn covers(spans: [Span], rows: Int) -> Bool {
 pub spec fn end_of(spans: [Span]) -> Int { spans.last()?.frame.end else 0 }
 
 // A block's rival is another stretch of rows, whose middle is inside the block.
-pub spec fn is_rival(rival: Frame, start: Int, end: Int) -> Bool {
+pub spec fn is_rival(rival: Range, start: Int, end: Int) -> Bool {
   (rival.start != start or rival.end != end) and start <= (rival.start + rival.end) / 2 < end
 }
 
-pub spec fn overlaps(place: Frame, start: Int, end: Int) -> Bool {
+pub spec fn overlaps(place: Range, start: Int, end: Int) -> Bool {
   place.start < end and start < place.end
 }
 
@@ -74,7 +75,7 @@ fn outside(position: Int) -> Int { 2 * position + 1 }
 
 data Step { kind: Kind, from: Int, to: Int, score: Int }
 
-fn Step.frame(self) -> Frame { Frame { start: @from / 2, end: @to / 2 } }
+fn Step.frame(self) -> Range { Range { start: @from / 2, end: @to / 2 } }
 
 // The steps are in the order of their starts. For each node, there's the best score of a path to it
 // and that path's last step.
@@ -160,7 +161,7 @@ fn explore(tape: [Slot], layout: Layout, max_alternatives: Int) -> Paths {
       }
     }
 
-    is_at_an_end = at < inner.start or at >= inner.end
+    is_at_an_end = not inner.has(at)
     for filler in [layout.gap, if is_at_an_end { layout.leader } else { none }] {
       score = filler_score(slot, filler) else continue
       paths.add(Step { kind: :filler, from: outside(at), to: outside(at + 1), score })
@@ -175,8 +176,8 @@ fn explore(tape: [Slot], layout: Layout, max_alternatives: Int) -> Paths {
 }
 
 // Returns the rows from the first that can't be leader to the last that can't be trailer.
-pub fn between_leaders(tape: [Slot], layout: Layout) -> Frame {
-  Frame {
+pub fn between_leaders(tape: [Slot], layout: Layout) -> Range {
+  Range {
     start: tape.find_where(slot => filler_score(slot, layout.leader) is none) else tape.size,
     end: (tape.find_last_where(slot => filler_score(slot, layout.leader) is none) else -1) + 1,
   }
@@ -227,7 +228,7 @@ fn Paths.best_spans(self) -> List<Span> {
 }
 
 // Returns the blocks of every path that scores nearly as well as the best.
-fn Paths.close_contenders(self) -> List<Frame> {
+fn Paths.close_contenders(self) -> List<Range> {
   end = @best.size - 1
   var onward = List.filled(@best.size, unreached)
   onward[end] = 0

@@ -12,7 +12,7 @@ fn framed(first: [u8], second: [u8], layout: Layout) -> List<Span> {
 fn sketch(first: [u8], second: [u8], layout: Layout = plain) -> Text {
   framed(first, second, layout)
     .map(span => {
-      "{if span.kind == :block { "" } else { span.kind.name }}{span.frame.end - span.frame.start}"
+      "{if span.kind == :block { "" } else { span.kind.name }}{span.frame.size()}"
     })
     .join(" ")
 }
@@ -74,8 +74,8 @@ test "a block has rivals only if it could lie elsewhere" {
   loose: [u8] = [0, 0, 0, 2, 4, 6, 0, 0]
   expect framed(loose, loose, layout)[1] == Span {
     kind: :block,
-    frame: Frame { start: 2, end: 6 },
-    rivals: [Frame { start: 3, end: 7 }],
+    frame: Range { start: 2, end: 6 },
+    rivals: [Range { start: 3, end: 7 }],
   }
 }
 

@@ -1,12 +1,12 @@
 // Decides what to write for each span of the tape, and how sure that is.
 import ./alternatives { Finding, Verdict, is_disputed, is_sound, judge, passes, try_all }
 import ./counting { count_of_alternatives, count_within }
-import ./evidence { Frame }
 import ./filler { HiddenBlock, hides_a_block, omits_lone_specks }
 import ./framing { Span, overlaps }
 import ./habits { Habits }
 import ./layout { Layout }
 import ./lineups
+import ./range { Range }
 import ./rows { Reader }
 import ./slots { Pick, Slot, is_version, kept }
 
@@ -38,7 +38,7 @@ pub fn Piece.is_unresolved(self) -> Bool {
 // A block at this place would have too many alternatives, or one that passes with other bytes.
 pub spec fn may_differ(
   tape: [Slot],
-  place: Frame,
+  place: Range,
   picks: [Pick],
   layout: Layout,
   limit: Int,
@@ -54,25 +54,23 @@ pub fn examine(tape: [Slot], span: Span, layout: Layout, limit: Int, unreliable:
   claim (result is :block(_)) == (span.kind == :block)
   claim (result is :filler)
     == (span.kind == :filler
-      and not filler.holds_data(tape[span.frame.start..span.frame.end], layout)
-      and not hides_a_block(tape[span.frame.start..span.frame.end], layout))
-  claim if result is :block(finding) {
-    is_sound(finding, tape[span.frame.start..span.frame.end], layout, limit)
-  }
+      and not filler.holds_data(span.frame.of(tape), layout)
+      and not hides_a_block(span.frame.of(tape), layout))
+  claim if result is :block(finding) { is_sound(finding, span.frame.of(tape), layout, limit) }
 
   claim if result is :block(finding) and finding.verdict == :unsure_ends {
     (span.other_place is some(place)
         and overlaps(place, span.frame.start, span.frame.end)
         and may_differ(tape, place, finding.passing[0], layout, limit))
-      or (is_disputed(tape[span.frame.start..span.frame.end])
+      or (is_disputed(span.frame.of(tape))
         and any rival in span.rivals { may_differ(tape, rival, finding.passing[0], layout, limit) })
   }
 
   claim if result is :block(finding) and finding.verdict == :unsure_order {
-    any slot in tape[span.frame.start..span.frame.end] { slot.is_open() }
+    any slot in span.frame.of(tape) { slot.is_open() }
   }
 
-  covered = tape[span.frame.start..span.frame.end]
+  covered = span.frame.of(tape)
   if span.kind == :stray { return :stray([]) }
   if span.kind == :filler {
     hidden = filler.hidden_blocks(covered, layout)
@@ -106,9 +104,8 @@ fn could_slide(tape: [Slot], span: Span, picks: [Pick], layout: Layout, limit: I
       and may_differ(tape, place, picks, layout, limit))
 
   place = span.other_place else return false
-  block = tape[place.start..place.end]
-  place.start < span.frame.end
-    and span.frame.start < place.end
+  block = place.of(tape)
+  place.overlaps(span.frame)
     and (count_within(block, layout, limit) is none
       or try_all(block, layout).any(other => kept(other) != kept(picks)))
 }
@@ -120,13 +117,13 @@ fn is_contested(tape: [Slot], span: Span, picks: [Pick], layout: Layout, limit: 
   }
 
   for rival in span.rivals {
-    finding = judge(tape[rival.start..rival.end], layout, limit)
+    finding = judge(rival.of(tape), layout, limit)
     if finding.verdict == :too_many { return true }
     for other in finding.passing {
       if kept(other) == kept(picks) { continue }
       for offset, pick in picks {
         at = span.frame.start + offset
-        is_the_same = rival.start <= at < rival.end and other[at - rival.start] == pick
+        is_the_same = rival.has(at) and other[at - rival.start] == pick
         if not is_the_same and tape[at].is_open() { return true }
       }
     }

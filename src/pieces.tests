@@ -1,12 +1,11 @@
-import ./evidence { Frame }
 import ./tapes { RowSeen, slots_of }
 
 const three_rows = Layout { sizes: [3], checksum: :sum, leader: 0 }
 
 // Settles the first rows as a block, which might instead lie at `rivals`.
-fn first_block(seen: [RowSeen], rivals: List<Frame> = [], limit: Int = 100) -> Piece {
+fn first_block(seen: [RowSeen], rivals: List<Range> = [], limit: Int = 100) -> Piece {
   tape = slots_of(seen)
-  span = Span { kind: :block, frame: Frame { start: 0, end: 3 }, rivals }
+  span = Span { kind: :block, frame: Range { start: 0, end: 3 }, rivals }
   settle(tape[..3], examine(tape, span, three_rows, limit), Habits(), three_rows)
 }
 
@@ -23,7 +22,7 @@ test "an unresolved block is written as a reading that passes, or else row by ro
 }
 
 test "a block isn't recovered if it has another answer with its end moved" {
-  longer = Frame { start: 0, end: 4 }
+  longer = Range { start: 0, end: 4 }
   expect first_block([(1, 1), (2, none), (3, 3), (4, 4)], [longer]).verdict() == :unsure_ends
   expect first_block([(1, 1), (2, none), (3, 3), (5, 5)], [longer]).verdict() == :recovered
   expect first_block([(1, 1), (2, none), (3, 3), (5, 6)], [longer], limit: 1).verdict()
@@ -34,8 +33,8 @@ test "a block's ends aren't in doubt once its disputed rows are checked" {
   var tape = slots_of([(1, 1), (2, none), (3, 3), (4, 9)])
   span = Span {
     kind: :block,
-    frame: Frame { start: 0, end: 3 },
-    rivals: [Frame { start: 1, end: 4 }],
+    frame: Range { start: 0, end: 3 },
+    rivals: [Range { start: 1, end: 4 }],
   }
 
   expect examine(tape, span, three_rows, 1) is :block(Finding { verdict: :unsure_ends, .. })
@@ -44,7 +43,7 @@ test "a block's ends aren't in doubt once its disputed rows are checked" {
 }
 
 test "a rival that settles the disputes the same way is no objection" {
-  shifted = Frame { start: 1, end: 4 }
+  shifted = Range { start: 1, end: 4 }
   expect first_block([(0, 0), (2, 7), (2, 2), (4, 4)], [shifted]).verdict() == :recovered
   expect first_block([(0, 0), (2, 7), (2, 2), (9, 9)], [shifted]).verdict() == :unsure_ends
 }

@@ -3,12 +3,12 @@
 // The scores that find the blocks weigh the readers' faults. They can't choose between places that
 // recover the same bytes, though those give different data.
 import ./alternatives { judge }
-import ./evidence { Frame }
 import ./filler
 import ./framing { Span, covers, end_of, has_near_rivals, hides_no_data, is_rival, may_be_filler }
 import ./habits { Habits }
 import ./layout { Layout }
 import ./pieces
+import ./range { Range }
 import ./slots { Pick, Slot, is_version }
 import ./tiling { Tile, Ways, are_spare }
 
@@ -60,10 +60,10 @@ fn sure_picks(tape: [Slot], span: Span, layout: Layout, limit: Int) -> List<Pick
     span.kind != :stray
       and 0 <= span.frame.start <= span.frame.end <= tape.size
       and picks.size == span.frame.end - span.frame.start
-      and (span.kind == :filler or is_version(tape[span.frame.start..span.frame.end], picks))
+      and (span.kind == :filler or is_version(span.frame.of(tape), picks))
   }
 
-  covered = tape[span.frame.start..span.frame.end]
+  covered = span.frame.of(tape)
   match span.kind {
     :filler => covered.map(slot => pieces.filler_pick(slot, Habits(), layout))
     :block => if judge(covered, layout, limit).passing is [only] { only } else { none }
@@ -79,8 +79,8 @@ type Stretch {
   rows: List<Int> = [],              // The row that each byte is in.
   is_spare: List<Bool> = [],         // Whether each byte may be filler.
   omitted: Set<Int> = Set(),         // The rows that a block left out, and that aren't blank.
-  frames: Map<Tile, Frame> = Map(),  // Where each block was found.
-  rivals: List<Frame> = [],
+  frames: Map<Tile, Range> = Map(),  // Where each block was found.
+  rivals: List<Range> = [],
 }
   claim @rows.size == @is_spare.size
   claim @start <= @end and every row in @rows { @start <= row < @end }
@@ -95,7 +95,7 @@ type Stretch {
   }
 
 // The frame has the rows of all the tile's bytes.
-spec fn holds(frame: Frame, tile: Tile, rows: [Int]) -> Bool {
+spec fn holds(frame: Range, tile: Tile, rows: [Int]) -> Bool {
   every at, row in rows {
     (at < tile.start or frame.start <= row) and (at >= tile.end or row < frame.end)
   }
@@ -129,13 +129,13 @@ fn Stretch.add(
   picks: [Pick],
   tape: [Slot],
   layout: Layout,
-  between_leaders: Frame,
+  between_leaders: Range,
 ) {
   proved require span.frame.start == @end and @has_all_data(tape, layout)
   proved require span.kind != :stray and hides_no_data(span, tape, layout)
   proved require 0 <= span.frame.start <= span.frame.end <= tape.size
   proved require picks.size == span.frame.end - span.frame.start
-  proved require span.kind == :filler or is_version(tape[span.frame.start..span.frame.end], picks)
+  proved require span.kind == :filler or is_version(span.frame.of(tape), picks)
 
   claim @start == old @start and @end == span.frame.end and @has_all_data(tape, layout)
 
@@ -145,7 +145,7 @@ fn Stretch.add(
 
     row = span.frame.start + offset
     if pick is some(byte) {
-      is_at_an_end = not (between_leaders.start <= row < between_leaders.end)
+      is_at_an_end = not between_leaders.has(row)
       @bytes.push(byte)
       @rows.push(row)
       @is_spare.push(
@@ -175,8 +175,7 @@ fn Stretch.place(self, edit placed: List<Span>, tape: [Slot], layout: Layout, li
   ways = Ways(@bytes, @is_spare, layout)
   rivals = @rivals
     .filter(rival => {
-      not ways.is_loose(@tile_at(rival))
-        or judge(tape[rival.start..rival.end], layout, limit).passing.size != 1
+      not ways.is_loose(@tile_at(rival)) or judge(rival.of(tape), layout, limit).passing.size != 1
     })
     .sorted_by(rival => rival.middle())
 
@@ -201,19 +200,19 @@ fn Stretch.place(self, edit placed: List<Span>, tape: [Slot], layout: Layout, li
 }
 
 // The frames are in the order of their middles.
-fn rivals_of(block: Frame, frames: [Frame]) -> List<Frame> {
+fn rivals_of(block: Range, frames: [Range]) -> List<Range> {
   claim every rival in result { is_rival(rival, block.start, block.end) }
 
-  var rivals = List<Frame>()
+  var rivals = List<Range>()
   for frame in frames[frames.partition_point(earlier => earlier.middle() < block.start)..] {
-    if not (block.start <= frame.middle() < block.end) { break }
+    if not block.has(frame.middle()) { break }
     if frame != block { rivals.push(frame) }
   }
 
   rivals
 }
 
-fn Stretch.tile_at(self, frame: Frame) -> Tile {
+fn Stretch.tile_at(self, frame: Range) -> Tile {
   Tile {
     start: @rows.partition_point(row => row < frame.start),
     end: @rows.partition_point(row => row < frame.end),
@@ -221,10 +220,10 @@ fn Stretch.tile_at(self, frame: Frame) -> Tile {
 }
 
 // A row that was left out at the edge of a block, such as a repeat, is still tried with it.
-fn Stretch.frame_around(self, tile: Tile) -> Frame {
+fn Stretch.frame_around(self, tile: Tile) -> Range {
   claim holds(result, tile, @rows) and @start <= result.end
 
-  var frame = Frame { start: @rows[tile.start], end: @rows[tile.end - 1] + 1 }
+  var frame = Range { start: @rows[tile.start], end: @rows[tile.end - 1] + 1 }
   while @omitted.has(frame.start - 1) { frame.start -= 1 }
   while @omitted.has(frame.end) { frame.end += 1 }
   frame
@@ -237,5 +236,5 @@ fn filler_span(tape: [Slot], start: Int, end: Int, layout: Layout) -> Span {
 
   claim hides_no_data(result, tape, layout)
 
-  Span { kind: :filler, frame: Frame { start, end } }
+  Span { kind: :filler, frame: Range { start, end } }
 }

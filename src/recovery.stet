@@ -4,7 +4,6 @@ import ./alternatives { has_one_answer, is_disputed, is_sole_pass, is_sound, jud
 import ./answers { Answer, are_applied }
 import ./blanks
 import ./counting { count_of_alternatives }
-import ./evidence { Frame }
 import ./filler { hides_a_block, omits_lone_specks }
 import ./framing {
   Span, covers, end_of, has_near_rivals, hides_no_data, is_rival, may_be_filler, overlaps,
@@ -13,6 +12,7 @@ import ./habits { Habits }
 import ./layout { Layout }
 import ./pieces { Piece, Status, may_differ }
 import ./placing
+import ./range { Range }
 import ./rows { Reader, Row, reading }
 import ./slots { Slot, differences, has_every_mix, is_supported, marks_unreliable }
 import ./specks
@@ -270,8 +270,8 @@ fn settle_all(
       }
     }
 
-    covered = tape[span.frame.start..span.frame.end]
-    is_stray = statuses[index] is :filler and is_doubted[span.frame.start..span.frame.end].has(true)
+    covered = span.frame.of(tape)
+    is_stray = statuses[index] is :filler and span.frame.of(is_doubted).has(true)
     status = if is_stray { Status.stray([]) } else { statuses[index] }
     settled.push(pieces.settle(covered, status, habits, layout))
   }
@@ -304,7 +304,7 @@ spec fn could_lie_elsewhere(
   layout: Layout,
   limit: Int,
 ) -> Bool {
-  any rival: Frame {
+  any rival: Range {
     (overlaps(rival, start, start + block.slots.size)
         or is_rival(rival, start, start + block.slots.size))
       and may_differ(tape, rival, block.picks, layout, limit)
@@ -391,7 +391,7 @@ fn passes_throughout(tape: [Slot], spans: [Span], layout: Layout, limit: Int) ->
   spans.any(span => span.kind == :block) and spans.all(span => match span.kind {
     :filler => true
     :stray => false
-    :block => not judge(tape[span.frame.start..span.frame.end], layout, limit).passing.is_empty()
+    :block => not judge(span.frame.of(tape), layout, limit).passing.is_empty()
   })
 }
 
@@ -405,14 +405,13 @@ fn can_pass_forward(
   limit: Int,
 ) -> Bool {
   blocks = forward.filter(span => span.kind == :block)
-  all_pass =
-    blocks.all(span => pieces.can_pass(tape[span.frame.start..span.frame.end], layout, limit))
+  all_pass = blocks.all(span => pieces.can_pass(span.frame.of(tape), layout, limit))
   if blocks.is_empty() or not all_pass { return false }
 
   middles =
     middles_of_blocks(tape.reversed(), backward, layout, limit).map(at => tape.size - 1 - at)
   not forward.any(span => {
-    span.kind == :stray and middles.any(at => span.frame.start <= at < span.frame.end)
+    span.kind == :stray and middles.any(at => span.frame.has(at))
   })
 }
 
@@ -420,18 +419,18 @@ fn can_pass_forward(
 // row and some blank leader always pass.
 fn middles_of_blocks(tape: [Slot], spans: [Span], layout: Layout, limit: Int) -> List<Int> {
   spans.filter_map(span => {
-    block = tape[span.frame.start..span.frame.end]
+    block = span.frame.of(tape)
     is_real = span.kind == :block
       and block.count(slot => filler.pick_for(slot, layout) is none) >= 2
       and pieces.can_pass(block, layout, limit)
-    if is_real { (span.frame.start + span.frame.end) / 2 } else { none }
+    if is_real { span.frame.middle() } else { none }
   })
 }
 
 fn learn_habits(tape: [Slot], spans: [Span], statuses: [Status], layout: Layout) -> Habits {
   var habits = Habits()
   for index, span in spans {
-    block = tape[span.frame.start..span.frame.end]
+    block = span.frame.of(tape)
     if pieces.lesson(block, statuses[index], layout) is some(truth) { habits.learn(block, truth) }
   }
 

@@ -1,16 +1,16 @@
 import random
 import ./alternatives { Finding, Verdict, judge }
 import ./answers { Answer }
-import ./evidence { Frame }
 import ./framing { Span }
 import ./habits { Habits }
 import ./pieces { Status, examine, settle }
+import ./range { Range }
 import ./tapes { RowSeen, punch, slots_of }
 
 const four_rows = Layout { sizes: [4], checksum: :sum }
 
 fn judged(block: [Slot], layout: Layout = four_rows) -> Piece {
-  span = Span { kind: :block, frame: Frame { start: 0, end: block.size } }
+  span = Span { kind: :block, frame: Range { start: 0, end: block.size } }
   settle(block, examine(block, span, layout, 4096), Habits(), layout)
 }
 
