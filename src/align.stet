@@ -4,6 +4,7 @@
 // of the second, and an alignment is the cheapest path from one corner to the other. Only the cells
 // near a guide are visited, so that time and memory grow in proportion to the tape's length.
 import ./guide
+import ./range { Range }
 import ./rows { Reader, Row, reading }
 
 data Alignment { rows: List<Row>, cost: Int }
@@ -23,7 +24,7 @@ fn pair_cost(first: u8, second: u8) -> Int { 3 * min((first ^ second).count_ones
 // bold model so does a tear, or it would be cheaper to move a long one to the nearer end.
 fn lone_cost(
   bytes: [u8],
-  data: guide.Extent?,
+  data: Range?,
   at: Int,
   is_beyond_other: Bool,
   model: Model = :loose,
@@ -32,7 +33,7 @@ fn lone_cost(
     return if is_beyond_other and model != :bold { 3 } else { 5 }
   }
 
-  is_in_data = data is some(extent) and extent.start <= at < extent.end
+  is_in_data = data is some(extent) and extent.has(at)
   if is_beyond_other and not is_in_data { 0 } else { 4 }
 }
 
@@ -41,10 +42,10 @@ const paid_repeats = 8
 
 // Returns whether the row is far into a run in the data, of the byte that the other reading has got
 // to. If a stall in the leader were free, its specks could be slid onto the other's.
-fn is_deep_in_stall(bytes: [u8], data: guide.Extent?, at: Int, others_latest: u8?) -> Bool {
+fn is_deep_in_stall(bytes: [u8], data: Range?, at: Int, others_latest: u8?) -> Bool {
   others_latest == bytes[at]
     and data is some(extent)
-    and extent.start <= at < extent.end
+    and extent.has(at)
     and at >= paid_repeats
     and bytes[at - paid_repeats..at].all(byte => byte == bytes[at])
 }
@@ -176,11 +177,11 @@ pub fn pair_like(shape: [Row], first: [u8], second: [u8]) -> List<Row> {
 }
 
 // Returns the part of a reading that can't be a longer leader or trailer than the other's.
-fn data_of(bytes: [u8], model: Model) -> guide.Extent? {
+fn data_of(bytes: [u8], model: Model) -> Range? {
   match model {
     :loose => guide.data_extent(bytes)
     :bold => guide.widest_data_extent(bytes)
-    :together | :pinned => guide.Extent { start: 0, end: bytes.size }
+    :together | :pinned => Range { start: 0, end: bytes.size }
   }
 }
 

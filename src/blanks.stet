@@ -7,11 +7,9 @@ import ./align { Anchor, Pairing, is_all_agreed }
 import ./answers { Answer }
 import ./layout { Layout }
 import ./parting
+import ./range { Range }
 import ./rows { Reader, Row, reading }
 import ./specks { Mark }
-
-// The rows of one reading in which a whole block passes.
-pub data Sighting { start: Int, end: Int }
 
 // Aligns the readings, and then lines up the blocks that both have whole. `is_reversed` says
 // whether the first ran backward, if the user knows.
@@ -111,7 +109,7 @@ fn blocks_with_data(aligned: [Row], layout: Layout) -> Int {
   Reader.all.sum(reader => {
     seen = reading(aligned, reader)
     sightings(seen, layout, is_reversed: false)
-      .count(block => seen[block.start..block.end].count(byte => not is_blank(byte, layout)) >= 2)
+      .count(block => block.of(seen).count(byte => not is_blank(byte, layout)) >= 2)
   })
 }
 
@@ -160,7 +158,7 @@ pub data Side {
   seen: List<u8>,
   rows: List<Int>,      // The row that each byte is in.
   is_tied: List<Bool>,  // Whether each byte is punched, and is to be paired with one like it.
-  blocks: List<Sighting>,
+  blocks: List<Range>,
 }
 
 pub fn Side.new(stretch: [Row], reader: Reader, layout: Layout, is_reversed: Bool) -> Side {
@@ -178,25 +176,23 @@ pub fn Side.new(stretch: [Row], reader: Reader, layout: Layout, is_reversed: Boo
   side
 }
 
-pub fn Side.bytes(self, block: Sighting) -> [u8] { @seen[block.start..block.end] }
+pub fn Side.bytes(self, block: Range) -> [u8] { block.of(@seen) }
 
 // Returns the offset of the first byte that's in this row or a later one.
 pub fn Side.offset_at(self, row: Int) -> Int { @rows.partition_point(earlier => earlier < row) }
 
 // Returns the blocks that have no punched row in common with the other reading.
-fn Side.unpaired(self) -> List<Sighting> {
-  @blocks.filter(block => not @is_tied[block.start..block.end].has(true))
-}
+fn Side.unpaired(self) -> List<Range> { @blocks.filter(block => not block.of(@is_tied).has(true)) }
 
 fn Side.paired_count(self) -> Int { @blocks.size - @unpaired().size }
 
 fn Side.matched_count(self, stretch: [Row]) -> Int {
   @paired_count() + @unpaired().count(block => {
-    @rows[block.start..block.end].any(at => stretch[at].refused_mark is not none)
+    block.of(@rows).any(at => stretch[at].refused_mark is not none)
   })
 }
 
-fn Side.tie(edit self, block: Sighting, layout: Layout) {
+fn Side.tie(edit self, block: Range, layout: Layout) {
   for at in block.start..block.end { @is_tied[at] = not is_blank(@seen[at], layout) }
 }
 
@@ -204,9 +200,9 @@ fn Side.tied_offsets(self) -> List<Int> {
   List.filled_by(@seen.size, at => at).filter(at => @is_tied[at])
 }
 
-pub fn Side.block_at(self, offset: Int) -> Sighting? {
+pub fn Side.block_at(self, offset: Int) -> Range? {
   block = try @blocks.get(@blocks.partition_point(earlier => earlier.end <= offset))
-  if block.start <= offset { block } else { none }
+  if block.has(offset) { block } else { none }
 }
 
 // Returns the offset of the mark that comes before the next data, if that's how the stretch ends.
@@ -282,7 +278,7 @@ fn anchors(first: Side, second: Side) -> List<Anchor> {
           and i - ours.start == j - theirs.start => Anchor {
             first: ours.start,
             second: theirs.start,
-            rows: ours.end - ours.start,
+            rows: ours.size(),
           }
       else => Anchor { first: i, second: j, rows: 1 }
     }
@@ -297,10 +293,10 @@ fn anchors(first: Side, second: Side) -> List<Anchor> {
 
 // Returns the blocks that have a punched row, in the reading's order. None overlaps another, and
 // each is as short as it can be.
-pub fn sightings(seen: [u8], layout: Layout, is_reversed: Bool) -> List<Sighting> {
+pub fn sightings(seen: [u8], layout: Layout, is_reversed: Bool) -> List<Range> {
   tape = if is_reversed { seen.reversed() } else { copy seen }
   sizes = layout.sizes.sorted()
-  var found = List<Sighting>(), start = 0
+  var found = List<Range>(), start = 0
   while start < tape.size {
     rest = tape[start..]
     size = sizes.first_where(size => {
@@ -310,12 +306,12 @@ pub fn sightings(seen: [u8], layout: Layout, is_reversed: Bool) -> List<Sighting
         and not rest[..size].all(byte => byte == layout.leader)
     })
 
-    if size is some(rows) { found.push(Sighting { start, end: start + rows }) }
+    if size is some(rows) { found.push(Range { start, end: start + rows }) }
     start += size else 1
   }
 
   if not is_reversed { return found }
   found.reversed().map(block => {
-    Sighting { start: seen.size - block.end, end: seen.size - block.start }
+    Range { start: seen.size - block.end, end: seen.size - block.start }
   })
 }

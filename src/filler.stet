@@ -2,6 +2,7 @@
 //
 // No checksum covers filler, so any data that's taken for it is lost without a warning.
 import ./layout { Layout }
+import ./range { Range }
 import ./rows { Reader }
 import ./slots { Pick, Slot, kept }
 
@@ -63,7 +64,7 @@ spec fn has_block(seen: [u8], layout: Layout, min_punched: Int) -> Bool {
 }
 
 // The rows in which one reader saw a block, counted from the start of their span.
-pub data HiddenBlock { reader: Reader, first_row: Int, last_row: Int }
+pub data HiddenBlock { reader: Reader, rows: Range }
 
 // Finds blocks, which may be too nearly blank for `holds_data`. The first reader's come first.
 pub fn hidden_blocks(span: [Slot], layout: Layout) -> List<HiddenBlock> {
@@ -121,16 +122,18 @@ fn blocks_in_rows(
     if pick is not none { places.push(at) }
   }
 
-  blocks_in(kept(picks), layout, min_punched).map(((start, end)) => {
-    HiddenBlock { reader, first_row: places[start], last_row: places[end - 1] }
+  blocks_in(kept(picks), layout, min_punched).map(block => {
+    HiddenBlock {
+      reader,
+      rows: Range { start: places[block.start], end: places[block.end - 1] + 1 },
+    }
   })
 }
 
-// Returns where each block starts and ends.
-fn blocks_in(seen: [u8], layout: Layout, min_punched: Int) -> List<(Int, Int)> {
+fn blocks_in(seen: [u8], layout: Layout, min_punched: Int) -> List<Range> {
   claim result.is_empty() == not has_block(seen, layout, min_punched)
 
-  var found = List<(Int, Int)>()
+  var found = List<Range>()
   for start in 0..seen.size {
     invariant if not found.is_empty() { has_block(seen, layout, min_punched) }
     invariant if found.is_empty() {
@@ -143,7 +146,7 @@ fn blocks_in(seen: [u8], layout: Layout, min_punched: Int) -> List<(Int, Int)> {
       size <= seen.size - start and is_block(seen[start..start + size], layout, min_punched)
     })
 
-    found.append(sizes.map(size => (start, start + size)))
+    found.append(sizes.map(size => Range { start, end: start + size }))
   }
 
   found

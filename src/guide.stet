@@ -6,6 +6,7 @@
 // If the tape holds copies of a program, only faults make such stretches, and they may join the
 // wrong copies. With `has_copies`, any stretch that occurs equally often in each reading is a
 // landmark, and its copies are matched in their order. That can mislead on a tape with very many.
+import ./range { Range }
 
 // A position in each reading.
 data Point { first: Int, second: Int }
@@ -65,11 +66,9 @@ fn ends_of_data(first: [u8], second: [u8]) -> List<Point>? {
   ]
 }
 
-pub data Extent { start: Int, end: Int }
-
 // Returns about where a reading's leader ends and its trailer begins, or none if it's nearly blank.
 // A window is data if it has more changes than a couple of faults in a leader would give it.
-pub fn data_extent(bytes: [u8]) -> Extent? {
+pub fn data_extent(bytes: [u8]) -> Range? {
   claim if result is some(extent) { 0 <= extent.start <= extent.end <= bytes.size }
 
   var places = List<Int>()
@@ -79,18 +78,18 @@ pub fn data_extent(bytes: [u8]) -> Extent? {
     if changes > 4 { places.push(at) }
   }
 
-  Extent { start: try places.first(), end: (try places.last()) + window_rows }
+  Range { start: try places.first(), end: (try places.last()) + window_rows }
 }
 
 // Returns the rows from the first change of several holes to the last. That takes in even sparse
 // data, but not a speck.
-pub fn widest_data_extent(bytes: [u8]) -> Extent? {
+pub fn widest_data_extent(bytes: [u8]) -> Range? {
   var changes = List<Int>()
   for at in 1..bytes.size {
     if (bytes[at - 1] ^ bytes[at]).count_ones() > 1 { changes.push(at) }
   }
 
-  Extent { start: try changes.first(), end: try changes.last() }
+  Range { start: try changes.first(), end: try changes.last() }
 }
 
 // Extends the chain in step at both ends until a reading runs out, and then goes on to `end`.

@@ -4,6 +4,7 @@
 // alternatives often have the same bytes in another order, which only a CRC can tell apart.
 import ./answers
 import ./layout { Layout }
+import ./range { Range }
 import ./rows { Reader, Row }
 import ./slots { Pick, Slot }
 
@@ -103,8 +104,7 @@ fn Left.less(self, first: Int, second: Int, disputes: Int) -> Left {
 data Point {
   left: Left,
   steps: List<Step> = [],
-  // The fewest and the most bytes that can follow, unless it's a dead end.
-  rest: (Int, Int)? = none,
+  rest: Range? = none,  // How many bytes can follow, unless it's a dead end.
 }
 
 // One more row, with one of its choices.
@@ -114,7 +114,7 @@ fn Point.is_end(self) -> Bool { @left.first == 0 and @left.second == 0 }
 
 // Returns whether `size` bytes so far can still be made up to a block's size.
 fn Point.can_fill(self, size: Int, layout: Layout) -> Bool {
-  @rest is some((fewest, most)) and layout.sizes.any(whole => fewest <= whole - size <= most)
+  @rest is some(rest) and layout.sizes.any(whole => rest.has(whole - size))
 }
 
 // Every line-up is a path from the first point to an end.
@@ -183,12 +183,13 @@ fn measure_rests(edit points: List<Point>) {
     .filled_by(points.size, at => at)
     .sorted_by(at => points[at].left.first + points[at].left.second)
   for at in from_the_end {
-    var rest: (Int, Int)? = if points[at].is_end() { (0, 0) } else { none }
+    var rest: Range? = if points[at].is_end() { Range { start: 0, end: 1 } } else { none }
     for step in points[at].steps {
-      (fewest, most) = points[step.to].rest else continue
+      later = points[step.to].rest else continue
       kept = Int(step.pick is not none)
-      (low, high) = rest else (fewest + kept, most + kept)
-      rest = (min(low, fewest + kept), max(high, most + kept))
+      (start, end) = (later.start + kept, later.end + kept)
+      known = rest else Range { start, end }
+      rest = Range { start: min(known.start, start), end: max(known.end, end) }
     }
 
     points[at].rest = rest

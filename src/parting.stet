@@ -1,8 +1,9 @@
 // Keeps refused marks apart in the alignment, and out of the way of the blocks around them.
 import ./align { Anchor }
 import ./answers { Answer }
-import ./blanks { Side, Sighting, is_blank }
+import ./blanks { Side, is_blank }
 import ./layout { Layout }
+import ./range { Range }
 import ./rows { Reader, Row, reading }
 import ./specks { Mark }
 
@@ -71,7 +72,7 @@ pub fn confirmed(checked: [Answer], first: [u8], second: [u8], are_opposed: Bool
 }
 
 // A block in each reading, with the same bytes, and the aligned rows that take in both.
-data Pin { first: Sighting, second: Sighting, start: Int, end: Int }
+data Pin { first: Range, second: Range, rows: Range }
 
 type Sides { first: Side, second: Side }
 
@@ -82,31 +83,28 @@ fn Sides.new(aligned: [Row], layout: Layout, is_reversed: Bool) -> Sides {
   }
 }
 
-fn Sides.pin(self, first: Sighting, second: Sighting) -> Pin? {
+fn Sides.pin(self, first: Range, second: Range) -> Pin? {
   if @first.bytes(first) != @second.bytes(second) { return none }
-  Pin {
-    first,
-    second,
-    start: min(@first.rows[first.start], @second.rows[second.start]),
-    end: max(@first.rows[first.end - 1], @second.rows[second.end - 1]) + 1,
-  }
+  start = min(@first.rows[first.start], @second.rows[second.start])
+  end = max(@first.rows[first.end - 1], @second.rows[second.end - 1]) + 1
+  Pin { first, second, rows: Range { start, end } }
 }
 
 // Pairs each pin's blocks row for row, unless it overlaps an earlier one.
 fn Sides.pinned(self, pins: [Pin], aligned: [Row]) -> List<Row> {
   var shape = List<Row>(), done = 0
-  for pin in pins.sorted_by(each => each.start) {
-    if pin.start < done { continue }
-    around = aligned[pin.start..pin.end]
+  for pin in pins.sorted_by(each => each.rows.start) {
+    if pin.rows.start < done { continue }
+    around = pin.rows.of(aligned)
     anchor = Anchor {
-      first: pin.first.start - @first.offset_at(pin.start),
-      second: pin.second.start - @second.offset_at(pin.start),
-      rows: pin.first.end - pin.first.start,
+      first: pin.first.start - @first.offset_at(pin.rows.start),
+      second: pin.second.start - @second.offset_at(pin.rows.start),
+      rows: pin.first.size(),
     }
 
-    shape.extend(aligned[done..pin.start])
+    shape.extend(aligned[done..pin.rows.start])
     shape.append(align.pair_through(reading(around, :first), reading(around, :second), [anchor]))
-    done = pin.end
+    done = pin.rows.end
   }
 
   shape + aligned[done..]
@@ -117,12 +115,12 @@ fn Sides.pinned(self, pins: [Pin], aligned: [Row]) -> List<Row> {
 pub fn clear_of_neighbors(aligned: [Row], layout: Layout, is_reversed: Bool) -> List<Row> {
   sides = Sides(aligned, layout, is_reversed)
   pins = sides.first.blocks.filter_map(ours => {
-    tied = ours.start + try sides.first.is_tied[ours.start..ours.end].find(true)
+    tied = ours.start + try ours.of(sides.first.is_tied).find(true)
     theirs = try sides.second.block_at(sides.second.offset_at(sides.first.rows[tied]))
     sides.pin(ours, theirs)
   })
 
-  crowded = pins.filter(pin => aligned[pin.start..pin.end].any(row => row.refused_mark is not none))
+  crowded = pins.filter(pin => pin.rows.of(aligned).any(row => row.refused_mark is not none))
   sides.pinned(crowded, aligned)
 }
 
@@ -142,20 +140,20 @@ pub fn beside_twins(
     + theirs.patchy.map(block => ours.unconfirmed.filter_map(twin => sides.pin(twin, block)))
   pins = choices.filter_map(possible => {
     possible
-      .filter(pin => not aligned[pin.start..pin.end].any(row => is_agreed_punch(row, layout)))
-      .min_by(pin => pin.end - pin.start)
+      .filter(pin => not pin.rows.of(aligned).any(row => is_agreed_punch(row, layout)))
+      .min_by(pin => pin.rows.size())
   })
 
   sides.pinned(pins, aligned)
 }
 
 // A patchy block's mark is confirmed, and it has rows that are in only one reading.
-data Refused { patchy: List<Sighting> = [], unconfirmed: List<Sighting> = [] }
+data Refused { patchy: List<Range> = [], unconfirmed: List<Range> = [] }
 
 fn refused_blocks(reader: Reader, side: Side, aligned: [Row], confirmed: Set<Mark>) -> Refused {
   var found = Refused {}
   for block in side.blocks {
-    rows = side.rows[block.start..block.end]
+    rows = block.of(side.rows)
     at = rows.find_where(row => aligned[row].refused_mark == reader) else continue
     if not confirmed.has(Mark { reader, offset: block.start + at }) {
       found.unconfirmed.push(block)

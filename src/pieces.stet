@@ -199,7 +199,7 @@ fn stray_picks(span: [Slot], habits: Habits, layout: Layout) -> List<Pick> {
 // apart from its checked rows. If two overlap, the one that's listed first wins.
 fn with_blocks(take picks: List<Pick>, span: [Slot], hidden: [HiddenBlock]) -> List<Pick> {
   for block in reverse hidden {
-    for at in block.first_row..=block.last_row { picks[at] = span[at].corrected(block.reader) }
+    for at in block.rows.start..block.rows.end { picks[at] = span[at].corrected(block.reader) }
   }
 
   picks

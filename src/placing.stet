@@ -1,7 +1,8 @@
 // Gives each block its final place, among the bytes that were recovered where it was found.
 //
 // The scores that find the blocks weigh the readers' faults. They can't choose between places that
-// recover the same bytes, though those give different data.
+// recover the same bytes, though those give different data. A block's frame is its range of aligned
+// rows, and its tile is its range of recovered bytes.
 import ./alternatives { judge }
 import ./filler
 import ./framing { Span, covers, end_of, has_near_rivals, hides_no_data, is_rival, may_be_filler }
@@ -10,7 +11,7 @@ import ./layout { Layout }
 import ./pieces
 import ./range { Range }
 import ./slots { Pick, Slot, is_version }
-import ./tiling { Tile, Ways, are_spare }
+import ./tiling { Ways, are_spare }
 
 // Moves the blocks to the latest places at which they have the fewest rows. Stray rows stay where
 // they are, and so does a block unless just one of its alternatives passes.
@@ -76,10 +77,10 @@ type Stretch {
   start: Int,  // The rows that it covers.
   end: Int,
   bytes: List<u8> = [],
-  rows: List<Int> = [],              // The row that each byte is in.
-  is_spare: List<Bool> = [],         // Whether each byte may be filler.
-  omitted: Set<Int> = Set(),         // The rows that a block left out, and that aren't blank.
-  frames: Map<Tile, Range> = Map(),  // Where each block was found.
+  rows: List<Int> = [],               // The row that each byte is in.
+  is_spare: List<Bool> = [],          // Whether each byte may be filler.
+  omitted: Set<Int> = Set(),          // The rows that a block left out, and that aren't blank.
+  frames: Map<Range, Range> = Map(),  // The rows in which each block was found, by its tile.
   rivals: List<Range> = [],
 }
   claim @rows.size == @is_spare.size
@@ -95,7 +96,7 @@ type Stretch {
   }
 
 // The frame has the rows of all the tile's bytes.
-spec fn holds(frame: Range, tile: Tile, rows: [Int]) -> Bool {
+spec fn holds(frame: Range, tile: Range, rows: [Int]) -> Bool {
   every at, row in rows {
     (at < tile.start or frame.start <= row) and (at >= tile.end or row < frame.end)
   }
@@ -157,7 +158,7 @@ fn Stretch.add(
   }
 
   @end = span.frame.end
-  if span.kind == :block { @frames[Tile { start, end: @rows.size }] = span.frame }
+  if span.kind == :block { @frames[Range { start, end: @rows.size }] = span.frame }
   @rivals.extend(span.rivals)
 }
 
@@ -190,13 +191,18 @@ fn Stretch.place(self, edit placed: List<Span>, tape: [Slot], layout: Layout, li
 
     var frame = @frames.get(block.tile) else @frame_around(block.tile)
     frame.start = max(frame.start, start)
-    if start != frame.start { placed.push(filler_span(tape, start, frame.start, layout)) }
+    if start != frame.start {
+      placed.push(filler_span(tape, Range { start, end: frame.start }, layout))
+    }
+
     other_place = block.other.map(other => @frame_around(other))
     placed.push(Span { kind: :block, frame, rivals: rivals_of(frame, rivals), other_place })
     start = frame.end
   }
 
-  if start != @end { placed.push(filler_span(tape, start, @end, layout)) }
+  if start != @end {
+    placed.push(filler_span(tape, Range { start, end: @end }, layout))
+  }
 }
 
 // The frames are in the order of their middles.
@@ -212,15 +218,15 @@ fn rivals_of(block: Range, frames: [Range]) -> List<Range> {
   rivals
 }
 
-fn Stretch.tile_at(self, frame: Range) -> Tile {
-  Tile {
+fn Stretch.tile_at(self, frame: Range) -> Range {
+  Range {
     start: @rows.partition_point(row => row < frame.start),
     end: @rows.partition_point(row => row < frame.end),
   }
 }
 
 // A row that was left out at the edge of a block, such as a repeat, is still tried with it.
-fn Stretch.frame_around(self, tile: Tile) -> Range {
+fn Stretch.frame_around(self, tile: Range) -> Range {
   claim holds(result, tile, @rows) and @start <= result.end
 
   var frame = Range { start: @rows[tile.start], end: @rows[tile.end - 1] + 1 }
@@ -229,12 +235,12 @@ fn Stretch.frame_around(self, tile: Tile) -> Range {
   frame
 }
 
-fn filler_span(tape: [Slot], start: Int, end: Int, layout: Layout) -> Span {
+fn filler_span(tape: [Slot], frame: Range, layout: Layout) -> Span {
   proved require every at, slot in tape {
-    if start <= at < end { may_be_filler(slot, layout) }
+    if frame.start <= at < frame.end { may_be_filler(slot, layout) }
   }
 
   claim hides_no_data(result, tape, layout)
 
-  Span { kind: :filler, frame: Range { start, end } }
+  Span { kind: :filler, frame }
 }

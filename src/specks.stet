@@ -4,6 +4,7 @@
 // put it at about the same distance from a block beside it.
 import ./blanks { is_agreed_data, is_blank, sightings }
 import ./layout { Layout }
+import ./range { Range }
 import ./rows { Reader, Row, reading }
 import ./slots { Slot }
 
@@ -17,13 +18,10 @@ pub data Mark { reader: Reader, offset: Int }
 type Track {
   reader: Reader,
   seen: List<u8>,
-  places: List<Int>,  // How far along each byte is. A stall on data takes it no further.
-  marks: Map<Int, List<Extent>>,  // Each one-hole block, by its mark's offset.
+  places: List<Int>,             // How far along each byte is. A stall on data takes it no further.
+  marks: Map<Int, List<Range>>,  // Each one-hole block, by its mark's offset.
   has_other_blocks: Bool,
 }
-
-// How many of a block's rows lie on each side of its mark.
-data Extent { before: Int, after: Int }
 
 // `directions` says whether the rows run backward, or has both answers.
 fn Track.new(aligned: [Row], reader: Reader, layout: Layout, directions: [Bool]) -> Track {
@@ -34,9 +32,9 @@ fn Track.new(aligned: [Row], reader: Reader, layout: Layout, directions: [Bool])
     places.push(place)
   }
 
-  var marks = Map<Int, List<Extent>>(), has_other_blocks = false
+  var marks = Map<Int, List<Range>>(), has_other_blocks = false
   for block in directions.flat_map(is_backward => sightings(seen, layout, is_backward)) {
-    at = only_hole(seen[block.start..block.end], layout) else {
+    at = only_hole(block.of(seen), layout) else {
       has_other_blocks = true
       continue
     }
@@ -48,7 +46,7 @@ fn Track.new(aligned: [Row], reader: Reader, layout: Layout, directions: [Bool])
       continue
     }
 
-    marks.get_or_insert(offset, []).push(Extent { before: at, after: block.end - offset - 1 })
+    marks.get_or_insert(offset, []).push(block)
   }
 
   Track { reader, seen, places, marks, has_other_blocks }
@@ -63,8 +61,9 @@ fn only_hole(block: [u8], layout: Layout) -> Int? {
 
 // Returns whether this reading has a mark here, and the other has just specks in the same rows.
 fn Track.could_be_speck(self, offset: Int, other: Track, twin: Int, layout: Layout) -> Bool {
-  @marks.get(offset) is some(extents) and extents.any(extent => {
-    rows = other.seen[max(twin - extent.before, 0)..min(twin + extent.after + 1, other.seen.size)]
+  shift = twin - offset
+  @marks.get(offset) is some(blocks) and blocks.any(block => {
+    rows = other.seen[max(block.start + shift, 0)..min(block.end + shift, other.seen.size)]
     rows.all(byte => [layout.leader, layout.gap].any(filler => {
       filler is some(blank) and (blank ^ byte).count_ones() <= 1
     }))

@@ -3,14 +3,11 @@
 // Most checksums can't see a blank row at either end of a block, so there may be many ways. One is
 // tight if none has fewer rows in blocks.
 import ./layout { Layout }
+import ./range { Range }
 
-// Where a block lies among the bytes.
-pub data Tile { start: Int, end: Int }
-
-fn Tile.size(self) -> Int { @end - @start }
-
-// A block's place, and another at which it would have other bytes, if there is one.
-pub data Placement { tile: Tile, other: Tile? = none }
+// Where a block lies among the bytes, and another place at which it would have other bytes, if
+// there is one.
+pub data Placement { tile: Range, other: Range? = none }
 
 // Each byte before the first block, or between one block and the next, may be left over.
 pub spec fn leaves_spare(blocks: [Placement], is_spare: [Bool]) -> Bool {
@@ -75,22 +72,22 @@ pub fn Ways.new(bytes: [u8], is_spare: [Bool], layout: Layout) -> Ways {
 }
 
 // Returns the fewest rows in blocks, of the ways that have this block.
-fn Ways.rows_with(self, block: Tile) -> Int {
+fn Ways.rows_with(self, block: Range) -> Int {
   @before[block.start] + block.size() + @after[block.end]
 }
 
 // Returns whether some way has this block, but no tight one does.
-pub fn Ways.is_loose(self, block: Tile) -> Bool {
+pub fn Ways.is_loose(self, block: Range) -> Bool {
   @ends[block.start].has(block.end) and @after[0] < @rows_with(block) < no_way
 }
 
 // Returns the blocks that start here in a tight way, from the shortest up. It leaves out any that
 // also passes as several shorter ones in the same rows, since nothing can choose between those.
-fn Ways.tight_from(self, start: Int) -> List<Tile> {
+fn Ways.tight_from(self, start: Int) -> List<Range> {
   claim every block in result { block.start == start }
 
   tight =
-    @ends[start].map(end => Tile { start, end }).filter(block => @rows_with(block) == @after[0])
+    @ends[start].map(end => Range { start, end }).filter(block => @rows_with(block) == @after[0])
   [_, .., longest] = tight else return tight
 
   // For each size, this counts the most blocks that fill so many rows.
@@ -108,7 +105,7 @@ fn Ways.tight_from(self, start: Int) -> List<Tile> {
 
 // Returns the tight way whose blocks are latest. One of the `present` blocks isn't cut up into
 // shorter ones in the same rows.
-pub fn Ways.latest(self, present: [Tile]) -> List<Placement> {
+pub fn Ways.latest(self, present: [Range]) -> List<Placement> {
   claim covers_data(result, @is_spare)
 
   var blocks = List<Placement>(), at = 0
@@ -140,16 +137,13 @@ fn Ways.find_other_places(self, edit blocks: List<Placement>) {
       end = blocks.partition_point(block => @before[block.tile.start] < @before[other.end])
       for edit block in blocks[first..end] {
         tile = block.tile
-        overlaps = other.start < tile.end and tile.start < other.end
-        if overlaps and @bytes[other.start..other.end] != @bytes[tile.start..tile.end] {
-          block.other = other
-        }
+        if other.overlaps(tile) and other.of(@bytes) != tile.of(@bytes) { block.other = other }
       }
     }
   }
 }
 
-fn rejoined(blocks: [Placement], wholes: [Tile]) -> List<Placement> {
+fn rejoined(blocks: [Placement], wholes: [Range]) -> List<Placement> {
   claim every is_spare: List<Bool> {
     if covers_data(blocks, is_spare) { covers_data(result, is_spare) }
   }

@@ -3,7 +3,7 @@
 fn placed(
   drawn: Str,
   sizes: List<Size>,
-  present: [Tile] = [],
+  present: [Range] = [],
   has_gaps: Bool = true,
 ) -> List<Placement> {
   bytes = drawn.replace(".", "\0").into_bytes()
@@ -14,7 +14,7 @@ fn placed(
   Ways(bytes, is_spare, Layout { sizes, checksum: :xor }).latest(present)
 }
 
-fn latest_of(drawn: Str, sizes: List<Size>, present: [Tile] = []) -> List<(Int, Int)> {
+fn latest_of(drawn: Str, sizes: List<Size>, present: [Range] = []) -> List<(Int, Int)> {
   placed(drawn, sizes, present).map(block => (block.tile.start, block.tile.end))
 }
 
@@ -31,7 +31,7 @@ test "of the ways with as few rows, the latest is taken" {
 
 test "a block that also passes as shorter ones in the same rows stays as it is" {
   (whole, halves) =
-    ([Tile { start: 0, end: 8 }], [Tile { start: 0, end: 4 }, Tile { start: 4, end: 8 }])
+    ([Range { start: 0, end: 8 }], [Range { start: 0, end: 4 }, Range { start: 4, end: 8 }])
   expect latest_of("abbacddc", [8, 4], whole) == [(0, 8)]
   expect latest_of("abbacddc", [8, 4], halves) == [(0, 4), (4, 8)]
   expect latest_of("abba....", [8, 4], whole) == [(0, 4)]
