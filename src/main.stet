@@ -6,11 +6,13 @@ import io
 import system
 import ./answers { Answer, BadAnswer }
 import ./description
+import ./direction { Direction }
 import ./layout { Layout }
 import ./origins { Origin, origins_of }
 import ./payload
 import ./record
-import ./recovery { Direction, Recovery, Way, is_all_resolved }
+import ./recovery { Recovery, is_all_resolved }
+import ./rows { Way }
 import ./summary
 import ./worklist
 

@@ -3,10 +3,11 @@ part proofs/origins
 
 import ./alternatives { Verdict }
 import ./answers { Answer, are_applied }
+import ./direction { Direction }
 import ./layout { Layout }
 import ./pieces { Piece, Status }
-import ./recovery { Direction, Recovery, Way, rows_of, slots_of, turned }
-import ./rows { Reader, Row, has_offset, reading, rows_seen }
+import ./recovery { Recovery, rows_of, slots_of, turned }
+import ./rows { Reader, Row, Way, has_offset, reading, rows_seen }
 import ./slots { Pick, Slot }
 
 // A byte of a file.

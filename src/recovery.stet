@@ -1,9 +1,10 @@
 // Takes two readings through every stage, from aligning them to choosing each byte.
 import ./align
-import ./alternatives { has_one_answer, is_disputed, is_sole_pass, is_sound, judge }
+import ./alternatives { has_one_answer, is_disputed, is_sole_pass, is_sound }
 import ./answers { Answer, are_applied }
 import ./blanks
 import ./counting { count_of_alternatives }
+import ./direction { Direction, find_direction, is_as_given }
 import ./filler { hides_a_block, omits_lone_specks }
 import ./framing {
   Span, covers, end_of, has_near_rivals, hides_no_data, is_rival, may_be_filler, overlaps,
@@ -13,27 +14,9 @@ import ./layout { Layout }
 import ./pieces { Piece, Status, may_differ }
 import ./placing
 import ./range { Range }
-import ./rows { Reader, Row, reading }
+import ./rows { Reader, Row, Way, reading }
 import ./slots { Slot, differences, has_every_mix, is_supported, marks_unreliable }
 import ./specks
-
-// Which way a reading ran.
-pub type Way = forward | reversed
-
-// What says which end of the tape is its start.
-pub type Basis = checksums | given | assumed
-
-pub data Direction { is_first_reversed: Bool, are_opposed: Bool, basis: Basis }
-
-pub fn Direction.is_reversed(self, reader: Reader) -> Bool {
-  match reader {
-    :first => @is_first_reversed
-    :second => @is_first_reversed != @are_opposed
-  }
-}
-
-// One of two opposed readings is reversed, so to assume which is a coin toss.
-pub fn Direction.is_in_doubt(self) -> Bool { @are_opposed and @basis == :assumed }
 
 pub data Recovery {
   pieces: List<Piece>,  // From the start of the tape to its end.
@@ -66,9 +49,6 @@ pub fn Recovery.is_resolved(self) -> Bool {
 }
 
 pub fn Recovery.is_complete(self) -> Bool { @is_resolved() and not @direction.is_in_doubt() }
-
-// One direction has to score this much more than the other to count as shown.
-const direction_margin = 6
 
 // `given` is the way that the first reading ran, if the user knows it, and `checked` has the rows
 // that they've looked at. It fails if one of those answers can't be true of its row.
@@ -318,113 +298,6 @@ pub spec fn turned(bytes: [u8], is_reversed: Bool) -> [u8] {
 proof fn reading_reversed(aligned: [Row], reader: Reader) {
   claim aligned.reversed().filter_map(row => row.seen_by(reader))
     == aligned.filter_map(row => row.seen_by(reader)).reversed()
-}
-
-// A direction that's given is followed, and no other is called given.
-spec fn is_as_given(direction: Direction, given: Way?) -> Bool {
-  way = given else return direction.basis != :given
-  direction.basis == :given and direction.is_reversed(:first) == (way == :reversed)
-}
-
-// Looks for blocks in the given direction, or else in both, and returns the spans in the one that's
-// chosen.
-fn find_direction(
-  tape: [Slot],
-  are_opposed: Bool,
-  layout: Layout,
-  limit: Int,
-  given: Way?,
-) -> (Direction, List<Span>) {
-  claim is_as_given(result.0, given)
-  claim if layout.reads_both_ways() { result.0.basis != :checksums }
-  claim result.0.are_opposed == are_opposed and covers(result.1, tape.size)
-  claim every span in result.1 { has_near_rivals(span) }
-  claim every span in result.1 {
-    if result.0.is_first_reversed {
-      hides_no_data(span, tape.reversed(), layout)
-    } else {
-      hides_no_data(span, tape, layout)
-    }
-  }
-
-  if given is some(way) {
-    direction = Direction { is_first_reversed: way == :reversed, are_opposed, basis: :given }
-    found = match way {
-      :forward => framing.find_blocks(tape, layout, limit)
-      :reversed => framing.find_blocks(tape.reversed(), layout, limit)
-    }
-
-    return (direction, found.spans)
-  }
-
-  forward = framing.find_blocks(tape, layout, limit)
-  if layout.reads_both_ways() {
-    return (Direction { is_first_reversed: false, are_opposed, basis: :assumed }, forward.spans)
-  }
-
-  // One of two opposed readings has to be reversed, but it takes good evidence to say that both
-  // are.
-  backward = framing.find_blocks(tape.reversed(), layout, limit)
-  lead = backward.score - forward.score
-  favors_backward = if are_opposed { lead > 0 } else { lead >= direction_margin }
-
-  // Blocks may pass both ways, and score more in one just because they're cut into more pieces.
-  is_ambiguous = match (are_opposed, favors_backward) {
-    (true, true) => passes_throughout(tape, forward.spans, layout, limit)
-    (true, false) => passes_throughout(tape.reversed(), backward.spans, layout, limit)
-    (false, true) => can_pass_forward(tape, forward.spans, backward.spans, layout, limit)
-    (false, false) => false
-  }
-
-  is_first_reversed = favors_backward and (are_opposed or not is_ambiguous)
-  direction = Direction {
-    is_first_reversed,
-    are_opposed,
-    basis: if lead.abs() >= direction_margin and not is_ambiguous { :checksums } else { :assumed },
-  }
-
-  (direction, if is_first_reversed { backward.spans } else { forward.spans })
-}
-
-// Returns whether there's a block, and all that isn't filler is a block that can pass.
-fn passes_throughout(tape: [Slot], spans: [Span], layout: Layout, limit: Int) -> Bool {
-  spans.any(span => span.kind == :block) and spans.all(span => match span.kind {
-    :filler => true
-    :stray => false
-    :block => not judge(span.frame.of(tape), layout, limit).passing.is_empty()
-  })
-}
-
-// Returns whether there's a block, and every block can pass forward. That includes any that were
-// only found backward, so stray rows may be a title, but mustn't hold one of those.
-fn can_pass_forward(
-  tape: [Slot],
-  forward: [Span],
-  backward: [Span],
-  layout: Layout,
-  limit: Int,
-) -> Bool {
-  blocks = forward.filter(span => span.kind == :block)
-  all_pass = blocks.all(span => pieces.can_pass(span.frame.of(tape), layout, limit))
-  if blocks.is_empty() or not all_pass { return false }
-
-  middles =
-    middles_of_blocks(tape.reversed(), backward, layout, limit).map(at => tape.size - 1 - at)
-  not forward.any(span => {
-    span.kind == :stray and middles.any(at => span.frame.has(at))
-  })
-}
-
-// This leaves out blocks that can't pass, and those with under two rows of data, since a skipped
-// row and some blank leader always pass.
-fn middles_of_blocks(tape: [Slot], spans: [Span], layout: Layout, limit: Int) -> List<Int> {
-  spans.filter_map(span => {
-    block = span.frame.of(tape)
-    is_real = span.kind == :block
-      and block.count(slot => filler.pick_for(slot, layout) is none) >= 2
-      and pieces.can_pass(block, layout, limit)
-    if is_real { span.frame.middle() } else { none }
-  })
 }
 
 fn learn_habits(tape: [Slot], spans: [Span], statuses: [Status], layout: Layout) -> Habits {

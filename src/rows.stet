@@ -2,6 +2,9 @@
 
 pub type Reader = first | second
 
+// Which way a reading ran.
+pub type Way = forward | reversed
+
 pub data Row {
   first: u8?,  // This is none if the first reading has no such row.
   second: u8?,

@@ -3,8 +3,8 @@ import ./answers { Answer }
 import ./layout { Checksum, Layout }
 import ./parting
 import ./payload
-import ./recovery { Recovery, Way, recover }
-import ./rows { Reader }
+import ./recovery { Recovery, recover }
+import ./rows { Reader, Way }
 import ./slots
 import ./tapes { blank_rows, sealed, with_flip }
 

@@ -1,9 +1,10 @@
 // Tells the user what was found. Holes are numbered from 1, for the least significant bit.
 import unicode
 import ./alternatives { Finding }
+import ./direction { Direction }
 import ./habits { Fault, Habits }
 import ./origins { Origin, Place }
-import ./recovery { Direction, Recovery }
+import ./recovery { Recovery }
 import ./rows { Reader }
 import ./slots { kept }
 
