@@ -1,7 +1,7 @@
 // Reads what the user saw on the tape, in lines such as "first 15 54", and puts it in its rows.
 import ./description { parse_byte }
 import ./layout { Layout }
-import ./rows { Reader, Row, has_offset, rows_seen }
+import ./rows { Reader, Row, Way, has_offset, rows_seen }
 import ./slots { Pick, Slot }
 
 // The offset is in the reader's own file, and the line is in the file of answers.
@@ -38,42 +38,31 @@ fn parse_answer(words: [Str], line: Int) -> Answer? {
   }
 }
 
-// The answer is about the row at `at`.
+// The answer is about the row at `at`, if the first reading's file runs this way along the rows.
 pub spec fn is_about(
   answer: Answer,
   aligned: [Row],
   at: Int,
-  is_first_reversed: Bool,
+  first: Way,
   are_opposed: Bool,
 ) -> Bool {
-  is_reversed = if answer.reader == :first {
-    is_first_reversed
-  } else {
-    is_first_reversed != are_opposed
-  }
-
-  has_offset(aligned, at, answer.reader, answer.offset, is_reversed)
+  way = if answer.reader == :first { first } else { first.of_second(are_opposed) }
+  has_offset(aligned, at, answer.reader, answer.offset, way)
 }
 
 // Each answer is the only choice of the row that it's about, and no other row is checked.
-pub spec fn are_applied(
-  given: [Answer],
-  tape: [Slot],
-  is_first_reversed: Bool,
-  are_opposed: Bool,
-) -> Bool {
+pub spec fn are_applied(given: [Answer], tape: [Slot], first: Way, are_opposed: Bool) -> Bool {
   aligned = tape.map(slot => slot.row)
   (every answer in given {
     any at in 0..tape.size {
-      is_about(answer, aligned, at, is_first_reversed, are_opposed)
+      is_about(answer, aligned, at, first, are_opposed)
         and tape[at].is_checked
         and tape[at].choices[0] == answer.pick
     }
   })
     and every at, slot in tape {
-      not slot.is_checked or any answer in given {
-        is_about(answer, aligned, at, is_first_reversed, are_opposed)
-      }
+      not slot.is_checked
+        or any answer in given { is_about(answer, aligned, at, first, are_opposed) }
     }
 }
 
@@ -81,18 +70,18 @@ pub spec fn are_applied(
 pub fn apply(edit tape: List<Slot>, given: [Answer], are_opposed: Bool) {
   proved require every slot in tape { not slot.is_checked }
 
-  claim if succeeds { are_applied(given, tape, false, are_opposed) }
+  claim if succeeds { are_applied(given, tape, :forward, are_opposed) }
   claim tape.map(slot => slot.row) == (old tape).map(slot => slot.row)
   claim every at, slot in tape { slot.is_checked or slot == (old tape)[at] }
   claim if given.is_empty() { succeeds }
 
   spec aligned = tape.map(slot => slot.row)
-  first = rows_by_offset(tape, :first, is_reversed: false)
-  second = rows_by_offset(tape, :second, is_reversed: are_opposed)
+  first = rows_by_offset(tape, :first, :forward)
+  second = rows_by_offset(tape, :second, Way.forward.of_second(are_opposed))
   for done, answer in given {
     invariant tape.map(slot => slot.row) == aligned
     invariant every at, slot in tape { slot.is_checked or slot == (old tape)[at] }
-    invariant are_applied(given[..done], tape, false, are_opposed)
+    invariant are_applied(given[..done], tape, :forward, are_opposed)
 
     seen = if answer.reader == :first { first } else { second }
     at = seen.get(answer.offset) else {
@@ -104,7 +93,7 @@ pub fn apply(edit tape: List<Slot>, given: [Answer], are_opposed: Bool) {
       fail BadAnswer { line: answer.line, message }
     }
 
-    prove is_about(answer, aligned, at, false, are_opposed)
+    prove is_about(answer, aligned, at, :forward, are_opposed)
     var named_in = copy tape[at].named_in
     named_in.push_unique(answer.reader)
     tape[at] = Slot.checked(tape[at].row, answer.pick, named_in)
@@ -113,24 +102,24 @@ pub fn apply(edit tape: List<Slot>, given: [Answer], are_opposed: Bool) {
 }
 
 // Returns the row that each byte of a reading's own file is in.
-fn rows_by_offset(tape: [Slot], reader: Reader, is_reversed: Bool) -> List<Int> {
+fn rows_by_offset(tape: [Slot], reader: Reader, way: Way) -> List<Int> {
   spec aligned = tape.map(slot => slot.row)
   claim result.size == rows_seen(aligned, reader)
-  claim every offset, at in result { has_offset(aligned, at, reader, offset, is_reversed) }
+  claim every offset, at in result { has_offset(aligned, at, reader, offset, way) }
 
   var found = List<Int>()
   for at, slot in tape {
     invariant found.size == rows_seen(aligned[..at], reader)
-    invariant every offset, row in found { has_offset(aligned, row, reader, offset, false) }
+    invariant every offset, row in found { has_offset(aligned, row, reader, offset, :forward) }
 
     if slot.row.seen_by(reader) is not none { found.push(at) }
   }
 
   prove every offset, at in found {
-    has_offset(aligned, at, reader, found.size - 1 - offset, true)
+    has_offset(aligned, at, reader, found.size - 1 - offset, :reversed)
   }
 
-  if is_reversed { found.reversed() } else { found }
+  if way == :reversed { found.reversed() } else { found }
 }
 
 // Says why the row can't have this answer, if that's so.
@@ -145,15 +134,15 @@ pub fn objection(slot: Slot, pick: Pick) -> Text? {
 }
 
 pub proof fn reversal_keeps_answers(given: [Answer], tape: [Slot], are_opposed: Bool) {
-  require are_applied(given, tape, false, are_opposed)
-  claim are_applied(given, tape.reversed(), true, are_opposed)
+  require are_applied(given, tape, :forward, are_opposed)
+  claim are_applied(given, tape.reversed(), :reversed, are_opposed)
 
   spec aligned = tape.map(slot => slot.row)
   prove tape.reversed().map(slot => slot.row) == aligned.reversed()
   prove every answer in given {
     every at in 0..tape.size {
-      is_about(answer, aligned, at, false, are_opposed)
-        == is_about(answer, aligned.reversed(), tape.size - 1 - at, true, are_opposed)
+      is_about(answer, aligned, at, :forward, are_opposed)
+        == is_about(answer, aligned.reversed(), tape.size - 1 - at, :reversed, are_opposed)
     }
   } by {
     reversal_keeps_offsets(aligned, at, answer.reader)

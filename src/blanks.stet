@@ -8,16 +8,16 @@ import ./answers { Answer }
 import ./layout { Layout }
 import ./parting
 import ./range { Range }
-import ./rows { Reader, Row, reading }
+import ./rows { Reader, Row, Way, reading }
 import ./specks { Mark }
 
-// Aligns the readings, and then lines up the blocks that both have whole. `is_reversed` says
-// whether the first ran backward, if the user knows.
+// Aligns the readings, and then lines up the blocks that both have whole. `given` is the way
+// that the first ran, if the user knows it.
 pub fn pair_up(
   first: [u8],
   second: [u8],
   layout: Layout,
-  is_reversed: Bool?,
+  given: Way?,
   checked: [Answer] = [],
 ) -> Pairing {
   claim reading(result.rows, :first) == first
@@ -28,14 +28,14 @@ pub fn pair_up(
   plain = align.pair_up(first, second)
   if layout.mark.is_empty() or plain.rows.all(row => row.is_agreed()) { return plain }
   confirmed = parting.confirmed(checked, first, second, plain.are_opposed)
-  paired = Pairing { ..plain, rows: pair_blocks(plain.rows, layout, is_reversed, confirmed) }
+  paired = Pairing { ..plain, rows: pair_blocks(plain.rows, layout, given, confirmed) }
   if paired.rows.any(row => is_agreed_data(row, layout)) { return paired }
 
   // With no data to line up, only the blocks show whether the readings run opposite ways.
   turned = if plain.are_opposed { copy second } else { second.reversed() }
   if_turned = parting.confirmed(checked, first, second, not plain.are_opposed)
-  other = pair_blocks(align.pair_through(first, turned, []), layout, is_reversed, if_turned)
-  if paired_blocks(other, layout, is_reversed) > paired_blocks(paired.rows, layout, is_reversed) {
+  other = pair_blocks(align.pair_through(first, turned, []), layout, given, if_turned)
+  if paired_blocks(other, layout, given) > paired_blocks(paired.rows, layout, given) {
     Pairing { rows: other, are_opposed: not plain.are_opposed }
   } else {
     paired
@@ -45,14 +45,14 @@ pub fn pair_up(
 fn pair_blocks(
   aligned: [Row],
   layout: Layout,
-  is_reversed: Bool?,
+  given: Way?,
   confirmed: Set<Mark> = Set(),
 ) -> List<Row> {
   claim reading(result, :first) == reading(aligned, :first)
   claim reading(result, :second) == reading(aligned, :second)
 
   // Only a pairing shows which marks are out of place, so it's then made again without them.
-  ways = directions(aligned, layout, is_reversed)
+  ways = possible_ways(aligned, layout, given)
   (first, second) = (reading(aligned, :first), reading(aligned, :second))
   var paired = pair_twins(aligned, layout, ways), refused = Set<Mark>()
   loop {
@@ -64,30 +64,30 @@ fn pair_blocks(
   }
 
   if refused.is_empty() { return paired }
-  for is_backward in ways {
-    cleared = parting.clear_of_neighbors(paired, layout, is_backward)
+  for way in ways {
+    cleared = parting.clear_of_neighbors(paired, layout, way)
     paired = parting.unpaired(refused, cleared, first, second)
-    twinned = parting.beside_twins(confirmed, paired, layout, is_backward)
+    twinned = parting.beside_twins(confirmed, paired, layout, way)
     paired = parting.unpaired(refused, twinned, first, second)
   }
 
   paired
 }
 
-fn pair_twins(aligned: [Row], layout: Layout, ways: [Bool]) -> List<Row> {
+fn pair_twins(aligned: [Row], layout: Layout, ways: [Way]) -> List<Row> {
   claim reading(result, :first) == reading(aligned, :first)
   claim reading(result, :second) == reading(aligned, :second)
 
   var paired = copy aligned
-  for is_backward in ways { paired = pair_between_data(paired, layout, is_backward) }
+  for way in ways { paired = pair_between_data(paired, layout, way) }
   paired
 }
 
 // Counts the blocks that both readings have, first with those that were refused and then without.
-fn paired_blocks(aligned: [Row], layout: Layout, is_reversed: Bool?) -> (Int, Int) {
-  counts = directions(aligned, layout, is_reversed).map(is_backward => {
-    first = Side(aligned, :first, layout, is_backward)
-    second = Side(aligned, :second, layout, is_backward)
+fn paired_blocks(aligned: [Row], layout: Layout, given: Way?) -> (Int, Int) {
+  counts = possible_ways(aligned, layout, given).map(way => {
+    first = Side(aligned, :first, layout, way)
+    second = Side(aligned, :second, layout, way)
     (
       min(first.matched_count(aligned), second.matched_count(aligned)),
       min(first.paired_count(), second.paired_count()),
@@ -97,24 +97,24 @@ fn paired_blocks(aligned: [Row], layout: Layout, is_reversed: Bool?) -> (Int, In
   (counts.sum(count => count.0), counts.sum(count => count.1))
 }
 
-// Returns whether the rows run backward, or both answers if no block shows it. The wrong one would
-// take a speck just before a block for a blank block.
-fn directions(aligned: [Row], layout: Layout, is_reversed: Bool?) -> List<Bool> {
-  if is_reversed is some(given) { return [given] }
+// Returns the way that the rows run, or both ways if no block shows it. The wrong one would take
+// a speck just before a block for a blank block.
+fn possible_ways(aligned: [Row], layout: Layout, given: Way?) -> List<Way> {
+  if given is some(way) { return [way] }
   lead = blocks_with_data(aligned.reversed(), layout) - blocks_with_data(aligned, layout)
-  if lead == 0 { [false, true] } else { [lead > 0] }
+  if lead == 0 { [:forward, :reversed] } else if lead > 0 { [:reversed] } else { [:forward] }
 }
 
 fn blocks_with_data(aligned: [Row], layout: Layout) -> Int {
   Reader.all.sum(reader => {
     seen = reading(aligned, reader)
-    sightings(seen, layout, is_reversed: false)
+    sightings(seen, layout, :forward)
       .count(block => block.of(seen).count(byte => not is_blank(byte, layout)) >= 2)
   })
 }
 
 // Takes each stretch from one row of agreed data to the next by itself, so that no data is moved.
-fn pair_between_data(aligned: [Row], layout: Layout, is_reversed: Bool) -> List<Row> {
+fn pair_between_data(aligned: [Row], layout: Layout, way: Way) -> List<Row> {
   claim reading(result, :first) == reading(aligned, :first)
   claim reading(result, :second) == reading(aligned, :second)
 
@@ -126,7 +126,7 @@ fn pair_between_data(aligned: [Row], layout: Layout, is_reversed: Bool) -> List<
 
     later = aligned[start + 1..]
     end = start + 1 + (later.find_where(row => is_agreed_data(row, layout)) else later.size)
-    paired.append(pair_stretch(aligned[start..end], layout, is_reversed))
+    paired.append(pair_stretch(aligned[start..end], layout, way))
     start = end
   }
 
@@ -161,7 +161,7 @@ pub data Side {
   blocks: List<Range>,
 }
 
-pub fn Side.new(stretch: [Row], reader: Reader, layout: Layout, is_reversed: Bool) -> Side {
+pub fn Side.new(stretch: [Row], reader: Reader, layout: Layout, way: Way) -> Side {
   var side = Side { seen: [], rows: [], is_tied: [], blocks: [] }
   for at, row in stretch {
     byte = row.seen_by(reader) else continue
@@ -172,7 +172,7 @@ pub fn Side.new(stretch: [Row], reader: Reader, layout: Layout, is_reversed: Boo
     )
   }
 
-  side.blocks = sightings(side.seen, layout, is_reversed)
+  side.blocks = sightings(side.seen, layout, way)
   side
 }
 
@@ -206,9 +206,14 @@ pub fn Side.block_at(self, offset: Int) -> Range? {
 }
 
 // Returns the offset of the mark that comes before the next data, if that's how the stretch ends.
-fn Side.next_mark(self, layout: Layout, is_reversed: Bool) -> Int? {
+fn Side.next_mark(self, layout: Layout, way: Way) -> Int? {
   is_mark = @seen.map(byte => layout.mark.has(byte) and not is_blank(byte, layout))
-  at = try if is_reversed { is_mark.find(true) } else { is_mark.find_last_where(found => found) }
+  at = try if way == :reversed {
+    is_mark.find(true)
+  } else {
+    is_mark.find_last_where(found => found)
+  }
+
   if @block_at(at) is none { at } else { none }
 }
 
@@ -221,14 +226,14 @@ fn Side.move_tie_to(edit self, mark: Int) {
 }
 
 // The rows stay as they are unless each reading has an unpaired block with the same bytes.
-fn pair_stretch(stretch: [Row], layout: Layout, is_reversed: Bool) -> List<Row> {
+fn pair_stretch(stretch: [Row], layout: Layout, way: Way) -> List<Row> {
   claim reading(result, :first) == reading(stretch, :first)
   claim reading(result, :second) == reading(stretch, :second)
 
   if stretch.all(row => row.is_agreed()) { return stretch }
-  var first = Side(stretch, :first, layout, is_reversed)
-  var second = Side(stretch, :second, layout, is_reversed)
-  tie_next_marks(edit first, edit second, layout, is_reversed)
+  var first = Side(stretch, :first, layout, way)
+  var second = Side(stretch, :second, layout, way)
+  tie_next_marks(edit first, edit second, layout, way)
   has_twins = if first.unpaired().size <= second.unpaired().size {
     tie_twins(edit first, edit second, layout)
   } else {
@@ -240,9 +245,9 @@ fn pair_stretch(stretch: [Row], layout: Layout, is_reversed: Bool) -> List<Row> 
 }
 
 // If a gap was read long, it can cost the same to pair a speck in it with the other's next mark.
-fn tie_next_marks(edit first: Side, edit second: Side, layout: Layout, is_reversed: Bool) {
-  ours = first.next_mark(layout, is_reversed) else return
-  theirs = second.next_mark(layout, is_reversed) else return
+fn tie_next_marks(edit first: Side, edit second: Side, layout: Layout, way: Way) {
+  ours = first.next_mark(layout, way) else return
+  theirs = second.next_mark(layout, way) else return
   if first.seen[ours] != second.seen[theirs] { return }
   if first.is_tied[ours] { second.move_tie_to(theirs) }
   if second.is_tied[theirs] { first.move_tie_to(ours) }
@@ -293,8 +298,8 @@ fn anchors(first: Side, second: Side) -> List<Anchor> {
 
 // Returns the blocks that have a punched row, in the reading's order. None overlaps another, and
 // each is as short as it can be.
-pub fn sightings(seen: [u8], layout: Layout, is_reversed: Bool) -> List<Range> {
-  tape = if is_reversed { seen.reversed() } else { copy seen }
+pub fn sightings(seen: [u8], layout: Layout, way: Way) -> List<Range> {
+  tape = if way == :reversed { seen.reversed() } else { copy seen }
   sizes = layout.sizes.sorted()
   var found = List<Range>(), start = 0
   while start < tape.size {
@@ -310,7 +315,7 @@ pub fn sightings(seen: [u8], layout: Layout, is_reversed: Bool) -> List<Range> {
     start += size else 1
   }
 
-  if not is_reversed { return found }
+  if way == :forward { return found }
   found.reversed().map(block => {
     Range { start: seen.size - block.end, end: seen.size - block.start }
   })

@@ -2,10 +2,10 @@ const marked = Layout { sizes: [4], checksum: :sum, mark: ['A'], skip: 1, leader
 
 // A dot is a blank row, and a dash is a row that the reading doesn't have. It takes the readings as
 // they're drawn, and draws them again as they're paired.
-fn paired(first: Str, second: Str, is_reversed: Bool? = false) -> (Text, Text) {
+fn paired(first: Str, second: Str, given: Way? = :forward) -> (Text, Text) {
   aligned =
     List.filled_by(first.size, at => Row { first: read(first[at]), second: read(second[at]) })
-  after = pair_blocks(aligned, marked, is_reversed)
+  after = pair_blocks(aligned, marked, given)
   (drawn(after, :first), drawn(after, :second))
 }
 
@@ -23,7 +23,7 @@ fn drawn(aligned: [Row], reader: Reader) -> Text {
 
 test "a blank block is paired row for row, whichever way it runs" {
   expect paired("x...A.....y", "x..A......y") == ("x...A....-.y", "x.-.A......y")
-  expect paired("x.....A...y", "x......A..y", true) == ("x.-....A...y", "x......A.-.y")
+  expect paired("x.....A...y", "x......A..y", :reversed) == ("x.-....A...y", "x......A.-.y")
 }
 
 test "a run of blank blocks that was paired a block out is moved back, even if one is damaged" {
@@ -49,14 +49,14 @@ test "if no block shows the direction, both are tried" {
 
 test "with nothing but blank blocks, they show whether the readings run opposite ways" {
   (first, second) = ("..A....A.....".bytes.filter_map(read), "..A......A...".bytes.filter_map(read))
-  expect not pair_up(first, second, marked, false).are_opposed
-  expect pair_up(first, second.reversed(), marked, false).are_opposed
+  expect not pair_up(first, second, marked, :forward).are_opposed
+  expect pair_up(first, second.reversed(), marked, :forward).are_opposed
 }
 
 test "a mark that's the leader's byte isn't left paired with the other reading's trailer" {
   layout = Layout { ..marked, leader: 'A' }
   first = "AAAAxyk.A....AAAAAAAA".bytes.filter_map(read)
   second = "AAAAxyk.......A...AAA".bytes.filter_map(read)
-  aligned = pair_up(first, second, layout, false).rows
+  aligned = pair_up(first, second, layout, :forward).rows
   expect aligned.count(row => row.is_agreed()) == 4 + 3 + 1 + 4 + 3
 }

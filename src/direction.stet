@@ -10,12 +10,12 @@ import ./slots { Slot }
 // What says which end of the tape is its start.
 pub type Basis = checksums | given | assumed
 
-pub data Direction { is_first_reversed: Bool, are_opposed: Bool, basis: Basis }
+pub data Direction { first: Way, are_opposed: Bool, basis: Basis }
 
-pub fn Direction.is_reversed(self, reader: Reader) -> Bool {
+pub fn Direction.of(self, reader: Reader) -> Way {
   match reader {
-    :first => @is_first_reversed
-    :second => @is_first_reversed != @are_opposed
+    :first => @first
+    :second => @first.of_second(@are_opposed)
   }
 }
 
@@ -28,7 +28,7 @@ const direction_margin = 6
 // A direction that's given is followed, and no other is called given.
 pub spec fn is_as_given(direction: Direction, given: Way?) -> Bool {
   way = given else return direction.basis != :given
-  direction.basis == :given and direction.is_reversed(:first) == (way == :reversed)
+  direction.basis == :given and direction.of(:first) == way
 }
 
 // Looks for blocks in the given direction, or else in both, and returns the spans in the one that's
@@ -45,7 +45,7 @@ pub fn find_direction(
   claim result.0.are_opposed == are_opposed and covers(result.1, tape.size)
   claim every span in result.1 { has_near_rivals(span) }
   claim every span in result.1 {
-    if result.0.is_first_reversed {
+    if result.0.first == :reversed {
       hides_no_data(span, tape.reversed(), layout)
     } else {
       hides_no_data(span, tape, layout)
@@ -53,7 +53,7 @@ pub fn find_direction(
   }
 
   if given is some(way) {
-    direction = Direction { is_first_reversed: way == :reversed, are_opposed, basis: :given }
+    direction = Direction { first: way, are_opposed, basis: :given }
     found = match way {
       :forward => framing.find_blocks(tape, layout, limit)
       :reversed => framing.find_blocks(tape.reversed(), layout, limit)
@@ -64,7 +64,7 @@ pub fn find_direction(
 
   forward = framing.find_blocks(tape, layout, limit)
   if layout.reads_both_ways() {
-    return (Direction { is_first_reversed: false, are_opposed, basis: :assumed }, forward.spans)
+    return (Direction { first: :forward, are_opposed, basis: :assumed }, forward.spans)
   }
 
   // One of two opposed readings has to be reversed, but it takes good evidence to say that both
@@ -81,14 +81,13 @@ pub fn find_direction(
     (false, false) => false
   }
 
-  is_first_reversed = favors_backward and (are_opposed or not is_ambiguous)
-  direction = Direction {
-    is_first_reversed,
-    are_opposed,
-    basis: if lead.abs() >= direction_margin and not is_ambiguous { :checksums } else { :assumed },
+  is_shown = lead.abs() >= direction_margin and not is_ambiguous
+  basis: Basis = if is_shown { :checksums } else { :assumed }
+  if favors_backward and (are_opposed or not is_ambiguous) {
+    (Direction { first: :reversed, are_opposed, basis }, backward.spans)
+  } else {
+    (Direction { first: :forward, are_opposed, basis }, forward.spans)
   }
-
-  (direction, if is_first_reversed { backward.spans } else { forward.spans })
 }
 
 // Returns whether there's a block, and all that isn't filler is a block that can pass.

@@ -8,15 +8,15 @@ const plain = Layout { sizes: [20], checksum: :sum }
 
 test "either reading may be reversed, or both" {
   tape = punch(plain, 3)
-  (is_first_reversed, is_second_reversed) = (each(false, true), each(false, true))
+  (first_way, second_way) = (each(Way.all), each(Way.all))
   var first = with_flip(tape, 5), second = without(tape, 30)
-  if is_first_reversed { first.reverse() }
-  if is_second_reversed { second.reverse() }
+  if first_way == :reversed { first.reverse() }
+  if second_way == :reversed { second.reverse() }
 
   recovery = recover(first, second, plain, 4096)
   expect recovery.bytes() == tape and recovery.direction.basis == :checksums
-  expect recovery.direction.is_reversed(:first) == is_first_reversed
-  expect recovery.direction.is_reversed(:second) == is_second_reversed
+  expect recovery.direction.of(:first) == first_way
+  expect recovery.direction.of(:second) == second_way
 }
 
 test "if the checksums pass both ways, the first reading is assumed to run forward" {
@@ -24,8 +24,7 @@ test "if the checksums pass both ways, the first reading is assumed to run forwa
   tape = punch(layout, 3)
   recovery = recover(tape.reversed(), tape, layout, 4096)
   expect recovery.bytes() == tape.reversed()
-  expect recovery.direction
-    == Direction { is_first_reversed: false, are_opposed: true, basis: :assumed }
+  expect recovery.direction == Direction { first: :forward, are_opposed: true, basis: :assumed }
 }
 
 test "opposed readings aren't complete if their blocks also pass backward, cut a row further on" {
@@ -74,8 +73,7 @@ test "nor are they for a title, a block over the limit or a block that one reade
   (first, second) = each((titled, titled), (tape, with_flip(tape, 25)), (tape, copy tape[..60]))
   recovery = recover(first, second, layout, 1)
   expect recovery.bytes() == first and not recovery.is_resolved()
-  expect recovery.direction
-    == Direction { is_first_reversed: false, are_opposed: false, basis: :assumed }
+  expect recovery.direction == Direction { first: :forward, are_opposed: false, basis: :assumed }
 }
 
 test "two reversed readings are still turned around if only one of their blocks passes forward" {
@@ -103,7 +101,7 @@ test "a given direction puts the tape right, whichever way each reading ran" {
 
   recovery = recover(first, second, layout, 4096, given: first_way)
   expect recovery.bytes() == tape and recovery.is_complete()
-  expect recovery.direction.is_reversed(:second) == (second_way == :reversed)
+  expect recovery.direction.of(:second) == second_way
 }
 
 test "a given direction is followed against the checksums, and the blocks are judged in it" {

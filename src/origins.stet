@@ -22,10 +22,10 @@ pub type Part = filler | stray | block(number: Int, verdict: Verdict)
 pub data Origin { output: Place?, source: Source, part: Part, first: Place?, second: Place? }
 
 // These are all the file's bytes, each once and at its true offset, in the order of the tape.
-pub spec fn lists(places: [Place], file: [u8], is_reversed: Bool) -> Bool {
+pub spec fn lists(places: [Place], file: [u8], way: Way) -> Bool {
   opaque
   places.size == file.size and every at, place in places {
-    place.offset == (if is_reversed { file.size - 1 - at } else { at })
+    place.offset == (if way == :reversed { file.size - 1 - at } else { at })
       and place.byte == file[place.offset]
   }
 }
@@ -128,22 +128,16 @@ spec fn lies_on(origins: [Origin], tape: [Slot], direction: Direction) -> Bool {
   origins.size == tape.size and every at, origin in origins {
     (origin.source == :checked) == tape[at].is_checked
       and tape[at].choices.has(origin.output?.byte)
-      and is_place_of(origin.first, aligned, at, :first, direction.is_reversed(:first))
-      and is_place_of(origin.second, aligned, at, :second, direction.is_reversed(:second))
+      and is_place_of(origin.first, aligned, at, :first, direction.of(:first))
+      and is_place_of(origin.second, aligned, at, :second, direction.of(:second))
   }
 }
 
-spec fn is_place_of(
-  place: Place?,
-  aligned: [Row],
-  at: Int,
-  reader: Reader,
-  is_reversed: Bool,
-) -> Bool {
+spec fn is_place_of(place: Place?, aligned: [Row], at: Int, reader: Reader, way: Way) -> Bool {
   require 0 <= at < aligned.size
 
   found = place else return aligned[at].seen_by(reader) is none
-  has_offset(aligned, at, reader, found.offset, is_reversed)
+  has_offset(aligned, at, reader, found.offset, way)
 }
 
 pub spec fn accounts_for(
@@ -153,9 +147,9 @@ pub spec fn accounts_for(
   second: [u8],
   direction: Direction,
 ) -> Bool {
-  lists(origins.filter_map(origin => origin.output), output, false)
-    and lists(origins.filter_map(origin => origin.first), first, direction.is_reversed(:first))
-    and lists(origins.filter_map(origin => origin.second), second, direction.is_reversed(:second))
+  lists(origins.filter_map(origin => origin.output), output, :forward)
+    and lists(origins.filter_map(origin => origin.first), first, direction.of(:first))
+    and lists(origins.filter_map(origin => origin.second), second, direction.of(:second))
 }
 
 pub fn origins_of(recovered: Recovery) -> List<Origin> {
@@ -166,8 +160,8 @@ pub fn origins_of(recovered: Recovery) -> List<Origin> {
   claim accounts_for(
     result,
     recovered.pieces.flat_map(piece => piece.picks.filter_map(pick => pick)),
-    turned(reading(aligned_rows, :first), recovered.direction.is_reversed(:first)),
-    turned(reading(aligned_rows, :second), recovered.direction.is_reversed(:second)),
+    turned(reading(aligned_rows, :first), recovered.direction.of(:first)),
+    turned(reading(aligned_rows, :second), recovered.direction.of(:second)),
     recovered.direction,
   )
 
@@ -178,9 +172,9 @@ pub fn origins_of(recovered: Recovery) -> List<Origin> {
   proof pieces_line_up(settled)
 
   origins = joined(
-    places(picks, is_reversed: false),
-    places(aligned.map(row => row.first), direction.is_reversed(:first)),
-    places(aligned.map(row => row.second), direction.is_reversed(:second)),
+    places(picks, :forward),
+    places(aligned.map(row => row.first), direction.of(:first)),
+    places(aligned.map(row => row.second), direction.of(:second)),
     parts_of(settled),
     tape.map(slot => slot.is_checked),
   )
@@ -188,8 +182,8 @@ pub fn origins_of(recovered: Recovery) -> List<Origin> {
   proof columns_are_readings(aligned)
   proof picks_are_choices(settled)
   prove every at, origin in origins {
-    is_place_of(origin.first, aligned, at, :first, direction.is_reversed(:first))
-      and is_place_of(origin.second, aligned, at, :second, direction.is_reversed(:second))
+    is_place_of(origin.first, aligned, at, :first, direction.of(:first))
+      and is_place_of(origin.second, aligned, at, :second, direction.of(:second))
   } by {
     columns_count_rows(aligned, at)
   }
@@ -243,18 +237,14 @@ fn joined(
 }
 
 // Gives each byte its offset, which runs backward through a reading that was reversed.
-fn places(column: [u8?], is_reversed: Bool) -> List<Place?> {
+fn places(column: [u8?], way: Way) -> List<Place?> {
   claim result.size == column.size and every at, place in result { place?.byte == column[at] }
-  claim lists(
-    result.filter_map(place => place),
-    turned(column.filter_map(seen => seen), is_reversed),
-    is_reversed,
-  )
+  claim lists(result.filter_map(place => place), turned(column.filter_map(seen => seen), way), way)
 
   claim every at, place in result {
     if place is some(found) {
       found.offset
-        == if is_reversed {
+        == if way == :reversed {
           bytes_in(column) - 1 - bytes_in(column[..at])
         } else {
           bytes_in(column[..at])
@@ -270,12 +260,12 @@ fn places(column: [u8?], is_reversed: Bool) -> List<Place?> {
       == column[..at].filter_map(byte => byte).size
     invariant every index, place in found.filter_map(place => place) {
       place.byte == column[..at].filter_map(byte => byte)[index]
-        and place.offset == if is_reversed { size - 1 - index } else { index }
+        and place.offset == if way == :reversed { size - 1 - index } else { index }
     }
 
     invariant done == bytes_in(column[..at])
 
-    offset = if is_reversed { size - 1 - done } else { done }
+    offset = if way == :reversed { size - 1 - done } else { done }
     found.push(seen.map(byte => Place { offset, byte }))
     done += Int(seen is not none)
   }

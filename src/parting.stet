@@ -4,7 +4,7 @@ import ./answers { Answer }
 import ./blanks { Side, is_blank }
 import ./layout { Layout }
 import ./range { Range }
-import ./rows { Reader, Row, reading }
+import ./rows { Reader, Row, Way, reading }
 import ./specks { Mark }
 
 // Returns the rows with filler in place of the marks, so that nothing tries to line those up.
@@ -76,11 +76,8 @@ data Pin { first: Range, second: Range, rows: Range }
 
 type Sides { first: Side, second: Side }
 
-fn Sides.new(aligned: [Row], layout: Layout, is_reversed: Bool) -> Sides {
-  Sides {
-    first: Side(aligned, :first, layout, is_reversed),
-    second: Side(aligned, :second, layout, is_reversed),
-  }
+fn Sides.new(aligned: [Row], layout: Layout, way: Way) -> Sides {
+  Sides { first: Side(aligned, :first, layout, way), second: Side(aligned, :second, layout, way) }
 }
 
 fn Sides.pin(self, first: Range, second: Range) -> Pin? {
@@ -112,8 +109,8 @@ fn Sides.pinned(self, pins: [Pin], aligned: [Row]) -> List<Row> {
 
 // If a block ends in blank rows, the rest of a longer gap may have been put among them. A refused
 // mark there would be taken for a fault in that block, so this pairs the block row for row.
-pub fn clear_of_neighbors(aligned: [Row], layout: Layout, is_reversed: Bool) -> List<Row> {
-  sides = Sides(aligned, layout, is_reversed)
+pub fn clear_of_neighbors(aligned: [Row], layout: Layout, way: Way) -> List<Row> {
+  sides = Sides(aligned, layout, way)
   pins = sides.first.blocks.filter_map(ours => {
     tied = ours.start + try ours.of(sides.first.is_tied).find(true)
     theirs = try sides.second.block_at(sides.second.offset_at(sides.first.rows[tied]))
@@ -127,13 +124,8 @@ pub fn clear_of_neighbors(aligned: [Row], layout: Layout, is_reversed: Bool) -> 
 // A block that's partly in one reading may not be recovered, even if its mark is confirmed. So this
 // lines such a block up with the other reading's nearest refused one, for the sake of its blank
 // rows.
-pub fn beside_twins(
-  confirmed: Set<Mark>,
-  aligned: [Row],
-  layout: Layout,
-  is_reversed: Bool,
-) -> List<Row> {
-  sides = Sides(aligned, layout, is_reversed)
+pub fn beside_twins(confirmed: Set<Mark>, aligned: [Row], layout: Layout, way: Way) -> List<Row> {
+  sides = Sides(aligned, layout, way)
   ours = refused_blocks(:first, sides.first, aligned, confirmed)
   theirs = refused_blocks(:second, sides.second, aligned, confirmed)
   choices = ours.patchy.map(block => theirs.unconfirmed.filter_map(twin => sides.pin(block, twin)))

@@ -11,7 +11,7 @@ import ./layout { Layout }
 import ./pieces
 import ./range { Range }
 import ./slots { Pick, Slot, is_version }
-import ./tiling { Ways, are_spare }
+import ./tiling { Tilings, are_spare }
 
 // Moves the blocks to the latest places at which they have the fewest rows. Stray rows stay where
 // they are, and so does a block unless just one of its alternatives passes.
@@ -173,14 +173,15 @@ fn Stretch.place(self, edit placed: List<Span>, tape: [Slot], layout: Layout, li
   claim every span in placed { has_near_rivals(span) and hides_no_data(span, tape, layout) }
 
   // A rival that only recovers the same bytes, in more rows, casts no doubt on them.
-  ways = Ways(@bytes, @is_spare, layout)
+  tilings = Tilings(@bytes, @is_spare, layout)
   rivals = @rivals
     .filter(rival => {
-      not ways.is_loose(@tile_at(rival)) or judge(rival.of(tape), layout, limit).passing.size != 1
+      not tilings.is_loose(@tile_at(rival))
+        or judge(rival.of(tape), layout, limit).passing.size != 1
     })
     .sorted_by(rival => rival.middle())
 
-  blocks = ways.latest(@frames.keys())
+  blocks = tilings.latest(@frames.keys())
   var start = @start
   for index, block in blocks {
     invariant covers(placed, start) and start >= @start

@@ -64,9 +64,8 @@ pub fn recover(
 
   // The pieces hold every row of both readings, once and in order.
   claim if succeeds {
-    reading(rows_of(result.pieces), :first) == turned(first, result.direction.is_reversed(:first))
-      and reading(rows_of(result.pieces), :second)
-        == turned(second, result.direction.is_reversed(:second))
+    reading(rows_of(result.pieces), :first) == turned(first, result.direction.of(:first))
+      and reading(rows_of(result.pieces), :second) == turned(second, result.direction.of(:second))
   }
 
   claim if succeeds { is_as_given(result.direction, given) }
@@ -97,7 +96,7 @@ pub fn recover(
     are_applied(
       checked,
       slots_of(result.pieces),
-      result.direction.is_first_reversed,
+      result.direction.first,
       result.direction.are_opposed,
     )
   }
@@ -192,7 +191,7 @@ pub fn recover(
     }
   }
 
-  pairing = blanks.pair_up(first, second, layout, given.map(way => way == :reversed), checked)
+  pairing = blanks.pair_up(first, second, layout, given, checked)
   disagreements = slots.disagreements(pairing.rows, layout.holes)
   unreliable_holes = slots.unreliable_holes(disagreements)
   var tape = pairing.rows.map(row => Slot(row, unreliable_holes))
@@ -201,9 +200,9 @@ pub fn recover(
 
   (direction, found) = find_direction(tape, pairing.are_opposed, layout, limit, given)
   proof answers.reversal_keeps_answers(checked, tape, pairing.are_opposed)
-  if direction.is_first_reversed { tape.reverse() }
+  if direction.first == :reversed { tape.reverse() }
   prove tape.map(slot => slot.row)
-    == if direction.is_first_reversed { pairing.rows.reversed() } else { pairing.rows }
+    == if direction.first == :reversed { pairing.rows.reversed() } else { pairing.rows }
   proof reading_reversed(pairing.rows, :first)
   proof reading_reversed(pairing.rows, :second)
 
@@ -291,8 +290,8 @@ spec fn could_lie_elsewhere(
   }
 }
 
-pub spec fn turned(bytes: [u8], is_reversed: Bool) -> [u8] {
-  if is_reversed { bytes.reversed() } else { bytes }
+pub spec fn turned(bytes: [u8], way: Way) -> [u8] {
+  if way == :reversed { bytes.reversed() } else { bytes }
 }
 
 proof fn reading_reversed(aligned: [Row], reader: Reader) {

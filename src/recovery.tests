@@ -143,7 +143,7 @@ test "whatever the faults, agreed bytes are kept and every row is accounted for"
   for (reader, given) in [(Reader.first, first), (Reader.second, second)] {
     seen =
       recovery.pieces.flat_map(piece => piece.slots.filter_map(slot => slot.row.seen_by(reader)))
-    expect given == if recovery.direction.is_reversed(reader) { seen.reversed() } else { seen }
+    expect given == if recovery.direction.of(reader) == :reversed { seen.reversed() } else { seen }
   }
 
   for piece in recovery.pieces {

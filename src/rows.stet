@@ -2,8 +2,17 @@
 
 pub type Reader = first | second
 
-// Which way a reading ran.
+// Which way a reading, or any list of rows, runs along the tape.
 pub type Way = forward | reversed
+
+// Returns which way the second reading ran, if this is the first's.
+pub fn Way.of_second(self, are_opposed: Bool) -> Way {
+  if not are_opposed { return self }
+  match self {
+    :forward => :reversed
+    :reversed => :forward
+  }
+}
 
 pub data Row {
   first: u8?,  // This is none if the first reading has no such row.
@@ -30,15 +39,9 @@ pub fn reading(rows: [Row], reader: Reader) -> List<u8> {
 }
 
 // The row at `at` has the byte at this offset of the reader's own file.
-pub spec fn has_offset(
-  aligned: [Row],
-  at: Int,
-  reader: Reader,
-  offset: Int,
-  is_reversed: Bool,
-) -> Bool {
+pub spec fn has_offset(aligned: [Row], at: Int, reader: Reader, offset: Int, way: Way) -> Bool {
   if not (0 <= at < aligned.size) or aligned[at].seen_by(reader) is none { return false }
-  if is_reversed {
+  if way == :reversed {
     offset == rows_seen(aligned[at + 1..], reader)
   } else {
     offset == rows_seen(aligned[..at], reader)

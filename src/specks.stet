@@ -5,7 +5,7 @@
 import ./blanks { is_agreed_data, is_blank, sightings }
 import ./layout { Layout }
 import ./range { Range }
-import ./rows { Reader, Row, reading }
+import ./rows { Reader, Row, Way, reading }
 import ./slots { Slot }
 
 // How many rows the readings may differ by, in the distance between two blocks.
@@ -23,8 +23,8 @@ type Track {
   has_other_blocks: Bool,
 }
 
-// `directions` says whether the rows run backward, or has both answers.
-fn Track.new(aligned: [Row], reader: Reader, layout: Layout, directions: [Bool]) -> Track {
+// `ways` has each way that the rows may run.
+fn Track.new(aligned: [Row], reader: Reader, layout: Layout, ways: [Way]) -> Track {
   seen = reading(aligned, reader)
   var places = List<Int>(), place = 0
   for at, byte in seen {
@@ -33,7 +33,7 @@ fn Track.new(aligned: [Row], reader: Reader, layout: Layout, directions: [Bool])
   }
 
   var marks = Map<Int, List<Range>>(), has_other_blocks = false
-  for block in directions.flat_map(is_backward => sightings(seen, layout, is_backward)) {
+  for block in ways.flat_map(way => sightings(seen, layout, way)) {
     at = only_hole(block.of(seen), layout) else {
       has_other_blocks = true
       continue
@@ -81,8 +81,8 @@ fn Tracks.drift(self, from: Post, to: Post) -> Int {
   (in_first - in_second).abs()
 }
 
-fn Tracks.posts(self, paired: [Row], layout: Layout, directions: [Bool]) -> List<Post> {
-  in_blocks = directions.map(is_backward => rows_in_blocks(paired, layout, is_backward))
+fn Tracks.posts(self, paired: [Row], layout: Layout, ways: [Way]) -> List<Post> {
+  in_blocks = ways.map(way => rows_in_blocks(paired, layout, way))
   var posts = List<Post>(), i = 0, j = 0
   for at, row in paired {
     if row.is_agreed() {
@@ -100,11 +100,11 @@ fn Tracks.posts(self, paired: [Row], layout: Layout, directions: [Bool]) -> List
 }
 
 // Returns whether each row is near enough after a mark to be in a block, as a title isn't.
-fn rows_in_blocks(paired: [Row], layout: Layout, is_backward: Bool) -> List<Bool> {
+fn rows_in_blocks(paired: [Row], layout: Layout, way: Way) -> List<Bool> {
   longest = layout.sizes.max() else panic("a block has a size")
   var is_in_block = List.filled(paired.size, false), rows_left = 0
   for step in 0..paired.size {
-    at = if is_backward { paired.size - 1 - step } else { step }
+    at = if way == :reversed { paired.size - 1 - step } else { step }
     row = paired[at]
     if row.first == layout.mark[0] or row.second == layout.mark[0] { rows_left = longest }
     is_in_block[at] = rows_left > 0
@@ -116,18 +116,13 @@ fn rows_in_blocks(paired: [Row], layout: Layout, is_backward: Bool) -> List<Bool
 
 // Returns the marks that mustn't be paired, if any that are paired are out of place. Those that are
 // `refused` already aren't paired, and aren't returned.
-pub fn out_of_place(
-  paired: [Row],
-  layout: Layout,
-  directions: [Bool],
-  refused: Set<Mark>,
-) -> List<Mark> {
+pub fn out_of_place(paired: [Row], layout: Layout, ways: [Way], refused: Set<Mark>) -> List<Mark> {
   tracks = Tracks {
-    first: Track(paired, :first, layout, directions),
-    second: Track(paired, :second, layout, directions),
+    first: Track(paired, :first, layout, ways),
+    second: Track(paired, :second, layout, ways),
   }
 
-  posts = tracks.posts(paired, layout, directions)
+  posts = tracks.posts(paired, layout, ways)
   has_one_block =
     posts.size == 1 and not tracks.first.has_other_blocks and not tracks.second.has_other_blocks
   if has_one_block { return [] }

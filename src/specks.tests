@@ -4,7 +4,6 @@ import ./layout { Checksum, Layout }
 import ./parting
 import ./payload
 import ./recovery { Recovery, recover }
-import ./rows { Reader, Way }
 import ./slots
 import ./tapes { blank_rows, sealed, with_flip }
 

@@ -35,11 +35,11 @@ pub fn data_line(recovery: Recovery, size: Size) -> Text {
 }
 
 fn describe_direction(direction: Direction) -> Text {
-  found = match (direction.is_reversed(:first), direction.is_reversed(:second)) {
-    (false, false) => "neither reading is reversed"
-    (false, true) => "the second reading is reversed"
-    (true, false) => "the first reading is reversed"
-    (true, true) => "both readings are reversed"
+  found = match (direction.of(:first), direction.of(:second)) {
+    (:forward, :forward) => "neither reading is reversed"
+    (:forward, :reversed) => "the second reading is reversed"
+    (:reversed, :forward) => "the first reading is reversed"
+    (:reversed, :reversed) => "both readings are reversed"
   }
 
   match direction.basis {

@@ -34,7 +34,7 @@ test "a summary of a tape with several faults" {
 }
 
 test "an assumed direction is said to be so" {
-  direction = Direction { is_first_reversed: false, are_opposed: true, basis: :assumed }
+  direction = Direction { first: :forward, are_opposed: true, basis: :assumed }
   expect describe_direction(direction)
     == "the second reading is reversed (assumed: the checksums don't show which end is the start)"
 }
@@ -49,7 +49,7 @@ test "a tape that doesn't fit its description is said not to" {
 }
 
 test "each reversed reading is named" {
-  first_only = Direction { is_first_reversed: true, are_opposed: true, basis: :checksums }
+  first_only = Direction { first: :reversed, are_opposed: true, basis: :checksums }
   expect describe_direction(first_only) == "the first reading is reversed"
   expect describe_direction(Direction { ..first_only, are_opposed: false })
     == "both readings are reversed"

@@ -33,7 +33,7 @@ const no_way = 1 << 60
 
 // The lists of numbers have an item for each position, from before the first byte to after the
 // last.
-pub type Ways {
+pub type Tilings {
   bytes: [u8],
   pub readonly is_spare: [Bool],  // Whether each byte may be left over.
   ends: List<List<Int>>,          // The ends of the blocks that can start here, in order.
@@ -43,7 +43,7 @@ pub type Ways {
   claim @is_spare.size == @bytes.size
 
 // There has to be at least one way.
-pub fn Ways.new(bytes: [u8], is_spare: [Bool], layout: Layout) -> Ways {
+pub fn Tilings.new(bytes: [u8], is_spare: [Bool], layout: Layout) -> Tilings {
   require is_spare.size == bytes.size
 
   claim result.is_spare == is_spare
@@ -68,22 +68,22 @@ pub fn Ways.new(bytes: [u8], is_spare: [Bool], layout: Layout) -> Ways {
     for end in ends[start] { after[start] = min(after[start], end - start + after[end]) }
   }
 
-  Ways { bytes, is_spare, ends, before, after }
+  Tilings { bytes, is_spare, ends, before, after }
 }
 
 // Returns the fewest rows in blocks, of the ways that have this block.
-fn Ways.rows_with(self, block: Range) -> Int {
+fn Tilings.rows_with(self, block: Range) -> Int {
   @before[block.start] + block.size() + @after[block.end]
 }
 
 // Returns whether some way has this block, but no tight one does.
-pub fn Ways.is_loose(self, block: Range) -> Bool {
+pub fn Tilings.is_loose(self, block: Range) -> Bool {
   @ends[block.start].has(block.end) and @after[0] < @rows_with(block) < no_way
 }
 
 // Returns the blocks that start here in a tight way, from the shortest up. It leaves out any that
 // also passes as several shorter ones in the same rows, since nothing can choose between those.
-fn Ways.tight_from(self, start: Int) -> List<Range> {
+fn Tilings.tight_from(self, start: Int) -> List<Range> {
   claim every block in result { block.start == start }
 
   tight =
@@ -105,7 +105,7 @@ fn Ways.tight_from(self, start: Int) -> List<Range> {
 
 // Returns the tight way whose blocks are latest. One of the `present` blocks isn't cut up into
 // shorter ones in the same rows.
-pub fn Ways.latest(self, present: [Range]) -> List<Placement> {
+pub fn Tilings.latest(self, present: [Range]) -> List<Placement> {
   claim covers_data(result, @is_spare)
 
   var blocks = List<Placement>(), at = 0
@@ -127,7 +127,7 @@ pub fn Ways.latest(self, present: [Range]) -> List<Placement> {
 
 // A block is compared with the one that comes after as many rows of blocks in another tight way. So
 // a blank block that would only slide along with its neighbors has no other place.
-fn Ways.find_other_places(self, edit blocks: List<Placement>) {
+fn Tilings.find_other_places(self, edit blocks: List<Placement>) {
   claim blocks.size == (old blocks).size
   claim every index, block in blocks { block.tile == (old blocks)[index].tile }
 

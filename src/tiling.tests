@@ -11,7 +11,7 @@ fn placed(
     bytes[at] == 0 and (has_gaps or bytes[..at + 1].max() == 0 or bytes[at..].max() == 0)
   })
 
-  Ways(bytes, is_spare, Layout { sizes, checksum: :xor }).latest(present)
+  Tilings(bytes, is_spare, Layout { sizes, checksum: :xor }).latest(present)
 }
 
 fn latest_of(drawn: Str, sizes: List<Size>, present: [Range] = []) -> List<(Int, Int)> {

@@ -56,6 +56,6 @@ proof fn applied_answers_show(
   direction: Direction,
 ) {
   require lies_on(origins, tape, direction)
-  require are_applied(checked, tape, direction.is_first_reversed, direction.are_opposed)
+  require are_applied(checked, tape, direction.first, direction.are_opposed)
   claim shows_answers(origins, checked)
 }
