@@ -5,6 +5,7 @@
 // specks.stet says which of those pairs could as well be specks.
 import ./align { Anchor, Pairing, is_all_agreed }
 import ./answers { Answer }
+import ./filler { agreed_role, role_of }
 import ./layout { Layout }
 import ./parting
 import ./range { Range }
@@ -29,7 +30,7 @@ pub fn pair_up(
   if layout.mark.is_empty() or plain.rows.all(row => row.is_agreed()) { return plain }
   confirmed = parting.confirmed(checked, first, second, plain.are_opposed)
   paired = Pairing { ..plain, rows: pair_blocks(plain.rows, layout, given, confirmed) }
-  if paired.rows.any(row => is_agreed_data(row, layout)) { return paired }
+  if paired.rows.any(row => agreed_role(row, layout) == :data) { return paired }
 
   // With no data to line up, only the blocks show whether the readings run opposite ways.
   turned = if plain.are_opposed { copy second } else { second.reversed() }
@@ -109,11 +110,12 @@ fn blocks_with_data(aligned: [Row], layout: Layout) -> Int {
   Reader.all.sum(reader => {
     seen = reading(aligned, reader)
     sightings(seen, layout, :forward)
-      .count(block => block.of(seen).count(byte => not is_blank(byte, layout)) >= 2)
+      .count(block => block.of(seen).count(byte => role_of(byte, layout) != :blank) >= 2)
   })
 }
 
 // Takes each stretch from one row of agreed data to the next by itself, so that no data is moved.
+// A mark doesn't end a stretch, since a run of blank blocks may have been paired a whole block out.
 fn pair_between_data(aligned: [Row], layout: Layout, way: Way) -> List<Row> {
   claim reading(result, :first) == reading(aligned, :first)
   claim reading(result, :second) == reading(aligned, :second)
@@ -125,26 +127,12 @@ fn pair_between_data(aligned: [Row], layout: Layout, way: Way) -> List<Row> {
     invariant reading(paired, :second) == reading(aligned[..start], :second)
 
     later = aligned[start + 1..]
-    end = start + 1 + (later.find_where(row => is_agreed_data(row, layout)) else later.size)
+    end = start + 1 + (later.find_where(row => agreed_role(row, layout) == :data) else later.size)
     paired.append(pair_stretch(aligned[start..end], layout, way))
     start = end
   }
 
   paired
-}
-
-// A mark isn't data, since a run of blank blocks may have been paired a whole block out.
-pub fn is_agreed_data(row: Row, layout: Layout) -> Bool {
-  row.is_agreed()
-    and row.first is some(byte)
-    and not layout.is_filler(byte)
-    and not layout.mark.has(byte)
-}
-
-// A mark that's the leader's byte still stands out from the gaps.
-pub fn is_blank(byte: u8, layout: Layout) -> Bool {
-  layout.gap == byte
-    or (layout.leader == byte and (layout.gap is none or not layout.mark.has(byte)))
 }
 
 fn is_in_leader(stretch: [Row], at: Int, layout: Layout) -> Bool {
@@ -168,7 +156,7 @@ pub fn Side.new(stretch: [Row], reader: Reader, layout: Layout, way: Way) -> Sid
     side.seen.push(byte)
     side.rows.push(at)
     side.is_tied.push(
-      row.is_agreed() and not is_blank(byte, layout) and not is_in_leader(stretch, at, layout)
+      row.is_agreed() and role_of(byte, layout) != :blank and not is_in_leader(stretch, at, layout)
     )
   }
 
@@ -193,7 +181,7 @@ fn Side.matched_count(self, stretch: [Row]) -> Int {
 }
 
 fn Side.tie(edit self, block: Range, layout: Layout) {
-  for at in block.start..block.end { @is_tied[at] = not is_blank(@seen[at], layout) }
+  for at in block.start..block.end { @is_tied[at] = role_of(@seen[at], layout) != :blank }
 }
 
 fn Side.tied_offsets(self) -> List<Int> {
@@ -207,7 +195,7 @@ pub fn Side.block_at(self, offset: Int) -> Range? {
 
 // Returns the offset of the mark that comes before the next data, if that's how the stretch ends.
 fn Side.next_mark(self, layout: Layout, way: Way) -> Int? {
-  is_mark = @seen.map(byte => layout.mark.has(byte) and not is_blank(byte, layout))
+  is_mark = @seen.map(byte => layout.mark.has(byte) and role_of(byte, layout) != :blank)
   at = try if way == :reversed {
     is_mark.find(true)
   } else {
@@ -307,7 +295,7 @@ pub fn sightings(seen: [u8], layout: Layout, way: Way) -> List<Range> {
     size = sizes.first_where(size => {
       size <= rest.size
         and layout.accepts(rest[..size])
-        and not rest[..size].all(byte => is_blank(byte, layout))
+        and not rest[..size].all(byte => role_of(byte, layout) == :blank)
         and not rest[..size].all(byte => byte == layout.leader)
     })
 

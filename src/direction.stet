@@ -125,7 +125,7 @@ fn middles_of_blocks(tape: [Slot], spans: [Span], layout: Layout, limit: Int) ->
   spans.filter_map(span => {
     block = span.frame.of(tape)
     is_real = span.kind == :block
-      and block.count(slot => filler.pick_for(slot, layout) is none) >= 2
+      and block.count(slot => filler.choice_in(slot, layout) is none) >= 2
       and pieces.can_pass(block, layout, limit)
     if is_real { span.frame.middle() } else { none }
   })

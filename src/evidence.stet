@@ -3,8 +3,8 @@
 // A score is roughly the number of bits by which a block explains the rows better than junk would.
 // Scores only decide where the blocks lie. They never decide between a block's alternatives.
 import ./alternatives
-import ./blanks { is_blank }
-import ./filler { holds_data }
+import ./filler { role_of }
+import ./hidden { holds_data }
 import ./layout { Layout }
 import ./range { Range }
 import ./slots { Slot }
@@ -67,12 +67,11 @@ pub fn Scorer.new(slots: [Slot], layout: Layout, max_alternatives: Int) -> Score
     counts.possible += Int(not slot.is_absent())
     counts.real += Int(if slot.is_checked { not slot.is_absent() } else { not slot.row.is_repeat })
     counts.open += Int(slot.is_open())
-    is_punched =
-      not slot.is_absent() and not shows(slot, layout.leader) and not shows(slot, layout.gap)
+    is_punched = not slot.is_absent() and filler.choice_in(slot, layout) is none
     counts.punched += Int(is_punched)
     counts.surely_punched += Int(is_punched and not slot.is_open())
     counts.refused += Int(slot.is_open() and slot.row.refused_mark is not none)
-    counts.firm += Int(slot.choices is [some(byte)] and not is_blank(byte, layout))
+    counts.firm += Int(slot.choices is [some(byte)] and role_of(byte, layout) != :blank)
     before.push(counts)
   }
 
@@ -86,9 +85,6 @@ pub fn Scorer.new(slots: [Slot], layout: Layout, max_alternatives: Int) -> Score
     before,
   }
 }
-
-// Returns whether the tape has such a filler, and the row could be one of its rows.
-pub fn shows(slot: Slot, filler: u8?) -> Bool { filler is not none and slot.choices.has(filler) }
 
 // Scores the frames that begin at `start`. A quick look only takes the likeliest, and only tries
 // the alternatives of those that have few.

@@ -1,31 +1,16 @@
-import ./rows { Row }
+import ./tapes { slots_of }
 
-const blank_leader = Layout { sizes: [8], checksum: :sum, leader: 0, gap: 0xff }
+const marked = Layout { sizes: [8], checksum: :sum, mark: [0x80, 0x02, 0x00], leader: 0x80, gap: 0 }
 
-// One reader saw these bytes, and the other saw `other` in each of their rows.
-fn is_data(seen: [u8], other: u8? = 0) -> Bool {
-  holds_data(seen.map(byte => Slot(Row { first: byte, second: other }, 0)), blank_leader)
+test "a mark that's the leader's byte only stands out if the gaps have another" {
+  expect [u8(0x00), 0x80, 0x02, 0x41].map(byte => role_of(byte, marked))
+    == [:blank, :leader_or_mark, :mark, :data]
+  expect role_of(0x80, Layout { ..marked, gap: each<u8?>(none, 0x80) }) == :blank
+  expect role_of(0x80, Layout { ..marked, mark: [0x02] }) == :blank
 }
 
-test "specks and stuck holes aren't data" {
-  other: u8? = each(0, none)
-  expect not is_data([0, 0x01, 0x10, 0x80, 0], other)
-  expect not is_data([0x04, 0x04, 0x05, 0x04], other)
-  expect not is_data([0xff, 0xfb, 0xfb, 0xff], other)
-}
-
-test "a garbled row is data only if no reader saw filler there" {
-  expect not is_data([0, 0x07, 0]) and is_data([0, 0x07, 0], none)
-}
-
-test "two rows with three wrong holes between them are data, if they're within eight rows" {
-  expect is_data([0x03, 0, 0, 0, 0, 0, 0, 0, 0x10])
-  expect not is_data([0x03, 0, 0, 0, 0, 0, 0, 0, 0, 0x10])
-}
-
-test "a block with one punched row is a speck, unless the other reading has one too" {
-  layout = Layout { sizes: [3], checksum: :sum, mark: [2], skip: 1, leader: 0 }
-  (first, second) = ([u8(2), 0, 0, 0, 0], [u8(0), 0, 2, 0, 0])
-  span = List.filled_by(5, at => Slot(Row { first: first[at], second: second[at] }, 0))
-  expect hidden_blocks(span, layout).size == 2 and hidden_blocks(span[..4], layout).is_empty()
+test "a disputed row has no agreed role, but may still be filler" {
+  span = slots_of([(0, 0), (0x41, 0x41), (0x41, 0), (none, 0x80), (0, 0x80), (0x41, none)])
+  expect span.map(slot => agreed_role(slot.row, marked)) == [:blank, :data, none, none, none, none]
+  expect span.map(slot => choice_in(slot, marked)) == [0, none, 0, 0x80, 0x80, none]
 }

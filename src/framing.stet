@@ -3,7 +3,7 @@
 // Counting rows isn't enough, since a lone row may or may not be real, and both readers may have
 // lost the same stretch. So this takes the best-scoring path along the whole tape, in steps that
 // each cover a block, a row of filler or a stray row.
-import ./evidence { Scorer, shows }
+import ./evidence { Scorer }
 import ./layout { Layout }
 import ./range { Range }
 import ./slots { Slot }
@@ -186,8 +186,8 @@ pub fn between_leaders(tape: [Slot], layout: Layout) -> Range {
 // Returns none if the row can't be this filler. It can if no reader saw it so, provided that they
 // didn't agree, and the user didn't find another byte there.
 fn filler_score(slot: Slot, filler: u8?) -> Int? {
-  if shows(slot, filler) { return 0 }
   if filler is none { return none }
+  if slot.choices.has(filler) { return 0 }
 
   // An absent row is free in a block too. A repeat of data stays with the block that it came from.
   if slot.is_absent() {

@@ -64,9 +64,6 @@ pub fn Layout.checksum_bits(self) -> Int { @checksum.rows * @holes }
 // Returns whether a row of this tape has enough holes to hold the byte.
 pub fn Layout.can_punch(self, byte: u8) -> Bool { byte < (1 << @holes) }
 
-// Returns whether the byte is the leader's or the gap's.
-pub fn Layout.is_filler(self, byte: u8) -> Bool { @leader == byte or @gap == byte }
-
 fn total(bytes: [u8]) -> Int { bytes.sum(byte => Int(byte)) }
 
 fn parity(bytes: [u8]) -> u8 {

@@ -1,7 +1,8 @@
 // Keeps refused marks apart in the alignment, and out of the way of the blocks around them.
 import ./align { Anchor }
 import ./answers { Answer }
-import ./blanks { Side, is_blank }
+import ./blanks { Side }
+import ./filler { agreed_role }
 import ./layout { Layout }
 import ./range { Range }
 import ./rows { Reader, Row, Way, reading }
@@ -132,7 +133,9 @@ pub fn beside_twins(confirmed: Set<Mark>, aligned: [Row], layout: Layout, way: W
     + theirs.patchy.map(block => ours.unconfirmed.filter_map(twin => sides.pin(twin, block)))
   pins = choices.filter_map(possible => {
     possible
-      .filter(pin => not pin.rows.of(aligned).any(row => is_agreed_punch(row, layout)))
+      .filter(
+        pin => pin.rows.of(aligned).all(row => agreed_role(row, layout) is none | some(:blank))
+      )
       .min_by(pin => pin.rows.size())
   })
 
@@ -155,8 +158,4 @@ fn refused_blocks(reader: Reader, side: Side, aligned: [Row], confirmed: Set<Mar
   }
 
   found
-}
-
-fn is_agreed_punch(row: Row, layout: Layout) -> Bool {
-  row.is_agreed() and row.first is some(byte) and not is_blank(byte, layout)
 }

@@ -1,7 +1,10 @@
 // Decides what to write for each span of the tape, and how sure that is.
 import ./alternatives { Finding, Verdict, is_disputed, is_sound, judge, passes, try_all }
 import ./counting { count_of_alternatives, count_within }
-import ./filler { HiddenBlock, hides_a_block, omits_lone_specks }
+import ./filler
+import ./hidden {
+  HiddenBlock, hidden_blocks, hidden_byte, hides_a_block, holds_data, omits_lone_specks,
+}
 import ./framing { Span, overlaps }
 import ./habits { Habits }
 import ./layout { Layout }
@@ -54,7 +57,7 @@ pub fn examine(tape: [Slot], span: Span, layout: Layout, limit: Int, unreliable:
   claim (result is :block(_)) == (span.kind == :block)
   claim (result is :filler)
     == (span.kind == :filler
-      and not filler.holds_data(span.frame.of(tape), layout)
+      and not holds_data(span.frame.of(tape), layout)
       and not hides_a_block(span.frame.of(tape), layout))
   claim if result is :block(finding) { is_sound(finding, span.frame.of(tape), layout, limit) }
 
@@ -73,9 +76,9 @@ pub fn examine(tape: [Slot], span: Span, layout: Layout, limit: Int, unreliable:
   covered = span.frame.of(tape)
   if span.kind == :stray { return :stray([]) }
   if span.kind == :filler {
-    hidden = filler.hidden_blocks(covered, layout)
-    if hidden.is_empty() and not filler.holds_data(covered, layout) { return :filler }
-    return :stray(hidden)
+    blocks = hidden_blocks(covered, layout)
+    if blocks.is_empty() and not holds_data(covered, layout) { return :filler }
+    return :stray(blocks)
   }
 
   var finding = judge(covered, layout, limit)
@@ -169,7 +172,7 @@ pub fn settle(span: [Slot], status: Status, habits: Habits, layout: Layout) -> P
 
   picks = match status {
     :filler => span.map(slot => filler_pick(slot, habits, layout))
-    :stray(hidden) => with_blocks(stray_picks(span, habits, layout), span, hidden)
+    :stray(blocks) => with_blocks(stray_picks(span, habits, layout), span, blocks)
     :block(finding) => habits.likeliest_version(span, finding.passing)
       else habits.likeliest_version(span, passing_readings(span, layout))
       else likeliest_picks(span, habits)
@@ -180,7 +183,7 @@ pub fn settle(span: [Slot], status: Status, habits: Habits, layout: Layout) -> P
 
 // A loader could take a speck for the start of a block, so one reader's word isn't enough for it.
 pub fn filler_pick(slot: Slot, habits: Habits, layout: Layout) -> Pick {
-  if filler.pick_for(slot, layout) is some(byte) { return byte }
+  if filler.choice_in(slot, layout) is some(byte) { return byte }
   if slot.is_optional() { none } else { habits.likeliest_pick(slot) }
 }
 
@@ -190,15 +193,16 @@ fn likeliest_picks(span: [Slot], habits: Habits) -> List<Pick> {
 
 // If the readers agree on nothing but filler, then any data is where one of them saw filler.
 fn stray_picks(span: [Slot], habits: Habits, layout: Layout) -> List<Pick> {
-  has_agreed_data = span.any(slot => slot.row.is_agreed() and filler.pick_for(slot, layout) is none)
+  has_agreed_data =
+    span.any(slot => slot.row.is_agreed() and filler.choice_in(slot, layout) is none)
   if has_agreed_data { return likeliest_picks(span, habits) }
-  span.map(slot => filler.hidden_byte(slot, layout) else habits.likeliest_pick(slot))
+  span.map(slot => hidden_byte(slot, layout) else habits.likeliest_pick(slot))
 }
 
 // Each block is written just as its reader saw it, whatever the other dropped or added there,
 // apart from its checked rows. If two overlap, the one that's listed first wins.
-fn with_blocks(take picks: List<Pick>, span: [Slot], hidden: [HiddenBlock]) -> List<Pick> {
-  for block in reverse hidden {
+fn with_blocks(take picks: List<Pick>, span: [Slot], blocks: [HiddenBlock]) -> List<Pick> {
+  for block in reverse blocks {
     for at in block.rows.start..block.rows.end { picks[at] = span[at].corrected(block.reader) }
   }
 

@@ -63,9 +63,9 @@ test "no guess replaces an answer, in any kind of piece" {
   answer: Pick = each(7, none)
   var span = slots_of([(1, 0), (2, none), (3, 0)])
   span[1] = Slot.checked(span[1].row, answer)
-  hidden = HiddenBlock { reader: :first, rows: Range { start: 0, end: 3 } }
+  block = HiddenBlock { reader: :first, rows: Range { start: 0, end: 3 } }
   over_limit = Status.block(Finding { verdict: :too_many })
-  status = each(Status.filler, :stray([]), :stray([hidden]), over_limit)
+  status = each(Status.filler, :stray([]), :stray([block]), over_limit)
   expect settle(span, status, Habits(), three_rows).picks[1] == answer
 }
 

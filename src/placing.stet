@@ -152,7 +152,7 @@ fn Stretch.add(
       @is_spare.push(
         span.kind == :filler or byte == layout.gap or (is_at_an_end and byte == layout.leader)
       )
-    } else if span.kind == :block and filler.pick_for(tape[row], layout) is none {
+    } else if span.kind == :block and filler.choice_in(tape[row], layout) is none {
       @omitted.add(row)
     }
   }

@@ -5,7 +5,7 @@ import ./answers { Answer, are_applied }
 import ./blanks
 import ./counting { count_of_alternatives }
 import ./direction { Direction, find_direction, is_as_given }
-import ./filler { hides_a_block, omits_lone_specks }
+import ./hidden { hides_a_block, omits_lone_specks }
 import ./framing {
   Span, covers, end_of, has_near_rivals, hides_no_data, is_rival, may_be_filler, overlaps,
 }

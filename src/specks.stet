@@ -2,7 +2,8 @@
 //
 // Such a block is just a mark and some filler. All that shows it to be real is that both readings
 // put it at about the same distance from a block beside it.
-import ./blanks { is_agreed_data, is_blank, sightings }
+import ./blanks { sightings }
+import ./filler { agreed_role, role_of }
 import ./layout { Layout }
 import ./range { Range }
 import ./rows { Reader, Row, Way, reading }
@@ -28,7 +29,7 @@ fn Track.new(aligned: [Row], reader: Reader, layout: Layout, ways: [Way]) -> Tra
   seen = reading(aligned, reader)
   var places = List<Int>(), place = 0
   for at, byte in seen {
-    place += Int(layout.is_filler(byte) or seen.get(at - 1) != byte)
+    place += Int(role_of(byte, layout).may_be_filler or seen.get(at - 1) != byte)
     places.push(place)
   }
 
@@ -54,8 +55,8 @@ fn Track.new(aligned: [Row], reader: Reader, layout: Layout, ways: [Way]) -> Tra
 
 // Returns the row that has the block's one hole, if it's blank but for that.
 fn only_hole(block: [u8], layout: Layout) -> Int? {
-  at = try block.find_where(byte => not is_blank(byte, layout))
-  is_alone = block[at + 1..].all(byte => is_blank(byte, layout))
+  at = try block.find_where(byte => role_of(byte, layout) != :blank)
+  is_alone = block[at + 1..].all(byte => role_of(byte, layout) == :blank)
   if is_alone and block.any(byte => (byte ^ block[at]).count_ones() == 1) { at } else { none }
 }
 
@@ -88,7 +89,8 @@ fn Tracks.posts(self, paired: [Row], layout: Layout, ways: [Way]) -> List<Post> 
     if row.is_agreed() {
       could_be_specks =
         @first.could_be_speck(i, @second, j, layout) or @second.could_be_speck(j, @first, i, layout)
-      is_data = not layout.is_filler(@first.seen[i]) and in_blocks.any(rows => rows[at])
+      is_data =
+        not role_of(@first.seen[i], layout).may_be_filler and in_blocks.any(rows => rows[at])
       if could_be_specks or is_data { posts.push(Post { first: i, second: j, could_be_specks }) }
     }
 
@@ -215,7 +217,7 @@ pub fn doubted_rows(tape: [Slot], layout: Layout) -> List<Bool> {
   var is_doubted = List<Bool>(), readers = List<Reader?>()
   for at, slot in tape {
     readers.push(if slot.is_open() { slot.row.refused_mark } else { none })
-    if at == tape.size - 1 or is_agreed_data(slot.row, layout) {
+    if at == tape.size - 1 or agreed_role(slot.row, layout) == :data {
       has_both = Reader.all.all(reader => readers.has(reader))
       is_doubted += readers.map(reader => has_both and reader is not none)
       readers.clear()
