@@ -10,6 +10,7 @@ import ./layout { Layout }
 import ./parting
 import ./range { Range }
 import ./rows { Reader, Row, Way, reading }
+import ./sightings { distinct_blocks }
 import ./specks { Mark }
 
 // Aligns the readings, and then lines up the blocks that both have whole. `given` is the way
@@ -109,7 +110,7 @@ fn possible_ways(aligned: [Row], layout: Layout, given: Way?) -> List<Way> {
 fn blocks_with_data(aligned: [Row], layout: Layout) -> Int {
   Reader.all.sum(reader => {
     seen = reading(aligned, reader)
-    sightings(seen, layout, :forward)
+    distinct_blocks(seen, layout, :forward)
       .count(block => block.of(seen).count(byte => role_of(byte, layout) != :blank) >= 2)
   })
 }
@@ -160,7 +161,7 @@ pub fn Side.new(stretch: [Row], reader: Reader, layout: Layout, way: Way) -> Sid
     )
   }
 
-  side.blocks = sightings(side.seen, layout, way)
+  side.blocks = distinct_blocks(side.seen, layout, way)
   side
 }
 
@@ -282,29 +283,4 @@ fn anchors(first: Side, second: Side) -> List<Anchor> {
   }
 
   found
-}
-
-// Returns the blocks that have a punched row, in the reading's order. None overlaps another, and
-// each is as short as it can be.
-pub fn sightings(seen: [u8], layout: Layout, way: Way) -> List<Range> {
-  tape = if way == :reversed { seen.reversed() } else { copy seen }
-  sizes = layout.sizes.sorted()
-  var found = List<Range>(), start = 0
-  while start < tape.size {
-    rest = tape[start..]
-    size = sizes.first_where(size => {
-      size <= rest.size
-        and layout.accepts(rest[..size])
-        and not rest[..size].all(byte => role_of(byte, layout) == :blank)
-        and not rest[..size].all(byte => byte == layout.leader)
-    })
-
-    if size is some(rows) { found.push(Range { start, end: start + rows }) }
-    start += size else 1
-  }
-
-  if way == :forward { return found }
-  found.reversed().map(block => {
-    Range { start: seen.size - block.end, end: seen.size - block.start }
-  })
 }

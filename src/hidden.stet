@@ -5,6 +5,7 @@ import ./filler { role_of }
 import ./layout { Layout }
 import ./range { Range }
 import ./rows { Reader }
+import ./sightings
 import ./slots { Pick, Slot, kept }
 
 // A speck or a stuck hole is wrong at one hole, and two may coincide. Data soon uses more.
@@ -35,34 +36,42 @@ pub fn holds_data(span: [Slot], layout: Layout) -> Bool {
   false
 }
 
+// How many of the readings have a block in some filler. That decides how many of a block's rows
+// have to differ from filler, since one reader's word for a single punched row could be a speck.
+table Support   | min_punched: Int {
+  one_reading   | 2
+  both_readings | 1
+}
+
 // The tape has a mark, and one reading of these rows has a whole block in it. If that's blank but
 // for one row, it could be a speck, so the other reading has to have a block too, and the answers
 // have to leave both.
 pub spec fn hides_a_block(span: [Slot], layout: Layout) -> Bool {
   not layout.mark.is_empty()
-    and (saw_block(:first, span, layout, 2)
-      or saw_block(:second, span, layout, 2)
-      or (keeps_block(:first, span, layout, 1) and keeps_block(:second, span, layout, 1)))
+    and (saw_block(:first, span, layout, :one_reading)
+      or saw_block(:second, span, layout, :one_reading)
+      or (keeps_block(:first, span, layout, :both_readings)
+        and keeps_block(:second, span, layout, :both_readings)))
 }
 
 // The reading has a block, either as it stands or with the answers put in.
-spec fn saw_block(reader: Reader, span: [Slot], layout: Layout, min_punched: Int) -> Bool {
-  has_block(span.filter_map(slot => slot.row.seen_by(reader)), layout, min_punched)
-    or keeps_block(reader, span, layout, min_punched)
+spec fn saw_block(reader: Reader, span: [Slot], layout: Layout, support: Support) -> Bool {
+  has_block(span.filter_map(slot => slot.row.seen_by(reader)), layout, support)
+    or keeps_block(reader, span, layout, support)
 }
 
 // The reading has a block with the answers put in.
-spec fn keeps_block(reader: Reader, span: [Slot], layout: Layout, min_punched: Int) -> Bool {
-  has_block(span.filter_map(slot => slot.corrected(reader)), layout, min_punched)
+spec fn keeps_block(reader: Reader, span: [Slot], layout: Layout, support: Support) -> Bool {
+  has_block(span.filter_map(slot => slot.corrected(reader)), layout, support)
 }
 
-// Some stretch passes, and has at least `min_punched` rows that aren't filler.
-spec fn has_block(seen: [u8], layout: Layout, min_punched: Int) -> Bool {
+// Some stretch passes, and has two rows that aren't filler, or one if both readings have a block.
+spec fn has_block(seen: [u8], layout: Layout, support: Support) -> Bool {
   any start in 0..seen.size {
     any end in start..=seen.size {
       layout.accepts(seen[start..end])
         and seen[start..end].count(byte => byte != layout.leader and byte != layout.gap)
-          >= min_punched
+          >= if support == :both_readings { 1 } else { 2 }
     }
   }
 }
@@ -76,25 +85,25 @@ pub fn hidden_blocks(span: [Slot], layout: Layout) -> List<HiddenBlock> {
 
   // Without a mark, any two specks that cancel out would pass.
   if layout.mark.is_empty() { return [] }
-  has_twins = Reader.all.all(reader => not blocks_kept_by(reader, span, layout, 1).is_empty())
-  min_punched = if has_twins { 1 } else { 2 }
-  blocks_seen_by(:first, span, layout, min_punched)
-    + blocks_seen_by(:second, span, layout, min_punched)
+  has_twins =
+    Reader.all.all(reader => not blocks_kept_by(reader, span, layout, :both_readings).is_empty())
+  support: Support = if has_twins { :both_readings } else { :one_reading }
+  blocks_seen_by(:first, span, layout, support) + blocks_seen_by(:second, span, layout, support)
 }
 
 fn blocks_seen_by(
   reader: Reader,
   span: [Slot],
   layout: Layout,
-  min_punched: Int,
+  support: Support,
 ) -> List<HiddenBlock> {
-  claim result.is_empty() == not saw_block(reader, span, layout, min_punched)
+  claim result.is_empty() == not saw_block(reader, span, layout, support)
 
   as_seen = span.map(slot => slot.row.seen_by(reader))
   prove kept(as_seen) == span.filter_map(slot => slot.row.seen_by(reader))
-  corrected = blocks_kept_by(reader, span, layout, min_punched)
+  corrected = blocks_kept_by(reader, span, layout, support)
   if span.any(slot => slot.is_checked) {
-    blocks_in_rows(reader, as_seen, layout, min_punched) + corrected
+    blocks_in_rows(reader, as_seen, layout, support) + corrected
   } else {
     corrected
   }
@@ -104,61 +113,40 @@ fn blocks_kept_by(
   reader: Reader,
   span: [Slot],
   layout: Layout,
-  min_punched: Int,
+  support: Support,
 ) -> List<HiddenBlock> {
-  claim result.is_empty() == not keeps_block(reader, span, layout, min_punched)
+  claim result.is_empty() == not keeps_block(reader, span, layout, support)
 
   corrected = span.map(slot => slot.corrected(reader))
   prove kept(corrected) == span.filter_map(slot => slot.corrected(reader))
-  blocks_in_rows(reader, corrected, layout, min_punched)
+  blocks_in_rows(reader, corrected, layout, support)
 }
 
 fn blocks_in_rows(
   reader: Reader,
   picks: [Pick],
   layout: Layout,
-  min_punched: Int,
+  support: Support,
 ) -> List<HiddenBlock> {
-  claim result.is_empty() == not has_block(kept(picks), layout, min_punched)
+  claim result.is_empty() == not has_block(kept(picks), layout, support)
 
   var places = List<Int>()
   for at, pick in picks {
     if pick is not none { places.push(at) }
   }
 
-  blocks_in(kept(picks), layout, min_punched).map(block => {
-    HiddenBlock {
-      reader,
-      rows: Range { start: places[block.start], end: places[block.end - 1] + 1 },
-    }
+  punched_blocks(kept(picks), layout, support).map(block => {
+    rows = Range { start: places[block.start], end: places[block.end - 1] + 1 }
+    HiddenBlock { reader, rows }
   })
 }
 
-fn blocks_in(seen: [u8], layout: Layout, min_punched: Int) -> List<Range> {
-  claim result.is_empty() == not has_block(seen, layout, min_punched)
+fn punched_blocks(seen: [u8], layout: Layout, support: Support) -> List<Range> {
+  claim result.is_empty() == not has_block(seen, layout, support)
 
-  var found = List<Range>()
-  for start in 0..seen.size {
-    invariant if not found.is_empty() { has_block(seen, layout, min_punched) }
-    invariant if found.is_empty() {
-      every earlier in 0..start {
-        every end in earlier..=seen.size { not is_block(seen[earlier..end], layout, min_punched) }
-      }
-    }
-
-    sizes = layout.sizes.filter(size => {
-      size <= seen.size - start and is_block(seen[start..start + size], layout, min_punched)
-    })
-
-    found.append(sizes.map(size => Range { start, end: start + size }))
-  }
-
-  found
-}
-
-fn is_block(bytes: [u8], layout: Layout, min_punched: Int) -> Bool {
-  layout.accepts(bytes)
-    and bytes.count(byte => not role_of(byte, layout).may_be_filler) >= min_punched
+  sightings.all_blocks(seen, layout).filter(block => {
+    block.of(seen).count(byte => not role_of(byte, layout).may_be_filler) >= support.min_punched
+  })
 }
 
 // An unchecked row that only one reader saw is kept if it's the leader's or the gap's byte, and

@@ -2,11 +2,11 @@
 //
 // Such a block is just a mark and some filler. All that shows it to be real is that both readings
 // put it at about the same distance from a block beside it.
-import ./blanks { sightings }
 import ./filler { agreed_role, role_of }
 import ./layout { Layout }
 import ./range { Range }
 import ./rows { Reader, Row, Way, reading }
+import ./sightings { distinct_blocks }
 import ./slots { Slot }
 
 // How many rows the readings may differ by, in the distance between two blocks.
@@ -34,7 +34,7 @@ fn Track.new(aligned: [Row], reader: Reader, layout: Layout, ways: [Way]) -> Tra
   }
 
   var marks = Map<Int, List<Range>>(), has_other_blocks = false
-  for block in ways.flat_map(way => sightings(seen, layout, way)) {
+  for block in ways.flat_map(way => distinct_blocks(seen, layout, way)) {
     at = only_hole(block.of(seen), layout) else {
       has_other_blocks = true
       continue
