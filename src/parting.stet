@@ -1,11 +1,11 @@
 // Keeps refused marks apart in the alignment, and out of the way of the blocks around them.
 import ./align { Anchor }
 import ./answers { Answer }
-import ./blanks { Side }
 import ./filler { agreed_role }
 import ./layout { Layout }
 import ./range { Range }
 import ./rows { Reader, Row, Way, reading }
+import ./sides { Side, Sides }
 import ./specks { Mark }
 
 // Returns the rows with filler in place of the marks, so that nothing tries to line those up.
@@ -75,28 +75,22 @@ pub fn confirmed(checked: [Answer], first: [u8], second: [u8], are_opposed: Bool
 // A block in each reading, with the same bytes, and the aligned rows that take in both.
 data Pin { first: Range, second: Range, rows: Range }
 
-type Sides { first: Side, second: Side }
-
-fn Sides.new(aligned: [Row], layout: Layout, way: Way) -> Sides {
-  Sides { first: Side(aligned, :first, layout, way), second: Side(aligned, :second, layout, way) }
-}
-
-fn Sides.pin(self, first: Range, second: Range) -> Pin? {
-  if @first.bytes(first) != @second.bytes(second) { return none }
-  start = min(@first.rows[first.start], @second.rows[second.start])
-  end = max(@first.rows[first.end - 1], @second.rows[second.end - 1]) + 1
+fn pin_of(sides: Sides, first: Range, second: Range) -> Pin? {
+  if sides.first.bytes(first) != sides.second.bytes(second) { return none }
+  start = min(sides.first.rows[first.start], sides.second.rows[second.start])
+  end = max(sides.first.rows[first.end - 1], sides.second.rows[second.end - 1]) + 1
   Pin { first, second, rows: Range { start, end } }
 }
 
 // Pairs each pin's blocks row for row, unless it overlaps an earlier one.
-fn Sides.pinned(self, pins: [Pin], aligned: [Row]) -> List<Row> {
+fn pinned(sides: Sides, pins: [Pin], aligned: [Row]) -> List<Row> {
   var shape = List<Row>(), done = 0
   for pin in pins.sorted_by(each => each.rows.start) {
     if pin.rows.start < done { continue }
     around = pin.rows.of(aligned)
     anchor = Anchor {
-      first: pin.first.start - @first.offset_at(pin.rows.start),
-      second: pin.second.start - @second.offset_at(pin.rows.start),
+      first: pin.first.start - sides.first.offset_at(pin.rows.start),
+      second: pin.second.start - sides.second.offset_at(pin.rows.start),
       rows: pin.first.size(),
     }
 
@@ -115,11 +109,11 @@ pub fn clear_of_neighbors(aligned: [Row], layout: Layout, way: Way) -> List<Row>
   pins = sides.first.blocks.filter_map(ours => {
     tied = ours.start + try ours.of(sides.first.is_tied).find(true)
     theirs = try sides.second.block_at(sides.second.offset_at(sides.first.rows[tied]))
-    sides.pin(ours, theirs)
+    pin_of(sides, ours, theirs)
   })
 
   crowded = pins.filter(pin => pin.rows.of(aligned).any(row => row.refused_mark is not none))
-  sides.pinned(crowded, aligned)
+  pinned(sides, crowded, aligned)
 }
 
 // A block that's partly in one reading may not be recovered, even if its mark is confirmed. So this
@@ -129,8 +123,9 @@ pub fn beside_twins(confirmed: Set<Mark>, aligned: [Row], layout: Layout, way: W
   sides = Sides(aligned, layout, way)
   ours = refused_blocks(:first, sides.first, aligned, confirmed)
   theirs = refused_blocks(:second, sides.second, aligned, confirmed)
-  choices = ours.patchy.map(block => theirs.unconfirmed.filter_map(twin => sides.pin(block, twin)))
-    + theirs.patchy.map(block => ours.unconfirmed.filter_map(twin => sides.pin(twin, block)))
+  choices = ours.patchy.map(
+    block => theirs.unconfirmed.filter_map(twin => pin_of(sides, block, twin))
+  ) + theirs.patchy.map(block => ours.unconfirmed.filter_map(twin => pin_of(sides, twin, block)))
   pins = choices.filter_map(possible => {
     possible
       .filter(
@@ -139,7 +134,7 @@ pub fn beside_twins(confirmed: Set<Mark>, aligned: [Row], layout: Layout, way: W
       .min_by(pin => pin.rows.size())
   })
 
-  sides.pinned(pins, aligned)
+  pinned(sides, pins, aligned)
 }
 
 // A patchy block's mark is confirmed, and it has rows that are in only one reading.
