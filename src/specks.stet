@@ -15,42 +15,54 @@ const max_drift = 8
 // The one punched row of a block, in one reading. Its offset is in the order of the aligned rows.
 pub data Mark { reader: Reader, offset: Int }
 
-// One reader's side of the tape.
-type Track {
-  reader: Reader,
-  seen: List<u8>,
-  places: List<Int>,             // How far along each byte is. A stall on data takes it no further.
-  marks: Map<Int, List<Range>>,  // Each one-hole block, by its mark's offset.
+// A punched row of a block that both readings have, by its offset in each.
+data Post { first: Int, second: Int, could_be_specks: Bool = false }
+
+// What the distance test needs to know of the tape. The arrays have an item for each reader.
+type Survey {
+  readings: [List<u8>; 2],
+  places: [List<Int>; 2],         // How far along the tape each byte is.
+  marks: Map<Mark, List<Range>>,  // The one-hole blocks that have each mark.
   has_other_blocks: Bool,
 }
 
 // `ways` has each way that the rows may run.
-fn Track.new(aligned: [Row], reader: Reader, layout: Layout, ways: [Way]) -> Track {
-  seen = reading(aligned, reader)
+fn Survey.new(aligned: [Row], layout: Layout, ways: [Way]) -> Survey {
+  readings = [reading(aligned, :first), reading(aligned, :second)]
+  var marks = Map<Mark, List<Range>>(), has_other_blocks = false
+  for reader in Reader.all {
+    seen = readings[Int(reader)]
+    for block in ways.flat_map(way => distinct_blocks(seen, layout, way)) {
+      at = only_hole(block.of(seen), layout) else {
+        has_other_blocks = true
+        continue
+      }
+
+      offset = block.start + at
+      if is_end_of_leader(seen, offset, layout) { continue }
+      marks.get_or_insert(Mark { reader, offset }, []).push(block)
+    }
+  }
+
+  places = [places_of(readings[0], layout), places_of(readings[1], layout)]
+  Survey { readings, places, marks, has_other_blocks }
+}
+
+// A stall on data takes the reader no further along the tape.
+fn places_of(seen: [u8], layout: Layout) -> List<Int> {
   var places = List<Int>(), place = 0
   for at, byte in seen {
-    place += Int(role_of(byte, layout).may_be_filler or seen.get(at - 1) != byte)
+    place += Int(seen.get(at - 1) != byte or role_of(byte, layout).may_be_filler)
     places.push(place)
   }
 
-  var marks = Map<Int, List<Range>>(), has_other_blocks = false
-  for block in ways.flat_map(way => distinct_blocks(seen, layout, way)) {
-    at = only_hole(block.of(seen), layout) else {
-      has_other_blocks = true
-      continue
-    }
+  places
+}
 
-    // The end of a leader passes as a block too, if the mark is its byte.
-    offset = block.start + at
-    if seen[offset] == layout.leader
-        and (seen.get(offset - 1) == layout.leader or seen.get(offset + 1) == layout.leader) {
-      continue
-    }
-
-    marks.get_or_insert(offset, []).push(block)
-  }
-
-  Track { reader, seen, places, marks, has_other_blocks }
+// That passes as a block too, if the mark is the leader's byte.
+fn is_end_of_leader(seen: [u8], at: Int, layout: Layout) -> Bool {
+  seen[at] == layout.leader
+    and (seen.get(at - 1) == layout.leader or seen.get(at + 1) == layout.leader)
 }
 
 // Returns the row that has the block's one hole, if it's blank but for that.
@@ -60,37 +72,35 @@ fn only_hole(block: [u8], layout: Layout) -> Int? {
   if is_alone and block.any(byte => (byte ^ block[at]).count_ones() == 1) { at } else { none }
 }
 
-// Returns whether this reading has a mark here, and the other has just specks in the same rows.
-fn Track.could_be_speck(self, offset: Int, other: Track, twin: Int, layout: Layout) -> Bool {
-  shift = twin - offset
-  @marks.get(offset) is some(blocks) and blocks.any(block => {
-    rows = other.seen[max(block.start + shift, 0)..min(block.end + shift, other.seen.size)]
+// Returns whether this is a mark, and the other reading has just specks in its block's rows. `twin`
+// is the row that it's paired with.
+fn Survey.could_be_speck(self, mark: Mark, twin: Mark, layout: Layout) -> Bool {
+  (other, shift) = (@readings[Int(twin.reader)][..], twin.offset - mark.offset)
+  @marks.get(mark) is some(blocks) and blocks.any(block => {
+    rows = other[max(block.start + shift, 0)..min(block.end + shift, other.size)]
     rows.all(byte => [layout.leader, layout.gap].any(filler => {
       filler is some(blank) and (blank ^ byte).count_ones() <= 1
     }))
   })
 }
 
-// A punched row of a block that both readings have, by its offset in each.
-data Post { first: Int, second: Int, could_be_specks: Bool = false }
-
-type Tracks { first: Track, second: Track }
-
-fn Tracks.drift(self, from: Post, to: Post) -> Int {
-  in_first = @first.places[to.first] - @first.places[from.first]
-  in_second = @second.places[to.second] - @second.places[from.second]
+fn Survey.drift(self, from: Post, to: Post) -> Int {
+  in_first = @places[0][to.first] - @places[0][from.first]
+  in_second = @places[1][to.second] - @places[1][from.second]
   (in_first - in_second).abs()
 }
 
-fn Tracks.posts(self, paired: [Row], layout: Layout, ways: [Way]) -> List<Post> {
+fn Survey.posts(self, paired: [Row], layout: Layout, ways: [Way]) -> List<Post> {
   in_blocks = ways.map(way => rows_in_blocks(paired, layout, way))
   var posts = List<Post>(), i = 0, j = 0
   for at, row in paired {
-    if row.is_agreed() {
-      could_be_specks =
-        @first.could_be_speck(i, @second, j, layout) or @second.could_be_speck(j, @first, i, layout)
-      is_data =
-        not role_of(@first.seen[i], layout).may_be_filler and in_blocks.any(rows => rows[at])
+    if agreed_role(row, layout) is some(role) {
+      (ours, theirs) = (Mark { reader: :first, offset: i }, Mark { reader: :second, offset: j })
+
+      // No mark is blank, so most rows of a blank tape needn't be looked up.
+      could_be_specks = role != :blank
+        and (@could_be_speck(ours, theirs, layout) or @could_be_speck(theirs, ours, layout))
+      is_data = not role.may_be_filler and in_blocks.any(rows => rows[at])
       if could_be_specks or is_data { posts.push(Post { first: i, second: j, could_be_specks }) }
     }
 
@@ -119,22 +129,18 @@ fn rows_in_blocks(paired: [Row], layout: Layout, way: Way) -> List<Bool> {
 // Returns the marks that mustn't be paired, if any that are paired are out of place. Those that are
 // `refused` already aren't paired, and aren't returned.
 pub fn out_of_place(paired: [Row], layout: Layout, ways: [Way], refused: Set<Mark>) -> List<Mark> {
-  tracks = Tracks {
-    first: Track(paired, :first, layout, ways),
-    second: Track(paired, :second, layout, ways),
-  }
+  survey = Survey(paired, layout, ways)
+  posts = survey.posts(paired, layout, ways)
 
-  posts = tracks.posts(paired, layout, ways)
-  has_one_block =
-    posts.size == 1 and not tracks.first.has_other_blocks and not tracks.second.has_other_blocks
-  if has_one_block { return [] }
+  // A tape's only block has no neighbor to be measured from.
+  if posts.size == 1 and not survey.has_other_blocks { return [] }
 
   // Each run of posts that are out of place ends at one that isn't, or at the end of the tape.
   var found = List<Mark>(), start = 0
   for end in 0..=posts.size {
-    if end < posts.size and not tracks.is_in_place(posts, end) { continue }
+    if end < posts.size and not survey.is_in_place(posts, end) { continue }
     if start < end {
-      found += tracks.left_over(posts.get(start - 1), posts[start..end], posts.get(end), refused)
+      found += survey.left_over(posts.get(start - 1), posts[start..end], posts.get(end), refused)
     }
 
     start = end + 1
@@ -143,7 +149,7 @@ pub fn out_of_place(paired: [Row], layout: Layout, ways: [Way], refused: Set<Mar
   found
 }
 
-fn Tracks.is_in_place(self, posts: [Post], at: Int) -> Bool {
+fn Survey.is_in_place(self, posts: [Post], at: Int) -> Bool {
   not posts[at].could_be_specks or [at - 1, at + 1].any(beside => {
     posts.get(beside) is some(neighbor) and @drift(neighbor, posts[at]) <= max_drift
   })
@@ -151,15 +157,15 @@ fn Tracks.is_in_place(self, posts: [Post], at: Int) -> Bool {
 
 // A real block may have been paired with a speck, or have two for its neighbor. So this pairs the
 // marks between two posts again, working in from each, and returns those that are left.
-fn Tracks.left_over(
+fn Survey.left_over(
   self,
   before: Post?,
   misplaced: [Post],
   after: Post?,
   refused: Set<Mark>,
 ) -> List<Mark> {
-  ours = @first.marks_between(before?.first, after?.first, refused)
-  theirs = @second.marks_between(before?.second, after?.second, refused)
+  ours = @marks_between(:first, before?.first, after?.first, refused)
+  theirs = @marks_between(:second, before?.second, after?.second, refused)
   early = @chain(before, ours, theirs)
   reached = early.last() else Post { first: -1, second: -1 }
   late = @chain(
@@ -183,12 +189,18 @@ fn Post.marks(self) -> List<Mark> {
   [Mark { reader: :first, offset: @first }, Mark { reader: :second, offset: @second }]
 }
 
-fn Track.marks_between(self, start: Int?, end: Int?, refused: Set<Mark>) -> List<Int> {
+// Returns the offsets of a reader's marks between two others, or the reading's ends.
+fn Survey.marks_between(
+  self,
+  reader: Reader,
+  low: Int?,
+  high: Int?,
+  refused: Set<Mark>,
+) -> List<Int> {
   var offsets = List<Int>()
-  for offset in (start else -1) + 1..(end else @seen.size) {
-    if @marks.has(offset) and not refused.has(Mark { reader: @reader, offset }) {
-      offsets.push(offset)
-    }
+  for offset in (low else -1) + 1..(high else @readings[Int(reader)].size) {
+    mark = Mark { reader, offset }
+    if @marks.has(mark) and not refused.has(mark) { offsets.push(offset) }
   }
 
   offsets
@@ -196,7 +208,7 @@ fn Track.marks_between(self, start: Int?, end: Int?, refused: Set<Mark>) -> List
 
 // Pairs each mark that's in place after the last that was paired. The offsets lead away from
 // `from`.
-fn Tracks.chain(self, from: Post?, ours: [Int], theirs: [Int]) -> List<Post> {
+fn Survey.chain(self, from: Post?, ours: [Int], theirs: [Int]) -> List<Post> {
   var last = from else return []
   var chained = List<Post>(), used = 0
   for first in ours {
