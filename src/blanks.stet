@@ -2,7 +2,9 @@
 //
 // If the blank rows around such a block were read at different lengths, it costs less to take each
 // reader's mark for a speck than to line the two up. Only the layout shows that it's a block.
-// specks.stet says which of those pairs could as well be specks.
+//
+// twins.stet lines such blocks up, specks.stet refuses the pairs that could as well be specks, and
+// parting.stet keeps those apart.
 import ./align { Pairing, is_all_agreed }
 import ./answers { Answer }
 import ./filler { agreed_role, role_of }
@@ -30,71 +32,67 @@ pub fn pair_up(
   // Without a mark, any two specks that cancel out would pass.
   plain = align.pair_up(first, second)
   if layout.mark.is_empty() or plain.rows.all(row => row.is_agreed()) { return plain }
-  confirmed = parting.confirmed(checked, first, second, plain.are_opposed)
-  paired = Pairing { ..plain, rows: pair_blocks(plain.rows, layout, given, confirmed) }
+  paired = pair_blocks(plain, layout, given, checked)
   if paired.rows.any(row => agreed_role(row, layout) == :data) { return paired }
 
   // With no data to line up, only the blocks show whether the readings run opposite ways.
   turned = if plain.are_opposed { copy second } else { second.reversed() }
-  if_turned = parting.confirmed(checked, first, second, not plain.are_opposed)
-  other = pair_blocks(align.pair_through(first, turned, []), layout, given, if_turned)
-  if paired_blocks(other, layout, given) > paired_blocks(paired.rows, layout, given) {
-    Pairing { rows: other, are_opposed: not plain.are_opposed }
+  opposite = Pairing {
+    rows: align.pair_through(first, turned, []),
+    are_opposed: not plain.are_opposed,
+  }
+
+  other = pair_blocks(opposite, layout, given, checked)
+  if paired_blocks(other.rows, layout, given) > paired_blocks(paired.rows, layout, given) {
+    other
   } else {
     paired
   }
 }
 
-fn pair_blocks(
-  aligned: [Row],
-  layout: Layout,
-  given: Way?,
-  confirmed: Set<Mark> = Set(),
-) -> List<Row> {
-  claim reading(result, :first) == reading(aligned, :first)
-  claim reading(result, :second) == reading(aligned, :second)
+fn pair_blocks(plain: Pairing, layout: Layout, given: Way?, checked: [Answer] = []) -> Pairing {
+  claim reading(result.rows, :first) == reading(plain.rows, :first)
+  claim reading(result.rows, :second) == reading(plain.rows, :second)
+  claim result.are_opposed == plain.are_opposed
 
   // Only a pairing shows which marks are out of place, so it's then made again without them.
-  ways = possible_ways(aligned, layout, given)
-  (first, second) = (reading(aligned, :first), reading(aligned, :second))
-  var paired = pair_twins(aligned, layout, ways), refused = Set<Mark>()
+  ways = possible_ways(plain.rows, layout, given)
+  var paired = pair_twins(plain.rows, layout, ways), refused = Set<Mark>()
   loop {
     marks = specks.out_of_place(paired, layout, ways, refused)
     if marks.is_empty() { break }
     refused.extend(marks)
-    shape = pair_twins(parting.without(refused, aligned, layout), layout, ways)
-    paired = parting.unpaired(refused, shape, first, second)
+    paired = parting.pair_twins_without(refused, plain.rows, layout, ways)
   }
 
-  if refused.is_empty() { return paired }
-  for way in ways {
-    cleared = parting.clear_of_neighbors(paired, layout, way)
-    paired = parting.unpaired(refused, cleared, first, second)
-    twinned = parting.beside_twins(confirmed, paired, layout, way)
-    paired = parting.unpaired(refused, twinned, first, second)
+  // That took no notice of the refused marks, so the blocks around them may need lining up again.
+  if not refused.is_empty() {
+    confirmed = parting.confirmed(refused, plain, checked)
+    for way in ways {
+      paired = parting.clear_of_neighbors(refused, paired, layout, way)
+      paired = parting.beside_twins(refused, confirmed, paired, layout, way)
+    }
   }
 
-  paired
+  Pairing { rows: paired, are_opposed: plain.are_opposed }
 }
 
 // Counts the blocks that both readings have, first with those that were refused and then without.
 fn paired_blocks(aligned: [Row], layout: Layout, given: Way?) -> (Int, Int) {
   counts = possible_ways(aligned, layout, given).map(way => {
-    first = Side(aligned, :first, layout, way)
-    second = Side(aligned, :second, layout, way)
-    (
-      min(matched_count(first, aligned), matched_count(second, aligned)),
-      min(first.paired_count(), second.paired_count()),
-    )
+    (first, second) = (Side(aligned, :first, layout, way), Side(aligned, :second, layout, way))
+    (ours, theirs) = (first.paired_count(), second.paired_count())
+    with_refused =
+      min(ours + refused_count(first, aligned), theirs + refused_count(second, aligned))
+    (with_refused, min(ours, theirs))
   })
 
   (counts.sum(count => count.0), counts.sum(count => count.1))
 }
 
-fn matched_count(side: Side, aligned: [Row]) -> Int {
-  side.paired_count() + side.unpaired().count(block => {
-    block.of(side.rows).any(at => aligned[at].refused_mark is not none)
-  })
+fn refused_count(side: Side, aligned: [Row]) -> Int {
+  side.unpaired()
+    .count(block => block.of(side.rows).any(at => aligned[at].refused_mark is not none))
 }
 
 // Returns the way that the rows run, or both ways if no block shows it. The wrong one would take

@@ -5,7 +5,7 @@ const marked = Layout { sizes: [4], checksum: :sum, mark: ['A'], skip: 1, leader
 fn paired(first: Str, second: Str, given: Way? = :forward) -> (Text, Text) {
   aligned =
     List.filled_by(first.size, at => Row { first: read(first[at]), second: read(second[at]) })
-  after = pair_blocks(aligned, marked, given)
+  after = pair_blocks(Pairing { rows: aligned, are_opposed: false }, marked, given).rows
   (drawn(after, :first), drawn(after, :second))
 }
 

@@ -1,5 +1,8 @@
 // Keeps refused marks apart in the alignment, and out of the way of the blocks around them.
-import ./align { Anchor }
+//
+// Any new line-up of the rows may pair those marks again, and loses the notes on their rows. So
+// each step here ends with `keep_apart`.
+import ./align { Anchor, Pairing }
 import ./answers { Answer }
 import ./filler { agreed_role }
 import ./layout { Layout }
@@ -7,9 +10,24 @@ import ./range { Range }
 import ./rows { Reader, Row, Way, reading }
 import ./sides { Side, Sides }
 import ./specks { Mark }
+import ./twins { pair_twins }
+
+// Lines the twins up as if the refused marks weren't there.
+pub fn pair_twins_without(
+  refused: Set<Mark>,
+  aligned: [Row],
+  layout: Layout,
+  ways: [Way],
+) -> List<Row> {
+  claim reading(result, :first) == reading(aligned, :first)
+  claim reading(result, :second) == reading(aligned, :second)
+
+  shape = pair_twins(without(refused, aligned, layout), layout, ways)
+  keep_apart(refused, shape, aligned)
+}
 
 // Returns the rows with filler in place of the marks, so that nothing tries to line those up.
-pub fn without(marks: Set<Mark>, aligned: [Row], layout: Layout) -> List<Row> {
+fn without(marks: Set<Mark>, aligned: [Row], layout: Layout) -> List<Row> {
   blank = layout.gap else layout.leader else panic("a mark's block has filler")
   readings = Reader.all.map(reader => {
     seen = reading(aligned, reader)
@@ -21,11 +39,13 @@ pub fn without(marks: Set<Mark>, aligned: [Row], layout: Layout) -> List<Row> {
   align.pair_like(aligned, readings[0], readings[1])
 }
 
-// Lines the readings up like `shape`, and notes the marks in their rows. One that would agree with
-// the other reading gets a row to itself.
-pub fn unpaired(marks: Set<Mark>, shape: [Row], first: [u8], second: [u8]) -> List<Row> {
-  claim reading(result, :first) == first and reading(result, :second) == second
+// Lines the readings of `aligned` up like `shape`, and notes the marks in their rows. One that
+// would agree with the other reading gets a row to itself.
+fn keep_apart(marks: Set<Mark>, shape: [Row], aligned: [Row]) -> List<Row> {
+  claim reading(result, :first) == reading(aligned, :first)
+  claim reading(result, :second) == reading(aligned, :second)
 
+  (first, second) = (reading(aligned, :first), reading(aligned, :second))
   lined_up = align.pair_like(shape, first, second)
   var parted = List<Row>()
   for at, readers in readers_of(marks, lined_up) {
@@ -37,9 +57,8 @@ pub fn unpaired(marks: Set<Mark>, shape: [Row], first: [u8], second: [u8]) -> Li
     }
   }
 
-  aligned = align.pair_like(parted, first, second)
-  var noted = copy aligned
-  for at, readers in readers_of(marks, aligned) { noted[at].refused_mark = readers.first() }
+  var noted = align.pair_like(parted, first, second)
+  for at, readers in readers_of(marks, noted) { noted[at].refused_mark = readers.first() }
   noted
 }
 
@@ -58,17 +77,15 @@ fn readers_of(marks: Set<Mark>, aligned: [Row]) -> List<List<Reader>> {
   readers
 }
 
-// Returns the rows that the user found just as their reader saw them.
-pub fn confirmed(checked: [Answer], first: [u8], second: [u8], are_opposed: Bool) -> Set<Mark> {
+// Returns the refused marks that the user found just as their reader saw them.
+pub fn confirmed(refused: Set<Mark>, pairing: Pairing, checked: [Answer]) -> Set<Mark> {
+  readings = Reader.all.map(reader => reading(pairing.rows, reader))
   Set.of(checked.filter_map(answer => {
-    seen = if answer.reader == :first { first } else { second }
-    is_turned = answer.reader == :second and are_opposed
+    seen = readings[Int(answer.reader)]
+    is_turned = answer.reader == :second and pairing.are_opposed
     offset = if is_turned { seen.size - 1 - answer.offset } else { answer.offset }
-    if seen.get(answer.offset) == answer.pick {
-      Mark { reader: answer.reader, offset }
-    } else {
-      none
-    }
+    mark = Mark { reader: answer.reader, offset }
+    if refused.has(mark) and seen[offset] == answer.pick { mark } else { none }
   }))
 }
 
@@ -104,7 +121,15 @@ fn pinned(sides: Sides, pins: [Pin], aligned: [Row]) -> List<Row> {
 
 // If a block ends in blank rows, the rest of a longer gap may have been put among them. A refused
 // mark there would be taken for a fault in that block, so this pairs the block row for row.
-pub fn clear_of_neighbors(aligned: [Row], layout: Layout, way: Way) -> List<Row> {
+pub fn clear_of_neighbors(
+  refused: Set<Mark>,
+  aligned: [Row],
+  layout: Layout,
+  way: Way,
+) -> List<Row> {
+  claim reading(result, :first) == reading(aligned, :first)
+  claim reading(result, :second) == reading(aligned, :second)
+
   sides = Sides(aligned, layout, way)
   pins = sides.first.blocks.filter_map(ours => {
     tied = ours.start + try ours.of(sides.first.is_tied).find(true)
@@ -113,28 +138,41 @@ pub fn clear_of_neighbors(aligned: [Row], layout: Layout, way: Way) -> List<Row>
   })
 
   crowded = pins.filter(pin => pin.rows.of(aligned).any(row => row.refused_mark is not none))
-  pinned(sides, crowded, aligned)
+  keep_apart(refused, pinned(sides, crowded, aligned), aligned)
 }
 
 // A block that's partly in one reading may not be recovered, even if its mark is confirmed. So this
 // lines such a block up with the other reading's nearest refused one, for the sake of its blank
 // rows.
-pub fn beside_twins(confirmed: Set<Mark>, aligned: [Row], layout: Layout, way: Way) -> List<Row> {
+pub fn beside_twins(
+  refused: Set<Mark>,
+  confirmed: Set<Mark>,
+  aligned: [Row],
+  layout: Layout,
+  way: Way,
+) -> List<Row> {
+  claim reading(result, :first) == reading(aligned, :first)
+  claim reading(result, :second) == reading(aligned, :second)
+
   sides = Sides(aligned, layout, way)
   ours = refused_blocks(:first, sides.first, aligned, confirmed)
   theirs = refused_blocks(:second, sides.second, aligned, confirmed)
-  choices = ours.patchy.map(
-    block => theirs.unconfirmed.filter_map(twin => pin_of(sides, block, twin))
-  ) + theirs.patchy.map(block => ours.unconfirmed.filter_map(twin => pin_of(sides, twin, block)))
-  pins = choices.filter_map(possible => {
-    possible
-      .filter(
-        pin => pin.rows.of(aligned).all(row => agreed_role(row, layout) is none | some(:blank))
-      )
-      .min_by(pin => pin.rows.size())
+  for_ours = ours.patchy.filter_map(block => {
+    nearest(theirs.unconfirmed.filter_map(twin => pin_of(sides, block, twin)), aligned, layout)
   })
 
-  pinned(sides, pins, aligned)
+  for_theirs = theirs.patchy.filter_map(block => {
+    nearest(ours.unconfirmed.filter_map(twin => pin_of(sides, twin, block)), aligned, layout)
+  })
+
+  keep_apart(refused, pinned(sides, for_ours + for_theirs, aligned), aligned)
+}
+
+// Returns the pin with the fewest rows, of those that would move no agreed row but a blank one.
+fn nearest(pins: [Pin], aligned: [Row], layout: Layout) -> Pin? {
+  pins
+    .filter(pin => pin.rows.of(aligned).all(row => agreed_role(row, layout) is none | some(:blank)))
+    .min_by(pin => pin.rows.size())
 }
 
 // A patchy block's mark is confirmed, and it has rows that are in only one reading.

@@ -1,7 +1,6 @@
 import random
 import ./answers { Answer }
 import ./layout { Checksum, Layout }
-import ./parting
 import ./payload
 import ./recovery { Recovery, recover }
 import ./slots
@@ -187,15 +186,6 @@ test "a stall on a block's last row doesn't add to the distance from it" {
 test "a mark with more holes needs no neighbor at the same distance" {
   layout = Layout { ..speckable, mark: [0x3a] }
   expect outcome("3 m 36 abcdef 9", "25 m 14 abcdef 9", layout: layout) == (".abcdef", 0)
-}
-
-test "a refused mark that agrees with the other reading gets a row to itself" {
-  shape = List.filled(3, Row { first: 0, second: 0 })
-  marks = Set.of([Mark { reader: :first, offset: 1 }, Mark { reader: :second, offset: 1 }])
-  expect parting.unpaired(marks, shape, [0, 2, 0], [0, 2, 0])[1..3] == [
-    Row { first: 2, second: none, refused_mark: :first },
-    Row { first: none, second: 2, refused_mark: :second },
-  ]
 }
 
 test "a speck isn't paired with the next block's mark" {
