@@ -1,24 +1,22 @@
-// Tries the alternatives of one block, and gives the verdict on it.
+// Tries the alternatives of one block against its checksum.
 //
 // An alternative takes one choice for each row, and keeps as many bytes as a block may have.
 import ./counting { count_of_alternatives, count_within }
 import ./layout { Layout }
 import ./slots { Pick, Slot, is_version, kept }
 
-pub table Verdict | is_resolved: Bool {
-  intact          | true   // The readings agree, and pass the checksum.
-  recovered       | true   // They disagree, and exactly one alternative passes.
-  ambiguous       | false  // Several pass.
-  none_pass       | false
-  too_many        | false  // There are more alternatives than the limit, so none was tried.
-  wrong_size      | false  // No choices give a block's size, as when both readers dropped a row.
-  one_reading     | false  // The other reading has none of its rows.
-  unsure_ends     | false  // One passes, but the block could lie a little elsewhere.
-  unsure_order    | false  // One passes, but so do other bytes if the readings are lined up otherwise.
-}
+// What came of trying a block's alternatives, in the rows where it was placed.
+pub type Outcome =
+  | intact     // The readings agree, and pass the checksum.
+  | recovered  // They disagree, and exactly one alternative passes.
+  | ambiguous  // Several pass.
+  | none_pass
+  | too_many     // There are more alternatives than the limit, so none was tried.
+  | wrong_size   // No choices give a block's size, as when both readers dropped a row.
+  | one_reading  // The other reading has none of its rows.
 
-pub data Finding {
-  verdict: Verdict,
+pub data Trial {
+  outcome: Outcome,
   tried: Int = 0,
   passing: List<List<Pick>> = [],  // Alternatives that give the same bytes are listed once.
 }
@@ -50,21 +48,21 @@ pub spec fn is_in_both_readings(block: [Slot]) -> Bool {
   any slot in block { slot.row.first is not none and slot.row.second is not none }
 }
 
-// What each verdict says of its block is true.
-pub spec fn is_sound(finding: Finding, block: [Slot], layout: Layout, limit: Int) -> Bool {
+// What each outcome says of its block is true.
+pub spec fn is_fair(trial: Trial, block: [Slot], layout: Layout, limit: Int) -> Bool {
   count = count_of_alternatives(block, layout)
-  passing = finding.passing
-  was_tried = is_in_both_readings(block) and finding.tried == count <= limit
+  passing = trial.passing
+  was_tried = is_in_both_readings(block) and trial.tried == count <= limit
 
-  (every picks in passing { passes(block, layout, picks) }) and match finding.verdict {
-    :intact | :recovered | :unsure_ends | :unsure_order => was_tried
+  (every picks in passing { passes(block, layout, picks) }) and match trial.outcome {
+    :intact | :recovered => was_tried
       and passing.size == 1
       and is_sole_pass(block, layout, passing[0])
-      and (finding.verdict == :unsure_ends or (finding.verdict != :intact) == is_disputed(block))
+      and (trial.outcome == :recovered) == is_disputed(block)
     :ambiguous => was_tried and passing.size > 1 and kept(passing[0]) != kept(passing[1])
     :none_pass | :wrong_size => was_tried
       and (every picks: List<Pick> { not passes(block, layout, picks) })
-      and (finding.verdict == :wrong_size) == (count == 0)
+      and (trial.outcome == :wrong_size) == (count == 0)
     :too_many => is_in_both_readings(block) and count > limit
     :one_reading => not is_in_both_readings(block)
   }
@@ -77,17 +75,16 @@ pub spec fn has_one_answer(block: [Slot], layout: Layout, limit: Int) -> Bool {
     and any picks: List<Pick> { is_sole_pass(block, layout, picks) }
 }
 
-pub fn judge(block: [Slot], layout: Layout, limit: Int) -> Finding {
-  claim is_sound(result, block, layout, limit)
-    and result.verdict is not :unsure_ends | :unsure_order
+pub fn judge(block: [Slot], layout: Layout, limit: Int) -> Trial {
+  claim is_fair(result, block, layout, limit)
 
   // A block that could be resolved isn't given up on.
-  claim if has_one_answer(block, layout, limit) { result.verdict.is_resolved }
+  claim if has_one_answer(block, layout, limit) { result.outcome is :intact | :recovered }
 
-  if block.all(slot => slot.row.is_lone()) { return Finding { verdict: :one_reading } }
-  tried = count_within(block, layout, limit) else return Finding { verdict: :too_many }
+  if block.all(slot => slot.row.is_lone()) { return Trial { outcome: :one_reading } }
+  tried = count_within(block, layout, limit) else return Trial { outcome: :too_many }
   passing = try_all(block, layout)
-  verdict: Verdict = match passing.size {
+  outcome: Outcome = match passing.size {
     0 if tried == 0 => :wrong_size
     0 => :none_pass
     1 if block.all(slot => slot.row.is_agreed()) => :intact
@@ -95,7 +92,7 @@ pub fn judge(block: [Slot], layout: Layout, limit: Int) -> Finding {
     else => :ambiguous
   }
 
-  Finding { verdict, tried, passing }
+  Trial { outcome, tried, passing }
 }
 
 // Returns the alternatives that pass, leaving out any that give the same bytes as an earlier one.

@@ -4,48 +4,48 @@ import ./tapes { RowSeen, slots_of }
 
 const three_rows = Layout { sizes: [3], checksum: :sum }
 
-fn verdict(seen: [RowSeen], limit: Int = 100) -> Verdict {
-  judge(slots_of(seen), three_rows, limit).verdict
+fn outcome(seen: [RowSeen], limit: Int = 100) -> Outcome {
+  judge(slots_of(seen), three_rows, limit).outcome
 }
 
-test "each verdict" {
-  expect verdict([(1, 1), (2, 2), (3, 3)]) == :intact
-  expect verdict([(1, 9), (8, 2), (3, 3)]) == :recovered
-  expect verdict([(1, 2), (2, 1), (3, 3)]) == :ambiguous
-  expect verdict([(1, 1), (2, 2), (4, 4)]) == :none_pass
-  expect verdict([(1, 1), (2, 5), (4, 4)]) == :none_pass
-  expect verdict([(1, 1), (1, 1)]) == :wrong_size
-  expect verdict([(1, none), (2, none), (3, none)]) == :one_reading
+test "each outcome" {
+  expect outcome([(1, 1), (2, 2), (3, 3)]) == :intact
+  expect outcome([(1, 9), (8, 2), (3, 3)]) == :recovered
+  expect outcome([(1, 2), (2, 1), (3, 3)]) == :ambiguous
+  expect outcome([(1, 1), (2, 2), (4, 4)]) == :none_pass
+  expect outcome([(1, 1), (2, 5), (4, 4)]) == :none_pass
+  expect outcome([(1, 1), (1, 1)]) == :wrong_size
+  expect outcome([(1, none), (2, none), (3, none)]) == :one_reading
 }
 
 test "a block over the limit is unresolved, though only one alternative would pass" {
-  expect verdict([(1, 9), (8, 2), (3, 3)], limit: 4) == :recovered
-  expect verdict([(1, 9), (8, 2), (3, 3)], limit: 3) == :too_many
+  expect outcome([(1, 9), (8, 2), (3, 3)], limit: 4) == :recovered
+  expect outcome([(1, 9), (8, 2), (3, 3)], limit: 3) == :too_many
 }
 
 test "a count too large for an Int is too many" {
   layout = Layout { sizes: [100], checksum: :sum }
   differing = slots_of(List<RowSeen>.filled(100, (1, 2)))
-  expect judge(differing, layout, Int.max_value()).verdict == :too_many
+  expect judge(differing, layout, Int.max_value()).outcome == :too_many
   expect count_within(slots_of(List<RowSeen>.filled(200, (1, none))), layout, Int.max_value())
     is none
 }
 
 test "keeping either of two equal rows is one answer, not two" {
-  finding = judge(slots_of([(1, 1), (2, none), (2, none), (3, 3)]), three_rows, 100)
-  expect finding.verdict == :recovered and finding.tried == 2
-  expect kept(finding.passing[0]) == [1, 2, 3]
+  trial = judge(slots_of([(1, 1), (2, none), (2, none), (3, 3)]), three_rows, 100)
+  expect trial.outcome == :recovered and trial.tried == 2
+  expect kept(trial.passing[0]) == [1, 2, 3]
 }
 
 test "a reader that stalls for a long time leaves one alternative" {
   stall = List<RowSeen>.filled(70, (2, none))
-  finding = judge(slots_of([(1, 1), (2, 2)] + stall + [(3, 3)]), three_rows, 1)
-  expect finding.verdict == :recovered
+  trial = judge(slots_of([(1, 1), (2, 2)] + stall + [(3, 3)]), three_rows, 1)
+  expect trial.outcome == :recovered
 }
 
 test "a row that both readers got wrong is recovered through the unreliable hole" {
   seen: [RowSeen] = [(0b01, 0b10), (4, 4), (7, 7)]
-  expect judge(slots_of(seen), three_rows, 100).verdict == :none_pass
+  expect judge(slots_of(seen), three_rows, 100).outcome == :none_pass
   expect judge(slots_of(seen, unreliable: 0b10), three_rows, 100).passing == [[0b11, 4, 7]]
 }
 
@@ -53,21 +53,21 @@ test "a checked row has one choice, which neither reader need have seen" {
   var block = slots_of([(1, 9), (8, 4), (3, 3)])
   block[1] = Slot.checked(block[1].row, 2)
   expect judge(block, three_rows, 2)
-    == Finding { verdict: :recovered, tried: 2, passing: [[1, 2, 3]] }
+    == Trial { outcome: :recovered, tried: 2, passing: [[1, 2, 3]] }
 }
 
 test "a disputed block whose rows are all checked is recovered if it passes, and never intact" {
-  (answer, expected) = each((u8(2), Verdict.recovered), (u8(8), Verdict.none_pass))
+  (answer, expected) = each((u8(2), Outcome.recovered), (u8(8), Outcome.none_pass))
   var block = slots_of([(1, 1), (8, 2), (3, 3)])
   block[1] = Slot.checked(block[1].row, answer)
-  expect judge(block, three_rows, 1).verdict == expected
+  expect judge(block, three_rows, 1).outcome == expected
 }
 
 test "rows that were found absent don't make the search slow" {
   lone = Row { first: 0, second: none }
   block =
     slots_of([(0, 0)]) + List.filled(60, Slot(lone, 0)) + List.filled(30, Slot.checked(lone, none))
-  expect judge(block, Layout { sizes: [61], checksum: :sum }, 1).verdict == :recovered
+  expect judge(block, Layout { sizes: [61], checksum: :sum }, 1).outcome == :recovered
 }
 
 // Lists the bytes of every combination of choices, whatever their size.
@@ -78,7 +78,7 @@ fn combinations(block: [Slot]) -> List<List<u8>> {
   })
 }
 
-test "the finding matches a listing of every combination" (seed: u32, has_answers: Bool) {
+test "the trial matches a listing of every combination" (seed: u32, has_answers: Bool) {
   var rng = random.new(seed)
   for _ in 0..30 {
     // Small bytes make it common for several alternatives to pass.
@@ -102,17 +102,17 @@ test "the finding matches a listing of every combination" (seed: u32, has_answer
       sized.filter(bytes => [1, 2].all(bit => bytes.count(byte => (byte & u8(bit)) != 0) % 2 == 0))
     )
 
-    finding = judge(block, layout, limit)
+    trial = judge(block, layout, limit)
     if seen.all(((first, second)) => first is none or second is none) {
-      expect finding == Finding { verdict: :one_reading }
+      expect trial == Trial { outcome: :one_reading }
     } else if sized.size > limit {
-      expect finding == Finding { verdict: :too_many }
+      expect trial == Trial { outcome: :too_many }
     } else {
-      expect finding.tried == sized.size and finding.passing.size == good.size
-      expect Set.of(finding.passing.map(picks => kept(picks))) == good
+      expect trial.tried == sized.size and trial.passing.size == good.size
+      expect Set.of(trial.passing.map(picks => kept(picks))) == good
       is_disputed = seen.any(((first, second)) => first != second)
-      expect (finding.verdict == :recovered) == (is_disputed and good.size == 1)
-      expect finding.verdict.is_resolved == (good.size == 1)
+      expect (trial.outcome == :recovered) == (is_disputed and good.size == 1)
+      expect (trial.outcome is :intact | :recovered) == (good.size == 1)
     }
   }
 }

@@ -1,7 +1,7 @@
 import random
-import ./alternatives { Verdict }
 import ./layout { Checksum }
 import ./recovery { recover }
+import ./statuses { Verdict }
 import ./tapes { blank_rows, punch, with_flip, with_repeat, without }
 
 const plain = Layout { sizes: [20], checksum: :sum }

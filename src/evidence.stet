@@ -186,10 +186,9 @@ fn Scorer.score_checksum(self, frame: Range, size: Int, is_quick: Bool) -> Int {
   if open == 0 { return failed_score }
   if is_quick and open >= (quick_rows / size).bit_width() { return untried_score }
 
-  finding = alternatives.judge(frame.of(@slots), @layout, @limit)
-  match finding.verdict {
-    :intact | :recovered | :ambiguous | :unsure_ends | :unsure_order =>
-      pass_score - bits_to_choose(finding.tried)
+  trial = alternatives.judge(frame.of(@slots), @layout, @limit)
+  match trial.outcome {
+    :intact | :recovered | :ambiguous => pass_score - bits_to_choose(trial.tried)
     :none_pass | :wrong_size => failed_score
     :too_many | :one_reading => untried_score
   }

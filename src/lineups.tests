@@ -1,11 +1,11 @@
 import random
-import ./alternatives { Verdict }
 import ./answers { Answer }
 import ./layout { Checksum, Layout }
 import ./origins { origins_of }
 import ./recovery
 import ./rows { Reader }
 import ./slots { Pick, kept }
+import ./statuses { Verdict }
 import ./tapes { blank_rows, sealed, slots_of, with_flip, with_repeat, without }
 
 // A byte of a reading, with any answer that named it.

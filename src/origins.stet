@@ -1,14 +1,14 @@
 // Works out where each byte of a recovery came from, and where it is in each of the three files.
 part proofs/origins
 
-import ./alternatives { Verdict }
 import ./answers { Answer, are_applied }
 import ./direction { Direction }
 import ./layout { Layout }
-import ./pieces { Piece, Status }
+import ./pieces { Piece }
 import ./recovery { Recovery, rows_of, slots_of, turned }
 import ./rows { Reader, Row, Way, has_offset, reading, rows_seen }
 import ./slots { Pick, Slot }
+import ./statuses { Verdict }
 
 // A byte of a file.
 pub data Place { offset: Int, byte: u8 }

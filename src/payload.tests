@@ -1,12 +1,12 @@
 import random
-import ./alternatives { Finding, Verdict }
 import ./habits { Habits }
 import ./layout { Checksum }
-import ./pieces { Status, settle }
+import ./pieces { settle }
 import ./record
 import ./recovery
 import ./rows { Row }
 import ./slots { Slot }
+import ./statuses { Finding, Status, Verdict }
 import ./tapes { Flaws, misread, punch, sealed }
 
 const marked = Layout { sizes: [8], checksum: :crc16_arc, mark: ['A', 'B'] }

@@ -1,22 +1,12 @@
-// Decides what to write for each span of the tape, and how sure that is.
-import ./alternatives { Finding, Verdict, is_disputed, is_sound, judge, passes, try_all }
-import ./counting { count_of_alternatives, count_within }
+// Decides what to write for each span of the tape, once its status is known.
+import ./alternatives { judge }
 import ./filler
-import ./hidden {
-  HiddenBlock, hidden_blocks, hidden_byte, hides_a_block, holds_data, omits_lone_specks,
-}
-import ./framing { Span, overlaps }
 import ./habits { Habits }
+import ./hidden { HiddenBlock, hidden_byte, omits_lone_specks }
 import ./layout { Layout }
-import ./lineups
-import ./range { Range }
 import ./rows { Reader }
 import ./slots { Pick, Slot, is_version, kept }
-
-pub type Status =
-  | filler
-  | stray(List<HiddenBlock>)  // It lists any blocks that kept it from being filler.
-  | block(Finding)
+import ./statuses { Status, Verdict }
 
 // A span of the tape, with the pick that's written for each of its rows.
 pub type Piece {
@@ -36,103 +26,6 @@ pub fn Piece.is_unresolved(self) -> Bool {
     :stray(_) => true
     :block(finding) => not finding.verdict.is_resolved
   }
-}
-
-// A block at this place would have too many alternatives, or one that passes with other bytes.
-pub spec fn may_differ(
-  tape: [Slot],
-  place: Range,
-  picks: [Pick],
-  layout: Layout,
-  limit: Int,
-) -> Bool {
-  opaque
-  if not (0 <= place.start <= place.end <= tape.size) { return false }
-  block = tape[place.start..place.end]
-  count_of_alternatives(block, layout) > limit
-    or any other: List<Pick> { passes(block, layout, other) and kept(other) != kept(picks) }
-}
-
-pub fn examine(tape: [Slot], span: Span, layout: Layout, limit: Int, unreliable: u8 = 0) -> Status {
-  claim (result is :block(_)) == (span.kind == :block)
-  claim (result is :filler)
-    == (span.kind == :filler
-      and not holds_data(span.frame.of(tape), layout)
-      and not hides_a_block(span.frame.of(tape), layout))
-  claim if result is :block(finding) { is_sound(finding, span.frame.of(tape), layout, limit) }
-
-  claim if result is :block(finding) and finding.verdict == :unsure_ends {
-    (span.other_place is some(place)
-        and overlaps(place, span.frame.start, span.frame.end)
-        and may_differ(tape, place, finding.passing[0], layout, limit))
-      or (is_disputed(span.frame.of(tape))
-        and any rival in span.rivals { may_differ(tape, rival, finding.passing[0], layout, limit) })
-  }
-
-  claim if result is :block(finding) and finding.verdict == :unsure_order {
-    any slot in span.frame.of(tape) { slot.is_open() }
-  }
-
-  covered = span.frame.of(tape)
-  if span.kind == :stray { return :stray([]) }
-  if span.kind == :filler {
-    blocks = hidden_blocks(covered, layout)
-    if blocks.is_empty() and not holds_data(covered, layout) { return :filler }
-    return :stray(blocks)
-  }
-
-  var finding = judge(covered, layout, limit)
-
-  if finding.verdict.is_resolved and could_slide(tape, span, finding.passing[0], layout, limit) {
-    finding.verdict = :unsure_ends
-  }
-
-  // Once every disputed row is checked, the checksum decides these doubts.
-  if finding.verdict == :recovered and covered.any(slot => slot.is_open()) {
-    if is_contested(tape, span, finding.passing[0], layout, limit) {
-      finding.verdict = :unsure_ends
-    } else if lineups.pass_otherwise(covered, kept(finding.passing[0]), layout, unreliable) {
-      finding.verdict = :unsure_order
-    }
-  }
-
-  :block(finding)
-}
-
-// Returns whether the block has another place, and would have other bytes there.
-fn could_slide(tape: [Slot], span: Span, picks: [Pick], layout: Layout, limit: Int) -> Bool {
-  claim result
-    == (span.other_place is some(place)
-      and overlaps(place, span.frame.start, span.frame.end)
-      and may_differ(tape, place, picks, layout, limit))
-
-  place = span.other_place else return false
-  block = place.of(tape)
-  place.overlaps(span.frame)
-    and (count_within(block, layout, limit) is none
-      or try_all(block, layout).any(other => kept(other) != kept(picks)))
-}
-
-// Returns whether the block's disputes could come out otherwise, if it lay at one of its rivals.
-fn is_contested(tape: [Slot], span: Span, picks: [Pick], layout: Layout, limit: Int) -> Bool {
-  claim if result {
-    any rival in span.rivals { may_differ(tape, rival, picks, layout, limit) }
-  }
-
-  for rival in span.rivals {
-    finding = judge(rival.of(tape), layout, limit)
-    if finding.verdict == :too_many { return true }
-    for other in finding.passing {
-      if kept(other) == kept(picks) { continue }
-      for offset, pick in picks {
-        at = span.frame.start + offset
-        is_the_same = rival.has(at) and other[at - rival.start] == pick
-        if not is_the_same and tape[at].is_open() { return true }
-      }
-    }
-  }
-
-  false
 }
 
 // Returns a block's contents if they're sure enough to learn from. That includes an unresolved

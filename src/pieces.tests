@@ -1,3 +1,6 @@
+import ./framing { Span }
+import ./range { Range }
+import ./statuses { Finding, examine }
 import ./tapes { RowSeen, slots_of }
 
 const three_rows = Layout { sizes: [3], checksum: :sum, leader: 0 }

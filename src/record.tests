@@ -1,9 +1,9 @@
 import random
-import ./alternatives { Verdict }
 import ./answers { Answer }
 import ./layout { Layout }
 import ./recovery as recovering
 import ./rows { Reader }
+import ./statuses { Verdict }
 import ./tapes { Flaws, misread, punch }
 
 test "a record of each kind of row, with the second reading reversed" {

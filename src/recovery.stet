@@ -1,6 +1,6 @@
 // Takes two readings through every stage, from aligning them to choosing each byte.
 import ./align
-import ./alternatives { has_one_answer, is_disputed, is_sole_pass, is_sound }
+import ./alternatives { has_one_answer, is_disputed, is_sole_pass }
 import ./answers { Answer, are_applied }
 import ./blanks
 import ./counting { count_of_alternatives }
@@ -11,12 +11,13 @@ import ./framing {
 }
 import ./habits { Habits }
 import ./layout { Layout }
-import ./pieces { Piece, Status, may_differ }
+import ./pieces { Piece }
 import ./placing
 import ./range { Range }
 import ./rows { Reader, Row, Way, reading }
 import ./slots { Slot, differences, has_every_mix, is_supported, marks_unreliable }
 import ./specks
+import ./statuses { Status, examine, is_sound, may_differ }
 
 pub data Recovery {
   pieces: List<Piece>,  // From the start of the tape to its end.
@@ -235,7 +236,7 @@ fn settle_all(
     }
   }
 
-  statuses = spans.map(span => pieces.examine(tape, span, layout, limit, unreliable))
+  statuses = spans.map(span => examine(tape, span, layout, limit, unreliable))
   habits = learn_habits(tape, spans, statuses, layout)
   is_doubted = specks.doubted_rows(tape, layout)
   var settled = List<Piece>()

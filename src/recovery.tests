@@ -1,7 +1,7 @@
 import random
-import ./alternatives { Verdict }
 import ./layout { Checksum }
 import ./payload
+import ./statuses { Verdict }
 import ./tapes {
   Flaws, blank_rows, misread, punch, with_blank, with_flip, with_repeat, with_stall, without,
 }

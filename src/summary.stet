@@ -1,12 +1,12 @@
 // Tells the user what was found. Holes are numbered from 1, for the least significant bit.
 import unicode
-import ./alternatives { Finding }
 import ./direction { Direction }
 import ./habits { Fault, Habits }
 import ./origins { Origin, Place }
 import ./recovery { Recovery }
 import ./rows { Reader }
 import ./slots { kept }
+import ./statuses { Finding }
 
 // `worklist` has the rows to look at, which are listed under their blocks. `has_answers` is true if
 // there's a file of them, even an empty one.

@@ -1,10 +1,10 @@
-import ./alternatives { Verdict }
 import ./habits { Habits }
 import ./layout { Layout }
 import ./pieces
 import ./recovery as recovering
 import ./rows { Row }
 import ./slots { Slot }
+import ./statuses { Verdict }
 import ./tapes { punch, with_flip, with_repeat, without }
 
 const described = Layout { sizes: [16], checksum: :crc16_arc }

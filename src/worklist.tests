@@ -1,10 +1,11 @@
 import random
-import ./alternatives { Finding, Verdict, judge }
+import ./alternatives { judge }
 import ./answers { Answer }
 import ./framing { Span }
 import ./habits { Habits }
-import ./pieces { Status, examine, settle }
+import ./pieces { settle }
 import ./range { Range }
+import ./statuses { Finding, Status, Verdict, examine }
 import ./tapes { RowSeen, punch, slots_of }
 
 const four_rows = Layout { sizes: [4], checksum: :sum }
