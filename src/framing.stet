@@ -14,12 +14,12 @@ pub type Kind =
   | stray   // Rows that are neither a block nor filler, such as a title or the remains of a tear.
   | filler  // Leader, trailer or a gap.
 
-pub data Span {
-  kind: Kind,
-  frame: Range,
-  rivals: List<Range> = [],    // Other places for this block that explain the tape nearly as well.
-  other_place: Range? = none,  // One that's just as good, among the same recovered bytes.
-}
+// Another frame for a block.
+pub type Rival =
+  | close(Range)    // It explains the readings nearly as well.
+  | as_good(Range)  // It's just as good among the recovered bytes. Only placing.stet finds these.
+
+pub data Span { kind: Kind, frame: Range, rivals: List<Rival> = [] }
 
 pub data Framing { spans: List<Span>, score: Int }
 
@@ -31,7 +31,7 @@ pub spec fn covers(spans: [Span], rows: Int) -> Bool {
 
 pub spec fn end_of(spans: [Span]) -> Int { spans.last()?.frame.end else 0 }
 
-// A block's rival is another stretch of rows, whose middle is inside the block.
+// A block's close rival is another stretch of rows, whose middle is inside the block.
 pub spec fn is_rival(rival: Range, start: Int, end: Int) -> Bool {
   (rival.start != start or rival.end != end) and start <= (rival.start + rival.end) / 2 < end
 }
@@ -41,7 +41,9 @@ pub spec fn overlaps(place: Range, start: Int, end: Int) -> Bool {
 }
 
 pub spec fn has_near_rivals(span: Span) -> Bool {
-  every rival in span.rivals { is_rival(rival, span.frame.start, span.frame.end) }
+  every rival in span.rivals {
+    if rival is :close(place) { is_rival(place, span.frame.start, span.frame.end) }
+  }
 }
 
 // Neither the user nor both readers gave it a byte that's neither the leader's nor the gap's.
@@ -125,7 +127,7 @@ pub fn find_blocks(tape: [Slot], layout: Layout, max_alternatives: Int) -> Frami
 
     middle = rival.middle()
     edit span = spans[spans.partition_point(each => each.frame.end <= middle)]
-    if span.kind == :block and span.frame != rival { span.rivals.push_unique(rival) }
+    if span.kind == :block and span.frame != rival { span.rivals.push_unique(:close(rival)) }
   }
 
   Framing { spans, score: paths.best[outside(tape.size)] }

@@ -75,7 +75,7 @@ test "a block has rivals only if it could lie elsewhere" {
   expect framed(loose, loose, layout)[1] == Span {
     kind: :block,
     frame: Range { start: 2, end: 6 },
-    rivals: [Range { start: 3, end: 7 }],
+    rivals: [:close(Range { start: 3, end: 7 })],
   }
 }
 

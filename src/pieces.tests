@@ -5,10 +5,10 @@ import ./tapes { RowSeen, slots_of }
 
 const three_rows = Layout { sizes: [3], checksum: :sum, leader: 0 }
 
-// Settles the first rows as a block, which might instead lie at `rivals`.
-fn first_block(seen: [RowSeen], rivals: List<Range> = [], limit: Int = 100) -> Piece {
+// Settles the first rows as a block.
+fn first_block(seen: [RowSeen], limit: Int = 100) -> Piece {
   tape = slots_of(seen)
-  span = Span { kind: :block, frame: Range { start: 0, end: 3 }, rivals }
+  span = Span { kind: :block, frame: Range { start: 0, end: 3 } }
   settle(tape[..3], examine(tape, span, three_rows, limit), Habits(), three_rows)
 }
 
@@ -22,33 +22,6 @@ test "an unresolved block is written as a reading that passes, or else row by ro
   expect over_limit.verdict() == :too_many and over_limit.is_unresolved()
   expect over_limit.picks == [1, 2, 3]
   expect first_block([(9, 1), (none, 2), (7, 7)]).picks == [9, 2, 7]
-}
-
-test "a block isn't recovered if it has another answer with its end moved" {
-  longer = Range { start: 0, end: 4 }
-  expect first_block([(1, 1), (2, none), (3, 3), (4, 4)], [longer]).verdict() == :unsure_ends
-  expect first_block([(1, 1), (2, none), (3, 3), (5, 5)], [longer]).verdict() == :recovered
-  expect first_block([(1, 1), (2, none), (3, 3), (5, 6)], [longer], limit: 1).verdict()
-    == :unsure_ends
-}
-
-test "a block's ends aren't in doubt once its disputed rows are checked" {
-  var tape = slots_of([(1, 1), (2, none), (3, 3), (4, 9)])
-  span = Span {
-    kind: :block,
-    frame: Range { start: 0, end: 3 },
-    rivals: [Range { start: 1, end: 4 }],
-  }
-
-  expect examine(tape, span, three_rows, 1) is :block(Finding { verdict: :unsure_ends, .. })
-  tape[1] = Slot.checked(tape[1].row, 2)
-  expect examine(tape, span, three_rows, 1) is :block(Finding { verdict: :recovered, .. })
-}
-
-test "a rival that settles the disputes the same way is no objection" {
-  shifted = Range { start: 1, end: 4 }
-  expect first_block([(0, 0), (2, 7), (2, 2), (4, 4)], [shifted]).verdict() == :recovered
-  expect first_block([(0, 0), (2, 7), (2, 2), (9, 9)], [shifted]).verdict() == :unsure_ends
 }
 
 test "a disputed row of filler is written as filler" {

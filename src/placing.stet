@@ -5,7 +5,9 @@
 // rows, and its tile is its range of recovered bytes.
 import ./alternatives { judge }
 import ./filler
-import ./framing { Span, covers, end_of, has_near_rivals, hides_no_data, is_rival, may_be_filler }
+import ./framing {
+  Rival, Span, covers, end_of, has_near_rivals, hides_no_data, is_rival, may_be_filler,
+}
 import ./habits { Habits }
 import ./layout { Layout }
 import ./pieces
@@ -81,7 +83,7 @@ type Stretch {
   is_spare: List<Bool> = [],          // Whether each byte may be filler.
   omitted: Set<Int> = Set(),          // The rows that a block left out, and that aren't blank.
   frames: Map<Range, Range> = Map(),  // The rows in which each block was found, by its tile.
-  rivals: List<Range> = [],
+  close_rivals: List<Range> = [],
 }
   claim @rows.size == @is_spare.size
   claim @start <= @end and every row in @rows { @start <= row < @end }
@@ -159,7 +161,9 @@ fn Stretch.add(
 
   @end = span.frame.end
   if span.kind == :block { @frames[Range { start, end: @rows.size }] = span.frame }
-  @rivals.extend(span.rivals)
+  for rival in span.rivals {
+    if rival is :close(frame) { @close_rivals.push(frame) }
+  }
 }
 
 // Adds the stretch's blocks to `placed`, with the filler around them.
@@ -174,7 +178,7 @@ fn Stretch.place(self, edit placed: List<Span>, tape: [Slot], layout: Layout, li
 
   // A rival that only recovers the same bytes, in more rows, casts no doubt on them.
   tilings = Tilings(@bytes, @is_spare, layout)
-  rivals = @rivals
+  close = @close_rivals
     .filter(rival => {
       not tilings.is_loose(@tile_at(rival))
         or judge(rival.of(tape), layout, limit).passing.size != 1
@@ -196,8 +200,10 @@ fn Stretch.place(self, edit placed: List<Span>, tape: [Slot], layout: Layout, li
       placed.push(filler_span(tape, Range { start, end: frame.start }, layout))
     }
 
-    other_place = block.other.map(other => @frame_around(other))
-    placed.push(Span { kind: :block, frame, rivals: rivals_of(frame, rivals), other_place })
+    var rivals = List<Rival>()
+    if block.other is some(tile) { rivals.push(:as_good(@frame_around(tile))) }
+    rivals.append(close_rivals_of(frame, close))
+    placed.push(Span { kind: :block, frame, rivals })
     start = frame.end
   }
 
@@ -207,13 +213,15 @@ fn Stretch.place(self, edit placed: List<Span>, tape: [Slot], layout: Layout, li
 }
 
 // The frames are in the order of their middles.
-fn rivals_of(block: Range, frames: [Range]) -> List<Range> {
-  claim every rival in result { is_rival(rival, block.start, block.end) }
+fn close_rivals_of(block: Range, frames: [Range]) -> List<Rival> {
+  claim every rival in result {
+    rival is :close(place) and is_rival(place, block.start, block.end)
+  }
 
-  var rivals = List<Range>()
+  var rivals = List<Rival>()
   for frame in frames[frames.partition_point(earlier => earlier.middle() < block.start)..] {
     if not block.has(frame.middle()) { break }
-    if frame != block { rivals.push(frame) }
+    if frame != block { rivals.push(:close(frame)) }
   }
 
   rivals

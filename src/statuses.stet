@@ -66,6 +66,26 @@ pub spec fn may_differ(
     or any other: List<Pick> { passes(block, layout, other) and kept(other) != kept(picks) }
 }
 
+// The block may differ at one of its rivals. A close one only counts if the block is disputed.
+spec fn has_rival_answer(
+  tape: [Slot],
+  span: Span,
+  picks: [Pick],
+  layout: Layout,
+  limit: Int,
+) -> Bool {
+  require 0 <= span.frame.start <= span.frame.end <= tape.size
+
+  any rival in span.rivals {
+    match rival {
+      :as_good(place) => overlaps(place, span.frame.start, span.frame.end)
+        and may_differ(tape, place, picks, layout, limit)
+      :close(place) => is_disputed(tape[span.frame.start..span.frame.end])
+        and may_differ(tape, place, picks, layout, limit)
+    }
+  }
+}
+
 pub fn examine(tape: [Slot], span: Span, layout: Layout, limit: Int, unreliable: u8 = 0) -> Status {
   claim (result is :block(_)) == (span.kind == :block)
   claim (result is :filler)
@@ -75,11 +95,7 @@ pub fn examine(tape: [Slot], span: Span, layout: Layout, limit: Int, unreliable:
   claim if result is :block(finding) { is_sound(finding, span.frame.of(tape), layout, limit) }
 
   claim if result is :block(finding) and finding.verdict == :unsure_ends {
-    (span.other_place is some(place)
-        and overlaps(place, span.frame.start, span.frame.end)
-        and may_differ(tape, place, finding.passing[0], layout, limit))
-      or (is_disputed(span.frame.of(tape))
-        and any rival in span.rivals { may_differ(tape, rival, finding.passing[0], layout, limit) })
+    has_rival_answer(tape, span, finding.passing[0], layout, limit)
   }
 
   claim if result is :block(finding) and finding.verdict == :unsure_order {
@@ -128,42 +144,53 @@ fn has_unsure_order(block: [Slot], picks: [Pick], layout: Layout, unreliable: u8
     and lineups.pass_otherwise(block, kept(picks), layout, unreliable)
 }
 
+// No answer can choose between places that recover the same bytes. But once every disputed row is
+// checked, a close rival has nothing left to settle otherwise.
 fn has_unsure_ends(tape: [Slot], span: Span, picks: [Pick], layout: Layout, limit: Int) -> Bool {
-  could_slide(tape, span, picks, layout, limit)
-    or (span.frame.of(tape).any(slot => slot.is_open())
-      and is_contested(tape, span, picks, layout, limit))
+  claim if result { has_rival_answer(tape, span, picks, layout, limit) }
+
+  has_open_rows = span.frame.of(tape).any(slot => slot.is_open())
+  span.rivals.any(rival => match rival {
+    :as_good(place) =>
+      place.overlaps(span.frame) and gives_other_bytes(tape, place, picks, layout, limit)
+    :close(place) =>
+      has_open_rows and settles_otherwise(tape, place, span.frame, picks, layout, limit)
+  })
 }
 
-// Returns whether the block has another place, and would have other bytes there.
-fn could_slide(tape: [Slot], span: Span, picks: [Pick], layout: Layout, limit: Int) -> Bool {
-  claim result
-    == (span.other_place is some(place)
-      and overlaps(place, span.frame.start, span.frame.end)
-      and may_differ(tape, place, picks, layout, limit))
+fn gives_other_bytes(
+  tape: [Slot],
+  place: Range,
+  picks: [Pick],
+  layout: Layout,
+  limit: Int,
+) -> Bool {
+  claim result == may_differ(tape, place, picks, layout, limit)
 
-  place = span.other_place else return false
   block = place.of(tape)
-  place.overlaps(span.frame)
-    and (count_within(block, layout, limit) is none
-      or try_all(block, layout).any(other => kept(other) != kept(picks)))
+  count_within(block, layout, limit) is none
+    or try_all(block, layout).any(other => kept(other) != kept(picks))
 }
 
-// Returns whether the block's disputes could come out otherwise, if it lay at one of its rivals.
-fn is_contested(tape: [Slot], span: Span, picks: [Pick], layout: Layout, limit: Int) -> Bool {
-  claim if result {
-    any rival in span.rivals { may_differ(tape, rival, picks, layout, limit) }
-  }
+// Returns whether the disputes in `frame` could come out otherwise, if its block lay at `place`.
+fn settles_otherwise(
+  tape: [Slot],
+  place: Range,
+  frame: Range,
+  picks: [Pick],
+  layout: Layout,
+  limit: Int,
+) -> Bool {
+  claim if result { may_differ(tape, place, picks, layout, limit) }
 
-  for rival in span.rivals {
-    trial = judge(rival.of(tape), layout, limit)
-    if trial.outcome == :too_many { return true }
-    for other in trial.passing {
-      if kept(other) == kept(picks) { continue }
-      for offset, pick in picks {
-        at = span.frame.start + offset
-        is_the_same = rival.has(at) and other[at - rival.start] == pick
-        if not is_the_same and tape[at].is_open() { return true }
-      }
+  trial = judge(place.of(tape), layout, limit)
+  if trial.outcome == :too_many { return true }
+  for other in trial.passing {
+    if kept(other) == kept(picks) { continue }
+    for offset, pick in picks {
+      at = frame.start + offset
+      is_the_same = place.has(at) and other[at - place.start] == pick
+      if not is_the_same and tape[at].is_open() { return true }
     }
   }
 
