@@ -236,9 +236,13 @@ fn settle_all(
     }
   }
 
-  statuses = spans.map(span => examine(tape, span, layout, limit, unreliable))
-  habits = learn_habits(tape, spans, statuses, layout)
   is_doubted = specks.doubted_rows(tape, layout)
+  statuses = spans.map(span => {
+    has_doubted_mark = span.frame.of(is_doubted).has(true)
+    examine(tape, span, layout, limit, unreliable, has_doubted_mark)
+  })
+
+  habits = learn_habits(tape, spans, statuses, layout)
   var settled = List<Piece>()
   for index, span in spans {
     invariant 0 <= end_of(spans[..index]) <= tape.size
@@ -250,10 +254,7 @@ fn settle_all(
       }
     }
 
-    covered = span.frame.of(tape)
-    is_stray = statuses[index] is :filler and span.frame.of(is_doubted).has(true)
-    status = if is_stray { Status.stray([]) } else { statuses[index] }
-    settled.push(pieces.settle(covered, status, habits, layout))
+    settled.push(pieces.settle(span.frame.of(tape), statuses[index], habits, layout))
   }
 
   (settled, habits)

@@ -86,10 +86,19 @@ spec fn has_rival_answer(
   }
 }
 
-pub fn examine(tape: [Slot], span: Span, layout: Layout, limit: Int, unreliable: u8 = 0) -> Status {
+// `has_doubted_mark` says whether the span has a mark that was refused, and may still be a block.
+pub fn examine(
+  tape: [Slot],
+  span: Span,
+  layout: Layout,
+  limit: Int,
+  unreliable: u8 = 0,
+  has_doubted_mark: Bool = false,
+) -> Status {
   claim (result is :block(_)) == (span.kind == :block)
   claim (result is :filler)
     == (span.kind == :filler
+      and not has_doubted_mark
       and not holds_data(span.frame.of(tape), layout)
       and not hides_a_block(span.frame.of(tape), layout))
   claim if result is :block(finding) { is_sound(finding, span.frame.of(tape), layout, limit) }
@@ -103,16 +112,19 @@ pub fn examine(tape: [Slot], span: Span, layout: Layout, limit: Int, unreliable:
   }
 
   covered = span.frame.of(tape)
-  if span.kind == :stray { return :stray([]) }
-  if span.kind == :filler {
-    blocks = hidden_blocks(covered, layout)
-    if blocks.is_empty() and not holds_data(covered, layout) { return :filler }
-    return :stray(blocks)
+  match span.kind {
+    :stray => :stray([])
+    :filler => {
+      blocks = hidden_blocks(covered, layout)
+      may_hide_data = has_doubted_mark or not blocks.is_empty() or holds_data(covered, layout)
+      if may_hide_data { :stray(blocks) } else { :filler }
+    }
+    :block => {
+      trial = judge(covered, layout, limit)
+      verdict = verdict_on(trial, tape, span, layout, limit, unreliable)
+      :block(Finding { verdict, tried: trial.tried, passing: trial.passing })
+    }
   }
-
-  trial = judge(covered, layout, limit)
-  verdict = verdict_on(trial, tape, span, layout, limit, unreliable)
-  :block(Finding { verdict, tried: trial.tried, passing: trial.passing })
 }
 
 fn verdict_on(
