@@ -2,60 +2,14 @@
 //
 // This is Gotoh's algorithm. A cell (i, j) stands for having used i rows of the first reading and j
 // of the second, and an alignment is the cheapest path from one corner to the other. Only the cells
-// near a guide are visited, so that time and memory grow in proportion to the tape's length.
-import ./guide
-import ./range { Range }
+// in a narrow band are visited, so that time and memory grow in proportion to the tape's length.
+// models.stet gives that band, and the cost of each step.
+import ./models { Model, Tolls, few_faults, max_fault_cost, pair_cost }
 import ./rows { Reader, Row, reading }
 
 data Alignment { rows: List<Row>, cost: Int }
 
-// How far an alignment may stray from its guide, in rows.
-const reach = 256
-
-// Starting a run of lone rows costs extra, so that a long run isn't scattered over chance matches.
-const run_cost = 6
 const unreachable = 1 << 60
-
-// Every wrong hole counts, but even a garbled row is likelier than two lone ones.
-fn pair_cost(first: u8, second: u8) -> Int { 3 * min((first ^ second).count_ones(), 3) }
-
-// Readings start and stop in different places, so rows beyond either end of the other reading are
-// cheap, and a longer leader is free. A stall in the data costs the same wherever it's put. In the
-// bold model so does a tear, or it would be cheaper to move a long one to the nearer end.
-fn lone_cost(
-  bytes: [u8],
-  data: Range?,
-  at: Int,
-  is_beyond_other: Bool,
-  model: Model = :loose,
-) -> Int {
-  if at == 0 or bytes[at] != bytes[at - 1] {
-    return if is_beyond_other and model != :bold { 3 } else { 5 }
-  }
-
-  is_in_data = data is some(extent) and extent.has(at)
-  if is_beyond_other and not is_in_data { 0 } else { 4 }
-}
-
-// In the :bold model, only this many rows of a run cost anything.
-const paid_repeats = 8
-
-// Returns whether the row is far into a run in the data, of the byte that the other reading has got
-// to. If a stall in the leader were free, its specks could be slid onto the other's.
-fn is_deep_in_stall(bytes: [u8], data: Range?, at: Int, others_latest: u8?) -> Bool {
-  others_latest == bytes[at]
-    and data is some(extent)
-    and extent.has(at)
-    and at >= paid_repeats
-    and bytes[at - paid_repeats..at].all(byte => byte == bytes[at])
-}
-
-// What's assumed about the two readings.
-type Model =
-  | loose     // They may have leaders of different lengths.
-  | bold      // That too, stalls and tears may be long, and the tape may hold copies of a program.
-  | together  // They start and stop together.
-  | pinned    // They lie between rows that are paired, so neither goes beyond the other.
 
 // Which readings supply the next row.
 type Move = both | first | second
@@ -72,10 +26,6 @@ data Strip { low: Int, traces: List<u8> }
 
 // The rows are in the first reading's order.
 pub data Pairing { rows: List<Row>, are_opposed: Bool }
-
-// An end-to-end pairing is only considered if it explains the readings by about this many faults.
-const few_faults = 5
-const max_fault_cost = run_cost + 5
 
 // Aligns the readings with the second one turned whichever way fits better, or as it is in a tie.
 pub fn pair_up(first: [u8], second: [u8]) -> Pairing {
@@ -176,15 +126,6 @@ pub fn pair_like(shape: [Row], first: [u8], second: [u8]) -> List<Row> {
   rows_along(moves, first, second)
 }
 
-// Returns the part of a reading that can't be a longer leader or trailer than the other's.
-fn data_of(bytes: [u8], model: Model) -> Range? {
-  match model {
-    :loose => guide.data_extent(bytes)
-    :bold => guide.widest_data_extent(bytes)
-    :together | :pinned => Range { start: 0, end: bytes.size }
-  }
-}
-
 // Returns the moves from last to first, and their cost.
 fn cheapest_path(first: [u8], second: [u8], model: Model = :loose) -> (List<Move>, Int) {
   claim result.1 >= 0
@@ -192,13 +133,8 @@ fn cheapest_path(first: [u8], second: [u8], model: Model = :loose) -> (List<Move
     result.1 == 0 and every move in result.0 { move == :both }
   }
 
-  centers = match model {
-    :loose | :bold | :pinned => guide.centers(first, second, has_copies: model == :bold)
-    :together => List.filled_by(first.size + 1, rows => min(rows, second.size))
-  }
-
-  leeway = if model == :together { few_faults } else { reach }
-  (first_data, second_data) = (data_of(first, model), data_of(second, model))
+  band = models.band(first, second, model)
+  (first_tolls, second_tolls) = (Tolls(first, model), Tolls(second, model))
   var strips = List<Strip>()
 
   // For each j, the cost of the latest cell, and its cost if it ends in a lone row of the first.
@@ -208,14 +144,11 @@ fn cheapest_path(first: [u8], second: [u8], model: Model = :loose) -> (List<Move
     invariant strips.size == i and are_costs(costs) and are_costs(first_runs)
     invariant if first == second { runs_straight(strips) and (i == 0 or costs[i - 1] == 0) }
 
-    // The guide starts to cross a tear from the last landmark's first row, which is too soon.
-    lag = if model == :together { 0 } else { min(i, guide.landmark_rows) }
-    low = max(centers[i - lag] - leeway, 0)
-    high = if i == first.size { second.size } else { min(centers[i + 1] + leeway, second.size) }
-    var traces = List.filled(high - low + 1, u8(0))
+    low = band[i].start
+    var traces = List.filled(band[i].size(), u8(0))
     var diagonal = if i > 0 and low > strips[i - 1].low { costs[low - 1] } else { unreachable }
     var second_run = unreachable
-    for j in low..=high {
+    for j in low..band[i].end {
       invariant are_costs(costs) and are_costs(first_runs) and diagonal >= 0 and second_run >= 0
       invariant if first == second {
         if j < i {
@@ -231,12 +164,10 @@ fn cheapest_path(first: [u8], second: [u8], model: Model = :loose) -> (List<Move
       if i > 0 and j > 0 { cost = diagonal + pair_cost(first[i - 1], second[j - 1]) }
 
       if i > 0 {
-        is_beyond = model != :pinned and (j == 0 or j == second.size)
-        started = costs[j] + if is_beyond { 0 } else { run_cost }
+        toll = first_tolls.at(i - 1, second, j)
+        started = costs[j] + toll.run
         if first_runs[j] <= started { trace |= first_continues }
-        is_free = model == :bold and is_deep_in_stall(first, first_data, i - 1, second.get(j - 1))
-        first_runs[j] = min(first_runs[j], started)
-          + if is_free { 0 } else { lone_cost(first, first_data, i - 1, is_beyond, model) }
+        first_runs[j] = min(first_runs[j], started) + toll.row
         if first_runs[j] < cost {
           cost = first_runs[j]
           trace |= by_first
@@ -244,12 +175,10 @@ fn cheapest_path(first: [u8], second: [u8], model: Model = :loose) -> (List<Move
       }
 
       if j > low {
-        is_beyond = model != :pinned and (i == 0 or i == first.size)
-        started = costs[j - 1] + if is_beyond { 0 } else { run_cost }
+        toll = second_tolls.at(j - 1, first, i)
+        started = costs[j - 1] + toll.run
         if second_run <= started { trace |= second_continues }
-        is_free = model == :bold and is_deep_in_stall(second, second_data, j - 1, first.get(i - 1))
-        second_run = min(second_run, started)
-          + if is_free { 0 } else { lone_cost(second, second_data, j - 1, is_beyond, model) }
+        second_run = min(second_run, started) + toll.row
         if second_run < cost {
           cost = second_run
           trace |= by_second

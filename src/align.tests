@@ -1,4 +1,6 @@
 import random
+import ./guide
+import ./models { lone_cost, run_cost }
 import ./tapes { blank_rows, with_flip, with_repeat, without }
 
 // Draws an agreed row as its letter, a row that differs as (ab), a lone one as (a-) or (-b), and a
@@ -54,9 +56,9 @@ fn move_cost(first: [u8], second: [u8], i: Int, j: Int, move: Move, previous: Mo
   start = if is_beyond or move == previous { 0 } else { run_cost }
   start
     + if move == :first {
-      lone_cost(first, guide.data_extent(first), i, is_beyond)
+      lone_cost(first, guide.data_extent(first), i, is_beyond, :loose)
     } else {
-      lone_cost(second, guide.data_extent(second), j, is_beyond)
+      lone_cost(second, guide.data_extent(second), j, is_beyond, :loose)
     }
 }
 
