@@ -48,7 +48,12 @@ Options is cli.Cli {
 // Each holds the message for the user.
 type Failure = bad_input(Text) | write_failed(Text)
 
-const same_outputs = "--out and --record are the same file"
+// A file to be saved, with the option that named it.
+data Output { option: Str, file: cli.File }
+
+fn Options.bytes_output(self) -> Output { Output { option: "--out", file: @out } }
+
+fn Options.record_output(self) -> Output { Output { option: "--record", file: @record } }
 
 fn read_layout(file: cli.File) -> Layout {
   text = io.read_text(file.path()) catch e { fail Failure.bad_input(e.unquoted()) }
@@ -96,32 +101,45 @@ fn refuse_overwriting(options: Options) {
       or io.is_within failed _
   }
 
-  for named in inputs(options) {
-    input = named else continue
-    if is_one_file(options.out, input) { fail Failure.bad_input("--out would overwrite {input}") }
-    if is_one_file(options.record, input) {
-      fail Failure.bad_input("--record would overwrite {input}")
-    }
+  if clash([options.bytes_output(), options.record_output()], [], options) is some(message) {
+    fail Failure.bad_input(message)
   }
-
-  if is_one_file(options.out, options.record) { fail Failure.bad_input(same_outputs) }
 
   // A path that can't be looked up mustn't cost the other outputs, so save_data reports that.
   file = options.data else return
-  clash = data_clash(file, options) catch io.Error(_) { none }
-  if clash is some(message) { fail Failure.bad_input(message) }
+  found = data_clash(file, options) catch io.Error(_) { none }
+  if found is some(message) { fail Failure.bad_input(message) }
 }
 
-// Says which of the other files the data would replace, if any.
 fn data_clash(file: cli.File, options: Options) -> Text? {
+  clash(
+    [Output { option: "--data", file }],
+    [options.bytes_output(), options.record_output()],
+    options,
+  )
+}
+
+// Says what one of the outputs would replace, if anything: an input, another of them, or one of
+// `others`.
+fn clash(outputs: [Output], others: [Output], options: Options) -> Text? {
   for named in inputs(options) {
     input = named else continue
-    if is_one_file(file, input) { return "--data would overwrite {input}" }
+    for output in outputs {
+      if is_one_file(output.file, input) { return "{output.option} would overwrite {input}" }
+    }
   }
 
-  if is_one_file(file, options.out) { return "--data and --out are the same file" }
-  if is_one_file(file, options.record) { return "--data and --record are the same file" }
+  for at, output in outputs {
+    for other in outputs[at + 1..] + others {
+      if is_one_file(output.file, other.file) { return same_file(output, other) }
+    }
+  }
+
   none
+}
+
+fn same_file(output: Output, other: Output) -> Text {
+  "{output.option} and {other.option} are the same file"
 }
 
 // Only is_within can compare files that don't exist yet, and only is_same_file sees hard links.
@@ -136,7 +154,7 @@ fn write_results(options: Options, recovered: Recovery, described: Layout) {
 
   // Two names for a new file, such as a link and its target, only show as one once it exists.
   if io.is_same_file(options.out.path(), options.record.path()) {
-    fail Failure.write_failed(same_outputs)
+    fail Failure.write_failed(same_file(options.bytes_output(), options.record_output()))
   }
 
   io.save(options.out.path(), recovered.bytes())
