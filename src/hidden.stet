@@ -65,15 +65,19 @@ spec fn keeps_block(reader: Reader, span: [Slot], layout: Layout, support: Suppo
   has_block(span.filter_map(slot => slot.corrected(reader)), layout, support)
 }
 
-// Some stretch passes, and has two rows that aren't filler, or one if both readings have a block.
+// Some stretch passes, and has enough punched rows.
 spec fn has_block(seen: [u8], layout: Layout, support: Support) -> Bool {
   any start in 0..seen.size {
     any end in start..=seen.size {
-      layout.accepts(seen[start..end])
-        and seen[start..end].count(byte => byte != layout.leader and byte != layout.gap)
-          >= if support == :both_readings { 1 } else { 2 }
+      layout.accepts(seen[start..end]) and has_punched_rows(seen[start..end], layout, support)
     }
   }
+}
+
+// Two rows aren't filler, or one if both readings have a block.
+spec fn has_punched_rows(block: [u8], layout: Layout, support: Support) -> Bool {
+  block.count(byte => byte != layout.leader and byte != layout.gap)
+    >= if support == :both_readings { 1 } else { 2 }
 }
 
 // The rows in which one reader saw a block, counted from the start of their span.
@@ -144,9 +148,28 @@ fn blocks_in_rows(
 fn punched_blocks(seen: [u8], layout: Layout, support: Support) -> List<Range> {
   claim result.is_empty() == not has_block(seen, layout, support)
 
-  sightings.all_blocks(seen, layout).filter(block => {
-    block.of(seen).count(byte => not role_of(byte, layout).may_be_filler) >= support.min_punched
-  })
+  punched =
+    sightings.all_blocks(seen, layout).filter(block => is_punched(block.of(seen), layout, support))
+  prove every start in 0..seen.size {
+    every end in start..=seen.size {
+      if layout.accepts(seen[start..end]) and has_punched_rows(seen[start..end], layout, support) {
+        punched.has(Range { start, end })
+      }
+    }
+  }
+
+  prove every block in punched {
+    sightings.is_block(block, seen, layout)
+      and has_punched_rows(seen[block.start..block.end], layout, support)
+  }
+
+  punched
+}
+
+fn is_punched(block: [u8], layout: Layout, support: Support) -> Bool {
+  claim result == has_punched_rows(block, layout, support)
+
+  block.count(byte => not role_of(byte, layout).may_be_filler) >= support.min_punched
 }
 
 // An unchecked row that only one reader saw is kept if it's the leader's or the gap's byte, and

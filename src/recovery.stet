@@ -210,9 +210,7 @@ pub fn recover(
   spans = placing.place_blocks(tape, found, layout, limit)
   (settled, habits) = settle_all(tape, spans, layout, limit, unreliable_holes)
   prove every slot in tape { slot.is_checked or has_every_mix(slot, unreliable_holes) }
-  prove every piece in settled {
-    every slot in piece.slots { tape.has(slot) }
-  }
+  proof slots_are_on_tape(settled)
 
   Recovery { pieces: settled, direction, disagreements, unreliable_holes, habits }
 }
@@ -294,6 +292,12 @@ spec fn could_lie_elsewhere(
 
 pub spec fn turned(bytes: [u8], way: Way) -> [u8] {
   if way == :reversed { bytes.reversed() } else { bytes }
+}
+
+proof fn slots_are_on_tape(settled: [Piece]) {
+  claim every piece in settled {
+    every slot in piece.slots { slots_of(settled).has(slot) }
+  }
 }
 
 proof fn reading_reversed(aligned: [Row], reader: Reader) {

@@ -58,7 +58,7 @@ fn blocks_at(start: Size, seen: [u8], layout: Layout) -> List<Range> {
     .map(size => Range { start, end: start + size })
 }
 
-spec fn is_block(block: Range, seen: [u8], layout: Layout) -> Bool {
+pub spec fn is_block(block: Range, seen: [u8], layout: Layout) -> Bool {
   0 <= block.start < block.end <= seen.size and layout.accepts(seen[block.start..block.end])
 }
 
