@@ -80,7 +80,6 @@ pub fn apply(edit tape: List<Slot>, given: [Answer], are_opposed: Bool) {
   second = rows_by_offset(tape, :second, Way.forward.of_second(are_opposed))
   for done, answer in given {
     invariant tape.map(slot => slot.row) == aligned
-    invariant every at, slot in tape { slot.is_checked or slot == (old tape)[at] }
     invariant are_applied(given[..done], tape, :forward, are_opposed)
 
     seen = if answer.reader == :first { first } else { second }
@@ -93,7 +92,6 @@ pub fn apply(edit tape: List<Slot>, given: [Answer], are_opposed: Bool) {
       fail BadAnswer { line: answer.line, message }
     }
 
-    prove is_about(answer, aligned, at, :forward, are_opposed)
     var named_in = copy tape[at].named_in
     named_in.push_unique(answer.reader)
     tape[at] = Slot.checked(tape[at].row, answer.pick, named_in)

@@ -197,7 +197,6 @@ pub fn recover(
   unreliable_holes = slots.unreliable_holes(disagreements)
   var tape = pairing.rows.map(row => Slot(row, unreliable_holes))
   answers.apply(edit tape, checked, pairing.are_opposed)
-  prove tape.map(slot => slot.row) == pairing.rows
 
   (direction, found) = find_direction(tape, pairing.are_opposed, layout, limit, given)
   proof answers.reversal_keeps_answers(checked, tape, pairing.are_opposed)

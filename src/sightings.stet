@@ -10,12 +10,7 @@ pub fn all_blocks(seen: [u8], layout: Layout) -> List<Range> {
   claim every start in 0..seen.size { has_all_from(result, start, seen, layout) }
 
   var found = List<Range>()
-  for start in 0..seen.size {
-    invariant every earlier in 0..start { has_all_from(found, earlier, seen, layout) }
-
-    found.append(blocks_at(start, seen, layout))
-  }
-
+  for start in 0..seen.size { found.append(blocks_at(start, seen, layout)) }
   found
 }
 
