@@ -46,7 +46,8 @@ pub spec fn is_about(
   first: Way,
   are_opposed: Bool,
 ) -> Bool {
-  way = if answer.reader == :first { first } else { first.of_second(are_opposed) }
+  is_like_first = answer.reader == :first or not are_opposed
+  way: Way = if is_like_first == (first == :forward) { :forward } else { :reversed }
   has_offset(aligned, at, answer.reader, answer.offset, way)
 }
 
