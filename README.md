@@ -221,9 +221,9 @@ or an earlier output. That can't cover a file that another program moves or link
   list every way to cut the bytes, and every line-up.
 - Pairing blank blocks, telling them from specks, and settling them by your answers are tested on
   generated tapes.
-- The readers' habits, the guesses in unresolved parts and in filler, reading the description and
-  the answers, refusing bad input, and the wording of the summary and the worklist are tested on
-  examples.
+- Examples test the readers' habits, the guesses in unresolved parts and in filler, reading the
+  description and the answers, and refusing bad input. They also test the record's header, the
+  summary's words and counts, and how the worklist names its rows.
 - Simulations test that each output is whole, and the inputs unharmed, after a kill, a power cut or
   a failing disk.
 
